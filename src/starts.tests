@@ -1,0 +1,40 @@
+import random
+
+fn plain_find(runs: [Size]) -> List<Size> {
+  var found = List<Size>()
+  for bar in 1..runs.size - 37 by 2 {
+    pitch = F64(runs[bar..bar + 4].sum()) / 8.0
+    if F64(runs[bar - 1]) < 5.0 * pitch { continue }
+    if (F64(runs[bar] + runs[bar + 1]) - 4.0 * pitch).abs() >= pitch { continue }
+    if (F64(runs[bar + 1] + runs[bar + 2]) - 3.0 * pitch).abs() >= pitch { continue }
+    found.push(bar)
+  }
+
+  found
+}
+
+fn label(lot: symbology.Lot, margin: Size) -> List<Size> {
+  var runs: List<Size> = [margin]
+  for width in symbology.modules_for(symbology.message_for(lot)) { runs.push(width) }
+  runs.push(margin)
+  runs
+}
+
+test "a code starts at its first bar, and never at its last" (lot: symbology.Lot) {
+  expect find(label(lot, margin: 5)) == [1]
+  expect find(label(lot, margin: 10).reversed()) == []
+}
+
+test "a start needs its margin, and room for a whole code" {
+  expect find(label(270_108, margin: 4)) == []
+  expect find(label(270_108, margin: 10)[..each(0..39)]) == []
+}
+
+test "the vector search finds what a plain one does" (seed: u64, size: u8) {
+  var rng = random.new(seed), runs = List<Size>()
+  for _ in 0..size {
+    runs.push(if rng.chance(0.2) { rng.below(40) } else { rng.below(8) })
+  }
+
+  expect find(runs) == plain_find(runs)
+}
