@@ -1,79 +1,92 @@
-// Cuts a row of brightness bytes into light and dark runs, a vector of pixels at a time.
+// Cuts a row of brightness bytes into light and dark runs, 64 pixels at a time.
 //
-// Oil and the bottle's curve darken parts of a label, so each block of pixels gets its own
-// threshold, from the brightness in that block and the two beside it.
+// Oil and the bottle's curve darken parts of a label, so each pixel is judged against the darkest
+// and brightest in a window around it. A window is five strips of five pixels. Each strip's
+// extremes are worked out once, so a window's take 10 vector loads and not 25.
 import masks
 
-const block_size = 32
+const lanes = 64
+const strip = 5
+const window = strip * strip
+const reach = window / 2
 
-type Levels { darkest: u8, brightest: u8 }
-
-inline fn Levels.joined(self, other: Levels) -> Levels {
-  Levels { darkest: min(@darkest, other.darkest), brightest: max(@brightest, other.brightest) }
-}
-
-inline fn levels_of(pixels: [u8]) -> Levels {
+// A quarter of the row's contrast. A smaller difference is noise or shading.
+inline fn darkest_and_faint(row: [u8]) -> (u8, u8) {
   var darkest: u8 = 255, brightest: u8 = 0
-  for pixel in pixels {
+  for pixel in row {
     darkest = min(darkest, pixel)
     brightest = max(brightest, pixel)
   }
 
-  Levels { darkest, brightest }
+  (darkest, (brightest - darkest) / 4)
 }
 
-// A pixel is dark if it's below this. Halfway between ink and paper, blur leaves widths unchanged.
-// A stretch with little contrast has no edge in it, and is dark only if it's near the row's
-// darkest.
-inline fn threshold(nearby: Levels, row: Levels) -> u8 {
-  contrast = nearby.brightest - nearby.darkest
-  faint = (row.brightest - row.darkest) / 4
-  if contrast > faint { nearby.brightest - contrast / 2 } else { row.darkest + faint }
+// Repeats the end pixels, which changes no window's extremes, so that every block is whole.
+inline fn padded(row: [u8], size: Size) -> List<u8> {
+  var pixels = List.filled(size, row[row.size - 1])
+  pixels[..reach].fill(row[0])
+  pixels[reach..reach + row.size].copy_from(row)
+  pixels
 }
 
-inline fn dark_in_block(pixels: [u8], limit: u8) -> u64 {
-  require pixels.size == block_size
-
-  masks.bitmask_x32(k => pixels[k] < limit)
+inline fn least_of_five(levels: [u8], at: Size, step: Size) -> u8 {
+  min(
+    min(min(levels[at], levels[at + step]), min(levels[at + 2 * step], levels[at + 3 * step])),
+    levels[at + 4 * step],
+  )
 }
 
-inline fn dark_in_tail(pixels: [u8], limit: u8) -> u64 {
-  require pixels.size < block_size
+inline fn most_of_five(levels: [u8], at: Size, step: Size) -> u8 {
+  max(
+    max(max(levels[at], levels[at + step]), max(levels[at + 2 * step], levels[at + 3 * step])),
+    levels[at + 4 * step],
+  )
+}
 
-  var dark: u64 = 0
-  for k, pixel in pixels {
-    dark |= if pixel < limit { u64(1) << k } else { 0 }
+// Finds the extremes of the strip that starts at each pixel.
+inline fn measure_strips(pixels: [u8], edit lows: [u8], edit highs: [u8]) {
+  require highs.size == lows.size, pixels.size >= lows.size + strip
+
+  for x in 0..lows.size {
+    lows[x] = least_of_five(pixels, x, 1)
+    highs[x] = most_of_five(pixels, x, 1)
   }
+}
 
-  dark
+// A window holds an edge if its contrast is more than faint and its darkest is under half of its
+// brightest, which is true of ink and not of oil. The edge is halfway, where blur leaves it.
+// Away from edges, a pixel is dark if it's below `ink_limit`.
+inline fn dark_in_block(pixels: [u8], lows: [u8], highs: [u8], faint: u8, ink_limit: u8) -> u64 {
+  require pixels.size >= lanes, lows.size >= lanes + window, highs.size >= lanes + window
+
+  masks.bitmask_x64(k => {
+    low = least_of_five(lows, k, strip)
+    high = most_of_five(highs, k, strip)
+    contrast = high - min(low, high)
+    pixels[k] < if contrast > max(faint, low) { high - contrast / 2 } else { ink_limit }
+  })
 }
 
 // Returns the runs' widths in pixels: light, dark, light and so on. The first and last runs are
 // light, and have no width if the row is dark at that end, so the list can be read from either end.
 pub simd fn widths_in(row: [u8]) -> List<Size> {
-  full_blocks = row.size / block_size
-  var blocks =
-    List.filled(row.size.ceil_div(block_size), levels_of(row[full_blocks * block_size..]))
-  for index in 0..full_blocks {
-    blocks[index] = levels_of(row[index * block_size..][..block_size])
-  }
+  if row.is_empty() { return [0] }
 
-  overall = levels_of(row)
+  strips = row.size.round_up(lanes) + lanes
+  pixels = padded(row, strips + strip)
+  var lows = List.filled(strips, u8(0)), highs = List.filled(strips, u8(0))
+  measure_strips(pixels, edit lows, edit highs)
+  (darkest, faint) = darkest_and_faint(pixels[..strips])
+
   var widths = List<Size>(), run_start: Size = 0, last_is_dark: u64 = 0
-  for index, block in blocks {
-    nearby = block.joined(blocks[max(index - 1, 0)]).joined(blocks[min(index + 1, blocks.size - 1)])
-    limit = threshold(nearby, overall)
-    at = index * block_size
-    size = min(row.size - at, block_size)
-    dark = if size == block_size {
-      dark_in_block(row[at..][..block_size], limit)
-    } else {
-      dark_in_tail(row[at..], limit)
-    }
+  for at in 0..row.size by lanes {
+    dark = dark_in_block(pixels[at + reach..], lows[at..], highs[at..], faint, darkest + faint)
+    size = min(row.size - at, lanes)
+    in_row = u64.max_value() >> (lanes - size)
 
     // A run starts at each pixel that differs from the one before it.
-    var edges = (dark ^ ((dark << 1) | last_is_dark)) & ((u64(1) << size) - 1)
-    last_is_dark = dark >> (size - 1)
+    var edges = (dark ^ ((dark <<% 1) | last_is_dark)) & in_row
+    last_is_dark = (dark >> (size - 1)) & 1
     while edges != 0 {
       edge = at + masks.first_set_bit(edges)
       widths.push(edge - run_start)

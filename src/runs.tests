@@ -8,12 +8,13 @@ fn plain_widths(row: [u8]) -> List<Size> {
   var widths: List<Size> = [0], in_dark_run = false
   for x, pixel in row {
     var low = 255, high = 0
-    for near in row[max(x / 32 - 1, 0) * 32..min((x / 32 + 2) * 32, row.size)] {
+    for near in row[max(x - 12, 0)..min(x + 13, row.size)] {
       if near < low { low = near }
       if near > high { high = near }
     }
 
-    is_dark = if high - low > faint { 2 * Int(pixel) < low + high } else { pixel < darkest + faint }
+    has_edge = high - low > faint and 2 * low < high
+    is_dark = if has_edge { 2 * Int(pixel) < low + high } else { pixel < darkest + faint }
     if is_dark != in_dark_run { widths.push(0) }
     in_dark_run = is_dark
     widths[widths.size - 1] += 1
@@ -69,4 +70,13 @@ test "noise of every length gives the plain scan's widths" {
 test "every pixel is in one run, and both ends are light" (row: List<u8>) {
   widths = widths_in(row)
   expect widths.sum() == row.size and widths.size % 2 == 1
+}
+
+test "a mirrored row has the same runs, backward" (stretches: List<(u8, u8)>) {
+  row = row_of(stretches)
+  expect widths_in(row.reversed()) == widths_in(row).reversed()
+}
+
+test "the edge of an oil stain isn't a bar" {
+  expect widths_in(row_of([(40, 130), (40, 220), (5, 20), (40, 220)])) == [80, 5, 40]
 }

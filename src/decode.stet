@@ -1,0 +1,116 @@
+// Reads the lot codes in one row.
+import ./runs
+import ./starts
+import ./symbology {
+  Lot, Message, Pattern, Spans, runs_per_code, runs_per_symbol, symbols_per_code,
+}
+
+// How much wider than designed a code's bars are, in thousandths of a module.
+pub type Spread = Int where -8000 <= it <= 8000
+
+pub type Reading { message: Message, pub readonly lot: Lot, pub readonly spread: Spread }
+  // There's no reading without the right check symbol.
+  claim symbology.lot_of(@message) == @lot
+
+pub fn Reading.of(message: Message, spread: Spread) -> Reading? {
+  Reading { message, lot: try symbology.lot_of(message), spread }
+}
+
+// A symbol as it would look on a flat label: its spans, and its two bars' total width in modules.
+type Shape { spans: Spans, ink: F64 }
+
+fn Shape.excess_ink(self, printed: Pattern) -> F64 { @ink - F64(printed[0]) - F64(printed[2]) }
+
+// Each symbol's width in pixels.
+type SymbolWidths = [F64; symbols_per_code]
+
+fn symbol_widths(code: [Size]) -> SymbolWidths {
+  var widths: SymbolWidths = [0.0; symbols_per_code]
+  for i in 0..symbols_per_code {
+    widths[i] = F64(code[i * runs_per_symbol..][..runs_per_symbol].sum())
+  }
+
+  widths
+}
+
+// On a bottle, each symbol is within a module of its neighbors' average width. Glare that hides the
+// edge between two symbols breaks this. It changes them both, which the check symbol can miss.
+fn follows_a_curve(widths: SymbolWidths) -> Bool {
+  for i in 1..symbols_per_code - 1 {
+    expected = (widths[i - 1] + widths[i + 1]) / 2.0
+    if (widths[i] - expected).abs() >= widths[i] / F64(symbology.modules_per_symbol) {
+      return false
+    }
+  }
+
+  true
+}
+
+// Undoes the bottle's curve for one symbol. Its own width gives the scale there, and its neighbors'
+// widths give the rate at which the scale changes across it.
+inline fn flatten(code: [Size], widths: SymbolWidths, index: Size) -> Shape {
+  (previous, next) = (max(index - 1, 0), min(index + 1, symbols_per_code - 1))
+  growth = (widths[next] - widths[previous]) / F64(next - previous)
+  scale = 1.0 / widths[index]
+  bend = growth * scale / 2.0
+
+  var edges = [0.0; 3], pixels = 0.0
+  for k in 0..3 {
+    pixels += F64(code[index * runs_per_symbol + k])
+    share = pixels * scale
+    edges[k] = (share + bend * share * (1.0 - share)) * F64(symbology.modules_per_symbol)
+  }
+
+  [first_end, second_start, second_end] = edges
+  Shape {
+    spans: Spans { leading: nearest(second_start), trailing: nearest(second_end - first_end) },
+    ink: first_end + second_end - second_start,
+  }
+}
+
+inline fn nearest(length: F64) -> Int {
+  length.round().to_int() else panic("a length inside a symbol is finite")
+}
+
+// `code` is a code's runs from its first bar, and then the light run after its end bar.
+fn read_code(code: [Size]) -> Reading? {
+  require code.size == runs_per_code + 1
+
+  widths = symbol_widths(code)
+  if not follows_a_curve(widths) { return none }
+
+  last = symbols_per_code - 1
+  if not starts.is_margin(code[runs_per_code], nearest(widths[last])) { return none }
+
+  var message: Message = [0; symbology.message_size], excess_ink = 0.0
+  for index in 0..symbols_per_code {
+    shape = flatten(code, widths, index)
+    if index == 0 or index == last {
+      if shape.spans != symbology.spans_of(symbology.guard) { return none }
+      excess_ink += shape.excess_ink(symbology.guard)
+    } else {
+      value = try symbology.value_of(shape.spans)
+      message[index - 1] = value
+      excess_ink += shape.excess_ink(symbology.patterns[value])
+    }
+  }
+
+  bars_measured = 2 * symbols_per_code
+  Reading.of(message, nearest(1000.0 * excess_ink / F64(bars_measured)))
+}
+
+fn read_forward(widths: [Size], edit readings: List<Reading>) {
+  for bar in starts.find(widths) {
+    if read_code(widths[bar..=bar + runs_per_code]) is some(reading) { readings.push(reading) }
+  }
+}
+
+// Returns every valid code in the row, whichever way it faces. A bottle that was labeled twice may
+// show two.
+pub fn read_row(row: [u8]) -> List<Reading> {
+  var widths = runs.widths_in(row), readings = List<Reading>()
+  read_forward(widths, edit readings)
+  widths.reverse()
+  read_forward(widths, edit readings)
+  readings
+}

@@ -1,0 +1,89 @@
+import random
+import ./camera { View }
+
+fn printed(lot: Lot) -> List<u8> { symbology.modules_for(symbology.message_for(lot)) }
+
+fn lots_in(row: [u8]) -> List<Lot> { read_row(row).map(reading => reading.lot) }
+
+type Wrap = Int where 10 <= it <= 110
+type Turn = Int where -5 <= it <= 5
+type SpreadPercent = Int where -20 <= it <= 40
+
+test "an oily label reads in both directions, however it's curved and its ink has spread" (
+  lot: Lot,
+  wrap: Wrap,
+  turn: Turn,
+  percent: SpreadPercent,
+  seed: u64,
+) {
+  view = View {
+    wrap_degrees: F64(wrap),
+    turn_degrees: F64(turn * wrap) / 110.0,
+    spread: F64(percent) / 100.0,
+  }
+
+  var row = camera.scan(printed(lot), view), rng = random.new(seed)
+  camera.add_oil(edit row, center: rng.below(row.size), radius: rng.between(60, 200))
+  camera.add_noise(edit row, edit rng)
+  expect lots_in(row) == [lot]
+  expect lots_in(row.reversed()) == [lot]
+}
+
+test "the spread is measured to a twentieth of a module" {
+  percent = each(-20, 0, 10, 25, 50)
+  view = View { wrap_degrees: each(60.0, 90.0, 120.0), spread: F64(percent) / 100.0 }
+  readings = read_row(camera.scan(printed(each(0, 270_108, 345_699)), view))
+  expect (readings[0].spread - 10 * percent).abs() <= 50
+}
+
+test "a label with any one symbol misprinted isn't read" {
+  var message = symbology.message_for(270_108)
+  at = each(0..7)
+  message[at] = (message[at] + each(1..11)) % 11
+  expect lots_in(camera.scan(symbology.modules_for(message), View {})) == []
+}
+
+test "a code needs both guards" {
+  var modules = printed(270_108)
+  at = each(0, 32)
+  modules[at..at + 4].copy_from(each(symbology.patterns))
+  expect lots_in(camera.scan(modules, View {})) == []
+}
+
+test "a code needs both margins" {
+  code = printed(270_108)
+  view = View { wrap_degrees: 30.0 }
+  expect lots_in(camera.scan([1, 6] + code + [6, 1], view)) == [270_108]
+  expect lots_in(camera.scan([1, 4] + code + [6, 1], view)) == []
+  expect lots_in(camera.scan([1, 6] + code + [4, 1], view)) == []
+}
+
+test "two codes in a row are both read" {
+  modules = printed(111_111).reversed() + [10] + printed(222_222)
+  expect lots_in(camera.scan(modules, View { width: 1200 })) == [222_222, 111_111]
+}
+
+test "glare may hide a code, but never turns it into another" (lot: Lot, seed: u64) {
+  var row = camera.scan(printed(lot), View {}), rng = random.new(seed)
+  camera.add_glare(edit row, center: rng.below(row.size), radius: rng.between(1, 20))
+  expect lots_in(row).all(found => found == lot)
+}
+
+test "noise holds no code" (seed: u64) {
+  var rng = random.new(seed)
+  expect lots_in(rng.bytes(2000)) == []
+}
+
+test "a margin that's both oily and in shadow is still blank" {
+  var row = camera.scan(printed(0), View { wrap_degrees: 97.0, turn_degrees: 1.76 })
+  var rng = random.new(30)
+  camera.add_oil(edit row, center: rng.below(row.size), radius: rng.between(60, 200))
+  camera.add_noise(edit row, edit rng)
+  expect lots_in(row) == [0]
+}
+
+test "glare between two symbols doesn't turn lot 14 into lot 10" {
+  var row = camera.scan(printed(14), View {}), rng = random.new(17)
+  camera.add_glare(edit row, center: rng.below(row.size), radius: rng.between(1, 20))
+  expect lots_in(row) == []
+}
