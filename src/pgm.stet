@@ -1,0 +1,89 @@
+// The scanner's format: binary PGM pictures, one after another, each with a `# bottle NAME`
+// comment.
+import io
+
+pub table Problem | message: Str {
+  not_pgm         | "expected a binary PGM picture, which begins with P5"
+  bad_number      | "expected a width, a height and a top brightness, each 1 or more"
+  too_deep        | "a pixel has to be one byte, so the top brightness can't be over 255"
+  no_name         | "the header has no `# bottle NAME` comment"
+  two_names       | "the header names more than one bottle"
+  name_not_utf8   | "the bottle's name isn't UTF-8"
+  cut_short       | "the input ends in the middle of this scan"
+}
+
+pub data Header { bottle: Text, width: Size, height: Size }
+
+fn peek(edit input: io.Reader) -> u8 {
+  if input.fill(1) == 0 { fail Problem.cut_short }
+
+  input.buffered()[0]
+}
+
+fn next_byte(edit input: io.Reader) -> u8 {
+  byte = peek(edit input)
+  input.skip(1)
+  byte
+}
+
+// Reads a comment after its `#`, and keeps the bottle's name if it gives one.
+fn read_comment(edit input: io.Reader, edit name: Text?) {
+  var comment = List<u8>()
+  while peek(edit input) is not '\n' | '\r' { comment.push(next_byte(edit input)) }
+
+  given = comment.trim().strip_prefix("bottle ") else return
+  if name is not none { fail Problem.two_names }
+
+  text = given.trim().utf8() else fail Problem.name_not_utf8
+  name = text
+}
+
+// Reads the spaces and comments before a number, and then the number.
+fn read_number(edit input: io.Reader, edit name: Text?) -> Size {
+  while peek(edit input).is_space() or peek(edit input) == '#' {
+    if next_byte(edit input) == '#' { read_comment(edit input, edit name) }
+  }
+
+  var number: Size = 0
+  while peek(edit input).to_digit(10) is some(digit) {
+    number = Size.of(number * 10 + digit) else fail Problem.bad_number
+    input.skip(1)
+  }
+
+  if number == 0 { fail Problem.bad_number }
+
+  number
+}
+
+// Returns none if there are no more scans.
+pub fn read_header(edit input: io.Reader) -> Header? {
+  while input.fill(1) > 0 and input.buffered()[0].is_space() { input.skip(1) }
+  if input.buffered().is_empty() { return none }
+  if next_byte(edit input) != 'P' or next_byte(edit input) != '5' or peek(edit input).is_digit() {
+    fail Problem.not_pgm
+  }
+
+  var name: Text? = none
+  width = read_number(edit input, edit name)
+  height = read_number(edit input, edit name)
+  if read_number(edit input, edit name) > 255 { fail Problem.too_deep }
+  if not next_byte(edit input).is_space() { fail Problem.bad_number }
+
+  Header { bottle: name else fail Problem.no_name, width, height }
+}
+
+// Passes each row, with its index, to `handle`.
+pub fn read_rows(edit input: io.Reader, header: Header, handle: fn(Size, [u8])) {
+  for index in 0..header.height {
+    // Asking for the whole row at once would allocate whatever width a damaged header gives.
+    while input.buffered().size < header.width {
+      had = input.buffered().size
+      if input.fill(had + 1) == had { fail Problem.cut_short }
+    }
+
+    handle(index, input.buffered()[..header.width])
+    input.skip(header.width)
+  }
+}
+
+pub fn Header.text(self) -> Text { "P5\n# bottle {@bottle}\n{@width} {@height}\n255\n" }
