@@ -6,6 +6,7 @@ import ./bottle { Sighting }
 import ./decode
 import ./pgm
 import ./report
+import ./sample
 import ./tally { Tally }
 import ./trend { Period, Trend }
 
@@ -16,7 +17,8 @@ const output_lost: u8 = 3
 
 // Reads lot codes from scans of bottle labels, and warns when their bars begin to spread.
 type Command =
-  | read(ReadOptions)  // count the bottles in these files, or in standard input
+  | read(ReadOptions)    // count the bottles in these files, or in standard input
+  | sample(sample.Line)  // write scans of a simulated line to standard output
 
 data ReadOptions {
   files: List<cli.File>,
@@ -83,9 +85,18 @@ fn run_read(options: ReadOptions) -> u8 {
   if has_rejects or has_spread { needs_attention } else { all_well }
 }
 
+fn run_sample(line: sample.Line) -> u8 {
+  line.write(bytes => io.write_stdout(bytes)) catch e {
+    return report_error(output_lost, "the scans are incomplete: {e}")
+  }
+
+  all_well
+}
+
 fn main() -> u8 {
   command = cli.read<Command>("lotcode") catch e { return cli.report(e) }
   match command {
     :read(options) => run_read(options)
+    :sample(line) => run_sample(line)
   }
 }

@@ -106,3 +106,14 @@ test "a report that can't be written gives exit code 3" with scenarios {
     expect process.wait_for_exit(1m) == 3
   })
 }
+
+test "a sample reads back as its three lots" with scenarios {
+  with_tool(() => {
+    process = start_command("sample --bottles 6 --spread 0")
+    expect process.wait_for_exit(1m) == 0
+
+    result = run_command("read", process.stdout_bytes())
+    expect result.exit_code == 0
+    expect result.stdout.contains("  270106  2\n  270107  2\n  270108  2\n")
+  })
+}
