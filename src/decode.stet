@@ -72,6 +72,16 @@ inline fn nearest(length: F64) -> Int {
   length.round().to_int() else panic("a length inside a symbol is finite")
 }
 
+// Spread widens all bars alike. If a symbol's two bars are each a module further out than those of
+// the symbol before, damage has given it another symbol's spans.
+fn is_evenly_inked(excess_ink: [F64; symbols_per_code]) -> Bool {
+  for i in 1..symbols_per_code {
+    if (excess_ink[i] - excess_ink[i - 1]).abs() >= 2.0 { return false }
+  }
+
+  true
+}
+
 // `code` is a code's runs from its first bar, and then the light run after its end bar.
 fn read_code(code: [Size]) -> Reading? {
   require code.size == runs_per_code + 1
@@ -82,21 +92,23 @@ fn read_code(code: [Size]) -> Reading? {
   last = symbols_per_code - 1
   if not starts.is_margin(code[runs_per_code], nearest(widths[last])) { return none }
 
-  var message: Message = [0; symbology.message_size], excess_ink = 0.0
+  var message: Message = [0; symbology.message_size], excess_ink = [0.0; symbols_per_code]
   for index in 0..symbols_per_code {
     shape = flatten(code, widths, index)
     if index == 0 or index == last {
       if shape.spans != symbology.spans_of(symbology.guard) { return none }
-      excess_ink += shape.excess_ink(symbology.guard)
+      excess_ink[index] = shape.excess_ink(symbology.guard)
     } else {
       value = try symbology.value_of(shape.spans)
       message[index - 1] = value
-      excess_ink += shape.excess_ink(symbology.patterns[value])
+      excess_ink[index] = shape.excess_ink(symbology.patterns[value])
     }
   }
 
+  if not is_evenly_inked(excess_ink) { return none }
+
   bars_measured = 2 * symbols_per_code
-  Reading.of(message, nearest(1000.0 * excess_ink / F64(bars_measured)))
+  Reading.of(message, nearest(1000.0 * excess_ink.sum() / F64(bars_measured)))
 }
 
 fn read_forward(widths: [Size], edit readings: List<Reading>) {

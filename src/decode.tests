@@ -87,3 +87,10 @@ test "glare between two symbols doesn't turn lot 14 into lot 10" {
   camera.add_glare(edit row, center: rng.below(row.size), radius: rng.between(1, 20))
   expect lots_in(row) == []
 }
+
+test "glare on an oil stain doesn't turn lot 270106 into lot 283106" {
+  before: List<Size> = [8, 8, 4, 14, 9, 5, 5, 21]
+  after: List<Size> = [6, 6, 24, 12, 6, 6, 12, 24, 23, 5, 6, 11, 5, 5, 21, 10, 10, 9, 4, 13, 12, 56]
+  expect read_code(before + [10, 17, 5, 12, 5, 6, 12, 23] + after)?.lot == 270_106
+  expect read_code(before + [10, 17, 13, 1, 2, 18, 7, 22] + after) is none
+}
