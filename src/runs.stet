@@ -10,7 +10,10 @@ const strip = 5
 const window = strip * strip
 const reach = window / 2
 
-// A quarter of the row's contrast. A smaller difference is noise or shading.
+// Room for one code and its surroundings, so that the list of widths seldom has to grow.
+const usual_runs = 64
+
+// A difference is faint, and taken for noise or shading, up to a quarter of the row's contrast.
 inline fn darkest_and_faint(row: [u8]) -> (u8, u8) {
   var darkest: u8 = 255, brightest: u8 = 0
   for pixel in row {
@@ -79,6 +82,7 @@ pub simd fn widths_in(row: [u8]) -> List<Size> {
   (darkest, faint) = darkest_and_faint(pixels[..strips])
 
   var widths = List<Size>(), run_start: Size = 0, last_is_dark: u64 = 0
+  widths.reserve(usual_runs)
   for at in 0..row.size by lanes {
     dark = dark_in_block(pixels[at + reach..], lows[at..], highs[at..], faint, darkest + faint)
     size = min(row.size - at, lanes)
