@@ -20,7 +20,7 @@ fn section(title: Str, rows: Rows, alignments: [Align] = []) -> Text {
 }
 
 fn lot_rows(counts: Counts) -> Rows {
-  counts.by_lot.keys().sorted().map(lot => [lot_text(lot), "{counts.by_lot[lot]}"])
+  counts.by_lot.keys().sorted().map(lot => [lot_text(lot), counts.by_lot[lot].with_commas()])
 }
 
 fn rejects(seen: Tally) -> Text {
@@ -51,8 +51,9 @@ fn period_row(period: Period) -> List<Text> {
 
 pub fn text(seen: Tally, counts: Counts, ink: Trend) -> Text {
   accepted = counts.by_lot.values().sum()
-  "{seen.bottles.size.with_noun("bottle", "bottles")}: {accepted} accepted, "
-    + "{counts.unreadable} unreadable, {counts.for_inspection} for inspection\n"
+  "{seen.bottles.size.with_noun("bottle", "bottles")}: {accepted.with_commas()} accepted, "
+    + "{counts.unreadable.with_commas()} unreadable, "
+    + "{counts.for_inspection.with_commas()} for inspection\n"
     + section("Bottles by lot", lot_rows(counts), [:left, :right])
     + rejects(seen)
     + section(
