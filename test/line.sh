@@ -1,0 +1,38 @@
+#!/bin/sh
+# Runs long lines and oversized scans through the built program, $PROGRAM.
+set -eu
+
+# Reads standard input, which has something that needs attention, into the files out and err.
+read_scans() {
+  code=0
+  "$PROGRAM" read > out 2> err || code=$?
+  [ "$code" = 1 ] || { echo "expected exit code 1, but got $code: $(cat err)"; exit 1; }
+}
+
+expect_line() {
+  grep -qxF -- "$2" "$1" || { echo "expected '$2' in $1, but got: $(head "$1")"; exit 1; }
+}
+
+# The example in README.md.
+"$PROGRAM" sample | read_scans
+expect_line out '300 bottles: 296 accepted, 3 unreadable, 1 for inspection'
+expect_line err 'lotcode: warning: the bars are spreading: 12.7% on bottles B0153 to B0203'
+
+# In a long run of clean print, only the bottles that the sample spoils are held back.
+"$PROGRAM" sample --bottles 20000 --spread 0 > shift.pgm
+read_scans < shift.pgm
+[ ! -s err ]
+[ "$(grep -c '^  [0-9]' out)" = 3 ]
+[ "$(grep -c 'valid code' out)" = 200 ]
+[ "$(grep -c '^  B[0-9]*00  *no row' out)" = 200 ]
+[ -z "$(grep 'reads as' out | grep -v '^  B[0-9]*50 ')" ]
+
+# Sending all of it twice changes nothing.
+mv out once
+cat shift.pgm shift.pgm | read_scans
+diff once out
+
+for size in '20000000 1' '1 2000000'; do
+  { printf 'P5\n# bottle odd\n%s\n255\n' "$size"; yes | head -c $((${size% *} * ${size#* })); } | read_scans
+  expect_line out '  odd  no row has a valid code'
+done
