@@ -15,3 +15,13 @@
 5. The run widths are the ones that a plain scan, pixel by pixel, would find.
 6. A good label reads as its own lot, in either direction and around the bottle's curve.
 7. Spreading ink brings a warning while the labels can still be read, and clean print brings none.
+
+## Other rules
+- A later scan can get an unreadable bottle accepted, or send an accepted one for inspection. Nothing clears a conflict.
+- A row that shows the same code twice is still one row. One that shows two different codes is a conflict.
+- Names are compared exactly, apart from spaces at their ends, and are remembered only within one run.
+- A malformed or truncated scan stops the run with no report, so that partial counts can't pass for whole ones.
+- A bottle's spread is the median of the readings in the scan that got it accepted. It joins the trend then, once, and stays even if a later scan conflicts. Other bottles aren't in the trend.
+- A last period that's short reaches back into the one before, so it averages as many bottles as the others, if there are that many.
+- There's a warning for each period that's over the limit when the one before wasn't. Bars that are too thin show as a negative spread, and bring no warning.
+- A margin has to look at least 5 modules wide, measured by the guard beside it.
