@@ -117,3 +117,81 @@ test "a sample reads back as its three lots" with scenarios {
     expect result.stdout.contains("  270106  2\n  270107  2\n  270108  2\n")
   })
 }
+
+// A flat label on paper at 110, with its margins. Its bars are `extra` pixels too wide.
+fn flat_label(message: symbology.Message, pitch: Size, ink: u8, extra: Size = 0) -> List<u8> {
+  var row = List.filled(95 * pitch, u8(110)), at = 10 * pitch
+  for index, modules in symbology.modules_for(message) {
+    end = at + modules * pitch
+    if index % 2 == 0 { row[at - extra / 2..end + extra / 2].fill(ink) }
+    at = end
+  }
+
+  row
+}
+
+fn on_glass(label: [u8]) -> List<u8> { concat([[u8(2); 20], label, [u8(2); 20]]) }
+
+fn read_bottle(rows: [List<u8>]) -> CommandResult {
+  run_command("read", concat(["P5\n# bottle B1\n{rows[0].size} {rows.size}\n127\n", rows.join("")]))
+}
+
+fn accepted_as(lot: Lot, spread: Str) -> Text {
+  """
+    1 bottle: 1 accepted, 0 unreadable, 0 for inspection
+
+    Bottles by lot
+      {lot}  1
+
+    Ink spread, as a share of the narrowest bar (limit 10%)
+      B1 to B1  {spread}
+
+    """
+}
+
+test "gray ink on dark glass reads, in either direction" with scenarios {
+  small = on_glass(flat_label(symbology.message_for(270_106), pitch: 8, ink: 35))
+  large = on_glass(flat_label(symbology.message_for(916_491), pitch: 20, ink: 35)).reversed()
+  with_tool(() => {
+    expect read_bottle([small, small]) == CommandResult { stdout: accepted_as(270_106, "0.0%") }
+    expect read_bottle([large, large]) == CommandResult { stdout: accepted_as(916_491, "0.0%") }
+  })
+}
+
+test "gray ink on dark glass brings the warning when it spreads" with scenarios {
+  row = on_glass(flat_label(symbology.message_for(270_106), pitch: 6, ink: 35, extra: 2))
+  stdout = accepted_as(270_106, "33.3%  ################# over the limit")
+  stderr = "lotcode: warning: the bars are spreading: 33.3% on bottles B1 to B1\n"
+  with_tool(() => {
+    expect read_bottle([row, row]) == CommandResult { exit_code: 1, stdout, stderr }
+  })
+}
+
+test "a row of gray ink that disagrees sends the bottle for inspection" with scenarios {
+  row = on_glass(flat_label(symbology.message_for(270_235), pitch: 8, ink: 35))
+  other = on_glass(flat_label(symbology.message_for(270_106), pitch: 8, ink: 35))
+  stdout = """
+    1 bottle: 0 accepted, 0 unreadable, 1 for inspection
+
+    Bottles for inspection
+      B1  reads as 270106 and 270235
+
+    """
+  with_tool(() => {
+    expect read_bottle([row, row, other]) == CommandResult { exit_code: 1, stdout }
+  })
+}
+
+test "gray ink with the wrong check symbol is unreadable" with scenarios {
+  row = on_glass(flat_label([2, 7, 0, 1, 0, 6, 2], pitch: 8, ink: 35))
+  stdout = """
+    1 bottle: 0 accepted, 1 unreadable, 0 for inspection
+
+    Unreadable bottles
+      B1  no row has a valid code
+
+    """
+  with_tool(() => {
+    expect read_bottle([row, row]) == CommandResult { exit_code: 1, stdout }
+  })
+}
