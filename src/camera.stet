@@ -2,19 +2,17 @@
 // would see across a label on a round bottle.
 import random
 
-const paper = 225.0
-const ink = 25.0
-const backdrop: u8 = 20
-
-// A pixel sees this far to each side of its center, which blurs the bars' edges.
-const blur_pixels = 1.0
-
 pub data View {
   width: Size = 640,
   pitch: F64 = 6.0,           // pixels to a module, where the label faces the camera
   wrap_degrees: F64 = 100.0,  // how far the code reaches around the bottle
   turn_degrees: F64 = 0.0,    // how far its middle is turned from the camera
   spread: F64 = 0.0,          // how much too wide each bar is printed, in modules
+  paper: F64 = 225.0,         // its brightness, where it faces the camera
+  ink: F64 = 25.0,
+  backdrop: u8 = 20,    // the brightness of whatever is beyond the label
+  margin: F64? = none,  // where the label ends, in modules from the code, if that's in sight
+  blur: F64 = 1.0,      // how far a pixel sees to each side of its center, in pixels
 }
 
 // How many modules are inked between two places, which are measured from the code's start.
@@ -40,15 +38,19 @@ pub fn scan(modules: [u8], view: View) -> List<u8> {
   facing = length / 2.0 + view.turn_degrees.to_radians() * modules_per_radian
   List.filled_by(view.width, x => {
     offset = F64(x) - F64(view.width) / 2.0
-    if offset.abs() + blur_pixels >= radius { return backdrop }
+    if offset.abs() + view.blur >= radius { return view.backdrop }
 
-    from = facing + ((offset - blur_pixels) / radius).asin() * modules_per_radian
-    to = facing + ((offset + blur_pixels) / radius).asin() * modules_per_radian
+    from = facing + ((offset - view.blur) / radius).asin() * modules_per_radian
+    to = facing + ((offset + view.blur) / radius).asin() * modules_per_radian
+    if view.margin is some(margin) and (to < -margin or from > length + margin) {
+      return view.backdrop
+    }
+
     covered = ink_between(modules, view.spread, from, to) / (to - from)
 
     // The label gets less light as it turns away.
     light = 0.5 + 0.5 * (1.0 - (offset / radius).powi(2)).sqrt()
-    u8(((paper + (ink - paper) * covered) * light).to_int_clamped(0, 255))
+    u8(((view.paper + (view.ink - view.paper) * covered) * light).to_int_clamped(0, 255))
   })
 }
 

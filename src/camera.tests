@@ -20,3 +20,9 @@ test "oil and glare stay within their radius" {
   add_glare(edit row, center: 7, radius: 2)
   expect row == [110, 132, 200, 200, 200, 255, 255, 255]
 }
+
+test "the backdrop shows beyond the label's margins" {
+  view = View { width: 11, pitch: 1.0, wrap_degrees: 0.1, blur: 0.1, backdrop: 5, margin: 2.0 }
+  row = scan([3], View { ..view, paper: 200.5, ink: 70.5, turn_degrees: 0.05 / 3.0 })
+  expect row == [5, 5, 200, 200, 70, 70, 70, 200, 200, 5, 5]
+}

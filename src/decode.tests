@@ -94,3 +94,72 @@ test "glare on an oil stain doesn't turn lot 270106 into lot 283106" {
   expect read_code(before + [10, 17, 5, 12, 5, 6, 12, 23] + after)?.lot == 270_106
   expect read_code(before + [10, 17, 13, 1, 2, 18, 7, 22] + after) is none
 }
+
+// How a label is printed and held, within what README.md allows.
+data Pose { wrap: Wrap, turn: Turn, percent: SpreadPercent, is_upside_down: Bool }
+
+// The picture takes in both margins, and some of what lies beyond them.
+fn Pose.view(self, pitch: Int) -> View {
+  View {
+    width: 110 * pitch,
+    pitch: F64(pitch),
+    wrap_degrees: F64(@wrap),
+    turn_degrees: F64(@turn * @wrap) / 110.0,
+    spread: F64(@percent) / 100.0,
+    paper: 220.0,
+    margin: F64(symbology.printed_margin),
+  }
+}
+
+// The readings in four rows across one oil stain, each with noise of its own.
+fn Pose.read(self, lot: Lot, view: View, seed: u64) -> List<Reading> {
+  var label = camera.scan(printed(lot), view), rng = random.new(seed), readings = List<Reading>()
+  camera.add_oil(edit label, center: rng.below(label.size), radius: rng.between(60, 200))
+  for _ in 0..4 {
+    var row = copy label
+    camera.add_noise(edit row, edit rng)
+    if @is_upside_down { row.reverse() }
+    readings.append(read_row(row))
+  }
+
+  readings
+}
+
+type Pitch = Int where 4 <= it <= 48
+type DarkInk = Int where 0 <= it < 110
+
+test "ink under half as bright as its paper reads at any size, whatever is beyond the margins" (
+  lot: Lot,
+  pose: Pose,
+  pitch: Pitch,
+  ink: DarkInk,
+  backdrop: u8,
+  seed: u64,
+) {
+  readings = pose.read(lot, View { ..pose.view(pitch), ink: F64(ink), backdrop }, seed)
+  expect readings.size >= 2 and readings.all(reading => reading.lot == lot)
+}
+
+type DimPaper = Int where 24 <= it <= 220
+
+test "a label in dim light reads, however bright its backdrop" (
+  lot: Lot,
+  pose: Pose,
+  pitch: Pitch,
+  paper: DimPaper,
+  backdrop: u8,
+) {
+  view = View { ..pose.view(pitch), paper: F64(paper), ink: 0.45 * F64(paper), backdrop }
+  expect lots_in(camera.scan(printed(lot), view)) == [lot]
+}
+
+test "a label reads between stripes of any brightness" (
+  lot: Lot,
+  pitch: Pitch,
+  ink: DarkInk,
+  stripes: List<(u8, u8)>,
+) {
+  view = View { width: 95 * pitch, pitch: F64(pitch), wrap_degrees: 1.0, ink: F64(ink) }
+  beyond = stripes.flat_map(((width, brightness)) => List.filled(width, brightness))
+  expect lots_in(beyond + camera.scan(printed(lot), view) + beyond) == [lot]
+}
