@@ -195,3 +195,27 @@ test "gray ink with the wrong check symbol is unreadable" with scenarios {
     expect read_bottle([row, row]) == CommandResult { exit_code: 1, stdout }
   })
 }
+
+// Each pixel becomes the mean of the five around it.
+fn softened(row: [u8]) -> List<u8> {
+  List.filled_by(row.size, x => {
+    near = row[max(x - 2, 0)..min(x + 3, row.size)]
+    u8(near.sum() / near.size)
+  })
+}
+
+test "pale ink with soft edges brings the warning when it spreads" with scenarios {
+  row = softened(flat_label(symbology.message_for(270_106), pitch: 10, ink: 60, extra: 2))
+  stdout = accepted_as(270_106, "20.0%  ########## over the limit")
+  stderr = "lotcode: warning: the bars are spreading: 20.0% on bottles B1 to B1\n"
+  with_tool(() => {
+    expect read_bottle([row, row]) == CommandResult { exit_code: 1, stdout, stderr }
+  })
+}
+
+test "clean print in pale ink with soft edges shows no spread" with scenarios {
+  row = softened(flat_label(symbology.message_for(270_106), pitch: 10, ink: 60))
+  with_tool(() => {
+    expect read_bottle([row, row]) == CommandResult { stdout: accepted_as(270_106, "0.0%") }
+  })
+}
