@@ -163,3 +163,49 @@ test "a label reads between stripes of any brightness" (
   beyond = stripes.flat_map(((width, brightness)) => List.filled(width, brightness))
   expect lots_in(beyond + camera.scan(printed(lot), view) + beyond) == [lot]
 }
+
+fn spreads_in(lot: Lot, view: View) -> List<Spread> {
+  read_row(camera.scan(printed(lot), view)).map(reading => reading.spread)
+}
+
+// Under 8 pixels a module, rounding edges to whole pixels can alone cost one row a twentieth.
+type FinePitch = Int where 8 <= it <= 64
+type Ink = Int where 0 <= it <= 220
+
+// How wide an edge is, in hundredths of a module.
+type Softness = Int where 10 <= it <= 50
+
+test "ink up to 140 reads, and any that reads shows the spread that black ink would" (
+  lot: Lot,
+  pose: Pose,
+  pitch: FinePitch,
+  ink: Ink,
+  softness: Softness,
+) {
+  black = View { ..pose.view(pitch), ink: 0.0, backdrop: 220, blur: F64(softness * pitch) / 200.0 }
+  in_black = spreads_in(lot, black)[0]
+  spreads = spreads_in(lot, View { ..black, ink: F64(ink) })
+  expect spreads.size == 1 or ink > 140
+  expect spreads.all(spread => (spread - in_black).abs() <= 50)
+}
+
+test "small labels in pale ink show their spread, on average" {
+  view = Pose { wrap: 100, turn: 0, percent: each(0, 30), is_upside_down: false }.view(each(4..8))
+  ink = each(100.0, 120.0, 140.0)
+  var in_black = 0, in_pale = 0
+  for n in 0..10 {
+    black = View { ..view, ink: 0.0, backdrop: 220, turn_degrees: F64(n) - 5.0 }
+    in_black += spreads_in(98_765 * n, black)[0]
+    in_pale += spreads_in(98_765 * n, View { ..black, ink })[0]
+  }
+
+  expect (in_pale - in_black).abs() / 10 <= 25
+}
+
+test "pale ink shows its spread when an edge is nearly a module wide" {
+  percent = each(0, 20)
+  view = View { width: 3800, pitch: 40.0, wrap_degrees: 1.0, paper: 220.0, blur: each(12.0, 15.5) }
+  spreads =
+    spreads_in(270_106, View { ..view, ink: each(120.0, 140.0), spread: F64(percent) / 100.0 })
+  expect (spreads[0] - 10 * percent).abs() <= 50
+}
