@@ -1,5 +1,5 @@
 // Reads the lot codes in one row.
-import ./runs
+import ./runs { Look }
 import ./starts
 import ./symbology {
   Lot, Message, Pattern, Spans, runs_per_code, runs_per_symbol, symbols_per_code,
@@ -86,6 +86,9 @@ fn is_evenly_inked(excess_ink: [F64; symbols_per_code]) -> Bool {
 fn read_code(code: [Size]) -> Reading? {
   require code.size == runs_per_code + 1
 
+  // A bar of no width is an edge with no partner, so damage has hidden one edge or made one up.
+  if code.count(width => width == 0) > 0 { return none }
+
   widths = symbol_widths(code)
   if not follows_a_curve(widths) { return none }
 
@@ -117,12 +120,37 @@ fn read_forward(widths: [Size], edit readings: List<Reading>) {
   }
 }
 
+// The pixels that a code takes at 4 to a module, when it wraps as far as it may.
+const smallest_code = 256
+
+// A label is only too dim for the other looks if all of it is darker than mid gray.
+fn has_dim_stretch(pixels: [u8]) -> Bool {
+  size = smallest_code / 2
+  pixels.chunks(size).any(part => part.size == size and part.all(pixel => pixel < 128))
+}
+
+// This saves time on rows that can't hold the kind of label that a look is for.
+fn is_worth_trying(look: Look, pixels: [u8]) -> Bool {
+  match look {
+    :bold | :sharp | :soft => pixels.size >= runs_per_code
+    :dim => has_dim_stretch(pixels)
+    :blurred => pixels.size >= 4 * smallest_code  // Smaller bars don't survive that much blur.
+  }
+}
+
 // Returns every valid code in the row, whichever way it faces. A bottle that was labeled twice may
 // show two.
 pub fn read_row(row: [u8]) -> List<Reading> {
-  var widths = runs.widths_in(row), readings = List<Reading>()
-  read_forward(widths, edit readings)
-  widths.reverse()
-  read_forward(widths, edit readings)
+  var readings = List<Reading>()
+  for look in Look.all {
+    if not is_worth_trying(look, row) { continue }
+
+    var widths = runs.widths_in(row, look)
+    read_forward(widths, edit readings)
+    widths.reverse()
+    read_forward(widths, edit readings)
+    if not readings.is_empty() { break }
+  }
+
   readings
 }

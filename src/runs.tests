@@ -1,27 +1,63 @@
 import random
 
-// The plain scan, a pixel at a time. It shares no code with the vector one.
-fn plain_widths(row: [u8]) -> List<Size> {
-  darkest: Int = row.min() else return [0]
-  brightest: Int = row.max() else return [0]
-  faint = (brightest - darkest) / 4
-  var widths: List<Size> = [0], in_dark_run = false
-  for x, pixel in row {
-    var low = 255, high = 0
-    for near in row[max(x - 12, 0)..min(x + 13, row.size)] {
-      if near < low { low = near }
-      if near > high { high = near }
-    }
-
-    has_edge = high - low > faint and 2 * low < high
-    is_dark = if has_edge { 2 * Int(pixel) < low + high } else { pixel < darkest + faint }
-    if is_dark != in_dark_run { widths.push(0) }
-    in_dark_run = is_dark
-    widths[widths.size - 1] += 1
+// The darkest and brightest pixels within `reach` of x.
+fn extremes(row: [u8], x: Int, reach: Int) -> (Int, Int) {
+  var low = 255, high = 0
+  for near in row[max(x - reach, 0)..min(x + reach + 1, row.size)] {
+    if near < low { low = near }
+    if near > high { high = near }
   }
 
-  if in_dark_run { widths.push(0) }
-  widths
+  (low, high)
+}
+
+// Whether a pixel is under its window's halfway mark, or none if no edge can be beside it.
+fn plain_is_below(row: [u8], x: Int, look: Look, faint: Int) -> Bool? {
+  (low, high) = extremes(row, x, if look is :blurred { 62 } else { 12 })
+  (near_low, near_high) = extremes(row, x, if look is :blurred { 12 } else { 2 })
+  slope = near_high - near_low
+  change = (Int(row[max(x - 2, 0)]) - row[min(x + 2, row.size - 1)]).abs()
+  passes = match look {
+    :bold => high - low > faint and 2 * low < high
+    :sharp => slope > 16 and 5 * near_low <= 4 * near_high
+    :dim => slope > 3 and 5 * near_low <= 4 * near_high
+    :soft => high - low > faint and 5 * low <= 4 * high
+    :blurred => high - low > faint and 5 * low <= 4 * high and 2 * change <= slope
+  }
+
+  if passes and 5 * slope >= high - low { 2 * Int(row[x]) < low + high } else { none }
+}
+
+// The plain scan, a pixel at a time. It shares no code with the vector one.
+fn plain_widths(row: [u8], look: Look) -> List<Size> {
+  (darkest, brightest) = extremes(row, 0, row.size)
+  sides = List.filled_by(row.size, x => plain_is_below(row, x, look, (brightest - darkest) / 4))
+  var edges = List<(Int, Bool)>()
+  for x in 1..row.size {
+    if sides[x - 1] is some(before) and sides[x] is some(after) and before != after {
+      edges.push((x, after))
+    }
+  }
+
+  // Where each dark run starts and ends.
+  var marks: List<Int> = [0]
+  for i, (x, darkens) in edges {
+    if darkens {
+      (next, darkens_again) = edges.get(i + 1) else (row.size, false)
+      marks.extend([x, if darkens_again { x } else { next }])
+    } else if i == 0 {
+      marks.extend([0, x])
+    } else if not edges[i - 1].1 {
+      marks.extend([x, x])
+    }
+  }
+
+  marks.push(row.size)
+  List.filled_by(marks.size - 1, i => Size(marks[i + 1] - marks[i]))
+}
+
+fn matches_plain_scan(row: [u8]) -> Bool {
+  Look.all.all(look => widths_in(row, look) == plain_widths(row, look))
 }
 
 // Each stretch is a width and a brightness.
@@ -56,27 +92,48 @@ test "paper under oil is light, though it's darker than ink under glare" {
 }
 
 test "any stretches give the plain scan's widths" (stretches: List<(u8, u8)>) {
-  row = row_of(stretches)
-  expect widths_in(row) == plain_widths(row)
+  expect matches_plain_scan(row_of(stretches))
+}
+
+// Each slope is a width, and the brightness that it reaches.
+test "any slopes give the plain scan's widths" (slopes: List<(u8, u8)>) {
+  var row: List<u8> = [128]
+  for (width, target) in slopes {
+    from: Int = row[row.size - 1]
+    for x in 1..=Int(width) { row.push(u8(from + (Int(target) - from) * x / width)) }
+  }
+
+  expect matches_plain_scan(row)
 }
 
 test "noise of every length gives the plain scan's widths" {
   size = each(0..=200)
   var rng = random.new(u64(size))
   row = rng.bytes(size)
-  expect widths_in(row) == plain_widths(row)
+  expect matches_plain_scan(row)
+  expect matches_plain_scan(row.map(pixel => pixel / 12))
 }
 
-test "every pixel is in one run, and both ends are light" (row: List<u8>) {
-  widths = widths_in(row)
+test "every pixel is in one run, and both ends are light" (row: List<u8>, look: Look) {
+  widths = widths_in(row, look)
   expect widths.sum() == row.size and widths.size % 2 == 1
 }
 
-test "a mirrored row has the same runs, backward" (stretches: List<(u8, u8)>) {
+test "a mirrored row has the same runs, backward" (stretches: List<(u8, u8)>, look: Look) {
   row = row_of(stretches)
-  expect widths_in(row.reversed()) == widths_in(row).reversed()
+  expect widths_in(row.reversed(), look) == widths_in(row, look).reversed()
 }
 
 test "the edge of an oil stain isn't a bar" {
   expect widths_in(row_of([(40, 130), (40, 220), (5, 20), (40, 220)])) == [80, 5, 40]
+}
+
+test "a wide gray bar is dark all through, though the glass is darker" {
+  row = row_of([(20, 5), (80, 220), (160, 100), (80, 220), (20, 5)])
+  expect widths_in(row) == [0, 20, 80, 160, 80, 20, 0]
+}
+
+test "a bright backdrop takes nothing from a margin" {
+  row = row_of([(40, 255), (30, 100), (5, 10), (30, 100), (40, 255)])
+  expect widths_in(row) == [40, 0, 30, 5, 30, 0, 40]
 }
