@@ -114,10 +114,30 @@ fn read_code(code: [Size]) -> Reading? {
   Reading.of(message, nearest(1000.0 * excess_ink.sum() / F64(bars_measured)))
 }
 
-fn read_forward(widths: [Size], edit readings: List<Reading>) {
+// A valid code, and the pixels from its first bar to its last.
+type Found { reading: Reading, from: Size, to: Size }
+
+fn read_forward(widths: [Size], edit codes: List<Found>) {
+  var counted: Size = 0, from: Size = 0
   for bar in starts.find(widths) {
-    if read_code(widths[bar..=bar + runs_per_code]) is some(reading) { readings.push(reading) }
+    reading = read_code(widths[bar..=bar + runs_per_code]) else continue
+    from += widths[counted..bar].sum()
+    counted = bar
+    codes.push(Found { reading, from, to: from + widths[bar..bar + runs_per_code].sum() })
   }
+}
+
+fn codes_in(pixels: [u8], look: Look) -> List<Found> {
+  var widths = runs.widths_in(pixels, look), codes = List<Found>()
+  read_forward(widths, edit codes)
+  forward = codes.size
+  widths.reverse()
+  read_forward(widths, edit codes)
+  for edit code in codes[forward..] {
+    (code.from, code.to) = (pixels.size - code.to, pixels.size - code.from)
+  }
+
+  codes
 }
 
 // The pixels that a code takes at 4 to a module, when it wraps as far as it may.
@@ -138,19 +158,37 @@ fn is_worth_trying(look: Look, pixels: [u8]) -> Bool {
   }
 }
 
+// Tries each look until one finds a code. The later looks then get the gaps beside its codes, since
+// a second label may be in other ink.
+fn read_part(pixels: [u8], looks: [Look], edit readings: List<Reading>) {
+  for index, look in looks {
+    if not is_worth_trying(look, pixels) { continue }
+
+    var codes = codes_in(pixels, look), at: Size = 0
+    if codes.is_empty() { continue }
+
+    for code in codes { readings.push(code.reading) }
+    codes.sort_by(code => code.from)
+    for code in codes {
+      if code.from > at {
+        read_gap(pixels[at..code.from], looks[index + 1..], edit readings)
+      }
+
+      at = code.to
+    }
+
+    return read_gap(pixels[at..], looks[index + 1..], edit readings)
+  }
+}
+
+fn read_gap(gap: [u8], looks: [Look], edit readings: List<Reading>) {
+  if gap.size >= smallest_code { read_part(gap, looks, edit readings) }
+}
+
 // Returns every valid code in the row, whichever way it faces. A bottle that was labeled twice may
 // show two.
 pub fn read_row(row: [u8]) -> List<Reading> {
   var readings = List<Reading>()
-  for look in Look.all {
-    if not is_worth_trying(look, row) { continue }
-
-    var widths = runs.widths_in(row, look)
-    read_forward(widths, edit readings)
-    widths.reverse()
-    read_forward(widths, edit readings)
-    if not readings.is_empty() { break }
-  }
-
+  read_part(row, Look.all, edit readings)
   readings
 }

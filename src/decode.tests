@@ -209,3 +209,25 @@ test "pale ink shows its spread when an edge is nearly a module wide" {
     spreads_in(270_106, View { ..view, ink: each(120.0, 140.0), spread: F64(percent) / 100.0 })
   expect (spreads[0] - 10 * percent).abs() <= 50
 }
+
+type ReadableInk = Int where 0 <= it <= 140
+data Label { lot: Lot, pose: Pose, pitch: FinePitch, ink: ReadableInk }
+type Labels = List<Label> where it.size <= 4
+
+test "each label in a row is read once, whatever the others' inks" (labels: Labels) {
+  row = labels.flat_map(label => {
+    view = View { ..label.pose.view(label.pitch), ink: F64(label.ink) }
+    pixels = camera.scan(printed(label.lot), view)
+    if label.pose.is_upside_down { pixels.reversed() } else { pixels }
+  })
+
+  expect lots_in(row).sorted() == labels.map(label => label.lot).sorted()
+}
+
+test "the smallest label in pale ink is read beside a black one" {
+  black = camera.scan(printed(111_111), View {})
+  pale =
+    camera.scan(printed(222_222), View { width: 290, pitch: 4.0, wrap_degrees: 110.0, ink: 120.0 })
+  row = each(black + pale, pale + black)
+  expect lots_in(each(row, row.reversed())) == [111_111, 222_222]
+}
