@@ -72,11 +72,11 @@ inline fn nearest(length: F64) -> Int {
   length.round().to_int() else panic("a length inside a symbol is finite")
 }
 
-// Spread widens all bars alike. If a symbol's two bars are each a module further out than those of
-// the symbol before, damage has given it another symbol's spans.
+// Spread widens all bars alike. If a symbol's two bars are each three quarters of a module further
+// out than those of the symbol before, damage has given it another symbol's spans.
 fn is_evenly_inked(excess_ink: [F64; symbols_per_code]) -> Bool {
   for i in 1..symbols_per_code {
-    if (excess_ink[i] - excess_ink[i - 1]).abs() >= 2.0 { return false }
+    if (excess_ink[i] - excess_ink[i - 1]).abs() >= 1.5 { return false }
   }
 
   true

@@ -231,3 +231,10 @@ test "the smallest label in pale ink is read beside a black one" {
   row = each(black + pale, pale + black)
   expect lots_in(each(row, row.reversed())) == [111_111, 222_222]
 }
+
+test "two glints on gray ink don't turn lot 270106 into lot 270036" {
+  var row = camera.scan(printed(270_106), View { ink: 105.0, backdrop: 5 })
+  camera.add_glare(edit row, center: 322, radius: 10)
+  camera.add_glare(edit row, center: 346, radius: 9)
+  expect lots_in(row) == []
+}
