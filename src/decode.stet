@@ -181,8 +181,11 @@ fn read_part(pixels: [u8], looks: [Look], edit readings: List<Reading>) {
   }
 }
 
+// Most gaps are just a margin and some glass, which aren't worth more looks.
 fn read_gap(gap: [u8], looks: [Look], edit readings: List<Reading>) {
-  if gap.size >= smallest_code { read_part(gap, looks, edit readings) }
+  if gap.size >= smallest_code and runs.may_hold_stripes(gap, smallest_code) {
+    read_part(gap, looks, edit readings)
+  }
 }
 
 // Returns every valid code in the row, whichever way it faces. A bottle that was labeled twice may

@@ -30,15 +30,14 @@ pub table Look | strip: StripWidth {
 const usual_noise: u8 = 16
 const dim_noise: u8 = 3
 
-// A window's contrast is faint, and taken for noise or shading, up to a quarter of the row's.
-inline fn faint_in(row: [u8]) -> u8 {
+inline fn contrast_in(row: [u8]) -> u8 {
   var darkest: u8 = 255, brightest: u8 = 0
   for pixel in row {
     darkest = min(darkest, pixel)
     brightest = max(brightest, pixel)
   }
 
-  (brightest - darkest) / 4
+  brightest - darkest
 }
 
 // Repeats the end pixels, which changes no window's extremes, so that every block is whole.
@@ -131,7 +130,9 @@ simd fn edges_in(row: [u8], look: Look) -> List<Block> {
   pixels = padded(row, reach, whole_blocks + 2 * reach)
   var (lows, highs) = widened(pixels, pixels, 1)
   if look.strip > 5 { (lows, highs) = widened(lows, highs, 5) }
-  faint = faint_in(pixels[..whole_blocks])
+
+  // A window's contrast is faint, and taken for noise or shading, up to a quarter of the row's.
+  faint = contrast_in(pixels[..whole_blocks]) / 4
 
   var blocks = List.filled(row.size.ceil_div(lanes), Block { edges: 0, below: 0 })
   var last_below: u64 = 0, last_at_edge: u64 = 0
@@ -183,4 +184,15 @@ pub fn widths_in(row: [u8], look: Look = :bold) -> List<Size> {
   widths.push(row.size - run_start)
   if in_dark_run { widths.push(0) }
   widths
+}
+
+// Whether enough of the row has more contrast than noise to hold `size` pixels of stripes.
+pub simd fn may_hold_stripes(row: [u8], size: Size) -> Bool {
+  var busy = 0
+  for at in 0..row.size by lanes {
+    // Blocks overlap, so that an edge can't fall between two.
+    if contrast_in(row[at..min(at + lanes + 1, row.size)]) > usual_noise { busy += 1 }
+  }
+
+  busy * lanes >= size
 }

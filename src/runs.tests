@@ -137,3 +137,10 @@ test "a bright backdrop takes nothing from a margin" {
   row = row_of([(40, 255), (30, 100), (5, 10), (30, 100), (40, 255)])
   expect widths_in(row) == [40, 0, 30, 5, 30, 0, 40]
 }
+
+test "a margin and glass hold no stripes, and wide bars do, wherever they start" {
+  expect not may_hold_stripes(row_of([(60, 220), (250, 5), (250, 17), (250, 5)]), 256)
+
+  bars = row_of([(64, 140), (64, 220), (64, 140), (64, 220)])
+  expect may_hold_stripes(List.filled(each(1..=64), u8(220)) + bars, 256)
+}
