@@ -1,11 +1,7 @@
 # Notes
 
 ## Open questions
-- SPEC.md gives neither the bar code nor the scanner's file format, so both are invented here, and README.md describes them. Do labels or a scanner exist already that they have to match?
-- How does the line tell one bottle from another? Here each scan carries its bottle's name, and scans with the same name are the same bottle.
-- May the two rows that agree come from different scans of a bottle? Here they may not, since a scan that was sent twice would then confirm itself.
-- Should one valid row that disagrees with many others send the bottle for inspection? Here it does: there is no majority vote.
-- How much spread deserves a warning? The default is a guess: bars that are over 10% of a module too wide, on average over 50 bottles.
+- Should edges be measured to a fraction of a pixel? They're whole pixels, so under 8 pixels a module, or where all of a label's edges fall halfway across a pixel, rounding can put one row's spread in pale ink more than a twentieth of a module from black ink's. Finer edges would change the spreads that black ink reports.
 
 ## Rules that must always hold
 1. No code is accepted unless its check symbol is right.
@@ -13,10 +9,13 @@
 3. A bottle with conflicting valid readings goes for inspection, and is counted in no lot.
 4. Each bottle is counted once, however often it is scanned.
 5. The run widths are the ones that a plain scan, pixel by pixel, would find.
-6. A good label reads as its own lot, in either direction and around the bottle's curve.
-7. Spreading ink brings a warning while the labels can still be read, and clean print brings none.
+6. A good label reads as its own lot, in either direction and around the bottle's curve, however dark the glass beside it. If its ink is under half as bright as its paper, that holds from 4 to at least 40 pixels a module, whatever lies beyond its margins.
+7. Spreading ink brings a warning while the labels can still be read, whether it's black or pale, and clean print brings none.
+8. An accepted label shows the spread that it would in black ink, to within a twentieth of a module.
+9. Ink up to 140 on paper at 220 reads, if there's no glass in the picture.
 
 ## Other rules
+- Two rows only agree within one scan, and one valid row that disagrees with any number of others sends the bottle for inspection.
 - A later scan can get an unreadable bottle accepted, or send an accepted one for inspection. Nothing clears a conflict.
 - A row that shows the same code twice is still one row. One that shows two different codes is a conflict.
 - Names are compared exactly, apart from spaces at their ends, and are remembered only within one run.
@@ -25,3 +24,5 @@
 - A last period that's short reaches back into the one before, so it averages as many bottles as the others, if there are that many.
 - There's a warning for each period that's over the limit when the one before wasn't. Bars that are too thin show as a negative spread, and bring no warning.
 - A margin has to look at least 5 modules wide, measured by the guard beside it.
+- A code is refused if one symbol's bars are each three quarters of a module wider or thinner than the spread of the symbol beside it would make them.
+- Beside a code that was read, a second one in other ink is only looked for if it has 4 pixels a module, and its ink is more than 16 levels darker than its paper.

@@ -47,6 +47,10 @@ A scan is a binary PGM picture with a comment that names its bottle. Scans follo
 
 Rows have to cross the whole code and its margins. Give the narrowest bar at least 4 pixels where it faces the camera. The code may wrap about 110° around the bottle.
 
+**Ink** has to be under half as bright as its paper to be sure of reading. It then reads from 4 to at least 40 pixels a module, whatever lies beyond the margins, so long as it's several levels darker than the paper and stands clear of the scanner's noise. Paler ink reads up to 140 on paper at 220, though oil may hide it if its edges are soft. Ink that's paler still may be unreadable.
+
+**Brightness has to be in proportion to light,** so turn off the camera's gamma curve. A scan doesn't tell its gamma, and the curve hides spread: at gamma 2.2, 20% shows as about 8%.
+
 ## The code
 A lot has six digits. Widths are in modules, the width of the narrowest bar. In order, a label has a margin of 10, a guard, the six digits, a check symbol, another guard, a bar of 3 and a margin of 10. The check symbol is (1·d₁ + 2·d₂ + … + 6·d₆) mod 11. Each symbol is a bar, a space, a bar and a space, of these widths:
 
@@ -65,9 +69,12 @@ Proved:
 
 Only tested:
 - The vector code finds the same run widths, margins and start patterns as plain scans, which are kept in the tests.
-- Turning runs into symbols in either direction, and measuring the spread. Those tests use a simulated camera with curve, shade, blur, oil, glare and noise. No real scanner has been tried.
+- Turning runs into symbols in either direction, and measuring the spread. Those tests use a simulated camera with curve, shade, blur, oil, glare and noise, and with inks and backdrops of any brightness. No real scanner has been tried.
+- Pale ink shows the spread that black ink would, to a twentieth of a module. That's tested for each row from 8 pixels a module up, and on average below that.
 - Reading the files, passing each row's readings to its bottle, forming the periods, when the warning is printed, and the report.
 
-Damage to two symbols can still fool the check symbol. In a sample of 1.5 million bottles, 2 of the 12 million rows were misread, which sent those bottles for inspection. A fault that's the same in every readable row would be accepted.
+Damage to two symbols can still fool the check symbol. No row was seen to be misread in a sample of 1.5 million bottles, but with two spots of glare on every code, about 1 row in 100,000 is. A fault that's the same in every readable row would be accepted.
 
-One core reads 150,000 sample bottles (772 MB) in about 0.6 s and 37 MB. Memory grows with the number of bottles, since each name is kept.
+Edges are rounded to whole pixels. At 4 pixels a module, with oil, noise and a steep curve, that loses about 2 good rows in 1,000, and in ink at 140 it puts 7 rows in 100 more than a twentieth from black ink's spread. Bottles and periods average that out, unless every edge falls halfway across a pixel.
+
+One core reads 150,000 sample bottles (772 MB) in about 0.9 s and 37 MB. A row with pale ink or no code takes about twice as long as one with black ink, since it's searched in several ways. Memory grows with the number of bottles, since each name is kept.
