@@ -1,5 +1,6 @@
 import random
 import ./camera { View }
+import ./plain
 
 fn printed(lot: Lot) -> List<u8> { symbology.modules_for(symbology.message_for(lot)) }
 
@@ -237,4 +238,44 @@ test "two glints on gray ink don't turn lot 270106 into lot 270036" {
   camera.add_glare(edit row, center: 322, radius: 10)
   camera.add_glare(edit row, center: 346, radius: 9)
   expect lots_in(row) == []
+}
+
+// A label of any size, ink and sharpness. It's often too damaged or too pale to read.
+fn any_label(edit rng: random.Rng) -> List<u8> {
+  pitch = if rng.chance(0.2) { 10.0 + 20.0 * rng.float() } else { 2.0 + 6.0 * rng.float() }
+  paper = if rng.chance(0.2) { 20.0 + 100.0 * rng.float() } else { 220.0 }
+  view = View {
+    width: (pitch * (70.0 + 70.0 * rng.float())).to_int_clamped(0, 5000),
+    pitch,
+    wrap_degrees: 10.0 + 120.0 * rng.float(),
+    spread: 0.8 * rng.float() - 0.3,
+    paper,
+    ink: 0.8 * paper * rng.float(),
+    backdrop: u8(rng.below(256)),
+    margin: 4.0 + 8.0 * rng.float(),
+    blur: 0.1 + 0.4 * pitch * rng.float(),
+  }
+
+  var row = camera.scan(printed(rng.below(1_000_000)), view)
+  if rng.chance(0.5) {
+    camera.add_oil(edit row, rng.below(row.size), rng.between(20, 200))
+  }
+
+  if rng.chance(0.3) {
+    camera.add_glare(edit row, rng.below(row.size), rng.between(1, 12))
+  }
+
+  if rng.chance(0.5) { camera.add_noise(edit row, edit rng) }
+  if rng.chance(0.5) { row.reverse() }
+  row
+}
+
+fn in_order(readings: [Reading]) -> List<(Lot, Spread)> {
+  readings.map(reading => (reading.lot, reading.spread)).sorted()
+}
+
+test "any row of labels reads as it does the plain way" (seed: u64) {
+  var rng = random.new(seed), row = any_label(edit rng)
+  for _ in 0..rng.below(3) { row.append(any_label(edit rng)) }
+  expect in_order(read_row(row)) == in_order(plain.read_row(row))
 }

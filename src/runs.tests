@@ -1,63 +1,8 @@
 import random
-
-// The darkest and brightest pixels within `reach` of x.
-fn extremes(row: [u8], x: Int, reach: Int) -> (Int, Int) {
-  var low = 255, high = 0
-  for near in row[max(x - reach, 0)..min(x + reach + 1, row.size)] {
-    if near < low { low = near }
-    if near > high { high = near }
-  }
-
-  (low, high)
-}
-
-// Whether a pixel is under its window's halfway mark, or none if no edge can be beside it.
-fn plain_is_below(row: [u8], x: Int, look: Look, faint: Int) -> Bool? {
-  (low, high) = extremes(row, x, if look is :blurred { 62 } else { 12 })
-  (near_low, near_high) = extremes(row, x, if look is :blurred { 12 } else { 2 })
-  slope = near_high - near_low
-  change = (Int(row[max(x - 2, 0)]) - row[min(x + 2, row.size - 1)]).abs()
-  passes = match look {
-    :bold => high - low > faint and 2 * low < high
-    :sharp => slope > 16 and 5 * near_low <= 4 * near_high
-    :dim => slope > 3 and 5 * near_low <= 4 * near_high
-    :soft => high - low > faint and 5 * low <= 4 * high
-    :blurred => high - low > faint and 5 * low <= 4 * high and 2 * change <= slope
-  }
-
-  if passes and 5 * slope >= high - low { 2 * Int(row[x]) < low + high } else { none }
-}
-
-// The plain scan, a pixel at a time. It shares no code with the vector one.
-fn plain_widths(row: [u8], look: Look) -> List<Size> {
-  (darkest, brightest) = extremes(row, 0, row.size)
-  sides = List.filled_by(row.size, x => plain_is_below(row, x, look, (brightest - darkest) / 4))
-  var edges = List<(Int, Bool)>()
-  for x in 1..row.size {
-    if sides[x - 1] is some(before) and sides[x] is some(after) and before != after {
-      edges.push((x, after))
-    }
-  }
-
-  // Where each dark run starts and ends.
-  var marks: List<Int> = [0]
-  for i, (x, darkens) in edges {
-    if darkens {
-      (next, darkens_again) = edges.get(i + 1) else (row.size, false)
-      marks.extend([x, if darkens_again { x } else { next }])
-    } else if i == 0 {
-      marks.extend([0, x])
-    } else if not edges[i - 1].1 {
-      marks.extend([x, x])
-    }
-  }
-
-  marks.push(row.size)
-  List.filled_by(marks.size - 1, i => Size(marks[i + 1] - marks[i]))
-}
+import ./plain
 
 fn matches_plain_scan(row: [u8]) -> Bool {
-  Look.all.all(look => widths_in(row, look) == plain_widths(row, look))
+  Look.all.all(look => widths_in(row, look) == plain.widths_in(row, look))
 }
 
 // Each stretch is a width and a brightness.

@@ -1,17 +1,5 @@
 import random
-
-fn plain_find(runs: [Size]) -> List<Size> {
-  var found = List<Size>()
-  for bar in 1..runs.size - 37 by 2 {
-    pitch = F64(runs[bar..bar + 4].sum()) / 8.0
-    if F64(runs[bar - 1]) < 5.0 * pitch { continue }
-    if (F64(runs[bar] + runs[bar + 1]) - 4.0 * pitch).abs() >= pitch { continue }
-    if (F64(runs[bar + 1] + runs[bar + 2]) - 3.0 * pitch).abs() >= pitch { continue }
-    found.push(bar)
-  }
-
-  found
-}
+import ./plain
 
 fn label(lot: symbology.Lot, margin: Size) -> List<Size> {
   var runs: List<Size> = [margin]
@@ -36,5 +24,5 @@ test "the vector search finds what a plain one does" (seed: u64, size: u8) {
     runs.push(if rng.chance(0.2) { rng.below(40) } else { rng.below(8) })
   }
 
-  expect find(runs) == plain_find(runs)
+  expect find(runs) == plain.first_bars(runs)
 }

@@ -1,0 +1,265 @@
+// The plain way to read a row: a pixel, a run and a symbol at a time. The tests compare the vector
+// code with this, so it must share none of that code.
+import ./decode { Reading }
+import ./runs { Look }
+import ./symbology { Message, Pattern, Spans, runs_per_code, runs_per_symbol, symbols_per_code }
+
+// The darkest and brightest pixels within `reach` of x.
+fn extremes(row: [u8], x: Int, reach: Int) -> (Int, Int) {
+  var low = 255, high = 0
+  for near in row[max(x - reach, 0)..min(x + reach + 1, row.size)] {
+    if near < low { low = near }
+    if near > high { high = near }
+  }
+
+  (low, high)
+}
+
+// Whether a pixel is under its window's halfway mark, or none if no edge can be beside it.
+fn is_below(row: [u8], x: Int, look: Look, faint: Int) -> Bool? {
+  (low, high) = extremes(row, x, if look is :blurred { 62 } else { 12 })
+  (near_low, near_high) = extremes(row, x, if look is :blurred { 12 } else { 2 })
+  slope = near_high - near_low
+  change = (Int(row[max(x - 2, 0)]) - row[min(x + 2, row.size - 1)]).abs()
+  passes = match look {
+    :bold => high - low > faint and 2 * low < high
+    :sharp => slope > 16 and 5 * near_low <= 4 * near_high
+    :dim => slope > 3 and 5 * near_low <= 4 * near_high
+    :soft => high - low > faint and 5 * low <= 4 * high
+    :blurred => high - low > faint and 5 * low <= 4 * high and 2 * change <= slope
+  }
+
+  if passes and 5 * slope >= high - low { 2 * Int(row[x]) < low + high } else { none }
+}
+
+// The plain scan, a pixel at a time. It returns the runs' widths: light, dark, light and so on. The
+// first and last runs are light, and have no width if the row is dark at that end. An edge with no
+// partner, like a label's against a brighter backdrop, is a dark run of no width.
+pub fn widths_in(row: [u8], look: Look) -> List<Size> {
+  (darkest, brightest) = extremes(row, 0, row.size)
+  sides = List.filled_by(row.size, x => is_below(row, x, look, (brightest - darkest) / 4))
+  var edges = List<(Int, Bool)>()
+  for x in 1..row.size {
+    if sides[x - 1] is some(before) and sides[x] is some(after) and before != after {
+      edges.push((x, after))
+    }
+  }
+
+  // Where each dark run starts and ends.
+  var marks: List<Int> = [0]
+  for i, (x, darkens) in edges {
+    if darkens {
+      (next, darkens_again) = edges.get(i + 1) else (row.size, false)
+      marks.extend([x, if darkens_again { x } else { next }])
+    } else if i == 0 {
+      marks.extend([0, x])
+    } else if not edges[i - 1].1 {
+      marks.extend([x, x])
+    }
+  }
+
+  marks.push(row.size)
+  List.filled_by(marks.size - 1, i => Size(marks[i + 1] - marks[i]))
+}
+
+// The index of each bar that follows a margin, begins a start pattern and has room for a code.
+pub fn first_bars(runs: [Size]) -> List<Size> {
+  var found = List<Size>()
+  for bar in 1..runs.size - 37 by 2 {
+    pitch = F64(runs[bar..bar + 4].sum()) / 8.0
+    if F64(runs[bar - 1]) < 5.0 * pitch { continue }
+    if (F64(runs[bar] + runs[bar + 1]) - 4.0 * pitch).abs() >= pitch { continue }
+    if (F64(runs[bar + 1] + runs[bar + 2]) - 3.0 * pitch).abs() >= pitch { continue }
+    found.push(bar)
+  }
+
+  found
+}
+
+// A symbol as it would look on a flat label: its spans, and its two bars' total width in modules.
+type Shape { spans: Spans, ink: F64 }
+
+fn Shape.excess_ink(self, printed: Pattern) -> F64 { @ink - F64(printed[0]) - F64(printed[2]) }
+
+// Each symbol's width in pixels.
+type SymbolWidths = [F64; symbols_per_code]
+
+fn symbol_widths(code: [Size]) -> SymbolWidths {
+  var widths: SymbolWidths = [0.0; symbols_per_code]
+  for i in 0..symbols_per_code {
+    widths[i] = F64(code[i * runs_per_symbol..][..runs_per_symbol].sum())
+  }
+
+  widths
+}
+
+// On a bottle, each symbol is within a module of its neighbors' average width. Glare that hides the
+// edge between two symbols breaks this. It changes them both, which the check symbol can miss.
+fn follows_a_curve(widths: SymbolWidths) -> Bool {
+  for i in 1..symbols_per_code - 1 {
+    expected = (widths[i - 1] + widths[i + 1]) / 2.0
+    if (widths[i] - expected).abs() >= widths[i] / F64(symbology.modules_per_symbol) {
+      return false
+    }
+  }
+
+  true
+}
+
+// Undoes the bottle's curve for one symbol. Its own width gives the scale there, and its neighbors'
+// widths give the rate at which the scale changes across it.
+fn flatten(code: [Size], widths: SymbolWidths, index: Size) -> Shape {
+  (previous, next) = (max(index - 1, 0), min(index + 1, symbols_per_code - 1))
+  growth = (widths[next] - widths[previous]) / F64(next - previous)
+  scale = 1.0 / widths[index]
+  bend = growth * scale / 2.0
+
+  var edges = [0.0; 3], pixels = 0.0
+  for k in 0..3 {
+    pixels += F64(code[index * runs_per_symbol + k])
+    share = pixels * scale
+    edges[k] = (share + bend * share * (1.0 - share)) * F64(symbology.modules_per_symbol)
+  }
+
+  [first_end, second_start, second_end] = edges
+  Shape {
+    spans: Spans { leading: nearest(second_start), trailing: nearest(second_end - first_end) },
+    ink: first_end + second_end - second_start,
+  }
+}
+
+fn nearest(length: F64) -> Int {
+  length.round().to_int() else panic("a length inside a symbol is finite")
+}
+
+// Spread widens all bars alike. If a symbol's two bars are each three quarters of a module further
+// out than those of the symbol before, damage has given it another symbol's spans.
+fn is_evenly_inked(excess_ink: [F64; symbols_per_code]) -> Bool {
+  for i in 1..symbols_per_code {
+    if (excess_ink[i] - excess_ink[i - 1]).abs() >= 1.5 { return false }
+  }
+
+  true
+}
+
+// `code` is a code's runs from its first bar, and then the light run after its end bar.
+pub fn read_code(code: [Size]) -> Reading? {
+  require code.size == runs_per_code + 1
+
+  // A bar of no width is an edge with no partner, so damage has hidden one edge or made one up.
+  if code.count(width => width == 0) > 0 { return none }
+
+  widths = symbol_widths(code)
+  if not follows_a_curve(widths) { return none }
+
+  last = symbols_per_code - 1
+  if 8 * code[runs_per_code] < 5 * nearest(widths[last]) { return none }
+
+  var message: Message = [0; symbology.message_size], excess_ink = [0.0; symbols_per_code]
+  for index in 0..symbols_per_code {
+    shape = flatten(code, widths, index)
+    if index == 0 or index == last {
+      if shape.spans != symbology.spans_of(symbology.guard) { return none }
+      excess_ink[index] = shape.excess_ink(symbology.guard)
+    } else {
+      value = try symbology.value_of(shape.spans)
+      message[index - 1] = value
+      excess_ink[index] = shape.excess_ink(symbology.patterns[value])
+    }
+  }
+
+  if not is_evenly_inked(excess_ink) { return none }
+
+  bars_measured = 2 * symbols_per_code
+  Reading.of(message, nearest(1000.0 * excess_ink.sum() / F64(bars_measured)))
+}
+
+// A valid code, and the pixels from its first bar to its last.
+type Found { reading: Reading, from: Size, to: Size }
+
+fn read_forward(widths: [Size], edit codes: List<Found>) {
+  var counted: Size = 0, from: Size = 0
+  for bar in first_bars(widths) {
+    reading = read_code(widths[bar..=bar + runs_per_code]) else continue
+    from += widths[counted..bar].sum()
+    counted = bar
+    codes.push(Found { reading, from, to: from + widths[bar..bar + runs_per_code].sum() })
+  }
+}
+
+fn codes_in(pixels: [u8], look: Look) -> List<Found> {
+  var widths = widths_in(pixels, look), codes = List<Found>()
+  read_forward(widths, edit codes)
+  forward = codes.size
+  widths.reverse()
+  read_forward(widths, edit codes)
+  for edit code in codes[forward..] {
+    (code.from, code.to) = (pixels.size - code.to, pixels.size - code.from)
+  }
+
+  codes
+}
+
+// The pixels that a code takes at 4 to a module, when it wraps as far as it may.
+const smallest_code = 256
+
+// A label is only too dim for the other looks if all of it is darker than mid gray.
+fn has_dim_stretch(pixels: [u8]) -> Bool {
+  size = smallest_code / 2
+  pixels.chunks(size).any(part => part.size == size and part.all(pixel => pixel < 128))
+}
+
+// This saves time on rows that can't hold the kind of label that a look is for.
+fn is_worth_trying(look: Look, pixels: [u8]) -> Bool {
+  match look {
+    :bold | :sharp | :soft => pixels.size >= runs_per_code
+    :dim => has_dim_stretch(pixels)
+    :blurred => pixels.size >= 4 * smallest_code  // Smaller bars don't survive that much blur.
+  }
+}
+
+// Tries each look until one finds a code. The later looks then get the gaps beside its codes, since
+// a second label may be in other ink.
+fn read_part(pixels: [u8], looks: [Look], edit readings: List<Reading>) {
+  for index, look in looks {
+    if not is_worth_trying(look, pixels) { continue }
+
+    var codes = codes_in(pixels, look), at: Size = 0
+    if codes.is_empty() { continue }
+
+    for code in codes { readings.push(code.reading) }
+    codes.sort_by(code => code.from)
+    for code in codes {
+      if code.from > at {
+        read_gap(pixels[at..code.from], looks[index + 1..], edit readings)
+      }
+
+      at = code.to
+    }
+
+    return read_gap(pixels[at..], looks[index + 1..], edit readings)
+  }
+}
+
+fn may_hold_stripes(gap: [u8]) -> Bool {
+  var busy = 0
+  for at in 0..gap.size by 64 {
+    (low, high) = extremes(gap, at + 32, reach: 32)
+    if high - low > 16 { busy += 1 }
+  }
+
+  busy >= 4
+}
+
+// Most gaps are just a margin and some glass, which aren't worth more looks.
+fn read_gap(gap: [u8], looks: [Look], edit readings: List<Reading>) {
+  if gap.size >= smallest_code and may_hold_stripes(gap) { read_part(gap, looks, edit readings) }
+}
+
+// Returns every valid code in the row, whichever way it faces. A bottle that was labeled twice may
+// show two.
+pub fn read_row(row: [u8]) -> List<Reading> {
+  var readings = List<Reading>()
+  read_part(row, Look.all, edit readings)
+  readings
+}
