@@ -1,9 +1,6 @@
 // Combines a bottle's rows, from all of its scans, into a verdict.
-import ./decode { Reading }
+import ./decode { Sighting }
 import ./symbology { Lot }
-
-// A valid reading, and the row of its scan that it came from.
-pub data Sighting { row: Size, reading: Reading }
 
 pub type Verdict = accepted(Lot) | no_valid_row | one_valid_row | conflict
 

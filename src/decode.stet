@@ -1,156 +1,32 @@
-// Reads the lot codes in one row.
-import ./runs { Look }
-import ./starts
-import ./symbology {
-  Lot, Message, Pattern, Spans, runs_per_code, runs_per_symbol, symbols_per_code,
-}
+// Reads the lot codes in a scan's rows, by trying each look on what the earlier ones left.
+import masks
+import ./codes { Candidate, Reading }
+import ./runs { Finder, Look, Stretch }
+import ./starts { edges_per_code }
+import ./symbology { runs_per_code }
 
-// How much wider than designed a code's bars are, in thousandths of a module.
-pub type Spread = Int where -8000 <= it <= 8000
+// A valid reading, and the row of its scan that it came from.
+pub data Sighting { row: Size, reading: Reading }
 
-pub type Reading { message: Message, pub readonly lot: Lot, pub readonly spread: Spread }
-  // There's no reading without the right check symbol.
-  claim symbology.lot_of(@message) == @lot
-
-pub fn Reading.of(message: Message, spread: Spread) -> Reading? {
-  Reading { message, lot: try symbology.lot_of(message), spread }
-}
-
-// A symbol as it would look on a flat label: its spans, and its two bars' total width in modules.
-type Shape { spans: Spans, ink: F64 }
-
-fn Shape.excess_ink(self, printed: Pattern) -> F64 { @ink - F64(printed[0]) - F64(printed[2]) }
-
-// Each symbol's width in pixels.
-type SymbolWidths = [F64; symbols_per_code]
-
-fn symbol_widths(code: [Size]) -> SymbolWidths {
-  var widths: SymbolWidths = [0.0; symbols_per_code]
-  for i in 0..symbols_per_code {
-    widths[i] = F64(code[i * runs_per_symbol..][..runs_per_symbol].sum())
-  }
-
-  widths
-}
-
-// On a bottle, each symbol is within a module of its neighbors' average width. Glare that hides the
-// edge between two symbols breaks this. It changes them both, which the check symbol can miss.
-fn follows_a_curve(widths: SymbolWidths) -> Bool {
-  for i in 1..symbols_per_code - 1 {
-    expected = (widths[i - 1] + widths[i + 1]) / 2.0
-    if (widths[i] - expected).abs() >= widths[i] / F64(symbology.modules_per_symbol) {
-      return false
-    }
-  }
-
-  true
-}
-
-// Undoes the bottle's curve for one symbol. Its own width gives the scale there, and its neighbors'
-// widths give the rate at which the scale changes across it.
-inline fn flatten(code: [Size], widths: SymbolWidths, index: Size) -> Shape {
-  (previous, next) = (max(index - 1, 0), min(index + 1, symbols_per_code - 1))
-  growth = (widths[next] - widths[previous]) / F64(next - previous)
-  scale = 1.0 / widths[index]
-  bend = growth * scale / 2.0
-
-  var edges = [0.0; 3], pixels = 0.0
-  for k in 0..3 {
-    pixels += F64(code[index * runs_per_symbol + k])
-    share = pixels * scale
-    edges[k] = (share + bend * share * (1.0 - share)) * F64(symbology.modules_per_symbol)
-  }
-
-  [first_end, second_start, second_end] = edges
-  Shape {
-    spans: Spans { leading: nearest(second_start), trailing: nearest(second_end - first_end) },
-    ink: first_end + second_end - second_start,
-  }
-}
-
-inline fn nearest(length: F64) -> Int {
-  length.round().to_int() else panic("a length inside a symbol is finite")
-}
-
-// Spread widens all bars alike. If a symbol's two bars are each three quarters of a module further
-// out than those of the symbol before, damage has given it another symbol's spans.
-fn is_evenly_inked(excess_ink: [F64; symbols_per_code]) -> Bool {
-  for i in 1..symbols_per_code {
-    if (excess_ink[i] - excess_ink[i - 1]).abs() >= 1.5 { return false }
-  }
-
-  true
-}
-
-// `code` is a code's runs from its first bar, and then the light run after its end bar.
-fn read_code(code: [Size]) -> Reading? {
-  require code.size == runs_per_code + 1
-
-  // A bar of no width is an edge with no partner, so damage has hidden one edge or made one up.
-  if code.count(width => width == 0) > 0 { return none }
-
-  widths = symbol_widths(code)
-  if not follows_a_curve(widths) { return none }
-
-  last = symbols_per_code - 1
-  if not starts.is_margin(code[runs_per_code], nearest(widths[last])) { return none }
-
-  var message: Message = [0; symbology.message_size], excess_ink = [0.0; symbols_per_code]
-  for index in 0..symbols_per_code {
-    shape = flatten(code, widths, index)
-    if index == 0 or index == last {
-      if shape.spans != symbology.spans_of(symbology.guard) { return none }
-      excess_ink[index] = shape.excess_ink(symbology.guard)
-    } else {
-      value = try symbology.value_of(shape.spans)
-      message[index - 1] = value
-      excess_ink[index] = shape.excess_ink(symbology.patterns[value])
-    }
-  }
-
-  if not is_evenly_inked(excess_ink) { return none }
-
-  bars_measured = 2 * symbols_per_code
-  Reading.of(message, nearest(1000.0 * excess_ink.sum() / F64(bars_measured)))
-}
-
-// A valid code, and the pixels from its first bar to its last.
-type Found { reading: Reading, from: Size, to: Size }
-
-fn read_forward(widths: [Size], edit codes: List<Found>) {
-  var counted: Size = 0, from: Size = 0
-  for bar in starts.find(widths) {
-    reading = read_code(widths[bar..=bar + runs_per_code]) else continue
-    from += widths[counted..bar].sum()
-    counted = bar
-    codes.push(Found { reading, from, to: from + widths[bar..bar + runs_per_code].sum() })
-  }
-}
-
-fn codes_in(pixels: [u8], look: Look) -> List<Found> {
-  var widths = runs.widths_in(pixels, look), codes = List<Found>()
-  read_forward(widths, edit codes)
-  forward = codes.size
-  widths.reverse()
-  read_forward(widths, edit codes)
-  for edit code in codes[forward..] {
-    (code.from, code.to) = (pixels.size - code.to, pixels.size - code.from)
-  }
-
-  codes
-}
+// Where a valid code is, from its first bar to its last.
+type Found { stretch: Size, from: Size, to: Size }
 
 // The pixels that a code takes at 4 to a module, when it wraps as far as it may.
 const smallest_code = 256
 
 // A label is only too dim for the other looks if all of it is darker than mid gray.
-fn has_dim_stretch(pixels: [u8]) -> Bool {
+inline fn has_dim_stretch(pixels: [u8]) -> Bool {
   size = smallest_code / 2
-  pixels.chunks(size).any(part => part.size == size and part.all(pixel => pixel < 128))
+  for at in 0..=pixels.size - size by size {
+    part = pixels[at..at + size]
+    if masks.bitmask_x64(k => part[k] | part[k + size / 2] >= 128) == 0 { return true }
+  }
+
+  false
 }
 
 // This saves time on rows that can't hold the kind of label that a look is for.
-fn is_worth_trying(look: Look, pixels: [u8]) -> Bool {
+inline fn is_worth_trying(look: Look, pixels: [u8]) -> Bool {
   match look {
     :bold | :sharp | :soft => pixels.size >= runs_per_code
     :dim => has_dim_stretch(pixels)
@@ -158,40 +34,111 @@ fn is_worth_trying(look: Look, pixels: [u8]) -> Bool {
   }
 }
 
-// Tries each look until one finds a code. The later looks then get the gaps beside its codes, since
-// a second label may be in other ink.
-fn read_part(pixels: [u8], looks: [Look], edit readings: List<Reading>) {
-  for index, look in looks {
-    if not is_worth_trying(look, pixels) { continue }
+// Working space. Keep it from scan to scan, so that reading one allocates nothing.
+pub type Decoder {
+  finder: Finder = Finder.new(),
+  waiting: List<Stretch> = [],  // for the next look
+  trying: List<Stretch> = [],   // with this look
+  candidates: List<Candidate> = [],
+  found: List<Found> = [],
+}
 
-    var codes = codes_in(pixels, look), at: Size = 0
-    if codes.is_empty() { continue }
+pub fn Decoder.new() -> Decoder { Decoder {} }
 
-    for code in codes { readings.push(code.reading) }
-    codes.sort_by(code => code.from)
-    for code in codes {
-      if code.from > at {
-        read_gap(pixels[at..code.from], looks[index + 1..], edit readings)
-      }
-
-      at = code.to
+// Moves the waiting stretches that are worth this look to `trying`.
+inline fn Decoder.choose(edit self, pixels: [u8], look: Look) {
+  var kept: Size = 0
+  @trying.clear()
+  for index in 0..@waiting.size {
+    stretch = @waiting[index]
+    if is_worth_trying(look, pixels[stretch.from..stretch.to]) {
+      @trying.push(stretch)
+    } else {
+      @waiting[kept] = stretch
+      kept += 1
     }
+  }
 
-    return read_gap(pixels[at..], looks[index + 1..], edit readings)
+  @waiting.truncate(kept)
+}
+
+simd fn Decoder.find_candidates(edit self) {
+  @candidates.clear()
+  for stretch in 0..@trying.size {
+    (first, end) = (@finder.bounds[stretch], @finder.bounds[stretch + 1])
+    starts.each_start(@finder.edges[first..end], (at, is_backward) => {
+      @candidates.push(Candidate { stretch, at: first + at, is_backward })
+    })
+  }
+}
+
+inline fn Decoder.read_candidates(edit self, edit sightings: List<Sighting>) {
+  @found.clear()
+  for group in @candidates.chunks(codes.lanes) {
+    measures = codes.measure(@finder.edges, group)
+    for lane, Candidate { stretch, at, .. } in group {
+      reading = measures.reading(lane) else continue
+      sightings.push(Sighting { row: @trying[stretch].row, reading })
+      edges = @finder.edges[at..at + edges_per_code]
+      @found.push(Found { stretch, from: edges[1] >> 1, to: edges[edges_per_code - 2] >> 1 })
+    }
   }
 }
 
 // Most gaps are just a margin and some glass, which aren't worth more looks.
-fn read_gap(gap: [u8], looks: [Look], edit readings: List<Reading>) {
-  if gap.size >= smallest_code and runs.may_hold_stripes(gap, smallest_code) {
-    read_part(gap, looks, edit readings)
+inline fn leave_gap(pixels: [u8], gap: Stretch, edit waiting: List<Stretch>) {
+  if gap.to - gap.from >= smallest_code
+      and runs.may_hold_stripes(pixels[gap.from..gap.to], smallest_code) {
+    waiting.push(gap)
   }
 }
 
-// Returns every valid code in the row, whichever way it faces. A bottle that was labeled twice may
-// show two.
-pub fn read_row(row: [u8]) -> List<Reading> {
-  var readings = List<Reading>()
-  read_part(row, Look.all, edit readings)
-  readings
+// The later looks get each stretch that had no code. They also get the gaps beside the codes, since
+// a second label may be in other ink.
+inline fn Decoder.leave_the_rest(edit self, pixels: [u8]) {
+  var end: Size = 0
+  for index, stretch in @trying {
+    first = end
+    while end < @found.size and @found[end].stretch == index { end += 1 }
+    if end == first {
+      @waiting.push(stretch)
+      continue
+    }
+
+    if end > first + 1 { @found[first..end].sort_by(code => code.from) }
+    var at = stretch.from
+    for code in @found[first..end] {
+      leave_gap(pixels, Stretch { ..stretch, from: at, to: code.from }, edit @waiting)
+      at = code.to
+    }
+
+    leave_gap(pixels, Stretch { ..stretch, from: at }, edit @waiting)
+  }
+}
+
+// Adds every valid code in some rows, whichever way it faces. A bottle that was labeled twice may
+// show two in a row. It's fastest with `codes.lanes` rows at a time.
+pub simd fn Decoder.read_rows(
+  edit self,
+  pixels: [u8],
+  width: Size,
+  first_row: Size,
+  edit sightings: List<Sighting>,
+) {
+  require width > 0
+
+  @waiting.clear()
+  for from in 0..pixels.size by width {
+    @waiting.push(Stretch { row: first_row + @waiting.size, from, to: from + width })
+  }
+
+  for look in Look.all {
+    @choose(pixels, look)
+    if @trying.is_empty() { continue }
+
+    @finder.find(pixels, @trying, look)
+    @find_candidates()
+    @read_candidates(edit sightings)
+    @leave_the_rest(pixels)
+  }
 }

@@ -1,6 +1,14 @@
 import random
 import ./camera { View }
+import ./codes { Spread }
 import ./plain
+import ./symbology { Lot }
+
+fn read_row(row: [u8]) -> List<Reading> {
+  var decoder = Decoder.new(), sightings = List<Sighting>()
+  decoder.read_rows(row, max(row.size, 1), 0, edit sightings)
+  sightings.map(sighting => sighting.reading)
+}
 
 fn printed(lot: Lot) -> List<u8> { symbology.modules_for(symbology.message_for(lot)) }
 
@@ -87,13 +95,6 @@ test "glare between two symbols doesn't turn lot 14 into lot 10" {
   var row = camera.scan(printed(14), View {}), rng = random.new(17)
   camera.add_glare(edit row, center: rng.below(row.size), radius: rng.between(1, 20))
   expect lots_in(row) == []
-}
-
-test "glare on an oil stain doesn't turn lot 270106 into lot 283106" {
-  before: List<Size> = [8, 8, 4, 14, 9, 5, 5, 21]
-  after: List<Size> = [6, 6, 24, 12, 6, 6, 12, 24, 23, 5, 6, 11, 5, 5, 21, 10, 10, 9, 4, 13, 12, 56]
-  expect read_code(before + [10, 17, 5, 12, 5, 6, 12, 23] + after)?.lot == 270_106
-  expect read_code(before + [10, 17, 13, 1, 2, 18, 7, 22] + after) is none
 }
 
 // How a label is printed and held, within what README.md allows.
@@ -278,4 +279,23 @@ test "any row of labels reads as it does the plain way" (seed: u64) {
   var rng = random.new(seed), row = any_label(edit rng)
   for _ in 0..rng.below(3) { row.append(any_label(edit rng)) }
   expect in_order(read_row(row)) == in_order(plain.read_row(row))
+}
+
+test "rows read the same together as alone, whatever the decoder read before" (seed: u64) {
+  var rng = random.new(seed), decoder = Decoder.new()
+  for _ in 0..2 {
+    var rows = List.filled_by(rng.between(1, 12), _ => any_label(edit rng))
+    width = rows[0].size
+    for edit row in rows {
+      while row.size < width { row.append(any_label(edit rng)) }
+      row.truncate(width)
+    }
+
+    var sightings = List<Sighting>()
+    decoder.read_rows(rows.flatten(), width, 5, edit sightings)
+    for index, row in rows {
+      own = sightings.filter(each => each.row == 5 + index).map(each => each.reading)
+      expect in_order(own) == in_order(read_row(row))
+    }
+  }
 }

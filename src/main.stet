@@ -2,8 +2,8 @@
 import cli
 import io
 import system
-import ./bottle { Sighting }
-import ./decode
+import ./codes
+import ./decode { Decoder, Sighting }
 import ./pgm
 import ./report
 import ./sample
@@ -36,11 +36,16 @@ fn warn_of(onset: Period?) {
 }
 
 // Returns false if the input has no more scans.
-fn read_scan(edit input: io.Reader, edit seen: Tally, edit ink: Trend) -> Bool {
+fn read_scan(
+  edit input: io.Reader,
+  edit decoder: Decoder,
+  edit seen: Tally,
+  edit ink: Trend,
+) -> Bool {
   header = pgm.read_header(edit input) else return false
   var scan = List<Sighting>()
-  pgm.read_rows(edit input, header, (row, pixels) => {
-    for reading in decode.read_row(pixels) { scan.push(Sighting { row, reading }) }
+  pgm.read_rows(edit input, header, codes.lanes, (first_row, pixels) => {
+    decoder.read_rows(pixels, header.width, first_row, edit scan)
   })
 
   if seen.add_scan(header.bottle, scan) { warn_of(ink.add(header.bottle, scan)) }
@@ -48,9 +53,9 @@ fn read_scan(edit input: io.Reader, edit seen: Tally, edit ink: Trend) -> Bool {
 }
 
 fn read_scans(take input: io.Reader, edit seen: Tally, edit ink: Trend) {
-  var number = 1
+  var number = 1, decoder = Decoder.new()
   {
-    while read_scan(edit input, edit seen, edit ink) { number += 1 }
+    while read_scan(edit input, edit decoder, edit seen, edit ink) { number += 1 }
   } catch pgm.Problem(problem) {
     fail BadScan { source: input.name, number, problem }
   }

@@ -72,17 +72,25 @@ pub fn read_header(edit input: io.Reader) -> Header? {
   Header { bottle: name else fail Problem.no_name, width, height }
 }
 
-// Passes each row, with its index, to `handle`.
-pub fn read_rows(edit input: io.Reader, header: Header, handle: fn(Size, [u8])) {
-  for index in 0..header.height {
-    // Asking for the whole row at once would allocate whatever width a damaged header gives.
-    while input.buffered().size < header.width {
+// Rows are passed one at a time if they're wider than this, to save memory.
+const widest_in_bulk = 8192
+
+// Passes up to `most` rows at a time to `handle`, with the index of the first.
+pub fn read_rows(edit input: io.Reader, header: Header, most: Size, handle: fn(Size, [u8])) {
+  require most > 0
+
+  step = if header.width > widest_in_bulk { 1 } else { most }
+  for index in 0..header.height by step {
+    size = header.width * min(step, header.height - index)
+
+    // Asking for it all at once would allocate whatever width a damaged header gives.
+    while input.buffered().size < size {
       had = input.buffered().size
       if input.fill(had + 1) == had { fail Problem.cut_short }
     }
 
-    handle(index, input.buffered()[..header.width])
-    input.skip(header.width)
+    handle(index, input.buffered()[..size])
+    input.skip(size)
   }
 }
 

@@ -8,7 +8,7 @@ fn contents(bytes: [u8]) -> Text {
   var input = io.reader("scans"), parts = List<Text>()
   while read_header(edit input) is some(header) {
     parts.push("{header.bottle}:")
-    read_rows(edit input, header, (index, row) => parts.push("{index}={row.utf8_lossy()}"))
+    read_rows(edit input, header, 1, (index, row) => parts.push("{index}={row.utf8_lossy()}"))
   }
 
   parts.join(" ")

@@ -1,6 +1,6 @@
 // The plain way to read a row: a pixel, a run and a symbol at a time. The tests compare the vector
 // code with this, so it must share none of that code.
-import ./decode { Reading }
+import ./codes { Reading }
 import ./runs { Look }
 import ./symbology { Message, Pattern, Spans, runs_per_code, runs_per_symbol, symbols_per_code }
 

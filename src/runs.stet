@@ -30,7 +30,7 @@ const usual_noise: u8 = 16
 const dim_noise: u8 = 3
 
 // Twice the offset of the pixel that starts a run, plus 1 if the row darkens there.
-pub type Edge = Int
+pub type Edge = Int where 0 <= it <= 1 << 58
 
 // Part or all of a row, as offsets in the pixels of several rows.
 pub data Stretch { row: Size, from: Size, to: Size }
@@ -274,16 +274,13 @@ pub type Finder {
   starts: List<u64> = [],
   below: List<u64> = [],
   packed: List<u8> = [],
-  edges: List<Edge> = [],
-  bounds: List<Size> = [],  // where each stretch's edges begin, and where the last one's end
+
+  // Each stretch's edges, with its own start before them and its end after.
+  pub readonly edges: List<Edge> = [],
+  pub readonly bounds: List<Size> = [],  // where each stretch's begin, and the last one's end
 }
 
 pub fn Finder.new() -> Finder { Finder {} }
-
-// The edges in one of the latest stretches, with its own start before them and its end after.
-pub inline fn Finder.edges_of(self, index: Size) -> [Edge] {
-  @edges[@bounds[index]..@bounds[index + 1]]
-}
 
 simd fn mark(
   row: [u8],
@@ -379,36 +376,6 @@ pub simd fn Finder.find(edit self, pixels: [u8], stretches: [Stretch], look: Loo
     @bounds[index + 1] = listed
     at = end
   }
-}
-
-// Returns the runs' widths in pixels: light, dark, light and so on. The first and last runs are
-// light, and have no width if the row is dark at that end, so the list can be read from either end.
-//
-// A dark run goes from an edge where the row darkens to the next, where it brightens. An edge with
-// no such partner, like a label's against a brighter backdrop, is a dark run of no width.
-pub fn widths_in(row: [u8], look: Look = :bold) -> List<Size> {
-  if row.is_empty() { return [0] }
-
-  var finder = Finder.new(), widths = List<Size>(), run_start: Size = 0, in_dark_run = false
-  finder.find(row, [Stretch { row: 0, from: 0, to: row.size }], look)
-  edges = finder.edges_of(0)
-  for edge in edges[1..edges.size - 1] {
-    (width, darkens) = (edge / 2 - run_start, edge % 2 == 1)
-    if darkens != in_dark_run {
-      widths.push(width)
-    } else if darkens or widths.is_empty() {
-      widths.extend([0, width])
-    } else {
-      widths.extend([width, 0])
-    }
-
-    run_start += width
-    in_dark_run = darkens
-  }
-
-  widths.push(edges[edges.size - 1] / 2 - run_start)
-  if in_dark_run { widths.push(0) }
-  widths
 }
 
 inline fn contrast_in(row: [u8]) -> u8 {

@@ -1,6 +1,32 @@
 import random
 import ./plain
 
+// The widths between the finder's edges, in the plain scan's form.
+pub fn widths_in(row: [u8], look: Look = :bold) -> List<Size> {
+  if row.is_empty() { return [0] }
+
+  var finder = Finder.new(), widths = List<Size>(), run_start: Size = 0, in_dark_run = false
+  finder.find(row, [Stretch { row: 0, from: 0, to: row.size }], look)
+  edges = finder.edges[..finder.bounds[1]]
+  for edge in edges[1..edges.size - 1] {
+    (width, darkens) = (edge / 2 - run_start, edge % 2 == 1)
+    if darkens != in_dark_run {
+      widths.push(width)
+    } else if darkens or widths.is_empty() {
+      widths.extend([0, width])
+    } else {
+      widths.extend([width, 0])
+    }
+
+    run_start += width
+    in_dark_run = darkens
+  }
+
+  widths.push(edges[edges.size - 1] / 2 - run_start)
+  if in_dark_run { widths.push(0) }
+  widths
+}
+
 fn matches_plain_scan(row: [u8]) -> Bool {
   Look.all.all(look => widths_in(row, look) == plain.widths_in(row, look))
 }

@@ -1,5 +1,18 @@
 import random
+import ./helpers { edges_around }
 import ./plain
+
+// The index of each first bar, counted from the end that the code is read from.
+fn find(runs: [Size], backward: Bool = false) -> List<Size> {
+  var bars = List<Size>()
+  each_start(edges_around(runs), (at, is_backward) => {
+    if is_backward == backward {
+      bars.push(if backward { runs.size - 38 - at } else { at + 1 })
+    }
+  })
+
+  bars
+}
 
 fn label(lot: symbology.Lot, margin: Size) -> List<Size> {
   var runs: List<Size> = [margin]
@@ -25,4 +38,8 @@ test "the vector search finds what a plain one does" (seed: u64, size: u8) {
   }
 
   expect find(runs) == plain.first_bars(runs)
+
+  // A row's runs begin and end with a light one.
+  if runs.size % 2 == 0 { runs.push(0) }
+  expect find(runs.reversed(), backward: true) == plain.first_bars(runs)
 }

@@ -1,5 +1,6 @@
 // Keeps one record for each bottle's name, and counts the bottles by their verdicts.
-import ./bottle { Bottle, Sighting }
+import ./bottle { Bottle }
+import ./decode { Sighting }
 import ./symbology { Lot }
 
 pub type Tally { pub readonly bottles: Map<Text, Bottle> = Map() }

@@ -1,6 +1,6 @@
 // Follows ink spread along the line. One label says little, so bottles are averaged in periods.
-import ./bottle { Sighting }
-import ./decode { Spread }
+import ./codes { Spread }
+import ./decode { Sighting }
 
 pub type PeriodSize = Int where it >= 1
 
