@@ -4,17 +4,19 @@ import ./symbology { Lot }
 
 pub type Verdict = accepted(Lot) | no_valid_row | one_valid_row | conflict
 
-// Scans aren't kept, so `seen` and `witnesses` exist only for the claims. The first is every
-// sighting so far, and the second is the scan that confirmed the bottle.
+// What one or more scans have shown. Nearly every bottle shows one lot, which needs no allocation.
 pub type Bottle {
-  pub readonly lots: Set<Lot> = Set(),
-  is_confirmed: Bool = false,
-  pub readonly seen: ProofOnly<List<Sighting>> = proof_only([]),
-  witnesses: ProofOnly<List<Sighting>> = proof_only([]),
+  first_lot: Lot? = none,
+  other_lots: Box<Set<Lot>>? = none,
+  pub readonly is_confirmed: Bool = false,
 }
-  claim every lot: Lot { @lots.has(lot) == @seen.any(each => each.reading.lot == lot) }
-  claim every witness in @witnesses { @lots.has(witness.reading.lot) }
-  claim @is_confirmed == has_two_rows(@witnesses)
+  tested claim if @other_lots is some(others) {
+    @first_lot is some(first) and not others.value.has(first) and not others.value.is_empty()
+  }
+
+pub spec fn Bottle.shows(self, lot: Lot) -> Bool {
+  @first_lot == lot or (@other_lots is some(others) and others.value.has(lot))
+}
 
 spec fn has_two_rows(scan: [Sighting]) -> Bool {
   any a in scan {
@@ -28,37 +30,46 @@ spec fn disagree(seen: [Sighting]) -> Bool {
   }
 }
 
-pub fn Bottle.new() -> Bottle {
-  claim result.seen.is_empty() and result.witnesses.is_empty()
+inline fn Bottle.add_lot(edit self, lot: Lot) {
+  if @first_lot == lot { return }
 
-  Bottle {}
+  if @first_lot is none {
+    @first_lot = lot
+  } else if edit @other_lots is some(others) {
+    others.value.add(lot)
+  } else {
+    @other_lots = Box.of(Set.of([lot]))
+  }
 }
 
 // Two rows only confirm each other within a scan, or a scan that came twice would confirm itself.
-pub fn Bottle.add_scan(edit self, scan: [Sighting]) {
-  claim @seen == old @seen + scan
-  claim @witnesses == if has_two_rows(scan) { scan } else { old @witnesses }
+pub fn Bottle.of(scan: [Sighting]) -> Bottle {
+  tested claim result.is_confirmed == has_two_rows(scan)
+  tested claim (result.verdict() is :conflict) == disagree(scan)
+  tested claim (result.verdict() is :no_valid_row) == scan.is_empty()
+  tested claim every each in scan { result.shows(each.reading.lot) }
 
-  for sighting in scan { @lots.add(sighting.reading.lot) }
-  @seen = proof_only(@seen + scan)
-  if scan.any(each => each.row != scan[0].row) {
-    @is_confirmed = true
-    @witnesses = proof_only(scan)
-  }
+  var bottle = Bottle { is_confirmed: scan.any(each => each.row != scan[0].row) }
+  for sighting in scan { bottle.add_lot(sighting.reading.lot) }
+  bottle
+}
+
+// Adds what other scans of the same bottle have shown.
+pub fn Bottle.add(edit self, other: Bottle) {
+  tested claim @is_confirmed == (old @is_confirmed or other.is_confirmed)
+
+  for lot in other.lots() { @add_lot(lot) }
+  @is_confirmed = @is_confirmed or other.is_confirmed
+}
+
+pub fn Bottle.lots(self) -> List<Lot> {
+  first = @first_lot else return []
+  if @other_lots is some(others) { others.value.keys() + [first] } else { [first] }
 }
 
 pub fn Bottle.verdict(self) -> Verdict {
-  claim (result is :conflict) == disagree(@seen)
-  claim (result is :no_valid_row) == @seen.is_empty()
-  claim (result is :accepted(_)) == (has_two_rows(@witnesses) and not disagree(@seen))
+  if @other_lots is not none { return :conflict }
 
-  // A bottle is never put in a lot that any of its readings contradicts.
-  claim if result is :accepted(lot) {
-    @seen.all(each => each.reading.lot == lot) and @witnesses.all(each => each.reading.lot == lot)
-  }
-
-  if @lots.size > 1 { return :conflict }
-
-  lot = @lots.keys().first() else return :no_valid_row
+  lot = @first_lot else return :no_valid_row
   if @is_confirmed { :accepted(lot) } else { :one_valid_row }
 }

@@ -2,9 +2,9 @@ import ./helpers { sighting }
 
 // Each scan lists its valid readings, as a row and a lot.
 fn verdict_after(scans: [List<(Size, Lot)>]) -> Verdict {
-  var bottle = Bottle.new()
+  var bottle = Bottle.of([])
   for scan in scans {
-    bottle.add_scan(scan.map(((row, lot)) => sighting(row, lot)))
+    bottle.add(Bottle.of(scan.map(((row, lot)) => sighting(row, lot))))
   }
 
   bottle.verdict()

@@ -2,11 +2,10 @@
 import cli
 import io
 import system
-import ./codes
-import ./decode { Decoder, Sighting }
 import ./pgm
 import ./report
 import ./sample
+import ./scans { Scanner }
 import ./tally { Tally }
 import ./trend { Period, Trend }
 
@@ -35,27 +34,16 @@ fn warn_of(onset: Period?) {
   if onset is some(period) { io.print_error("lotcode: {report.warning(period)}") }
 }
 
-// Returns false if the input has no more scans.
-fn read_scan(
-  edit input: io.Reader,
-  edit decoder: Decoder,
-  edit seen: Tally,
-  edit ink: Trend,
-) -> Bool {
-  header = pgm.read_header(edit input) else return false
-  var scan = List<Sighting>()
-  pgm.read_rows(edit input, header, codes.lanes, (first_row, pixels) => {
-    decoder.read_rows(pixels, header.width, first_row, edit scan)
-  })
-
-  if seen.add_scan(header.bottle, scan) { warn_of(ink.add(header.bottle, scan)) }
-  true
-}
-
 fn read_scans(take input: io.Reader, edit seen: Tally, edit ink: Trend) {
-  var number = 1, decoder = Decoder.new()
+  var number = 1, scanner = Scanner.new()
   {
-    while read_scan(edit input, edit decoder, edit seen, edit ink) { number += 1 }
+    while scanner.read(edit input) is some(scan) {
+      if seen.add_scan(scan.name, scan.shown) {
+        warn_of(ink.add(scan.name, scan.spread else panic("a scan needs readings to be accepted")))
+      }
+
+      number += 1
+    }
   } catch pgm.Problem(problem) {
     fail BadScan { source: input.name, number, problem }
   }

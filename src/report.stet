@@ -31,7 +31,7 @@ fn rejects(seen: Tally) -> Text {
       :no_valid_row => unreadable.push([name, "no row has a valid code"])
       :one_valid_row => unreadable.push([name, "only one row has a valid code"])
       :conflict => {
-        lots = record.lots.keys().sorted().map(lot_text)
+        lots = record.lots().sorted().map(lot_text)
         for_inspection.push([name, "reads as {lots.join(" and ")}"])
       }
     }

@@ -1,6 +1,5 @@
 // Keeps one record for each bottle's name, and counts the bottles by their verdicts.
 import ./bottle { Bottle }
-import ./decode { Sighting }
 import ./symbology { Lot }
 
 pub type Tally { pub readonly bottles: Map<Text, Bottle> = Map() }
@@ -10,19 +9,15 @@ pub data Counts { by_lot: Map<Lot, Int> = Map(), unreadable: Int = 0, for_inspec
 pub fn Tally.new() -> Tally { Tally {} }
 
 // Returns true if this is the scan that gets the bottle accepted.
-pub fn Tally.add_scan(edit self, name: Str, scan: [Sighting]) -> Bool {
+pub fn Tally.add_scan(edit self, name: Str, shown: Bottle) -> Bool {
   // A bottle that comes again adds to its own record, and to no other.
-  claim @bottles.size == (old @bottles).size + Int(not (old @bottles).has(name))
-  claim @bottles.has(name)
-  claim @bottles[name].seen
-    == if (old @bottles).has(name) { (old @bottles)[name].seen + scan } else { scan }
-  claim every other: Text {
-    other == name or identical(@bottles.get(other), (old @bottles).get(other))
-  }
+  tested claim @bottles.size == (old @bottles).size + Int(not (old @bottles).has(name))
+  tested claim @bottles.has(name) and shown.lots().all(lot => @bottles[name].shows(lot))
+  tested claim (old @bottles).all((other, record) => other == name or @bottles[other] == record)
 
-  edit record = @bottles.get_or_insert(name, Bottle.new())
+  edit record = @bottles.get_or_insert(name, Bottle.of([]))
   was_accepted = record.verdict() is :accepted(_)
-  record.add_scan(scan)
+  record.add(shown)
   not was_accepted and record.verdict() is :accepted(_)
 }
 

@@ -1,9 +1,9 @@
 import ./helpers { sighting }
 
 test "a bottle that's scanned again is counted once, by all of its scans" {
-  good = [sighting(0, 7), sighting(1, 7)]
+  good = Bottle.of([sighting(0, 7), sighting(1, 7)])
   var tally = Tally.new()
-  expect not tally.add_scan("a", [])
+  expect not tally.add_scan("a", Bottle.of([]))
   expect tally.counts() == Counts { unreadable: 1 }
 
   expect tally.add_scan("a", good)
@@ -11,7 +11,7 @@ test "a bottle that's scanned again is counted once, by all of its scans" {
   expect tally.add_scan("b", good)
   expect tally.counts() == Counts { by_lot: Map.of_pairs([(7, 2)]) }
 
-  expect not tally.add_scan("a", [sighting(0, 8)])
+  expect not tally.add_scan("a", Bottle.of([sighting(0, 8)]))
   expect tally.counts() == Counts { by_lot: Map.of_pairs([(7, 1)]), for_inspection: 1 }
 }
 
@@ -22,7 +22,10 @@ data Scan { name: Few, readings: List<(Few, Few)> }
 fn counts_after(scans: [Scan]) -> Counts {
   var tally = Tally.new()
   for scan in scans {
-    _ = tally.add_scan("{scan.name}", scan.readings.map(((row, lot)) => sighting(row, lot)))
+    _ = tally.add_scan(
+      "{scan.name}",
+      Bottle.of(scan.readings.map(((row, lot)) => sighting(row, lot))),
+    )
   }
 
   tally.counts()

@@ -1,6 +1,5 @@
 // Follows ink spread along the line. One label says little, so bottles are averaged in periods.
 import ./codes { Spread }
-import ./decode { Sighting }
 
 pub type PeriodSize = Int where it >= 1
 
@@ -18,14 +17,6 @@ pub type Trend {
 pub data Period { first: Text, last: Text, percent: F64, is_over_limit: Bool }
 
 pub fn Trend.new(period_size: PeriodSize, limit: Percent) -> Trend { Trend { period_size, limit } }
-
-// The median, so that a smudge on one row doesn't count.
-fn spread_of(scan: [Sighting]) -> Spread {
-  require not scan.is_empty()
-
-  spreads = scan.map(each => each.reading.spread).sorted()
-  (spreads[(spreads.size - 1) / 2] + spreads[spreads.size / 2]) / 2
-}
 
 fn is_over(spreads: [Spread], limit: Percent) -> Bool {
   // Labels that have all spread are never passed, and ones that are all clean never raise an alarm.
@@ -65,11 +56,9 @@ fn Trend.onset(self) -> Period? {
 }
 
 // Adds a bottle. Returns the period that it completes, if the bars begin to spread in that period.
-pub fn Trend.add(edit self, name: Str, scan: [Sighting]) -> Period? {
-  require not scan.is_empty()
-
+pub fn Trend.add(edit self, name: Str, spread: Spread) -> Period? {
   @names.push(name)
-  @spreads.push(spread_of(scan))
+  @spreads.push(spread)
   if @spreads.size % @period_size == 0 { @onset() } else { none }
 }
 

@@ -1,10 +1,8 @@
-import ./helpers { sighting }
-
 // Bottles are named by their positions, periods have two of them, and the limit is 10%.
 fn warnings_for(spreads: [Spread]) -> Text {
   var trend = Trend.new(period_size: 2, limit: 10), onsets = List<Period>()
   for index, spread in spreads {
-    if trend.add("{index}", [sighting(0, 7, spread)]) is some(period) { onsets.push(period) }
+    if trend.add("{index}", spread) is some(period) { onsets.push(period) }
   }
 
   if trend.final_onset() is some(period) { onsets.push(period) }
@@ -26,9 +24,4 @@ test warnings_for {
 
 test "there's a warning just if some period is over the limit" (spreads: List<Spread>) {
   _ = warnings_for(spreads)
-}
-
-test "one smudged row doesn't change a bottle's spread" {
-  expect spread_of([sighting(0, 7, 30), sighting(1, 7, 600), sighting(2, 7, 10)]) == 30
-  expect spread_of([sighting(0, 7, 30), sighting(1, 7, 10)]) == 20
 }
