@@ -1,13 +1,11 @@
-// lotcode: the command line, and the path that a scan takes from the input to the report.
+// lotcode: the command line and the exit codes.
 import cli
 import io
 import system
-import ./pgm
+import ./intake { BadScan, Totals }
 import ./report
 import ./sample
-import ./scans { Scanner }
-import ./tally { Tally }
-import ./trend { Period, Trend }
+import ./trend { Trend }
 
 const all_well: u8 = 0
 const needs_attention: u8 = 1
@@ -28,46 +26,21 @@ data ReadOptions {
 Command is cli.Cli
 ReadOptions is cli.Cli { files as "FILE" }
 
-type BadScan { source: Text, number: Int, problem: pgm.Problem }
-
-fn warn_of(onset: Period?) {
-  if onset is some(period) { io.print_error("lotcode: {report.warning(period)}") }
-}
-
-fn read_scans(take input: io.Reader, edit seen: Tally, edit ink: Trend) {
-  var number = 1, scanner = Scanner.new()
-  {
-    while scanner.read(edit input) is some(scan) {
-      if seen.add_scan(scan.name, scan.shown) {
-        warn_of(ink.add(scan.name, scan.spread else panic("a scan needs readings to be accepted")))
-      }
-
-      number += 1
-    }
-  } catch pgm.Problem(problem) {
-    fail BadScan { source: input.name, number, problem }
-  }
-}
-
-fn read_inputs(files: [cli.File], edit seen: Tally, edit ink: Trend) {
-  if files.is_empty() { read_scans(io.stdin(), edit seen, edit ink) }
-  for file in files { read_scans(io.reader(file.path()), edit seen, edit ink) }
-}
-
 fn report_error(exit_code: u8, message: Str) -> u8 {
   io.report(exit_code, "lotcode: {system.unquoted_line(message)}")
 }
 
 fn run_read(options: ReadOptions) -> u8 {
-  var seen = Tally.new(), ink = Trend.new(options.period, options.limit)
-  read_inputs(options.files, edit seen, edit ink) catch e {
+  Totals { seen, ink } = intake.read(
+    options.files,
+    Trend.new(options.period, options.limit),
+  ) catch e {
     return report_error(bad_input, match e {
       BadScan(bad) => "{bad.source}: scan {bad.number}: {bad.problem.message}"
       io.Error(failure) => "{failure.unquoted()}"
     })
   }
 
-  warn_of(ink.final_onset())
   counts = seen.counts()
   io.write_stdout(report.text(seen, counts, ink)) catch e {
     return report_error(output_lost, "the report is incomplete: {e}")

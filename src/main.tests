@@ -1,6 +1,7 @@
 // These tests run the real main on a simulated machine.
 import server/scenarios { CommandResult, becomes_true, run_command, start_command, write_file }
 import ./camera { View }
+import ./pgm
 import ./symbology { Lot }
 
 fn with_tool(scene: fn()) { scenarios.run(main, autostart: false, scene) }

@@ -55,9 +55,13 @@ fn read_number(edit input: io.Reader, edit name: Text?) -> Size {
   number
 }
 
+pub fn skip_spaces(edit input: io.Reader) {
+  while input.fill(1) > 0 and input.buffered()[0].is_space() { input.skip(1) }
+}
+
 // Returns none if there are no more scans.
 pub fn read_header(edit input: io.Reader) -> Header? {
-  while input.fill(1) > 0 and input.buffered()[0].is_space() { input.skip(1) }
+  skip_spaces(edit input)
   if input.buffered().is_empty() { return none }
   if next_byte(edit input) != 'P' or next_byte(edit input) != '5' or peek(edit input).is_digit() {
     fail Problem.not_pgm
@@ -70,6 +74,26 @@ pub fn read_header(edit input: io.Reader) -> Header? {
   if not next_byte(edit input).is_space() { fail Problem.bad_number }
 
   Header { bottle: name else fail Problem.no_name, width, height }
+}
+
+// Reads on from anywhere in the input, and returns the offset of what looks like a header. It may
+// be fooled by pixels, or pass over a header that follows a false start.
+pub fn find_header(edit input: io.Reader, before: Size) -> Size? {
+  while input.position() < before and input.fill(2) >= 2 {
+    distance = input.buffered().find_bytes("P5") else {
+      input.skip(input.buffered().size - 1)
+      continue
+    }
+
+    input.skip(distance)
+    start = input.position()
+    if start >= before { break }
+
+    _ = read_header(edit input) catch Problem(_) { continue }
+    return start
+  }
+
+  none
 }
 
 // Rows are passed one at a time if they're wider than this, to save memory.

@@ -1,0 +1,151 @@
+// Takes the inputs' scans in order, into the counts and the trend. Where other cores have read
+// ahead, it takes their scans and skips those bytes.
+import cli
+import cores
+import io
+import ./pgm
+import ./pieces { Guess, Piece }
+import ./report
+import ./scans { Scan, Scanner }
+import ./tally { Tally }
+import ./trend { Period, Trend }
+
+// Large enough that starting a piece costs little, and small enough that cores finish together.
+const usual_piece_size = 2 << 20
+
+pub data BadScan { source: Text, number: Int, problem: pgm.Problem }
+
+pub data Totals { seen: Tally, ink: Trend }
+
+fn warn_of(onset: Period?) {
+  if onset is some(period) { io.print_error("lotcode: {report.warning(period)}") }
+}
+
+fn Totals.add(edit self, scan: Scan) {
+  if @seen.add_scan(scan.name, scan.shown) {
+    warn_of(@ink.add(scan.name, scan.spread else panic("a scan needs readings to be accepted")))
+  }
+}
+
+// The input that's being read. `file` is none if it isn't a regular file.
+type Cursor { reader: io.Reader, file: io.Stat?, scans_read: Size = 0 }
+
+// Reads the scans that start before `offset`.
+fn Cursor.read_up_to(edit self, offset: Size, edit totals: Totals) {
+  var scanner = Scanner.new()
+  {
+    pgm.skip_spaces(edit @reader)
+    while @reader.position() < offset and scanner.read(edit @reader) is some(scan) {
+      totals.add(scan)
+      @scans_read += 1
+      pgm.skip_spaces(edit @reader)
+    }
+  } catch pgm.Problem(problem) {
+    fail BadScan { source: @reader.name, number: @scans_read + 1, problem }
+  }
+}
+
+fn Cursor.take_if_right(edit self, guess: Guess, edit totals: Totals) {
+  @read_up_to(guess.from, edit totals)
+  if @reader.position() != guess.from { return }
+
+  // The file was opened twice, and may have been replaced or added to in between.
+  is_same_file = @file is some(file) and file.is_same_file(guess.file)
+  if not is_same_file or guess.to > (@reader.size() else 0) { return }
+
+  _ = @reader.seek(guess.to)
+  for scan in guess.scans { totals.add(scan) }
+  @scans_read += guess.scans.size
+}
+
+// Standard input may be redirected from a file.
+type Input = named(cli.File) | redirected(io.File) | stream
+
+// An input that can't be looked at is left until its turn, which reports why.
+fn Input.regular_file(self) -> io.Stat? {
+  stat = match self {
+    :named(file) => try (io.stat(file.path()) catch _ { none })
+    :redirected(file) => file.stat() catch _ { return none }
+    :stream => return none
+  }
+
+  if stat.kind is :file { stat } else { none }
+}
+
+fn Input.open(self) -> Cursor {
+  reader = match self {
+    :named(file) => io.reader(file.path())
+    :redirected(file) => file.reader()
+    :stream => io.stdin()
+  }
+
+  Cursor { reader, file: @regular_file() }
+}
+
+// A piece that can't be read ahead is left until its turn too.
+fn Input.read_ahead(self, piece: Piece) -> Guess? {
+  {
+    match self {
+      :named(file) => piece.read(io.open(file.path()))
+      :redirected(file) => piece.read(file)
+      :stream => none
+    }
+  } catch _ {
+    none
+  }
+}
+
+type Intake { totals: Totals, opened: Size = 0, latest: Cursor? = none }
+
+fn Intake.finish_latest(edit self) {
+  if edit @latest is some(cursor) { cursor.read_up_to(Size.largest(), edit @totals) }
+  @latest = none
+}
+
+// Finishes the inputs before this one, and opens it.
+fn Intake.move_to(edit self, inputs: [Input], index: Size) {
+  while @opened <= index {
+    @finish_latest()
+    @latest = inputs[@opened].open()
+    @opened += 1
+  }
+}
+
+fn Intake.offer(edit self, inputs: [Input], guess: Guess) {
+  @move_to(inputs, guess.input)
+  if edit @latest is some(cursor) { cursor.take_if_right(guess, edit @totals) }
+}
+
+fn read_inputs(inputs: [Input], take ink: Trend, piece_size: Size) -> Totals {
+  var intake = Intake { totals: Totals { seen: Tally.new(), ink } }, ahead = List<Piece>()
+  for index, input in inputs {
+    if input.regular_file() is some(file) { ahead.append(pieces.cut(index, file.size, piece_size)) }
+  }
+
+  if ahead.sum(piece => piece.to - piece.from) > piece_size {
+    intake = cores.fold(
+      ahead,
+      :in_order,
+      intake,
+      piece => inputs[piece.input].read_ahead(piece),
+      (edit so_far, take result) => if result is some(guess) { so_far.offer(inputs, guess) },
+    )
+  }
+
+  intake.move_to(inputs, inputs.size - 1)
+  intake.finish_latest()
+  warn_of(intake.totals.ink.final_onset())
+  take intake.totals
+}
+
+fn inputs_for(files: [cli.File]) -> List<Input> {
+  if not files.is_empty() { return files.map(file => Input.named(file)) }
+
+  file = io.open_stdin() else return [:stream]
+  [:redirected(file)]
+}
+
+// Reads the files, or else standard input. It warns of spreading bars as it goes.
+pub fn read(files: [cli.File], take ink: Trend) -> Totals {
+  read_inputs(inputs_for(files), ink, usual_piece_size)
+}
