@@ -54,6 +54,8 @@ pub fn Bottle.of(scan: [Sighting]) -> Bottle {
   bottle
 }
 
+pub fn Bottle.accepted_as(lot: Lot) -> Bottle { Bottle { first_lot: lot, is_confirmed: true } }
+
 // Adds what other scans of the same bottle have shown.
 pub fn Bottle.add(edit self, other: Bottle) {
   tested claim @is_confirmed == (old @is_confirmed or other.is_confirmed)

@@ -22,7 +22,7 @@ fn warn_of(onset: Period?) {
 }
 
 fn Totals.add(edit self, scan: Scan) {
-  if @seen.add_scan(scan.name, scan.shown) {
+  if @seen.add_scan(scan.name, scan.shown) is not none {
     warn_of(@ink.add(scan.name, scan.spread else panic("a scan needs readings to be accepted")))
   }
 }

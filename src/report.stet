@@ -25,7 +25,8 @@ fn lot_rows(counts: Counts) -> Rows {
 
 fn rejects(seen: Tally) -> Text {
   var unreadable: Rows = [], for_inspection: Rows = []
-  for name, record in seen.bottles {
+  for number in seen.exceptions.keys().sorted() {
+    (name, record) = (seen.names.name_of(number), seen.exceptions[number])
     match record.verdict() {
       :accepted(_) => {}
       :no_valid_row => unreadable.push([name, "no row has a valid code"])
@@ -51,7 +52,7 @@ fn period_row(period: Period) -> List<Text> {
 
 pub fn text(seen: Tally, counts: Counts, ink: Trend) -> Text {
   accepted = counts.by_lot.values().sum()
-  "{seen.bottles.size.with_noun("bottle", "bottles")}: {accepted.with_commas()} accepted, "
+  "{seen.names.size().with_noun("bottle", "bottles")}: {accepted.with_commas()} accepted, "
     + "{counts.unreadable.with_commas()} unreadable, "
     + "{counts.for_inspection.with_commas()} for inspection\n"
     + section("Bottles by lot", lot_rows(counts), [:left, :right])
