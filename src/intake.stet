@@ -17,14 +17,16 @@ pub data BadScan { source: Text, number: Int, problem: pgm.Problem }
 
 pub data Totals { seen: Tally, ink: Trend }
 
-fn warn_of(onset: Period?) {
-  if onset is some(period) { io.print_error("lotcode: {report.warning(period)}") }
+fn Totals.warn_of(self, onset: Period?) {
+  if onset is some(period) {
+    io.print_error("lotcode: {report.warning(period, @seen.names)}")
+  }
 }
 
 fn Totals.add(edit self, scan: Scan) {
-  if @seen.add_scan(scan.name, scan.shown) is not none {
-    warn_of(@ink.add(scan.name, scan.spread else panic("a scan needs readings to be accepted")))
-  }
+  bottle = @seen.add_scan(scan.name, scan.shown) else return
+  onset = @ink.add(bottle, scan.spread else panic("a scan needs readings to be accepted"))
+  @warn_of(onset)
 }
 
 // The input that's being read. `file` is none if it isn't a regular file.
@@ -134,7 +136,8 @@ fn read_inputs(inputs: [Input], take ink: Trend, piece_size: Size) -> Totals {
 
   intake.move_to(inputs, inputs.size - 1)
   intake.finish_latest()
-  warn_of(intake.totals.ink.final_onset())
+  onset = intake.totals.ink.end_period()
+  intake.totals.warn_of(onset)
   take intake.totals
 }
 

@@ -49,7 +49,9 @@ fn outcome(inputs: [Input], piece_size: Size) -> Text {
     return "{bad}"
   }
 
-  report.text(seen, seen.counts(), ink)
+  var text = ""
+  report.write_all(seen, seen.counts(), ink, piece => text.add(piece))
+  text
 }
 
 fn saved(name: Str, bytes: [u8]) -> Input {

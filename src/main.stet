@@ -42,12 +42,12 @@ fn run_read(options: ReadOptions) -> u8 {
   }
 
   counts = seen.counts()
-  io.write_stdout(report.text(seen, counts, ink)) catch e {
+  report.write_all(seen, counts, ink, text => io.write_stdout(text)) catch e {
     return report_error(output_lost, "the report is incomplete: {e}")
   }
 
   has_rejects = counts.unreadable + counts.for_inspection > 0
-  has_spread = ink.periods().any(period => period.is_over_limit)
+  has_spread = ink.periods.any(period => period.is_over_limit)
   if has_rejects or has_spread { needs_attention } else { all_well }
 }
 

@@ -1,72 +1,132 @@
-// Words the results for the person who runs the line.
+// Words the results for the person who runs the line. The report goes out a piece at a time.
 import printf
 import unicode { Align }
+import ./names { Names }
 import ./symbology { Lot }
 import ./tally { Counts, Tally }
-import ./trend { Period, Percent, Trend }
-
-type Rows = List<List<Text>>
+import ./trend { Period, Trend }
 
 const percent_per_mark = 2.0
+const piece_size = 16 << 10
+
+// A line of a table, whose labels and values are in columns.
+type Row { label: Text, value: Text, note: Text = "" }
+
+// Makes a name safe to print, and returns how many columns it takes.
+fn make_printable(edit label: Text) -> Int {
+  if label.bytes.all(byte => byte is ' '..='~') { return label.size }
+
+  label = unicode.format_table([[label, "|"]], []).trim_suffix("  |\n")
+  unicode.display_width(label)
+}
+
+fn add_spaces(edit text: Text, count: Int) {
+  for _ in 0..count { text.push(' ') }
+}
+
+// Each row is worded twice, to measure it and to print it, so that a long table is never held.
+fn write_section<T, E>(
+  title: Str,
+  items: [T],
+  values: Align,
+  row_of: fn(T) -> Row,
+  write: fn(Str) fails E,
+) fails E {
+  if items.is_empty() { return }
+
+  var label_width = 0, value_width = 0, text = "\n{title}\n"
+  for item in items {
+    var row = row_of(item)
+    label_width = max(label_width, make_printable(edit row.label))
+    value_width = max(value_width, row.value.size)
+  }
+
+  for item in items {
+    if text.size >= piece_size {
+      write(text)
+      text.clear()
+    }
+
+    var row = row_of(item)
+    padding = label_width - make_printable(edit row.label)
+    text.add("  {row.label}  ")
+    add_spaces(edit text, padding + if values is :right { value_width - row.value.size } else { 0 })
+    text.add(row.value)
+    if not row.note.is_empty() { text.add("  {row.note}") }
+    text.push('\n')
+  }
+
+  write(text)
+}
 
 fn lot_text(lot: Lot) -> Text { lot.zero_pad(symbology.digit_count) }
 
-fn section(title: Str, rows: Rows, alignments: [Align] = []) -> Text {
-  if rows.is_empty() { return "" }
-
-  var text = "\n{title}\n"
-  for line in unicode.format_table(rows, alignments).lines() { text.add("  {line.trim_end()}\n") }
-  text
-}
-
-fn lot_rows(counts: Counts) -> Rows {
-  counts.by_lot.keys().sorted().map(lot => [lot_text(lot), counts.by_lot[lot].with_commas()])
-}
-
-fn rejects(seen: Tally) -> Text {
-  var unreadable: Rows = [], for_inspection: Rows = []
-  for number in seen.exceptions.keys().sorted() {
-    (name, record) = (seen.names.name_of(number), seen.exceptions[number])
+// The numbers of the unreadable bottles, and of those for inspection.
+fn rejects(seen: Tally) -> (List<Size>, List<Size>) {
+  var unreadable = List<Size>(), for_inspection = List<Size>()
+  for number, record in seen.exceptions {
     match record.verdict() {
       :accepted(_) => {}
-      :no_valid_row => unreadable.push([name, "no row has a valid code"])
-      :one_valid_row => unreadable.push([name, "only one row has a valid code"])
-      :conflict => {
-        lots = record.lots().sorted().map(lot_text)
-        for_inspection.push([name, "reads as {lots.join(" and ")}"])
-      }
+      :no_valid_row | :one_valid_row => unreadable.push(number)
+      :conflict => for_inspection.push(number)
     }
   }
 
-  section("Unreadable bottles", unreadable) + section("Bottles for inspection", for_inspection)
+  (unreadable.sorted(), for_inspection.sorted())
 }
 
-fn period_row(period: Period) -> List<Text> {
+fn reject_row(seen: Tally, number: Size) -> Row {
+  record = seen.exceptions[number]
+  reason: Text = match record.verdict() {
+    :no_valid_row => "no row has a valid code"
+    :one_valid_row => "only one row has a valid code"
+    :conflict | :accepted(_) => "reads as {record.lots().sorted().map(lot_text).join(" and ")}"
+  }
+
+  Row { label: seen.names.name_of(number), value: reason }
+}
+
+fn bottles_in(period: Period, names: Names) -> Text {
+  "{names.name_of(period.first)} to {names.name_of(period.last)}"
+}
+
+fn period_row(period: Period, names: Names) -> Row {
   marks = (period.percent / percent_per_mark).round().to_int_clamped(0, 50)
-  [
-    "{period.first} to {period.last}",
-    "{period.percent.to_fixed(1)}%",
-    "#".repeat(marks) + if period.is_over_limit { " over the limit" } else { "" },
-  ]
+  Row {
+    label: bottles_in(period, names),
+    value: "{period.percent.to_fixed(1)}%",
+    note: "#".repeat(marks) + if period.is_over_limit { " over the limit" } else { "" },
+  }
 }
 
-pub fn text(seen: Tally, counts: Counts, ink: Trend) -> Text {
+pub fn write_all<E>(seen: Tally, counts: Counts, ink: Trend, write: fn(Str) fails E) fails E {
   accepted = counts.by_lot.values().sum()
-  "{seen.names.size().with_noun("bottle", "bottles")}: {accepted.with_commas()} accepted, "
-    + "{counts.unreadable.with_commas()} unreadable, "
-    + "{counts.for_inspection.with_commas()} for inspection\n"
-    + section("Bottles by lot", lot_rows(counts), [:left, :right])
-    + rejects(seen)
-    + section(
-      "Ink spread, as a share of the narrowest bar (limit {ink.limit}%)",
-      ink.periods().map(period_row),
-      [:left, :right],
-    )
+  write(
+    "{seen.names.size().with_noun("bottle", "bottles")}: {accepted.with_commas()} accepted, "
+      + "{counts.unreadable.with_commas()} unreadable, "
+      + "{counts.for_inspection.with_commas()} for inspection\n"
+  )
+
+  lots = counts.by_lot.keys().sorted()
+  write_section(
+    "Bottles by lot",
+    lots,
+    :right,
+    lot => Row { label: lot_text(lot), value: counts.by_lot[lot].with_commas() },
+    write,
+  )
+
+  (unreadable, for_inspection) = rejects(seen)
+  write_section("Unreadable bottles", unreadable, :left, n => reject_row(seen, n), write)
+  write_section("Bottles for inspection", for_inspection, :left, n => reject_row(seen, n), write)
+
+  title = "Ink spread, as a share of the narrowest bar (limit {ink.limit}%)"
+  write_section(title, ink.periods, :right, period => period_row(period, seen.names), write)
 }
 
-pub fn warning(period: Period) -> Text {
+pub fn warning(period: Period, names: Names) -> Text {
   printf.replace_control_chars(
     "warning: the bars are spreading: {period.percent.to_fixed(1)}% "
-      + "on bottles {period.first} to {period.last}"
+      + "on bottles {bottles_in(period, names)}"
   )
 }

@@ -6,15 +6,19 @@ pub type PeriodSize = Int where it >= 1
 // Of a module. At 100, the narrowest spaces have closed.
 pub type Percent = Int where 0 <= it <= 100
 
+// `first` and `last` are bottles' numbers, and `percent` is the mean spread.
+pub data Period { first: Size, last: Size, percent: F64, is_over_limit: Bool }
+
+// `bottles` and `spreads` hold one period. Each new period overwrites the last from their start,
+// and has got as far as `filled`.
 pub type Trend {
   period_size: PeriodSize,
   pub readonly limit: Percent,
-  names: List<Text> = [],
+  pub readonly periods: List<Period> = [],
+  bottles: List<Size> = [],
   spreads: List<Spread> = [],
+  filled: Size = 0,
 }
-
-// `first` and `last` are bottles' names, and `percent` is the mean spread.
-pub data Period { first: Text, last: Text, percent: F64, is_over_limit: Bool }
 
 pub fn Trend.new(period_size: PeriodSize, limit: Percent) -> Trend { Trend { period_size, limit } }
 
@@ -26,43 +30,34 @@ fn is_over(spreads: [Spread], limit: Percent) -> Bool {
   spreads.sum() > 10 * limit * spreads.size
 }
 
-fn Trend.period_count(self) -> Size { @spreads.size.ceil_div(@period_size) }
+// Ends the period that's under way, if any. Returns it if it's over the limit and the one before
+// wasn't. A short one, at the end of the input, reaches back into the one before, so that a few
+// bottles can't decide it.
+pub fn Trend.end_period(edit self) -> Period? {
+  if @filled == 0 { return none }
 
-// A last period that's short reaches back into the one before, so that a few bottles can't decide
-// it.
-fn Trend.period(self, index: Size) -> Period {
-  end = min((index + 1) * @period_size, @spreads.size)
-  start = max(end - @period_size, 0)
-  spreads = @spreads[start..end]
-  Period {
-    first: @names[start],
-    last: @names[end - 1],
-    percent: F64(spreads.sum()) / F64(10 * spreads.size),
-    is_over_limit: is_over(spreads, @limit),
+  period = Period {
+    first: @bottles[@filled % @bottles.size],
+    last: @bottles[@filled - 1],
+    percent: F64(@spreads.sum()) / F64(10 * @spreads.size),
+    is_over_limit: is_over(@spreads, @limit),
   }
-}
 
-pub fn Trend.periods(self) -> List<Period> {
-  List.filled_by(@period_count(), index => @period(index))
-}
-
-// Returns the latest period if it's over the limit and the one before wasn't.
-fn Trend.onset(self) -> Period? {
-  index = @period_count() - 1
-  latest = @period(index)
-  if not latest.is_over_limit or (index > 0 and @period(index - 1).is_over_limit) { return none }
-
-  latest
+  was_over_limit = @periods.last()?.is_over_limit else false
+  @periods.push(period)
+  @filled = 0
+  if period.is_over_limit and not was_over_limit { period } else { none }
 }
 
 // Adds a bottle. Returns the period that it completes, if the bars begin to spread in that period.
-pub fn Trend.add(edit self, name: Str, spread: Spread) -> Period? {
-  @names.push(name)
-  @spreads.push(spread)
-  if @spreads.size % @period_size == 0 { @onset() } else { none }
-}
+pub fn Trend.add(edit self, bottle: Size, spread: Spread) -> Period? {
+  if @filled == @spreads.size {
+    @bottles.push(bottle)
+    @spreads.push(spread)
+  } else {
+    (@bottles[@filled], @spreads[@filled]) = (bottle, spread)
+  }
 
-// Does the same for the period that's left incomplete when the input ends.
-pub fn Trend.final_onset(self) -> Period? {
-  if @spreads.size % @period_size == 0 { none } else { @onset() }
+  @filled += 1
+  if @filled == @period_size { @end_period() } else { none }
 }

@@ -1,12 +1,12 @@
-// Bottles are named by their positions, periods have two of them, and the limit is 10%.
+// Bottles are numbered by their positions, periods have two of them, and the limit is 10%.
 fn warnings_for(spreads: [Spread]) -> Text {
   var trend = Trend.new(period_size: 2, limit: 10), onsets = List<Period>()
   for index, spread in spreads {
-    if trend.add("{index}", spread) is some(period) { onsets.push(period) }
+    if trend.add(index, spread) is some(period) { onsets.push(period) }
   }
 
-  if trend.final_onset() is some(period) { onsets.push(period) }
-  expect onsets.is_empty() == trend.periods().all(period => not period.is_over_limit)
+  if trend.end_period() is some(period) { onsets.push(period) }
+  expect onsets.is_empty() == trend.periods.all(period => not period.is_over_limit)
   onsets.map(period => "{period.first}-{period.last} {period.percent}%").join(", ")
 }
 
