@@ -1,5 +1,5 @@
 // Turns the edges of a code into its lot and its spread. Eight codes are read side by side.
-import ./runs { Edge }
+import ./edges { Edge }
 import ./starts { edges_per_code }
 import ./symbology {
   Lot, Message, Pattern, message_size, runs_per_code, runs_per_symbol, symbols_per_code,

@@ -1,7 +1,8 @@
 // Reads the lot codes in a scan's rows, by trying each look on what the earlier ones left.
 import masks
 import ./codes { Candidate, Reading }
-import ./runs { Finder, Look, Stretch }
+import ./edges { EdgeList, Listed }
+import ./runs { Look, Stretch, Survey }
 import ./starts { edges_per_code }
 import ./symbology { runs_per_code }
 
@@ -36,7 +37,8 @@ inline fn is_worth_trying(look: Look, pixels: [u8]) -> Bool {
 
 // Working space. Keep it from scan to scan, so that reading one allocates nothing.
 pub type Decoder {
-  finder: Finder = Finder.new(),
+  survey: Survey = Survey.new(),
+  list: EdgeList = EdgeList.new(),
   waiting: List<Stretch> = [],  // for the next look
   trying: List<Stretch> = [],   // with this look
   candidates: List<Candidate> = [],
@@ -64,9 +66,8 @@ inline fn Decoder.choose(edit self, pixels: [u8], look: Look) {
 
 simd fn Decoder.find_candidates(edit self) {
   @candidates.clear()
-  for stretch in 0..@trying.size {
-    (first, end) = (@finder.bounds[stretch], @finder.bounds[stretch + 1])
-    starts.each_start(@finder.edges[first..end], (at, is_backward) => {
+  for Listed { stretch, first, end } in @list.listed {
+    starts.each_start(@list.edges[first..end], (at, is_backward) => {
       @candidates.push(Candidate { stretch, at: first + at, is_backward })
     })
   }
@@ -75,21 +76,22 @@ simd fn Decoder.find_candidates(edit self) {
 inline fn Decoder.read_candidates(edit self, edit sightings: List<Sighting>) {
   @found.clear()
   for group in @candidates.chunks(codes.lanes) {
-    measures = codes.measure(@finder.edges, group)
+    measures = codes.measure(@list.edges, group)
     for lane, Candidate { stretch, at, .. } in group {
       reading = measures.reading(lane) else continue
       sightings.push(Sighting { row: @trying[stretch].row, reading })
-      edges = @finder.edges[at..at + edges_per_code]
+      edges = @list.edges[at..at + edges_per_code]
       @found.push(Found { stretch, from: edges[1] >> 1, to: edges[edges_per_code - 2] >> 1 })
     }
   }
 }
 
 // Most gaps are just a margin and some glass, which aren't worth more looks.
-inline fn leave_gap(pixels: [u8], gap: Stretch, edit waiting: List<Stretch>) {
+inline fn leave_gap(pixels: [u8], gap: Stretch, edit survey: Survey, edit waiting: List<Stretch>) {
   if gap.to - gap.from >= smallest_code
       and runs.may_hold_stripes(pixels[gap.from..gap.to], smallest_code) {
     waiting.push(gap)
+    survey.add(pixels, edit waiting.last_items(1))
   }
 }
 
@@ -108,11 +110,11 @@ inline fn Decoder.leave_the_rest(edit self, pixels: [u8]) {
     if end > first + 1 { @found[first..end].sort_by(code => code.from) }
     var at = stretch.from
     for code in @found[first..end] {
-      leave_gap(pixels, Stretch { ..stretch, from: at, to: code.from }, edit @waiting)
+      leave_gap(pixels, Stretch { ..stretch, from: at, to: code.from }, edit @survey, edit @waiting)
       at = code.to
     }
 
-    leave_gap(pixels, Stretch { ..stretch, from: at }, edit @waiting)
+    leave_gap(pixels, Stretch { ..stretch, from: at }, edit @survey, edit @waiting)
   }
 }
 
@@ -132,11 +134,17 @@ pub simd fn Decoder.read_rows(
     @waiting.push(Stretch { row: first_row + @waiting.size, from, to: from + width })
   }
 
+  @survey.clear()
+  @survey.add(pixels, edit @waiting)
   for look in Look.all {
     @choose(pixels, look)
     if @trying.is_empty() { continue }
 
-    @finder.find(pixels, @trying, look)
+    if look is :blurred {
+      for stretch in @trying { @survey.blur(pixels, stretch) }
+    }
+
+    @list.find(@survey, @trying, look, fewest: runs_per_code + 1)
     @find_candidates()
     @read_candidates(edit sightings)
     @leave_the_rest(pixels)

@@ -1,6 +1,6 @@
 import ./codes { Reading, Spread }
 import ./decode { Sighting }
-import ./runs { Edge }
+import ./edges { Edge }
 import ./symbology { Lot }
 
 pub fn sighting(row: Size, lot: Lot, spread: Spread = 0) -> Sighting {

@@ -6,11 +6,8 @@
 // A window is five strips.
 import masks
 
-const lanes = 64
+pub const lanes = 64
 type Block = [u8; lanes]
-
-// How many blocks have their edges listed side by side, and how many edges of each are.
-const group = 8
 
 // In pixels.
 type StripWidth = Int where 1 <= it <= 25
@@ -29,11 +26,8 @@ pub table Look | strip: StripWidth {
 const usual_noise: u8 = 16
 const dim_noise: u8 = 3
 
-// Twice the offset of the pixel that starts a run, plus 1 if the row darkens there.
-pub type Edge = Int where 0 <= it <= 1 << 58
-
-// Part or all of a row, as offsets in the pixels of several rows.
-pub data Stretch { row: Size, from: Size, to: Size }
+// Part or all of a row, as offsets in the pixels of several rows. A survey sets `first_block`.
+pub data Stretch { row: Size, from: Size, to: Size, first_block: Size = 0 }
 
 // The darkest and brightest pixels near each of a block's.
 type Extremes { low: Block, high: Block }
@@ -61,6 +55,22 @@ inline fn Extremes.join(self, other: Extremes) -> Extremes {
 }
 
 inline fn Extremes.contrast(self) -> Block { block_of(k => @high[k] -% @low[k]) }
+
+// Flipping the highs lets one search find the darkest and the brightest of all the lanes.
+inline fn Extremes.overall_contrast(self) -> u8 {
+  flipped = block_of(k => ~@high[k])
+  left = block_of(k => if k < 32 { @low[k] } else { flipped[k] })
+  right = shifted(@low, flipped, 32)
+  var least = block_of(k => min(left[k], right[k]))
+  least = lesser_of_pairs(lesser_of_pairs(lesser_of_pairs(least, 16), 8), 4)
+  least = lesser_of_pairs(lesser_of_pairs(least, 2), 1)
+  ~least[32] - least[0]
+}
+
+inline fn lesser_of_pairs(block: Block, apart: masks.Lane64) -> Block {
+  other = block_of(k => block[k ^ apart])
+  block_of(k => min(block[k], other[k]))
+}
 
 inline fn pixels_at(pixels: [u8], at: Size) -> Extremes {
   require at + lanes <= pixels.size
@@ -106,111 +116,105 @@ inline fn Slider.advance(edit self, pixels: [u8], at: Size) -> (Extremes, Extrem
 // Vectors can't divide, and five times 51 is all that a byte holds.
 inline fn is_a_fifth_or_more(part: u8, whole: u8) -> Bool { 5 * min(part, 51) >= whole }
 
-// Returns a bit for each pixel that's under its window's halfway mark, and one for each that passes
-// the look's test. `pixels` starts two before the block, and `strip` is each window's middle one.
-inline fn judge_block(
-  pixels: [u8],
-  strip: Extremes,
-  window: Extremes,
-  look: Look,
-  faint: u8,
-) -> (u64, u64) {
-  require pixels.size >= lanes + 4
-
-  (low, high, contrast, slope) = (window.low, window.high, window.contrast(), strip.contrast())
-  halfway = block_of(k => u8((u16(low[k]) + u16(high[k]) + 1) >> 1))
-  below = masks.bitmask_x64(k => pixels[k + 2] < halfway[k])
-
-  // A slope that fills the window is halfway all along, so it doesn't show where an edge is.
-  steep = masks.bitmask_x64(k => is_a_fifth_or_more(slope[k], contrast[k]))
-  strong = match look {
-    :bold => masks.bitmask_x64(k => contrast[k] > max(faint, low[k]))
-    :sharp =>
-      masks.bitmask_x64(k => (slope[k] > usual_noise) & is_a_fifth_or_more(slope[k], strip.high[k]))
-    :dim =>
-      masks.bitmask_x64(k => (slope[k] > dim_noise) & is_a_fifth_or_more(slope[k], strip.high[k]))
-    :soft =>
-      masks.bitmask_x64(k => (contrast[k] > faint) & is_a_fifth_or_more(contrast[k], high[k]))
-
-    // So wide a window would misplace an edge that's sudden, as glare's is.
-    :blurred => masks.bitmask_x64(k => {
-      change = max(pixels[k], pixels[k + 4]) - min(pixels[k], pixels[k + 4])
-      (contrast[k] > faint) & is_a_fifth_or_more(contrast[k], high[k]) & (change <= slope[k] / 2)
-    })
-  }
-
-  (below, steep & strong)
+inline fn is_a_quarter_or_more(part: u8, whole: u8) -> Bool {
+  double = part.saturating_add(part)
+  double.saturating_add(double) >= whole
 }
 
-// Room on each side of a padded row, for the widest window and a last block that isn't whole.
-const padding = 3 * lanes
+// For each block, a bit for each of its pixels.
+type Masks = List<u64>
+
+// The pixels that are under their windows' halfway marks, and those that pass each look's test.
+type Judgment { below: u64, bold: u64, sharp: u64, dim: u64, soft: u64 }
+
+inline fn below_halfway(pixels: Block, window: Extremes) -> u64 {
+  halfway = block_of(k => u8((u16(window.low[k]) + u16(window.high[k]) + 1) >> 1))
+  masks.bitmask_x64(k => pixels[k] < halfway[k])
+}
+
+// A slope that fills the window is halfway all along, so it doesn't show where an edge is.
+inline fn is_steep(slope: u8, contrast: u8) -> Bool { is_a_fifth_or_more(slope, contrast) }
+
+// Judges a block for every look but the blurred one. `strip` is each window's middle strip, and a
+// pixel's slope is the contrast there.
+inline fn judge(pixels: Block, strip: Extremes, window: Extremes, faint: u8) -> Judgment {
+  (contrast, slope) = (window.contrast(), strip.contrast())
+  bold = masks.bitmask_x64(k => {
+    is_steep(slope[k], contrast[k]) & (contrast[k] > faint) & (contrast[k] > window.low[k])
+  })
+
+  soft = masks.bitmask_x64(k => {
+    is_steep(slope[k], contrast[k])
+      & (contrast[k] > faint)
+      & is_a_quarter_or_more(contrast[k], window.low[k])
+  })
+
+  sharp = masks.bitmask_x64(k => {
+    is_steep(slope[k], contrast[k])
+      & is_a_fifth_or_more(slope[k], strip.high[k])
+      & (slope[k] > usual_noise)
+  })
+
+  dim = masks.bitmask_x64(k => {
+    is_steep(slope[k], contrast[k])
+      & is_a_fifth_or_more(slope[k], strip.high[k])
+      & (slope[k] > dim_noise)
+  })
+
+  Judgment { below: below_halfway(pixels, window), bold, sharp, dim, soft }
+}
+
+// Returns the pixels that are below, and those that pass. `pixels` starts two before the block.
+inline fn judge_blurred(pixels: [u8], strip: Extremes, window: Extremes, faint: u8) -> (u64, u64) {
+  require pixels.size >= lanes + 4
+
+  (contrast, slope) = (window.contrast(), strip.contrast())
+  blurred = masks.bitmask_x64(k => {
+    // So wide a window would misplace an edge that's sudden, as glare's is.
+    change = max(pixels[k], pixels[k + 4]) - min(pixels[k], pixels[k + 4])
+    is_steep(slope[k], contrast[k])
+      & (contrast[k] > faint)
+      & is_a_quarter_or_more(contrast[k], window.low[k])
+      & (change <= slope[k] / 2)
+  })
+
+  (below_halfway(block_of(k => pixels[k + 2]), window), blurred)
+}
 
 // Copies a row, and repeats each end pixel for a block, which changes no window's extremes. Returns
-// the row's contrast.
+// the most that a window's contrast can be and still be faint, which is taken for noise or shading.
 inline fn pad(row: [u8], edit padded: [u8]) -> u8 {
-  require not row.is_empty(), padded.size >= row.size + 2 * padding
+  require not row.is_empty(), padded.size >= row.size + 2 * lanes
 
   (first, last) = (row[0], row[row.size - 1])
-  for k in 0..lanes { padded[padding - lanes + k] = first }
-  for k in 0..lanes { padded[padding + row.size + k] = last }
+  for k in 0..lanes { padded[k] = first }
+  for k in 0..lanes { padded[lanes + row.size + k] = last }
   if row.size < lanes {
-    padded[padding..padding + row.size].copy_from(row)
-    return contrast_in(row)
+    padded[lanes..lanes + row.size].copy_from(row)
+    return contrast_in(row) / 4
   }
 
   tail = row.size - lanes
   var all = pixels_at(row, tail)
-  for k in 0..lanes { padded[padding + tail + k] = all.low[k] }
+  for k in 0..lanes { padded[lanes + tail + k] = all.low[k] }
   for at in 0..tail by lanes {
     block = pixels_at(row, at)
-    for k in 0..lanes { padded[padding + at + k] = block.low[k] }
+    for k in 0..lanes { padded[lanes + at + k] = block.low[k] }
     all = all.join(block)
   }
 
-  var darkest: u8 = 255, brightest: u8 = 0
-  for k in 0..lanes { darkest = min(darkest, all.low[k]) }
-  for k in 0..lanes { brightest = max(brightest, all.high[k]) }
-  brightest - darkest
+  all.overall_contrast() / 4
 }
 
-// Sets a bit in `starts` for each pixel that starts a run, and in `below` for each that's under its
-// halfway mark. `judge` is given each block's offset in the padded row.
-inline fn mark_blocks(
-  size: Size,
-  edit starts: [u64],
-  edit below: [u64],
-  judge: fn(Size) -> (u64, u64),
-) {
-  require size > 0, starts.size == size.ceil_div(lanes), below.size == starts.size
+inline fn judge_row(padded: [u8], blocks: Size, faint: u8, keep: fn(Size, Judgment)) {
+  require padded.size >= (blocks + 2) * lanes
 
-  var last_below: u64 = 0, last_passing: u64 = 0
-  for index in 0..starts.size {
-    (is_below, passing) = judge(padding + index * lanes)
-
-    // The pixels on both sides of a crossing have to pass the look's test.
-    crossings = is_below ^ ((is_below <<% 1) | (last_below >> 63))
-    starts[index] = crossings & passing & ((passing <<% 1) | (last_passing >> 63))
-    below[index] = is_below
-    (last_below, last_passing) = (is_below, passing)
+  var slider = Slider.before(padded, lanes)
+  for index in 0..blocks {
+    at = (index + 1) * lanes
+    (strip, window) = slider.advance(padded, at)
+    keep(index, judge(block_of(k => padded[at + k]), strip, window, faint))
   }
-
-  starts[starts.size - 1] &= u64.max_value() >> (starts.size * lanes - size)
-}
-
-inline fn mark_narrow(
-  padded: [u8],
-  size: Size,
-  look: Look,
-  faint: u8,
-  edit starts: [u64],
-  edit below: [u64],
-) {
-  var slider = Slider.before(padded, padding)
-  mark_blocks(size, edit starts, edit below, at => {
-    near = padded[at - 2..at + lanes + 12]
-    (strip, window) = slider.advance(near, 2)
-    judge_block(near, strip, window, look, faint)
-  })
 }
 
 // The extremes of the 25 pixels around each of a padded row's, which are the blurred look's strips.
@@ -220,162 +224,113 @@ inline fn WideStrips.at(self, at: Size) -> Extremes {
   Extremes { low: pixels_at(@lows, at).low, high: pixels_at(@highs, at).high }
 }
 
-inline fn WideStrips.mark(
+// `padded` has a spare block before its padding, for the slider to start on.
+inline fn WideStrips.judge_row(
   edit self,
   padded: [u8],
-  size: Size,
   faint: u8,
-  edit starts: [u64],
   edit below: [u64],
+  edit passing: [u64],
 ) {
-  @lows.grow_to(padded.size, 0)
-  @highs.grow_to(padded.size, 0)
-  var slider = Slider.before(padded, padding - lanes)
-  for at in padding - lanes..padding + size + lanes - 12 by lanes {
-    (_, strip) = slider.advance(padded, at)
+  size = (below.size + 2) * lanes
+  @lows.grow_to(size, 0)
+  @highs.grow_to(size, 0)
+  var slider = Slider.before(padded, lanes)
+  for at in 0..size by lanes {
+    (_, strip) = slider.advance(padded, lanes + at)
     @lows[at..at + lanes].copy_from(strip.low)
     @highs[at..at + lanes].copy_from(strip.high)
   }
 
-  mark_blocks(size, edit starts, edit below, at => {
+  for index in 0..below.size {
+    at = (index + 1) * lanes
     strip = @at(at)
     window = @at(at - 50).join(@at(at - 25)).join(strip).join(@at(at + 25)).join(@at(at + 50))
-    judge_block(padded[at - 2..], strip, window, :blurred, faint)
-  })
-}
-
-// For each of a group of blocks, clears the first 8 bits that are set in `starts`. Each becomes a
-// byte of `packed`, which is its Edge within the block.
-inline fn pack_group(edit starts: [u64], below: [u64], edit packed: [u8]) {
-  require starts.size == group, below.size == group, packed.size == group * group
-
-  var left = [u64(0); group], bytes = [u64(0); group], dark = [u64(0); group]
-  for k in 0..group { left[k] = starts[k] }
-  for k in 0..group { dark[k] = below[k] }
-  for j in 0..group {
-    for k in 0..group {
-      rest = left[k] -% 1
-      lane = u64((rest & ~left[k]).count_ones())
-      darkens = if left[k] & ~rest & dark[k] != 0 { u64(1) << (8 * j) } else { 0 }
-      bytes[k] |= (lane << (8 * j + 1)) | darkens
-      left[k] &= rest
-    }
+    (below[index], passing[index]) = judge_blurred(padded[lanes + at - 2..], strip, window, faint)
   }
-
-  for k in 0..group { starts[k] = left[k] }
-  for k in 0..lanes { packed[k] = u8.wrap(bytes[k / 8] >> (8 * (k % 8))) }
 }
 
-// Finds the edges in several stretches at once, so that one's work overlaps the next one's. Its
-// lists only grow, so keep it for the next rows.
-pub type Finder {
+// A reader may load this many masks at once, from any of a stretch's.
+pub const spare_blocks = 8
+
+// Judges the pixels of several stretches. Its lists only grow, so keep it for the next rows. Bits
+// past the end of a stretch mean nothing.
+pub type Survey {
   padded: List<u8> = [],
+  faint: List<u8> = [],
   wide: WideStrips = WideStrips {},
-  starts: List<u64> = [],
-  below: List<u64> = [],
-  packed: List<u8> = [],
-
-  // Each stretch's edges, with its own start before them and its end after.
-  pub readonly edges: List<Edge> = [],
-  pub readonly bounds: List<Size> = [],  // where each stretch's begin, and the last one's end
+  pub readonly blocks: Size = 0,
+  pub readonly below: Masks = [],
+  bold: Masks = [],
+  sharp: Masks = [],
+  dim: Masks = [],
+  soft: Masks = [],
+  blurred: Masks = [],
 }
 
-pub fn Finder.new() -> Finder { Finder {} }
+pub fn Survey.new() -> Survey { Survey {} }
 
-simd fn mark(
-  row: [u8],
-  look: Look,
-  edit padded: [u8],
-  edit wide: WideStrips,
-  edit starts: [u64],
-  edit below: [u64],
-) {
-  // A window's contrast is faint, and taken for noise or shading, up to a quarter of the row's.
-  faint = pad(row, edit padded) / 4
+pub fn Survey.clear(edit self) { @blocks = 0 }
 
-  // Naming each look gives it a loop of its own.
+pub fn Survey.passing(self, look: Look) -> [u64] {
   match look {
-    :bold => mark_narrow(padded, row.size, :bold, faint, edit starts, edit below)
-    :sharp => mark_narrow(padded, row.size, :sharp, faint, edit starts, edit below)
-    :dim => mark_narrow(padded, row.size, :dim, faint, edit starts, edit below)
-    :soft => mark_narrow(padded, row.size, :soft, faint, edit starts, edit below)
-    :blurred => wide.mark(padded, row.size, faint, edit starts, edit below)
+    :bold => @bold
+    :sharp => @sharp
+    :dim => @dim
+    :soft => @soft
+    :blurred => @blurred
   }
 }
 
-simd fn pack(edit starts: [u64], below: [u64], edit packed: [u8]) -> Size {
-  var count = 0
-  for bits in starts { count += bits.count_ones() }
-  for at in 0..starts.size by group {
-    pack_group(
-      edit starts[at..at + group],
-      below[at..at + group],
-      edit packed[at * group..][..lanes],
-    )
-  }
-
-  count
+fn Survey.grow_to(edit self, blocks: Size) {
+  @below.grow_to(blocks, 0)
+  @bold.grow_to(blocks, 0)
+  @sharp.grow_to(blocks, 0)
+  @dim.grow_to(blocks, 0)
+  @soft.grow_to(blocks, 0)
+  @blurred.grow_to(blocks, 0)
 }
 
-// Returns how many items of `edges` it has filled.
-inline fn list_edges(
-  stretch: Stretch,
-  packed: [u8],
-  left: [u64],
-  below: [u64],
-  edit edges: [Edge],
-) -> Size {
-  require packed.size == group * left.size, below.size == left.size
+pub inline fn Stretch.blocks(self) -> Size { Size(@to - @from).ceil_div(lanes) }
 
-  edges[0] = 2 * stretch.from
-  var count: Size = 1
-  for index in 0..left.size {
-    base = 2 * (stretch.from + index * lanes)
-    edit next = edges[count..count + group]
-    for k in 0..group { next[k] = base + packed[index * group + k] }
-    count += (~packed.load_le64(index * group) & 0x8080_8080_8080_8080).count_ones()
-
-    var more = left[index]
-    while more != 0 {
-      lane = masks.first_set_bit(more)
-      edges[count] = base + 2 * lane + Int((below[index] >> lane) & 1)
-      count += 1
-      more = masks.clear_first_set_bit(more)
-    }
-  }
-
-  edges[count] = 2 * stretch.to
-  count + 1
-}
-
-inline fn Stretch.blocks(self) -> Size { Size(@to - @from).ceil_div(lanes) }
-
-pub simd fn Finder.find(edit self, pixels: [u8], stretches: [Stretch], look: Look) {
-  var blocks: Size = 0
-  for stretch in stretches {
-    row = pixels[stretch.from..stretch.to]
-    end = blocks + stretch.blocks()
-    @padded.grow_to(row.size + 2 * padding, 0)
-    @starts.grow_to(end + group, 0)
-    @below.grow_to(end + group, 0)
-    mark(row, look, edit @padded, edit @wide, edit @starts[blocks..end], edit @below[blocks..end])
-    blocks = end
-  }
-
-  in_groups = blocks.round_up(group)
-  @packed.grow_to(in_groups * group, 0)
-  count = pack(edit @starts[..in_groups], @below, edit @packed)
-  @edges.grow_to(count + 2 * stretches.size + group, 0)
-  @bounds.grow_to(stretches.size + 1, 0)
-
-  var at: Size = 0, listed: Size = 0
-  for index, stretch in stretches {
-    end = at + stretch.blocks()
-    packed = @packed[at * group..end * group]
-    listed += list_edges(stretch, packed, @starts[at..end], @below[at..end], edit @edges[listed..])
-    @bounds[index + 1] = listed
+// Gets the stretches ready for all looks but the blurred one. They're all copied first, since
+// loading across two recent stores would stall.
+pub simd fn Survey.add(edit self, pixels: [u8], edit stretches: [Stretch]) {
+  @faint.grow_to(stretches.size, 0)
+  var at: Size = 0
+  for index, edit stretch in stretches {
+    end = at + (stretch.blocks() + 2) * lanes
+    @padded.grow_to(end, 0)
+    @faint[index] = pad(pixels[stretch.from..stretch.to], edit @padded[at..])
+    stretch.first_block = @blocks
+    @blocks += stretch.blocks()
     at = end
   }
+
+  if @below.size < @blocks + spare_blocks { @grow_to(@blocks + spare_blocks) }
+  at = 0
+  for index, stretch in stretches {
+    (first, count) = (stretch.first_block, stretch.blocks())
+    edit below = @below[first..][..count]
+    edit bold = @bold[first..][..count]
+    edit sharp = @sharp[first..][..count]
+    edit dim = @dim[first..][..count]
+    edit soft = @soft[first..][..count]
+    judge_row(@padded[at..], count, @faint[index], (i, block) => {
+      (below[i], bold[i], sharp[i]) = (block.below, block.bold, block.sharp)
+      (dim[i], soft[i]) = (block.dim, block.soft)
+    })
+
+    at += (count + 2) * lanes
+  }
+}
+
+// Gets a stretch that was added ready for the blurred look instead.
+pub simd fn Survey.blur(edit self, pixels: [u8], stretch: Stretch) {
+  (first, count) = (stretch.first_block, stretch.blocks())
+  @padded.grow_to((count + 4) * lanes, 0)
+  faint = pad(pixels[stretch.from..stretch.to], edit @padded[lanes..])
+  @wide.judge_row(@padded, faint, edit @below[first..][..count], edit @blurred[first..][..count])
 }
 
 inline fn contrast_in(row: [u8]) -> u8 {
@@ -393,7 +348,15 @@ pub simd fn may_hold_stripes(row: [u8], size: Size) -> Bool {
   var busy = 0
   for at in 0..row.size by lanes {
     // Blocks overlap, so that an edge can't fall between two.
-    if contrast_in(row[at..min(at + lanes + 1, row.size)]) > usual_noise { busy += 1 }
+    contrast = if at + lanes < row.size {
+      pixels_at(row, at).join(pixels_at(row, at + 1)).overall_contrast()
+    } else if (busy + 1) * lanes >= size {
+      contrast_in(row[at..])
+    } else {
+      return false
+    }
+
+    busy += Int(contrast > usual_noise)
   }
 
   busy * lanes >= size

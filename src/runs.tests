@@ -1,13 +1,20 @@
 import random
+import ./edges { EdgeList }
 import ./plain
 
-// The widths between the finder's edges, in the plain scan's form.
+// The widths between the listed edges, in the plain scan's form.
 pub fn widths_in(row: [u8], look: Look = :bold) -> List<Size> {
   if row.is_empty() { return [0] }
 
-  var finder = Finder.new(), widths = List<Size>(), run_start: Size = 0, in_dark_run = false
-  finder.find(row, [Stretch { row: 0, from: 0, to: row.size }], look)
-  edges = finder.edges[..finder.bounds[1]]
+  var survey = Survey.new()
+  var list = EdgeList.new()
+  var whole = [Stretch { row: 0, from: 0, to: row.size }]
+  survey.add(row, edit whole)
+  if look is :blurred { survey.blur(row, whole[0]) }
+  list.find(survey, whole, look, fewest: 0)
+
+  edges = list.edges[..list.listed[0].end]
+  var widths = List<Size>(), run_start: Size = 0, in_dark_run = false
   for edge in edges[1..edges.size - 1] {
     (width, darkens) = (edge / 2 - run_start, edge % 2 == 1)
     if darkens != in_dark_run {

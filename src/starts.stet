@@ -1,10 +1,10 @@
 // Finds where a code may start in a row's edges, by testing several places side by side for a blank
 // margin that's followed by the start pattern.
 import masks
-import ./runs { Edge }
+import ./edges { Edge }
 import ./symbology { min_margin, modules_per_symbol, runs_per_code }
 
-const lanes = 4
+const lanes = 8
 const start = symbology.spans_of(symbology.guard)
 
 // A code's own edges, and the far end of each margin.
@@ -17,60 +17,71 @@ inline fn is_margin(light_run: Int, symbol_width: Int) -> Bool {
 
 // This is looser than the decoder, which allows for the curve before it judges a span.
 inline fn is_within_a_module(span: Int, modules: Int, symbol_width: Int) -> Bool {
-  error = span * modules_per_symbol - modules * symbol_width
-  (-symbol_width < error) & (error < symbol_width)
+  scaled = span * modules_per_symbol
+  ((modules - 1) * symbol_width < scaled) & (scaled < (modules + 1) * symbol_width)
 }
 
-// Bit k is set if edge k begins a margin, and the next four runs look like a start pattern.
-// `direction` is -1 if the edges are counted from right to left, and otherwise 1.
-inline fn margins_before_starts(direction: Int, edge: fn(Size) -> Edge) -> u64 {
-  var margins: u64 = 0
+// Whether four runs look like a start pattern after a margin. Edges count half pixels, but only the
+// lengths' ratios matter here.
+inline fn is_start(margin: Int, leading: Int, trailing: Int, width: Int) -> Bool {
+  is_margin(margin, width)
+    & is_within_a_module(leading, start.leading, width)
+    & is_within_a_module(trailing, start.trailing, width)
+}
+
+// These two set bit k if the six edges from k are those of a margin and a start pattern. They take
+// it that the edges darken and brighten in turn, since a code is refused if they don't.
+inline fn forward_starts(edges: [Edge]) -> u64 {
+  require edges.size == lanes + 5
+
+  var found: u64 = 0
   for k in 0..lanes {
-    bar = edge(k + 1) >> 1
-    margin = direction * (bar - (edge(k) >> 1))
-    leading = direction * ((edge(k + 3) >> 1) - bar)
-    trailing = direction * ((edge(k + 4) >> 1) - (edge(k + 2) >> 1))
-    width = direction * ((edge(k + 5) >> 1) - bar)
-    is_start = (edge(k + 1) & 1 == Int(direction > 0))
-      & is_margin(margin, width)
-      & is_within_a_module(leading, start.leading, width)
-      & is_within_a_module(trailing, start.trailing, width)
-    margins |= if is_start { u64(1) << k } else { 0 }
+    bar = edges[k + 1]
+    is_found = (bar & 1 == 1) & is_start(
+      bar - (edges[k] | 1),
+      edges[k + 3] - bar,
+      edges[k + 4] - edges[k + 2],
+      edges[k + 5] - bar,
+    )
+    found |= if is_found { u64(1) << k } else { 0 }
   }
 
-  margins
+  found
 }
 
-// Visits the bits that are set among the first `places`, which `test` gives a few at a time.
-inline fn each_place(places: Int, test: fn(Size) -> u64, visit: fn(Size)) {
-  for at in 0..places by lanes {
-    var margins = test(at) & ~(u64.max_value() <<% min(places - at, lanes))
-    while margins != 0 {
-      visit(at + masks.first_set_bit(margins))
-      margins = masks.clear_first_set_bit(margins)
-    }
+inline fn backward_starts(edges: [Edge]) -> u64 {
+  require edges.size == lanes + 5
+
+  var found: u64 = 0
+  for k in 0..lanes {
+    bar = edges[k + 4]
+    is_found = (bar & 1 == 0) & is_start(
+      (edges[k + 5] & ~1) - bar,
+      bar - edges[k + 2],
+      edges[k + 3] - edges[k + 1],
+      bar - edges[k],
+    )
+    found |= if is_found { u64(1) << k } else { 0 }
   }
+
+  found
 }
 
 // Finds each place that may hold a code, with room for all of it and its margins. `visit` gets the
 // index of the leftmost of its `edges_per_code` edges, and whether it reads from right to left.
 pub inline fn each_start(edges: [Edge], visit: fn(Size, Bool)) {
   last = edges.size - edges_per_code
-  each_place(
-    last + 1,
-    at => {
-      near = edges[at..at + lanes + 5]
-      margins_before_starts(1, k => near[k])
-    },
-    place => visit(place, false),
-  )
-
-  each_place(
-    last + 1,
-    at => {
-      near = edges[edges.size - at - lanes - 5..][..lanes + 5]
-      margins_before_starts(-1, k => near[lanes + 4 - k])
-    },
-    place => visit(last - place, true),
-  )
+  for at in 0..=last by lanes {
+    // Backward codes are sought from the other end, so their spare lanes are the low ones.
+    spare = max(at + lanes - 1 - last, 0)
+    forward = forward_starts(edges[at..][..lanes + 5]) & (0xff >> spare)
+    backward = backward_starts(edges[edges.size - at - lanes - 5..][..lanes + 5]) & (0xff << spare)
+    var found = forward | (backward << lanes)
+    while found != 0 {
+      bit = masks.first_set_bit(found)
+      is_backward = bit >= lanes
+      visit(bit + at + Int(is_backward) * (last - 2 * at - 2 * lanes + 1), is_backward)
+      found = masks.clear_first_set_bit(found)
+    }
+  }
 }
