@@ -21,13 +21,17 @@ pub inline fn Reading.of(message: Message, spread: Spread) -> Reading? {
 // A place that may hold a code. `at` is the index of the leftmost of its `edges_per_code` edges.
 pub data Candidate { stretch: Size, at: Size, is_backward: Bool }
 
-// These have an item for each code. A code is refused once its item in Faults isn't 0.
+// These have an item or a bit for each code. A code is refused once its bit in Faults is set.
 type Lengths = [F64; lanes]
-type Faults = [u64; lanes]
+type Faults = u64
 
-// In pixels along the code: where each run starts, and then the two ends of the far margin.
+// In pixels: where each run starts, and then the two ends of the far margin. A backward code's go
+// down, so its widths are negative.
 type Positions = [Lengths; runs_per_code + 2]
 type BySymbol = [Lengths; symbols_per_code]
+
+// A message, with four bits for each symbol.
+type Packed = u64
 
 const modules = F64(symbology.modules_per_symbol)
 
@@ -39,7 +43,7 @@ inline fn lengths(length: fn(Size) -> F64) -> Lengths {
 
 inline fn refuse(edit faults: Faults, is_faulty: fn(Size) -> Bool) {
   for k in 0..lanes {
-    faults[k] = if is_faulty(k) { 1 } else { faults[k] }
+    faults |= if is_faulty(k) { u64(1) << k } else { 0 }
   }
 }
 
@@ -64,25 +68,27 @@ inline fn side_by_side(edges: [Edge], candidates: [Candidate]) -> [[Edge; lanes]
 // Edges have to darken and brighten in turn. Otherwise damage has hidden one, or made one up.
 inline fn positions_of(edges: [Edge], candidates: [Candidate], edit faults: Faults) -> Positions {
   columns = side_by_side(edges, candidates)
-  var mirror = [0; lanes], positions: Positions = [[0.0; lanes]; runs_per_code + 2]
-  for k in 0..lanes {
-    mirror[k] = -Int(candidates[min(k, candidates.size - 1)].is_backward)
-  }
+  var backward: u64 = 0, positions: Positions = [[0.0; lanes]; runs_per_code + 2]
+  for lane, candidate in candidates { backward |= u64(candidate.is_backward) << lane }
 
   var out_of_turn = [0; lanes]
+  for j in 1..edges_per_code - 1 by 2 {
+    for k in 0..lanes { out_of_turn[k] |= ~columns[j][k] | columns[j + 1][k] }
+  }
+
+  refuse(edit faults, k => out_of_turn[k] & 1 == 1)
   for j in 0..runs_per_code + 2 {
     for k in 0..lanes {
-      // Flipping an edge's bits negates its offset, and swaps darkening with brightening.
-      edge = (columns[j + 1][k] & ~mirror[k]) | (~columns[edges_per_code - 2 - j][k] & mirror[k])
-      if j <= runs_per_code {
-        out_of_turn[k] |= if j % 2 == 0 { ~edge } else { edge }
+      edge = if (backward >> k) & 1 == 1 {
+        columns[edges_per_code - 2 - j][k]
+      } else {
+        columns[j + 1][k]
       }
 
       positions[j][k] = F64(edge >> 1)
     }
   }
 
-  refuse(edit faults, k => out_of_turn[k] & 1 == 1)
   positions
 }
 
@@ -91,7 +97,7 @@ inline fn positions_of(edges: [Edge], candidates: [Candidate], edit faults: Faul
 inline fn check_curve(widths: BySymbol, edit faults: Faults) {
   for i in 1..symbols_per_code - 1 {
     expected = lengths(k => (widths[i - 1][k] + widths[i + 1][k]) / 2.0)
-    refuse(edit faults, k => (widths[i][k] - expected[k]).abs() >= widths[i][k] / modules)
+    refuse(edit faults, k => (widths[i][k] - expected[k]).abs() * modules >= widths[i][k].abs())
   }
 }
 
@@ -123,13 +129,14 @@ inline fn flatten(positions: Positions, widths: BySymbol, index: Size) -> Shape 
 
 // Every pattern's spans are 2 to 6 modules, and have an odd sum. So each has four bits of its own
 // in a u64, and that's a table which vectors can read by shifting.
-inline fn slot_of(leading: Int, trailing: Int) -> Int { 10 * leading + 2 * trailing - 24 }
+inline fn slot_of(leading: F64, trailing: F64) -> F64 { 10.0 * leading + 2.0 * trailing - 24.0 }
 
 fn slot_table(entry: fn(Size, Pattern) -> Int) -> u64 {
   var slots: u64 = 0
   for value, pattern in symbology.patterns {
     spans = symbology.spans_of(pattern)
-    slots |= u64(entry(value, pattern)) << slot_of(spans.leading, spans.trailing)
+    slots |= u64(entry(value, pattern))
+      << slot_of(F64(spans.leading), F64(spans.trailing)).to_int_clamped()
   }
 
   slots
@@ -145,9 +152,6 @@ inline fn is_outside(span: F64, least: Int, most: Int) -> Bool {
   (span < F64(least) - 0.5) | (span >= F64(most) + 0.5)
 }
 
-// A span that this clamps has been refused already.
-inline fn whole_modules(span: F64) -> Int { (span + 0.5).to_int_clamped(2, 6) }
-
 // These two return how many modules more ink there is than was printed.
 inline fn read_guard(shape: Shape, edit faults: Faults) -> Lengths {
   spans = symbology.spans_of(symbology.guard)
@@ -156,15 +160,22 @@ inline fn read_guard(shape: Shape, edit faults: Faults) -> Lengths {
   lengths(k => shape.ink[k] - F64(symbology.guard[0]) - F64(symbology.guard[2]))
 }
 
-inline fn read_symbol(shape: Shape, edit value: [u64; lanes], edit faults: Faults) -> Lengths {
+inline fn read_symbol(
+  shape: Shape,
+  edit messages: [Packed; lanes],
+  edit faults: Faults,
+) -> Lengths {
+  refuse(edit faults, k => is_outside(shape.leading[k], 2, 6) | is_outside(shape.trailing[k], 2, 6))
+
   var slot = [0; lanes]
   for k in 0..lanes {
-    slot[k] = slot_of(whole_modules(shape.leading[k]), whole_modules(shape.trailing[k]))
-    value[k] = (values >> slot[k]) & 15
-    faults[k] |= (~is_symbol >> slot[k]) & 1
+    // Adding 2^52 puts a whole number in a float's low bits. One over 63 was refused above.
+    place = slot_of((shape.leading[k] + 0.5).floor(), (shape.trailing[k] + 0.5).floor())
+    slot[k] = Int((place + F64(1 << 52)).bits() & 63)
+    messages[k] = (messages[k] <<% 4) | ((values >> slot[k]) & 15)
   }
 
-  refuse(edit faults, k => is_outside(shape.leading[k], 2, 6) | is_outside(shape.trailing[k], 2, 6))
+  refuse(edit faults, k => (is_symbol >> slot[k]) & 1 == 0)
   lengths(
     k => shape.ink[k] - F64((first_bars >> slot[k]) & 15) - F64((second_bars >> slot[k]) & 15)
   )
@@ -186,12 +197,12 @@ inline fn spreads_of(excess_ink: BySymbol) -> Lengths {
 }
 
 // What was measured in each lane, before its check symbol is tested.
-pub type Measures { faults: Faults, symbols: [[u64; lanes]; message_size], spreads: Lengths }
+pub type Measures { faults: Faults, messages: [Packed; lanes], spreads: Lengths }
 
 pub simd fn measure(edges: [Edge], candidates: [Candidate]) -> Measures {
   require 1 <= candidates.size <= lanes
 
-  var faults: Faults = [0; lanes], widths: BySymbol = [[0.0; lanes]; symbols_per_code]
+  var faults: Faults = 0, widths: BySymbol = [[0.0; lanes]; symbols_per_code]
   positions = positions_of(edges, candidates, edit faults)
   for i in 0..symbols_per_code {
     widths[i] =
@@ -201,26 +212,43 @@ pub simd fn measure(edges: [Edge], candidates: [Candidate]) -> Measures {
   check_curve(widths, edit faults)
   last = symbols_per_code - 1
   margin = lengths(k => positions[runs_per_code + 1][k] - positions[runs_per_code][k])
-  refuse(edit faults, k => margin[k] * modules < F64(symbology.min_margin) * widths[last][k])
+  refuse(
+    edit faults,
+    k => margin[k].abs() * modules < F64(symbology.min_margin) * widths[last][k].abs(),
+  )
 
-  var symbols = [[u64(0); lanes]; message_size]
+  var messages = [u64(0); lanes]
   var excess_ink: BySymbol = [[0.0; lanes]; symbols_per_code]
   excess_ink[0] = read_guard(flatten(positions, widths, 0), edit faults)
   for i in 1..last {
-    excess_ink[i] = read_symbol(flatten(positions, widths, i), edit symbols[i - 1], edit faults)
+    excess_ink[i] = read_symbol(flatten(positions, widths, i), edit messages, edit faults)
   }
 
   excess_ink[last] = read_guard(flatten(positions, widths, last), edit faults)
   check_inking(excess_ink, edit faults)
-  Measures { faults, symbols, spreads: spreads_of(excess_ink) }
+  Measures { faults, messages, spreads: spreads_of(excess_ink) }
 }
 
-pub inline fn Measures.reading(self, lane: Size) -> Reading? {
+// Remembers the latest message, since rows nearly always repeat it.
+pub type Checker { packed: Packed = u64.max_value(), reading: Reading? = none }
+
+pub fn Checker.new() -> Checker { Checker {} }
+
+fn Checker.learn(edit self, packed: Packed) {
+  var message: Message = [0; message_size]
+  for i in 0..message_size {
+    message[i] = Int((packed >> (4 * (message_size - 1 - i))) & 15)
+  }
+
+  (@packed, @reading) = (packed, Reading.of(message, 0))
+}
+
+pub inline fn Checker.reading_in(edit self, measures: Measures, lane: Size) -> Reading? {
   require lane < lanes
 
-  if @faults[lane] != 0 { return none }
+  if (measures.faults >> lane) & 1 == 1 { return none }
+  if measures.messages[lane] != @packed { @learn(measures.messages[lane]) }
 
-  var message: Message = [0; message_size]
-  for i in 0..message_size { message[i] = Int(@symbols[i][lane]) }
-  Reading.of(message, @spreads[lane].to_int() else panic("a length inside a symbol is finite"))
+  spread = measures.spreads[lane].to_int() else panic("a length inside a symbol is finite")
+  Reading { ..try @reading, spread }
 }

@@ -14,7 +14,8 @@ fn read_codes(runs: [List<Size>]) -> List<Reading?> {
   }
 
   measures = measure(edges, candidates)
-  List.filled_by(runs.size, lane => measures.reading(lane))
+  var checker = Checker.new()
+  List.filled_by(runs.size, lane => checker.reading_in(measures, lane))
 }
 
 fn read_code(code: List<Size>) -> Reading? { read_codes([code])[0] }

@@ -1,6 +1,6 @@
 // Reads the lot codes in a scan's rows, by trying each look on what the earlier ones left.
 import masks
-import ./codes { Candidate, Reading }
+import ./codes { Candidate, Checker, Reading }
 import ./edges { EdgeList, Listed }
 import ./runs { Look, Stretch, Survey }
 import ./starts { edges_per_code }
@@ -39,6 +39,7 @@ inline fn is_worth_trying(look: Look, pixels: [u8]) -> Bool {
 pub type Decoder {
   survey: Survey = Survey.new(),
   list: EdgeList = EdgeList.new(),
+  checker: Checker = Checker.new(),
   waiting: List<Stretch> = [],  // for the next look
   trying: List<Stretch> = [],   // with this look
   candidates: List<Candidate> = [],
@@ -78,7 +79,7 @@ inline fn Decoder.read_candidates(edit self, edit sightings: List<Sighting>) {
   for group in @candidates.chunks(codes.lanes) {
     measures = codes.measure(@list.edges, group)
     for lane, Candidate { stretch, at, .. } in group {
-      reading = measures.reading(lane) else continue
+      reading = @checker.reading_in(measures, lane) else continue
       sightings.push(Sighting { row: @trying[stretch].row, reading })
       edges = @list.edges[at..at + edges_per_code]
       @found.push(Found { stretch, from: edges[1] >> 1, to: edges[edges_per_code - 2] >> 1 })

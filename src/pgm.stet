@@ -59,10 +59,47 @@ pub fn skip_spaces(edit input: io.Reader) {
   while input.fill(1) > 0 and input.buffered()[0].is_space() { input.skip(1) }
 }
 
+// Reads up to nine digits that aren't all 0, and one space after them.
+inline fn short_number(bytes: [u8], edit at: Size) -> Size? {
+  var number: Size = 0
+  for count, byte in bytes[at..].first_items(10) {
+    digit = byte.to_digit(10) else {
+      at += count + 1
+      return if byte.is_space() and number > 0 { number } else { none }
+    }
+
+    number = number * 10 + digit
+  }
+
+  none
+}
+
+// A shortcut for a good header that's laid out as `Header.text` does it. Returns its size too.
+fn usual_header(bytes: [u8]) -> (Header, Size)? {
+  opening = "P5\n# bottle "
+  rest = try bytes.strip_prefix(opening)
+  name = rest[..try rest.find_where(byte => byte <= ' ')]
+  if name.is_empty() or rest[name.size] != '\n' { return none }
+
+  var at: Size = opening.size + name.size + 1
+  width = try short_number(bytes, edit at)
+  height = try short_number(bytes, edit at)
+  if (try short_number(bytes, edit at)) > 255 { return none }
+
+  (Header { bottle: try name.utf8(), width, height }, at)
+}
+
 // Returns none if there are no more scans.
 pub fn read_header(edit input: io.Reader) -> Header? {
   skip_spaces(edit input)
   if input.buffered().is_empty() { return none }
+
+  (header, size) = usual_header(input.buffered()) else return read_any_header(edit input)
+  input.skip(size)
+  header
+}
+
+fn read_any_header(edit input: io.Reader) -> Header {
   if next_byte(edit input) != 'P' or next_byte(edit input) != '5' or peek(edit input).is_digit() {
     fail Problem.not_pgm
   }

@@ -8,9 +8,35 @@ import ./pgm
 // There's a spread if any row had a valid code.
 pub data Scan { name: Text, shown: Bottle, spread: Spread? }
 
+const few = 8
+
+// Counts how many spreads come before each, since a sort's branches would mispredict.
+simd fn median_of_few(scan: [Sighting]) -> Spread {
+  require 1 <= scan.size <= few
+
+  // A key's low bits break ties.
+  var ranks = [i32(0); few], keys = [i32.max_value(); few], sorted = [Spread(0); few + 1]
+  for index, each in scan {
+    key = i32(each.reading.spread * few + index)
+    for k in 0..few {
+      keys[k] = if i32(k) == i32(index) { key } else { keys[k] }
+    }
+  }
+
+  for j in 0..few {
+    for k in 0..few {
+      ranks[k] = ranks[k] +% if keys[j] < keys[k] { 1 } else { 0 }
+    }
+  }
+
+  for index, each in scan { sorted[ranks[index]] = each.reading.spread }
+  (sorted[(scan.size - 1) / 2] + sorted[scan.size / 2]) / 2
+}
+
 // The median, so that a smudge on one row doesn't count.
 fn spread_of(scan: [Sighting]) -> Spread? {
   if scan.is_empty() { return none }
+  if scan.size <= few { return median_of_few(scan) }
 
   spreads = scan.map(each => each.reading.spread).sorted()
   (spreads[(spreads.size - 1) / 2] + spreads[spreads.size / 2]) / 2
