@@ -1,4 +1,5 @@
 // Turns the edges of a code into its lot and its spread. Eight codes are read side by side.
+import masks
 import ./edges { Edge }
 import ./starts { edges_per_code }
 import ./symbology {
@@ -33,6 +34,7 @@ type BySymbol = [Lengths; symbols_per_code]
 // A message, with four bits for each symbol.
 type Packed = u64
 
+const last = symbols_per_code - 1
 const modules = F64(symbology.modules_per_symbol)
 
 inline fn lengths(length: fn(Size) -> F64) -> Lengths {
@@ -101,30 +103,50 @@ inline fn check_curve(widths: BySymbol, edit faults: Faults) {
   }
 }
 
-// A symbol as it would look on a flat label: its spans, and its two bars' total width in modules.
-type Shape { leading: Lengths, trailing: Lengths, ink: Lengths }
+// Symbols as they would look on a flat label: their spans, and their two bars' total width.
+type Shapes { leading: BySymbol, trailing: BySymbol, ink: BySymbol }
 
-// Undoes the bottle's curve for one symbol. Its own width gives the scale there, and its neighbors'
-// widths give the rate at which the scale changes across it.
-inline fn flatten(positions: Positions, widths: BySymbol, index: Size) -> Shape {
-  (previous, next) = (max(index - 1, 0), min(index + 1, symbols_per_code - 1))
-  growth = lengths(k => (widths[next][k] - widths[previous][k]) / F64(next - previous))
-  scale = lengths(k => 1.0 / widths[index][k])
-  bend = lengths(k => growth[k] * scale[k] / 2.0)
+// Doing each step for all the symbols before the next keeps the processor from waiting on one.
+inline fn by_symbol(length: fn(Size, Size) -> F64) -> BySymbol {
+  var rows: BySymbol = [[0.0; lanes]; symbols_per_code]
+  for i in 0..symbols_per_code { rows[i] = lengths(k => length(i, k)) }
+  rows
+}
 
-  first = index * runs_per_symbol
-  var edges = [[0.0; lanes]; 3]
-  for j in 0..3 {
-    share = lengths(k => (positions[first + j + 1][k] - positions[first][k]) * scale[k])
-    edges[j] = lengths(k => (share[k] + bend[k] * share[k] * (1.0 - share[k])) * modules)
-  }
+// Undoes the bottle's curve. A symbol's own width gives the scale there, and its neighbors' widths
+// give the rate at which the scale changes across it.
+inline fn flatten(positions: Positions, widths: BySymbol) -> Shapes {
+  scale = by_symbol((i, k) => 1.0 / widths[i][k])
+  bend = by_symbol((i, k) => {
+    (previous, next) = (max(i - 1, 0), min(i + 1, symbols_per_code - 1))
+    growth = widths[next][k] - widths[previous][k]
+    growth / F64(2 * (next - previous)) * scale[i][k]
+  })
 
-  [first_end, second_start, second_end] = edges
-  Shape {
+  first_end = flat_edges(positions, scale, bend, 1)
+  second_start = flat_edges(positions, scale, bend, 2)
+  second_end = flat_edges(positions, scale, bend, 3)
+  Shapes {
     leading: second_start,
-    trailing: lengths(k => second_end[k] - first_end[k]),
-    ink: lengths(k => first_end[k] + second_end[k] - second_start[k]),
+    trailing: by_symbol((i, k) => second_end[i][k] - first_end[i][k]),
+    ink: by_symbol((i, k) => first_end[i][k] + second_end[i][k] - second_start[i][k]),
   }
+}
+
+// How many modules into each symbol its first few runs reach.
+inline fn flat_edges(
+  positions: Positions,
+  scale: BySymbol,
+  bend: BySymbol,
+  runs: Size,
+) -> BySymbol {
+  share = by_symbol((i, k) => {
+    first = i * runs_per_symbol
+    (positions[first + runs][k] - positions[first][k]) * scale[i][k]
+  })
+
+  shift = by_symbol((i, k) => bend[i][k] * share[i][k] * (1.0 - share[i][k]))
+  by_symbol((i, k) => (share[i][k] + shift[i][k]) * modules)
 }
 
 // Every pattern's spans are 2 to 6 modules, and have an odd sum. So each has four bits of its own
@@ -152,33 +174,54 @@ inline fn is_outside(span: F64, least: Int, most: Int) -> Bool {
   (span < F64(least) - 0.5) | (span >= F64(most) + 0.5)
 }
 
-// These two return how many modules more ink there is than was printed.
-inline fn read_guard(shape: Shape, edit faults: Faults) -> Lengths {
-  spans = symbology.spans_of(symbology.guard)
-  refuse(edit faults, k => is_outside(shape.leading[k], spans.leading, spans.leading))
-  refuse(edit faults, k => is_outside(shape.trailing[k], spans.trailing, spans.trailing))
-  lengths(k => shape.ink[k] - F64(symbology.guard[0]) - F64(symbology.guard[2]))
-}
-
-inline fn read_symbol(
-  shape: Shape,
-  edit messages: [Packed; lanes],
-  edit faults: Faults,
-) -> Lengths {
-  refuse(edit faults, k => is_outside(shape.leading[k], 2, 6) | is_outside(shape.trailing[k], 2, 6))
-
-  var slot = [0; lanes]
-  for k in 0..lanes {
-    // Adding 2^52 puts a whole number in a float's low bits. One over 63 was refused above.
-    place = slot_of((shape.leading[k] + 0.5).floor(), (shape.trailing[k] + 0.5).floor())
-    slot[k] = Int((place + F64(1 << 52)).bits() & 63)
-    messages[k] = (messages[k] <<% 4) | ((values >> slot[k]) & 15)
+inline fn check_spans(shapes: Shapes, edit faults: Faults) {
+  guard = symbology.spans_of(symbology.guard)
+  for i in 0..=last by last {
+    refuse(edit faults, k => is_outside(shapes.leading[i][k], guard.leading, guard.leading))
+    refuse(edit faults, k => is_outside(shapes.trailing[i][k], guard.trailing, guard.trailing))
   }
 
-  refuse(edit faults, k => (is_symbol >> slot[k]) & 1 == 0)
-  lengths(
-    k => shape.ink[k] - F64((first_bars >> slot[k]) & 15) - F64((second_bars >> slot[k]) & 15)
-  )
+  for i in 1..last {
+    refuse(
+      edit faults,
+      k => is_outside(shapes.leading[i][k], 2, 6) | is_outside(shapes.trailing[i][k], 2, 6),
+    )
+  }
+}
+
+// Returns how many modules more ink each symbol has than was printed.
+inline fn read_symbols(
+  shapes: Shapes,
+  edit messages: [Packed; lanes],
+  edit faults: Faults,
+) -> BySymbol {
+  check_spans(shapes, edit faults)
+  leading = by_symbol((i, k) => (shapes.leading[i][k] + 0.5).floor())
+  trailing = by_symbol((i, k) => (shapes.trailing[i][k] + 0.5).floor())
+
+  // Adding 2^52 puts a whole number in a float's low bits. One over 63 has been refused.
+  places = by_symbol((i, k) => slot_of(leading[i][k], trailing[i][k]) + F64(1 << 52))
+  var slots = [[masks.Lane64(0); lanes]; symbols_per_code], are_symbols = [u64(1); lanes]
+  for i in 1..last {
+    for k in 0..lanes { slots[i][k] = Int(places[i][k].bits() & 63) }
+  }
+
+  for i in 1..last {
+    for k in 0..lanes {
+      messages[k] = (messages[k] <<% 4) | ((values >> slots[i][k]) & 15)
+      are_symbols[k] &= is_symbol >> slots[i][k]
+    }
+  }
+
+  refuse(edit faults, k => are_symbols[k] == 0)
+  by_symbol((i, k) => {
+    if i == 0 or i == last {
+      shapes.ink[i][k] - F64(symbology.guard[0]) - F64(symbology.guard[2])
+    } else {
+      slot = slots[i][k]
+      shapes.ink[i][k] - F64((first_bars >> slot) & 15) - F64((second_bars >> slot) & 15)
+    }
+  })
 }
 
 // Spread widens all bars alike. If a symbol's two bars are each three quarters of a module further
@@ -202,29 +245,18 @@ pub type Measures { faults: Faults, messages: [Packed; lanes], spreads: Lengths 
 pub simd fn measure(edges: [Edge], candidates: [Candidate]) -> Measures {
   require 1 <= candidates.size <= lanes
 
-  var faults: Faults = 0, widths: BySymbol = [[0.0; lanes]; symbols_per_code]
+  var faults: Faults = 0, messages = [u64(0); lanes]
   positions = positions_of(edges, candidates, edit faults)
-  for i in 0..symbols_per_code {
-    widths[i] =
-      lengths(k => positions[(i + 1) * runs_per_symbol][k] - positions[i * runs_per_symbol][k])
-  }
-
+  widths =
+    by_symbol((i, k) => positions[(i + 1) * runs_per_symbol][k] - positions[i * runs_per_symbol][k])
   check_curve(widths, edit faults)
-  last = symbols_per_code - 1
   margin = lengths(k => positions[runs_per_code + 1][k] - positions[runs_per_code][k])
   refuse(
     edit faults,
     k => margin[k].abs() * modules < F64(symbology.min_margin) * widths[last][k].abs(),
   )
 
-  var messages = [u64(0); lanes]
-  var excess_ink: BySymbol = [[0.0; lanes]; symbols_per_code]
-  excess_ink[0] = read_guard(flatten(positions, widths, 0), edit faults)
-  for i in 1..last {
-    excess_ink[i] = read_symbol(flatten(positions, widths, i), edit messages, edit faults)
-  }
-
-  excess_ink[last] = read_guard(flatten(positions, widths, last), edit faults)
+  excess_ink = read_symbols(flatten(positions, widths), edit messages, edit faults)
   check_inking(excess_ink, edit faults)
   Measures { faults, messages, spreads: spreads_of(excess_ink) }
 }

@@ -207,14 +207,19 @@ inline fn pad(row: [u8], edit padded: [u8]) -> u8 {
 }
 
 inline fn judge_row(padded: [u8], blocks: Size, faint: u8, keep: fn(Size, Judgment)) {
-  require padded.size >= (blocks + 2) * lanes
+  require blocks > 0, padded.size >= (blocks + 2) * lanes
 
+  // The slider runs a block ahead, so that judging doesn't have to wait for it.
   var slider = Slider.before(padded, lanes)
-  for index in 0..blocks {
+  var (strip, window) = slider.advance(padded, lanes)
+  for index in 0..blocks - 1 {
     at = (index + 1) * lanes
-    (strip, window) = slider.advance(padded, at)
+    next = slider.advance(padded, at + lanes)
     keep(index, judge(block_of(k => padded[at + k]), strip, window, faint))
+    (strip, window) = next
   }
+
+  keep(blocks - 1, judge(block_of(k => padded[blocks * lanes + k]), strip, window, faint))
 }
 
 // The extremes of the 25 pixels around each of a padded row's, which are the blurred look's strips.
