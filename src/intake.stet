@@ -3,6 +3,7 @@
 import cli
 import cores
 import io
+import ./bundles { Bundle, Stream }
 import ./pgm
 import ./pieces { Guess, Piece }
 import ./report
@@ -29,8 +30,8 @@ fn Totals.add(edit self, scan: Scan) {
   @warn_of(onset)
 }
 
-// The input that's being read. `file` is none if it isn't a regular file.
-type Cursor { reader: io.Reader, file: io.Stat?, scans_read: Size = 0 }
+// A regular file that's being read.
+type Cursor { reader: io.Reader, file: io.Stat, scans_read: Size = 0 }
 
 // Reads the scans that start before `offset`.
 fn Cursor.read_up_to(edit self, offset: Size, edit totals: Totals) {
@@ -52,12 +53,34 @@ fn Cursor.take_if_right(edit self, guess: Guess, edit totals: Totals) {
   if @reader.position() != guess.from { return }
 
   // The file was opened twice, and may have been replaced or added to in between.
-  is_same_file = @file is some(file) and file.is_same_file(guess.file)
-  if not is_same_file or guess.to > (@reader.size() else 0) { return }
+  if not @file.is_same_file(guess.file) or guess.to > (@reader.size() else 0) { return }
 
   _ = @reader.seek(guess.to)
   for scan in guess.scans { totals.add(scan) }
   @scans_read += guess.scans.size
+}
+
+type Feed { stream: Stream, scans_read: Size = 0 }
+
+fn Feed.next(edit self) -> Bundle? {
+  bundle = @stream.next_bundle() catch pgm.Problem(problem) {
+    fail BadScan { source: @stream.name(), number: @scans_read + 1, problem }
+  }
+
+  if bundle is some(next) { @scans_read += next.size() }
+  bundle
+}
+
+fn Totals.add_stream(edit self, take stream: Stream) {
+  // The fold has to own the totals, so empty ones stand in until it ends.
+  (self, _) = cores.fold_stream(
+    Feed { stream },
+    Feed.next,
+    :in_order,
+    replace(edit self, Totals { seen: Tally.new(), ink: Trend.new(1, 0) }),
+    bundle => bundle.scans(),
+    (edit totals, take decoded) => for scan in decoded { totals.add(scan) },
+  )
 }
 
 // Standard input may be redirected from a file.
@@ -72,16 +95,6 @@ fn Input.regular_file(self) -> io.Stat? {
   }
 
   if stat.kind is :file { stat } else { none }
-}
-
-fn Input.open(self) -> Cursor {
-  reader = match self {
-    :named(file) => io.reader(file.path())
-    :redirected(file) => file.reader()
-    :stream => io.stdin()
-  }
-
-  Cursor { reader, file: @regular_file() }
 }
 
 // A piece that can't be read ahead is left until its turn too.
@@ -104,11 +117,23 @@ fn Intake.finish_latest(edit self) {
   @latest = none
 }
 
+// A stream is read to its end at once, since no guesses will come for it.
+fn Intake.open(edit self, input: Input) {
+  reader = match input {
+    :named(file) => io.reader(file.path())
+    :redirected(file) => file.reader()
+    :stream => return @totals.add_stream(Stream.new(none))
+  }
+
+  file = input.regular_file() else return @totals.add_stream(Stream.new(reader))
+  @latest = Cursor { reader, file }
+}
+
 // Finishes the inputs before this one, and opens it.
 fn Intake.move_to(edit self, inputs: [Input], index: Size) {
   while @opened <= index {
     @finish_latest()
-    @latest = inputs[@opened].open()
+    @open(inputs[@opened])
     @opened += 1
   }
 }

@@ -1,4 +1,5 @@
 // These tests run the real main on a simulated machine.
+import tasks
 import server/scenarios { CommandResult, becomes_true, run_command, start_command, write_file }
 import ./camera { View }
 import ./pgm
@@ -78,8 +79,39 @@ test "each kind of trouble is enough for exit code 1" with scenarios {
 test "the warning comes while the line is still running" with scenarios {
   with_tool(() => {
     process = start_command("read --period 1")
-    process.type_bytes(scan_of("a", [7, 7], spread: 0.3))
+    next = scan_of("b", [7, 7])[..each(0, 5, 700)]
+    process.type_bytes(scan_of("a", [7, 7], spread: 0.3) + next)
     expect becomes_true(1s, () => process.stderr().contains("the bars are spreading"))
+  })
+}
+
+test "a pipe reads as a file does, however its bytes arrive" (cuts: [u16; 6], is_torn: Bool)
+    with scenarios {
+  whole = concat([
+    scan_of("a", [7, 7]),
+    "\n\n",
+    scan_of("b", [7, 8]),
+    scan_of("c", [7]),
+    scan_of("a", [7]),
+  ])
+  input = whole[..if is_torn { cuts[0] % whole.size } else { whole.size }]
+  with_tool(() => {
+    process = start_command("read")
+    var at: Size = 0
+    for cut in cuts {
+      piece = input[at..].first_items(cut % 2000)
+      process.type_bytes(piece)
+      _ = tasks.sleep(1s)
+      at += piece.size
+    }
+
+    process.type_bytes(input[at..])
+    process.close_input()
+    write_file("scans", input)
+    expected = run_command("read scans")
+    expect process.wait_for_exit(1m) == expected.exit_code
+    expect process.stdout() == expected.stdout
+    expect process.stderr() == expected.stderr.replace("scans:", "standard input:")
   })
 }
 

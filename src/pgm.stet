@@ -14,24 +14,36 @@ pub table Problem | message: Str {
 
 pub data Header { bottle: Text, width: Size, height: Size }
 
-fn peek(edit input: io.Reader) -> u8 {
-  if input.fill(1) == 0 { fail Problem.cut_short }
-
-  input.buffered()[0]
+// Buffered input. These work as an io.Reader's do.
+pub trait Source {
+  fill(edit self, size: Int) -> Int fails io.Error
+  buffered(self) -> [u8]
+  skip(edit self, size: Int)
 }
 
-fn next_byte(edit input: io.Reader) -> u8 {
-  byte = peek(edit input)
-  input.skip(1)
+pub io.Reader is Source {
+  fn fill(edit self, size: Int) -> Int { io.Reader.fill(edit self, size) }
+
+  fn buffered(self) -> [u8] { io.Reader.buffered(self) }
+
+  fn skip(edit self, size: Int) { io.Reader.skip(edit self, size) }
+}
+
+// The functions that take `at` move it past what they've read, even if they fail.
+inline fn peek(bytes: [u8], at: Size) -> u8 { bytes.get(at) else fail Problem.cut_short }
+
+inline fn next_byte(bytes: [u8], edit at: Size) -> u8 {
+  byte = peek(bytes, at)
+  at += 1
   byte
 }
 
 // Reads a comment after its `#`, and keeps the bottle's name if it gives one.
-fn read_comment(edit input: io.Reader, edit name: Text?) {
-  var comment = List<u8>()
-  while peek(edit input) is not '\n' | '\r' { comment.push(next_byte(edit input)) }
+inline fn read_comment(bytes: [u8], edit at: Size, edit name: Text?) {
+  start = at
+  while peek(bytes, at) is not '\n' | '\r' { at += 1 }
 
-  given = comment.trim().strip_prefix("bottle ") else return
+  given = bytes[start..at].trim().strip_prefix("bottle ") else return
   if name is not none { fail Problem.two_names }
 
   text = given.trim().utf8() else fail Problem.name_not_utf8
@@ -39,15 +51,15 @@ fn read_comment(edit input: io.Reader, edit name: Text?) {
 }
 
 // Reads the spaces and comments before a number, and then the number.
-fn read_number(edit input: io.Reader, edit name: Text?) -> Size {
-  while peek(edit input).is_space() or peek(edit input) == '#' {
-    if next_byte(edit input) == '#' { read_comment(edit input, edit name) }
+inline fn read_number(bytes: [u8], edit at: Size, edit name: Text?) -> Size {
+  while peek(bytes, at).is_space() or peek(bytes, at) == '#' {
+    if next_byte(bytes, edit at) == '#' { read_comment(bytes, edit at, edit name) }
   }
 
   var number: Size = 0
-  while peek(edit input).to_digit(10) is some(digit) {
+  while peek(bytes, at).to_digit(10) is some(digit) {
     number = Size.of(number * 10 + digit) else fail Problem.bad_number
-    input.skip(1)
+    at += 1
   }
 
   if number == 0 { fail Problem.bad_number }
@@ -55,62 +67,64 @@ fn read_number(edit input: io.Reader, edit name: Text?) -> Size {
   number
 }
 
-pub fn skip_spaces(edit input: io.Reader) {
-  while input.fill(1) > 0 and input.buffered()[0].is_space() { input.skip(1) }
-}
-
-// Reads up to nine digits that aren't all 0, and one space after them.
-inline fn short_number(bytes: [u8], edit at: Size) -> Size? {
-  var number: Size = 0
-  for count, byte in bytes[at..].first_items(10) {
-    digit = byte.to_digit(10) else {
-      at += count + 1
-      return if byte.is_space() and number > 0 { number } else { none }
-    }
-
-    number = number * 10 + digit
-  }
-
-  none
-}
-
-// A shortcut for a good header that's laid out as `Header.text` does it. Returns its size too.
-fn usual_header(bytes: [u8]) -> (Header, Size)? {
-  opening = "P5\n# bottle "
-  rest = try bytes.strip_prefix(opening)
-  name = rest[..try rest.find_where(byte => byte <= ' ')]
-  if name.is_empty() or rest[name.size] != '\n' { return none }
-
-  var at: Size = opening.size + name.size + 1
-  width = try short_number(bytes, edit at)
-  height = try short_number(bytes, edit at)
-  if (try short_number(bytes, edit at)) > 255 { return none }
-
-  (Header { bottle: try name.utf8(), width, height }, at)
-}
-
-// Returns none if there are no more scans.
-pub fn read_header(edit input: io.Reader) -> Header? {
-  skip_spaces(edit input)
-  if input.buffered().is_empty() { return none }
-
-  (header, size) = usual_header(input.buffered()) else return read_any_header(edit input)
-  input.skip(size)
-  header
-}
-
-fn read_any_header(edit input: io.Reader) -> Header {
-  if next_byte(edit input) != 'P' or next_byte(edit input) != '5' or peek(edit input).is_digit() {
+fn header_at(bytes: [u8], edit at: Size) -> Header {
+  if next_byte(bytes, edit at) != 'P'
+      or next_byte(bytes, edit at) != '5'
+      or peek(bytes, at).is_digit() {
     fail Problem.not_pgm
   }
 
   var name: Text? = none
-  width = read_number(edit input, edit name)
-  height = read_number(edit input, edit name)
-  if read_number(edit input, edit name) > 255 { fail Problem.too_deep }
-  if not next_byte(edit input).is_space() { fail Problem.bad_number }
+  width = read_number(bytes, edit at, edit name)
+  height = read_number(bytes, edit at, edit name)
+  if read_number(bytes, edit at, edit name) > 255 { fail Problem.too_deep }
+  if not next_byte(bytes, edit at).is_space() { fail Problem.bad_number }
 
   Header { bottle: name else fail Problem.no_name, width, height }
+}
+
+// A scan's header, and where its pixels are.
+pub data Picture { header: Header, from: Size, to: Size }
+
+// Returns the next scan after `start`, if it's all there and nothing is wrong with it.
+pub fn picture_in(bytes: [u8], start: Size) -> Picture? {
+  var at = start
+  while (try bytes.get(at)).is_space() { at += 1 }
+  header = header_at(bytes, edit at) catch _ { return none }
+  size = try header.width.checked_mul(header.height)
+  if size > bytes.size - at { return none }
+
+  Picture { header, from: at, to: at + size }
+}
+
+pub fn skip_spaces(edit input: any Source) {
+  while input.fill(1) > 0 and input.buffered()[0].is_space() { input.skip(1) }
+}
+
+// A header that isn't all there is parsed again when more has come. Past this size, that waits for
+// twice as much, to keep the time linear.
+const long_header = 4096
+
+// Returns none if there are no more scans.
+pub fn read_header(edit input: any Source) -> Header? {
+  skip_spaces(edit input)
+  if input.buffered().is_empty() { return none }
+
+  loop {
+    var at: Size = 0
+    header = header_at(input.buffered(), edit at) catch problem {
+      had = input.buffered().size
+      if problem is :cut_short and input.fill(had + if had > long_header { had } else { 1 }) > had {
+        continue
+      }
+
+      input.skip(at)
+      fail problem
+    }
+
+    input.skip(at)
+    return header
+  }
 }
 
 // Reads on from anywhere in the input, and returns the offset of what looks like a header. It may
@@ -133,14 +147,10 @@ pub fn find_header(edit input: io.Reader, before: Size) -> Size? {
   none
 }
 
-// Rows are passed one at a time if they're wider than this, to save memory.
-const widest_in_bulk = 8192
+// Passes `step` rows at a time to `handle`, with the index of the first.
+pub fn read_rows(edit input: any Source, header: Header, step: Size, handle: fn(Size, [u8])) {
+  require step > 0
 
-// Passes up to `most` rows at a time to `handle`, with the index of the first.
-pub fn read_rows(edit input: io.Reader, header: Header, most: Size, handle: fn(Size, [u8])) {
-  require most > 0
-
-  step = if header.width > widest_in_bulk { 1 } else { most }
   for index in 0..header.height by step {
     size = header.width * min(step, header.height - index)
 

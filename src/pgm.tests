@@ -46,14 +46,7 @@ test "a huge size in a header takes no memory" {
   expect contents("P5\n# bottle a\n9999999999999999 9999999999999999 255 x") fails Problem.cut_short
 }
 
-test "the shortcut reads a header as the long way does, or not at all" {
-  var bytes = "P5\n# bottle a\n10 1\n255\nxx".bytes.list()
-  expect usual_header(bytes) is not none
-
-  bytes[each(0..bytes.size)] = each(' ', '\n', '\r', '\t', '#', '0', '6', 'x', 0, 11, 0x85, 0xff)
-  (header, size) = usual_header(bytes) else return
-  io.save("scans", bytes)
-  var input = io.reader("scans")
-  expect read_any_header(edit input) == header
-  expect input.position() == size
+test "a header may be longer than any one read" {
+  expect contents("P5 #{"x".repeat(each(4080..4100))}\n#bottle a\n1 1 255 e") == "a: 0=e"
+  expect contents("P5 #{"x".repeat(100_000)}\n#bottle a\n1 1 255 e") == "a: 0=e"
 }

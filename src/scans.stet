@@ -3,7 +3,7 @@ import io
 import ./bottle { Bottle }
 import ./codes { Spread }
 import ./decode { Decoder, Sighting }
-import ./pgm
+import ./pgm { Header }
 
 // There's a spread if any row had a valid code.
 pub data Scan { name: Text, shown: Bottle, spread: Spread? }
@@ -47,13 +47,36 @@ pub type Scanner { decoder: Decoder = Decoder.new(), sightings: List<Sighting> =
 
 pub fn Scanner.new() -> Scanner { Scanner {} }
 
+// Very wide rows are decoded one at a time, to save memory.
+fn rows_at_once(header: Header) -> Size {
+  if header.width > 8192 { 1 } else { codes.lanes }
+}
+
+fn Scanner.finish(edit self, take name: Text) -> Scan {
+  scan = Scan { name, shown: Bottle.of(@sightings), spread: spread_of(@sightings) }
+  @sightings.clear()
+  scan
+}
+
 // Returns none if the input has no more scans.
 pub fn Scanner.read(edit self, edit input: io.Reader) -> Scan? {
   header = try pgm.read_header(edit input)
-  @sightings.clear()
-  pgm.read_rows(edit input, header, codes.lanes, (first_row, pixels) => {
+  @read_rows(edit input, header)
+}
+
+pub fn Scanner.read_rows(edit self, edit input: any pgm.Source, header: Header) -> Scan {
+  pgm.read_rows(edit input, header, rows_at_once(header), (first_row, pixels) => {
     @decoder.read_rows(pixels, header.width, first_row, edit @sightings)
   })
 
-  Scan { name: header.bottle, shown: Bottle.of(@sightings), spread: spread_of(@sightings) }
+  @finish(header.bottle)
+}
+
+pub fn Scanner.read_pixels(edit self, header: Header, pixels: [u8]) -> Scan {
+  step = rows_at_once(header)
+  for index, rows in pixels.chunks(step * header.width) {
+    @decoder.read_rows(rows, header.width, index * step, edit @sightings)
+  }
+
+  @finish(header.bottle)
 }

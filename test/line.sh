@@ -2,10 +2,10 @@
 # Runs long lines and oversized scans through the built program, $PROGRAM.
 set -eu
 
-# Reads standard input, which has something that needs attention, into the files out and err.
+# Reads files or standard input, with something that needs attention, into the files out and err.
 read_scans() {
   code=0
-  "$PROGRAM" read > out 2> err || code=$?
+  "$PROGRAM" read "$@" > out 2> err || code=$?
   [ "$code" = 1 ] || { echo "expected exit code 1, but got $code: $(cat err)"; exit 1; }
 }
 
@@ -31,6 +31,16 @@ read_scans < shift.pgm
 mv out once
 cat shift.pgm shift.pgm | read_scans
 diff once out
+
+# Nor does giving it as files and a pipe together.
+cat shift.pgm | read_scans shift.pgm /dev/stdin shift.pgm
+diff once out
+
+# Damage far into a file is reported with its scan's number, though other cores had read past it.
+{ cat shift.pgm; printf x; cat shift.pgm; } > damaged.pgm
+if "$PROGRAM" read damaged.pgm > out 2> err; then exit 1; fi
+[ ! -s out ]
+expect_line err 'lotcode: damaged.pgm: scan 20001: expected a binary PGM picture, which begins with P5'
 
 for size in '20000000 1' '1 2000000'; do
   { printf 'P5\n# bottle odd\n%s\n255\n' "$size"; yes | head -c $((${size% *} * ${size#* })); } | read_scans
