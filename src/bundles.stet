@@ -1,7 +1,7 @@
 // Cuts a stream, which only one core at a time can read, into bundles that any core can decode.
 import io
 import ./pgm { Picture }
-import ./scans { Scan, Scanner }
+import ./scans { Scan, Scanner, Scans }
 
 const read_size = 128 << 10
 
@@ -82,11 +82,14 @@ pub fn Bundle.size(self) -> Size {
   }
 }
 
-pub fn Bundle.scans(self) -> List<Scan> {
-  var scanner = Scanner.new()
+pub fn Bundle.scans(self) -> Scans {
+  var scanner = Scanner.new(), all = Scans.new()
   match self {
-    :whole(bytes, pictures) =>
-      pictures.map(each => scanner.read_pixels(each.header, bytes[each.from..each.to]))
-    :decoded(scan) => [scan]
+    :whole(bytes, pictures) => for each in pictures {
+      all.push(scanner.read_pixels(each.header, bytes[each.from..each.to]))
+    }
+    :decoded(scan) => all.push(scan)
   }
+
+  all
 }

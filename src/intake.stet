@@ -3,11 +3,13 @@
 import cli
 import cores
 import io
+import ./bottle { Bottle }
 import ./bundles { Bundle, Stream }
+import ./codes { Spread }
 import ./pgm
 import ./pieces { Guess, Piece }
 import ./report
-import ./scans { Scan, Scanner }
+import ./scans { Scanner, Scans }
 import ./tally { Tally }
 import ./trend { Period, Trend }
 
@@ -24,10 +26,14 @@ fn Totals.warn_of(self, onset: Period?) {
   }
 }
 
-fn Totals.add(edit self, scan: Scan) {
-  bottle = @seen.add_scan(scan.name, scan.shown) else return
-  onset = @ink.add(bottle, scan.spread else panic("a scan needs readings to be accepted"))
+fn Totals.add(edit self, name: Str, shown: Bottle, spread: Spread?) {
+  bottle = @seen.add_scan(name, shown) else return
+  onset = @ink.add(bottle, spread else panic("a scan needs readings to be accepted"))
   @warn_of(onset)
+}
+
+fn Totals.add_all(edit self, all: Scans) {
+  all.each((name, shown, spread) => @add(name, shown, spread))
 }
 
 // A regular file that's being read.
@@ -39,7 +45,7 @@ fn Cursor.read_up_to(edit self, offset: Size, edit totals: Totals) {
   {
     pgm.skip_spaces(edit @reader)
     while @reader.position() < offset and scanner.read(edit @reader) is some(scan) {
-      totals.add(scan)
+      totals.add(scan.name, scan.shown, scan.spread)
       @scans_read += 1
       pgm.skip_spaces(edit @reader)
     }
@@ -56,8 +62,8 @@ fn Cursor.take_if_right(edit self, guess: Guess, edit totals: Totals) {
   if not @file.is_same_file(guess.file) or guess.to > (@reader.size() else 0) { return }
 
   _ = @reader.seek(guess.to)
-  for scan in guess.scans { totals.add(scan) }
-  @scans_read += guess.scans.size
+  totals.add_all(guess.scans)
+  @scans_read += guess.scans.size()
 }
 
 type Feed { stream: Stream, scans_read: Size = 0 }
@@ -79,7 +85,7 @@ fn Totals.add_stream(edit self, take stream: Stream) {
     :in_order,
     replace(edit self, Totals { seen: Tally.new(), ink: Trend.new(1, 0) }),
     bundle => bundle.scans(),
-    (edit totals, take decoded) => for scan in decoded { totals.add(scan) },
+    (edit totals, take decoded) => totals.add_all(decoded),
   )
 }
 

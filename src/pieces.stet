@@ -5,13 +5,13 @@
 // out to end just there.
 import io
 import ./pgm
-import ./scans { Scan, Scanner }
+import ./scans { Scanner, Scans }
 
 // The scans that start between two offsets. `input` is the file's place among the inputs.
 pub data Piece { input: Size, from: Size, to: Size }
 
 // Scans that follow one another between two offsets of a file, if one really starts at the first.
-pub data Guess { input: Size, file: io.Stat, from: Size, to: Size, scans: List<Scan> = [] }
+pub data Guess { input: Size, file: io.Stat, from: Size, to: Size, scans: Scans = Scans.new() }
 
 pub fn cut(input: Size, file_size: Size, piece_size: Size) -> List<Piece> {
   require piece_size > 0

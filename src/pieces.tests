@@ -9,7 +9,7 @@ test "an ordinary file's guesses meet, so nothing is left to read in order" {
   for piece in cut(0, bytes.size, piece_size: each(30..100)) {
     guess = piece.read(io.open("scans")) else continue
     expect guess.from == at
-    (at, count) = (guess.to, count + guess.scans.size)
+    (at, count) = (guess.to, count + guess.scans.size())
   }
 
   expect at == bytes.size and count == 20

@@ -8,6 +8,41 @@ import ./pgm { Header }
 // There's a spread if any row had a valid code.
 pub data Scan { name: Text, shown: Bottle, spread: Spread? }
 
+type Accepted { lot: u32, spread: i16 }
+
+// Scans on their way from one core to another, in a fifth of a list's memory. One that's enough to
+// accept its bottle has a line in `names`. Any other is a none in `accepted`, and is kept whole.
+pub type Scans { names: Text = "", accepted: List<Accepted?> = [], others: List<Scan> = [] }
+
+pub fn Scans.new() -> Scans { Scans {} }
+
+pub fn Scans.size(self) -> Size { @accepted.size }
+
+pub fn Scans.push(edit self, take scan: Scan) {
+  if scan.shown.verdict() is :accepted(lot) and scan.spread is some(spread) {
+    @names.add("{scan.name}\n")  // A name comes from a comment, so it's only one line.
+    @accepted.push(Accepted { lot: u32(lot), spread: i16(spread) })
+  } else {
+    @accepted.push(none)
+    @others.push(scan)
+  }
+}
+
+// Passes each scan's name, what it shows and its spread to `visit`, in order.
+pub fn Scans.each(self, visit: fn(Str, Bottle, Spread?)) {
+  var names: Str = @names, others: [Scan] = @others
+  for item in @accepted {
+    if item is some(scan) {
+      size = names.find_or_end('\n')
+      visit(names[..size], Bottle.accepted_as(scan.lot), scan.spread)
+      names = names[size + 1..]
+    } else {
+      visit(others[0].name, others[0].shown, others[0].spread)
+      others = others[1..]
+    }
+  }
+}
+
 const few = 8
 
 // Counts how many spreads come before each, since a sort's branches would mispredict.
