@@ -70,6 +70,8 @@ pub fn Stream.next_bundle(edit self) -> Bundle? {
     pictures.push(picture)
   }
 
+  // Buffers of one size reuse each other's memory.
+  rest.reserve_exact(read_size + read_size / 4)
   rest.extend(@bytes[end..])
   @at = 0
   :whole(replace(edit @bytes, rest), pictures)
