@@ -128,7 +128,7 @@ pub simd fn Decoder.read_rows(
   first_row: Size,
   edit sightings: List<Sighting>,
 ) {
-  require width > 0
+  if width < runs_per_code { return }
 
   @waiting.clear()
   for from in 0..pixels.size by width {

@@ -6,7 +6,7 @@ import ./symbology { Lot }
 
 fn read_row(row: [u8]) -> List<Reading> {
   var decoder = Decoder.new(), sightings = List<Sighting>()
-  decoder.read_rows(row, max(row.size, 1), 0, edit sightings)
+  decoder.read_rows(row, row.size, 0, edit sightings)
   sightings.map(sighting => sighting.reading)
 }
 

@@ -135,9 +135,9 @@ fn Intake.open(edit self, input: Input) {
   @latest = Cursor { reader, file }
 }
 
-// Finishes the inputs before this one, and opens it.
-fn Intake.move_to(edit self, inputs: [Input], index: Size) {
-  while @opened <= index {
+// Opens the first `count` inputs, each after finishing the one before.
+fn Intake.open_first(edit self, inputs: [Input], count: Size) {
+  while @opened < count {
     @finish_latest()
     @open(inputs[@opened])
     @opened += 1
@@ -145,7 +145,15 @@ fn Intake.move_to(edit self, inputs: [Input], index: Size) {
 }
 
 fn Intake.offer(edit self, inputs: [Input], guess: Guess) {
-  @move_to(inputs, guess.input)
+  // A guess that covers its whole file is right, so that needn't be opened again.
+  if guess.from == 0 and guess.to == guess.file.size {
+    @open_first(inputs, guess.input)
+    @finish_latest()
+    @opened += 1
+    return @totals.add_all(guess.scans)
+  }
+
+  @open_first(inputs, guess.input + 1)
   if edit @latest is some(cursor) { cursor.take_if_right(guess, edit @totals) }
 }
 
@@ -165,7 +173,7 @@ fn read_inputs(inputs: [Input], take ink: Trend, piece_size: Size) -> Totals {
     )
   }
 
-  intake.move_to(inputs, inputs.size - 1)
+  intake.open_first(inputs, inputs.size)
   intake.finish_latest()
   onset = intake.totals.ink.end_period()
   intake.totals.warn_of(onset)
