@@ -139,7 +139,7 @@ inline fn EdgeList.gather(
     was_passing = one_pixel_back(last_passing, passing)
     (last_below, last_passing) = (below, passing)
 
-    var starts: Bits = [0; group], bases = [Base(0); group], steps: Bits = [0; group]
+    var starts: Bits = [0; group], bases = [Base(0); group]
     for k in 0..group {
       offset = stretch.from + (at + k) * runs.lanes
       beyond = max(offset + runs.lanes - stretch.to, 0)
@@ -148,19 +148,17 @@ inline fn EdgeList.gather(
       // The pixels on both sides of a crossing have to pass the look's test.
       starts[k] = (below[k] ^ was_below[k]) & passing[k] & was_passing[k] & in_stretch
       bases[k] = 2 * offset
-      steps[k] = u64(starts[k].count_ones())
-      counts[k] += steps[k]
+      counts[k] += u64(starts[k].count_ones())
     }
 
-    edit own = @starts[kept + at..][..group]
-    for k in 0..group { own[k] = starts[k] }
+    for k in 0..group { @starts[kept + at + k] = starts[k] }
     for k in 0..group { @below[kept + at + k] = below[k] }
     for k in 0..group { @bases[kept + at + k] = bases[k] }
     for k in 0..group { @steps[kept + at + k] = u8(starts[k].count_ones()) }
   }
 
   var count: u64 = 0
-  for k in 0..group { count = count +% counts[k] }
+  for k in 0..group { count += counts[k] }
   Int(count)
 }
 
@@ -174,12 +172,11 @@ pub simd fn EdgeList.find(
 ) {
   room = survey.blocks + group
   if @starts.size < room {
-    (zeros, size) = (List.filled(room, u64(0)), room)
     self = EdgeList {
-      starts: zeros,
-      below: zeros,
-      bases: List.filled(size, Base(0)),
-      steps: List.filled(size, u8(0)),
+      starts: List.filled(room, u64(0)),
+      below: List.filled(room, u64(0)),
+      bases: List.filled(room, Base(0)),
+      steps: List.filled(room, u8(0)),
     }
   }
 

@@ -1,26 +1,22 @@
-// Cuts rows of brightness bytes into light and dark runs, a block of 64 pixels at a time.
+// Finds where light and dark runs may end in rows of brightness bytes, 64 pixels at a time.
 //
 // Oil and the bottle's curve darken parts of a label, and ink may be any gray, so no one brightness
 // parts ink from paper. Runs end only at edges, where the row crosses halfway between the darkest
 // and brightest pixels in a window around it. That's where blur leaves an edge, whatever the ink.
-// A window is five strips.
+// A window is five strips. A strip is 5 pixels, or 25 for the blurred look.
 import masks
 
 pub const lanes = 64
 type Block = [u8; lanes]
 
-// In pixels.
-type StripWidth = Int where 1 <= it <= 25
-
 // Noise and oil cross their windows' halfway marks too, and no one test tells all of them from all
 // ink. So each look has its own test of which crossings are edges. Try them in this order.
-pub table Look | strip: StripWidth {
-  bold         | 5  // The window's darkest is under half its brightest, as with ink and not oil.
-  sharp        | 5  // A fifth of the light goes within a strip, which is too sudden for smooth oil.
-  dim          | 5  // The same, for a label so dark that its edges are as small as usual noise.
-  soft         | 5  // A fifth of the light goes within the window.
-  blurred      | 25  // The same, for edges that are too wide for the other looks' windows.
-}
+pub type Look =
+  | bold     // The window's darkest is under half its brightest, as with ink and not oil.
+  | sharp    // A fifth of the light goes within a strip, which is too sudden for smooth oil.
+  | dim      // The same, for a label so dark that its edges are as small as usual noise.
+  | soft     // A fifth of the light goes within the window.
+  | blurred  // The same, for edges that are too wide for the other looks' windows.
 
 // The most that noise is taken to change a strip by, on most labels and on a dim one.
 const usual_noise: u8 = 16
@@ -54,7 +50,7 @@ inline fn Extremes.join(self, other: Extremes) -> Extremes {
   }
 }
 
-inline fn Extremes.contrast(self) -> Block { block_of(k => @high[k] -% @low[k]) }
+inline fn Extremes.contrast(self) -> Block { block_of(k => @high[k] - min(@low[k], @high[k])) }
 
 // Flipping the highs lets one search find the darkest and the brightest of all the lanes.
 inline fn Extremes.overall_contrast(self) -> u8 {
@@ -116,9 +112,10 @@ inline fn Slider.advance(edit self, pixels: [u8], at: Size) -> (Extremes, Extrem
 // Vectors can't divide, and five times 51 is all that a byte holds.
 inline fn is_a_fifth_or_more(part: u8, whole: u8) -> Bool { 5 * min(part, 51) >= whole }
 
-inline fn is_a_quarter_or_more(part: u8, whole: u8) -> Bool {
-  double = part.saturating_add(part)
-  double.saturating_add(double) >= whole
+// Whether a fifth of the light goes, which is a quarter of what's left.
+inline fn loses_a_fifth(contrast: u8, low: u8) -> Bool {
+  double = contrast.saturating_add(contrast)
+  double.saturating_add(double) >= low
 }
 
 // For each block, a bit for each of its pixels.
@@ -146,7 +143,7 @@ inline fn judge(pixels: Block, strip: Extremes, window: Extremes, faint: u8) -> 
   soft = masks.bitmask_x64(k => {
     is_steep(slope[k], contrast[k])
       & (contrast[k] > faint)
-      & is_a_quarter_or_more(contrast[k], window.low[k])
+      & loses_a_fifth(contrast[k], window.low[k])
   })
 
   sharp = masks.bitmask_x64(k => {
@@ -174,7 +171,7 @@ inline fn judge_blurred(pixels: [u8], strip: Extremes, window: Extremes, faint: 
     change = max(pixels[k], pixels[k + 4]) - min(pixels[k], pixels[k + 4])
     is_steep(slope[k], contrast[k])
       & (contrast[k] > faint)
-      & is_a_quarter_or_more(contrast[k], window.low[k])
+      & loses_a_fifth(contrast[k], window.low[k])
       & (change <= slope[k] / 2)
   })
 
