@@ -10,12 +10,17 @@ pub type Bottle {
   other_lots: Box<Set<Lot>>? = none,
   pub readonly is_confirmed: Bool = false,
 }
-  tested claim if @other_lots is some(others) {
+  claim if @is_confirmed { @first_lot is not none }
+  claim if @other_lots is some(others) {
     @first_lot is some(first) and not others.value.has(first) and not others.value.is_empty()
   }
 
 pub spec fn Bottle.shows(self, lot: Lot) -> Bool {
   @first_lot == lot or (@other_lots is some(others) and others.value.has(lot))
+}
+
+spec fn Bottle.sums_up(self, seen: [Sighting]) -> Bool {
+  every lot: Lot { @shows(lot) == seen.any(each => each.reading.lot == lot) }
 }
 
 spec fn has_two_rows(scan: [Sighting]) -> Bool {
@@ -31,6 +36,8 @@ spec fn disagree(seen: [Sighting]) -> Bool {
 }
 
 inline fn Bottle.add_lot(edit self, lot: Lot) {
+  claim every each: Lot { @shows(each) == (each == lot or (old self).shows(each)) }
+
   if @first_lot == lot { return }
 
   if @first_lot is none {
@@ -44,13 +51,12 @@ inline fn Bottle.add_lot(edit self, lot: Lot) {
 
 // Two rows only confirm each other within a scan, or a scan that came twice would confirm itself.
 pub fn Bottle.of(scan: [Sighting]) -> Bottle {
-  tested claim result.is_confirmed == has_two_rows(scan)
-  tested claim (result.verdict() is :conflict) == disagree(scan)
-  tested claim (result.verdict() is :no_valid_row) == scan.is_empty()
-  tested claim every each in scan { result.shows(each.reading.lot) }
+  claim result.is_confirmed == has_two_rows(scan)
+  claim result.sums_up(scan)
 
-  var bottle = Bottle { is_confirmed: scan.any(each => each.row != scan[0].row) }
+  var bottle = Bottle {}
   for sighting in scan { bottle.add_lot(sighting.reading.lot) }
+  bottle.is_confirmed = scan.any(each => each.row != scan[0].row)
   bottle
 }
 
@@ -58,13 +64,16 @@ pub fn Bottle.accepted_as(lot: Lot) -> Bottle { Bottle { first_lot: lot, is_conf
 
 // Adds what other scans of the same bottle have shown.
 pub fn Bottle.add(edit self, other: Bottle) {
-  tested claim @is_confirmed == (old @is_confirmed or other.is_confirmed)
+  claim @is_confirmed == (old @is_confirmed or other.is_confirmed)
+  claim every lot: Lot { @shows(lot) == ((old self).shows(lot) or other.shows(lot)) }
 
   for lot in other.lots() { @add_lot(lot) }
   @is_confirmed = @is_confirmed or other.is_confirmed
 }
 
 pub fn Bottle.lots(self) -> List<Lot> {
+  claim every lot: Lot { result.has(lot) == @shows(lot) }
+
   first = @first_lot else return []
   if @other_lots is some(others) { others.value.keys() + [first] } else { [first] }
 }
@@ -74,4 +83,16 @@ pub fn Bottle.verdict(self) -> Verdict {
 
   lot = @first_lot else return :no_valid_row
   if @is_confirmed { :accepted(lot) } else { :one_valid_row }
+}
+
+// `seen` is every sighting in the bottle's scans.
+pub proof fn verdict_follows_the_readings(bottle: Bottle, seen: [Sighting]) {
+  require bottle.sums_up(seen)
+
+  claim (bottle.verdict() is :conflict) == disagree(seen)
+  claim (bottle.verdict() is :no_valid_row) == seen.is_empty()
+  claim (bottle.verdict() is :accepted(_)) == (bottle.is_confirmed and not disagree(seen))
+
+  // A bottle is never put in a lot that any of its readings contradicts.
+  claim if bottle.verdict() is :accepted(lot) { seen.all(each => each.reading.lot == lot) }
 }

@@ -13,8 +13,8 @@ pub type Tally {
   batches: List<Batch> = [],
   pub readonly exceptions: Map<Size, Bottle> = Map(),
 }
-  tested claim every i in 1..@batches.size { @batches[i - 1].first < @batches[i].first }
-  tested claim @batches.all(batch => batch.first < @names.size())
+  claim every i in 1..@batches.size { @batches[i - 1].first < @batches[i].first }
+  claim @batches.all(batch => batch.first < @names.size())
   tested claim @exceptions.all((number, _) => number < @names.size())
 
   // Every bottle before the first batch is an exception.
@@ -60,6 +60,7 @@ pub fn Tally.add_scan(edit self, name: Str, shown: Bottle) -> Size? {
 pub fn Tally.counts(self) -> Counts {
   tested claim result.by_lot.values().sum() + result.unreadable + result.for_inspection
     == @names.size()
+  claim result.for_inspection == @exceptions.values().count(each => each.verdict() is :conflict)
 
   var counts = Counts {}, sizes = List<Int>()
   for index, batch in @batches {
