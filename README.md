@@ -63,18 +63,29 @@ Every symbol is 8 modules wide, so each is its own ruler on the curve. It's reco
 ## What's proved, and what's tested
 Proved:
 - Seven symbols give a lot just if they're six digits and the right check symbol, and no reading exists without that. Changing any one symbol of a valid code makes it invalid.
-- Given its rows' readings, a bottle is accepted just if two different rows of one scan agree and no reading in any of its scans disagrees. It goes for inspection just if two readings disagree.
-- A scan adds to its own bottle's record and no other. The counts add up to the number of different names, and each lot's count is the number of bottles accepted as that lot.
+- A scan's record has just the lots that its rows read as, and is confirmed just if two different rows were read. Adding one record to another loses neither.
+- Given a record of all its readings, a bottle is accepted just if it's confirmed and no reading disagrees. It goes for inspection just if two readings disagree.
 - A period whose bottles all measure over the limit is judged over it, and one in which none does isn't.
 
 Only tested:
 - The vector code finds the same run widths, margins and start patterns as plain scans, which are kept in the tests.
-- Turning runs into symbols in either direction, and measuring the spread. Those tests use a simulated camera with curve, shade, blur, oil, glare and noise, and with inks and backdrops of any brightness. No real scanner has been tried.
+- Turning runs into symbols in either direction, and measuring the spread. The vector code is compared with a plain reader, and the tests use a simulated camera with curve, shade, blur, oil, glare and noise, and with inks and backdrops of any brightness. No real scanner has been tried.
 - Pale ink shows the spread that black ink would, to a twentieth of a module. That's tested for each row from 8 pixels a module up, and on average below that.
+- A scan adds to its own bottle's record and no other. The counts add up to the number of different names, and each lot's count is the number of bottles accepted as that lot. Names and records are packed, and are compared with a plain record for each name.
+- Reading on several cores gives what reading in order does, even if pixels look like headers.
 - Reading the files, passing each row's readings to its bottle, forming the periods, when the warning is printed, and the report.
 
 Damage to two symbols can still fool the check symbol. No row was seen to be misread in a sample of 1.5 million bottles, but with two spots of glare on every code, about 1 row in 100,000 is. A fault that's the same in every readable row would be accepted.
 
 Edges are rounded to whole pixels. At 4 pixels a module, with oil, noise and a steep curve, that loses about 2 good rows in 1,000, and in ink at 140 it puts 7 rows in 100 more than a twentieth from black ink's spread. Bottles and periods average that out, unless every edge falls halfway across a pixel.
 
-One core reads 150,000 sample bottles (772 MB) in about 0.9 s and 37 MB. A row with pale ink or no code takes about twice as long as one with black ink, since it's searched in several ways. Memory grows with the number of bottles, since each name is kept.
+## Speed
+`read` uses every core, and `STET_CORES=1` keeps it to one. To time it on a season of 400,000 bottles, which is 2.6 GB:
+
+    stet build bench/season.stet -o tmp/season
+    tmp/season > tmp/season.pgm
+    time tmp/lotcode read tmp/season.pgm > /dev/null
+
+On four cores at 2 GHz with AVX-512, with the file in the system's cache, that takes about 0.6 s and 7 MB. With only AVX2 it takes 1 s, and on one core 2.5 s. Through a pipe it takes 1.6 to 2.1 s, which is about what the pipe takes by itself.
+
+Memory stays that small if the names count up and the lots follow one another. With a random name and lot for each bottle, 400,000 take about 53 MB.
