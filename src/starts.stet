@@ -69,6 +69,7 @@ inline fn backward_starts(edges: [Edge]) -> u64 {
 
 // Finds each place that may hold a code, with room for all of it and its margins. `visit` gets the
 // index of the leftmost of its `edges_per_code` edges, and whether it reads from right to left.
+// Places come in no set order.
 pub inline fn each_start(edges: [Edge], visit: fn(Size, Bool)) {
   last = edges.size - edges_per_code
   for at in 0..=last by lanes {

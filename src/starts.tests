@@ -41,5 +41,5 @@ test "the vector search finds what a plain one does" (seed: u64, size: u8) {
 
   // A row's runs begin and end with a light one.
   if runs.size % 2 == 0 { runs.push(0) }
-  expect find(runs.reversed(), backward: true) == plain.first_bars(runs)
+  expect find(runs.reversed(), backward: true).sorted() == plain.first_bars(runs)
 }
