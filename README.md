@@ -86,6 +86,6 @@ Edges are rounded to whole pixels. At 4 pixels a module, with oil, noise and a s
     tmp/season > tmp/season.pgm
     time tmp/lotcode read tmp/season.pgm > /dev/null
 
-On four cores at 2 GHz with AVX-512, with the file in the system's cache, that takes about 0.6 s and 7 MB. With only AVX2 it takes 1 s, and on one core 2.5 s. Through a pipe it takes 1.6 to 2.1 s, which is about what the pipe takes by itself.
+On four cores at 2 GHz with AVX-512, with the file in the system's cache, that takes about 0.6 s and 7 MB. With only AVX2 it takes 1 s, and on one core 2 s. Through a pipe it takes 1.5 to 2.1 s, which is about what the pipe takes by itself.
 
 Memory stays that small if the names count up and the lots follow one another. With a random name and lot for each bottle, 400,000 take about 53 MB.

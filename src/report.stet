@@ -7,6 +7,7 @@ import ./tally { Counts, Tally }
 import ./trend { Period, Trend }
 
 const percent_per_mark = 2.0
+const byte_order_mark = "\u{feff}"
 const piece_size = 16 << 10
 
 // A line of a table, whose labels and values are in columns.
@@ -41,7 +42,7 @@ fn write_section<T, E>(
     value_width = max(value_width, row.value.size)
   }
 
-  for item in items {
+  for index, item in items {
     if text.size >= piece_size {
       write(text)
       text.clear()
@@ -49,7 +50,11 @@ fn write_section<T, E>(
 
     var row = row_of(item)
     padding = label_width - make_printable(edit row.label)
-    text.add("  {row.label}  ")
+
+    // A table never begins with a byte-order mark.
+    text.add(
+      "  {if index == 0 { row.label.trim_prefix(byte_order_mark) } else { row.label[..] }}  "
+    )
     add_spaces(edit text, padding + if values is :right { value_width - row.value.size } else { 0 })
     text.add(row.value)
     if not row.note.is_empty() { text.add("  {row.note}") }

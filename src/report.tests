@@ -29,6 +29,11 @@ test "so do wide, invisible and unsafe characters" {
   ])
 }
 
+test "only the first name loses a byte-order mark" {
+  expect matches_plain_table(["\u{feff}", "B1"])
+  expect matches_plain_table(["\u{feff}\u{feff}a", "\u{feff}b"])
+}
+
 test "a table may take several pieces" {
   expect matches_plain_table(List.filled_by(400, n => "B".repeat(n % 100)))
 }
