@@ -1,18 +1,8 @@
 import random
 import system { FakeDisk }
-import ./symbology
+import ./helpers { label }
 
 with Fs, Disk, FileInfo, FileControl = FakeDisk.new()
-
-// A flat label at one pixel a module, which is 95 pixels wide.
-fn label(lot: symbology.Lot) -> List<u8> {
-  var row = List.filled(10, u8(200))
-  for index, width in symbology.modules_for(symbology.message_for(lot)) + [10] {
-    row.grow_by(width, if index % 2 == 0 { 20 } else { 200 })
-  }
-
-  row
-}
 
 // Some scans' pixels are whole scans of other bottles, or look like the start of one.
 fn any_scan(edit rng: random.Rng) -> List<u8> {

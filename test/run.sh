@@ -24,3 +24,14 @@ diff expected out
 
 cat label.pgm label.pgm | "$PROGRAM" read > out
 diff expected out
+
+# Two good rows are enough however wide they are. From a pipe, the widest are read as they arrive.
+for width in 9000 600000; do
+  wide_row() { row; head -c $((width - 95)) /dev/zero | tr '\0' '~'; }
+  { printf 'P5\n# bottle by-hand\n%s 2\n255\n' "$width"; wide_row; wide_row; } > wide.pgm
+  "$PROGRAM" read wide.pgm > out
+  diff expected out
+
+  cat wide.pgm | "$PROGRAM" read > out
+  diff expected out
+done
