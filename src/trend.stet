@@ -22,7 +22,14 @@ pub type Trend {
 
 pub fn Trend.new(period_size: PeriodSize, limit: Percent) -> Trend { Trend { period_size, limit } }
 
+// Whether the mean is over the limit: the spreads above it outweigh those below.
+spec fn averages_over(spreads: [Spread], limit: Int) -> Bool {
+  spreads.sum(each => max(each - 10 * limit, 0)) > spreads.sum(each => max(10 * limit - each, 0))
+}
+
 fn is_over(spreads: [Spread], limit: Percent) -> Bool {
+  claim result == averages_over(spreads, limit)
+
   // Labels that have all spread are never passed, and ones that are all clean never raise an alarm.
   claim if not spreads.is_empty() and spreads.all(each => each > 10 * limit) { result }
   claim if spreads.all(each => each <= 10 * limit) { not result }
@@ -30,10 +37,31 @@ fn is_over(spreads: [Spread], limit: Percent) -> Bool {
   spreads.sum() > 10 * limit * spreads.size
 }
 
+// A period that's over the limit would still be, if any of its labels had spread further.
+pub proof fn more_spread_hides_no_warning(less: [Spread], more: [Spread], limit: Percent) {
+  require less.size == more.size, every i in 0..less.size { less[i] <= more[i] }
+
+  claim if is_over(less, limit) { is_over(more, limit) }
+}
+
+spec fn ends_in_onset(periods: [Period]) -> Bool {
+  periods.size > 0
+    and periods[periods.size - 1].is_over_limit
+    and (periods.size == 1 or not periods[periods.size - 2].is_over_limit)
+}
+
 // Ends the period that's under way, if any. Returns it if it's over the limit and the one before
 // wasn't. A short one, at the end of the input, reaches back into the one before, so that a few
 // bottles can't decide it.
 pub fn Trend.end_period(edit self) -> Period? {
+  claim @periods.size == (old @periods).size + Int(old @filled > 0)
+  claim identical(@periods[..(old @periods).size], old @periods)
+  claim if old @filled > 0 {
+    @periods[@periods.size - 1].is_over_limit == averages_over(old @spreads, old @limit)
+  }
+
+  claim (result is not none) == (old @filled > 0 and ends_in_onset(@periods))
+
   if @filled == 0 { return none }
 
   period = Period {

@@ -25,3 +25,32 @@ test warnings_for {
 test "there's a warning just if some period is over the limit" (spreads: List<Spread>) {
   _ = warnings_for(spreads)
 }
+
+// Spreads this close to the limit often average just over it, or just on it.
+type NearLimit = Int where 97 <= it <= 103
+type ShortPeriod = Int where 1 <= it <= 5
+
+test "the periods and warnings are those of a plain list of all the spreads" (
+  spreads: List<NearLimit>,
+  period_size: ShortPeriod,
+) {
+  var trend = Trend.new(period_size, limit: 10), expected = List<Period>(), was_over = false
+  for last, spread in spreads {
+    var warning = trend.add(last, spread)
+    if (last + 1) % period_size != 0 {
+      expect warning is none
+      if last + 1 < spreads.size { continue }
+      warning = trend.end_period()
+    }
+
+    first = max(last + 1 - period_size, 0)
+    percent = F64(spreads[first..=last].sum()) / F64(10 * (last + 1 - first))
+    period = Period { first, last, percent, is_over_limit: percent > 10.0 }
+    expect warning == if period.is_over_limit and not was_over { period } else { none }
+    expected.push(period)
+    was_over = period.is_over_limit
+  }
+
+  expect trend.end_period() is none
+  expect trend.periods == expected
+}
