@@ -1,38 +1,30 @@
-// Numbers the bottles' names from 0, in the order that they first come.
-//
-// Names usually count up, so only the first of each series is kept. A series is names that came one
-// after another, and whose last two digits go up by one. Any other name is a series by itself.
+// Numbers the bottles' names from 0, in the order that they first come. They're kept in series, and
+// a hash table finds a name's series.
+import ./series { SeriesList, stem_in, stem_of }
 
-// With more, a lookup could have to go through hundreds of short series that share a stem.
-const serial_digits = 2
+// A slot is 0, or else a series' index and the hash's low byte.
+type Table { slots: List<u64> = List.filled(16, u64(0)), used: Size = 0 }
 
-// Where a series' first name ends in `text`, and the number after its last name's.
-type SeriesEnd { in_text: Size, number: Size }
-
-// `slots` is a hash table. It has each series under its first name, and one that's longer than that
-// under its stem too. A slot is 0, or else a series' index and the hash's low byte. Series count
-// from 1, so each begins where the one before it ends.
-pub type Names {
-  text: Text = "",
-  ends: List<SeriesEnd> = [SeriesEnd { in_text: 0, number: 0 }],
-  slots: List<u64> = List.filled(16, u64(0)),
-  slots_used: Size = 0,
-} where ends.size > 0
-
-pub fn Names.new() -> Names { Names {} }
-
-pub fn Names.size(self) -> Size { @ends[@ends.size - 1].number }
-
-// Returns the size of a name's stem, and the serial number that follows it.
-inline fn split(name: Str) -> (Size, Int) {
-  var stem = name.size, serial = 0, unit = 1
-  while stem > max(name.size - serial_digits, 0) and name[stem - 1].to_digit(10) is some(digit) {
-    serial += unit * digit
-    unit *= 10
-    stem -= 1
+pub type Names { list: SeriesList = SeriesList.new(), table: Table = Table {} }
+  // No name has two numbers.
+  claim every later in 0..@list.names.size {
+    every earlier in 0..later { @list.names[earlier] != @list.names[later] }
   }
+  claim @table.leads_to(@list, @list.ends.size)
 
-  (stem, serial)
+// The names, by their numbers.
+pub spec fn Names.all(self) -> [Text] { @list.names }
+
+pub fn Names.new() -> Names {
+  claim result.all().is_empty()
+
+  Names {}
+}
+
+pub fn Names.size(self) -> Size {
+  claim result == @all().size
+
+  @list.size()
 }
 
 inline fn hash_of(key: [u8]) -> u64 {
@@ -44,93 +36,134 @@ inline fn hash_of(key: [u8]) -> u64 {
   hash *% 0x9e37_79b9_7f4a_7c15
 }
 
-inline fn Names.first_name(self, series: Size) -> Str {
-  @text[@ends[series - 1].in_text..@ends[series].in_text]
-}
+inline fn first_slot(hash: u64, slots: Size) -> Size { Size(hash.mul_high(u64(slots))) }
 
-inline fn Names.length(self, series: Size) -> Int {
-  @ends[series].number - @ends[series - 1].number
-}
-
-// How far along the series this name would be, if the series went on for long enough.
-inline fn Names.place_in(self, series: Size, name: Str) -> Size? {
-  first = @first_name(series)
-  ((stem, serial), (first_stem, first_serial)) = (split(name), split(first))
-  if name.size != first.size or name.bytes[..stem] != first.bytes[..first_stem] { return none }
-
-  Size.of(serial - first_serial)
-}
-
-inline fn Names.first_slot(self, hash: u64) -> Size { Size(hash.mul_high(u64(@slots.size))) }
-
-inline fn Names.next_slot(self, at: Size) -> Size {
+inline fn Table.next_slot(self, at: Size) -> Size {
   if at + 1 < @slots.size { at + 1 } else { 0 }
 }
 
+// Whether a search from one slot passes `slot` on its way to another, going round the table's end.
+spec fn is_on_the_way(from: Int, slot: Int, to: Int) -> Bool {
+  if from <= to { from <= slot < to } else { slot >= from or slot < to }
+}
+
+spec fn is_entry(slot: u64, hash: u64, index: Int) -> Bool {
+  slot != 0 and slot >> 8 == index and slot & 255 == hash & 255
+}
+
+// A search for this hash comes to the slot before it meets an empty one.
+spec fn Table.reaches(self, hash: u64, at: Int) -> Bool {
+  every i, slot in @slots {
+    if is_on_the_way(first_slot(hash, @slots.size), i, at) { slot != 0 }
+  }
+}
+
+spec fn Table.holds(self, hash: u64, index: Int) -> Bool {
+  any at, slot in @slots { is_entry(slot, hash, index) and @reaches(hash, at) }
+}
+
+// Each series before `end` is under its first name, and one that's longer is under its stem too.
+spec fn Table.leads_to(self, list: SeriesList, end: Int) -> Bool {
+  end <= list.ends.size and every index in 1..end {
+    @holds(hash_of(list.head(index)), index)
+      and (list.length(index) == 1 or @holds(hash_of(stem_of(list.head(index))), index))
+  }
+}
+
 inline fn Names.find_under(self, key: [u8], name: Str) -> Size? {
+  claim if result is some(number) { number < @all().size and @all()[number] == name }
+  claim every index in 1..@list.ends.size {
+    if @table.holds(hash_of(key), index) and @list.is_in(index, name) { result is not none }
+  }
+
   hash = hash_of(key)
-  var at = @first_slot(hash)
-  while @slots[at] != 0 {
-    series = Size(@slots[at] >> 8)
-    if @slots[at] & 255 == hash & 255
-        and @place_in(series, name) is some(place)
-        and place < @length(series) {
-      return @ends[series - 1].number + place
+  var at = first_slot(hash, @table.slots.size)
+  spec start = at
+  while @table.slots[at] != 0 {
+    invariant every i, slot in @table.slots {
+      if is_on_the_way(start, i, at) and slot & 255 == hash & 255 {
+        not @list.is_in(slot >> 8, name)
+      }
     }
 
-    at = @next_slot(at)
+    slot = @table.slots[at]
+    if slot & 255 == hash & 255 and @list.number_in(Size(slot >> 8), name) is some(number) {
+      return number
+    }
+
+    at = @table.next_slot(at)
   }
 
   none
 }
 
 pub fn Names.number_of(self, name: Str) -> Size? {
-  @find_under(name.bytes[..split(name).0], name) else @find_under(name, name)
+  claim (result is not none) == @all().has(name)
+  claim if result is some(number) { number < @all().size and @all()[number] == name }
+
+  proof @list.every_name_is_in_a_series(name)
+  @find_under(stem_in(name), name) else @find_under(name, name)
 }
 
 pub fn Names.name_of(self, number: Size) -> Text {
   require number < @size()
+  claim result == @all()[number]
 
-  series = @ends.partition_point(end => end.number <= number)
-  (first, place) = (@first_name(series), number - @ends[series - 1].number)
-  if place == 0 { return first }
-
-  (stem, serial) = split(first)
-  "{first[..stem]}{(serial + place).zero_pad(first.size - stem)}"
+  @list.name_of(number)
 }
 
-fn Names.enter(edit self, series: Size, by_stem: Bool) {
-  first = @first_name(series)
-  hash = hash_of(first.bytes[..if by_stem { split(first).0 } else { first.size }])
-  var at = @first_slot(hash)
-  while @slots[at] != 0 { at = @next_slot(at) }
-  @slots[at] = (u64(series) << 8) | (hash & 255)
-  @slots_used += 1
+fn Table.enter(edit self, key: [u8], index: Size) {
+  require 1 <= index < 1 << 56
+  claim @holds(hash_of(key), index)
+  claim every hash: u64 {
+    every other: Int {
+      if (old self).holds(hash, other) { @holds(hash, other) }
+    }
+  }
+
+  hash = hash_of(key)
+  var at = first_slot(hash, @slots.size)
+  while @slots[at] != 0 {
+    invariant @reaches(hash, at)
+
+    at = @next_slot(at)
+  }
+
+  @slots[at] = (u64(index) << 8) | (hash & 255)
+  @used += 1
+  prove is_entry(@slots[at], hash, index) and @reaches(hash, at)
 }
 
-fn Names.make_room(edit self) {
-  if 4 * @slots_used < 3 * @slots.size { return }
+fn Table.make_room(edit self, list: SeriesList) {
+  proved require @leads_to(list, list.ends.size)
+  claim @leads_to(list, list.ends.size)
+
+  if 4 * @used < 3 * @slots.size { return }
 
   // The old table isn't needed to fill the new one, so it's freed first.
   size = 2 * @slots.size
-  (@slots, @slots_used) = ([], 0)
+  (@slots, @used) = ([], 0)
   @slots.grow_to(size, 0)
-  for series in 1..@ends.size {
-    @enter(series, by_stem: false)
-    if @length(series) > 1 { @enter(series, by_stem: true) }
+  for index in 1..list.ends.size {
+    invariant @leads_to(list, index)
+
+    first = list.first_name(index)
+    @enter(first, index)
+    if list.length(index) > 1 { @enter(stem_in(first), index) }
   }
 }
 
 // Gives the next number to a name that has none.
 pub fn Names.add(edit self, name: Str) {
-  @make_room()
-  last = @ends.size - 1
-  if last > 0 and @place_in(last, name) == @length(last) {
-    @ends[last].number += 1
-    if @length(last) == 2 { @enter(last, by_stem: true) }
-  } else {
-    @text.add(name)
-    @ends.push(SeriesEnd { in_text: @text.size, number: @size() + 1 })
-    @enter(last + 1, by_stem: false)
+  proved require not @all().has(name)
+  claim @all() == (old self).all() + [name]
+
+  @table.make_room(@list)
+  @list.push(name)
+  last = @list.ends.size - 1
+  match @list.length(last) {
+    1 => @table.enter(name, last)
+    2 => @table.enter(stem_in(@list.first_name(last)), last)
+    else => {}
   }
 }

@@ -24,5 +24,6 @@ test "names get the numbers that a plain list would give them" (seed: u64) {
 test "names that count up take one series for each hundred" {
   var names = Names.new()
   for serial in 0..300 { names.add("B{serial.zero_pad(6)}") }
-  expect names.text == "B000000B000100B000200"
+  firsts = List.filled_by(names.list.ends.size - 1, index => "{names.list.first_name(index + 1)}")
+  expect firsts == ["B000000", "B000100", "B000200"]
 }

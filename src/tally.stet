@@ -30,6 +30,8 @@ fn Tally.batch_of(self, number: Size) -> Size? {
 }
 
 fn Tally.add_bottle(edit self, name: Str, shown: Bottle) -> Size? {
+  proved require not @names.all().has(name)
+
   number = @names.size()
   @names.add(name)
   :accepted(lot) = shown.verdict() else {
