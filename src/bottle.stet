@@ -4,23 +4,11 @@ import ./symbology { Lot }
 
 pub type Verdict = accepted(Lot) | no_valid_row | one_valid_row | conflict
 
-// What one or more scans have shown. Nearly every bottle shows one lot, which needs no allocation.
-pub type Bottle {
-  first_lot: Lot? = none,
-  other_lots: Box<Set<Lot>>? = none,
-  pub readonly is_confirmed: Bool = false,
-}
-  claim if @is_confirmed { @first_lot is not none }
-  claim if @other_lots is some(others) {
-    @first_lot is some(first) and not others.value.has(first) and not others.value.is_empty()
-  }
+// Every valid reading of one bottle, scan by scan. Only proofs keep it.
+pub type History = List<List<Sighting>>
 
-pub spec fn Bottle.shows(self, lot: Lot) -> Bool {
-  @first_lot == lot or (@other_lots is some(others) and others.value.has(lot))
-}
-
-spec fn Bottle.sums_up(self, seen: [Sighting]) -> Bool {
-  every lot: Lot { @shows(lot) == seen.any(each => each.reading.lot == lot) }
+spec fn has_read(history: History, lot: Lot) -> Bool {
+  any scan in history { scan.any(each => each.reading.lot == lot) }
 }
 
 spec fn has_two_rows(scan: [Sighting]) -> Bool {
@@ -29,70 +17,140 @@ spec fn has_two_rows(scan: [Sighting]) -> Bool {
   }
 }
 
-spec fn disagree(seen: [Sighting]) -> Bool {
-  any a in seen {
-    any b in seen { a.reading.lot != b.reading.lot }
+pub spec fn confirms(history: History) -> Bool {
+  any scan in history { has_two_rows(scan) }
+}
+
+spec fn disagrees(history: History) -> Bool {
+  any a: Lot {
+    any b: Lot { a != b and has_read(history, a) and has_read(history, b) }
   }
 }
 
-inline fn Bottle.add_lot(edit self, lot: Lot) {
-  claim every each: Lot { @shows(each) == (each == lot or (old self).shows(each)) }
+// The verdict that a bottle's readings call for.
+pub spec fn verdict_on(history: History) -> Verdict {
+  opaque
 
-  if @first_lot == lot { return }
+  claim (result is :conflict) == disagrees(history)
+  claim (result is :no_valid_row) == every lot: Lot { not has_read(history, lot) }
+  claim (result is :accepted(_)) == (confirms(history) and not disagrees(history))
+  claim if result is :accepted(lot) { has_read(history, lot) }
 
-  if @first_lot is none {
-    @first_lot = lot
-  } else if edit @other_lots is some(others) {
+  if disagrees(history) { return :conflict }
+
+  first = history.find_where(scan => not scan.is_empty()) else return :no_valid_row
+  if confirms(history) { :accepted(history[first][0].reading.lot) } else { :one_valid_row }
+}
+
+pub proof fn verdict_follows_the_readings(history: History) {
+  // A bottle is never accepted unless two rows of one scan agree on its lot.
+  claim if verdict_on(history) is :accepted(lot) {
+    any scan in history {
+      any a in scan {
+        any b in scan {
+          a.row != b.row and a.reading.lot == lot and b.reading.lot == lot
+        }
+      }
+    }
+  }
+
+  // A bottle is never put in a lot that any of its readings contradicts.
+  claim if verdict_on(history) is :accepted(lot) {
+    every scan in history { scan.all(each => each.reading.lot == lot) }
+  }
+
+  prove every scan in history {
+    every each in scan { has_read(history, each.reading.lot) }
+  }
+
+  if verdict_on(history) is :accepted(lot)
+      and history.find_where(scan => has_two_rows(scan)) is some(at) {
+    prove every each in history[at] { each.reading.lot == lot }
+  }
+}
+
+// A set of lots. Nearly every bottle shows one lot, which needs no allocation.
+type Lots { first: Lot? = none, others: Box<Set<Lot>>? = none }
+  claim if @others is some(others) {
+    @first is some(first) and not others.value.has(first) and not others.value.is_empty()
+  }
+
+spec fn Lots.has(self, lot: Lot) -> Bool {
+  @first == lot or (@others is some(others) and others.value.has(lot))
+}
+
+inline fn Lots.add(edit self, lot: Lot) {
+  claim every each: Lot { @has(each) == (each == lot or (old self).has(each)) }
+
+  if @first == lot { return }
+
+  if @first is none {
+    @first = lot
+  } else if edit @others is some(others) {
     others.value.add(lot)
   } else {
-    @other_lots = Box.of(Set.of([lot]))
+    @others = Box.of(Set.of([lot]))
   }
 }
+
+// What one or more scans have shown.
+pub type Bottle { shown: Lots, is_confirmed: Bool, pub readonly history: ProofOnly<History> }
+  // A record sums up all of its readings.
+  claim every lot: Lot { @shown.has(lot) == has_read(@history, lot) }
+  claim @is_confirmed == confirms(@history)
 
 // Two rows only confirm each other within a scan, or a scan that came twice would confirm itself.
 pub fn Bottle.of(scan: [Sighting]) -> Bottle {
-  claim result.is_confirmed == has_two_rows(scan)
-  claim result.sums_up(scan)
+  claim identical(result.history, [scan])
 
-  var bottle = Bottle {}
-  for sighting in scan { bottle.add_lot(sighting.reading.lot) }
-  bottle.is_confirmed = scan.any(each => each.row != scan[0].row)
-  bottle
+  var shown = Lots {}
+  for sighting in scan { shown.add(sighting.reading.lot) }
+  is_confirmed = scan.any(each => each.row != scan[0].row)
+  Bottle { shown, is_confirmed, history: proof_only([scan]) }
 }
 
-pub fn Bottle.accepted_as(lot: Lot) -> Bottle { Bottle { first_lot: lot, is_confirmed: true } }
+// Makes an accepted bottle's record again, from just its lot.
+pub fn Bottle.accepted_as(lot: Lot, history: ProofOnly<History>) -> Bottle {
+  proved require verdict_on(history) == :accepted(lot)
+  claim identical(result.history, history)
+
+  Bottle { shown: Lots { first: lot }, is_confirmed: true, history }
+}
 
 // Adds what other scans of the same bottle have shown.
 pub fn Bottle.add(edit self, other: Bottle) {
-  claim @is_confirmed == (old @is_confirmed or other.is_confirmed)
-  claim every lot: Lot { @shows(lot) == ((old self).shows(lot) or other.shows(lot)) }
+  claim identical(@history, old @history + other.history)
 
-  for lot in other.lots() { @add_lot(lot) }
+  for lot in other.lots() { @shown.add(lot) }
   @is_confirmed = @is_confirmed or other.is_confirmed
+  @history = proof_only(@history + other.history)
 }
 
 pub fn Bottle.lots(self) -> List<Lot> {
-  claim every lot: Lot { result.has(lot) == @shows(lot) }
+  claim every lot: Lot { result.has(lot) == has_read(@history, lot) }
 
-  first = @first_lot else return []
-  if @other_lots is some(others) { others.value.keys() + [first] } else { [first] }
+  first = @shown.first else return []
+  if @shown.others is some(others) { others.value.keys() + [first] } else { [first] }
 }
 
 pub fn Bottle.verdict(self) -> Verdict {
-  if @other_lots is not none { return :conflict }
+  claim result == verdict_on(@history)
 
-  lot = @first_lot else return :no_valid_row
+  if @shown.others is not none { return :conflict }
+
+  lot = @shown.first else return :no_valid_row
   if @is_confirmed { :accepted(lot) } else { :one_valid_row }
 }
 
-// `seen` is every sighting in the bottle's scans.
-pub proof fn verdict_follows_the_readings(bottle: Bottle, seen: [Sighting]) {
-  require bottle.sums_up(seen)
+// More scans can only leave an accepted bottle in its lot or send it for inspection, and nothing
+// clears a conflict.
+pub proof fn later_scans_undo_nothing(history: History, later: History) {
+  claim if confirms(history) { confirms(history + later) }
+  claim if verdict_on(history) is :accepted(_) | :conflict {
+    verdict_on(history + later) == verdict_on(history) or verdict_on(history + later) is :conflict
+  }
 
-  claim (bottle.verdict() is :conflict) == disagree(seen)
-  claim (bottle.verdict() is :no_valid_row) == seen.is_empty()
-  claim (bottle.verdict() is :accepted(_)) == (bottle.is_confirmed and not disagree(seen))
-
-  // A bottle is never put in a lot that any of its readings contradicts.
-  claim if bottle.verdict() is :accepted(lot) { seen.all(each => each.reading.lot == lot) }
+  prove every lot: Lot {
+    if has_read(history, lot) { has_read(history + later, lot) }
+  }
 }

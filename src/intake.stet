@@ -33,7 +33,8 @@ fn Totals.add(edit self, name: Str, shown: Bottle, spread: Spread?) {
 }
 
 fn Totals.add_all(edit self, all: Scans) {
-  all.each((name, shown, spread) => @add(name, shown, spread))
+  var unpacker = all.unpack()
+  while unpacker.next() is some(scan) { @add(scan.name, scan.shown, scan.spread) }
 }
 
 // A regular file that's being read.

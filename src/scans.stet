@@ -12,15 +12,60 @@ type Accepted { lot: u32, spread: i16 }
 
 // Scans on their way from one core to another, in a fifth of a list's memory. One that's enough to
 // accept its bottle has a line in `names`. Any other is a none in `accepted`, and is kept whole.
-pub type Scans { names: Text = "", accepted: List<Accepted?> = [], others: List<Scan> = [] }
+pub type Scans {
+  names: Text = "",
+  accepted: List<Accepted?> = [],
+  others: List<Scan> = [],
+  pub readonly all: ProofOnly<List<Scan>> = proof_only([]),
+}
+  claim packs(@all, @names, @accepted, @others)
 
-pub fn Scans.new() -> Scans { Scans {} }
+spec fn is_packed(scan: Scan) -> Bool {
+  bottle.verdict_on(scan.shown.history) is :accepted(_)
+    and scan.spread is not none
+    and not scan.name.bytes.has('\n')
+}
 
-pub fn Scans.size(self) -> Size { @accepted.size }
+spec fn line_for(scan: Scan) -> [u8] {
+  if is_packed(scan) { scan.name.bytes + ['\n'] } else { [] }
+}
+
+spec fn stands_for(item: Accepted?, scan: Scan) -> Bool {
+  short = item else return not is_packed(scan)
+  is_packed(scan)
+    and bottle.verdict_on(scan.shown.history) is :accepted(lot)
+    and lot == short.lot
+    and scan.spread is some(spread)
+    and spread == short.spread
+}
+
+spec fn packs(all: [Scan], names: [u8], accepted: [Accepted?], others: [Scan]) -> Bool {
+  names == all.flat_map(scan => line_for(scan))
+    and identical(others, all.filter(scan => not is_packed(scan)))
+    and accepted.size == all.size
+    and every i, scan in all { stands_for(accepted[i], scan) }
+}
+
+pub fn Scans.new() -> Scans {
+  claim result.all.is_empty()
+
+  Scans {}
+}
+
+pub fn Scans.size(self) -> Size {
+  claim result == @all.size
+
+  @accepted.size
+}
 
 pub fn Scans.push(edit self, take scan: Scan) {
-  if scan.shown.verdict() is :accepted(lot) and scan.spread is some(spread) {
-    @names.add("{scan.name}\n")  // A name comes from a comment, so it's only one line.
+  claim identical(@all, old @all + [scan])
+
+  @all = proof_only(@all + [scan])
+  if scan.shown.verdict() is :accepted(lot)
+      and scan.spread is some(spread)
+      and not scan.name.has('\n') {
+    @names.add("{scan.name}\n")
     @accepted.push(Accepted { lot: u32(lot), spread: i16(spread) })
   } else {
     @accepted.push(none)
@@ -28,19 +73,50 @@ pub fn Scans.push(edit self, take scan: Scan) {
   }
 }
 
-// Passes each scan's name, what it shows and its spread to `visit`, in order.
-pub fn Scans.each(self, visit: fn(Str, Bottle, Spread?)) {
-  var names: Str = @names, others: [Scan] = @others
-  for item in @accepted {
-    if item is some(scan) {
-      size = names.find_or_end('\n')
-      visit(names[..size], Bottle.accepted_as(scan.lot), scan.spread)
-      names = names[size + 1..]
-    } else {
-      visit(others[0].name, others[0].shown, others[0].spread)
-      others = others[1..]
-    }
+// A Scan that borrows its name.
+pub data Unpacked { name: Str, shown: Bottle, spread: Spread? }
+
+pub type Unpacker {
+  names: Str,
+  accepted: [Accepted?],
+  others: [Scan],
+  pub readonly left: ProofOnly<List<Scan>>,
+}
+  claim packs(@left, @names, @accepted, @others)
+
+pub fn Scans.unpack(self) -> Unpacker {
+  claim identical(result.left, @all)
+
+  Unpacker { names: @names, accepted: @accepted, others: @others, left: @all }
+}
+
+pub inline fn Unpacker.next(edit self) -> Unpacked? {
+  // The scans come back in order, each with the name, the readings and the spread that it had.
+  claim (result is none) == (old @left).is_empty()
+  claim if result is some(scan) {
+    put_in = (old @left)[0]
+    scan.name == put_in.name
+      and identical(scan.shown.history, put_in.shown.history)
+      and scan.spread == put_in.spread
+      and identical(@left, (old @left)[1..])
   }
+
+  if @accepted.is_empty() { return none }
+
+  spec first = @left[0]
+  prove identical(@left, [first] + @left[1..])
+  item = @accepted[0]
+  (@accepted, @left) = (@accepted[1..], proof_only(@left[1..]))
+  short = item else {
+    whole = @others[0]
+    @others = @others[1..]
+    return Unpacked { name: whole.name, shown: whole.shown, spread: whole.spread }
+  }
+
+  name = @names[..@names.find_or_end('\n')]
+  @names = @names[name.size + 1..]
+  shown = Bottle.accepted_as(short.lot, proof_only(first.shown.history))
+  Unpacked { name, shown, spread: short.spread }
 }
 
 const few = 8

@@ -13,6 +13,27 @@ test "the spread is the middle of the sorted spreads" (spreads: List<Spread>, co
     == (sorted[(sorted.size - 1) / 2] + sorted[sorted.size / 2]) / 2
 }
 
+type Few = Int where 0 <= it <= 2
+
+test "packed scans come back as they were" (given: List<(Text, List<(Few, Few)>, Spread?)>) {
+  var all = Scans.new(), expected = List<(Text, Verdict, Spread?)>()
+  for (name, readings, spread) in given + [("two\nlines", [(0, 2), (1, 2)], -8000)] + given {
+    shown = Bottle.of(readings.map(((row, lot)) => sighting(row, 999_997 + lot)))
+    expected.push((name, shown.verdict(), spread))
+    all.push(Scan { name, shown, spread })
+  }
+
+  var unpacker = all.unpack()
+  for (name, verdict, spread) in expected {
+    expect unpacker.next() is some(scan)
+      and scan.name == name
+      and scan.shown.verdict() == verdict
+      and scan.spread == spread
+  }
+
+  expect unpacker.next() is none
+}
+
 type Pixels { bytes: List<u8>, at: Size = 0 }
 
 Pixels is pgm.Source {

@@ -1,5 +1,5 @@
 // Keeps one record for each bottle's name, and counts the bottles by their verdicts.
-import ./bottle { Bottle }
+import ./bottle { Bottle, History, verdict_on }
 import ./names { Names }
 import ./symbology { Lot }
 
@@ -12,51 +12,119 @@ pub type Tally {
   pub readonly names: Names = Names.new(),
   batches: List<Batch> = [],
   pub readonly exceptions: Map<Size, Bottle> = Map(),
+  pub readonly histories: ProofOnly<List<History>> = proof_only([]),
 }
-  claim every i in 1..@batches.size { @batches[i - 1].first < @batches[i].first }
-  claim @batches.all(batch => batch.first < @names.size())
-  tested claim @exceptions.all((number, _) => number < @names.size())
+  claim @histories.size == @names.all().size
+  claim every later in 0..@batches.size {
+    every earlier in 0..later { @batches[earlier].first < @batches[later].first }
+  }
+  claim @batches.all(batch => batch.first < @histories.size)
 
-  // Every bottle before the first batch is an exception.
-  tested claim @exceptions.count((number, _) => @batches.all(batch => number < batch.first))
-    == (@batches.first()?.first else @names.size())
+  // An exception's record sums up all of its bottle's readings.
+  claim every number, record in @exceptions {
+    number < @histories.size and identical(record.history, @histories[number])
+  }
+
+  // Any other bottle is in a batch, and its readings get it accepted as that batch's lot.
+  claim every number, history in @histories {
+    @exceptions.has(number) or any index, batch in @batches {
+      is_in_batch(@batches, index, number) and verdict_on(history) == :accepted(batch.lot)
+    }
+  }
+
+spec fn is_in_batch(batches: [Batch], index: Int, number: Int) -> Bool {
+  0 <= index < batches.size
+    and batches[index].first <= number
+    and (index + 1 == batches.size or number < batches[index + 1].first)
+}
+
+// All that has been read under a name.
+pub spec fn Tally.history_of(self, name: Text) -> History {
+  if @names.all().find(name) is some(number) { @histories[number] } else { [] }
+}
 
 pub data Counts { by_lot: Map<Lot, Int> = Map(), unreadable: Int = 0, for_inspection: Int = 0 }
 
-pub fn Tally.new() -> Tally { Tally {} }
+pub fn Tally.new() -> Tally {
+  claim result.names.all().is_empty()
+
+  Tally {}
+}
 
 fn Tally.batch_of(self, number: Size) -> Size? {
+  claim if result is some(index) { is_in_batch(@batches, index, number) }
+  claim every index in 0..@batches.size {
+    if is_in_batch(@batches, index, number) { result == index }
+  }
+
   Size.of(@batches.partition_point(batch => batch.first <= number) - 1)
 }
 
 fn Tally.add_bottle(edit self, name: Str, shown: Bottle) -> Size? {
   proved require not @names.all().has(name)
+  claim @names.all() == (old @names).all() + [name]
+  claim identical(@histories, old @histories + [shown.history])
+  claim (result is not none) == (verdict_on(shown.history) is :accepted(_))
+  claim if result is some(given) { given == (old @histories).size }
 
   number = @names.size()
   @names.add(name)
+  @histories = proof_only(@histories + [shown.history])
   :accepted(lot) = shown.verdict() else {
     @exceptions[number] = shown
     return none
   }
 
   if @batches.last()?.lot != lot { @batches.push(Batch { first: number, lot }) }
+  prove is_in_batch(@batches, @batches.size - 1, number)
   number
+}
+
+// Returns whether this is the scan that gets the bottle accepted.
+inline fn Tally.add_to_bottle(edit self, number: Size, shown: Bottle) -> Bool {
+  proved require number < @histories.size
+  spec was = (old @histories)[number]
+  claim identical(@names, old @names)
+  claim identical(@histories, (old @histories).with_item_at(number, was + shown.history))
+  claim result == gets_accepted(was, shown.history)
+
+  proof bottle.later_scans_undo_nothing(was, shown.history)
+  if edit @exceptions.get(number) is some(record) {
+    was_accepted = record.verdict() is :accepted(_)
+    record.add(shown)
+    @histories = proof_only(@histories.with_item_at(number, record.history))
+    return not was_accepted and record.verdict() is :accepted(_)
+  }
+
+  batch = @batch_of(number) else panic("a bottle that's no exception is in a batch")
+  var record = Bottle.accepted_as(@batches[batch].lot, proof_only(was))
+  record.add(shown)
+  @histories = proof_only(@histories.with_item_at(number, record.history))
+  if record.verdict() is :conflict { @exceptions[number] = record }
+  false
+}
+
+pub spec fn gets_accepted(history: History, later: History) -> Bool {
+  verdict_on(history) is not :accepted(_) and verdict_on(history + later) is :accepted(_)
 }
 
 // Returns the bottle's number if this is the scan that gets it accepted.
 pub fn Tally.add_scan(edit self, name: Str, shown: Bottle) -> Size? {
-  number = @names.number_of(name) else return @add_bottle(name, shown)
-  if edit @exceptions.get(number) is some(record) {
-    was_accepted = record.verdict() is :accepted(_)
-    record.add(shown)
-    return if not was_accepted and record.verdict() is :accepted(_) { number } else { none }
+  // A new name adds one bottle, and a known name adds none.
+  spec known = (old @names).all()
+  claim @names.all() == if known.has(name) { known } else { known + [name] }
+
+  // A scan adds to its own bottle's record, and to no other.
+  claim identical(@history_of(name), (old self).history_of(name) + shown.history)
+  claim every other: Text {
+    other == name or identical(@history_of(other), (old self).history_of(other))
   }
 
-  batch = @batch_of(number) else panic("a bottle that's no exception is in a batch")
-  var record = Bottle.accepted_as(@batches[batch].lot)
-  record.add(shown)
-  if record.verdict() is :conflict { @exceptions[number] = record }
-  none
+  claim (result is not none) == gets_accepted((old self).history_of(name), shown.history)
+  claim if result is some(given) { @names.all().find(name) == given }
+
+  number = @names.number_of(name) else return @add_bottle(name, shown)
+  if @add_to_bottle(number, shown) { number } else { none }
 }
 
 pub fn Tally.counts(self) -> Counts {
