@@ -66,7 +66,7 @@ spec fn Table.holds(self, hash: u64, index: Int) -> Bool {
 spec fn Table.leads_to(self, list: SeriesList, end: Int) -> Bool {
   end <= list.ends.size and every index in 1..end {
     @holds(hash_of(list.head(index)), index)
-      and (list.length(index) == 1 or @holds(hash_of(stem_of(list.head(index))), index))
+      and (list.is_single(index) or @holds(hash_of(stem_of(list.head(index))), index))
   }
 }
 

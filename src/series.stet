@@ -113,6 +113,10 @@ pub inline fn SeriesList.first_name(self, series: Size) -> Str {
   @text[@ends[series - 1].in_text..@ends[series].in_text]
 }
 
+pub spec fn SeriesList.is_single(self, series: Int) -> Bool {
+  1 <= series < @ends.size and @ends[series].number == @ends[series - 1].number + 1
+}
+
 pub inline fn SeriesList.length(self, series: Size) -> Int {
   @ends[series].number - @ends[series - 1].number
 }
@@ -140,7 +144,7 @@ pub proof fn SeriesList.every_name_is_in_a_series(self, name: Str) {
     any series in 1..@ends.size {
       @is_in(series, name)
         and stem_of(name) == stem_of(@head(series))
-        and (@length(series) > 1 or name == @head(series))
+        and (not @is_single(series) or name == @head(series))
     }
   }
 

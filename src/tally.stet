@@ -1,5 +1,5 @@
 // Keeps one record for each bottle's name, and counts the bottles by their verdicts.
-import ./bottle { Bottle, History, verdict_on }
+import ./bottle { Bottle, History, Verdict, verdict_on }
 import ./names { Names }
 import ./symbology { Lot }
 
@@ -127,17 +127,79 @@ pub fn Tally.add_scan(edit self, name: Str, shown: Bottle) -> Size? {
   if @add_to_bottle(number, shown) { number } else { none }
 }
 
+// The verdict that each bottle's readings call for, by its number.
+pub spec fn Tally.verdicts(self) -> List<Verdict> { @histories.map(history => verdict_on(history)) }
+
+// These are the counts of all the verdicts but those that are `left`.
+spec fn Counts.lack_only(self, all: [Verdict], left: [Verdict?]) -> Bool {
+  @by_lot.values().sum() + @unreadable + @for_inspection + left.count(each => each is not none)
+      == all.size
+    and @for_inspection + left.count(each => each is some(:conflict))
+      == all.count(each => each is :conflict)
+    and @unreadable + left.count(each => each is some(:no_valid_row | :one_valid_row))
+      == all.count(each => each is :no_valid_row | :one_valid_row)
+    and (every _, count in @by_lot { count > 0 })
+    and every lot: Lot {
+      (@by_lot.get(lot) else 0) + left.count(each => each == some(:accepted(lot)))
+        == all.count(each => each == :accepted(lot))
+    }
+}
+
+proof fn all_of_one_lot(batch: [Verdict?], lot: Lot) {
+  require batch.all(each => each is none or each == some(:accepted(lot)))
+
+  claim batch.count(each => each is some(:conflict)) == 0
+  claim batch.count(each => each is some(:no_valid_row | :one_valid_row)) == 0
+  claim every other: Lot {
+    batch.count(each => each == some(:accepted(other)))
+      == if other == lot { batch.count(each => each is not none) } else { 0 }
+  }
+}
+
+// Where a batch starts, or after the last one, the number of bottles.
+spec fn Tally.start_of(self, batch: Int) -> Int {
+  if 0 <= batch < @batches.size { @batches[batch].first } else { @histories.size }
+}
+
 pub fn Tally.counts(self) -> Counts {
-  tested claim result.by_lot.values().sum() + result.unreadable + result.for_inspection
-    == @names.size()
-  claim result.for_inspection == @exceptions.values().count(each => each.verdict() is :conflict)
+  // Each bottle is counted once, under the verdict that its readings call for.
+  claim result.by_lot.values().sum() + result.unreadable + result.for_inspection
+    == @names.all().size
+  claim every lot: Lot {
+    (result.by_lot.get(lot) else 0) == @verdicts().count(each => each == :accepted(lot))
+  }
+
+  claim result.unreadable == @verdicts().count(each => each is :no_valid_row | :one_valid_row)
+  claim result.for_inspection == @verdicts().count(each => each is :conflict)
+
+  // No lot is listed unless a bottle was accepted as it.
+  claim every _, count in result.by_lot { count > 0 }
 
   var counts = Counts {}, sizes = List<Int>()
+  spec all = @verdicts()
+  spec var left = all.map(each => some(each))
   for index, batch in @batches {
+    invariant sizes.size == index
+    invariant every i, size in sizes {
+      size == left[@start_of(i)..@start_of(i + 1)].count(each => each is not none)
+    }
+
     sizes.push((@batches.get(index + 1)?.first else @names.size()) - batch.first)
   }
 
   for number, record in @exceptions {
+    invariant left.size == all.size and sizes.size == @batches.size
+    invariant every n, verdict in all {
+      left[n] == if @exceptions.has(n) and not _rest.has(n) { none } else { some(verdict) }
+    }
+
+    invariant counts.lack_only(all, left)
+    invariant every i, size in sizes {
+      size == left[@start_of(i)..@start_of(i + 1)].count(each => each is not none)
+    }
+
+    prove left[number] == some(record.verdict())
+    spec left = left.with_item_at(number, none)
     if @batch_of(number) is some(batch) { sizes[batch] -= 1 }
     match record.verdict() {
       :accepted(lot) => counts.by_lot.increment(lot)
@@ -146,7 +208,14 @@ pub fn Tally.counts(self) -> Counts {
     }
   }
 
+  prove left[..@start_of(0)].all(each => each is none)
   for index, batch in @batches {
+    invariant counts.lack_only(all, left[@start_of(index)..])
+
+    spec own = left[@start_of(index)..@start_of(index + 1)]
+    proof all_of_one_lot(own, batch.lot)
+    prove sizes[index] == own.count(each => each is not none)
+    prove left[@start_of(index)..] == own + left[@start_of(index + 1)..]
     if sizes[index] > 0 { counts.by_lot.get_or_insert(batch.lot, 0) += sizes[index] }
   }
 
