@@ -3,39 +3,16 @@
 import cli
 import cores
 import io
-import ./bottle { Bottle }
 import ./bundles { Bundle, Stream }
-import ./codes { Spread }
 import ./pgm
 import ./pieces { Guess, Piece }
-import ./report
-import ./scans { Scanner, Scans }
-import ./tally { Tally }
-import ./trend { Period, Trend }
+import ./scans { Scanner }
+import ./totals { Totals }
 
 // Large enough that starting a piece costs little, and small enough that cores finish together.
 const usual_piece_size = 2 << 20
 
 pub data BadScan { source: Text, number: Int, problem: pgm.Problem }
-
-pub data Totals { seen: Tally, ink: Trend }
-
-fn Totals.warn_of(self, onset: Period?) {
-  if onset is some(period) {
-    io.print_error("lotcode: {report.warning(period, @seen.names)}")
-  }
-}
-
-fn Totals.add(edit self, name: Str, shown: Bottle, spread: Spread?) {
-  bottle = @seen.add_scan(name, shown) else return
-  onset = @ink.add(bottle, spread else panic("a scan needs readings to be accepted"))
-  @warn_of(onset)
-}
-
-fn Totals.add_all(edit self, all: Scans) {
-  var unpacker = all.unpack()
-  while unpacker.next() is some(scan) { @add(scan.name, scan.shown, scan.spread) }
-}
 
 // A regular file that's being read.
 type Cursor { reader: io.Reader, file: io.Stat, scans_read: Size = 0 }
@@ -78,15 +55,15 @@ fn Feed.next(edit self) -> Bundle? {
   bundle
 }
 
-fn Totals.add_stream(edit self, take stream: Stream) {
+fn read_stream(take stream: Stream, edit totals: Totals) {
   // The fold has to own the totals, so empty ones stand in until it ends.
-  (self, _) = cores.fold_stream(
+  (totals, _) = cores.fold_stream(
     Feed { stream },
     Feed.next,
     :in_order,
-    replace(edit self, Totals { seen: Tally.new(), ink: Trend.new(1, 0) }),
+    replace(edit totals, Totals.new(period_size: 1, limit: 0)),
     bundle => bundle.scans(),
-    (edit totals, take decoded) => totals.add_all(decoded),
+    (edit so_far, take decoded) => so_far.add_all(decoded),
   )
 }
 
@@ -129,10 +106,10 @@ fn Intake.open(edit self, input: Input) {
   reader = match input {
     :named(file) => io.reader(file.path())
     :redirected(file) => file.reader()
-    :stream => return @totals.add_stream(Stream.new(none))
+    :stream => return read_stream(Stream.new(none), edit @totals)
   }
 
-  file = input.regular_file() else return @totals.add_stream(Stream.new(reader))
+  file = input.regular_file() else return read_stream(Stream.new(reader), edit @totals)
   @latest = Cursor { reader, file }
 }
 
@@ -158,8 +135,8 @@ fn Intake.offer(edit self, inputs: [Input], guess: Guess) {
   if edit @latest is some(cursor) { cursor.take_if_right(guess, edit @totals) }
 }
 
-fn read_inputs(inputs: [Input], take ink: Trend, piece_size: Size) -> Totals {
-  var intake = Intake { totals: Totals { seen: Tally.new(), ink } }, ahead = List<Piece>()
+fn read_inputs(inputs: [Input], take totals: Totals, piece_size: Size) -> Totals {
+  var intake = Intake { totals }, ahead = List<Piece>()
   for index, input in inputs {
     if input.regular_file() is some(file) { ahead.append(pieces.cut(index, file.size, piece_size)) }
   }
@@ -176,8 +153,7 @@ fn read_inputs(inputs: [Input], take ink: Trend, piece_size: Size) -> Totals {
 
   intake.open_first(inputs, inputs.size)
   intake.finish_latest()
-  onset = intake.totals.ink.end_period()
-  intake.totals.warn_of(onset)
+  intake.totals.end_period()
   take intake.totals
 }
 
@@ -189,6 +165,6 @@ fn inputs_for(files: [cli.File]) -> List<Input> {
 }
 
 // Reads the files, or else standard input. It warns of spreading bars as it goes.
-pub fn read(files: [cli.File], take ink: Trend) -> Totals {
-  read_inputs(inputs_for(files), ink, usual_piece_size)
+pub fn read(files: [cli.File], take totals: Totals) -> Totals {
+  read_inputs(inputs_for(files), totals, usual_piece_size)
 }

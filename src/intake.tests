@@ -1,6 +1,7 @@
 import random
 import system { FakeDisk }
 import ./helpers { label }
+import ./report
 
 with Fs, Disk, FileInfo, FileControl = FakeDisk.new()
 
@@ -35,12 +36,10 @@ fn any_file(edit rng: random.Rng) -> List<u8> {
 
 // The report, or else the failure.
 fn outcome(inputs: [Input], piece_size: Size) -> Text {
-  Totals { seen, ink } = read_inputs(inputs, Trend.new(1, 10), piece_size) catch BadScan(bad) {
-    return "{bad}"
-  }
+  found = read_inputs(inputs, Totals.new(1, 10), piece_size) catch BadScan(bad) { return "{bad}" }
 
   var text = ""
-  report.write_all(seen, seen.counts(), ink, piece => text.add(piece))
+  report.write_all(found.seen, found.seen.counts(), found.ink, piece => text.add(piece))
   text
 }
 

@@ -2,10 +2,11 @@
 import cli
 import io
 import system
-import ./intake { BadScan, Totals }
+import ./intake { BadScan }
 import ./report
 import ./sample
-import ./trend { Trend }
+import ./totals { Totals }
+import ./trend
 
 const all_well: u8 = 0
 const needs_attention: u8 = 1
@@ -31,23 +32,20 @@ fn report_error(exit_code: u8, message: Str) -> u8 {
 }
 
 fn run_read(options: ReadOptions) -> u8 {
-  Totals { seen, ink } = intake.read(
-    options.files,
-    Trend.new(options.period, options.limit),
-  ) catch e {
+  found = intake.read(options.files, Totals.new(options.period, options.limit)) catch e {
     return report_error(bad_input, match e {
       BadScan(bad) => "{bad.source}: scan {bad.number}: {bad.problem.message}"
       io.Error(failure) => "{failure.unquoted()}"
     })
   }
 
-  counts = seen.counts()
-  report.write_all(seen, counts, ink, text => io.write_stdout(text)) catch e {
+  counts = found.seen.counts()
+  report.write_all(found.seen, counts, found.ink, text => io.write_stdout(text)) catch e {
     return report_error(output_lost, "the report is incomplete: {e}")
   }
 
   has_rejects = counts.unreadable + counts.for_inspection > 0
-  has_spread = ink.periods.any(period => period.is_over_limit)
+  has_spread = found.ink.periods.any(period => period.is_over_limit)
   if has_rejects or has_spread { needs_attention } else { all_well }
 }
 

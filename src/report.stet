@@ -68,8 +68,27 @@ fn lot_text(lot: Lot) -> Text { lot.zero_pad(symbology.digit_count) }
 
 // The numbers of the unreadable bottles, and of those for inspection.
 fn rejects(seen: Tally) -> (List<Size>, List<Size>) {
+  claim every number: Size {
+    result.0.has(number) == (seen.verdicts().get(number) is some(:no_valid_row | :one_valid_row))
+  }
+
+  claim every number: Size {
+    result.1.has(number) == (seen.verdicts().get(number) is some(:conflict))
+  }
+
   var unreadable = List<Size>(), for_inspection = List<Size>()
   for number, record in seen.exceptions {
+    invariant every n: Size {
+      verdict = if seen.exceptions.has(n) and not _rest.has(n) {
+        seen.verdicts().get(n)
+      } else {
+        none
+      }
+
+      unreadable.has(n) == (verdict is some(:no_valid_row | :one_valid_row))
+        and for_inspection.has(n) == (verdict is some(:conflict))
+    }
+
     match record.verdict() {
       :accepted(_) => {}
       :no_valid_row | :one_valid_row => unreadable.push(number)

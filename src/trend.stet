@@ -18,9 +18,16 @@ pub type Trend {
   bottles: List<Size> = [],
   spreads: List<Spread> = [],
   filled: Size = 0,
+  pub readonly joined: ProofOnly<List<Size>> = proof_only([]),  // every bottle that was added
 }
+  claim @filled <= @joined.size and @filled <= @bottles.size and @bottles.size == @spreads.size
+  claim @bottles[..@filled] == @joined[@joined.size - @filled..]
 
-pub fn Trend.new(period_size: PeriodSize, limit: Percent) -> Trend { Trend { period_size, limit } }
+pub fn Trend.new(period_size: PeriodSize, limit: Percent) -> Trend {
+  claim result.joined.is_empty()
+
+  Trend { period_size, limit }
+}
 
 // Whether the mean is over the limit: the spreads above it outweigh those below.
 spec fn averages_over(spreads: [Spread], limit: Int) -> Bool {
@@ -54,6 +61,7 @@ spec fn ends_in_onset(periods: [Period]) -> Bool {
 // wasn't. A short one, at the end of the input, reaches back into the one before, so that a few
 // bottles can't decide it.
 pub fn Trend.end_period(edit self) -> Period? {
+  claim @joined == old @joined
   claim @periods.size == (old @periods).size + Int(old @filled > 0)
   claim identical(@periods[..(old @periods).size], old @periods)
   claim if old @filled > 0 {
@@ -79,6 +87,9 @@ pub fn Trend.end_period(edit self) -> Period? {
 
 // Adds a bottle. Returns the period that it completes, if the bars begin to spread in that period.
 pub fn Trend.add(edit self, bottle: Size, spread: Spread) -> Period? {
+  claim @joined == old @joined + [bottle]
+
+  @joined = proof_only(@joined + [bottle])
   if @filled == @spreads.size {
     @bottles.push(bottle)
     @spreads.push(spread)

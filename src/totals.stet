@@ -1,0 +1,91 @@
+// Adds each scan to the tally, and each bottle to the trend as it's accepted.
+import io
+import ./bottle { Bottle, History }
+import ./codes { Spread }
+import ./report
+import ./scans { Scan, Scans }
+import ./tally { Tally }
+import ./trend { Percent, Period, PeriodSize, Trend }
+
+pub type Totals { pub readonly seen: Tally, pub readonly ink: Trend }
+  // No bottle is in the trend twice, or without two rows that confirmed it.
+  claim every later in 0..@ink.joined.size {
+    every earlier in 0..later { @ink.joined[earlier] != @ink.joined[later] }
+  }
+  claim every number in @ink.joined {
+    number < @seen.histories.size and bottle.confirms(@seen.histories[number])
+  }
+
+  // Every accepted bottle is in it.
+  claim every number, history in @seen.histories {
+    if bottle.verdict_on(history) is :accepted(_) { @ink.joined.has(number) }
+  }
+
+pub fn Totals.new(period_size: PeriodSize, limit: Percent) -> Totals {
+  claim result.seen.names.all().is_empty()
+
+  Totals { seen: Tally.new(), ink: Trend.new(period_size, limit) }
+}
+
+fn Totals.warn_of(self, onset: Period?) {
+  if onset is some(period) {
+    io.print_error("lotcode: {report.warning(period, @seen.names)}")
+  }
+}
+
+pub fn Totals.add(edit self, name: Str, shown: Bottle, spread: Spread?) {
+  claim every each: Text {
+    @seen.names.all().has(each) == (each == name or (old @seen).names.all().has(each))
+  }
+
+  claim every each: Text {
+    identical(
+      @seen.history_of(each),
+      (old @seen).history_of(each) + if each == name { shown.history } else { [] },
+    )
+  }
+
+  proof bottle.later_scans_undo_nothing(@seen.history_of(name), shown.history)
+  number = @seen.add_scan(name, shown) else return
+  onset = @ink.add(number, spread else panic("a scan needs readings to be accepted"))
+  @warn_of(onset)
+}
+
+spec fn history_in(all: [Scan], name: Text) -> History {
+  all.flat_map(scan => if scan.name == name { scan.shown.history } else { [] })
+}
+
+pub fn Totals.add_all(edit self, packed: Scans) {
+  // Each bottle gets the readings of the scans that bear its name, and no others.
+  claim every name: Text {
+    identical(@seen.history_of(name), (old @seen).history_of(name) + history_in(packed.all, name))
+  }
+
+  claim every name: Text {
+    @seen.names.all().has(name)
+      == ((old @seen).names.all().has(name) or packed.all.any(scan => scan.name == name))
+  }
+
+  var unpacker = packed.unpack()
+  spec var done = packed.all[..0]
+  while unpacker.next() is some(scan) {
+    invariant identical(done + unpacker.left, packed.all)
+    invariant every name: Text {
+      identical(@seen.history_of(name), (old @seen).history_of(name) + history_in(done, name))
+    }
+
+    invariant every name: Text {
+      @seen.names.all().has(name)
+        == ((old @seen).names.all().has(name) or done.any(each => each.name == name))
+    }
+
+    @add(scan.name, scan.shown, scan.spread)
+    spec done = done + [packed.all[done.size]]
+  }
+}
+
+// Ends the trend's last period, which may be short.
+pub fn Totals.end_period(edit self) {
+  onset = @ink.end_period()
+  @warn_of(onset)
+}
