@@ -4,7 +4,10 @@
 // parts ink from paper. Runs end only at edges, where the row crosses halfway between the darkest
 // and brightest pixels in a window around it. That's where blur leaves an edge, whatever the ink.
 // A window is five strips. A strip is 5 pixels, or 25 for the blurred look.
+part proofs/runs
+
 import masks
+import ./plain_scan { brightest, darkest, faint_in, is_below, passes }
 
 pub const lanes = 64
 type Block = [u8; lanes]
@@ -29,6 +32,8 @@ pub data Stretch { row: Size, from: Size, to: Size, first_block: Size = 0 }
 type Extremes { low: Block, high: Block }
 
 inline fn block_of(level: fn(masks.Lane64) -> u8) -> Block {
+  claim every k in 0..lanes { result[k] == level(k) }
+
   var block: Block = [0; lanes]
   for k in 0..lanes { block[k] = level(k) }
   block
@@ -40,10 +45,22 @@ inline fn shifted(first: Block, second: Block, by: masks.Lane64) -> Block {
 }
 
 inline fn Extremes.shifted(self, next: Extremes, by: masks.Lane64) -> Extremes {
+  claim every k in 0..lanes {
+    if k + by < lanes {
+      result.low[k] == @low[k + by] and result.high[k] == @high[k + by]
+    } else {
+      result.low[k] == next.low[k + by - lanes] and result.high[k] == next.high[k + by - lanes]
+    }
+  }
+
   Extremes { low: shifted(@low, next.low, by), high: shifted(@high, next.high, by) }
 }
 
 inline fn Extremes.join(self, other: Extremes) -> Extremes {
+  claim every k in 0..lanes {
+    result.low[k] == min(@low[k], other.low[k]) and result.high[k] == max(@high[k], other.high[k])
+  }
+
   Extremes {
     low: block_of(k => min(@low[k], other.low[k])),
     high: block_of(k => max(@high[k], other.high[k])),
@@ -54,23 +71,46 @@ inline fn Extremes.contrast(self) -> Block { block_of(k => @high[k] - min(@low[k
 
 // Flipping the highs lets one search find the darkest and the brightest of all the lanes.
 inline fn Extremes.overall_contrast(self) -> u8 {
+  claim result == brightest(@high, 0, lanes) - darkest(@low, 0, lanes)
+
   flipped = block_of(k => ~@high[k])
   left = block_of(k => if k < 32 { @low[k] } else { flipped[k] })
   right = shifted(@low, flipped, 32)
   var least = block_of(k => min(left[k], right[k]))
+  proof {
+    halves_fold(least, 0, @low, 0, 32)
+    halves_fold(least, 32, flipped, 0, 32)
+    flipping_swaps_extremes(@high, flipped, lanes)
+  }
+
   least = lesser_of_pairs(lesser_of_pairs(lesser_of_pairs(least, 16), 8), 4)
   least = lesser_of_pairs(lesser_of_pairs(least, 2), 1)
   ~least[32] - least[0]
 }
 
 inline fn lesser_of_pairs(block: Block, apart: masks.Lane64) -> Block {
+  proved require apart is 1 | 2 | 4 | 8 | 16
+  claim darkest(result, 0, apart) == darkest(block, 0, 2 * apart)
+  claim darkest(result, 32, 32 + apart) == darkest(block, 32, 32 + 2 * apart)
+
   other = block_of(k => block[k ^ apart])
-  block_of(k => min(block[k], other[k]))
+  lesser = block_of(k => min(block[k], other[k]))
+  prove every k in 0..lanes {
+    if k % 32 < apart { k ^ apart == k + apart }
+  } by {
+    cases apart
+  }
+
+  proof halves_fold(lesser, 0, block, 0, apart)
+  proof halves_fold(lesser, 32, block, 32, apart)
+  lesser
 }
 
 inline fn pixels_at(pixels: [u8], at: Size) -> Extremes {
   require at + lanes <= pixels.size
+  claim result.are_of(pixels, at, 1)
 
+  proof one_pixel(pixels)
   block = block_of(k => pixels[at + k])
   Extremes { low: block, high: block }
 }
@@ -78,7 +118,9 @@ inline fn pixels_at(pixels: [u8], at: Size) -> Extremes {
 // The extremes of the 5 pixels that start at each of a block's.
 inline fn fives_at(pixels: [u8], at: Size) -> Extremes {
   require at + lanes + 4 <= pixels.size
+  claim result.are_of(pixels, at, 5)
 
+  proof five_strips(pixels, at, 1)
   pixels_at(pixels, at)
     .join(pixels_at(pixels, at + 1))
     .join(pixels_at(pixels, at + 2).join(pixels_at(pixels, at + 3)))
@@ -91,19 +133,29 @@ type Slider { of_5: Extremes, of_9: Extremes, of_17: Extremes }
 
 // Gets ready for the block that starts at `at`.
 inline fn Slider.before(pixels: [u8], at: Size) -> Slider {
+  claim result.is_before(pixels, at)
+
   of_5 = fives_at(pixels, at - lanes + 8)
 
   // Only the last lanes will be used, so it doesn't matter what's shifted into the first.
   of_9 = of_5.join(of_5.shifted(of_5, lanes - 4))
+  proof windows_grow(pixels, at - lanes)
   Slider { of_5, of_9, of_17: of_9.join(of_9.shifted(of_9, lanes - 8)) }
 }
 
 // Moves on a block, to `at`. Returns the extremes of the 5 and the 25 pixels around each of its
 // own.
 inline fn Slider.advance(edit self, pixels: [u8], at: Size) -> (Extremes, Extremes) {
+  proved require @is_before(pixels, at)
+  claim @is_before(pixels, at + lanes)
+  claim result.0.are_of(pixels, at - 2, 5) and result.1.are_of(pixels, at - 12, 25)
+
+  proof windows_grow(pixels, at)
   of_5 = fives_at(pixels, at + 8)
   of_9 = of_5.join(@of_5.shifted(of_5, lanes - 4))
+  prove of_9.are_of(pixels, at + 4, 9)
   of_17 = of_9.join(@of_9.shifted(of_9, lanes - 8))
+  prove of_17.are_of(pixels, at - 4, 17)
   around = (@of_5.shifted(of_5, lanes - 10), of_17.join(@of_17.shifted(of_17, lanes - 8)))
   self = Slider { of_5, of_9, of_17 }
   around
@@ -182,6 +234,8 @@ inline fn judge_blurred(pixels: [u8], strip: Extremes, window: Extremes, faint: 
 // the most that a window's contrast can be and still be faint, which is taken for noise or shading.
 inline fn pad(row: [u8], edit padded: [u8]) -> u8 {
   require not row.is_empty(), padded.size >= row.size + 2 * lanes
+  claim is_padded(row, padded)
+  claim result == faint_in(row)
 
   (first, last) = (row[0], row[row.size - 1])
   for k in 0..lanes { padded[k] = first }
@@ -193,13 +247,34 @@ inline fn pad(row: [u8], edit padded: [u8]) -> u8 {
 
   tail = row.size - lanes
   var all = pixels_at(row, tail)
+  proof same_window(all.low, 0, row, tail, lanes)
+  proof same_window(all.high, 0, row, tail, lanes)
   for k in 0..lanes { padded[lanes + tail + k] = all.low[k] }
   for at in 0..tail by lanes {
+    invariant every x in 0..row.size + 2 * lanes {
+      if x < lanes + at or x >= lanes + tail { padded[x] == plain_scan.pixel(row, x - lanes) }
+    }
+
+    invariant darkest(all.low, 0, lanes) == min(darkest(row, 0, at), darkest(row, tail, row.size))
+    invariant brightest(all.high, 0, lanes)
+      == max(brightest(row, 0, at), brightest(row, tail, row.size))
+
     block = pixels_at(row, at)
     for k in 0..lanes { padded[lanes + at + k] = block.low[k] }
+    proof {
+      same_window(block.low, 0, row, at, lanes)
+      same_window(block.high, 0, row, at, lanes)
+      windows_join(row, 0, at, at, at + lanes)
+      lanes_join(all, block, all.join(block), lanes)
+      if at + lanes >= tail { windows_join(row, 0, tail, at + lanes, row.size) }
+    }
+
     all = all.join(block)
   }
 
+  proof windows_join(row, 0, 0, 0, row.size)
+  prove darkest(all.low, 0, lanes) == darkest(row, 0, row.size)
+  prove brightest(all.high, 0, lanes) == brightest(row, 0, row.size)
   all.overall_contrast() / 4
 }
 
@@ -336,13 +411,17 @@ pub simd fn Survey.blur(edit self, pixels: [u8], stretch: Stretch) {
 }
 
 inline fn contrast_in(row: [u8]) -> u8 {
-  var darkest: u8 = 255, brightest: u8 = 0
-  for pixel in row {
-    darkest = min(darkest, pixel)
-    brightest = max(brightest, pixel)
+  claim result == brightest(row, 0, row.size) - darkest(row, 0, row.size)
+
+  var low: u8 = 255, high: u8 = 0
+  for x, pixel in row {
+    invariant low == darkest(row, 0, x) and high == brightest(row, 0, x)
+
+    low = min(low, pixel)
+    high = max(high, pixel)
   }
 
-  brightest - darkest
+  high - low
 }
 
 // Whether enough of the row has more contrast than noise to hold `size` pixels of stripes.
