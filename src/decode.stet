@@ -48,11 +48,20 @@ pub type Decoder {
 
 pub fn Decoder.new() -> Decoder { Decoder {} }
 
+spec fn Decoder.is_unblurred(self, pixels: [u8]) -> Bool {
+  @survey.are_unblurred(pixels, @waiting) and @survey.are_unblurred(pixels, @trying)
+}
+
 // Moves the waiting stretches that are worth this look to `trying`.
 inline fn Decoder.choose(edit self, pixels: [u8], look: Look) {
+  proved require @survey.are_unblurred(pixels, @waiting)
+  claim @is_unblurred(pixels)
+
   var kept: Size = 0
   @trying.clear()
   for index in 0..@waiting.size {
+    invariant @is_unblurred(pixels)
+
     stretch = @waiting[index]
     if is_worth_trying(look, pixels[stretch.from..stretch.to]) {
       @trying.push(stretch)
@@ -89,6 +98,11 @@ inline fn Decoder.read_candidates(edit self, edit sightings: List<Sighting>) {
 
 // Most gaps are just a margin and some glass, which aren't worth more looks.
 inline fn leave_gap(pixels: [u8], gap: Stretch, edit survey: Survey, edit waiting: List<Stretch>) {
+  claim if (old survey).are_unblurred(pixels, old waiting) { survey.are_unblurred(pixels, waiting) }
+  claim every other: Stretch {
+    if (old survey).is_unblurred(pixels, other) { survey.is_unblurred(pixels, other) }
+  }
+
   if gap.to - gap.from >= smallest_code
       and runs.may_hold_stripes(pixels[gap.from..gap.to], smallest_code) {
     waiting.push(gap)
@@ -99,8 +113,13 @@ inline fn leave_gap(pixels: [u8], gap: Stretch, edit survey: Survey, edit waitin
 // The later looks get each stretch that had no code. They also get the gaps beside the codes, since
 // a second label may be in other ink.
 inline fn Decoder.leave_the_rest(edit self, pixels: [u8]) {
+  spec was_unblurred = (old self).is_unblurred(pixels)
+  claim if was_unblurred { @survey.are_unblurred(pixels, @waiting) }
+
   var end: Size = 0
   for index, stretch in @trying {
+    invariant if was_unblurred { @is_unblurred(pixels) }
+
     first = end
     while end < @found.size and @found[end].stretch == index { end += 1 }
     if end == first {
@@ -111,6 +130,8 @@ inline fn Decoder.leave_the_rest(edit self, pixels: [u8]) {
     if end > first + 1 { @found[first..end].sort_by(code => code.from) }
     var at = stretch.from
     for code in @found[first..end] {
+      invariant if was_unblurred { @is_unblurred(pixels) }
+
       leave_gap(pixels, Stretch { ..stretch, from: at, to: code.from }, edit @survey, edit @waiting)
       at = code.to
     }
@@ -137,12 +158,20 @@ pub simd fn Decoder.read_rows(
 
   @survey.clear()
   @survey.add(pixels, edit @waiting)
-  for look in Look.all {
+  for tried, look in Look.all {
+    // Blurring spoils a stretch for the other looks, so it has to come last.
+    invariant tried == Look.all.size or @survey.are_unblurred(pixels, @waiting)
+
     @choose(pixels, look)
     if @trying.is_empty() { continue }
 
     if look is :blurred {
-      for stretch in @trying { @survey.blur(pixels, stretch) }
+      for index, stretch in @trying {
+        invariant @trying.all(each => @survey.has(each))
+        invariant @trying[..index].all(each => @survey.is_ready(pixels, each, look))
+
+        @survey.blur(pixels, stretch)
+      }
     }
 
     @list.find(@survey, @trying, look, fewest: runs_per_code + 1)

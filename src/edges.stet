@@ -181,10 +181,10 @@ pub simd fn EdgeList.find(
   }
 
   @listed.clear()
-  passing = survey.passing(look)
+  (below, passing) = survey.masks_for(look)
   var kept: Size = 0, end: Size = 0
   for index, stretch in stretches {
-    count = @gather(kept, stretch, survey.below, passing)
+    count = @gather(kept, stretch, below, passing)
     if count < fewest { continue }
 
     @listed.push(Listed { stretch: index, first: end, end: end + count + 2 })

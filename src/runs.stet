@@ -67,7 +67,11 @@ inline fn Extremes.join(self, other: Extremes) -> Extremes {
   }
 }
 
-inline fn Extremes.contrast(self) -> Block { block_of(k => @high[k] - min(@low[k], @high[k])) }
+inline fn Extremes.contrast(self) -> Block {
+  claim every k in 0..lanes { result[k] == max(@high[k] - @low[k], 0) }
+
+  block_of(k => @high[k] - min(@low[k], @high[k]))
+}
 
 // Flipping the highs lets one search find the darkest and the brightest of all the lanes.
 inline fn Extremes.overall_contrast(self) -> u8 {
@@ -162,10 +166,16 @@ inline fn Slider.advance(edit self, pixels: [u8], at: Size) -> (Extremes, Extrem
 }
 
 // Vectors can't divide, and five times 51 is all that a byte holds.
-inline fn is_a_fifth_or_more(part: u8, whole: u8) -> Bool { 5 * min(part, 51) >= whole }
+inline fn is_a_fifth_or_more(part: u8, whole: u8) -> Bool {
+  claim result == (5 * part >= whole)
+
+  5 * min(part, 51) >= whole
+}
 
 // Whether a fifth of the light goes, which is a quarter of what's left.
 inline fn loses_a_fifth(contrast: u8, low: u8) -> Bool {
+  claim result == (4 * contrast >= low)
+
   double = contrast.saturating_add(contrast)
   double.saturating_add(double) >= low
 }
@@ -176,7 +186,13 @@ type Masks = List<u64>
 // The pixels that are under their windows' halfway marks, and those that pass each look's test.
 type Judgment { below: u64, bold: u64, sharp: u64, dim: u64, soft: u64 }
 
+inline fn Judgment.masks(self) -> (u64, u64, u64, u64, u64) { (@below, @bold, @sharp, @dim, @soft) }
+
 inline fn below_halfway(pixels: Block, window: Extremes) -> u64 {
+  claim every k in 0..lanes {
+    has_bit(result, k) == (2 * pixels[k] < window.low[k] + window.high[k])
+  }
+
   halfway = block_of(k => u8((u16(window.low[k]) + u16(window.high[k]) + 1) >> 1))
   masks.bitmask_x64(k => pixels[k] < halfway[k])
 }
@@ -186,7 +202,15 @@ inline fn is_steep(slope: u8, contrast: u8) -> Bool { is_a_fifth_or_more(slope, 
 
 // Judges a block for every look but the blurred one. `strip` is each window's middle strip, and a
 // pixel's slope is the contrast there.
-inline fn judge(pixels: Block, strip: Extremes, window: Extremes, faint: u8) -> Judgment {
+inline fn judge(padded: [u8], at: Size, strip: Extremes, window: Extremes, faint: u8) -> Judgment {
+  require at + lanes <= padded.size
+  proved require strip.are_of(padded, at - 2, 5) and window.are_of(padded, at - 12, 25)
+  claim result.is_of(padded, at, faint)
+
+  proof lows_are_under_highs(padded, at, 2)
+  proof lows_are_under_highs(padded, at, 12)
+  pixels = block_of(k => padded[at + k])
+  prove every k in 0..lanes { pixels[k] == plain_scan.pixel(padded, at + k) }
   (contrast, slope) = (window.contrast(), strip.contrast())
   bold = masks.bitmask_x64(k => {
     is_steep(slope[k], contrast[k]) & (contrast[k] > faint) & (contrast[k] > window.low[k])
@@ -210,13 +234,34 @@ inline fn judge(pixels: Block, strip: Extremes, window: Extremes, faint: u8) -> 
       & (slope[k] > dim_noise)
   })
 
-  Judgment { below: below_halfway(pixels, window), bold, sharp, dim, soft }
+  below = below_halfway(pixels, window)
+  prove every k in 0..lanes { has_bit(bold, k) == passes(padded, at + k, :bold, faint) }
+  prove every k in 0..lanes { has_bit(sharp, k) == passes(padded, at + k, :sharp, faint) }
+  prove every k in 0..lanes { has_bit(dim, k) == passes(padded, at + k, :dim, faint) }
+  prove every k in 0..lanes { has_bit(soft, k) == passes(padded, at + k, :soft, faint) }
+  prove every k in 0..lanes {
+    every look: Look {
+      look is :blurred or has_bit(below, k) == is_below(padded, at + k, look)
+    }
+  }
+
+  Judgment { below, bold, sharp, dim, soft }
 }
 
-// Returns the pixels that are below, and those that pass. `pixels` starts two before the block.
-inline fn judge_blurred(pixels: [u8], strip: Extremes, window: Extremes, faint: u8) -> (u64, u64) {
-  require pixels.size >= lanes + 4
+// Returns the pixels that are below, and those that pass.
+inline fn judge_blurred(
+  padded: [u8],
+  at: Size,
+  strip: Extremes,
+  window: Extremes,
+  faint: u8,
+) -> (u64, u64) {
+  proved require strip.are_of(padded, at - 12, 25) and window.are_of(padded, at - 62, 125)
+  claim are_masks_of(result.0, result.1, padded, at, :blurred, faint)
 
+  proof lows_are_under_highs(padded, at, 12)
+  proof lows_are_under_highs(padded, at, 62)
+  pixels = padded[at - 2..][..lanes + 4]
   (contrast, slope) = (window.contrast(), strip.contrast())
   blurred = masks.bitmask_x64(k => {
     // So wide a window would misplace an edge that's sudden, as glare's is.
@@ -278,26 +323,68 @@ inline fn pad(row: [u8], edit padded: [u8]) -> u8 {
   all.overall_contrast() / 4
 }
 
-inline fn judge_row(padded: [u8], blocks: Size, faint: u8, keep: fn(Size, Judgment)) {
+type Judgments {
+  below: Masks = [],
+  bold: Masks = [],
+  sharp: Masks = [],
+  dim: Masks = [],
+  soft: Masks = [],
+  blurred: Masks = [],
+}
+  claim @bold.size == @below.size and @sharp.size == @below.size and @dim.size == @below.size
+  claim @soft.size == @below.size and @blurred.size == @below.size
+
+inline fn Judgments.judge_row(edit self, first: Size, blocks: Size, padded: [u8], faint: u8) {
   require blocks > 0, padded.size >= (blocks + 2) * lanes
+  claim first + blocks <= @below.size and @differs_only_in(old self, first, first + blocks)
+  claim every b in first..first + blocks { @at(b).is_of(padded, (b - first + 1) * lanes, faint) }
+
+  edit below = @below[first..][..blocks]
+  edit bold = @bold[first..][..blocks]
+  edit sharp = @sharp[first..][..blocks]
+  edit dim = @dim[first..][..blocks]
+  edit soft = @soft[first..][..blocks]
 
   // The slider runs a block ahead, so that judging doesn't have to wait for it.
   var slider = Slider.before(padded, lanes)
   var (strip, window) = slider.advance(padded, lanes)
-  for index in 0..blocks - 1 {
-    at = (index + 1) * lanes
+  for i in 0..blocks - 1 {
+    invariant slider.is_before(padded, (i + 2) * lanes)
+    invariant strip.are_of(padded, (i + 1) * lanes - 2, 5)
+    invariant window.are_of(padded, (i + 1) * lanes - 12, 25)
+    invariant every b in 0..i {
+      Judgment {
+        below: below[b],
+        bold: bold[b],
+        sharp: sharp[b],
+        dim: dim[b],
+        soft: soft[b],
+      }.is_of(padded, (b + 1) * lanes, faint)
+    }
+
+    at = (i + 1) * lanes
     next = slider.advance(padded, at + lanes)
-    keep(index, judge(block_of(k => padded[at + k]), strip, window, faint))
+    block = judge(padded, at, strip, window, faint)
+    (below[i], bold[i], sharp[i], dim[i], soft[i]) = block.masks()
     (strip, window) = next
   }
 
-  keep(blocks - 1, judge(block_of(k => padded[blocks * lanes + k]), strip, window, faint))
+  last = blocks - 1
+  (below[last], bold[last], sharp[last], dim[last], soft[last]) =
+    judge(padded, blocks * lanes, strip, window, faint).masks()
 }
 
 // The extremes of the 25 pixels around each of a padded row's, which are the blurred look's strips.
 type WideStrips { lows: List<u8> = [], highs: List<u8> = [] }
 
 inline fn WideStrips.at(self, at: Size) -> Extremes {
+  claim at + lanes <= min(@lows.size, @highs.size)
+  claim every k in 0..lanes {
+    result.low[k] == @lows[at + k] and result.high[k] == @highs[at + k]
+  }
+
+  proof one_pixel(@lows)
+  proof one_pixel(@highs)
   Extremes { low: pixels_at(@lows, at).low, high: pixels_at(@highs, at).high }
 }
 
@@ -309,21 +396,34 @@ inline fn WideStrips.judge_row(
   edit below: [u64],
   edit passing: [u64],
 ) {
+  require passing.size == below.size
+  claim every b in 0..below.size {
+    are_masks_of(below[b], passing[b], padded, (b + 2) * lanes, :blurred, faint)
+  }
+
   size = (below.size + 2) * lanes
   @lows.grow_to(size, 0)
   @highs.grow_to(size, 0)
   var slider = Slider.before(padded, lanes)
   for at in 0..size by lanes {
+    invariant slider.is_before(padded, lanes + at) and @are_of(padded, at)
+
     (_, strip) = slider.advance(padded, lanes + at)
     @lows[at..at + lanes].copy_from(strip.low)
     @highs[at..at + lanes].copy_from(strip.high)
   }
 
+  prove @are_of(padded, size)
   for index in 0..below.size {
+    invariant every b in 0..index {
+      are_masks_of(below[b], passing[b], padded, (b + 2) * lanes, :blurred, faint)
+    }
+
     at = (index + 1) * lanes
+    proof five_strips(padded, lanes + at - 62, 25)
     strip = @at(at)
     window = @at(at - 50).join(@at(at - 25)).join(strip).join(@at(at + 25)).join(@at(at + 50))
-    (below[index], passing[index]) = judge_blurred(padded[lanes + at - 2..], strip, window, faint)
+    (below[index], passing[index]) = judge_blurred(padded, lanes + at, strip, window, faint)
   }
 }
 
@@ -337,29 +437,79 @@ pub type Survey {
   faint: List<u8> = [],
   wide: WideStrips = WideStrips {},
   pub readonly blocks: Size = 0,
-  pub readonly below: Masks = [],
-  bold: Masks = [],
-  sharp: Masks = [],
-  dim: Masks = [],
-  soft: Masks = [],
-  blurred: Masks = [],
+  judged: Judgments = Judgments {},
+  added: ProofOnly<List<Stretch>> = proof_only([]),
+}
+  // Each stretch has blocks of its own.
+  claim every stretch in @added {
+    stretch.from < stretch.to and stretch.end_block() <= min(@blocks, @judged.below.size)
+  }
+  claim every a in @added {
+    every b in @added {
+      a == b or a.end_block() <= b.first_block or b.end_block() <= a.first_block
+    }
+  }
+
+// A stretch's masks say what the plain scan does of each of its pixels.
+pub spec fn Stretch.has_masks(
+  self,
+  pixels: [u8],
+  look: Look,
+  below: [u64],
+  passing: [u64],
+) -> Bool {
+  @from < @to <= pixels.size
+    and @end_block() <= min(below.size, passing.size)
+    and every b in @first_block..@end_block() {
+      is_block_of(below[b], passing[b], pixels[@from..@to], (b - @first_block) * lanes, look)
+    }
+}
+
+pub spec fn is_block_of(below: u64, passing: u64, row: [u8], at: Int, look: Look) -> Bool {
+  opaque
+
+  every k in 0..min(lanes, row.size - at) {
+    has_bit(below, k) == is_below(row, at + k, look)
+      and has_bit(passing, k) == passes(row, at + k, look, faint_in(row))
+  }
+}
+
+pub spec fn Survey.has(self, stretch: Stretch) -> Bool { @added.has(stretch) }
+
+pub spec fn Survey.is_ready(self, pixels: [u8], stretch: Stretch, look: Look) -> Bool {
+  @has(stretch) and stretch.has_masks(pixels, look, @judged.below, @judged.passing(look))
+}
+
+pub spec fn Survey.is_unblurred(self, pixels: [u8], stretch: Stretch) -> Bool {
+  @has(stretch) and @judged.are_of(pixels, stretch)
+}
+
+pub spec fn Survey.are_unblurred(self, pixels: [u8], stretches: [Stretch]) -> Bool {
+  every stretch in stretches { @is_unblurred(pixels, stretch) }
 }
 
 pub fn Survey.new() -> Survey { Survey {} }
 
-pub fn Survey.clear(edit self) { @blocks = 0 }
+pub fn Survey.clear(edit self) { (@blocks, @added) = (0, proof_only([])) }
 
-pub fn Survey.passing(self, look: Look) -> [u64] {
-  match look {
-    :bold => @bold
-    :sharp => @sharp
-    :dim => @dim
-    :soft => @soft
-    :blurred => @blurred
+// The pixels that are below, and those that pass the look's test.
+pub fn Survey.masks_for(self, look: Look) -> ([u64], [u64]) {
+  claim result.0 == @judged.below and result.1 == @judged.passing(look)
+
+  passing: [u64] = match look {
+    :bold => @judged.bold
+    :sharp => @judged.sharp
+    :dim => @judged.dim
+    :soft => @judged.soft
+    :blurred => @judged.blurred
   }
+
+  (@judged.below, passing)
 }
 
-fn Survey.grow_to(edit self, blocks: Size) {
+fn Judgments.grow_to(edit self, blocks: Size) {
+  claim @below.size >= blocks and @differs_only_in(old self, 0, 0)
+
   @below.grow_to(blocks, 0)
   @bold.grow_to(blocks, 0)
   @sharp.grow_to(blocks, 0)
@@ -368,46 +518,128 @@ fn Survey.grow_to(edit self, blocks: Size) {
   @blurred.grow_to(blocks, 0)
 }
 
-pub inline fn Stretch.blocks(self) -> Size { Size(@to - @from).ceil_div(lanes) }
+pub spec fn Stretch.end_block(self) -> Int { @first_block + (@to - @from + lanes - 1) / lanes }
+
+pub inline fn Stretch.blocks(self) -> Size {
+  claim result == @end_block() - @first_block
+
+  Size(@to - @from).ceil_div(lanes)
+}
+
+// Pads the stretches one after another, and gives them the blocks from `first` on. Returns where
+// those end.
+inline fn pad_all(
+  pixels: [u8],
+  edit stretches: [Stretch],
+  first: Size,
+  edit padded: List<u8>,
+  edit faint: List<u8>,
+) -> Size {
+  claim are_in_turn(stretches, first, result) and faint.size >= stretches.size
+  claim every i, stretch in stretches {
+    stretch.is_copied(pixels, padded, stretch.copy_at(i, first), faint[i])
+  }
+
+  faint.grow_to(stretches.size, 0)
+  var at: Size = 0, next = first
+  for index in 0..stretches.size {
+    invariant are_in_turn(stretches[..index], first, next)
+      and at == (next - first + 2 * index) * lanes
+    invariant at <= padded.size
+    invariant every i in 0..index {
+      stretches[i].is_copied(pixels, padded, stretches[i].copy_at(i, first), faint[i])
+    }
+
+    spec was = padded
+    stretches[index].first_block = next
+    stretch = stretches[index]
+    end = at + (stretch.blocks() + 2) * lanes
+    padded.grow_to(end, 0)
+    faint[index] = pad(pixels[stretch.from..stretch.to], edit padded[at..end])
+    prove padded[..at] == was[..at]
+    prove stretch.is_copied(pixels, padded, at, faint[index])
+    next += stretch.blocks()
+    at = end
+  }
+
+  next
+}
 
 // Gets the stretches ready for all looks but the blurred one. They're all copied first, since
 // loading across two recent stores would stall.
 pub simd fn Survey.add(edit self, pixels: [u8], edit stretches: [Stretch]) {
-  @faint.grow_to(stretches.size, 0)
+  claim @are_unblurred(pixels, stretches)
+  claim every other: Stretch {
+    if (old self).is_unblurred(pixels, other) { @is_unblurred(pixels, other) }
+  }
+
+  spec first = @blocks
+  @blocks = pad_all(pixels, edit stretches, @blocks, edit @padded, edit @faint)
+  if @judged.below.size < @blocks + spare_blocks { @judged.grow_to(@blocks + spare_blocks) }
+
   var at: Size = 0
-  for index, edit stretch in stretches {
+  for index, stretch in stretches {
+    invariant index == stretches.size or at == stretches[index].copy_at(index, first)
+    invariant @judged.differs_only_in(old @judged, first, @blocks) and @blocks <= @judged.below.size
+    invariant every i in 0..index { @judged.are_of(pixels, stretches[i]) }
+
     end = at + (stretch.blocks() + 2) * lanes
-    @padded.grow_to(end, 0)
-    @faint[index] = pad(pixels[stretch.from..stretch.to], edit @padded[at..])
-    stretch.first_block = @blocks
-    @blocks += stretch.blocks()
+    spec was = @judged
+    @judged.judge_row(stretch.first_block, stretch.blocks(), @padded[at..end], @faint[index])
+    proof @judged.padding_changes_nothing(pixels, stretch, @padded[at..end])
+    prove every i in 0..index { @judged.are_of(pixels, stretches[i]) } by {
+      @judged.keeps_other_stretches(
+        was,
+        stretch.first_block,
+        stretch.end_block(),
+        pixels,
+        stretches[i],
+      )
+    }
+
     at = end
   }
 
-  if @below.size < @blocks + spare_blocks { @grow_to(@blocks + spare_blocks) }
-  at = 0
-  for index, stretch in stretches {
-    (first, count) = (stretch.first_block, stretch.blocks())
-    edit below = @below[first..][..count]
-    edit bold = @bold[first..][..count]
-    edit sharp = @sharp[first..][..count]
-    edit dim = @dim[first..][..count]
-    edit soft = @soft[first..][..count]
-    judge_row(@padded[at..], count, @faint[index], (i, block) => {
-      (below[i], bold[i], sharp[i]) = (block.below, block.bold, block.sharp)
-      (dim[i], soft[i]) = (block.dim, block.soft)
-    })
-
-    at += (count + 2) * lanes
+  @added = proof_only(@added + stretches)
+  prove every other in old @added {
+    if (old @judged).are_of(pixels, other) { @judged.are_of(pixels, other) }
+  } by {
+    @judged.keeps_other_stretches(old @judged, first, @blocks, pixels, other)
   }
 }
 
 // Gets a stretch that was added ready for the blurred look instead.
 pub simd fn Survey.blur(edit self, pixels: [u8], stretch: Stretch) {
+  proved require @has(stretch)
+  claim @is_ready(pixels, stretch, :blurred)
+  claim every other: Stretch { @has(other) == (old self).has(other) }
+  claim every other: Stretch {
+    if (old self).is_ready(pixels, other, :blurred) { @is_ready(pixels, other, :blurred) }
+  }
+
   (first, count) = (stretch.first_block, stretch.blocks())
+  row = pixels[stretch.from..stretch.to]
   @padded.grow_to((count + 4) * lanes, 0)
-  faint = pad(pixels[stretch.from..stretch.to], edit @padded[lanes..])
-  @wide.judge_row(@padded, faint, edit @below[first..][..count], edit @blurred[first..][..count])
+  faint = pad(row, edit @padded[lanes..])
+  @wide.judge_row(
+    @padded,
+    faint,
+    edit @judged.below[first..][..count],
+    edit @judged.blurred[first..][..count],
+  )
+  prove every b in first..first + count {
+    is_block_of(@judged.below[b], @judged.blurred[b], row, (b - first) * lanes, :blurred)
+  } by {
+    block_needs_no_padding(
+      @judged.below[b],
+      @judged.blurred[b],
+      row,
+      @padded,
+      lanes,
+      (b - first) * lanes,
+      :blurred,
+    )
+  }
 }
 
 inline fn contrast_in(row: [u8]) -> u8 {
