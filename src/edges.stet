@@ -1,5 +1,7 @@
 // Lists the edges that a look finds in surveyed stretches. A loop over each block's bits would
 // mispredict, so eight blocks' bits are taken side by side.
+part proofs/edges
+
 import masks
 import ./runs { Look, Stretch, Survey }
 
@@ -16,78 +18,177 @@ type Bits = [u64; group]
 type Bytes = [u8; group * group]
 
 inline fn bytes_of(words: Bits) -> Bytes {
+  claim every k in 0..group * group { result[k] == byte_in(words[k / 8], k % 8) }
+
   var bytes: Bytes = [0; group * group]
   for k in 0..group * group { bytes[k] = u8.wrap(words[k / 8] >> (8 * (k % 8))) }
   bytes
 }
 
-// Clears the first 8 bits that are set in each of `starts`, and returns each as an Edge within its
-// block. If a block has fewer, its other bytes mean nothing.
-inline fn take_edges(edit starts: Bits, below: Bits) -> Bytes {
+// Clears the first 8 bits that are set in each of `starts`, and returns their lanes.
+inline fn take_lanes(edit starts: Bits) -> Bytes {
+  claim every k in 0..group { starts[k] == cleared((old starts)[k], group) }
+  claim every k in 0..group * group { result[k] == lowest(cleared((old starts)[k / 8], k % 8)) }
+
   var packed: Bits = [0; group]
   for j in 0..group {
+    invariant every i in 0..group { has_taken((old starts)[i], j, starts[i], packed[i]) }
+
     for k in 0..group {
+      invariant every i in 0..group {
+        has_taken((old starts)[i], j + Int(i < k), starts[i], packed[i])
+      }
+
+      proof one_more_lane((old starts)[k], j, starts[k], packed[k])
       rest = starts[k] -% 1
       packed[k] |= u64((rest & ~starts[k]).count_ones()) << (8 * j)
       starts[k] &= rest
     }
   }
 
-  (lanes, below_bytes) = (bytes_of(packed), bytes_of(below))
+  bytes_of(packed)
+}
+
+// The same, but it returns each as an Edge within its block. If a block has fewer, its other bytes
+// mean nothing.
+inline fn take_edges(edit starts: Bits, below: Bits) -> Bytes {
+  claim every k in 0..group { starts[k] == cleared((old starts)[k], group) }
+  claim every k in 0..group * group {
+    left = cleared((old starts)[k / 8], k % 8)
+    left == 0 or result[k] == first_edge(left, below[k / 8])
+  }
+
+  (lanes, below_bytes) = (take_lanes(edit starts), bytes_of(below))
   bit: [u8; 8] = [1, 2, 4, 8, 16, 32, 64, 128]
   var place: Bytes = [0; group * group], edges: Bytes = [0; group * group]
   for k in 0..group * group { place[k] = u8(k / 8 * 8) | (lanes[k] >> 3) }
   for k in 0..group * group {
+    invariant every i in 0..k {
+      lanes[i] >= 64 or edges[i] == 2 * lanes[i] + Int(has_bit(below[i / 8], lanes[i]))
+    }
+
     darkens = below_bytes[Int(place[k] & 63)] & bit[Int(lanes[k] & 7)]
     edges[k] = (lanes[k] +% lanes[k]) | min(darkens, 1)
+    proof if lanes[k] < 64 {
+      prove place[k] & 63 == k / 8 * 8 + lanes[k] / 8
+      prove bit[Int(lanes[k] & 7)] == 1 << (lanes[k] % 8)
+      prove below_bytes[Int(place[k] & 63)] == byte_in(below[k / 8], lanes[k] / 8)
+      bit_is_in_its_byte(below[k / 8], lanes[k], darkens)
+    }
   }
 
   edges
 }
 
+// Writes the edges of the eight blocks from `at`, and returns where the next block's go.
+inline fn fill_in_group(
+  starts: [u64],
+  below: [u64],
+  bases: [Base],
+  steps: [u8],
+  at: Size,
+  first: Size,
+  edit edges: [Edge],
+) -> Size {
+  require below.size == starts.size, bases.size == starts.size, steps.size == starts.size
+  require at + group <= starts.size
+  spec all = Blocks { starts, below, bases, steps }
+  proved require all.have_room(starts.size) and first == all.place(at)
+  claim result == all.place(at + group)
+  claim every i in 0..min(first, edges.size) { edges[i] == (old edges)[i] }
+  claim every b in at..at + group { all.is_written(b, edges, runs.lanes) }
+
+  proof all.places_rise(starts.size)
+  var index = first, left = bits_at(starts, at), crowded: u64 = 0, next_index = [Size(0); group]
+  taken = take_edges(edit left, bits_at(below, at))
+  for block in 0..group {
+    invariant index == all.place(at + block)
+    invariant every i in 0..min(first, edges.size) { edges[i] == (old edges)[i] }
+    invariant every b in at..at + block { all.is_written(b, edges, group) }
+    invariant every b in 0..block { next_index[b] == all.place(at + b) + group }
+
+    spec was = edges
+    edit own = edges[index..index + group]
+    for k in 0..group { own[k] = bases[at + block] + taken[block * group + k] }
+    prove every j in 0..min(group, all.edges_in(at + block).size) {
+      edges[index + j] == all.edges_in(at + block)[j]
+    } by {
+      nth_edge(starts[at + block], below[at + block], bases[at + block], j)
+      prove (block * group + j) / 8 == block and (block * group + j) % 8 == j
+      prove edges[index + j] == bases[at + block] + taken[block * group + j]
+    }
+
+    prove every i in 0..index { edges[i] == was[i] }
+    next_index[block] = index + group
+    index += steps[at + block]
+  }
+
+  for k in 0..group {
+    invariant every i in 0..64 { has_bit(crowded, i) == (i < k and left[i] != 0) }
+
+    crowded |= if left[k] != 0 { u64(1) << k } else { 0 }
+  }
+
+  prove every b in at..at + group { left[b - at] != 0 or all.edges_in(b).size <= group } by {
+    nth_edge(starts[b], below[b], bases[b], group)
+  }
+
+  while crowded != 0 {
+    invariant every i in 0..min(first, edges.size) { edges[i] == (old edges)[i] }
+    invariant every b in at..at + group {
+      all.is_written(b, edges, if has_bit(crowded, b - at) { group } else { runs.lanes })
+    }
+
+    block = masks.first_set_bit(crowded)
+    spec was = edges
+    fill_in_singly(left[block], below[at + block], bases[at + block], next_index[block], edit edges)
+    proof all.finishes_a_block(at + block, was, edges)
+    crowded = masks.clear_first_set_bit(crowded)
+  }
+
+  index
+}
+
 // `steps` has how far along `edges` to move after each block.
 simd fn fill_in(starts: [u64], below: [u64], bases: [Base], steps: [u8], edit edges: [Edge]) {
   require below.size == starts.size, bases.size == starts.size, steps.size == starts.size
+  spec all = Blocks { starts, below, bases, steps }
+  proved require all.have_room(starts.size) and starts.size % group == 0
+  claim agrees(edges, all.layout(starts.size))
 
+  proof all.places_rise(starts.size)
   var index: Size = 1
-  for at in 0..=starts.size - group by group {
-    var left = bits_at(starts, at), crowded: u64 = 0, next_index = [Size(0); group]
-    taken = take_edges(edit left, bits_at(below, at))
-    for block in 0..group {
-      edit own = edges[index..index + group]
-      for k in 0..group { own[k] = bases[at + block] + taken[block * group + k] }
-      next_index[block] = index + group
-      index += steps[at + block]
-    }
+  for done in 0..starts.size / group {
+    invariant index == all.place(done * group)
+    invariant every b in 0..done * group { all.is_written(b, edges, runs.lanes) }
 
-    for k in 0..group {
-      crowded |= if left[k] != 0 { u64(1) << k } else { 0 }
-    }
-
-    while crowded != 0 {
-      block = masks.first_set_bit(crowded)
-      fill_in_singly(
-        left[block],
-        below[at + block],
-        bases[at + block],
-        edit edges[next_index[block]..],
-      )
-      crowded = masks.clear_first_set_bit(crowded)
-    }
+    index = fill_in_group(starts, below, bases, steps, done * group, index, edit edges)
   }
+
+  proof all.written_blocks_agree(edges, starts.size)
 }
 
-inline fn fill_in_singly(starts: u64, below: u64, base: Base, edit edges: [Edge]) {
+inline fn fill_in_singly(starts: u64, below: u64, base: Base, at: Size, edit edges: [Edge]) {
+  claim is_overwritten(old edges, edges, at, edges_at_bits(starts, below, base))
+
   var left = starts
-  for edit edge in edges[..starts.count_ones()] {
+  edit own = edges[at..][..starts.count_ones()]
+  for j in 0..own.size {
+    invariant left == cleared(starts, j)
+    invariant every i in 0..j { own[i] == edges_at_bits(starts, below, base)[i] }
+
+    proof nth_edge(starts, below, base, j)
     lane = masks.first_set_bit(left)
-    edge = base + 2 * lane + Int((below >> lane) & 1)
+    prove lane == lowest(left)
+    own[j] = base + 2 * lane + Int((below >> lane) & 1)
+    prove masks.clear_first_set_bit(left) == rest_of(left)
     left = masks.clear_first_set_bit(left)
   }
 }
 
 inline fn bits_at(all: [u64], at: Size) -> Bits {
   require at + group <= all.size
+  claim every k in 0..group { result[k] == all[at + k] }
 
   var bits: Bits = [0; group]
   for k in 0..group { bits[k] = all[at + k] }
@@ -123,6 +224,20 @@ pub data Listed { stretch: Size, first: Size, end: Size }
 
 pub fn EdgeList.new() -> EdgeList { EdgeList {} }
 
+inline fn EdgeList.put_group(edit self, at: Size, starts: Bits, below: Bits, bases: [Base; group]) {
+  require at + group <= @starts.size
+  claim @starts.size == (old @starts).size and @blocks().begin_like((old self).blocks(), at)
+  claim every b in at..at + group {
+    @blocks().edges_in(b) == edges_at_bits(starts[b - at], below[b - at], bases[b - at])
+      and @blocks().step(b) == @blocks().edges_in(b).size
+  }
+
+  for k in 0..group { @starts[at + k] = starts[k] }
+  for k in 0..group { @below[at + k] = below[k] }
+  for k in 0..group { @bases[at + k] = bases[k] }
+  for k in 0..group { @steps[at + k] = u8(starts[k].count_ones()) }
+}
+
 // Puts a stretch's blocks after the first `kept`, and returns how many edges they have.
 inline fn EdgeList.gather(
   edit self,
@@ -131,8 +246,17 @@ inline fn EdgeList.gather(
   all_below: [u64],
   all_passing: [u64],
 ) -> Int {
+  spec end = kept + stretch.end_block() - stretch.first_block
+  claim @starts.size == (old @starts).size and (end == kept or end <= @starts.size)
+  claim @blocks().begin_like((old self).blocks(), kept)
+  claim every b in kept..end { @blocks().step(b) == @blocks().edges_in(b).size }
+
   var last_below: Bits = [0; group], last_passing: Bits = [0; group], counts: Bits = [0; group]
   for at in 0..stretch.blocks() by group {
+    invariant @starts.size == (old @starts).size and (at == 0 or kept + at <= @starts.size)
+    invariant @blocks().begin_like((old self).blocks(), kept)
+    invariant every b in kept..kept + at { @blocks().step(b) == @blocks().edges_in(b).size }
+
     below = bits_at(all_below, stretch.first_block + at)
     passing = bits_at(all_passing, stretch.first_block + at)
     was_below = one_pixel_back(last_below, below)
@@ -151,10 +275,7 @@ inline fn EdgeList.gather(
       counts[k] += u64(starts[k].count_ones())
     }
 
-    for k in 0..group { @starts[kept + at + k] = starts[k] }
-    for k in 0..group { @below[kept + at + k] = below[k] }
-    for k in 0..group { @bases[kept + at + k] = bases[k] }
-    for k in 0..group { @steps[kept + at + k] = u8(starts[k].count_ones()) }
+    @put_group(kept + at, starts, below, bases)
   }
 
   var count: u64 = 0
@@ -184,6 +305,8 @@ pub simd fn EdgeList.find(
   (below, passing) = survey.masks_for(look)
   var kept: Size = 0, end: Size = 0
   for index, stretch in stretches {
+    invariant @blocks().have_room(kept)
+
     count = @gather(kept, stretch, below, passing)
     if count < fewest { continue }
 
