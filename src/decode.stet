@@ -174,7 +174,7 @@ pub simd fn Decoder.read_rows(
       }
     }
 
-    @list.find(@survey, @trying, look, fewest: runs_per_code + 1)
+    @list.find(@survey, @trying, look, fewest: runs_per_code + 1, pixels: proof_only(pixels))
     @find_candidates()
     @read_candidates(edit sightings)
     @leave_the_rest(pixels)

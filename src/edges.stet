@@ -1,12 +1,48 @@
 // Lists the edges that a look finds in surveyed stretches. A loop over each block's bits would
 // mispredict, so eight blocks' bits are taken side by side.
-part proofs/edges
+part proofs/edges, proofs/crossings
 
 import masks
+import ./plain_scan
 import ./runs { Look, Stretch, Survey }
 
 // Twice the offset of the pixel that starts a run, plus 1 if the row darkens there.
 pub type Edge = Int where 0 <= it < 1 << 60
+
+// The plain scan's edges between two of a row's pixels. The row itself starts at `offset`.
+spec fn edges_between(row: [u8], offset: Int, look: Look, from: Int, to: Int) -> List<Int> {
+  opaque
+
+  decreases to - from
+
+  if to <= from { return [] }
+
+  rest = edges_between(row, offset, look, from + 1, to)
+  if not plain_scan.starts_run(row, from, look) { return rest }
+
+  [2 * (offset + from) + Int(plain_scan.is_below(row, from, look))] + rest
+}
+
+spec fn plain_edges(pixels: [u8], stretch: Stretch, look: Look) -> List<Int> {
+  opaque
+
+  claim result.all(edge => edge >= 0) by {
+    if stretch.from <= stretch.to <= pixels.size {
+      no_edge_is_blank(
+        pixels[stretch.from..stretch.to],
+        stretch.from,
+        look,
+        0,
+        stretch.to - stretch.from,
+      )
+    }
+  }
+
+  if not (stretch.from <= stretch.to <= pixels.size) { return [] }
+
+  row = pixels[stretch.from..stretch.to]
+  edges_between(row, stretch.from, look, 0, row.size)
+}
 
 // The Edge that a block's first pixel would be.
 type Base = Int where 0 <= it <= 1 << 59
@@ -197,6 +233,10 @@ inline fn bits_at(all: [u64], at: Size) -> Bits {
 
 // Gives each pixel the bit of the pixel before it.
 inline fn one_pixel_back(last: Bits, bits: Bits) -> Bits {
+  claim every k in 0..group {
+    follows(result[k], if k == 0 { last[group - 1] } else { bits[k - 1] }, bits[k])
+  }
+
   var before: Bits = [0; group]
   for k in 0..group {
     before[k] = if k == 0 { last[group - 1] } else { bits[max(k - 1, 0)] }
@@ -204,6 +244,28 @@ inline fn one_pixel_back(last: Bits, bits: Bits) -> Bits {
 
   for k in 0..group { before[k] = (bits[k] <<% 1) | (before[k] >> 63) }
   before
+}
+
+// The pixels on both sides of a crossing have to pass the look's test. The block's last `beyond`
+// pixels are past the end of its stretch.
+inline fn crossings(
+  below: u64,
+  was_below: u64,
+  passing: u64,
+  was_passing: u64,
+  beyond: Int,
+) -> u64 {
+  require beyond >= 0
+  claim every j in 0..runs.lanes {
+    has_bit(result, j)
+      == (j < runs.lanes - beyond
+        and has_bit(below, j) != has_bit(was_below, j)
+        and has_bit(passing, j)
+        and has_bit(was_passing, j))
+  }
+
+  in_stretch = if beyond < runs.lanes { u64.max_value() >> beyond } else { 0 }
+  (below ^ was_below) & passing & was_passing & in_stretch
 }
 
 // Its lists only grow, so keep it for the next rows.
@@ -245,42 +307,89 @@ inline fn EdgeList.gather(
   stretch: Stretch,
   all_below: [u64],
   all_passing: [u64],
+  pixels: ProofOnly<List<u8>>,
+  look: ProofOnly<Look>,
 ) -> Int {
+  proved require stretch.has_masks(pixels, look, all_below, all_passing)
   spec end = kept + stretch.end_block() - stretch.first_block
-  claim @starts.size == (old @starts).size and (end == kept or end <= @starts.size)
+  claim @starts.size == (old @starts).size and end <= @starts.size
   claim @blocks().begin_like((old self).blocks(), kept)
   claim every b in kept..end { @blocks().step(b) == @blocks().edges_in(b).size }
+  claim @blocks().layout(end)
+    == (old self).blocks().layout(kept) + plain_edges(pixels, stretch, look)
+  claim result == plain_edges(pixels, stretch, look).size
 
+  spec scanned = Scanned { row: pixels[stretch.from..stretch.to], offset: stretch.from, look }
   var last_below: Bits = [0; group], last_passing: Bits = [0; group], counts: Bits = [0; group]
   for at in 0..stretch.blocks() by group {
     invariant @starts.size == (old @starts).size and (at == 0 or kept + at <= @starts.size)
     invariant @blocks().begin_like((old self).blocks(), kept)
-    invariant every b in kept..kept + at { @blocks().step(b) == @blocks().edges_in(b).size }
+    invariant @blocks().are_of(scanned, kept, at)
+    invariant has_bit(last_below[group - 1], 63) == bit_for(all_below, stretch, at * runs.lanes - 1)
+    invariant has_bit(last_passing[group - 1], 63)
+      == bit_for(all_passing, stretch, at * runs.lanes - 1)
+    invariant counts.sum() == scanned.edges(0, at).size
 
     below = bits_at(all_below, stretch.first_block + at)
     passing = bits_at(all_passing, stretch.first_block + at)
     was_below = one_pixel_back(last_below, below)
     was_passing = one_pixel_back(last_passing, passing)
+    proof group_has_bits(all_below, stretch, at, last_below, below, was_below)
+    proof group_has_bits(all_passing, stretch, at, last_passing, passing, was_passing)
     (last_below, last_passing) = (below, passing)
 
     var starts: Bits = [0; group], bases = [Base(0); group]
     for k in 0..group {
+      invariant counts.sum() == scanned.edges(0, at + k).size
+      invariant every i in 0..k {
+        edges_at_bits(starts[i], below[i], bases[i]) == scanned.edges(at + i, at + i + 1)
+      }
+
       offset = stretch.from + (at + k) * runs.lanes
       beyond = max(offset + runs.lanes - stretch.to, 0)
-      in_stretch = if beyond < runs.lanes { u64.max_value() >> beyond } else { 0 }
-
-      // The pixels on both sides of a crossing have to pass the look's test.
-      starts[k] = (below[k] ^ was_below[k]) & passing[k] & was_passing[k] & in_stretch
+      starts[k] = crossings(below[k], was_below[k], passing[k], was_passing[k], beyond)
       bases[k] = 2 * offset
       counts[k] += u64(starts[k].count_ones())
+      proof {
+        first = (at + k) * runs.lanes
+        prove every j in 0..runs.lanes { scanned.agrees_at(starts[k], below[k], first, j) } by {
+          bit_is_the_plain_scans(pixels, stretch, look, all_below, all_passing, first + j)
+          bit_is_the_plain_scans(pixels, stretch, look, all_below, all_passing, first + j - 1)
+        }
+
+        scanned.bits_give_its_edges(starts[k], below[k], first, 0)
+        scanned.edges_join(0, first, first + runs.lanes)
+      }
     }
 
     @put_group(kept + at, starts, below, bases)
+    proof if kept + at + group >= end { scanned.no_edges_beyond((at + group) * runs.lanes) }
+  }
+
+  proof {
+    @blocks().lay_out_a_row(scanned, kept, end - kept)
+    @blocks().same_layout((old self).blocks(), kept)
+    scanned.no_edges_beyond((end - kept) * runs.lanes)
+    unfold plain_edges(pixels, stretch, look)
   }
 
   var count: u64 = 0
-  for k in 0..group { count += counts[k] }
+  prove counts.sum() == plain_edges(pixels, stretch, look).size
+  for k in 0..group {
+    invariant count == counts[..k].sum()
+
+    count += counts[k]
+  }
+
   Int(count)
+}
+
+spec fn are_in_order(listed: [Listed]) -> Bool {
+  every at, later in listed {
+    every i in 0..at {
+      listed[i].stretch < later.stretch and listed[i].end <= later.first
+    }
+  }
 }
 
 // Leaves out any stretch that has fewer edges than `fewest`.
@@ -290,7 +399,25 @@ pub simd fn EdgeList.find(
   stretches: [Stretch],
   look: Look,
   fewest: Size,
+  pixels: ProofOnly<List<u8>>,
 ) {
+  proved require stretches.all(stretch => survey.is_ready(pixels, stretch, look))
+
+  // A stretch's runs begin and end just where the plain scan's do.
+  claim every own in @listed {
+    stretches.get(own.stretch) is some(stretch)
+      and own.first <= own.end <= @edges.size
+      and @edges[own.first..own.end]
+        == [2 * stretch.from] + plain_edges(pixels, stretch, look) + [2 * stretch.to]
+  }
+
+  // Each stretch that has enough edges is listed, once and in order.
+  claim every index, stretch in stretches {
+    @listed.any(own => own.stretch == index) == (plain_edges(pixels, stretch, look).size >= fewest)
+  }
+
+  claim are_in_order(@listed)
+
   room = survey.blocks + group
   if @starts.size < room {
     self = EdgeList {
@@ -306,26 +433,72 @@ pub simd fn EdgeList.find(
   var kept: Size = 0, end: Size = 0
   for index, stretch in stretches {
     invariant @blocks().have_room(kept)
+    invariant @blocks().layout(kept).size == end + 1 and (kept > 0 or @listed.is_empty())
+    invariant are_in_order(@listed) and @listed.all(own => own.stretch < index)
+    invariant every own in @listed {
+      own.is_laid_out(@blocks().layout(kept), pixels, stretches, look)
+    }
 
-    count = @gather(kept, stretch, below, passing)
+    invariant every i in 0..index {
+      @listed.any(own => own.stretch == i)
+        == (plain_edges(pixels, stretches[i], look).size >= fewest)
+    }
+
+    spec was = @blocks()
+    count = @gather(kept, stretch, below, passing, pixels, proof_only(look))
+    proof @blocks().same_layout(was, kept)
     if count < fewest { continue }
 
     @listed.push(Listed { stretch: index, first: end, end: end + count + 2 })
     kept += stretch.blocks()
     end += count + 2
+    spec gathered = @blocks()
     @steps[kept - 1] += 2
+    proof @blocks().leave_two_blanks(gathered, kept)
   }
 
   if kept == 0 { return }
 
   // Blocks with no edges make up the last group.
+  spec gathered = @blocks()
   for k in 0..group { @starts[kept + k] = 0 }
   for k in 0..group { @steps[kept + k] = 0 }
   blocks = kept.round_up(group)
   @edges.grow_to(end + 1 + group, 0)
+  spec whole = Blocks {
+    starts: @starts[..blocks],
+    below: @below[..blocks],
+    bases: @bases[..blocks],
+    steps: @steps[..blocks],
+  }
+
+  proof whole.same_layout(gathered, kept)
+  proof whole.empty_blocks_add_nothing(kept, blocks)
   fill_in(@starts[..blocks], @below[..blocks], @bases[..blocks], @steps[..blocks], edit @edges)
-  for own in @listed {
-    @edges[own.first] = 2 * stretches[own.stretch].from
-    @edges[own.end - 1] = 2 * stretches[own.stretch].to
+  prove every own in @listed { own.is_laid_out(@edges, pixels, stretches, look) } by {
+    agrees_between(@edges, gathered.layout(kept), own.first + 1, own.end - 1)
+  }
+
+  mark_ends(@listed, stretches, edit @edges)
+}
+
+// Puts each stretch's start and end in the two places that were left for them.
+inline fn mark_ends(listed: [Listed], stretches: [Stretch], edit edges: [Edge]) {
+  proved require are_in_order(listed)
+  proved require listed.all(
+    own => own.first + 2 <= own.end <= edges.size and own.stretch < stretches.size
+  )
+  claim every own in listed { own.has_ends(stretches, old edges, edges) }
+
+  for index, own in listed {
+    invariant listed[..index].all(each => each.has_ends(stretches, old edges, edges))
+    invariant index == listed.size
+      or edges[listed[index].first..] == (old edges)[listed[index].first..]
+
+    spec was = edges
+    edges[own.first] = 2 * stretches[own.stretch].from
+    edges[own.end - 1] = 2 * stretches[own.stretch].to
+    prove edges[..own.first] == was[..own.first]
+    prove own.has_ends(stretches, old edges, edges)
   }
 }

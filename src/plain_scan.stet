@@ -57,3 +57,11 @@ pub spec fn passes(row: [u8], x: Int, look: Look, faint: Int) -> Bool {
     :blurred => high - low > faint and 5 * low <= 4 * high and 2 * change <= slope
   }
 }
+
+// A run starts where the row crosses halfway, between two pixels that both pass.
+pub spec fn starts_run(row: [u8], x: Int, look: Look) -> Bool {
+  0 < x < row.size
+    and passes(row, x - 1, look, faint_in(row))
+    and passes(row, x, look, faint_in(row))
+    and is_below(row, x - 1, look) != is_below(row, x, look)
+}

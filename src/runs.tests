@@ -11,7 +11,7 @@ pub fn widths_in(row: [u8], look: Look = :bold) -> List<Size> {
   var whole = [Stretch { row: 0, from: 0, to: row.size }]
   survey.add(row, edit whole)
   if look is :blurred { survey.blur(row, whole[0]) }
-  list.find(survey, whole, look, fewest: 0)
+  list.find(survey, whole, look, fewest: 0, pixels: proof_only(row))
 
   edges = list.edges[..list.listed[0].end]
   var widths = List<Size>(), run_start: Size = 0, in_dark_run = false

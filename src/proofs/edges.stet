@@ -196,3 +196,60 @@ proof fn Blocks.written_blocks_agree(self, edges: [Int], count: Int) {
     prove @is_written(count - 1, edges, runs.lanes)
   }
 }
+
+proof fn agrees_between(edges: [Int], layout: [Int], from: Int, to: Int) {
+  require agrees(edges, layout), 0 <= from <= to <= min(layout.size, edges.size)
+  require layout[from..to].all(edge => edge >= 0)
+  claim edges[from..to] == layout[from..to]
+
+  prove every i in 0..to - from {
+    layout[from..to][i] >= 0 and edges[from..to][i] == layout[from..to][i]
+  }
+}
+
+proof fn Blocks.same_layout(self, other: Blocks, count: Int) {
+  require @begin_like(other, count)
+  claim @layout(count) == other.layout(count)
+
+  unfold @layout(count)
+  unfold other.layout(count)
+  if count > 0 { @same_layout(other, count - 1) }
+}
+
+proof fn Blocks.leave_two_blanks(self, was: Blocks, count: Int) {
+  require count > 0, @begin_like(was, count - 1), @edges_in(count - 1) == was.edges_in(count - 1)
+  require was.step(count - 1) == was.edges_in(count - 1).size,
+    @step(count - 1) == was.step(count - 1) + 2
+  claim @layout(count) == was.layout(count) + blanks(2)
+
+  @same_layout(was, count - 1)
+  unfold @layout(count)
+  unfold was.layout(count)
+}
+
+proof fn Blocks.empty_blocks_add_nothing(self, from: Int, to: Int) {
+  require 0 <= from <= to, every b in from..to { @edges_in(b).size == 0 and @step(b) == 0 }
+  decreases to - from
+  claim @layout(to) == @layout(from)
+
+  unfold @layout(to)
+  if from < to { @empty_blocks_add_nothing(from, to - 1) }
+}
+
+spec fn Listed.is_laid_out(
+  self,
+  layout: [Int],
+  pixels: [u8],
+  stretches: [Stretch],
+  look: Look,
+) -> Bool {
+  @stretch < stretches.size
+    and @first + 2 <= @end < layout.size
+    and layout[@first + 1..@end - 1] == plain_edges(pixels, stretches[@stretch], look)
+}
+
+spec fn Listed.has_ends(self, stretches: [Stretch], was: [Int], now: [Int]) -> Bool {
+  stretches.get(@stretch) is some(stretch)
+    and @first + 2 <= @end <= min(was.size, now.size)
+    and now[@first..@end] == [2 * stretch.from] + was[@first + 1..@end - 1] + [2 * stretch.to]
+}
