@@ -263,10 +263,29 @@ pub simd fn measure(edges: [Edge], candidates: [Candidate]) -> Measures {
 
 // Remembers the latest message, since rows nearly always repeat it.
 pub type Checker { packed: Packed = u64.max_value(), reading: Reading? = none }
+  claim @reading?.lot == lot_in(@packed)
+
+spec fn symbol_in(packed: Packed, at: Int) -> Int {
+  if 0 <= at < message_size { (packed >> (4 * (message_size - 1 - at))) & 15 } else { 0 }
+}
+
+spec fn lot_in(packed: Packed) -> Lot? {
+  opaque
+
+  var message: Message = [0; message_size]
+  for i in 0..message_size {
+    if symbol_in(packed, i) > 10 { return none }
+    message[i] = symbol_in(packed, i)
+  }
+
+  symbology.lot_of(message)
+}
 
 pub fn Checker.new() -> Checker { Checker {} }
 
 fn Checker.learn(edit self, packed: Packed) {
+  claim @packed == packed
+
   var message: Message = [0; message_size]
   for i in 0..message_size {
     message[i] = Int((packed >> (4 * (message_size - 1 - i))) & 15)
@@ -277,6 +296,10 @@ fn Checker.learn(edit self, packed: Packed) {
 
 pub inline fn Checker.reading_in(edit self, measures: Measures, lane: Size) -> Reading? {
   require lane < lanes
+
+  // A row's lot comes from its own symbols and check symbol, whatever the rows before it showed.
+  claim result?.lot
+    == if has_bit(measures.faults, lane) { none } else { lot_in(measures.messages[lane]) }
 
   if (measures.faults >> lane) & 1 == 1 { return none }
   if measures.messages[lane] != @packed { @learn(measures.messages[lane]) }

@@ -27,6 +27,17 @@ test "glare on an oil stain doesn't turn lot 270106 into lot 283106" {
   expect read_code(before + [10, 17, 13, 1, 2, 18, 7, 22] + after) is none
 }
 
+test "a symbol's bars may be up to three quarters of a module wider or thinner than the others" {
+  printed = symbology.modules_for(symbology.message_for(270_106)) + [10]
+  var code = printed.map(width => Size(100 * Int(width)))
+  (first, extra) = (runs_per_symbol * each(0..symbols_per_code), each(-76, -74, 74, 76))
+  for run in 0..runs_per_symbol {
+    code[first + run] += if run % 2 == 0 { extra } else { -extra }
+  }
+
+  expect read_code(code)?.lot == if extra.abs() < 75 { 270_106 } else { none }
+}
+
 // Small whole numbers often put a span exactly halfway between two widths.
 fn any_code(edit rng: random.Rng) -> List<Size> {
   pitch = rng.between(1, 12)

@@ -2,6 +2,7 @@ import random
 import system { FakeDisk }
 import ./helpers { label }
 import ./report
+import ./tally { Counts }
 
 with Fs, Disk, FileInfo, FileControl = FakeDisk.new()
 
@@ -64,4 +65,49 @@ test "a scan inside another's pixels isn't counted" {
 
   // The inner scan's labels are in the outer one's rows.
   expect text.starts_with("1 bottle: 1 accepted") and text.contains("outer to outer")
+}
+
+fn scan_of(bottle: Str, lots: [Int]) -> List<u8> {
+  concat([
+    pgm.Header { bottle, width: 95, height: lots.size }.text(),
+    lots.flat_map(lot => label(lot)),
+  ])
+}
+
+test "what was read ahead isn't counted if it's of another file, or past the end of this one" {
+  io.save("first", scan_of("a", [7, 7]))
+  io.save("second", scan_of("b", [8, 8]))
+  file = io.open("first")
+  var cursor = Cursor { reader: file.reader(), file: file.stat() }, found = Totals.new(1, 10)
+  var guess =
+    Piece { input: 0, from: 0, to: file.size() }.read(io.open("second")) else panic("it has a scan")
+  if each(false, true) { (guess.file, guess.to) = (file.stat(), file.size() + 1) }
+
+  cursor.take_if_right(guess, edit found)
+  cursor.read_up_to(Size.largest(), edit found)
+  expect found.seen.counts().by_lot == Map.of_pairs([(7, 1)])
+}
+
+test "from pixels to counts, the rules give what they do on a plain list of scans" (seed: u64) {
+  var rng = random.new(seed), model = Map<Text, List<List<Int>>>(), bytes = List<u8>()
+  for _ in 0..rng.below(20) {
+    name = "B{95 + rng.below(10)}"
+    lots = List.filled_by(rng.between(1, 3), _ => 7 + Int(rng.chance(0.2)))
+    model.get_or_insert(name, []).push(lots)
+    bytes.append(scan_of(name, lots))
+  }
+
+  var expected = Counts {}
+  for _, history in model {
+    if Set.of(history.flatten()).size > 1 {
+      expected.for_inspection += 1
+    } else if history.any(lots => lots.size > 1) {
+      expected.by_lot.increment(history[0][0])
+    } else {
+      expected.unreadable += 1
+    }
+  }
+
+  found = read_inputs([saved("scans", bytes)], Totals.new(1, 10), rng.between(100, 3000))
+  expect found.seen.counts() == expected
 }

@@ -76,6 +76,20 @@ test "each kind of trouble is enough for exit code 1" with scenarios {
   })
 }
 
+test "a period over the limit gives exit code 1, though the ink recovers" with scenarios {
+  input = scan_of("a", [7, 7], spread: 0.3) + scan_of("b", [7, 7])
+  with_tool(() => { expect run_command("read --period 1", input).exit_code == 1 })
+}
+
+test "names are compared exactly, apart from spaces at their ends" with scenarios {
+  long = "x".repeat(300)
+  names = ["a7", "A7", "a07", "a007", "a 7", "a  7", " a7 ", "{long}a", "{long}b", "é", "e\u{301}"]
+  input = names.flat_map(name => scan_of(name, [7, 7]))
+  with_tool(() => {
+    expect run_command("read", input + input).stdout.starts_with("10 bottles: 10 accepted,")
+  })
+}
+
 test "the warning comes while the line is still running" with scenarios {
   with_tool(() => {
     process = start_command("read --period 1")
@@ -226,6 +240,16 @@ test "gray ink with the wrong check symbol is unreadable" with scenarios {
     """
   with_tool(() => {
     expect read_bottle([row, row]) == CommandResult { exit_code: 1, stdout }
+  })
+}
+
+test "a good row doesn't vouch for one with the same digits and the wrong check symbol"
+    with scenarios {
+  good = flat_label(symbology.message_for(270_106), pitch: 4, ink: 35)
+  bad = flat_label([2, 7, 0, 1, 0, 6, 2], pitch: 4, ink: 35)
+  with_tool(() => {
+    expect read_bottle([good, bad]).stdout.contains("B1  only one row has a valid code")
+    expect read_bottle([bad, good, good]) == CommandResult { stdout: accepted_as(270_106, "0.0%") }
   })
 }
 

@@ -23,6 +23,7 @@ expect_line err 'lotcode: warning: the bars are spreading: 12.7% on bottles B015
 read_scans < shift.pgm
 [ ! -s err ]
 [ "$(grep -c '^  [0-9]' out)" = 3 ]
+[ "$(tr -d , < out | awk '/^  [0-9]/ { n += $2 } /valid code|reads as/ { n++ } END { print n }')" = 20000 ]
 [ "$(grep -c 'valid code' out)" = 200 ]
 [ "$(grep -c '^  B[0-9]*00  *no row' out)" = 200 ]
 [ -z "$(grep 'reads as' out | grep -v '^  B[0-9]*50 ')" ]
@@ -46,3 +47,7 @@ for size in '20000000 1' '1 2000000'; do
   { printf 'P5\n# bottle odd\n%s\n255\n' "$size"; yes | head -c $((${size% *} * ${size#* })); } | read_scans
   expect_line out '  odd  no row has a valid code'
 done
+
+# A scan that's too large to hold counts toward the number of a damaged one after it.
+if { printf 'P5\n# bottle odd\n1 2000000\n255\n'; yes | head -c 2000001; } | "$PROGRAM" read 2> err; then exit 1; fi
+expect_line err 'lotcode: standard input: scan 2: expected a binary PGM picture, which begins with P5'
