@@ -62,11 +62,6 @@ pub proof fn verdict_follows_the_readings(history: History) {
   prove every scan in history {
     every each in scan { has_read(history, each.reading.lot) }
   }
-
-  if verdict_on(history) is :accepted(lot)
-      and history.find_where(scan => has_two_rows(scan)) is some(at) {
-    prove every each in history[at] { each.reading.lot == lot }
-  }
 }
 
 // A set of lots. Nearly every bottle shows one lot, which needs no allocation.

@@ -60,8 +60,6 @@ inline fn Decoder.choose(edit self, pixels: [u8], look: Look) {
   var kept: Size = 0
   @trying.clear()
   for index in 0..@waiting.size {
-    invariant @is_unblurred(pixels)
-
     stretch = @waiting[index]
     if is_worth_trying(look, pixels[stretch.from..stretch.to]) {
       @trying.push(stretch)
@@ -130,8 +128,6 @@ inline fn Decoder.leave_the_rest(edit self, pixels: [u8]) {
     if end > first + 1 { @found[first..end].sort_by(code => code.from) }
     var at = stretch.from
     for code in @found[first..end] {
-      invariant if was_unblurred { @is_unblurred(pixels) }
-
       leave_gap(pixels, Stretch { ..stretch, from: at, to: code.from }, edit @survey, edit @waiting)
       at = code.to
     }
@@ -167,7 +163,6 @@ pub simd fn Decoder.read_rows(
 
     if look is :blurred {
       for index, stretch in @trying {
-        invariant @trying.all(each => @survey.has(each))
         invariant @trying[..index].all(each => @survey.is_ready(pixels, each, look))
 
         @survey.blur(pixels, stretch)

@@ -68,8 +68,6 @@ inline fn take_lanes(edit starts: Bits) -> Bytes {
 
   var packed: Bits = [0; group]
   for j in 0..group {
-    invariant every i in 0..group { has_taken((old starts)[i], j, starts[i], packed[i]) }
-
     for k in 0..group {
       invariant every i in 0..group {
         has_taken((old starts)[i], j + Int(i < k), starts[i], packed[i])
@@ -107,8 +105,6 @@ inline fn take_edges(edit starts: Bits, below: Bits) -> Bytes {
     edges[k] = (lanes[k] +% lanes[k]) | min(darkens, 1)
     proof if lanes[k] < 64 {
       prove place[k] & 63 == k / 8 * 8 + lanes[k] / 8
-      prove bit[Int(lanes[k] & 7)] == 1 << (lanes[k] % 8)
-      prove below_bytes[Int(place[k] & 63)] == byte_in(below[k / 8], lanes[k] / 8)
       bit_is_in_its_byte(below[k / 8], lanes[k], darkens)
     }
   }
@@ -195,7 +191,6 @@ simd fn fill_in(starts: [u64], below: [u64], bases: [Base], steps: [u8], edit ed
   proof all.places_rise(starts.size)
   var index: Size = 1
   for done in 0..starts.size / group {
-    invariant index == all.place(done * group)
     invariant every b in 0..done * group { all.is_written(b, edges, runs.lanes) }
 
     index = fill_in_group(starts, below, bases, steps, done * group, index, edit edges)
@@ -322,12 +317,9 @@ inline fn EdgeList.gather(
   spec scanned = Scanned { row: pixels[stretch.from..stretch.to], offset: stretch.from, look }
   var last_below: Bits = [0; group], last_passing: Bits = [0; group], counts: Bits = [0; group]
   for at in 0..stretch.blocks() by group {
-    invariant @starts.size == (old @starts).size and (at == 0 or kept + at <= @starts.size)
-    invariant @blocks().begin_like((old self).blocks(), kept)
+    // Each block so far has the plain scan's edges.
     invariant @blocks().are_of(scanned, kept, at)
-    invariant has_bit(last_below[group - 1], 63) == bit_for(all_below, stretch, at * runs.lanes - 1)
-    invariant has_bit(last_passing[group - 1], 63)
-      == bit_for(all_passing, stretch, at * runs.lanes - 1)
+    invariant @starts.size == (old @starts).size and (at == 0 or kept + at <= @starts.size)
     invariant counts.sum() == scanned.edges(0, at).size
 
     below = bits_at(all_below, stretch.first_block + at)
@@ -370,17 +362,11 @@ inline fn EdgeList.gather(
     @blocks().lay_out_a_row(scanned, kept, end - kept)
     @blocks().same_layout((old self).blocks(), kept)
     scanned.no_edges_beyond((end - kept) * runs.lanes)
-    unfold plain_edges(pixels, stretch, look)
   }
 
   var count: u64 = 0
   prove counts.sum() == plain_edges(pixels, stretch, look).size
-  for k in 0..group {
-    invariant count == counts[..k].sum()
-
-    count += counts[k]
-  }
-
+  for k in 0..group { count += counts[k] }
   Int(count)
 }
 
@@ -434,19 +420,11 @@ pub simd fn EdgeList.find(
   for index, stretch in stretches {
     invariant @blocks().have_room(kept)
     invariant @blocks().layout(kept).size == end + 1 and (kept > 0 or @listed.is_empty())
-    invariant are_in_order(@listed) and @listed.all(own => own.stretch < index)
     invariant every own in @listed {
       own.is_laid_out(@blocks().layout(kept), pixels, stretches, look)
     }
 
-    invariant every i in 0..index {
-      @listed.any(own => own.stretch == i)
-        == (plain_edges(pixels, stretches[i], look).size >= fewest)
-    }
-
-    spec was = @blocks()
     count = @gather(kept, stretch, below, passing, pixels, proof_only(look))
-    proof @blocks().same_layout(was, kept)
     if count < fewest { continue }
 
     @listed.push(Listed { stretch: index, first: end, end: end + count + 2 })
@@ -475,10 +453,6 @@ pub simd fn EdgeList.find(
   proof whole.same_layout(gathered, kept)
   proof whole.empty_blocks_add_nothing(kept, blocks)
   fill_in(@starts[..blocks], @below[..blocks], @bases[..blocks], @steps[..blocks], edit @edges)
-  prove every own in @listed { own.is_laid_out(@edges, pixels, stretches, look) } by {
-    agrees_between(@edges, gathered.layout(kept), own.first + 1, own.end - 1)
-  }
-
   mark_ends(@listed, stretches, edit @edges)
 }
 
@@ -491,14 +465,10 @@ inline fn mark_ends(listed: [Listed], stretches: [Stretch], edit edges: [Edge]) 
   claim every own in listed { own.has_ends(stretches, old edges, edges) }
 
   for index, own in listed {
-    invariant listed[..index].all(each => each.has_ends(stretches, old edges, edges))
     invariant index == listed.size
       or edges[listed[index].first..] == (old edges)[listed[index].first..]
 
-    spec was = edges
     edges[own.first] = 2 * stretches[own.stretch].from
     edges[own.end - 1] = 2 * stretches[own.stretch].to
-    prove edges[..own.first] == was[..own.first]
-    prove own.has_ends(stretches, old edges, edges)
   }
 }

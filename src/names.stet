@@ -131,7 +131,6 @@ fn Table.enter(edit self, key: [u8], index: Size) {
 
   @slots[at] = (u64(index) << 8) | (hash & 255)
   @used += 1
-  prove is_entry(@slots[at], hash, index) and @reaches(hash, at)
 }
 
 fn Table.make_room(edit self, list: SeriesList) {

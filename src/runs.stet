@@ -99,11 +99,6 @@ inline fn lesser_of_pairs(block: Block, apart: masks.Lane64) -> Block {
 
   other = block_of(k => block[k ^ apart])
   lesser = block_of(k => min(block[k], other[k]))
-  prove every k in 0..lanes {
-    if k % 32 < apart { k ^ apart == k + apart }
-  } by {
-    cases apart
-  }
 
   proof halves_fold(lesser, 0, block, 0, apart)
   proof halves_fold(lesser, 32, block, 32, apart)
@@ -114,7 +109,6 @@ inline fn pixels_at(pixels: [u8], at: Size) -> Extremes {
   require at + lanes <= pixels.size
   claim result.are_of(pixels, at, 1)
 
-  proof one_pixel(pixels)
   block = block_of(k => pixels[at + k])
   Extremes { low: block, high: block }
 }
@@ -124,7 +118,6 @@ inline fn fives_at(pixels: [u8], at: Size) -> Extremes {
   require at + lanes + 4 <= pixels.size
   claim result.are_of(pixels, at, 5)
 
-  proof five_strips(pixels, at, 1)
   pixels_at(pixels, at)
     .join(pixels_at(pixels, at + 1))
     .join(pixels_at(pixels, at + 2).join(pixels_at(pixels, at + 3)))
@@ -207,10 +200,7 @@ inline fn judge(padded: [u8], at: Size, strip: Extremes, window: Extremes, faint
   proved require strip.are_of(padded, at - 2, 5) and window.are_of(padded, at - 12, 25)
   claim result.is_of(padded, at, faint)
 
-  proof lows_are_under_highs(padded, at, 2)
-  proof lows_are_under_highs(padded, at, 12)
   pixels = block_of(k => padded[at + k])
-  prove every k in 0..lanes { pixels[k] == plain_scan.pixel(padded, at + k) }
   (contrast, slope) = (window.contrast(), strip.contrast())
   bold = masks.bitmask_x64(k => {
     is_steep(slope[k], contrast[k]) & (contrast[k] > faint) & (contrast[k] > window.low[k])
@@ -235,10 +225,6 @@ inline fn judge(padded: [u8], at: Size, strip: Extremes, window: Extremes, faint
   })
 
   below = below_halfway(pixels, window)
-  prove every k in 0..lanes { has_bit(bold, k) == passes(padded, at + k, :bold, faint) }
-  prove every k in 0..lanes { has_bit(sharp, k) == passes(padded, at + k, :sharp, faint) }
-  prove every k in 0..lanes { has_bit(dim, k) == passes(padded, at + k, :dim, faint) }
-  prove every k in 0..lanes { has_bit(soft, k) == passes(padded, at + k, :soft, faint) }
   prove every k in 0..lanes {
     every look: Look {
       look is :blurred or has_bit(below, k) == is_below(padded, at + k, look)
@@ -259,8 +245,6 @@ inline fn judge_blurred(
   proved require strip.are_of(padded, at - 12, 25) and window.are_of(padded, at - 62, 125)
   claim are_masks_of(result.0, result.1, padded, at, :blurred, faint)
 
-  proof lows_are_under_highs(padded, at, 12)
-  proof lows_are_under_highs(padded, at, 62)
   pixels = padded[at - 2..][..lanes + 4]
   (contrast, slope) = (window.contrast(), strip.contrast())
   blurred = masks.bitmask_x64(k => {
@@ -317,7 +301,6 @@ inline fn pad(row: [u8], edit padded: [u8]) -> u8 {
     all = all.join(block)
   }
 
-  proof windows_join(row, 0, 0, 0, row.size)
   prove darkest(all.low, 0, lanes) == darkest(row, 0, row.size)
   prove brightest(all.high, 0, lanes) == brightest(row, 0, row.size)
   all.overall_contrast() / 4
@@ -349,18 +332,10 @@ inline fn Judgments.judge_row(edit self, first: Size, blocks: Size, padded: [u8]
   var slider = Slider.before(padded, lanes)
   var (strip, window) = slider.advance(padded, lanes)
   for i in 0..blocks - 1 {
+    // `strip` and `window` are this block's, and the slider is ready for the next.
     invariant slider.is_before(padded, (i + 2) * lanes)
-    invariant strip.are_of(padded, (i + 1) * lanes - 2, 5)
-    invariant window.are_of(padded, (i + 1) * lanes - 12, 25)
-    invariant every b in 0..i {
-      Judgment {
-        below: below[b],
-        bold: bold[b],
-        sharp: sharp[b],
-        dim: dim[b],
-        soft: soft[b],
-      }.is_of(padded, (b + 1) * lanes, faint)
-    }
+      and strip.are_of(padded, (i + 1) * lanes - 2, 5)
+      and window.are_of(padded, (i + 1) * lanes - 12, 25)
 
     at = (i + 1) * lanes
     next = slider.advance(padded, at + lanes)
@@ -383,8 +358,6 @@ inline fn WideStrips.at(self, at: Size) -> Extremes {
     result.low[k] == @lows[at + k] and result.high[k] == @highs[at + k]
   }
 
-  proof one_pixel(@lows)
-  proof one_pixel(@highs)
   Extremes { low: pixels_at(@lows, at).low, high: pixels_at(@highs, at).high }
 }
 
@@ -406,8 +379,6 @@ inline fn WideStrips.judge_row(
   @highs.grow_to(size, 0)
   var slider = Slider.before(padded, lanes)
   for at in 0..size by lanes {
-    invariant slider.is_before(padded, lanes + at) and @are_of(padded, at)
-
     (_, strip) = slider.advance(padded, lanes + at)
     @lows[at..at + lanes].copy_from(strip.low)
     @highs[at..at + lanes].copy_from(strip.high)
@@ -480,6 +451,7 @@ pub spec fn Survey.is_ready(self, pixels: [u8], stretch: Stretch, look: Look) ->
   @has(stretch) and stretch.has_masks(pixels, look, @judged.below, @judged.passing(look))
 }
 
+// It's ready for every look but the blurred one.
 pub spec fn Survey.is_unblurred(self, pixels: [u8], stretch: Stretch) -> Bool {
   @has(stretch) and @judged.are_of(pixels, stretch)
 }
@@ -545,19 +517,12 @@ inline fn pad_all(
   for index in 0..stretches.size {
     invariant are_in_turn(stretches[..index], first, next)
       and at == (next - first + 2 * index) * lanes
-    invariant at <= padded.size
-    invariant every i in 0..index {
-      stretches[i].is_copied(pixels, padded, stretches[i].copy_at(i, first), faint[i])
-    }
 
-    spec was = padded
     stretches[index].first_block = next
     stretch = stretches[index]
     end = at + (stretch.blocks() + 2) * lanes
     padded.grow_to(end, 0)
     faint[index] = pad(pixels[stretch.from..stretch.to], edit padded[at..end])
-    prove padded[..at] == was[..at]
-    prove stretch.is_copied(pixels, padded, at, faint[index])
     next += stretch.blocks()
     at = end
   }
@@ -603,8 +568,6 @@ pub simd fn Survey.add(edit self, pixels: [u8], edit stretches: [Stretch]) {
   @added = proof_only(@added + stretches)
   prove every other in old @added {
     if (old @judged).are_of(pixels, other) { @judged.are_of(pixels, other) }
-  } by {
-    @judged.keeps_other_stretches(old @judged, first, @blocks, pixels, other)
   }
 }
 

@@ -36,12 +36,6 @@ spec fn follows(first: [u8], name: [u8], steps: Int) -> Bool {
 proof fn only_one_follows(first: [u8], a: [u8], b: [u8], steps: Int) {
   require follows(first, a, steps), follows(first, b, steps)
   claim a == b
-
-  unfold follows(first, a, steps)
-  unfold follows(first, b, steps)
-  prove stem_size(a) == stem_size(b)
-  prove every i in 0..stem_size(a) { a[i] == stem_of(a)[i] and b[i] == stem_of(b)[i] }
-  prove every i in 0..a.size { a[i] == b[i] }
 }
 
 // Returns the size of a name's stem, and the serial number that follows it.
@@ -50,10 +44,8 @@ inline fn split(name: Str) -> (Size, Int) {
 
   var stem = name.size, serial = 0, unit = 1
   while stem > max(name.size - serial_digits, 0) and name[stem - 1].to_digit(10) is some(digit) {
-    invariant stem_size(name) <= stem <= name.size
     invariant if stem == name.size { serial == 0 and unit == 1 }
     invariant if stem == name.size - 1 { serial == name[stem] - '0' and unit == 10 }
-    invariant if stem == name.size - 2 { serial == serial_of(name) }
 
     serial += unit * digit
     unit *= 10
@@ -151,7 +143,6 @@ pub proof fn SeriesList.every_name_is_in_a_series(self, name: Str) {
   if @names.find(name) is some(number) {
     series = @ends.partition_point(end => end.number <= number)
     prove @is_in(series, name)
-    prove follows(@head(series), name, number - @ends[series - 1].number)
   }
 }
 

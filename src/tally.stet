@@ -76,7 +76,6 @@ fn Tally.add_bottle(edit self, name: Str, shown: Bottle) -> Size? {
   }
 
   if @batches.last()?.lot != lot { @batches.push(Batch { first: number, lot }) }
-  prove is_in_batch(@batches, @batches.size - 1, number)
   number
 }
 
@@ -88,7 +87,6 @@ inline fn Tally.add_to_bottle(edit self, number: Size, shown: Bottle) -> Bool {
   claim identical(@histories, (old @histories).with_item_at(number, was + shown.history))
   claim result == gets_accepted(was, shown.history)
 
-  proof bottle.later_scans_undo_nothing(was, shown.history)
   if edit @exceptions.get(number) is some(record) {
     was_accepted = record.verdict() is :accepted(_)
     record.add(shown)

@@ -74,11 +74,6 @@ pub fn Totals.add_all(edit self, packed: Scans) {
       identical(@seen.history_of(name), (old @seen).history_of(name) + history_in(done, name))
     }
 
-    invariant every name: Text {
-      @seen.names.all().has(name)
-        == ((old @seen).names.all().has(name) or done.any(each => each.name == name))
-    }
-
     @add(scan.name, scan.shown, scan.spread)
     spec done = done + [packed.all[done.size]]
   }

@@ -24,29 +24,12 @@ proof fn bit_is_the_plain_scans(
     bit_for(below, stretch, x) == plain_scan.is_below(row, x, look)
       and bit_for(passing, stretch, x) == plain_scan.passes(row, x, look, plain_scan.faint_in(row))
   }
-
-  unfold bit_for(below, stretch, x)
-  unfold bit_for(passing, stretch, x)
-  if 0 <= x < row.size {
-    b = stretch.first_block + x / runs.lanes
-    prove runs.is_block_of(below[b], passing[b], row, x / runs.lanes * runs.lanes, look)
-    unfold runs.is_block_of(below[b], passing[b], row, x / runs.lanes * runs.lanes, look)
-  }
 }
 
 // `moved` has each of `bits` one place higher, after the last of those `before` them.
 spec fn follows(moved: u64, before: u64, bits: u64) -> Bool {
   every j in 0..runs.lanes {
     has_bit(moved, j) == if j == 0 { has_bit(before, 63) } else { has_bit(bits, j - 1) }
-  }
-}
-
-proof fn word_has_bits(all: [u64], stretch: Stretch, block: Size) {
-  require stretch.first_block + block < all.size
-  claim every j in 0..runs.lanes {
-    bit_for(all, stretch, block * runs.lanes + j) == has_bit(all[stretch.first_block + block], j)
-  } by {
-    unfold bit_for(all, stretch, block * runs.lanes + j)
   }
 }
 
@@ -65,9 +48,7 @@ proof fn group_has_bits(
   }
 
   require has_bit(last[group - 1], 63) == bit_for(all, stretch, at * runs.lanes - 1)
-  claim has_bit(bits[group - 1], 63) == bit_for(all, stretch, (at + group) * runs.lanes - 1) by {
-    word_has_bits(all, stretch, at + group - 1)
-  }
+  claim has_bit(bits[group - 1], 63) == bit_for(all, stretch, (at + group) * runs.lanes - 1)
 
   claim every k in 0..group {
     every j in 0..runs.lanes {
@@ -75,9 +56,6 @@ proof fn group_has_bits(
       has_bit(bits[k], j) == bit_for(all, stretch, x)
         and has_bit(moved[k], j) == bit_for(all, stretch, x - 1)
     }
-  } by {
-    word_has_bits(all, stretch, at + k)
-    if k > 0 { word_has_bits(all, stretch, at + k - 1) }
   }
 }
 
@@ -85,7 +63,6 @@ proof fn no_edge_is_blank(row: [u8], offset: Size, look: Look, from: Int, to: In
   decreases to - from
   claim edges_between(row, offset, look, from, to).all(edge => edge >= 0)
 
-  unfold edges_between(row, offset, look, from, to)
   if from < to { no_edge_is_blank(row, offset, look, from + 1, to) }
 }
 
@@ -106,8 +83,6 @@ proof fn Scanned.edges_join(self, from: Int, middle: Int, to: Int) {
   decreases middle - from
   claim @between(from, to) == @between(from, middle) + @between(middle, to)
 
-  unfold edges_between(@row, @offset, @look, from, to)
-  unfold edges_between(@row, @offset, @look, from, middle)
   if from < middle { @edges_join(from + 1, middle, to) }
 }
 
@@ -119,7 +94,6 @@ proof fn Scanned.no_edges_beyond(self, to: Int) {
   if to > @row.size {
     @no_edges_beyond(to - 1)
     @edges_join(0, to - 1, to)
-    unfold edges_between(@row, @offset, @look, to - 1, to) 2
   }
 }
 
@@ -170,7 +144,6 @@ proof fn Blocks.lay_out_a_row(self, scanned: Scanned, first: Int, count: Int) {
   require first >= 0, count >= 0, @are_of(scanned, first, count)
   claim @layout(first + count) == @layout(first) + scanned.edges(0, count)
 
-  unfold @layout(first + count)
   if count > 0 {
     @lay_out_a_row(scanned, first, count - 1)
     scanned.edges_join(0, (count - 1) * runs.lanes, count * runs.lanes)

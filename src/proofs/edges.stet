@@ -50,13 +50,7 @@ proof fn nth_edge(starts: u64, below: u64, base: Int, n: Size) {
   claim edges_at_bits(cleared(starts, n), below, base) == all[min(n, all.size)..]
   claim if n < all.size { all[n] == base + first_edge(cleared(starts, n), below) }
 
-  unfold edges_at_bits(cleared(starts, n), below, base)
-  if n > 0 {
-    nth_edge(starts, below, base, n - 1)
-    unfold edges_at_bits(cleared(starts, n - 1), below, base)
-  }
-
-  prove edges_at_bits(cleared(starts, n), below, base) == all[min(n, all.size)..]
+  if n > 0 { nth_edge(starts, below, base, n - 1) }
 }
 
 spec fn has_taken(starts: u64, count: Int, left: u64, packed: u64) -> Bool {
@@ -78,8 +72,6 @@ proof fn one_more_lane(starts: u64, count: Size, left: u64, packed: u64) {
   spec more = packed | (lane <<% (8 * count))
   claim has_taken(starts, count + 1, left & (left -% 1), more)
 
-  unfold lowest(left)
-  unfold rest_of(left)
   prove every j in 0..group {
     byte_in(more, j) == if j == count { lane } else { u64(byte_in(packed, j)) }
   } by {
@@ -190,29 +182,13 @@ proof fn Blocks.written_blocks_agree(self, edges: [Int], count: Int) {
   require @have_room(count), every b in 0..count { @is_written(b, edges, runs.lanes) }
   claim agrees(edges, @layout(count)) and @layout(count).size == @place(count)
 
-  unfold @layout(count)
-  if count > 0 {
-    @written_blocks_agree(edges, count - 1)
-    prove @is_written(count - 1, edges, runs.lanes)
-  }
-}
-
-proof fn agrees_between(edges: [Int], layout: [Int], from: Int, to: Int) {
-  require agrees(edges, layout), 0 <= from <= to <= min(layout.size, edges.size)
-  require layout[from..to].all(edge => edge >= 0)
-  claim edges[from..to] == layout[from..to]
-
-  prove every i in 0..to - from {
-    layout[from..to][i] >= 0 and edges[from..to][i] == layout[from..to][i]
-  }
+  if count > 0 { @written_blocks_agree(edges, count - 1) }
 }
 
 proof fn Blocks.same_layout(self, other: Blocks, count: Int) {
   require @begin_like(other, count)
   claim @layout(count) == other.layout(count)
 
-  unfold @layout(count)
-  unfold other.layout(count)
   if count > 0 { @same_layout(other, count - 1) }
 }
 
@@ -221,10 +197,6 @@ proof fn Blocks.leave_two_blanks(self, was: Blocks, count: Int) {
   require was.step(count - 1) == was.edges_in(count - 1).size,
     @step(count - 1) == was.step(count - 1) + 2
   claim @layout(count) == was.layout(count) + blanks(2)
-
-  @same_layout(was, count - 1)
-  unfold @layout(count)
-  unfold was.layout(count)
 }
 
 proof fn Blocks.empty_blocks_add_nothing(self, from: Int, to: Int) {
@@ -232,7 +204,6 @@ proof fn Blocks.empty_blocks_add_nothing(self, from: Int, to: Int) {
   decreases to - from
   claim @layout(to) == @layout(from)
 
-  unfold @layout(to)
   if from < to { @empty_blocks_add_nothing(from, to - 1) }
 }
 

@@ -33,12 +33,6 @@ spec fn is_padded(row: [u8], padded: [u8]) -> Bool {
     and every x in 0..row.size + 2 * lanes { padded[x] == plain_scan.pixel(row, x - lanes) }
 }
 
-proof fn one_pixel(pixels: [u8]) {
-  claim every x, pixel in pixels {
-    darkest(pixels, x, x + 1) == pixel and brightest(pixels, x, x + 1) == pixel
-  }
-}
-
 // The window from..to is made of from..first_end and second..to.
 spec fn is_made_of(pixels: [u8], from: Int, second: Int, first_end: Int, to: Int) -> Bool {
   darkest(pixels, from, to) == min(darkest(pixels, from, first_end), darkest(pixels, second, to))
@@ -51,10 +45,6 @@ proof fn windows_join(pixels: [u8], from: Int, second: Int, first_end: Int, to: 
   decreases to - from
   claim is_made_of(pixels, from, second, first_end, to)
 
-  unfold darkest(pixels, from, to)
-  unfold brightest(pixels, from, to)
-  unfold darkest(pixels, second, to)
-  unfold brightest(pixels, second, to)
   if from < to {
     windows_join(pixels, from, min(second, to - 1), min(first_end, to - 1), to - 1)
   }
@@ -67,9 +57,9 @@ proof fn windows_grow(pixels: [u8], at: Int) {
       and is_made_of(pixels, end - 17, end - 9, end - 8, end)
       and is_made_of(pixels, end - 25, end - 17, end - 8, end)
   } by {
-    windows_join(pixels, at + k + 4, at + k + 8, at + k + 9, at + k + 13)
-    windows_join(pixels, at + k - 4, at + k + 4, at + k + 5, at + k + 13)
-    windows_join(pixels, at + k - 12, at + k - 4, at + k + 5, at + k + 13)
+    windows_join(pixels, at + k + 4, at + k + 8, at + k + 9, at + k + 13)   // 9 from two of 5
+    windows_join(pixels, at + k - 4, at + k + 4, at + k + 5, at + k + 13)   // 17 from two of 9
+    windows_join(pixels, at + k - 12, at + k - 4, at + k + 5, at + k + 13)  // 25 from two of 17
   }
 }
 
@@ -81,9 +71,6 @@ proof fn five_strips(pixels: [u8], at: Int, size: Size) {
       and is_made_of(pixels, x, x + 4 * size, x + 4 * size, x + 5 * size)
   } by {
     windows_join(pixels, x, x + size, x + size, x + 2 * size)
-    windows_join(pixels, x, x + 2 * size, x + 2 * size, x + 3 * size)
-    windows_join(pixels, x, x + 3 * size, x + 3 * size, x + 4 * size)
-    windows_join(pixels, x, x + 4 * size, x + 4 * size, x + 5 * size)
   }
 }
 
@@ -132,15 +119,6 @@ proof fn flipping_swaps_extremes(block: Block, flipped: Block, count: Int) {
   claim darkest(flipped, 0, count) == 255 - brightest(block, 0, count)
 
   if count > 0 { flipping_swaps_extremes(block, flipped, count - 1) }
-}
-
-proof fn lows_are_under_highs(pixels: [u8], at: Int, reach: Size) {
-  claim every x in at..at + lanes {
-    darkest(pixels, x - reach, x + reach + 1) <= brightest(pixels, x - reach, x + reach + 1)
-  } by {
-    unfold darkest(pixels, x - reach, x + reach + 1)
-    unfold brightest(pixels, x - reach, x + reach + 1)
-  }
 }
 
 spec fn are_masks_of(
@@ -205,9 +183,6 @@ proof fn Judgments.keeps_other_stretches(
 ) {
   require @differs_only_in(was, from, to), other.end_block() <= from
   claim if was.are_of(pixels, other) { @are_of(pixels, other) }
-
-  unfold was.are_of(pixels, other)
-  unfold @are_of(pixels, other)
 }
 
 // The stretches' blocks follow one another, from `first` to `end`.
@@ -244,12 +219,6 @@ proof fn pixel_needs_no_padding(row: [u8], padded: [u8], spare: Size, x: Int, lo
   spec at = spare + lanes + x
   claim is_below(padded, at, look) == is_below(row, x, look)
   claim passes(padded, at, look, faint_in(row)) == passes(row, x, look, faint_in(row))
-
-  prove every i in at - 62..at + 63 {
-    plain_scan.pixel(padded, i) == plain_scan.pixel(row, i - at + x)
-  } by {
-    prove padded[i] == padded[spare..][i - spare]
-  }
 
   same_window(padded, at - 2, row, x - 2, 5)
   same_window(padded, at - 12, row, x - 12, 25)
