@@ -62,18 +62,22 @@ Every symbol is 8 modules wide, so each is its own ruler on the curve. It's reco
 
 ## What's proved, and what's tested
 Proved:
-- Seven symbols give a lot just if they're six digits and the right check symbol, and no reading exists without that. Changing any one symbol of a valid code makes it invalid.
-- A scan's record has just the lots that its rows read as, and is confirmed just if two different rows were read. Adding one record to another loses neither.
-- Given a record of all its readings, a bottle is accepted just if it's confirmed and no reading disagrees. It goes for inspection just if two readings disagree.
-- A period whose bottles all measure over the limit is judged over it, and one in which none does isn't.
+- **The run widths match a plain scan.** In any row or part of one that's searched, the vector code starts and ends each run at just the pixel where src/plain_scan.stet does, and agrees on whether the row darkens there. That holds for all five ways of looking for edges.
+- **No code is accepted without the right check symbol.** Seven symbols give a lot just if they're six digits and their check symbol. Changing any one symbol of a valid code makes it invalid. Each code's lot comes from the symbols that were measured in it, whatever was read before.
+- **Two rows have to agree.** A bottle is accepted just if two differently numbered rows of one scan read as its lot, and no reading in any of its scans disagrees. It goes for inspection just if two readings disagree, and no later scan clears that.
+- **Each bottle is counted once.** A new name adds one bottle, and a known name adds none. A scan adds its readings to its own bottle and no other. Scans that are packed to pass between cores come back in order, with their names, readings and spreads.
+- **The counts follow from the readings.** They add up to the number of different names, and each lot's is the number of bottles accepted as that lot. The bottles that are counted and picked out as unreadable, or for inspection, are just those whose readings call for it.
+- **The trend** has every accepted bottle, and no bottle is added to it twice. A period is judged over the limit just if its mean spread is. It's picked for a warning just if it's over and the one before wasn't.
+
+There's a gap between the first proof and the others, from a row's runs to its symbols and its number. The counting proofs start from each scan as it's handed over, and stop before the report is worded. None rules out a panic or a hang: indexes and arithmetic that the compiler can't prove safe are checked at run time.
 
 Only tested:
-- The vector code finds the same run widths, margins and start patterns as plain scans, which are kept in the tests.
-- Turning runs into symbols in either direction, and measuring the spread. The vector code is compared with a plain reader, and the tests use a simulated camera with curve, shade, blur, oil, glare and noise, and with inks and backdrops of any brightness. No real scanner has been tried.
+- Which parts of a row are searched, and in which ways.
+- Finding margins and start patterns, turning runs into symbols in either direction, and measuring the spread. The vector code is compared with a plain reader in src/plain.tests, and the tests use a simulated camera with curve, shade, blur, oil, glare and noise, and with inks and backdrops of any brightness. No real scanner has been tried.
 - Pale ink shows the spread that black ink would, to a twentieth of a module. That's tested for each row from 8 pixels a module up, and on average below that.
-- A scan adds to its own bottle's record and no other. The counts add up to the number of different names, and each lot's count is the number of bottles accepted as that lot. Names and records are packed, and are compared with a plain record for each name.
-- Reading on several cores gives what reading in order does, even if pixels look like headers.
-- Reading the files, passing each row's readings to its bottle, forming the periods, when the warning is printed, and the report.
+- Each row of a scan has a number of its own, however wide the scan is and however it arrives.
+- Reading the files, and handing over each scan with its name and its rows' readings. Reading on several cores gives what reading in order does, even if pixels look like headers.
+- A bottle's median spread, which spreads make up each period, printing the warning, the report's text and the exit code.
 
 Damage to two symbols can still fool the check symbol. No row was seen to be misread in a sample of 1.5 million bottles, but with two spots of glare on every code, about 1 row in 100,000 is. A fault that's the same in every readable row would be accepted.
 
