@@ -1,4 +1,5 @@
 // These tests run the real main on a simulated machine.
+import random
 import tasks
 import server/scenarios { CommandResult, becomes_true, run_command, start_command, write_file }
 import ./camera { View }
@@ -274,5 +275,32 @@ test "clean print in pale ink with soft edges shows no spread" with scenarios {
   row = softened(flat_label(symbology.message_for(270_106), pitch: 10, ink: 60))
   with_tool(() => {
     expect read_bottle([row, row]) == CommandResult { stdout: accepted_as(270_106, "0.0%") }
+  })
+}
+
+// At 40 pixels a module, with edges that are half a module wide.
+const close_up = View { width: 4400, pitch: 40.0, margin: 10.0, blur: 10.0 }
+
+fn drawn(lot: Lot, view: View) -> List<u8> {
+  camera.scan(symbology.modules_for(symbology.message_for(lot)), view)
+}
+
+fn report_on(rows: [List<u8>]) -> Text {
+  header = pgm.Header { bottle: "B1", width: rows[0].size, height: rows.size }
+  run_command("read", concat([header.text(), rows.join("")])).stdout
+}
+
+test "a dim close-up reads against a bright backdrop" with scenarios {
+  row = drawn(270_106, View { ..close_up, paper: 60.0, ink: 20.0, backdrop: each(5, 255) })
+  with_tool(() => { expect report_on([row, row]).contains("  270106  1\n") })
+}
+
+test "a noisy close-up in gray ink reads, and conflicts with another lot" with scenarios {
+  var gray = drawn(270_106, View { ..close_up, ink: 105.0 }), rng = random.new(1)
+  camera.add_noise(edit gray, edit rng)
+  black = drawn(270_235, close_up)
+  with_tool(() => {
+    expect report_on([black, black, gray]).contains("B1  reads as 270106 and 270235")
+    expect report_on([gray, gray]).contains("  270106  1\n")
   })
 }
