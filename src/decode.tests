@@ -130,16 +130,24 @@ fn Pose.read(self, lot: Lot, view: View, seed: u64) -> List<Reading> {
 type Pitch = Int where 4 <= it <= 48
 type DarkInk = Int where 0 <= it < 110
 
+// How wide an edge is, in hundredths of a module.
+type Softness = Int where 10 <= it <= 50
+
+fn blur_of(softness: Softness, pitch: Int) -> F64 { F64(softness * pitch) / 200.0 }
+
 test "ink under half as bright as its paper reads at any size, whatever is beyond the margins" (
   lot: Lot,
   pose: Pose,
   pitch: Pitch,
   ink: DarkInk,
+  softness: Softness,
   backdrop: u8,
   seed: u64,
 ) {
-  readings = pose.read(lot, View { ..pose.view(pitch), ink: F64(ink), backdrop }, seed)
-  expect readings.size >= 2 and readings.all(reading => reading.lot == lot)
+  for blur in [1.0, blur_of(softness, pitch)] {
+    readings = pose.read(lot, View { ..pose.view(pitch), ink: F64(ink), backdrop, blur }, seed)
+    expect readings.size >= 2 and readings.all(reading => reading.lot == lot)
+  }
 }
 
 type DimPaper = Int where 24 <= it <= 220
@@ -149,10 +157,13 @@ test "a label in dim light reads, however bright its backdrop" (
   pose: Pose,
   pitch: Pitch,
   paper: DimPaper,
+  softness: Softness,
   backdrop: u8,
 ) {
   view = View { ..pose.view(pitch), paper: F64(paper), ink: 0.45 * F64(paper), backdrop }
-  expect lots_in(camera.scan(printed(lot), view)) == [lot]
+  for blur in [1.0, blur_of(softness, pitch)] {
+    expect lots_in(camera.scan(printed(lot), View { ..view, blur })) == [lot]
+  }
 }
 
 test "a label reads between stripes of any brightness" (
@@ -174,9 +185,6 @@ fn spreads_in(lot: Lot, view: View) -> List<Spread> {
 type FinePitch = Int where 8 <= it <= 64
 type Ink = Int where 0 <= it <= 220
 
-// How wide an edge is, in hundredths of a module.
-type Softness = Int where 10 <= it <= 50
-
 test "ink up to 140 reads, and any that reads shows the spread that black ink would" (
   lot: Lot,
   pose: Pose,
@@ -184,11 +192,40 @@ test "ink up to 140 reads, and any that reads shows the spread that black ink wo
   ink: Ink,
   softness: Softness,
 ) {
-  black = View { ..pose.view(pitch), ink: 0.0, backdrop: 220, blur: F64(softness * pitch) / 200.0 }
+  black = View { ..pose.view(pitch), ink: 0.0, backdrop: 220, blur: blur_of(softness, pitch) }
   in_black = spreads_in(lot, black)[0]
   spreads = spreads_in(lot, View { ..black, ink: F64(ink) })
   expect spreads.size == 1 or ink > 140
   expect spreads.all(spread => (spread - in_black).abs() <= 50)
+}
+
+type ReadableInk = Int where 0 <= it <= 140
+
+// The mean of the spreads in eight rows, each with noise of its own. Two of them have to read.
+fn spread_through_noise(lot: Lot, view: View, seed: u64) -> Int {
+  var rng = random.new(seed), readings = List<Reading>()
+  label = camera.scan(printed(lot), view)
+  for _ in 0..8 {
+    var row = copy label
+    camera.add_noise(edit row, edit rng)
+    readings.append(read_row(row))
+  }
+
+  expect readings.size >= 2 and readings.all(reading => reading.lot == lot)
+  readings.sum(reading => reading.spread) / readings.size
+}
+
+test "noise hides neither ink up to 140 nor its spread, however soft its edges" (
+  lot: Lot,
+  pose: Pose,
+  pitch: FinePitch,
+  ink: ReadableInk,
+  softness: Softness,
+  seed: u64,
+) {
+  black = View { ..pose.view(pitch), ink: 0.0, backdrop: 220, blur: blur_of(softness, pitch) }
+  in_pale = spread_through_noise(lot, View { ..black, ink: F64(ink) }, seed)
+  expect (in_pale - spread_through_noise(lot, black, seed)).abs() <= 50
 }
 
 test "small labels in pale ink show their spread, on average" {
@@ -212,7 +249,6 @@ test "pale ink shows its spread when an edge is nearly a module wide" {
   expect (spreads[0] - 10 * percent).abs() <= 50
 }
 
-type ReadableInk = Int where 0 <= it <= 140
 data Label { lot: Lot, pose: Pose, pitch: FinePitch, ink: ReadableInk }
 type Labels = List<Label> where it.size <= 4
 
