@@ -1,4 +1,5 @@
-// Reads the lot codes in a scan's rows, by trying each look on what the earlier ones left.
+// Reads the lot codes in a scan's rows, by trying each look on what the earlier ones left. What
+// they all leave is tried again at half the size, where soft edges are sharper and noise is less.
 import masks
 import ./codes { Candidate, Checker, Reading }
 import ./edges { EdgeList, Listed }
@@ -14,6 +15,9 @@ type Found { stretch: Size, from: Size, to: Size }
 
 // The pixels that a code takes at 4 to a module, when it wraps as far as it may.
 const smallest_code = 256
+
+// A smaller code's bars don't survive enough blur to need the blurred look, or halving.
+const smallest_blurred = 4 * smallest_code
 
 // A label is only too dim for the other looks if all of it is darker than mid gray.
 inline fn has_dim_stretch(pixels: [u8]) -> Bool {
@@ -31,11 +35,36 @@ inline fn is_worth_trying(look: Look, pixels: [u8]) -> Bool {
   match look {
     :bold | :sharp | :soft => pixels.size >= runs_per_code
     :dim => has_dim_stretch(pixels)
-    :blurred => pixels.size >= 4 * smallest_code  // Smaller bars don't survive that much blur.
+    :blurred => pixels.size >= smallest_blurred
   }
 }
 
-// Working space. Keep it from scan to scan, so that reading one allocates nothing.
+// The mean of each pair of pixels.
+simd fn halve(pixels: [u8]) -> List<u8> {
+  List.filled_by(pixels.size / 2, x => u8((u16(pixels[2 * x]) + pixels[2 * x + 1] + 1) >> 1))
+}
+
+// The pixels as they were scanned, and how many of them make one of those that are being read.
+type Original { pixels: [u8], scale: Size }
+
+fn Original.between(self, from: Size, to: Size) -> [u8] { @pixels[from * @scale..to * @scale] }
+
+// Halving mustn't leave a code too few pixels to measure. Nor may it smooth over a sudden edge, as
+// glare's is, which would give damage one more chance to read as another lot.
+fn Original.survives_halving(self, code: Found) -> Bool {
+  if code.to - code.from < smallest_code { return false }
+
+  own = @between(code.from, code.to)
+  var low = own[0], high = own[0], steepest = 0
+  for x in 1..own.size {
+    (low, high) = (min(low, own[x]), max(high, own[x]))
+    steepest = max(steepest, (Int(own[x]) - own[x - 1]).abs())
+  }
+
+  2 * steepest <= high - low
+}
+
+// Working space. Keep it from scan to scan, so that reading one seldom allocates.
 pub type Decoder {
   survey: Survey = Survey.new(),
   list: EdgeList = EdgeList.new(),
@@ -81,15 +110,18 @@ simd fn Decoder.find_candidates(edit self) {
   }
 }
 
-inline fn Decoder.read_candidates(edit self, edit sightings: List<Sighting>) {
+inline fn Decoder.read_candidates(edit self, original: Original, edit sightings: List<Sighting>) {
   @found.clear()
   for group in @candidates.chunks(codes.lanes) {
     measures = codes.measure(@list.edges, group)
     for lane, Candidate { stretch, at, .. } in group {
       reading = @checker.reading_in(measures, lane) else continue
-      sightings.push(Sighting { row: @trying[stretch].row, reading })
       edges = @list.edges[at..at + edges_per_code]
-      @found.push(Found { stretch, from: edges[1] >> 1, to: edges[edges_per_code - 2] >> 1 })
+      code = Found { stretch, from: edges[1] >> 1, to: edges[edges_per_code - 2] >> 1 }
+      if original.scale > 1 and not original.survives_halving(code) { continue }
+
+      sightings.push(Sighting { row: @trying[stretch].row, reading })
+      @found.push(code)
     }
   }
 }
@@ -136,22 +168,13 @@ inline fn Decoder.leave_the_rest(edit self, pixels: [u8]) {
   }
 }
 
-// Adds every valid code in some rows, whichever way it faces. A bottle that was labeled twice may
-// show two in a row. It's fastest with `codes.lanes` rows at a time.
-pub simd fn Decoder.read_rows(
+// Reads the codes in the waiting stretches, and leaves waiting whatever may hold more.
+simd fn Decoder.try_looks(
   edit self,
   pixels: [u8],
-  width: Size,
-  first_row: Size,
+  original: Original,
   edit sightings: List<Sighting>,
 ) {
-  if width < runs_per_code { return }
-
-  @waiting.clear()
-  for from in 0..pixels.size by width {
-    @waiting.push(Stretch { row: first_row + @waiting.size, from, to: from + width })
-  }
-
   @survey.clear()
   @survey.add(pixels, edit @waiting)
   for tried, look in Look.all {
@@ -171,7 +194,42 @@ pub simd fn Decoder.read_rows(
 
     @list.find(@survey, @trying, look, fewest: runs_per_code + 1, pixels: proof_only(pixels))
     @find_candidates()
-    @read_candidates(edit sightings)
+    @read_candidates(original, edit sightings)
     @leave_the_rest(pixels)
   }
+}
+
+fn Decoder.read_waiting(
+  edit self,
+  pixels: [u8],
+  original: Original,
+  edit sightings: List<Sighting>,
+) {
+  @try_looks(pixels, original, edit sightings)
+  for left in @waiting.filter(stretch => stretch.to - stretch.from >= smallest_blurred) {
+    halved = halve(pixels[left.from..left.to])
+    scanned = Original { pixels: original.between(left.from, left.to), scale: 2 * original.scale }
+    @waiting.clear()
+    @waiting.push(Stretch { row: left.row, from: 0, to: halved.size })
+    @read_waiting(halved, scanned, edit sightings)
+  }
+}
+
+// Adds every valid code in some rows, whichever way it faces. A bottle that was labeled twice may
+// show two in a row. It's fastest with `codes.lanes` rows at a time.
+pub fn Decoder.read_rows(
+  edit self,
+  pixels: [u8],
+  width: Size,
+  first_row: Size,
+  edit sightings: List<Sighting>,
+) {
+  if width < runs_per_code { return }
+
+  @waiting.clear()
+  for from in 0..pixels.size by width {
+    @waiting.push(Stretch { row: first_row + @waiting.size, from, to: from + width })
+  }
+
+  @read_waiting(pixels, Original { pixels, scale: 1 }, edit sightings)
 }

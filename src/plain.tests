@@ -218,27 +218,56 @@ fn is_worth_trying(look: Look, pixels: [u8]) -> Bool {
   }
 }
 
+// Some of a row, in which each pixel stands for `scale` of those that were scanned.
+type Part { pixels: [u8], scanned: [u8], scale: Size }
+
+fn Part.between(self, from: Size, to: Size) -> Part {
+  Part { pixels: @pixels[from..to], scanned: @scanned[from * @scale..to * @scale], scale: @scale }
+}
+
+// Whether no two neighbors, as they were scanned, differ by more than half of the contrast.
+fn Part.is_soft(self) -> Bool {
+  (low, high) = extremes(@scanned, 0, @scanned.size)
+  for x in 1..@scanned.size {
+    (a, b) = (@scanned[x - 1], @scanned[x])
+    if max(a, b) - min(a, b) > (high - low) / 2 { return false }
+  }
+
+  true
+}
+
 // Tries each look until one finds a code. The later looks then get the gaps beside its codes, since
-// a second label may be in other ink.
-fn read_part(pixels: [u8], looks: [Look], edit readings: List<Reading>) {
+// a second label may be in other ink. If none finds one, they all try again at half the size.
+fn read_part(part: Part, looks: [Look], edit readings: List<Reading>) {
+  pixels = part.pixels
   for index, look in looks {
     if not is_worth_trying(look, pixels) { continue }
 
     var codes = codes_in(pixels, look), at: Size = 0
+    if part.scale > 1 {
+      codes.retain(code => code.to - code.from >= smallest_code)
+      codes.retain(code => part.between(code.from, code.to).is_soft())
+    }
+
     if codes.is_empty() { continue }
 
     for code in codes { readings.push(code.reading) }
     codes.sort_by(code => code.from)
     for code in codes {
       if code.from > at {
-        read_gap(pixels[at..code.from], looks[index + 1..], edit readings)
+        read_gap(part.between(at, code.from), looks[index + 1..], edit readings)
       }
 
       at = code.to
     }
 
-    return read_gap(pixels[at..], looks[index + 1..], edit readings)
+    return read_gap(part.between(at, pixels.size), looks[index + 1..], edit readings)
   }
+
+  if pixels.size < 4 * smallest_code { return }
+
+  halved = List.filled_by(pixels.size / 2, x => u8(pixels[2 * x..][..2].sum().ceil_div(2)))
+  read_part(Part { ..part, pixels: halved, scale: 2 * part.scale }, Look.all, edit readings)
 }
 
 fn may_hold_stripes(gap: [u8]) -> Bool {
@@ -252,14 +281,16 @@ fn may_hold_stripes(gap: [u8]) -> Bool {
 }
 
 // Most gaps are just a margin and some glass, which aren't worth more looks.
-fn read_gap(gap: [u8], looks: [Look], edit readings: List<Reading>) {
-  if gap.size >= smallest_code and may_hold_stripes(gap) { read_part(gap, looks, edit readings) }
+fn read_gap(gap: Part, looks: [Look], edit readings: List<Reading>) {
+  if gap.pixels.size >= smallest_code and may_hold_stripes(gap.pixels) {
+    read_part(gap, looks, edit readings)
+  }
 }
 
 // Returns every valid code in the row, whichever way it faces. A bottle that was labeled twice may
 // show two.
 pub fn read_row(row: [u8]) -> List<Reading> {
   var readings = List<Reading>()
-  read_part(row, Look.all, edit readings)
+  read_part(Part { pixels: row, scanned: row, scale: 1 }, Look.all, edit readings)
   readings
 }
