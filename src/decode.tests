@@ -199,6 +199,12 @@ test "ink up to 140 reads, and any that reads shows the spread that black ink wo
   expect spreads.all(spread => (spread - in_black).abs() <= 50)
 }
 
+test "ink that's nearly black shows black's spread, though its edges halve their pixels" {
+  view = Pose { wrap: 10, turn: 5, percent: -18, is_upside_down: false }.view(pitch: 11)
+  black = View { ..view, ink: 0.0, backdrop: 220, blur: 1.98 }
+  expect (spreads_in(0, View { ..black, ink: 2.0 })[0] - spreads_in(0, black)[0]).abs() <= 50
+}
+
 type ReadableInk = Int where 0 <= it <= 140
 
 // The mean of the spreads in eight rows, each with noise of its own. Two of them have to read.

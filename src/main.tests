@@ -304,3 +304,9 @@ test "a noisy close-up in gray ink reads, and conflicts with another lot" with s
     expect report_on([gray, gray]).contains("  270106  1\n")
   })
 }
+
+test "bars that spread by under half a pixel on each side bring the warning" with scenarios {
+  view = View { width: 441, pitch: 4.0, wrap_degrees: 5.0, spread: 0.2, ink: each(25.0, 140.0) }
+  row = drawn(270_106, view)
+  with_tool(() => { expect report_on([row, row]).contains("over the limit") })
+}
