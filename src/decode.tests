@@ -181,14 +181,13 @@ fn spreads_in(lot: Lot, view: View) -> List<Spread> {
   read_row(camera.scan(printed(lot), view)).map(reading => reading.spread)
 }
 
-// Under 8 pixels a module, rounding edges to whole pixels can alone cost one row a twentieth.
-type FinePitch = Int where 8 <= it <= 64
+type AnyPitch = Int where 4 <= it <= 64
 type Ink = Int where 0 <= it <= 220
 
 test "ink up to 140 reads, and any that reads shows the spread that black ink would" (
   lot: Lot,
   pose: Pose,
-  pitch: FinePitch,
+  pitch: AnyPitch,
   ink: Ink,
   softness: Softness,
 ) {
@@ -207,6 +206,26 @@ test "ink that's nearly black shows black's spread, though its edges halve their
 
 type ReadableInk = Int where 0 <= it <= 140
 
+test "a row shows the spread that was printed, wherever its edges fall in their pixels" (
+  lot: Lot,
+  pose: Pose,
+  pitch: AnyPitch,
+  ink: ReadableInk,
+  softness: Softness,
+) {
+  // A pixel takes in at least its own width. One more pixel moves the label by half of one.
+  view = View {
+    ..pose.view(pitch),
+    ink: F64(ink),
+    backdrop: 220,
+    blur: max(blur_of(softness, pitch), 0.5),
+  }
+
+  for width in view.width..=view.width + 1 {
+    expect (spreads_in(lot, View { ..view, width })[0] - 10 * pose.percent).abs() <= 50
+  }
+}
+
 // The mean of the spreads in eight rows, each with noise of its own. Two of them have to read.
 fn spread_through_noise(lot: Lot, view: View, seed: u64) -> Int {
   var rng = random.new(seed), readings = List<Reading>()
@@ -224,7 +243,7 @@ fn spread_through_noise(lot: Lot, view: View, seed: u64) -> Int {
 test "noise hides neither ink up to 140 nor its spread, however soft its edges" (
   lot: Lot,
   pose: Pose,
-  pitch: FinePitch,
+  pitch: AnyPitch,
   ink: ReadableInk,
   softness: Softness,
   seed: u64,
@@ -255,7 +274,7 @@ test "pale ink shows its spread when an edge is nearly a module wide" {
   expect (spreads[0] - 10 * percent).abs() <= 50
 }
 
-data Label { lot: Lot, pose: Pose, pitch: FinePitch, ink: ReadableInk }
+data Label { lot: Lot, pose: Pose, pitch: AnyPitch, ink: ReadableInk }
 type Labels = List<Label> where it.size <= 4
 
 test "each label in a row is read once, whatever the others' inks" (labels: Labels) {
