@@ -1,7 +1,7 @@
 # Notes
 
 ## Open questions
-- Should edges be measured to a fraction of a pixel? They're whole pixels, so under 8 pixels a module, or where all of a label's edges fall halfway across a pixel, rounding can put one row's spread in pale ink more than a twentieth of a module from black ink's. Finer edges would change the spreads that black ink reports.
+None.
 
 ## Rules that must always hold
 1. No code is accepted unless its check symbol is right.

@@ -8,7 +8,7 @@ Reads striped lot codes from scans of curved, oily bottle labels. It counts the 
 
 prints
 
-    lotcode: warning: the bars are spreading: 12.7% on bottles B0153 to B0203
+    lotcode: warning: the bars are spreading: 12.6% on bottles B0153 to B0203
     300 bottles: 296 accepted, 3 unreadable, 1 for inspection
 
     Bottles by lot
@@ -25,12 +25,12 @@ prints
       B0150  reads as 270106 and 270107
 
     Ink spread, as a share of the narrowest bar (limit 10%)
-      B0001 to B0050   2.3%  #
-      B0051 to B0101   5.5%  ###
-      B0102 to B0152   8.7%  ####
-      B0153 to B0203  12.7%  ###### over the limit
-      B0204 to B0253  15.9%  ######## over the limit
-      B0250 to B0299  18.6%  ######### over the limit
+      B0001 to B0050   2.5%  #
+      B0051 to B0101   5.8%  ###
+      B0102 to B0152   9.2%  #####
+      B0153 to B0203  12.6%  ###### over the limit
+      B0204 to B0253  15.8%  ######## over the limit
+      B0250 to B0299  18.8%  ######### over the limit
 
 `read` takes any number of files, or else standard input. `--period N` sets how many bottles each line of the trend averages (50), and `--limit N` the spread to warn above (10%). The warning goes to standard error as soon as its period ends, so a scanner can be piped in as it runs.
 
@@ -58,7 +58,7 @@ A lot has six digits. Widths are in modules, the width of the narrowest bar. In 
 |-|-|-|-|-|-|-|-|-|-|-|-|
 | 1124 | 1142 | 2114 | 1223 | 1241 | 1322 | 4112 | 2312 | 1421 | 4211 | 2411 | 2213 |
 
-Every symbol is 8 modules wide, so each is its own ruler on the curve. It's recognized by the distances between like edges, which spreading ink doesn't change. What's left over in the bars' widths is the spread.
+Every symbol is 8 modules wide, so each is its own ruler on the curve. It's recognized by the distances between like edges, which spreading ink doesn't change. What's left over in the bars' widths is the spread, which allows for where each edge falls between two pixels.
 
 ## What's proved, and what's tested
 Proved:
@@ -74,14 +74,14 @@ There's a gap between the first proof and the others, from a row's runs to its s
 Only tested:
 - Which parts of a row are searched, and in which ways.
 - Finding margins and start patterns, turning runs into symbols in either direction, and measuring the spread. The vector code is compared with a plain reader in src/plain.tests, and the tests use a simulated camera with curve, shade, blur, oil, glare and noise, and with inks and backdrops of any brightness. No real scanner has been tried.
-- Pale ink shows the spread that black ink would, to a twentieth of a module. That's tested for each row from 8 pixels a module up, and on average below that.
+- Without oil, pale ink shows the spread that black ink would, to a twentieth of a module. A clean row shows the spread that was printed, to a twentieth of a module or a quarter of a pixel.
 - Each row of a scan has a number of its own, however wide the scan is and however it arrives.
 - Reading the files, and handing over each scan with its name and its rows' readings. Reading on several cores gives what reading in order does, even if pixels look like headers.
 - A bottle's median spread, which spreads make up each period, printing the warning, the report's text and the exit code.
 
 Damage to two symbols can still fool the check symbol. No row was seen to be misread in a sample of 1.5 million bottles, but with two spots of glare on every code, about 1 row in 100,000 is. A fault that's the same in every readable row would be accepted.
 
-Edges are rounded to whole pixels. At 4 pixels a module, with oil, noise and a steep curve, that loses about 2 good rows in 1,000, and in ink at 140 it puts 7 rows in 100 more than a twentieth from black ink's spread. Bottles and periods average that out, unless every edge falls halfway across a pixel.
+Symbols are read from whole pixels. At 4 pixels a module, with oil, noise and a steep curve, that loses about 2 good rows in 1,000.
 
 ## Speed
 `read` uses every core, and `STET_CORES=1` keeps it to one. To time it on a season of 400,000 bottles, which is 2.6 GB:

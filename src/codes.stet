@@ -19,6 +19,12 @@ pub inline fn Reading.of(message: Message, spread: Spread) -> Reading? {
   Reading { message: proof_only(message), lot: try symbology.lot_of(message), spread }
 }
 
+pub inline fn Reading.widened(self, by: Int) -> Reading {
+  claim result.lot == @lot
+
+  Reading { ..self, spread: @spread + by }
+}
+
 // A place that may hold a code. `at` is the index of the leftmost of its `edges_per_code` edges.
 pub data Candidate { stretch: Size, at: Size, is_backward: Bool }
 

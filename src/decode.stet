@@ -3,6 +3,7 @@
 import masks
 import ./codes { Candidate, Checker, Reading }
 import ./edges { EdgeList, Listed }
+import ./fringe
 import ./runs { Look, Stretch, Survey }
 import ./starts { edges_per_code }
 import ./symbology { runs_per_code }
@@ -114,13 +115,15 @@ inline fn Decoder.read_candidates(edit self, original: Original, edit sightings:
   @found.clear()
   for group in @candidates.chunks(codes.lanes) {
     measures = codes.measure(@list.edges, group)
-    for lane, Candidate { stretch, at, .. } in group {
+    for lane, Candidate { stretch, at, is_backward } in group {
       reading = @checker.reading_in(measures, lane) else continue
       edges = @list.edges[at..at + edges_per_code]
       code = Found { stretch, from: edges[1] >> 1, to: edges[edges_per_code - 2] >> 1 }
       if original.scale > 1 and not original.survives_halving(code) { continue }
 
-      sightings.push(Sighting { row: @trying[stretch].row, reading })
+      place = @trying[stretch]
+      extra = fringe.spread_of(edges, is_backward, @survey.levels_of(place), first: place.from)
+      sightings.push(Sighting { row: place.row, reading: reading.widened(extra) })
       @found.push(code)
     }
   }

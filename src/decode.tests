@@ -222,7 +222,9 @@ test "a row shows the spread that was printed, wherever its edges fall in their 
   }
 
   for width in view.width..=view.width + 1 {
-    expect (spreads_in(lot, View { ..view, width })[0] - 10 * pose.percent).abs() <= 50
+    // Two pixels place the very sharpest edge only to an eighth of one, and a bar has two edges.
+    error = spreads_in(lot, View { ..view, width })[0] - 10 * pose.percent
+    expect error.abs() <= max(50, 250 / pitch)
   }
 }
 

@@ -32,7 +32,7 @@ test "a report has the lots, the unreadable bottles, the conflicts and the trend
     scan_of("g", [42, 42], spread: 0.3),
   ])
 
-  // Widths are whole pixels, so spreads of 0 and 0.3 measure near 0% and 30%, and not exactly.
+  // On a curve, spreads of 0 and 0.3 measure near 0% and 30%, and not exactly.
   stdout = """
     7 bottles: 4 accepted, 2 unreadable, 1 for inspection
 
@@ -48,11 +48,11 @@ test "a report has the lots, the unreadable bottles, the conflicts and the trend
       e  reads as 000042 and 000043
 
     Ink spread, as a share of the narrowest bar (limit 10%)
-      a to b  -0.6%
-      f to g  27.7%  ############## over the limit
+      a to b   0.3%
+      f to g  30.6%  ############### over the limit
 
     """
-  stderr = "lotcode: warning: the bars are spreading: 27.7% on bottles f to g\n"
+  stderr = "lotcode: warning: the bars are spreading: 30.6% on bottles f to g\n"
   with_tool(() => {
     expect run_command("read --period 2", input) == CommandResult { exit_code: 1, stdout, stderr }
   })
@@ -272,7 +272,7 @@ test "pale ink with soft edges brings the warning when it spreads" with scenario
 }
 
 test "clean print in pale ink with soft edges shows no spread" with scenarios {
-  row = softened(flat_label(symbology.message_for(270_106), pitch: 10, ink: 60))
+  row = softened(flat_label(symbology.message_for(270_106), pitch: 10, ink: u8(each(56..=64))))
   with_tool(() => {
     expect read_bottle([row, row]) == CommandResult { stdout: accepted_as(270_106, "0.0%") }
   })

@@ -177,22 +177,46 @@ pub fn read_code(code: [Size]) -> Reading? {
 // A valid code, and the pixels from its first bar to its last.
 type Found { reading: Reading, from: Size, to: Size }
 
-fn read_forward(widths: [Size], edit codes: List<Found>) {
+fn over_halfway(row: [u8], x: Int, look: Look) -> Int {
+  (low, high) = extremes(row, x, if look is :blurred { 62 } else { 12 })
+  row[x] - (low + high).ceil_div(2)
+}
+
+// The spread that whole pixels leave out. The symbols' runs start at pixel `from`.
+fn spread_between_pixels(row: [u8], look: Look, from: Size, widths: [Size]) -> Int {
+  var hundredths = 0, x = from
+  for width in widths {
+    (before, after) = (over_halfway(row, x - 1, look), over_halfway(row, x, look))
+    lean = before + after - (before + after).clamp(-2, 2)
+    if lean != 0 { hundredths -= 50 * lean / ((before - after).abs() - 2) }
+    x += width
+  }
+
+  // There are 18 bars in 72 modules.
+  40 * hundredths / widths.sum()
+}
+
+fn read_forward(row: [u8], look: Look, widths: [Size], edit codes: List<Found>) {
   var counted: Size = 0, from: Size = 0
   for bar in first_bars(widths) {
     reading = read_code(widths[bar..=bar + runs_per_code]) else continue
     from += widths[counted..bar].sum()
     counted = bar
-    codes.push(Found { reading, from, to: from + widths[bar..bar + runs_per_code].sum() })
+    extra = spread_between_pixels(row, look, from, widths[bar..bar + runs_per_code - 1])
+    codes.push(Found {
+      reading: reading.widened(extra),
+      from,
+      to: from + widths[bar..bar + runs_per_code].sum(),
+    })
   }
 }
 
 fn codes_in(pixels: [u8], look: Look) -> List<Found> {
   var widths = widths_in(pixels, look), codes = List<Found>()
-  read_forward(widths, edit codes)
+  read_forward(pixels, look, widths, edit codes)
   forward = codes.size
   widths.reverse()
-  read_forward(widths, edit codes)
+  read_forward(pixels.reversed(), look, widths, edit codes)
   for edit code in codes[forward..] {
     (code.from, code.to) = (pixels.size - code.to, pixels.size - code.from)
   }

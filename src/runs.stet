@@ -181,12 +181,29 @@ type Judgment { below: u64, bold: u64, sharp: u64, dim: u64, soft: u64 }
 
 inline fn Judgment.masks(self) -> (u64, u64, u64, u64, u64) { (@below, @bold, @sharp, @dim, @soft) }
 
+inline fn Extremes.halfway(self) -> Block {
+  claim every k in 0..lanes { result[k] == (@low[k] + @high[k] + 1) / 2 }
+
+  block_of(k => u8((u16(@low[k]) + u16(@high[k]) + 1) >> 1))
+}
+
+// A pixel's level is its brightness, moved so that its window's halfway mark is at this.
+pub const halfway_level: u8 = 128
+
+inline fn write_levels(padded: [u8], at: Size, window: Extremes, edit levels: [u8]) {
+  require at + lanes <= padded.size, lanes <= levels.size
+
+  halfway = window.halfway()
+  block = block_of(k => padded[at + k] -% halfway[k] +% halfway_level)
+  for k in 0..lanes { levels[k] = block[k] }
+}
+
 inline fn below_halfway(pixels: Block, window: Extremes) -> u64 {
   claim every k in 0..lanes {
     has_bit(result, k) == (2 * pixels[k] < window.low[k] + window.high[k])
   }
 
-  halfway = block_of(k => u8((u16(window.low[k]) + u16(window.high[k]) + 1) >> 1))
+  halfway = window.halfway()
   masks.bitmask_x64(k => pixels[k] < halfway[k])
 }
 
@@ -317,8 +334,15 @@ type Judgments {
   claim @bold.size == @below.size and @sharp.size == @below.size and @dim.size == @below.size
   claim @soft.size == @below.size and @blurred.size == @below.size
 
-inline fn Judgments.judge_row(edit self, first: Size, blocks: Size, padded: [u8], faint: u8) {
-  require blocks > 0, padded.size >= (blocks + 2) * lanes
+inline fn Judgments.judge_row(
+  edit self,
+  first: Size,
+  blocks: Size,
+  padded: [u8],
+  faint: u8,
+  edit levels: [u8],
+) {
+  require blocks > 0, padded.size >= (blocks + 2) * lanes, levels.size >= blocks * lanes
   claim first + blocks <= @below.size and @differs_only_in(old self, first, first + blocks)
   claim every b in first..first + blocks { @at(b).is_of(padded, (b - first + 1) * lanes, faint) }
 
@@ -341,12 +365,14 @@ inline fn Judgments.judge_row(edit self, first: Size, blocks: Size, padded: [u8]
     next = slider.advance(padded, at + lanes)
     block = judge(padded, at, strip, window, faint)
     (below[i], bold[i], sharp[i], dim[i], soft[i]) = block.masks()
+    write_levels(padded, at, window, edit levels[i * lanes..])
     (strip, window) = next
   }
 
   last = blocks - 1
   (below[last], bold[last], sharp[last], dim[last], soft[last]) =
     judge(padded, blocks * lanes, strip, window, faint).masks()
+  write_levels(padded, blocks * lanes, window, edit levels[last * lanes..])
 }
 
 // The extremes of the 25 pixels around each of a padded row's, which are the blurred look's strips.
@@ -368,6 +394,7 @@ inline fn WideStrips.judge_row(
   faint: u8,
   edit below: [u64],
   edit passing: [u64],
+  edit levels: [u8],
 ) {
   require passing.size == below.size
   claim every b in 0..below.size {
@@ -395,6 +422,7 @@ inline fn WideStrips.judge_row(
     strip = @at(at)
     window = @at(at - 50).join(@at(at - 25)).join(strip).join(@at(at + 25)).join(@at(at + 50))
     (below[index], passing[index]) = judge_blurred(padded, lanes + at, strip, window, faint)
+    write_levels(padded, lanes + at, window, edit levels[index * lanes..])
   }
 }
 
@@ -409,6 +437,7 @@ pub type Survey {
   wide: WideStrips = WideStrips {},
   pub readonly blocks: Size = 0,
   judged: Judgments = Judgments {},
+  levels: List<u8> = [],
   added: ProofOnly<List<Stretch>> = proof_only([]),
 }
   // Each stretch has blocks of its own.
@@ -479,6 +508,11 @@ pub fn Survey.masks_for(self, look: Look) -> ([u64], [u64]) {
   (@judged.below, passing)
 }
 
+// The levels of a stretch's pixels, for the looks that it's ready for.
+pub fn Survey.levels_of(self, stretch: Stretch) -> [u8] {
+  @levels[stretch.first_block * lanes..][..stretch.to - stretch.from]
+}
+
 fn Judgments.grow_to(edit self, blocks: Size) {
   claim @below.size >= blocks and @differs_only_in(old self, 0, 0)
 
@@ -541,6 +575,7 @@ pub simd fn Survey.add(edit self, pixels: [u8], edit stretches: [Stretch]) {
   spec first = @blocks
   @blocks = pad_all(pixels, edit stretches, @blocks, edit @padded, edit @faint)
   if @judged.below.size < @blocks + spare_blocks { @judged.grow_to(@blocks + spare_blocks) }
+  @levels.grow_to(@blocks * lanes, 0)
 
   var at: Size = 0
   for index, stretch in stretches {
@@ -550,7 +585,13 @@ pub simd fn Survey.add(edit self, pixels: [u8], edit stretches: [Stretch]) {
 
     end = at + (stretch.blocks() + 2) * lanes
     spec was = @judged
-    @judged.judge_row(stretch.first_block, stretch.blocks(), @padded[at..end], @faint[index])
+    @judged.judge_row(
+      stretch.first_block,
+      stretch.blocks(),
+      @padded[at..end],
+      @faint[index],
+      edit @levels[stretch.first_block * lanes..],
+    )
     proof @judged.padding_changes_nothing(pixels, stretch, @padded[at..end])
     prove every i in 0..index { @judged.are_of(pixels, stretches[i]) } by {
       @judged.keeps_other_stretches(
@@ -589,6 +630,7 @@ pub simd fn Survey.blur(edit self, pixels: [u8], stretch: Stretch) {
     faint,
     edit @judged.below[first..][..count],
     edit @judged.blurred[first..][..count],
+    edit @levels[first * lanes..],
   )
   prove every b in first..first + count {
     is_block_of(@judged.below[b], @judged.blurred[b], row, (b - first) * lanes, :blurred)

@@ -16,7 +16,7 @@ expect_line() {
 # The example in README.md.
 "$PROGRAM" sample | read_scans
 expect_line out '300 bottles: 296 accepted, 3 unreadable, 1 for inspection'
-expect_line err 'lotcode: warning: the bars are spreading: 12.7% on bottles B0153 to B0203'
+expect_line err 'lotcode: warning: the bars are spreading: 12.6% on bottles B0153 to B0203'
 
 # In a long run of clean print, only the bottles that the sample spoils are held back.
 "$PROGRAM" sample --bottles 20000 --spread 0 > shift.pgm
