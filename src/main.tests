@@ -310,3 +310,12 @@ test "bars that spread by under half a pixel on each side bring the warning" wit
   row = drawn(270_106, view)
   with_tool(() => { expect report_on([row, row]).contains("over the limit") })
 }
+
+test "a label in deep shade conflicts with a bright one beside it" with scenarios {
+  shaded = drawn(270_106, View { paper: 26.0, ink: 11.0 })
+  both = drawn(270_235, View {}) + shaded
+  with_tool(() => {
+    expect report_on([shaded, shaded]).contains("  270106  1\n")
+    expect report_on([both, both]).contains("B1  reads as 270106 and 270235")
+  })
+}
