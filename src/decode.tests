@@ -289,6 +289,26 @@ test "each label in a row is read once, whatever the others' inks" (labels: Labe
   expect lots_in(row).sorted() == labels.map(label => label.lot).sorted()
 }
 
+type LitLabels = List<(Label, DimPaper, Softness)> where it.size <= 3
+
+test "each label in a row is read once, whatever the light and the focus on each" (
+  labels: LitLabels,
+) {
+  row = labels.flat_map(((label, paper, softness)) => {
+    view = View {
+      ..label.pose.view(label.pitch),
+      paper: F64(paper),
+      ink: 0.45 * F64(paper * label.ink) / 140.0,
+      blur: blur_of(softness, label.pitch),
+    }
+
+    pixels = camera.scan(printed(label.lot), view)
+    if label.pose.is_upside_down { pixels.reversed() } else { pixels }
+  })
+
+  expect lots_in(row).sorted() == labels.map(lit => lit.0.lot).sorted()
+}
+
 test "the smallest label in pale ink is read beside a black one" {
   black = camera.scan(printed(111_111), View {})
   pale =
