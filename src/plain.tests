@@ -298,7 +298,13 @@ fn may_hold_stripes(gap: [u8]) -> Bool {
   var busy = 0
   for at in 0..gap.size by 64 {
     (low, high) = extremes(gap, at + 32, reach: 32)
-    if high - low > 16 { busy += 1 }
+    var near = 0, far = 0
+    for x in min(at, gap.size - 72)..min(at + 64, gap.size - 8) {
+      near += (Int(gap[x]) - gap[x + 1]).abs()
+      far += (Int(gap[x]) - gap[x + 8]).abs()
+    }
+
+    if high - low > if 2 * far > 3 * near { 3 } else { 16 } { busy += 1 }
   }
 
   busy >= 4

@@ -25,6 +25,9 @@ pub type Look =
 const usual_noise: u8 = 16
 const dim_noise: u8 = 3
 
+// How many pixels apart stripes show a change that noise doesn't.
+const several = 8
+
 // Part or all of a row, as offsets in the pixels of several rows. A survey sets `first_block`.
 pub data Stretch { row: Size, from: Size, to: Size, first_block: Size = 0 }
 
@@ -661,8 +664,23 @@ inline fn contrast_in(row: [u8]) -> u8 {
   high - low
 }
 
-// Whether enough of the row has more contrast than noise to hold `size` pixels of stripes.
+// Noise changes as much from one pixel to the next as it does over several, and stripes don't.
+inline fn is_smoother_than_noise(pixels: [u8]) -> Bool {
+  require pixels.size == lanes + several
+
+  var near: u32 = 0, far: u32 = 0
+  for k in 0..lanes {
+    near = near +% u32((i32(pixels[k]) - pixels[k + 1]).abs())
+    far = far +% u32((i32(pixels[k]) - pixels[k + several]).abs())
+  }
+
+  2 * Int(far) > 3 * Int(near)
+}
+
+// Whether enough of the row has more than noise in it to hold `size` pixels of stripes.
 pub simd fn may_hold_stripes(row: [u8], size: Size) -> Bool {
+  require row.size >= lanes + several
+
   var busy = 0
   for at in 0..row.size by lanes {
     // Blocks overlap, so that an edge can't fall between two.
@@ -674,7 +692,8 @@ pub simd fn may_hold_stripes(row: [u8], size: Size) -> Bool {
       return false
     }
 
-    busy += Int(contrast > usual_noise)
+    around = row[min(at, row.size - lanes - several)..][..lanes + several]
+    busy += Int(contrast > usual_noise or (contrast > dim_noise and is_smoother_than_noise(around)))
   }
 
   busy * lanes >= size

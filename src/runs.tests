@@ -1,4 +1,5 @@
 import random
+import ./camera
 import ./edges { EdgeList }
 import ./plain
 
@@ -121,4 +122,11 @@ test "a margin and glass hold no stripes, and wide bars do, wherever they start"
 
   bars = row_of([(64, 140), (64, 220), (64, 140), (64, 220)])
   expect may_hold_stripes(List.filled(each(1..=64), u8(220)) + bars, 256)
+}
+
+test "noisy glass holds no stripes, though dim bars of no more contrast do" (seed: u64) {
+  var glass = List.filled(1000, u8(20)), rng = random.new(seed)
+  camera.add_noise(edit glass, edit rng)
+  expect not may_hold_stripes(glass, 256)
+  expect may_hold_stripes(row_of([(6, 14), (12, 26)]).repeat(15), 256)
 }
