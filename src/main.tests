@@ -319,3 +319,11 @@ test "a label in deep shade conflicts with a bright one beside it" with scenario
     expect report_on([both, both]).contains("B1  reads as 270106 and 270235")
   })
 }
+
+test "a label in shade that starts at another's end bar is a conflict" with scenarios {
+  bright = flat_label(symbology.message_for(270_235), pitch: 6, ink: 20)[..84 * 6]
+  row = concat([bright, drawn(270_106, View { paper: 30.0, ink: 10.0 }), [u8(110); 60]])
+  with_tool(() => {
+    expect report_on([row, row]).contains("B1  reads as 270106 and 270235")
+  })
+}
