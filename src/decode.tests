@@ -309,6 +309,20 @@ test "each label in a row is read once, whatever the light and the focus on each
   expect lots_in(row).sorted() == labels.map(lit => lit.0.lot).sorted()
 }
 
+test "a label reads beside another, wherever the other's far end is lost" (
+  lot: Lot,
+  paper: DimPaper,
+  backdrop: u8,
+  is_upside_down: Bool,
+) {
+  other = camera.scan(printed(999_999 - lot), View { width: 570, wrap_degrees: 1.0 })
+  label = camera.scan(printed(lot), View { paper: F64(paper), ink: 0.45 * F64(paper) })
+  for modules in 78..=95 {
+    row = concat([other[..6 * modules], label, [backdrop; 60]])
+    expect lots_in(if is_upside_down { row.reversed() } else { row }).has(lot)
+  }
+}
+
 test "the smallest label in pale ink is read beside a black one" {
   black = camera.scan(printed(111_111), View {})
   pale =
