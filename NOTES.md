@@ -23,7 +23,7 @@ None.
 - A bottle's spread is the median of the readings in the scan that got it accepted. It joins the trend then, once, and stays even if a later scan conflicts. Other bottles aren't in the trend.
 - A last period that's short reaches back into the one before, so it averages as many bottles as the others, if there are that many.
 - There's a warning for each period that's over the limit when the one before wasn't. Bars that are too thin show as a negative spread, and bring no warning.
-- A margin has to look at least 5 modules wide, measured by the guard beside it.
+- A margin has to look at least 5 modules wide, measured by the guard beside it. The end bar may be of any width.
 - A code is refused if one symbol's bars are each three quarters of a module wider or thinner than the spread of the symbol beside it would make them.
 - Beside a code that was read, a second one in other ink is only looked for if it has 4 pixels a module, and its ink is more than 16 levels darker than its paper, or more than 3 and clear of the noise.
 - From a pipe, a header of over 4 KB may not be acted on until as many bytes again have come, or the input ends.

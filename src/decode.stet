@@ -11,7 +11,7 @@ import ./symbology { runs_per_code }
 // A valid reading, and the row of its scan that it came from.
 pub data Sighting { row: Size, reading: Reading }
 
-// Where a valid code is, from its first bar to its last.
+// Where a valid code's symbols are. Its end bar isn't measured, and may run on over another label.
 type Found { stretch: Size, from: Size, to: Size }
 
 // The pixels that a code takes at 4 to a module, when it wraps as far as it may.
@@ -118,7 +118,8 @@ inline fn Decoder.read_candidates(edit self, original: Original, edit sightings:
     for lane, Candidate { stretch, at, is_backward } in group {
       reading = @checker.reading_in(measures, lane) else continue
       edges = @list.edges[at..at + edges_per_code]
-      code = Found { stretch, from: edges[1] >> 1, to: edges[edges_per_code - 2] >> 1 }
+      (from, to) = starts.symbols_between(edges, is_backward)
+      code = Found { stretch, from, to }
       if original.scale > 1 and not original.survives_halving(code) { continue }
 
       place = @trying[stretch]

@@ -34,13 +34,13 @@ pub inline fn spread_of(edges: [Edge], is_backward: Bool, levels: [u8], first: S
   require edges.size == edges_per_code
 
   // From the left, a backward code has its end bar and a space before any bar that's measured.
-  (symbols, bars) = (edges[1 + Int(is_backward)..], edges[1 + 2 * Int(is_backward)..])
+  bars = edges[1 + 2 * Int(is_backward)..][..edges_measured]
   var total = 0
-  for edge in bars[..edges_measured] {
+  for edge in bars {
     pair = levels.le16((edge >> 1) - first - 1) else panic("an edge is between two pixels")
     total += overhangs[Int(pair)]
   }
 
-  width = (symbols[edges_measured] >> 1) - (symbols[0] >> 1)
-  10 * total * modules_measured / (edges_measured / 2 * width)
+  (from, to) = starts.symbols_between(edges, is_backward)
+  10 * total * modules_measured / (edges_measured / 2 * (to - from))
 }

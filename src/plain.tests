@@ -174,7 +174,7 @@ pub fn read_code(code: [Size]) -> Reading? {
   Reading.of(message, nearest(1000.0 * excess_ink.sum() / F64(bars_measured)))
 }
 
-// A valid code, and the pixels from its first bar to its last.
+// A valid code, and the pixels of its symbols.
 type Found { reading: Reading, from: Size, to: Size }
 
 fn over_halfway(row: [u8], x: Int, look: Look) -> Int {
@@ -202,12 +202,9 @@ fn read_forward(row: [u8], look: Look, widths: [Size], edit codes: List<Found>) 
     reading = read_code(widths[bar..=bar + runs_per_code]) else continue
     from += widths[counted..bar].sum()
     counted = bar
-    extra = spread_between_pixels(row, look, from, widths[bar..bar + runs_per_code - 1])
-    codes.push(Found {
-      reading: reading.widened(extra),
-      from,
-      to: from + widths[bar..bar + runs_per_code].sum(),
-    })
+    symbols = widths[bar..bar + runs_per_code - 1]
+    extra = spread_between_pixels(row, look, from, symbols)
+    codes.push(Found { reading: reading.widened(extra), from, to: from + symbols.sum() })
   }
 }
 

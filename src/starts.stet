@@ -10,6 +10,14 @@ const start = symbology.spans_of(symbology.guard)
 // A code's own edges, and the far end of each margin.
 pub const edges_per_code = runs_per_code + 3
 
+// The offsets at which a code's symbols begin and end, from the left.
+pub inline fn symbols_between(edges: [Edge], is_backward: Bool) -> (Size, Size) {
+  require edges.size == edges_per_code
+
+  first = 1 + Int(is_backward)
+  (edges[first] >> 1, edges[first + runs_per_code - 1] >> 1)
+}
+
 // A margin is measured against the symbol beside it, which the curve has narrowed too.
 inline fn is_margin(light_run: Int, symbol_width: Int) -> Bool {
   light_run * modules_per_symbol >= min_margin * symbol_width
