@@ -327,3 +327,9 @@ test "a label in shade that starts at another's end bar is a conflict" with scen
     expect report_on([row, row]).contains("B1  reads as 270106 and 270235")
   })
 }
+
+test "the smallest label reads at the steepest curve" with scenarios {
+  view = View { width: 440, pitch: 4.0, wrap_degrees: 107.0, turn_degrees: 5.0 * 107.0 / 110.0 }
+  row = drawn(420_000, View { ..view, spread: 0.38, paper: 220.0, ink: 0.0, margin: 10.0 })
+  with_tool(() => { expect report_on([row, row]).contains("  420000  1\n") })
+}
