@@ -150,6 +150,23 @@ test "ink under half as bright as its paper reads at any size, whatever is beyon
   }
 }
 
+// The other tests seldom draw this corner, where rounding matters most.
+test "the smallest labels read at the steepest curves" (seed: u64) {
+  var rng = random.new(seed)
+  for _ in 0..100 {
+    pose = Pose {
+      wrap: rng.between(100, 110),
+      turn: rng.between(-5, 5),
+      percent: rng.between(-20, 40),
+      is_upside_down: rng.chance(0.5),
+    }
+
+    (lot, ink) = (rng.below(1_000_000), F64(rng.below(110)))
+    row = camera.scan(printed(lot), View { ..pose.view(pitch: 4), ink })
+    expect lots_in(if pose.is_upside_down { row.reversed() } else { row }) == [lot]
+  }
+}
+
 type DimPaper = Int where 24 <= it <= 220
 
 test "a label in dim light reads, however bright its backdrop" (
