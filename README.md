@@ -81,7 +81,7 @@ Only tested:
 
 Damage to two symbols can still fool the check symbol. No row was seen to be misread in a sample of 1.5 million bottles, but with two spots of glare on every code, about 1 row in 100,000 is. A fault that's the same in every readable row would be accepted.
 
-Symbols are read from whole pixels. At 4 pixels a module, with oil, noise and a steep curve, that loses about 2 good rows in 1,000.
+At 4 to 6 pixels a module, with oil, noise and a steep curve, about 5 good rows in a million are lost.
 
 ## Speed
 `read` uses every core, and `STET_CORES=1` keeps it to one. To time it on a season of 400,000 bottles, which is 2.6 GB:

@@ -195,6 +195,15 @@ inline fn check_spans(shapes: Shapes, edit faults: Faults) {
   }
 }
 
+inline fn is_far_from_whole(span: F64) -> Bool { (span - (span + 0.5).floor()).abs() > 0.3 }
+
+inline fn check_closeness(shapes: Shapes, edit faults: Faults) {
+  for i in 0..symbols_per_code {
+    refuse(edit faults, k => is_far_from_whole(shapes.leading[i][k]))
+    refuse(edit faults, k => is_far_from_whole(shapes.trailing[i][k]))
+  }
+}
+
 // Returns how many modules more ink each symbol has than was printed.
 inline fn read_symbols(
   shapes: Shapes,
@@ -248,7 +257,8 @@ inline fn spreads_of(excess_ink: BySymbol) -> Lengths {
 // What was measured in each lane, before its check symbol is tested.
 pub type Measures { faults: Faults, messages: [Packed; lanes], spreads: Lengths }
 
-pub simd fn measure(edges: [Edge], candidates: [Candidate]) -> Measures {
+// If the edges `are_fine`, and so not rounded to pixels, the spans have to be closer.
+pub simd fn measure(edges: [Edge], candidates: [Candidate], are_fine: Bool = false) -> Measures {
   require 1 <= candidates.size <= lanes
 
   var faults: Faults = 0, messages = [u64(0); lanes]
@@ -262,7 +272,9 @@ pub simd fn measure(edges: [Edge], candidates: [Candidate]) -> Measures {
     k => margin[k].abs() * modules < F64(symbology.min_margin) * widths[last][k].abs(),
   )
 
-  excess_ink = read_symbols(flatten(positions, widths), edit messages, edit faults)
+  shapes = flatten(positions, widths)
+  if are_fine { check_closeness(shapes, edit faults) }
+  excess_ink = read_symbols(shapes, edit messages, edit faults)
   check_inking(excess_ink, edit faults)
   Measures { faults, messages, spreads: spreads_of(excess_ink) }
 }

@@ -3,7 +3,7 @@
 import masks
 import ./codes { Candidate, Checker, Reading }
 import ./edges { EdgeList, Listed }
-import ./fringe
+import ./fringe { Fringes }
 import ./runs { Look, Stretch, Survey }
 import ./starts { edges_per_code }
 import ./symbology { runs_per_code }
@@ -111,20 +111,33 @@ simd fn Decoder.find_candidates(edit self) {
   }
 }
 
+// Rounding alone can spoil a code that's about as small as they come, so it gets a second try.
+fn read_finely(fringes: Fringes, edit checker: Checker) -> Reading? {
+  (from, to) = starts.symbols_between(fringes.edges, fringes.is_backward)
+  if (to - from - smallest_code).abs() > smallest_code / 4 { return none }
+
+  alone = Candidate { stretch: 0, at: 0, is_backward: fringes.is_backward }
+  checker.reading_in(codes.measure(fringes.finer_edges(), [alone], are_fine: true), 0)
+}
+
 inline fn Decoder.read_candidates(edit self, original: Original, edit sightings: List<Sighting>) {
   @found.clear()
   for group in @candidates.chunks(codes.lanes) {
     measures = codes.measure(@list.edges, group)
     for lane, Candidate { stretch, at, is_backward } in group {
-      reading = @checker.reading_in(measures, lane) else continue
-      edges = @list.edges[at..at + edges_per_code]
+      (place, edges) = (@trying[stretch], @list.edges[at..at + edges_per_code])
+      fringes = Fringes { edges, is_backward, levels: @survey.levels_of(place), first: place.from }
+      reading = if @checker.reading_in(measures, lane) is some(rounded) {
+        rounded.widened(fringes.spread())
+      } else {
+        read_finely(fringes, edit @checker) else continue
+      }
+
       (from, to) = starts.symbols_between(edges, is_backward)
       code = Found { stretch, from, to }
       if original.scale > 1 and not original.survives_halving(code) { continue }
 
-      place = @trying[stretch]
-      extra = fringe.spread_of(edges, is_backward, @survey.levels_of(place), first: place.from)
-      sightings.push(Sighting { row: place.row, reading: reading.widened(extra) })
+      sightings.push(Sighting { row: place.row, reading })
       @found.push(code)
     }
   }

@@ -77,7 +77,8 @@ pub fn first_bars(runs: [Size]) -> List<Size> {
 }
 
 // A symbol as it would look on a flat label: its spans, and its two bars' total width in modules.
-type Shape { spans: Spans, ink: F64 }
+// `error` is the most that a span was rounded by.
+type Shape { spans: Spans, ink: F64, error: F64 }
 
 fn Shape.excess_ink(self, printed: Pattern) -> F64 { @ink - F64(printed[0]) - F64(printed[2]) }
 
@@ -125,8 +126,11 @@ fn flatten(code: [Size], widths: SymbolWidths, index: Size) -> Shape {
   Shape {
     spans: Spans { leading: nearest(second_start), trailing: nearest(second_end - first_end) },
     ink: first_end + second_end - second_start,
+    error: max(rounding_of(second_start), rounding_of(second_end - first_end)),
   }
 }
+
+fn rounding_of(length: F64) -> F64 { (length - length.round()).abs() }
 
 fn nearest(length: F64) -> Int {
   length.round().to_int() else panic("a length inside a symbol is finite")
@@ -142,8 +146,9 @@ fn is_evenly_inked(excess_ink: [F64; symbols_per_code]) -> Bool {
   true
 }
 
-// `code` is a code's runs from its first bar, and then the light run after its end bar.
-pub fn read_code(code: [Size]) -> Reading? {
+// `code` is a code's runs from its first bar, and then the light run after its end bar. A span
+// may be `slack` modules from a whole number.
+pub fn read_code(code: [Size], slack: F64 = 0.5) -> Reading? {
   require code.size == runs_per_code + 1
 
   // A bar of no width is an edge with no partner, so damage has hidden one edge or made one up.
@@ -158,6 +163,8 @@ pub fn read_code(code: [Size]) -> Reading? {
   var message: Message = [0; symbology.message_size], excess_ink = [0.0; symbols_per_code]
   for index in 0..symbols_per_code {
     shape = flatten(code, widths, index)
+    if shape.error > slack { return none }
+
     if index == 0 or index == last {
       if shape.spans != symbology.spans_of(symbology.guard) { return none }
       excess_ink[index] = shape.excess_ink(symbology.guard)
@@ -182,29 +189,40 @@ fn over_halfway(row: [u8], x: Int, look: Look) -> Int {
   row[x] - (low + high).ceil_div(2)
 }
 
-// The spread that whole pixels leave out. The symbols' runs start at pixel `from`.
-fn spread_between_pixels(row: [u8], look: Look, from: Size, widths: [Size]) -> Int {
-  var hundredths = 0, x = from
-  for width in widths {
-    (before, after) = (over_halfway(row, x - 1, look), over_halfway(row, x, look))
-    lean = before + after - (before + after).clamp(-2, 2)
-    if lean != 0 { hundredths -= 50 * lean / ((before - after).abs() - 2) }
-    x += width
+// How many hundredths of a pixel the ink reaches past the edge before pixel x.
+fn overhang(row: [u8], x: Int, look: Look) -> Int {
+  (before, after) = (over_halfway(row, x - 1, look), over_halfway(row, x, look))
+  lean = before + after - (before + after).clamp(-2, 2)
+  if lean == 0 { 0 } else { -50 * lean / ((before - after).abs() - 2) }
+}
+
+// Reads a code whose runs start at pixel `from`, allowing for where its edges are between pixels.
+fn read_between_pixels(row: [u8], look: Look, from: Size, code: [Size]) -> Reading? {
+  if code.has(0) { return none }
+
+  ink = List.filled_by(code.size, edge => overhang(row, from + code[..edge].sum(), look))
+  width = code[..runs_per_code - 1].sum()
+  if read_code(code) is some(reading) {
+    return reading.widened(40 * ink[..36].sum() / width)  // There are 18 bars in 72 modules.
   }
 
-  // There are 18 bars in 72 modules.
-  40 * hundredths / widths.sum()
+  if not (192 <= width <= 320) { return none }
+
+  finer = List.filled_by(code.size, run => {
+    extra = ink[run..].first_items(2).sum()
+    Size(100 * code[run] + if run % 2 == 0 { extra } else { -extra })
+  })
+
+  read_code(finer, slack: 0.3)
 }
 
 fn read_forward(row: [u8], look: Look, widths: [Size], edit codes: List<Found>) {
   var counted: Size = 0, from: Size = 0
   for bar in first_bars(widths) {
-    reading = read_code(widths[bar..=bar + runs_per_code]) else continue
     from += widths[counted..bar].sum()
     counted = bar
-    symbols = widths[bar..bar + runs_per_code - 1]
-    extra = spread_between_pixels(row, look, from, symbols)
-    codes.push(Found { reading: reading.widened(extra), from, to: from + symbols.sum() })
+    reading = read_between_pixels(row, look, from, widths[bar..=bar + runs_per_code]) else continue
+    codes.push(Found { reading, from, to: from + widths[bar..bar + runs_per_code - 1].sum() })
   }
 }
 
