@@ -38,6 +38,34 @@ test "a symbol's bars may be up to three quarters of a module wider or thinner t
   expect read_code(code)?.lot == if extra.abs() < 75 { 270_106 } else { none }
 }
 
+// At 100 pixels a module.
+fn good_edges() -> List<Edge> {
+  printed = [u8(10)] + symbology.modules_for(symbology.message_for(270_106)) + [10]
+  edges_around(printed.map(width => Size(100 * Int(width))))
+}
+
+fn is_read(edges: [Edge], are_fine: Bool = false) -> Bool {
+  var checker = Checker.new()
+  alone = Candidate { stretch: 0, at: 0, is_backward: false }
+  checker.reading_in(measure(edges, [alone], are_fine), 0) is not none
+}
+
+test "a code is refused if any one of its edges goes the wrong way" {
+  var edges = good_edges()
+  expect is_read(edges)
+
+  edges[each(1..edges_per_code - 1)] ^= 1
+  expect not is_read(edges)
+}
+
+test "a span between fine edges has to be within 0.3 of a module" {
+  var edges = good_edges()
+  pixels = each(-31, -29, 29, 31)
+  edges[runs_per_symbol * each(0..symbols_per_code) + each(2..=4)] += 2 * pixels
+  expect is_read(edges)
+  expect is_read(edges, are_fine: true) == (pixels.abs() < 30)
+}
+
 // Small whole numbers often put a span exactly halfway between two widths.
 fn any_code(edit rng: random.Rng) -> List<Size> {
   pitch = rng.between(1, 12)

@@ -74,6 +74,16 @@ fn scan_of(bottle: Str, lots: [Int]) -> List<u8> {
   ])
 }
 
+test "damage at a file's end is reported, though the next file was read ahead whole" {
+  torn = saved("torn", scan_of("a", [7, 7]) + scan_of("b", [7, 7])[..50])
+  expect outcome([torn, saved("next", scan_of("c", [7, 7]))], 300).contains("cut_short")
+}
+
+test "files count in order, though only the later one was read ahead" {
+  inputs = [saved("tall", scan_of("a", [7; 9])), saved("short", scan_of("b", [7, 7]))]
+  expect outcome(inputs, 300).contains("a to a  0.0%\n  b to b")
+}
+
 test "what was read ahead isn't counted if it's of another file, or past the end of this one" {
   io.save("first", scan_of("a", [7, 7]))
   io.save("second", scan_of("b", [8, 8]))

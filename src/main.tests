@@ -155,6 +155,31 @@ test "a report that can't be written gives exit code 3" with scenarios {
   })
 }
 
+test "so does a sample that can't be written" with scenarios {
+  with_tool(() => {
+    process = start_command("sample --bottles 1")
+    process.close_output()
+    expect process.wait_for_exit(1m) == 3
+  })
+}
+
+test "the report gives the limit that was set, and lists bottles as they first came"
+    with scenarios {
+  input = concat([scan_of("a", [7, 7]), scan_of("b", [7, 8]), scan_of("a", [8])])
+  with_tool(() => {
+    stdout = run_command("read --limit 40", input).stdout
+    expect stdout.contains("(limit 40%)")
+    expect stdout.contains("  a  reads as 000007 and 000008\n  b  reads as")
+  })
+}
+
+test "a name can't put control characters in the warning" with scenarios {
+  with_tool(() => {
+    stderr = run_command("read", scan_of("a\u{1b}[8m", [7, 7], spread: 0.3)).stderr
+    expect stderr.contains("spreading") and not stderr.contains("\u{1b}")
+  })
+}
+
 test "a sample reads back as its three lots" with scenarios {
   with_tool(() => {
     process = start_command("sample --bottles 6 --spread 0")

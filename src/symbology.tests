@@ -7,6 +7,11 @@ test lot_of {
   [10, 0, 0, 0, 0, 0, 10] => none
 }
 
+test "the symbols are those in README.md's table" {
+  expect patterns.map(pattern => pattern.map(width => "{width}").join("")).join(" ")
+    == "1124 1142 2114 1223 1241 1322 4112 2312 1421 4211 2411"
+}
+
 test "every symbol is eight modules wide, and is recognized by its spans" {
   value = each(0..11)
   expect patterns[value].sum() == 8
