@@ -1,7 +1,10 @@
 # Notes
 
 ## Open questions
-None.
+- Does pale ink have to read through oil when its edges are soft? With ink at 140 on paper at 220, no glass, and edges up to half a module wide, about 1 oily bottle in 75 is unreadable, and 1 in 10 at the softest and 40 pixels a module. About 1 in 300 shows a spread 5 to 6.5 points from black ink's. Both fall short of rules 8 and 9. The alternative is to estimate each stain and divide it out, which would take more time.
+- Should a scan that's out of focus be refused? Edges a whole module wide still read, but the spread is off: 15% shows as about 11%, and clean print under oil as about 6%. Refusing them would keep the warning honest, and turn those bottles into unreadable ones.
+- Should a code with glare across it count? It does if it passes every check. Two streaks that run down all the rows can then get a bottle accepted in the wrong lot, as they fool about 1 row in 100,000. Refusing such rows would make more bottles unreadable.
+- Should names have a longest length? They have none, and each line of a list is padded to its longest name, so one of 100 KB among 4,000 unreadable bottles makes a report of 400 MB.
 
 ## Rules that must always hold
 1. No code is accepted unless its check symbol is right.
@@ -25,5 +28,6 @@ None.
 - There's a warning for each period that's over the limit when the one before wasn't. Bars that are too thin show as a negative spread, and bring no warning.
 - A margin has to look at least 5 modules wide, measured by the guard beside it. The end bar may be of any width.
 - A code is refused if one symbol's bars are each three quarters of a module wider or thinner than the spread of the symbol beside it would make them.
-- Beside a code that was read, a second one in other ink is only looked for if it has 4 pixels a module, and its ink is more than 16 levels darker than its paper, or more than 3 and clear of the noise.
+- Beside a code that was read, a second one in other ink is only sure to be looked for if it has 4 pixels a module, and its ink is more than 16 levels darker than its paper, or more than 3 and clear of the noise.
+- A large code that's too soft or noisy to read as it is gets tried at smaller sizes, but not if it holds a sudden edge, as from glare.
 - From a pipe, a header of over 4 KB may not be acted on until as many bytes again have come, or the input ends.

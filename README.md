@@ -45,7 +45,7 @@ A scan is a binary PGM picture with a comment that names its bottle. Scans follo
     255
     (8 rows of 640 bytes, in which 0 is black)
 
-Rows have to cross the whole code and its margins. Give the narrowest bar at least 4 pixels where it faces the camera. The code may wrap about 110° around the bottle.
+Rows have to cross the whole code and its margins. Give the narrowest bar at least 4 pixels where it faces the camera. The code may wrap about 110° around the bottle. Focus so that an edge is at most half a module wide, or the spread will be off.
 
 **Ink** has to be under half as bright as its paper to be sure of reading. It then reads from 4 to at least 40 pixels a module, whatever lies beyond the margins, so long as it's several levels darker than the paper and stands clear of the scanner's noise. Paler ink reads up to 140 on paper at 220, though oil may hide it if its edges are soft. Ink that's paler still may be unreadable.
 
@@ -62,7 +62,7 @@ Every symbol is 8 modules wide, so each is its own ruler on the curve. It's reco
 
 ## What's proved, and what's tested
 Proved:
-- **The run widths match a plain scan.** In any row or part of one that's searched, the vector code starts and ends each run at just the pixel where src/plain_scan.stet does, and agrees on whether the row darkens there. That holds for all five ways of looking for edges.
+- **The run widths match a plain scan.** In any row or part of one that's searched, the vector code starts and ends each run at just the pixel where src/plain_scan.stet does, and agrees on whether the row darkens there. That holds for all five ways of looking for edges. Where a wide row is tried again at a smaller size, it's the smaller row's runs that match.
 - **No code is accepted without the right check symbol.** Seven symbols give a lot just if they're six digits and their check symbol. Changing any one symbol of a valid code makes it invalid. Each code's lot comes from the symbols that were measured in it, whatever was read before.
 - **Two rows have to agree.** A bottle is accepted just if two differently numbered rows of one scan read as its lot, and no reading in any of its scans disagrees. It goes for inspection just if two readings disagree, and no later scan clears that.
 - **Each bottle is counted once.** A new name adds one bottle, and a known name adds none. A scan adds its readings to its own bottle and no other. Scans that are packed to pass between cores come back in order, with their names, readings and spreads.
@@ -72,8 +72,8 @@ Proved:
 There's a gap between the first proof and the others, from a row's runs to its symbols and its number. The counting proofs start from each scan as it's handed over, and stop before the report is worded. None rules out a panic or a hang: indexes and arithmetic that the compiler can't prove safe are checked at run time.
 
 Only tested:
-- Which parts of a row are searched, and in which ways.
-- Finding margins and start patterns, turning runs into symbols in either direction, and measuring the spread. The vector code is compared with a plain reader in src/plain.tests, and the tests use a simulated camera with curve, shade, blur, oil, glare and noise, and with inks and backdrops of any brightness. No real scanner has been tried.
+- Which parts of a row are searched, in which ways and at which sizes, and shrinking a row.
+- Finding margins and start patterns, placing edges between pixels, turning runs into symbols in either direction, and measuring the spread. The vector code is compared with a plain reader in src/plain.tests, and the tests use a simulated camera with curve, shade, blur, oil, glare and noise, and with inks and backdrops of any brightness. No real scanner has been tried.
 - Without oil, pale ink shows the spread that black ink would, to a twentieth of a module. A clean row shows the spread that was printed, to a twentieth of a module or a quarter of a pixel.
 - Each row of a scan has a number of its own, however wide the scan is and however it arrives.
 - Reading the files, and handing over each scan with its name and its rows' readings. Reading on several cores gives what reading in order does, even if pixels look like headers.
@@ -81,7 +81,7 @@ Only tested:
 
 Damage to two symbols can still fool the check symbol. No row was seen to be misread in a sample of 1.5 million bottles, but with two spots of glare on every code, about 1 row in 100,000 is. A fault that's the same in every readable row would be accepted.
 
-At 4 to 6 pixels a module, with oil, noise and a steep curve, about 5 good rows in a million are lost.
+At 4 to 6 pixels a module, with oil, noise and a steep curve, about 5 good rows in a million are lost. Oil adds to the spread that's shown: about 2.5 points at 4 pixels a module, and 1 at 8.
 
 ## Speed
 `read` uses every core, and `STET_CORES=1` keeps it to one. To time it on a season of 400,000 bottles, which is 2.6 GB:
@@ -90,6 +90,6 @@ At 4 to 6 pixels a module, with oil, noise and a steep curve, about 5 good rows 
     tmp/season > tmp/season.pgm
     time tmp/lotcode read tmp/season.pgm > /dev/null
 
-On four cores at 2 GHz with AVX-512, with the file in the system's cache, that takes about 0.6 s and 7 MB. With only AVX2 it takes 1 s, and on one core 2 s. Through a pipe it takes 1.5 to 2.1 s, which is about what the pipe takes by itself.
+On four cores at 2 GHz with AVX-512, with the file in the system's cache, that takes about 0.6 s and 7 MB. With only AVX2 it takes 1.1 s, and on one core 2.4 s. Through a pipe it takes 1.5 to 2.1 s, which is about what the pipe takes by itself.
 
 Memory stays that small if the names count up and the lots follow one another. With a random name and lot for each bottle, 400,000 take about 53 MB.
