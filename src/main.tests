@@ -358,3 +358,25 @@ test "the smallest label reads at the steepest curve" with scenarios {
   row = drawn(420_000, View { ..view, spread: 0.38, paper: 220.0, ink: 0.0, margin: 10.0 })
   with_tool(() => { expect report_on([row, row]).contains("  420000  1\n") })
 }
+
+// A scan of these rows, with `comments` in its header.
+fn scan_with(comments: Str, rows: [List<u8>]) -> List<u8> {
+  concat(["P5\n{comments}\n{rows[0].size} {rows.size}\n127\n", rows.join("")])
+}
+
+test "a long header that comes in two parts doesn't hold up the warning" with scenarios {
+  row = flat_label(symbology.message_for(270_106), pitch: 10, ink: 35, extra: 2)
+  scan = scan_with("# {"x".repeat(5000)}\n# bottle B1", [row, row])
+  stderr = "lotcode: warning: the bars are spreading: 20.0% on bottles B1 to B1\n"
+  with_tool(() => {
+    process = start_command("read --period 1")
+    process.type_bytes(scan[..4990])
+    _ = tasks.sleep(1s)
+    process.type_bytes(scan[4990..])
+    expect becomes_true(1s, () => process.stderr() == stderr)
+
+    process.close_input()
+    expect process.wait_for_exit(1m) == 1
+    expect process.stdout() == accepted_as(270_106, "20.0%  ########## over the limit")
+  })
+}
