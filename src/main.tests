@@ -380,3 +380,59 @@ test "a long header that comes in two parts doesn't hold up the warning" with sc
     expect process.stdout() == accepted_as(270_106, "20.0%  ########## over the limit")
   })
 }
+
+// Each doubling is as likely as the next, up to 256 KB.
+fn any_size(edit rng: random.Rng) -> Size { rng.below(1 << rng.between(0, 18)) }
+
+// What a header may hold any amount of, before a number.
+fn any_padding(edit rng: random.Rng) -> Text {
+  size = any_size(edit rng)
+  match rng.below(4) {
+    0 => "#{"x".repeat(size)}\n"
+    1 => "# x\r".repeat(size / 4)
+    2 => " ".repeat(size)
+    else => "0".repeat(size)
+  }
+}
+
+// A few are too large to be held whole.
+fn any_scan(name: Str, row: [u8], edit rng: random.Rng) -> List<u8> {
+  width = if rng.chance(0.03) { 600_000 } else { row.size }
+  var bytes = concat(["\n".repeat(rng.below(3)), "P5\n# bottle {name}\n"])
+  for number in [width, 2, 127] { bytes.extend("{any_padding(edit rng)}{number}\n") }
+  for _ in 0..2 {
+    bytes.extend(row)
+    bytes.grow_by(width - row.size, 110)
+  }
+
+  bytes
+}
+
+test "each warning comes with its scan's last byte, whatever the headers and the pauses" (seed: u64)
+    with scenarios {
+  var rng = random.new(seed), input = List<u8>(), warnings_due = List<Size>(), pauses = List<Size>()
+
+  // Every other bottle has spread, so each of those brings a warning.
+  for index in 0..3 {
+    has_spread = index % 2 == 0
+    row = flat_label(symbology.message_for(7), pitch: 6, ink: 35, extra: 2 * Int(has_spread))
+    start = input.size
+    input.append(any_scan("B{index}", row, edit rng))
+    if has_spread { warnings_due.push(input.size) }
+
+    for _ in 0..rng.below(4) { pauses.push(rng.between(start, input.size)) }
+    pauses.push(input.size + any_size(edit rng) * Int(rng.chance(0.5)))
+  }
+
+  with_tool(() => {
+    process = start_command("read --period 1")
+    var sent: Size = 0
+    for pause in pauses.sorted() {
+      piece = input[sent..].first_items(pause - sent)
+      process.type_bytes(piece)
+      sent += piece.size
+      _ = tasks.sleep(1s)
+      expect process.stderr().count("spreading") == warnings_due.count(end => end <= sent)
+    }
+  })
+}
