@@ -16,6 +16,7 @@
 7. Spreading ink brings a warning while the labels can still be read, whether it's black or pale, and clean print brings none.
 8. An accepted label shows the spread that it would in black ink, to within a twentieth of a module.
 9. Ink up to 140 on paper at 220 reads, if there's no glass in the picture.
+10. A warning never waits for input beyond the scan that ends its period, whatever the header's size and however the bytes were split. Reading takes time in proportion to the input's size.
 
 ## Other rules
 - Two rows only agree within one scan, and one valid row that disagrees with any number of others sends the bottle for inspection.
@@ -30,4 +31,3 @@
 - A code is refused if one symbol's bars are each three quarters of a module wider or thinner than the spread of the symbol beside it would make them.
 - Beside a code that was read, a second one in other ink is only sure to be looked for if it has 4 pixels a module, and its ink is more than 16 levels darker than its paper, or more than 3 and clear of the noise.
 - A large code that's too soft or noisy to read as it is gets tried at smaller sizes, but not if it holds a sudden edge, as from glare.
-- From a pipe, a header of over 4 KB may not be acted on until as many bytes again have come, or the input ends.

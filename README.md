@@ -77,6 +77,7 @@ Only tested:
 - Without oil, pale ink shows the spread that black ink would, to a twentieth of a module. A clean row shows the spread that was printed, to a twentieth of a module or a quarter of a pixel.
 - Each row of a scan has a number of its own, however wide the scan is and however it arrives.
 - Reading the files, and handing over each scan with its name and its rows' readings. Reading on several cores gives what reading in order does, even if pixels look like headers.
+- A warning comes once the last byte of its period's last scan has, however long the headers are and wherever the input pauses.
 - A bottle's median spread, which spreads make up each period, printing the warning, the report's text and the exit code.
 
 Damage to two symbols can still fool the check symbol. No row was seen to be misread in a sample of 1.5 million bottles, but with two spots of glare on every code, about 1 row in 100,000 is. A fault that's the same in every readable row would be accepted.

@@ -29,21 +29,41 @@ pub io.Reader is Source {
   fn skip(edit self, size: Int) { io.Reader.skip(edit self, size) }
 }
 
-// The functions that take `at` move it past what they've read, even if they fail.
-inline fn peek(bytes: [u8], at: Size) -> u8 { bytes.get(at) else fail Problem.cut_short }
+// The bytes that have come so far, as an input that never waits for more.
+type Arrived { bytes: [u8] }
 
-inline fn next_byte(bytes: [u8], edit at: Size) -> u8 {
-  byte = peek(bytes, at)
+Arrived is Source {
+  fn fill(edit self, _size: Int) -> Int { @bytes.size }
+
+  fn buffered(self) -> [u8] { @bytes }
+
+  fn skip(edit self, size: Int) { @bytes = @bytes[size..] }
+}
+
+// Waits for the byte at `at`, and for none after it. So a header is parsed once, as it arrives.
+inline fn peek(edit input: any Source, at: Size) -> u8 {
+  if at >= input.buffered().size and input.fill(at + 1) <= at { fail Problem.cut_short }
+  input.buffered()[at]
+}
+
+// The functions that edit `at` move it past what they've read, even if they fail.
+inline fn next_byte(edit input: any Source, edit at: Size) -> u8 {
+  byte = peek(edit input, at)
   at += 1
   byte
 }
 
-// Reads a comment after its `#`, and keeps the bottle's name if it gives one.
-inline fn read_comment(bytes: [u8], edit at: Size, edit name: Text?) {
-  start = at
-  while peek(bytes, at) is not '\n' | '\r' { at += 1 }
+const line_ends = ascii_set("\n\r")
 
-  given = bytes[start..at].trim().strip_prefix("bottle ") else return
+// Reads a comment after its `#`, and keeps the bottle's name if it gives one.
+inline fn read_comment(edit input: any Source, edit at: Size, edit name: Text?) {
+  start = at
+  while not line_ends.has(peek(edit input, at)) {
+    rest = input.buffered()[at..]
+    at += rest.find_in(line_ends) else rest.size
+  }
+
+  given = input.buffered()[start..at].trim().strip_prefix("bottle ") else return
   if name is not none { fail Problem.two_names }
 
   text = given.trim().utf8() else fail Problem.name_not_utf8
@@ -51,13 +71,13 @@ inline fn read_comment(bytes: [u8], edit at: Size, edit name: Text?) {
 }
 
 // Reads the spaces and comments before a number, and then the number.
-inline fn read_number(bytes: [u8], edit at: Size, edit name: Text?) -> Size {
-  while peek(bytes, at).is_space() or peek(bytes, at) == '#' {
-    if next_byte(bytes, edit at) == '#' { read_comment(bytes, edit at, edit name) }
+inline fn read_number(edit input: any Source, edit at: Size, edit name: Text?) -> Size {
+  while peek(edit input, at).is_space() or peek(edit input, at) == '#' {
+    if next_byte(edit input, edit at) == '#' { read_comment(edit input, edit at, edit name) }
   }
 
   var number: Size = 0
-  while peek(bytes, at).to_digit(10) is some(digit) {
+  while peek(edit input, at).to_digit(10) is some(digit) {
     number = Size.of(number * 10 + digit) else fail Problem.bad_number
     at += 1
   }
@@ -67,18 +87,18 @@ inline fn read_number(bytes: [u8], edit at: Size, edit name: Text?) -> Size {
   number
 }
 
-fn header_at(bytes: [u8], edit at: Size) -> Header {
-  if next_byte(bytes, edit at) != 'P'
-      or next_byte(bytes, edit at) != '5'
-      or peek(bytes, at).is_digit() {
+fn header_at(edit input: any Source, edit at: Size) -> Header {
+  if next_byte(edit input, edit at) != 'P'
+      or next_byte(edit input, edit at) != '5'
+      or peek(edit input, at).is_digit() {
     fail Problem.not_pgm
   }
 
   var name: Text? = none
-  width = read_number(bytes, edit at, edit name)
-  height = read_number(bytes, edit at, edit name)
-  if read_number(bytes, edit at, edit name) > 255 { fail Problem.too_deep }
-  if not next_byte(bytes, edit at).is_space() { fail Problem.bad_number }
+  width = read_number(edit input, edit at, edit name)
+  height = read_number(edit input, edit at, edit name)
+  if read_number(edit input, edit at, edit name) > 255 { fail Problem.too_deep }
+  if not next_byte(edit input, edit at).is_space() { fail Problem.bad_number }
 
   Header { bottle: name else fail Problem.no_name, width, height }
 }
@@ -90,7 +110,8 @@ pub data Picture { header: Header, from: Size, to: Size }
 pub fn picture_in(bytes: [u8], start: Size) -> Picture? {
   var at = start
   while (try bytes.get(at)).is_space() { at += 1 }
-  header = header_at(bytes, edit at) catch _ { return none }
+  var input = Arrived { bytes }
+  header = header_at(edit input, edit at) catch _ { return none }
   size = try header.width.checked_mul(header.height)
   if size > bytes.size - at { return none }
 
@@ -101,30 +122,19 @@ pub fn skip_spaces(edit input: any Source) {
   while input.fill(1) > 0 and input.buffered()[0].is_space() { input.skip(1) }
 }
 
-// A header that isn't all there is parsed again when more has come. Past this size, that waits for
-// twice as much, to keep the time linear.
-const long_header = 4096
-
 // Returns none if there are no more scans.
 pub fn read_header(edit input: any Source) -> Header? {
   skip_spaces(edit input)
   if input.buffered().is_empty() { return none }
 
-  loop {
-    var at: Size = 0
-    header = header_at(input.buffered(), edit at) catch problem {
-      had = input.buffered().size
-      if problem is :cut_short and input.fill(had + if had > long_header { had } else { 1 }) > had {
-        continue
-      }
-
-      input.skip(at)
-      fail problem
-    }
-
+  var at: Size = 0
+  header = header_at(edit input, edit at) catch Problem(problem) {
     input.skip(at)
-    return header
+    fail problem
   }
+
+  input.skip(at)
+  header
 }
 
 // Reads on from anywhere in the input, and returns the offset of what looks like a header. It may
