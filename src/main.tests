@@ -436,3 +436,61 @@ test "each warning comes with its scan's last byte, whatever the headers and the
     }
   })
 }
+
+fn plain_label() -> List<u8> {
+  flat_label(symbology.message_for(270_106), pitch: 4, ink: 35)
+}
+
+fn named(name: Str) -> List<u8> { scan_with("# bottle {name}", [plain_label(), plain_label()]) }
+
+fn refusal_of_name(source: Str, number: Int) -> CommandResult {
+  stderr = "lotcode: {source}: scan {number}: the bottle's name is over 200 bytes\n"
+  CommandResult { exit_code: 2, stderr }
+}
+
+test "a name of over 200 bytes stops the run" with scenarios {
+  with_tool(() => {
+    expect run_command("read", named("B1") + named("{"A".repeat(199)}12"))
+      == refusal_of_name("standard input", 2)
+    expect run_command("read", named("{"é".repeat(100)}1")) == refusal_of_name("standard input", 1)
+  })
+}
+
+test "names of 200 bytes that differ in the last are two bottles" with scenarios {
+  (stem, blank) = ("A".repeat(199), List.filled(380, u8(110)))
+  input = concat([
+    scan_with("# bottle {stem}1", [blank]),
+    scan_with("# bottle {stem}2", [plain_label()]),
+    scan_with("# bottle B3", [blank]),
+  ])
+
+  stdout = """
+    3 bottles: 0 accepted, 3 unreadable, 0 for inspection
+
+    Unreadable bottles
+      {stem}1  no row has a valid code
+      {stem}2  only one row has a valid code
+      {"B3".pad_end(200)}  no row has a valid code
+
+    """
+  with_tool(() => {
+    expect run_command("read", input) == CommandResult { exit_code: 1, stdout }
+  })
+}
+
+test "the spaces at a name's ends don't count toward its limit" with scenarios {
+  (name, spaces) = ("é".repeat(100), " ".repeat(300))
+  stdout = accepted_as(270_106, "0.0%").replace("B1", name)
+  with_tool(() => {
+    expect run_command("read", named(spaces + name + spaces) + named(name))
+      == CommandResult { stdout }
+  })
+}
+
+test "pixels that look like a header with a long name are just pixels" with scenarios {
+  row = concat(["P5\n# bottle {"x".repeat(300)}\n5 1\n127\n", [u8(110); 59]])
+  with_tool(() => {
+    expect read_bottle([plain_label(), row, plain_label()])
+      == CommandResult { stdout: accepted_as(270_106, "0.0%") }
+  })
+}
