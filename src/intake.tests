@@ -79,6 +79,14 @@ test "damage at a file's end is reported, though the next file was read ahead wh
   expect outcome([torn, saved("next", scan_of("c", [7, 7]))], 300).contains("cut_short")
 }
 
+test "a name that's too long is reported, though reading ahead passes over its scan" {
+  (good, before) = (scan_of("a", [7, 7]), each(0..4))
+  long = concat(["P5 #bottle {"x".repeat(201)}\n95 1 255\n", label(7)])
+  input = saved("scans", concat([good.repeat(before), long, good.repeat(each(0, 3))]))
+  text = outcome([input], each(50, 215, 300, 700))
+  expect text.contains("number: {before + 1},") and text.contains("long_name")
+}
+
 test "files count in order, though only the later one was read ahead" {
   inputs = [saved("tall", scan_of("a", [7; 9])), saved("short", scan_of("b", [7, 7]))]
   expect outcome(inputs, 300).contains("a to a  0.0%\n  b to b")

@@ -83,7 +83,7 @@ test "a period over the limit gives exit code 1, though the ink recovers" with s
 }
 
 test "names are compared exactly, apart from spaces at their ends" with scenarios {
-  long = "x".repeat(300)
+  long = "x".repeat(199)
   names = ["a7", "A7", "a07", "a007", "a 7", "a  7", " a7 ", "{long}a", "{long}b", "é", "e\u{301}"]
   input = names.flat_map(name => scan_of(name, [7, 7]))
   with_tool(() => {
@@ -492,5 +492,42 @@ test "pixels that look like a header with a long name are just pixels" with scen
   with_tool(() => {
     expect read_bottle([plain_label(), row, plain_label()])
       == CommandResult { stdout: accepted_as(270_106, "0.0%") }
+  })
+}
+
+// It has exactly `size` bytes, and no space at either end.
+fn any_name(size: Size, edit rng: random.Rng) -> Text {
+  var name = ""
+  while name.size < size {
+    part = ["a", "7", "#", "é", "€", "a  b"][rng.below(6)]
+    if name.size + part.size <= size { name.add(part) }
+  }
+
+  name
+}
+
+test "a name is kept whole up to 200 bytes and refused beyond, from a file or a pipe" (seed: u64)
+    with scenarios {
+  var rng = random.new(seed)
+  size = if rng.chance(0.5) { rng.between(198, 203) } else { 1 + any_size(edit rng) }
+  name = any_name(size, edit rng)
+  padded = " ".repeat(any_size(edit rng)) + name + " \t".repeat(any_size(edit rng))
+  before = rng.below(3)
+  input = concat([
+    named("B1").repeat(before),
+    scan_with("# bottle {padded}", [plain_label()]),
+    named("B2"),
+  ])
+  with_tool(() => {
+    write_file("scans", input)
+    from_file = run_command("read scans")
+    from_pipe = run_command("read", input)
+    if size <= 200 {
+      expect from_file.stdout.contains("\n  {name}  only one row has a valid code\n")
+      expect from_file.exit_code == 1 and from_pipe == from_file
+    } else {
+      expect from_file == refusal_of_name("scans", before + 1)
+      expect from_pipe == refusal_of_name("standard input", before + 1)
+    }
   })
 }

@@ -12,7 +12,10 @@ pub table Problem | message: Str {
   cut_short       | "the input ends in the middle of this scan"
 }
 
-pub data Header { bottle: Text, width: Size, height: Size }
+// A report pads each line of a list to its longest name, so a damaged one could swamp it.
+pub type Name = Text where it.size <= 200
+
+pub data Header { bottle: Name, width: Size, height: Size }
 
 // Buffered input. These work as an io.Reader's do.
 pub trait Source {

@@ -51,3 +51,11 @@ done
 # A scan that's too large to hold counts toward the number of a damaged one after it.
 if { printf 'P5\n# bottle odd\n1 2000000\n255\n'; yes | head -c 2000001; } | "$PROGRAM" read 2> err; then exit 1; fi
 expect_line err 'lotcode: standard input: scan 2: expected a binary PGM picture, which begins with P5'
+
+# A damaged name is refused, and can't swamp the list of unreadable bottles.
+printf 'P5 #bottle %s\n1 1 255 x' $(seq 4000) "$(head -c 100000 /dev/zero | tr '\0' x)" > named.pgm
+code=0
+"$PROGRAM" read named.pgm > out 2> err || code=$?
+[ "$code" = 2 ]
+[ ! -s out ]
+expect_line err "lotcode: named.pgm: scan 4001: the bottle's name is over 200 bytes"
