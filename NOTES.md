@@ -4,7 +4,6 @@
 - Does pale ink have to read through oil when its edges are soft? With ink at 140 on paper at 220, no glass, and edges up to half a module wide, about 1 oily bottle in 75 is unreadable, and 1 in 10 at the softest and 40 pixels a module. About 1 in 300 shows a spread 5 to 6.5 points from black ink's. Both fall short of rules 8 and 9. The alternative is to estimate each stain and divide it out, which would take more time.
 - Should a scan that's out of focus be refused? Edges a whole module wide still read, but the spread is off: 15% shows as about 11%, and clean print under oil as about 6%. Refusing them would keep the warning honest, and turn those bottles into unreadable ones.
 - Should a code with glare across it count? It does if it passes every check. Two streaks that run down all the rows can then get a bottle accepted in the wrong lot, as they fool about 1 row in 100,000. Refusing such rows would make more bottles unreadable.
-- Should names have a longest length? They have none, and each line of a list is padded to its longest name, so one of 100 KB among 4,000 unreadable bottles makes a report of 400 MB.
 
 ## Rules that must always hold
 1. No code is accepted unless its check symbol is right.
@@ -17,6 +16,7 @@
 8. An accepted label shows the spread that it would in black ink, to within a twentieth of a module.
 9. Ink up to 140 on paper at 220 reads, if there's no glass in the picture.
 10. A warning never waits for input beyond the scan that ends its period, whatever the header's size and however the bytes were split. Reading takes time in proportion to the input's size.
+11. A name of up to 200 bytes is kept whole, and a longer one stops the run, whether it comes from a file or a pipe.
 
 ## Other rules
 - Two rows only agree within one scan, and one valid row that disagrees with any number of others sends the bottle for inspection.

@@ -45,6 +45,8 @@ A scan is a binary PGM picture with a comment that names its bottle. Scans follo
     255
     (8 rows of 640 bytes, in which 0 is black)
 
+A name may have at most 200 bytes, not counting the spaces at its ends. A longer one is never shortened: it stops the run, with no report and exit code 2. Other comments may be of any length.
+
 Rows have to cross the whole code and its margins. Give the narrowest bar at least 4 pixels where it faces the camera. The code may wrap about 110° around the bottle. Focus so that an edge is at most half a module wide, or the spread will be off.
 
 **Ink** has to be under half as bright as its paper to be sure of reading. It then reads from 4 to at least 40 pixels a module, whatever lies beyond the margins, so long as it's several levels darker than the paper and stands clear of the scanner's noise. Paler ink reads up to 140 on paper at 220, though oil may hide it if its edges are soft. Ink that's paler still may be unreadable.
@@ -77,6 +79,7 @@ Only tested:
 - Without oil, pale ink shows the spread that black ink would, to a twentieth of a module. A clean row shows the spread that was printed, to a twentieth of a module or a quarter of a pixel.
 - Each row of a scan has a number of its own, however wide the scan is and however it arrives.
 - Reading the files, and handing over each scan with its name and its rows' readings. Reading on several cores gives what reading in order does, even if pixels look like headers.
+- A name of up to 200 bytes is kept whole, and a longer one stops the run, from a file or a pipe.
 - A warning comes once the last byte of its period's last scan has, however long the headers are and wherever the input pauses.
 - A bottle's median spread, which spreads make up each period, printing the warning, the report's text and the exit code.
 

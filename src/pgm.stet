@@ -9,6 +9,7 @@ pub table Problem | message: Str {
   no_name         | "the header has no `# bottle NAME` comment"
   two_names       | "the header names more than one bottle"
   name_not_utf8   | "the bottle's name isn't UTF-8"
+  long_name       | "the bottle's name is over 200 bytes"
   cut_short       | "the input ends in the middle of this scan"
 }
 
@@ -59,7 +60,7 @@ inline fn next_byte(edit input: any Source, edit at: Size) -> u8 {
 const line_ends = ascii_set("\n\r")
 
 // Reads a comment after its `#`, and keeps the bottle's name if it gives one.
-inline fn read_comment(edit input: any Source, edit at: Size, edit name: Text?) {
+inline fn read_comment(edit input: any Source, edit at: Size, edit name: Name?) {
   start = at
   while not line_ends.has(peek(edit input, at)) {
     rest = input.buffered()[at..]
@@ -70,11 +71,11 @@ inline fn read_comment(edit input: any Source, edit at: Size, edit name: Text?) 
   if name is not none { fail Problem.two_names }
 
   text = given.trim().utf8() else fail Problem.name_not_utf8
-  name = text
+  name = Name.of(text) else fail Problem.long_name
 }
 
 // Reads the spaces and comments before a number, and then the number.
-inline fn read_number(edit input: any Source, edit at: Size, edit name: Text?) -> Size {
+inline fn read_number(edit input: any Source, edit at: Size, edit name: Name?) -> Size {
   while peek(edit input, at).is_space() or peek(edit input, at) == '#' {
     if next_byte(edit input, edit at) == '#' { read_comment(edit input, edit at, edit name) }
   }
@@ -97,7 +98,7 @@ fn header_at(edit input: any Source, edit at: Size) -> Header {
     fail Problem.not_pgm
   }
 
-  var name: Text? = none
+  var name: Name? = none
   width = read_number(edit input, edit at, edit name)
   height = read_number(edit input, edit at, edit name)
   if read_number(edit input, edit at, edit name) > 255 { fail Problem.too_deep }
