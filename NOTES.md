@@ -1,7 +1,7 @@
 # Notes
 
 ## Open questions
-- Does pale ink have to read through oil when its edges are soft? With ink at 140 on paper at 220, no glass, and edges up to half a module wide, about 1 oily bottle in 75 is unreadable, and 1 in 10 at the softest and 40 pixels a module. About 1 in 300 shows a spread 5 to 6.5 points from black ink's. Both fall short of rules 8 and 9. The alternative is to estimate each stain and divide it out, which would take more time.
+- Must ink that's under half as bright as its paper meet rules 6, 8 and 9 in a close-up with both oil and the softest edges? It doesn't quite, and the exception for pale ink doesn't cover it. With edges half a module wide, ink at 109 on paper at 220 leaves about 1 oily bottle in 200 unreadable at 40 pixels a module, and 1 in 2,500 at 20. Ink at 100 leaves 1 in 1,000 at 40, and ink at 90 none of 8,000. At 30 pixels, with ink from 80 to 109, up to 1 in 2,000 shows a spread 5 to 6.2 points from black ink's. None of this was seen with edges up to a third of a module. Mending it would change some reports and take more time. The alternative is to ask for that sharper focus in close-ups.
 - Should a scan that's out of focus be refused? Edges a whole module wide still read, but the spread is off: 15% shows as about 11%, and clean print under oil as about 6%. Refusing them would keep the warning honest, and turn those bottles into unreadable ones.
 - Should a code with glare across it count? It does if it passes every check. Two streaks that run down all the rows can then get a bottle accepted in the wrong lot, as they fool about 1 row in 100,000. Refusing such rows would make more bottles unreadable.
 
@@ -13,8 +13,8 @@
 5. The run widths are the ones that a plain scan, pixel by pixel, would find.
 6. A good label reads as its own lot, in either direction and around the bottle's curve, however dark the glass beside it. If its ink is under half as bright as its paper, that holds from 4 to at least 40 pixels a module, whatever lies beyond its margins.
 7. Spreading ink brings a warning while the labels can still be read, whether it's black or pale, and clean print brings none.
-8. An accepted label shows the spread that it would in black ink, to within a twentieth of a module.
-9. Ink up to 140 on paper at 220 reads, if there's no glass in the picture.
+8. An accepted label shows the spread that it would in black ink, to within a twentieth of a module. This leaves out just ink that's half as bright as its paper or more, with both oil and soft edges. An edge is soft if it's wider than a quarter of a module, or than 4 pixels.
+9. Ink up to 140 on paper at 220 reads, if there's no glass in the picture. This leaves out the same case as rule 8, and no other.
 10. A warning never waits for input beyond the scan that ends its period, whatever the header's size and however the bytes were split. Reading takes time in proportion to the input's size.
 11. A name of up to 200 bytes is kept whole, and a longer one stops the run, whether it comes from a file or a pipe.
 

@@ -272,6 +272,25 @@ test "noise hides neither ink up to 140 nor its spread, however soft its edges" 
   expect (in_pale - spread_through_noise(lot, black, seed)).abs() <= 50
 }
 
+// README.md calls an edge soft if it's wider than a quarter of a module, or than 4 pixels.
+test "oil hides neither ink up to 140 nor its spread, unless its edges are soft" (
+  lot: Lot,
+  pose: Pose,
+  pitch: AnyPitch,
+  ink: ReadableInk,
+  seed: u64,
+) {
+  for edge in [1.0, min(F64(pitch) / 4.0, 4.0)] {
+    black = View { ..pose.view(pitch), ink: 0.0, backdrop: 220, blur: edge / 2.0 }
+    in_black = pose.read(lot, black, seed).map(reading => reading.spread)
+    readings = pose.read(lot, View { ..black, ink: F64(ink) }, seed)
+    expect readings.size >= 2 and readings.all(reading => reading.lot == lot)
+
+    in_pale = readings.map(reading => reading.spread)
+    expect (in_pale.sum() / in_pale.size - in_black.sum() / in_black.size).abs() <= 50
+  }
+}
+
 test "small labels in pale ink show their spread, on average" {
   view = Pose { wrap: 100, turn: 0, percent: each(0, 30), is_upside_down: false }.view(each(4..8))
   ink = each(100.0, 120.0, 140.0)
