@@ -2,8 +2,6 @@
 
 ## Open questions
 - Must ink that's under half as bright as its paper meet rules 6, 8 and 9 in a close-up with both oil and the softest edges? It doesn't quite, and the exception for pale ink doesn't cover it. With edges half a module wide, ink at 109 on paper at 220 leaves about 1 oily bottle in 200 unreadable at 40 pixels a module, and 1 in 2,500 at 20. Ink at 100 leaves 1 in 1,000 at 40, and ink at 90 none of 8,000. At 30 pixels, with ink from 80 to 109, up to 1 in 2,000 shows a spread 5 to 6.2 points from black ink's. None of this was seen with edges up to a third of a module. Mending it would change some reports and take more time. The alternative is to ask for that sharper focus in close-ups.
-- Should a scan that's out of focus be refused? Edges a whole module wide still read, but the spread is off: 15% shows as about 11%, and clean print under oil as about 6%. Refusing them would keep the warning honest, and turn those bottles into unreadable ones.
-- Should a code with glare across it count? It does if it passes every check. Two streaks that run down all the rows can then get a bottle accepted in the wrong lot, as they fool about 1 row in 100,000. Refusing such rows would make more bottles unreadable.
 
 ## Rules that must always hold
 1. No code is accepted unless its check symbol is right.
@@ -12,7 +10,7 @@
 4. Each bottle is counted once, however often it is scanned.
 5. The run widths are the ones that a plain scan, pixel by pixel, would find.
 6. A good label reads as its own lot, in either direction and around the bottle's curve, however dark the glass beside it. If its ink is under half as bright as its paper, that holds from 4 to at least 40 pixels a module, whatever lies beyond its margins.
-7. Spreading ink brings a warning while the labels can still be read, whether it's black or pale, and clean print brings none.
+7. Spreading ink brings a warning while the labels can still be read, whether it's black or pale, and clean print brings none. That holds if the focus keeps each edge at most half a module wide.
 8. An accepted label shows the spread that it would in black ink, to within a twentieth of a module. This leaves out just ink that's half as bright as its paper or more, with both oil and soft edges. An edge is soft if it's wider than a quarter of a module, or than 4 pixels.
 9. Ink up to 140 on paper at 220 reads, if there's no glass in the picture. This leaves out the same case as rule 8, and no other.
 10. A warning never waits for input beyond the scan that ends its period, whatever the header's size and however the bytes were split. Reading takes time in proportion to the input's size.
@@ -30,4 +28,5 @@
 - A margin has to look at least 5 modules wide, measured by the guard beside it. The end bar may be of any width.
 - A code is refused if one symbol's bars are each three quarters of a module wider or thinner than the spread of the symbol beside it would make them.
 - Beside a code that was read, a second one in other ink is only sure to be looked for if it has 4 pixels a module, and its ink is more than 16 levels darker than its paper, or more than 3 and clear of the noise.
+- A scan that's out of focus isn't refused. With edges a whole module wide it still reads, but 15% spread shows as about 11%, and clean print under oil as about 6%.
 - A large code that's too soft or noisy to read as it is gets tried at smaller sizes, but not if it holds a sudden edge, as from glare.

@@ -53,6 +53,8 @@ Rows have to cross the whole code and its margins. Give the narrowest bar at lea
 
 **Pale ink needs sharp edges to read through oil.** Ink is pale if it's half as bright as its paper or more. An edge is soft if it takes more than a quarter of a module, or more than 4 pixels, to go from paper to ink. With pale ink, oil and soft edges together, a bottle may be unreadable, or its spread may be off. At worst, with ink at 140 and edges half a module wide, about 1 oily bottle in 500 is unreadable at 8 pixels a module, 1 in 50 at 20, and 1 in 7 at 40. Up to about 1 in 300 shows a spread 5 to 9 points from black ink's. Darker ink falls a little short too, in an oily close-up whose edges are over a third of a module wide: up to 1 bottle in 200 is unreadable, and 1 in 2,000 is 5 to 6 points off.
 
+**Light the label so that at most one streak of glare crosses the code.** A code with glare across it counts if it passes every check, and two streaks can get a bottle accepted in the wrong lot.
+
 **Brightness has to be in proportion to light,** so turn off the camera's gamma curve. A scan doesn't tell its gamma, and the curve hides spread: at gamma 2.2, 20% shows as about 8%.
 
 ## The code
@@ -85,7 +87,7 @@ Only tested:
 - A warning comes once the last byte of its period's last scan has, however long the headers are and wherever the input pauses.
 - A bottle's median spread, which spreads make up each period, printing the warning, the report's text and the exit code.
 
-Damage to two symbols can still fool the check symbol. No row was seen to be misread in a sample of 1.5 million bottles, but with two spots of glare on every code, about 1 row in 100,000 is. A fault that's the same in every readable row would be accepted.
+Damage to two symbols can still fool the check symbol. No row was seen to be misread in a sample of 1.5 million bottles, but a fault that's the same in every readable row would be accepted. Glare can be such a fault. It was measured with white streaks, from 2 pixels to 3 modules wide, down every row of curved labels at 4 to 9 pixels a module. With two streaks, 221 of 5,000,000 bottles were accepted in the wrong lot, or about 1 in 23,000. With one streak, none of 5,000,000 was.
 
 At 4 to 6 pixels a module, with oil, noise and a steep curve, about 5 good rows in a million are lost. Oil adds to the spread that's shown: about 2.5 points at 4 pixels a module, and 1 at 8.
 
