@@ -51,7 +51,7 @@ Rows have to cross the whole code and its margins. Give the narrowest bar at lea
 
 **Ink** has to be under half as bright as its paper to be sure of reading. It then reads from 4 to at least 40 pixels a module, whatever lies beyond the margins, so long as it's several levels darker than the paper and stands clear of the scanner's noise. Paler ink reads up to 140 on paper at 220. Ink that's paler still may be unreadable.
 
-**Pale ink needs sharp edges to read through oil.** Ink is pale if it's half as bright as its paper or more. An edge is soft if it takes more than a quarter of a module, or more than 4 pixels, to go from paper to ink. With pale ink, oil and soft edges together, a bottle may be unreadable, or its spread may be off. At worst, with ink at 140 and edges half a module wide, about 1 oily bottle in 500 is unreadable at 8 pixels a module, 1 in 50 at 20, and 1 in 7 at 40. Up to about 1 in 300 shows a spread 5 to 9 points from black ink's. Darker ink falls a little short too, in an oily close-up whose edges are over a third of a module wide: up to 1 bottle in 200 is unreadable, and 1 in 2,000 is 5 to 6 points off.
+**Pale ink needs sharp edges to read through oil.** Ink is pale if it's half as bright as its paper or more. An edge is soft if it takes more than a quarter of a module, or more than 4 pixels, to go from paper to ink. With pale ink, oil and soft edges together, a bottle may be unreadable, or its spread may be off. For example, with ink at 140 and edges half a module wide, about 1 oily bottle in 500 is unreadable at 8 pixels a module, 1 in 50 at 20, and 1 in 7 at 40. Up to about 1 in 300 shows a spread 5 to 9 points from black ink's. Darker ink falls a little short too, in an oily close-up whose edges are over a third of a module wide: up to 1 bottle in 200 is unreadable, and 1 in 2,000 is 5 to 6 points off.
 
 **Light the label so that at most one streak of glare crosses the code.** A code with glare across it counts if it passes every check, and two streaks can get a bottle accepted in the wrong lot.
 
