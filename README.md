@@ -51,7 +51,9 @@ Rows have to cross the whole code and its margins. Give the narrowest bar at lea
 
 **Ink** has to be under half as bright as its paper to be sure of reading. It then reads from 4 to at least 40 pixels a module, whatever lies beyond the margins, so long as it's several levels darker than the paper and stands clear of the scanner's noise. Paler ink reads up to 140 on paper at 220. Ink that's paler still may be unreadable.
 
-**Pale ink needs sharp edges to read through oil.** Ink is pale if it's half as bright as its paper or more. An edge is soft if it takes more than a quarter of a module, or more than 4 pixels, to go from paper to ink. With pale ink, oil and soft edges together, a bottle may be unreadable, or its spread may be off. For example, with ink at 140 and edges half a module wide, about 1 oily bottle in 500 is unreadable at 8 pixels a module, 1 in 50 at 20, and 1 in 7 at 40. Up to about 1 in 300 shows a spread 5 to 9 points from black ink's. Darker ink falls a little short too, in an oily close-up whose edges are over a third of a module wide: up to 1 bottle in 200 is unreadable, and 1 in 2,000 is 5 to 6 points off.
+**Pale ink needs sharp edges to read through oil.** Ink is pale if it's half as bright as its paper or more. An edge is soft if it takes more than a quarter of a module, or more than 4 pixels, to go from paper to ink. With pale ink, oil and soft edges together, a bottle may be unreadable, or its spread may be off. For example, with ink at 140 and edges half a module wide, about 1 oily bottle in 500 is unreadable at 8 pixels a module, 1 in 50 at 20, and 1 in 7 at 40. Up to about 1 in 300 shows a spread 5 to 9 points from black ink's.
+
+**Oily close-ups need a sharper focus, whatever the ink.** Keep each edge within a third of a module, or 4 pixels if that's more. An oily scan whose edges are wider than both isn't sure to read, or to show the spread that black ink would. With dark ink and edges half a module wide, up to 1 bottle in 200 is unreadable, and 1 in 2,000 is 5 to 6 points off.
 
 **Light the label so that at most one streak of glare crosses the code.** A code with glare across it counts if it passes every check, and two streaks can get a bottle accepted in the wrong lot.
 
@@ -80,7 +82,7 @@ There's a gap between the first proof and the others, from a row's runs to its s
 Only tested:
 - Which parts of a row are searched, in which ways and at which sizes, and shrinking a row.
 - Finding margins and start patterns, placing edges between pixels, turning runs into symbols in either direction, and measuring the spread. The vector code is compared with a plain reader in src/plain.tests, and the tests use a simulated camera with curve, shade, blur, oil, glare and noise, and with inks and backdrops of any brightness. No real scanner has been tried.
-- Unless there are both oil and soft edges, pale ink up to 140 reads and shows the spread that black ink would, to a twentieth of a module. A clean row shows the spread that was printed, to a twentieth of a module or a quarter of a pixel.
+- Unless there are both oil and soft edges, pale ink up to 140 reads and shows the spread that black ink would, to a twentieth of a module. Under oil, dark ink does so with edges up to a third of a module or 4 pixels. A clean row shows the spread that was printed, to a twentieth of a module or a quarter of a pixel.
 - Each row of a scan has a number of its own, however wide the scan is and however it arrives.
 - Reading the files, and handing over each scan with its name and its rows' readings. Reading on several cores gives what reading in order does, even if pixels look like headers.
 - A name of up to 200 bytes is kept whole, and a longer one stops the run, from a file or a pipe.

@@ -113,10 +113,13 @@ fn Pose.view(self, pitch: Int) -> View {
   }
 }
 
-// The readings in four rows across one oil stain, each with noise of its own.
-fn Pose.read(self, lot: Lot, view: View, seed: u64) -> List<Reading> {
+// The readings in four rows, each with noise of its own. Any oil is one stain across them all.
+fn Pose.read(self, lot: Lot, view: View, seed: u64, is_oily: Bool = true) -> List<Reading> {
   var label = camera.scan(printed(lot), view), rng = random.new(seed), readings = List<Reading>()
-  camera.add_oil(edit label, center: rng.below(label.size), radius: rng.between(60, 200))
+  if is_oily {
+    camera.add_oil(edit label, center: rng.below(label.size), radius: rng.between(60, 200))
+  }
+
   for _ in 0..4 {
     var row = copy label
     camera.add_noise(edit row, edit rng)
@@ -135,6 +138,9 @@ type Softness = Int where 10 <= it <= 50
 
 fn blur_of(softness: Softness, pitch: Int) -> F64 { F64(softness * pitch) / 200.0 }
 
+// Under oil, an edge may be a third of a module wide, or 4 pixels if that's more.
+fn most_blur_under_oil(pitch: Int) -> F64 { max(F64(pitch) / 3.0, 4.0) / 2.0 }
+
 test "ink under half as bright as its paper reads at any size, whatever is beyond the margins" (
   lot: Lot,
   pose: Pose,
@@ -144,8 +150,11 @@ test "ink under half as bright as its paper reads at any size, whatever is beyon
   backdrop: u8,
   seed: u64,
 ) {
-  for blur in [1.0, blur_of(softness, pitch)] {
-    readings = pose.read(lot, View { ..pose.view(pitch), ink: F64(ink), backdrop, blur }, seed)
+  drawn = blur_of(softness, pitch)
+  under_oil = min(drawn, most_blur_under_oil(pitch))
+  for (blur, is_oily) in [(1.0, true), (under_oil, true), (drawn, false)] {
+    view = View { ..pose.view(pitch), ink: F64(ink), backdrop, blur }
+    readings = pose.read(lot, view, seed, is_oily)
     expect readings.size >= 2 and readings.all(reading => reading.lot == lot)
   }
 }
@@ -289,6 +298,21 @@ test "oil hides neither ink up to 140 nor its spread, unless its edges are soft"
     in_pale = readings.map(reading => reading.spread)
     expect (in_pale.sum() / in_pale.size - in_black.sum() / in_black.size).abs() <= 50
   }
+}
+
+test "oil doesn't hide dark ink's spread, at the softest edges that are allowed under it" (
+  lot: Lot,
+  pose: Pose,
+  pitch: Pitch,
+  ink: DarkInk,
+  seed: u64,
+) {
+  blur = min(blur_of(50, pitch), most_blur_under_oil(pitch))
+  black = View { ..pose.view(pitch), ink: 0.0, backdrop: 220, blur }
+  in_black = pose.read(lot, black, seed).map(reading => reading.spread)
+  in_gray = pose.read(lot, View { ..black, ink: F64(ink) }, seed).map(reading => reading.spread)
+  expect in_black.size >= 2 and in_gray.size >= 2
+  expect (in_gray.sum() / in_gray.size - in_black.sum() / in_black.size).abs() <= 50
 }
 
 test "small labels in pale ink show their spread, on average" {
