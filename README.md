@@ -34,6 +34,8 @@ prints
 
 `read` takes any number of files, or else standard input. `--period N` sets how many bottles each line of the trend averages (50), and `--limit N` the spread to warn above (10%). The warning goes to standard error as soon as its period ends, so a scanner can be piped in as it runs.
 
+`--lot 270106` names a lot that's being bottled, as exactly six digits, and may be repeated. A bottle that would be accepted in any other lot is *in a wrong lot* instead. The report counts those in its first line, and lists them just before the trend. Unreadable bottles, conflicts and the trend don't depend on `--lot`. Without it, every lot is expected.
+
 It exits with 0 if all is well, 1 if a bottle wasn't accepted or the ink passed the limit, 2 for bad options or input, and 3 if the output couldn't be written.
 
 ## Scans

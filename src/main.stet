@@ -2,9 +2,11 @@
 import cli
 import io
 import system
+import ./expected { Expected }
 import ./intake { BadScan }
 import ./report
 import ./sample
+import ./symbology { Lot }
 import ./totals { Totals }
 import ./trend
 
@@ -20,19 +22,33 @@ type Command =
 
 data ReadOptions {
   files: List<cli.File>,
+  lots: List<NamedLot>,           // a lot that's being bottled; without any, every lot is expected
   period: trend.PeriodSize = 50,  // how many bottles to average the spread over
   limit: trend.Percent = 10,      // warn above this spread, in percent of the narrowest bar
 }
 
+type NamedLot { lot: Lot }
+
+NamedLot is Shown {
+  fn text(self) -> Text { symbology.lot_text(@lot) }
+}
+
+NamedLot is FromText {
+  misfit = "must be exactly six digits"
+
+  fn read(text: Str) -> NamedLot? { NamedLot { lot: try symbology.parse_lot(text) } }
+}
+
 Command is cli.Cli
-ReadOptions is cli.Cli { files as "FILE" }
+ReadOptions is cli.Cli { files as "FILE", lots as "--lot LOT" }
 
 fn report_error(exit_code: u8, message: Str) -> u8 {
   io.report(exit_code, "lotcode: {system.unquoted_line(message)}")
 }
 
 fn run_read(options: ReadOptions) -> u8 {
-  found = intake.read(options.files, Totals.new(options.period, options.limit)) catch e {
+  expected = Expected { named: Set.of(options.lots.map(each => each.lot)) }
+  found = intake.read(options.files, Totals.new(options.period, options.limit, expected)) catch e {
     return report_error(bad_input, match e {
       BadScan(bad) => "{bad.source}: scan {bad.number}: {bad.problem.message}"
       io.Error(failure) => "{failure.unquoted()}"
@@ -44,7 +60,7 @@ fn run_read(options: ReadOptions) -> u8 {
     return report_error(output_lost, "the report is incomplete: {e}")
   }
 
-  has_rejects = counts.unreadable + counts.for_inspection > 0
+  has_rejects = counts.unreadable + counts.for_inspection + counts.in_wrong_lot > 0
   has_spread = found.ink.periods.any(period => period.is_over_limit)
   if has_rejects or has_spread { needs_attention } else { all_well }
 }

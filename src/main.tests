@@ -531,3 +531,79 @@ test "a name is kept whole up to 200 bytes and refused beyond, from a file or a 
     }
   })
 }
+
+// A scan of flat labels, with a row for each lot, and a blank row for each none.
+fn flat_scan(name: Str, lots: [Lot?]) -> List<u8> {
+  rows = lots.map(shown => {
+    lot = shown else return List.filled(380, u8(110))
+    flat_label(symbology.message_for(lot), pitch: 4, ink: 35)
+  })
+
+  scan_with("# bottle {name}", rows)
+}
+
+test "bottles in a wrong lot are listed as they first came, and counted in no lot" with scenarios {
+  input = concat([
+    flat_scan("B1", [270_106, 270_106]),
+    flat_scan("B20", [270_107]),
+    flat_scan("B3", [270_107, 270_107]),
+    flat_scan("B4", [31, 31]),
+    flat_scan("B5", [270_107, 270_106]),
+    flat_scan("B6", [270_107]),
+    flat_scan("B20", [270_107, 270_107]),
+  ])
+
+  stdout = """
+    6 bottles: 2 accepted, 1 unreadable, 1 for inspection, 2 in a wrong lot
+
+    Bottles by lot
+      000031  1
+      270106  1
+
+    Unreadable bottles
+      B6  only one row has a valid code
+
+    Bottles for inspection
+      B5  reads as 270106 and 270107
+
+    Bottles in a wrong lot
+      B20  reads as 270107
+      B3   reads as 270107
+
+    Ink spread, as a share of the narrowest bar (limit 10%)
+      B1 to B20  0.0%
+
+    """
+  with_tool(() => {
+    expect run_command("read --lot 270106 --lot 000031", input)
+      == CommandResult { exit_code: 1, stdout }
+  })
+}
+
+test "wrong lots are counted though there are none, and one is enough for exit code 1"
+    with scenarios {
+  stdout = accepted_as(270_106, "0.0%").replace("inspection", "inspection, 0 in a wrong lot")
+  with_tool(() => {
+    expect run_command("read --lot 270106", named("B1")) == CommandResult { stdout }
+    expect run_command("read --lot 270106 --lot 270106", named("B1")) == CommandResult { stdout }
+    expect run_command("read --lot 270107", named("B1")).exit_code == 1
+  })
+}
+
+test "the trend and its warnings don't depend on the lots that are expected" with scenarios {
+  input = scan_of("a", [7, 7]) + scan_of("b", [8, 8], spread: 0.3)
+  with_tool(() => {
+    plain = run_command("read --period 1", input)
+    with_lot = run_command("read --period 1 --lot {each("000007", "000008", "000009")}", input)
+    expect with_lot.stderr == plain.stderr and plain.stderr.contains("spreading")
+    expect with_lot.stdout.cut_text("Ink spread").1 == plain.stdout.cut_text("Ink spread").1
+  })
+}
+
+test "a lot has to be exactly six digits" with scenarios {
+  lot = each("", "27010", "0270106", "+27010", "-00000", "27_010", "27010a", "0x2701", "٢٧٠")
+  with_tool(() => {
+    result = run_command("read --lot 270106 --lot={lot}", named("B1"))
+    expect result.exit_code == 2 and result.stdout == "" and result.stderr.contains("--lot")
+  })
+}

@@ -2,7 +2,7 @@
 import printf
 import unicode { Align }
 import ./names { Names }
-import ./symbology { Lot }
+import ./symbology { lot_text }
 import ./tally { Counts, Tally }
 import ./trend { Period, Trend }
 
@@ -64,8 +64,6 @@ fn write_section<T, E>(
   write(text)
 }
 
-fn lot_text(lot: Lot) -> Text { lot.zero_pad(symbology.digit_count) }
-
 // The numbers of the unreadable bottles, and of those for inspection.
 fn rejects(seen: Tally) -> (List<Size>, List<Size>) {
   claim every number: Size {
@@ -99,8 +97,25 @@ fn rejects(seen: Tally) -> (List<Size>, List<Size>) {
   (unreadable.sorted(), for_inspection.sorted())
 }
 
+// The numbers of the bottles in a wrong lot.
+fn in_wrong_lot(seen: Tally) -> List<Size> {
+  claim every number: Size {
+    result.has(number)
+      == (seen.verdicts().get(number) is some(:accepted(lot)) and not seen.expected.has(lot))
+  }
+
+  var numbers = List<Size>()
+  for number in 0..seen.names.size() {
+    if seen.expected.outcome(seen.record_of(number).verdict()) is :wrong_lot {
+      numbers.push(number)
+    }
+  }
+
+  numbers
+}
+
 fn reject_row(seen: Tally, number: Size) -> Row {
-  record = seen.exceptions[number]
+  record = seen.record_of(number)
   reason: Text = match record.verdict() {
     :no_valid_row => "no row has a valid code"
     :one_valid_row => "only one row has a valid code"
@@ -125,10 +140,16 @@ fn period_row(period: Period, names: Names) -> Row {
 
 pub fn write_all<E>(seen: Tally, counts: Counts, ink: Trend, write: fn(Str) fails E) fails E {
   accepted = counts.by_lot.values().sum()
+  wrong_lots = if seen.expected.named.is_empty() {
+    ""
+  } else {
+    ", {counts.in_wrong_lot.with_commas()} in a wrong lot"
+  }
+
   write(
     "{seen.names.size().with_noun("bottle", "bottles")}: {accepted.with_commas()} accepted, "
       + "{counts.unreadable.with_commas()} unreadable, "
-      + "{counts.for_inspection.with_commas()} for inspection\n"
+      + "{counts.for_inspection.with_commas()} for inspection{wrong_lots}\n"
   )
 
   lots = counts.by_lot.keys().sorted()
@@ -143,6 +164,17 @@ pub fn write_all<E>(seen: Tally, counts: Counts, ink: Trend, write: fn(Str) fail
   (unreadable, for_inspection) = rejects(seen)
   write_section("Unreadable bottles", unreadable, :left, n => reject_row(seen, n), write)
   write_section("Bottles for inspection", for_inspection, :left, n => reject_row(seen, n), write)
+
+  // Finding these takes a look at every bottle.
+  if counts.in_wrong_lot > 0 {
+    write_section(
+      "Bottles in a wrong lot",
+      in_wrong_lot(seen),
+      :left,
+      n => reject_row(seen, n),
+      write,
+    )
+  }
 
   title = "Ink spread, as a share of the narrowest bar (limit {ink.limit}%)"
   write_section(title, ink.periods, :right, period => period_row(period, seen.names), write)

@@ -17,6 +17,15 @@ pub const min_margin = 5
 
 pub type Lot = Int where 0 <= it <= 999_999
 
+pub fn lot_text(lot: Lot) -> Text { lot.zero_pad(digit_count) }
+
+// Returns none unless it's exactly six digits.
+pub fn parse_lot(text: Str) -> Lot? {
+  if text.size != digit_count { return none }
+
+  Lot.of(try text.parse_digits(10))
+}
+
 // What a symbol stands for. Only a check symbol can be 10.
 pub type Value = Int where 0 <= it <= 10
 

@@ -31,3 +31,5 @@ test "a code has 37 runs in 75 modules" (lot: Lot) {
   modules = modules_for(message_for(lot))
   expect modules.size == 37 and modules.sum() == 75
 }
+
+test "any lot reads back from its text" (lot: Lot) { expect parse_lot(lot_text(lot)) == lot }

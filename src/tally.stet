@@ -1,5 +1,6 @@
 // Keeps one record for each bottle's name, and counts the bottles by their verdicts.
 import ./bottle { Bottle, History, Verdict, verdict_on }
+import ./expected { Expected }
 import ./names { Names }
 import ./symbology { Lot }
 
@@ -8,7 +9,9 @@ type Batch { first: Size, lot: Lot }
 
 // Most bottles are accepted at once, as the same lot as the one before, and take no room of their
 // own. The others are in `exceptions`, by their numbers, which overrides the batches.
+// Records go by the readings alone. The expected lots only matter when they're counted or judged.
 pub type Tally {
+  pub readonly expected: Expected,
   pub readonly names: Names = Names.new(),
   batches: List<Batch> = [],
   pub readonly exceptions: Map<Size, Bottle> = Map(),
@@ -43,12 +46,17 @@ pub spec fn Tally.history_of(self, name: Text) -> History {
   if @names.all().find(name) is some(number) { @histories[number] } else { [] }
 }
 
-pub data Counts { by_lot: Map<Lot, Int> = Map(), unreadable: Int = 0, for_inspection: Int = 0 }
+pub data Counts {
+  by_lot: Map<Lot, Int> = Map(),
+  unreadable: Int = 0,
+  for_inspection: Int = 0,
+  in_wrong_lot: Int = 0,
+}
 
-pub fn Tally.new() -> Tally {
-  claim result.names.all().is_empty()
+pub fn Tally.new(take expected: Expected = Expected {}) -> Tally {
+  claim result.names.all().is_empty() and identical(result.expected, expected)
 
-  Tally {}
+  Tally { expected }
 }
 
 fn Tally.batch_of(self, number: Size) -> Size? {
@@ -58,6 +66,16 @@ fn Tally.batch_of(self, number: Size) -> Size? {
   }
 
   Size.of(@batches.partition_point(batch => batch.first <= number) - 1)
+}
+
+pub fn Tally.record_of(self, number: Size) -> Bottle {
+  require number < @names.size()
+  claim identical(result.history, @histories[number])
+
+  if @exceptions.get(number) is some(record) { return record }
+
+  batch = @batch_of(number) else panic("a bottle that's no exception is in a batch")
+  Bottle.accepted_as(@batches[batch].lot, proof_only(@histories[number]))
 }
 
 fn Tally.add_bottle(edit self, name: Str, shown: Bottle) -> Size? {
@@ -94,8 +112,7 @@ inline fn Tally.add_to_bottle(edit self, number: Size, shown: Bottle) -> Bool {
     return not was_accepted and record.verdict() is :accepted(_)
   }
 
-  batch = @batch_of(number) else panic("a bottle that's no exception is in a batch")
-  var record = Bottle.accepted_as(@batches[batch].lot, proof_only(was))
+  var record = @record_of(number)
   record.add(shown)
   @histories = proof_only(@histories.with_item_at(number, record.history))
   if record.verdict() is :conflict { @exceptions[number] = record }
@@ -128,26 +145,35 @@ pub fn Tally.add_scan(edit self, name: Str, shown: Bottle) -> Size? {
 // The verdict that each bottle's readings call for, by its number.
 pub spec fn Tally.verdicts(self) -> List<Verdict> { @histories.map(history => verdict_on(history)) }
 
+spec fn Counts.total(self) -> Int {
+  @by_lot.values().sum() + @unreadable + @for_inspection + @in_wrong_lot
+}
+
 // These are the counts of all the verdicts but those that are `left`.
-spec fn Counts.lack_only(self, all: [Verdict], left: [Verdict?]) -> Bool {
-  @by_lot.values().sum() + @unreadable + @for_inspection + left.count(each => each is not none)
-      == all.size
+spec fn Counts.lack_only(self, all: [Verdict], left: [Verdict?], expected: Expected) -> Bool {
+  @total() + left.count(each => each is not none) == all.size
+    and @in_wrong_lot + left.count(each => each is some(:accepted(lot)) and not expected.has(lot))
+      == all.count(each => each is :accepted(lot) and not expected.has(lot))
     and @for_inspection + left.count(each => each is some(:conflict))
       == all.count(each => each is :conflict)
     and @unreadable + left.count(each => each is some(:no_valid_row | :one_valid_row))
       == all.count(each => each is :no_valid_row | :one_valid_row)
-    and (every _, count in @by_lot { count > 0 })
+    and (every lot, count in @by_lot { count > 0 and expected.has(lot) })
     and every lot: Lot {
-      (@by_lot.get(lot) else 0) + left.count(each => each == some(:accepted(lot)))
-        == all.count(each => each == :accepted(lot))
+      if expected.has(lot) {
+        (@by_lot.get(lot) else 0) + left.count(each => each == some(:accepted(lot)))
+          == all.count(each => each == :accepted(lot))
+      }
     }
 }
 
-proof fn all_of_one_lot(batch: [Verdict?], lot: Lot) {
+proof fn all_of_one_lot(batch: [Verdict?], lot: Lot, expected: Expected) {
   require batch.all(each => each is none or each == some(:accepted(lot)))
 
   claim batch.count(each => each is some(:conflict)) == 0
   claim batch.count(each => each is some(:no_valid_row | :one_valid_row)) == 0
+  claim batch.count(each => each is some(:accepted(its)) and not expected.has(its))
+    == if expected.has(lot) { 0 } else { batch.count(each => each is not none) }
   claim every other: Lot {
     batch.count(each => each == some(:accepted(other)))
       == if other == lot { batch.count(each => each is not none) } else { 0 }
@@ -159,14 +185,24 @@ spec fn Tally.start_of(self, batch: Int) -> Int {
   if 0 <= batch < @batches.size { @batches[batch].first } else { @histories.size }
 }
 
+fn Counts.add_to_lot(edit self, lot: Lot, bottles: Int, expected: Expected) {
+  if expected.has(lot) {
+    @by_lot.get_or_insert(lot, 0) += bottles
+  } else {
+    @in_wrong_lot += bottles
+  }
+}
+
 pub fn Tally.counts(self) -> Counts {
   // Each bottle is counted once, under the verdict that its readings call for.
-  claim result.by_lot.values().sum() + result.unreadable + result.for_inspection
-    == @names.all().size
+  claim result.total() == @names.all().size
   claim every lot: Lot {
-    (result.by_lot.get(lot) else 0) == @verdicts().count(each => each == :accepted(lot))
+    (result.by_lot.get(lot) else 0)
+      == if @expected.has(lot) { @verdicts().count(each => each == :accepted(lot)) } else { 0 }
   }
 
+  claim result.in_wrong_lot
+    == @verdicts().count(each => each is :accepted(lot) and not @expected.has(lot))
   claim result.unreadable == @verdicts().count(each => each is :no_valid_row | :one_valid_row)
   claim result.for_inspection == @verdicts().count(each => each is :conflict)
 
@@ -191,7 +227,7 @@ pub fn Tally.counts(self) -> Counts {
       left[n] == if @exceptions.has(n) and not _rest.has(n) { none } else { some(verdict) }
     }
 
-    invariant counts.lack_only(all, left)
+    invariant counts.lack_only(all, left, @expected)
     invariant every i, size in sizes {
       size == left[@start_of(i)..@start_of(i + 1)].count(each => each is not none)
     }
@@ -200,7 +236,7 @@ pub fn Tally.counts(self) -> Counts {
     spec left = left.with_item_at(number, none)
     if @batch_of(number) is some(batch) { sizes[batch] -= 1 }
     match record.verdict() {
-      :accepted(lot) => counts.by_lot.increment(lot)
+      :accepted(lot) => counts.add_to_lot(lot, 1, @expected)
       :no_valid_row | :one_valid_row => counts.unreadable += 1
       :conflict => counts.for_inspection += 1
     }
@@ -208,13 +244,13 @@ pub fn Tally.counts(self) -> Counts {
 
   prove left[..@start_of(0)].all(each => each is none)
   for index, batch in @batches {
-    invariant counts.lack_only(all, left[@start_of(index)..])
+    invariant counts.lack_only(all, left[@start_of(index)..], @expected)
 
     spec own = left[@start_of(index)..@start_of(index + 1)]
-    proof all_of_one_lot(own, batch.lot)
+    proof all_of_one_lot(own, batch.lot, @expected)
     prove sizes[index] == own.count(each => each is not none)
     prove left[@start_of(index)..] == own + left[@start_of(index + 1)..]
-    if sizes[index] > 0 { counts.by_lot.get_or_insert(batch.lot, 0) += sizes[index] }
+    if sizes[index] > 0 { counts.add_to_lot(batch.lot, sizes[index], @expected) }
   }
 
   counts

@@ -2,6 +2,7 @@
 import io
 import ./bottle { Bottle, History }
 import ./codes { Spread }
+import ./expected { Expected }
 import ./report
 import ./scans { Scan, Scans }
 import ./tally { Tally }
@@ -16,15 +17,19 @@ pub type Totals { pub readonly seen: Tally, pub readonly ink: Trend }
     number < @seen.histories.size and bottle.confirms(@seen.histories[number])
   }
 
-  // Every accepted bottle is in it.
+  // Every accepted bottle is in it, and so is every bottle in a wrong lot.
   claim every number, history in @seen.histories {
     if bottle.verdict_on(history) is :accepted(_) { @ink.joined.has(number) }
   }
 
-pub fn Totals.new(period_size: PeriodSize, limit: Percent) -> Totals {
+pub fn Totals.new(
+  period_size: PeriodSize,
+  limit: Percent,
+  take expected: Expected = Expected {},
+) -> Totals {
   claim result.seen.names.all().is_empty()
 
-  Totals { seen: Tally.new(), ink: Trend.new(period_size, limit) }
+  Totals { seen: Tally.new(expected), ink: Trend.new(period_size, limit) }
 }
 
 fn Totals.warn_of(self, onset: Period?) {
