@@ -94,6 +94,12 @@ pub type Bottle { shown: Lots, is_confirmed: Bool, pub readonly history: ProofOn
   claim every lot: Lot { @shown.has(lot) == has_read(@history, lot) }
   claim @is_confirmed == confirms(@history)
 
+pub fn Bottle.unscanned() -> Bottle {
+  claim result.history.is_empty()
+
+  Bottle { shown: Lots {}, is_confirmed: false, history: proof_only([]) }
+}
+
 // Two rows only confirm each other within a scan, or a scan that came twice would confirm itself.
 pub fn Bottle.of(scan: [Sighting]) -> Bottle {
   claim identical(result.history, [scan])

@@ -3,6 +3,7 @@ import cli
 import io
 import system
 import ./expected { Expected }
+import ./gate { LineLost }
 import ./intake { BadScan }
 import ./report
 import ./sample
@@ -18,6 +19,7 @@ const output_lost: u8 = 3
 // Reads lot codes from scans of bottle labels, and warns when their bars begin to spread.
 type Command =
   | read(ReadOptions)    // count the bottles in these files, or in standard input
+  | gate(ReadOptions)    // say what to do with the bottle after each scan
   | sample(sample.Line)  // write scans of a simulated line to standard output
 
 data ReadOptions {
@@ -46,18 +48,24 @@ fn report_error(exit_code: u8, message: Str) -> u8 {
   io.report(exit_code, "lotcode: {system.unquoted_line(message)}")
 }
 
-fn run_read(options: ReadOptions) -> u8 {
+// With a gate, its lines take the report's place.
+fn run_scans(options: ReadOptions, has_gate: Bool) -> u8 {
   expected = Expected { named: Set.of(options.lots.map(each => each.lot)) }
-  found = intake.read(options.files, Totals.new(options.period, options.limit, expected)) catch e {
-    return report_error(bad_input, match e {
-      BadScan(bad) => "{bad.source}: scan {bad.number}: {bad.problem.message}"
-      io.Error(failure) => "{failure.unquoted()}"
-    })
+  totals = Totals.new(options.period, options.limit, expected, has_gate)
+  found = intake.read(options.files, totals) catch e {
+    return match e {
+      BadScan(bad) =>
+        report_error(bad_input, "{bad.source}: scan {bad.number}: {bad.problem.message}")
+      io.Error(failure) => report_error(bad_input, failure.unquoted())
+      LineLost(lost) => report_error(output_lost, "the gate's lines are incomplete: {lost.cause}")
+    }
   }
 
   counts = found.seen.counts()
-  report.write_all(found.seen, counts, found.ink, text => io.write_stdout(text)) catch e {
-    return report_error(output_lost, "the report is incomplete: {e}")
+  if not has_gate {
+    report.write_all(found.seen, counts, found.ink, text => io.write_stdout(text)) catch e {
+      return report_error(output_lost, "the report is incomplete: {e}")
+    }
   }
 
   has_rejects = counts.unreadable + counts.for_inspection + counts.in_wrong_lot > 0
@@ -76,7 +84,8 @@ fn run_sample(line: sample.Line) -> u8 {
 fn main() -> u8 {
   command = cli.read<Command>("lotcode") catch e { return cli.report(e) }
   match command {
-    :read(options) => run_read(options)
+    :read(options) => run_scans(options, has_gate: false)
+    :gate(options) => run_scans(options, has_gate: true)
     :sample(line) => run_sample(line)
   }
 }

@@ -603,7 +603,89 @@ test "the trend and its warnings don't depend on the lots that are expected" wit
 test "a lot has to be exactly six digits" with scenarios {
   lot = each("", "27010", "0270106", "+27010", "-00000", "27_010", "27010a", "0x2701", "٢٧٠")
   with_tool(() => {
-    result = run_command("read --lot 270106 --lot={lot}", named("B1"))
+    result = run_command("{each("read", "gate")} --lot 270106 --lot={lot}", named("B1"))
     expect result.exit_code == 2 and result.stdout == "" and result.stderr.contains("--lot")
+  })
+}
+
+test "the gate judges each bottle on all of its scans so far" with scenarios {
+  input = concat([
+    flat_scan("B1", [270_106, 270_106]),
+    flat_scan("B2", [none]),
+    flat_scan("B3", [270_107, 270_107]),
+    flat_scan("B1", [none]),
+    flat_scan("B4", [270_107]),
+    flat_scan("B2", [270_106, 270_106]),
+    flat_scan("B1", [31]),
+    flat_scan("B1", [270_106, 270_106]),
+    flat_scan("B3", [270_106]),
+    flat_scan("B4", [270_107]),
+    flat_scan("B10", [31, 31]),
+  ])
+
+  stdout = """
+    pass accepted 270106 B1
+    reject unreadable - B2
+    reject wrong-lot 270107 B3
+    pass accepted 270106 B1
+    reject unreadable - B4
+    pass accepted 270106 B2
+    recall inspection 000031,270106 B1
+    reject inspection 000031,270106 B1
+    reject inspection 270106,270107 B3
+    reject unreadable - B4
+    reject wrong-lot 000031 B10
+
+    """
+  with_tool(() => {
+    write_file("scans", input)
+    expect run_command("gate --lot 270106", input) == CommandResult { exit_code: 1, stdout }
+    expect run_command("gate --lot 270106 scans") == CommandResult { exit_code: 1, stdout }
+  })
+}
+
+test "the gate gives a name byte for byte" with scenarios {
+  name =
+    each("a  b\tc", "\u{feff}é\u{1b}[8m\u{0}", "e\u{301}\u{a0}", "stop", "B007", "x".repeat(200))
+  with_tool(() => {
+    expect run_command("gate", named(" {name} "))
+      == CommandResult { stdout: "pass accepted 270106 {name}\n" }
+  })
+}
+
+test "bad input stops the gate, after a line for each whole scan" with scenarios {
+  whole = named("B1") + flat_scan("B2", [none])
+  torn = whole + flat_scan("B3", [270_106, 270_106, 270_106])
+  stdout = "pass accepted 270106 B1\nreject unreadable - B2\n"
+  with_tool(() => {
+    stderr = "lotcode: standard input: scan 3: the input ends in the middle of this scan\n"
+    expect run_command("gate", torn[..torn.size - 1])
+      == CommandResult { exit_code: 2, stdout, stderr }
+
+    write_file("whole", whole)
+    expect run_command("gate whole x whole")
+      == CommandResult { exit_code: 2, stdout, stderr: "lotcode: x: no such file or folder\n" }
+  })
+}
+
+test "the gate warns of spread, even in a wrong lot" with scenarios {
+  row = flat_label(symbology.message_for(270_107), pitch: 10, ink: 35, extra: 2)
+  input = scan_with("# bottle B1", [row, row])
+  stderr = "lotcode: warning: the bars are spreading: 20.0% on bottles B1 to B1\n"
+  with_tool(() => {
+    expect run_command("gate --lot 270106 --period 1", input)
+      == CommandResult { exit_code: 1, stdout: "reject wrong-lot 270107 B1\n", stderr }
+    expect run_command("gate", input)
+      == CommandResult { exit_code: 1, stdout: "pass accepted 270107 B1\n", stderr }
+  })
+}
+
+test "a line that can't be written ends the gate, though its input is still open" with scenarios {
+  with_tool(() => {
+    process = start_command("gate")
+    process.close_output()
+    process.type_bytes(named("B1"))
+    expect process.wait_for_exit(1m) == 3
+    expect process.stderr().starts_with("lotcode: the gate's lines are incomplete: ")
   })
 }

@@ -78,6 +78,12 @@ pub fn Tally.record_of(self, number: Size) -> Bottle {
   Bottle.accepted_as(@batches[batch].lot, proof_only(@histories[number]))
 }
 
+pub fn Tally.record_under(self, name: Str) -> Bottle {
+  claim identical(result.history, @history_of(name))
+
+  @record_of(@names.number_of(name) else return Bottle.unscanned())
+}
+
 fn Tally.add_bottle(edit self, name: Str, shown: Bottle) -> Size? {
   proved require not @names.all().has(name)
   claim @names.all() == (old @names).all() + [name]

@@ -1,14 +1,16 @@
-// Adds each scan to the tally, and each bottle to the trend as it's accepted.
+// Adds each scan to the tally, and each bottle to the trend as it's accepted. If there's a
+// gate, each scan gets its line here too, however it was read.
 import io
 import ./bottle { Bottle, History }
 import ./codes { Spread }
 import ./expected { Expected }
+import ./gate
 import ./report
 import ./scans { Scan, Scans }
 import ./tally { Tally }
 import ./trend { Percent, Period, PeriodSize, Trend }
 
-pub type Totals { pub readonly seen: Tally, pub readonly ink: Trend }
+pub type Totals { pub readonly seen: Tally, pub readonly ink: Trend, has_gate: Bool }
   // No bottle is in the trend twice, or without two rows that confirmed it.
   claim every later in 0..@ink.joined.size {
     every earlier in 0..later { @ink.joined[earlier] != @ink.joined[later] }
@@ -26,10 +28,11 @@ pub fn Totals.new(
   period_size: PeriodSize,
   limit: Percent,
   take expected: Expected = Expected {},
+  has_gate: Bool = false,
 ) -> Totals {
   claim result.seen.names.all().is_empty()
 
-  Totals { seen: Tally.new(expected), ink: Trend.new(period_size, limit) }
+  Totals { seen: Tally.new(expected), ink: Trend.new(period_size, limit), has_gate }
 }
 
 fn Totals.warn_of(self, onset: Period?) {
@@ -51,9 +54,13 @@ pub fn Totals.add(edit self, name: Str, shown: Bottle, spread: Spread?) {
   }
 
   proof bottle.later_scans_undo_nothing(@seen.history_of(name), shown.history)
-  number = @seen.add_scan(name, shown) else return
-  onset = @ink.add(number, spread else panic("a scan needs readings to be accepted"))
-  @warn_of(onset)
+  line = if @has_gate { gate.line_for(@seen, name, shown) } else { none }
+  if @seen.add_scan(name, shown) is some(number) {
+    onset = @ink.add(number, spread else panic("a scan needs readings to be accepted"))
+    @warn_of(onset)
+  }
+
+  if line is some(due) { due.write(name) }
 }
 
 spec fn history_in(all: [Scan], name: Text) -> History {
