@@ -7,8 +7,16 @@ import ./tally { Tally }
 
 pub type Action = pass | reject | recall
 
-// What the gate says of a bottle, going by all of its scans so far.
-pub data Line { action: Action, outcome: Outcome, lots: List<Lot> }
+// What the gate says of a bottle, going by all of its scans so far, and whether `stop` follows.
+pub data Line { action: Action, outcome: Outcome, lots: List<Lot>, stops: Bool }
+
+pub type StopAfter = Int where it >= 1
+
+// `held` has the bottles that have had a `reject` or a `recall` since the last `pass`. It's only
+// kept if there's a count to stop at.
+pub type Gate { stop_after: StopAfter?, held: Set<Text> = Set() }
+
+pub fn Gate.new(stop_after: StopAfter?) -> Gate { Gate { stop_after } }
 
 // Unlike a plain io.Error, this isn't the input's fault.
 pub data LineLost { cause: io.Error }
@@ -20,20 +28,34 @@ table action_for(before: Outcome, now: Outcome) -> Action {
   _         | _         => :reject
 }
 
+// Returns whether this is the action that stops the line.
+fn Gate.count(edit self, name: Str, action: Action) -> Bool {
+  limit = @stop_after else return false
+  if action is :pass {
+    // Clearing it would keep a long run's table, to be wiped again at each later `pass`.
+    @held = Set()
+    return false
+  }
+
+  @held.add(name) and @held.size == limit
+}
+
 // The line for a scan that hasn't been added to `seen` yet.
-pub fn line_for(seen: Tally, name: Str, shown: Bottle) -> Line {
+pub fn Gate.line_for(edit self, seen: Tally, name: Str, shown: Bottle) -> Line {
   var record = seen.record_under(name)
   before = seen.expected.outcome(record.verdict())
   record.add(shown)
   outcome = seen.expected.outcome(record.verdict())
   lots: List<Lot> = if outcome is :unreadable { [] } else { record.lots().sorted() }
-  Line { action: action_for(before, outcome), outcome, lots }
+  action = action_for(before, outcome)
+  Line { action, outcome, lots, stops: @count(name, action) }
 }
 
 // A machine will match the name, so it isn't made safe to show.
 pub fn Line.write(self, name: Str) {
   lots: Text = if @lots.is_empty() { "-" } else { @lots.map(lot_text).join(",") }
-  io.write_stdout("{@action.name} {@outcome.word} {lots} {name}\n") catch cause {
+  stop = if @stops { "stop\n" } else { "" }
+  io.write_stdout("{@action.name} {@outcome.word} {lots} {name}\n{stop}") catch cause {
     fail LineLost { cause }
   }
 }

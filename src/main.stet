@@ -3,7 +3,7 @@ import cli
 import io
 import system
 import ./expected { Expected }
-import ./gate { LineLost }
+import ./gate { Gate, LineLost, StopAfter }
 import ./intake { BadScan }
 import ./report
 import ./sample
@@ -18,15 +18,19 @@ const output_lost: u8 = 3
 
 // Reads lot codes from scans of bottle labels, and warns when their bars begin to spread.
 type Command =
-  | read(ReadOptions)    // count the bottles in these files, or in standard input
-  | gate(ReadOptions)    // say what to do with the bottle after each scan
-  | sample(sample.Line)  // write scans of a simulated line to standard output
+  | read(ReadOptions)               // count the bottles in these files, or in standard input
+  | gate(ReadOptions, GateOptions)  // say what to do with the bottle after each scan
+  | sample(sample.Line)             // write scans of a simulated line to standard output
 
 data ReadOptions {
   files: List<cli.File>,
   lots: List<NamedLot>,           // a lot that's being bottled; without any, every lot is expected
   period: trend.PeriodSize = 50,  // how many bottles to average the spread over
   limit: trend.Percent = 10,      // warn above this spread, in percent of the narrowest bar
+}
+
+data GateOptions {
+  stop_after: StopAfter?,  // say `stop` when this many bottles have been held back with no pass
 }
 
 type NamedLot { lot: Lot }
@@ -49,9 +53,10 @@ fn report_error(exit_code: u8, message: Str) -> u8 {
 }
 
 // With a gate, its lines take the report's place.
-fn run_scans(options: ReadOptions, has_gate: Bool) -> u8 {
+fn run_scans(options: ReadOptions, take gate: Gate?) -> u8 {
+  has_gate = gate is not none
   expected = Expected { named: Set.of(options.lots.map(each => each.lot)) }
-  totals = Totals.new(options.period, options.limit, expected, has_gate)
+  totals = Totals.new(options.period, options.limit, expected, gate)
   found = intake.read(options.files, totals) catch e {
     return match e {
       BadScan(bad) =>
@@ -84,8 +89,8 @@ fn run_sample(line: sample.Line) -> u8 {
 fn main() -> u8 {
   command = cli.read<Command>("lotcode") catch e { return cli.report(e) }
   match command {
-    :read(options) => run_scans(options, has_gate: false)
-    :gate(options) => run_scans(options, has_gate: true)
+    :read(options) => run_scans(options, gate: none)
+    :gate(options, own) => run_scans(options, Gate.new(own.stop_after))
     :sample(line) => run_sample(line)
   }
 }

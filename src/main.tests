@@ -689,3 +689,65 @@ test "a line that can't be written ends the gate, though its input is still open
     expect process.stderr().starts_with("lotcode: the gate's lines are incomplete: ")
   })
 }
+
+test "the line is stopped once, when enough different bottles are held back with no pass"
+    with scenarios {
+  input = concat([
+    flat_scan("B1", [none]),
+    flat_scan("B1", [none]),
+    flat_scan("B2", [270_106, 270_106]),
+    flat_scan("B3", [none]),
+    flat_scan("B2", [270_107]),
+    flat_scan("B2", [none]),
+    flat_scan("B4", [none]),
+    flat_scan("B5", [270_106, 270_106]),
+    flat_scan("B4", [none]),
+    flat_scan("B6", [270_107, 270_107]),
+  ])
+
+  stdout = """
+    reject unreadable - B1
+    reject unreadable - B1
+    pass accepted 270106 B2
+    reject unreadable - B3
+    recall inspection 270106,270107 B2
+    stop
+    reject inspection 270106,270107 B2
+    reject unreadable - B4
+    pass accepted 270106 B5
+    reject unreadable - B4
+    reject wrong-lot 270107 B6
+    stop
+
+    """
+  with_tool(() => {
+    expect run_command("gate --stop-after 2 --lot 270106", input)
+      == CommandResult { exit_code: 1, stdout }
+  })
+}
+
+test "a stop doesn't change the exit code" with scenarios {
+  input = concat([
+    flat_scan("  línea 2\tB7 ", [270_106]),
+    flat_scan("línea 2\tB7", [270_106, 270_106]),
+    flat_scan("B8", [270_107, 270_107]),
+  ])
+
+  stdout = """
+    reject unreadable - línea 2\tB7
+    stop
+    pass accepted 270106 línea 2\tB7
+    pass accepted 270107 B8
+
+    """
+  with_tool(() => {
+    expect run_command("gate --stop-after 1", input) == CommandResult { stdout }
+  })
+}
+
+test "only a gate can stop the line, and only after one bottle or more" with scenarios {
+  with_tool(() => {
+    result = run_command(each("gate --stop-after 0", "read --stop-after 1"), named("B1"))
+    expect result.exit_code == 2 and result.stdout == "" and result.stderr.contains("--stop-after")
+  })
+}

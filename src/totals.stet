@@ -4,13 +4,13 @@ import io
 import ./bottle { Bottle, History }
 import ./codes { Spread }
 import ./expected { Expected }
-import ./gate
+import ./gate { Gate }
 import ./report
 import ./scans { Scan, Scans }
 import ./tally { Tally }
 import ./trend { Percent, Period, PeriodSize, Trend }
 
-pub type Totals { pub readonly seen: Tally, pub readonly ink: Trend, has_gate: Bool }
+pub type Totals { pub readonly seen: Tally, pub readonly ink: Trend, gate: Gate? }
   // No bottle is in the trend twice, or without two rows that confirmed it.
   claim every later in 0..@ink.joined.size {
     every earlier in 0..later { @ink.joined[earlier] != @ink.joined[later] }
@@ -28,11 +28,11 @@ pub fn Totals.new(
   period_size: PeriodSize,
   limit: Percent,
   take expected: Expected = Expected {},
-  has_gate: Bool = false,
+  take gate: Gate? = none,
 ) -> Totals {
   claim result.seen.names.all().is_empty()
 
-  Totals { seen: Tally.new(expected), ink: Trend.new(period_size, limit), has_gate }
+  Totals { seen: Tally.new(expected), ink: Trend.new(period_size, limit), gate }
 }
 
 fn Totals.warn_of(self, onset: Period?) {
@@ -54,7 +54,7 @@ pub fn Totals.add(edit self, name: Str, shown: Bottle, spread: Spread?) {
   }
 
   proof bottle.later_scans_undo_nothing(@seen.history_of(name), shown.history)
-  line = if @has_gate { gate.line_for(@seen, name, shown) } else { none }
+  line = if edit @gate is some(gate) { gate.line_for(@seen, name, shown) } else { none }
   if @seen.add_scan(name, shown) is some(number) {
     onset = @ink.add(number, spread else panic("a scan needs readings to be accepted"))
     @warn_of(onset)
