@@ -1,5 +1,6 @@
 import random
-import system { FakeDisk }
+import system { FakeDisk, FakeStdout }
+import ./gate { Gate }
 import ./helpers { label }
 import ./report
 import ./tally { Counts }
@@ -58,6 +59,25 @@ test "files read the same in pieces of any size as they do in order" (seed: u64)
   expect outcome(inputs, rng.between(1, 1 << rng.between(4, 10))) == outcome(inputs, whole)
 }
 
+// The gate's lines, and then any failure.
+fn gate_outcome(inputs: [Input], piece_size: Size) -> List<u8> {
+  with Stdout = FakeStdout.new() {
+    totals = Totals.new(1, 10, gate: Gate.new(stop_after: 2))
+    _ = read_inputs(inputs, totals, piece_size) catch BadScan(bad) {
+      return concat([Stdout.out, "{bad}"])
+    }
+
+    Stdout.out
+  }
+}
+
+test "they get the same lines from the gate too, up to any damage" (seed: u64) {
+  var rng = random.new(seed)
+  inputs = List.filled_by(rng.between(1, 3), index => saved("{index}", any_file(edit rng)))
+  expect gate_outcome(inputs, rng.between(1, 1 << rng.between(4, 10)))
+    == gate_outcome(inputs, whole)
+}
+
 test "a scan inside another's pixels isn't counted" {
   inner = concat(["P5 #bottle inner\n95 2 255\n", label(7), label(7)])
   inputs = [saved("nested", concat(["P5 #bottle outer\n{inner.size} 9 255\n", inner.repeat(9)]))]
@@ -65,6 +85,7 @@ test "a scan inside another's pixels isn't counted" {
 
   // The inner scan's labels are in the outer one's rows.
   expect text.starts_with("1 bottle: 1 accepted") and text.contains("outer to outer")
+  expect gate_outcome(inputs, 500) == "pass accepted 000007 outer\n".bytes
 }
 
 fn scan_of(bottle: Str, lots: [Int]) -> List<u8> {
