@@ -1,6 +1,6 @@
 # lotcode
 
-Reads striped lot codes from scans of curved, oily bottle labels. It counts the bottles by lot, lists those that are unreadable or need inspection, and warns when the printed bars begin to spread.
+Reads striped lot codes from scans of curved, oily bottle labels. It counts the bottles by lot, lists those that are unreadable or need inspection, and warns when the printed bars begin to spread. It can also drive a reject gate.
 
     stet build -o tmp/lotcode
     tmp/lotcode sample > tmp/line.pgm    # scans of a simulated line, whose ink is spreading
@@ -37,6 +37,39 @@ prints
 `--lot 270106` names a lot that's being bottled, as exactly six digits, and may be repeated. A bottle that would be accepted in any other lot is *in a wrong lot* instead. The report counts those in its first line, and lists them just before the trend. Unreadable bottles, conflicts and the trend don't depend on `--lot`. Without it, every lot is expected.
 
 It exits with 0 if all is well, 1 if a bottle wasn't accepted or the ink passed the limit, 2 for bad options or input, and 3 if the output couldn't be written.
+
+## Running a gate
+`gate` takes the same input and options as `read`. In place of the report, it writes a line for each scan, as soon as that scan's last byte has arrived. Pipe the scanner in and the lines out to the gate, and save them with `tee`. With the sample as the scanner:
+
+    tmp/lotcode sample | tmp/lotcode gate --lot 270106 --lot 270107 --stop-after 3 | tee gate.log
+
+Among its lines are
+
+    pass accepted 270107 B0199
+    reject unreadable - B0200
+    reject wrong-lot 270108 B0201
+    reject wrong-lot 270108 B0202
+    stop
+
+A line's four fields are parted by single spaces, and judge the bottle on all its scans so far.
+
+1. **The action** is `pass` if the bottle is accepted. Otherwise it's `recall` if the bottle's previous line said `pass`, since it has to be fetched back, or else `reject`.
+2. **The verdict** is `accepted`, `unreadable`, `wrong-lot` or `inspection`.
+3. **The lots** are all that it has read as, ascending and joined by commas, or `-` if it's unreadable.
+4. **The name** is the rest of the line, byte for byte. It may hold spaces and control characters.
+
+With `--stop-after N`, a line that says `stop` follows once N different bottles have had a `reject` or `recall` since the last `pass`, or since the start. Reading goes on, and there's no other `stop` until a `pass` has begun the count again.
+
+The warnings and the exit code are `read`'s. Bad input ends the gate with exit code 2, after the lines for the whole scans before it. A line that can't be written ends it at once, with exit code 3.
+
+**To get a lot's bottles from the saved lines,** go by each bottle's last line, since one may be scanned again, or recalled. This lists each bottle that's accepted in lot 270107, once:
+
+    awk -v lot=270107 '$0 != "stop" {
+      name = substr($0, length($1 $2 $3) + 4)
+      is_in[name] = $1 == "pass" && $3 == lot
+    } END { for (name in is_in) if (is_in[name]) print name }' gate.log | sort
+
+`grep '^recall ' gate.log` gives the bottles that went through and had to be fetched back. A gate remembers bottles only within one run, so give each run a log of its own.
 
 ## Scans
 A scan is a binary PGM picture with a comment that names its bottle. Scans follow one another in a file, and those with the same name are the same bottle.
