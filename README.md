@@ -107,12 +107,15 @@ Every symbol is 8 modules wide, so each is its own ruler on the curve. It's reco
 Proved:
 - **The run widths match a plain scan.** In any row or part of one that's searched, the vector code starts and ends each run at just the pixel where src/plain_scan.stet does, and agrees on whether the row darkens there. That holds for all five ways of looking for edges. Where a wide row is tried again at a smaller size, it's the smaller row's runs that match.
 - **No code is accepted without the right check symbol.** Seven symbols give a lot just if they're six digits and their check symbol. Changing any one symbol of a valid code makes it invalid. Each code's lot comes from the symbols that were measured in it, whatever was read before.
-- **Two rows have to agree.** A bottle is accepted just if two differently numbered rows of one scan read as its lot, and no reading in any of its scans disagrees. It goes for inspection just if two readings disagree, and no later scan clears that.
+- **Two rows have to agree.** A bottle is accepted, or else in a wrong lot, just if two differently numbered rows of one scan read as its lot, and no reading in any of its scans disagrees. It goes for inspection just if two readings disagree, and no later scan clears that.
 - **Each bottle is counted once.** A new name adds one bottle, and a known name adds none. A scan adds its readings to its own bottle and no other. Scans that are packed to pass between cores come back in order, with their names, readings and spreads.
-- **The counts follow from the readings.** They add up to the number of different names, and each lot's is the number of bottles accepted as that lot. The bottles that are counted and picked out as unreadable, or for inspection, are just those whose readings call for it.
-- **The trend** has every accepted bottle, and no bottle is added to it twice. A period is judged over the limit just if its mean spread is. It's picked for a warning just if it's over and the one before wasn't.
+- **The counts follow from the readings.** They add up to the number of different names, and each lot's is the number of bottles accepted as that lot. The bottles that are counted and picked out as unreadable, for inspection or in a wrong lot are just those whose readings call for it.
+- **Once lots are named, no bottle is accepted in another.** One that would have been is in a wrong lot, and no other verdict depends on the lots that are named.
+- **The gate decides as `read` would.** Each scan that's added to a gate's counts gets one line. Its action is `pass` just if the bottle is then accepted, and `recall` just if it was accepted before that scan and no longer is. No bottle passes if any of its rows has read as a lot that isn't expected. The line has the bottle's verdict, and unless it's unreadable, just the lots that it has read as, in order.
+- **`stop`** is decided on just when the different bottles that were held back since the last `pass` reach the number that was set.
+- **The trend** has every bottle that's accepted or in a wrong lot, and no bottle is added to it twice. A period is judged over the limit just if its mean spread is. It's picked for a warning just if it's over and the one before wasn't.
 
-There's a gap between the first proof and the others, from a row's runs to its symbols and its number. The counting proofs start from each scan as it's handed over, and stop before the report is worded. None rules out a panic or a hang: indexes and arithmetic that the compiler can't prove safe are checked at run time.
+There's a gap between the first proof and the others, from a row's runs to its symbols and its number. The counting proofs start from each scan as it's handed over, and stop before the report or the gate's line is worded. None rules out a panic or a hang: indexes and arithmetic that the compiler can't prove safe are checked at run time.
 
 Only tested:
 - Which parts of a row are searched, in which ways and at which sizes, and shrinking a row.
@@ -122,6 +125,7 @@ Only tested:
 - Reading the files, and handing over each scan with its name and its rows' readings. Reading on several cores gives what reading in order does, even if pixels look like headers.
 - A name of up to 200 bytes is kept whole, and a longer one stops the run, from a file or a pipe.
 - A warning comes once the last byte of its period's last scan has, however long the headers are and wherever the input pauses.
+- Reading `--lot` and `--stop-after`, and the text of the gate's lines. Each whole scan's line comes once its last byte has, and a damaged scan gets none. The lines are compared with a plain gate's and with `read`'s report, and the recipe for a lot's bottles is run.
 - A bottle's median spread, which spreads make up each period, printing the warning, the report's text and the exit code.
 
 Damage to two symbols can still fool the check symbol. No row was seen to be misread in a sample of 1.5 million bottles, but a fault that's the same in every readable row would be accepted. Glare can be such a fault. It was measured with white streaks, from 2 pixels to 3 modules wide, down every row of curved labels at 4 to 9 pixels a module. With two streaks, 221 of 5,000,000 bottles were accepted in the wrong lot, or about 1 in 23,000. With one streak, none of 5,000,000 was.
@@ -136,5 +140,7 @@ At 4 to 6 pixels a module, with oil, noise and a steep curve, about 5 good rows 
     time tmp/lotcode read tmp/season.pgm > /dev/null
 
 On four cores at 2 GHz with AVX-512, with the file in the system's cache, that takes about 0.6 s and 7 MB. With only AVX2 it takes 1.1 s, and on one core 2.4 s. Through a pipe it takes 1.5 to 2.1 s, which is about what the pipe takes by itself.
+
+`gate` takes 0.7 to 1.5 s on the same season, since each line is a write of its own.
 
 Memory stays that small if the names count up and the lots follow one another. With a random name and lot for each bottle, 400,000 take about 53 MB.

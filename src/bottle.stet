@@ -7,7 +7,7 @@ pub type Verdict = accepted(Lot) | no_valid_row | one_valid_row | conflict
 // Every valid reading of one bottle, scan by scan. Only proofs keep it.
 pub type History = List<List<Sighting>>
 
-spec fn has_read(history: History, lot: Lot) -> Bool {
+pub spec fn has_read(history: History, lot: Lot) -> Bool {
   any scan in history { scan.any(each => each.reading.lot == lot) }
 }
 

@@ -1,6 +1,6 @@
 // Tells the reject gate what to do with a bottle, after each of its scans.
 import io
-import ./bottle { Bottle }
+import ./bottle { Bottle, has_read, verdict_on }
 import ./expected { Outcome }
 import ./symbology { Lot, lot_text }
 import ./tally { Tally }
@@ -42,6 +42,34 @@ fn Gate.count(edit self, name: Str, action: Action) -> Bool {
 
 // The line for a scan that hasn't been added to `seen` yet.
 pub fn Gate.line_for(edit self, seen: Tally, name: Str, shown: Bottle) -> Line {
+  spec was = seen.history_of(name)
+  spec now = was + shown.history
+  claim result.outcome == seen.expected.outcome(verdict_on(now))
+  claim (result.action is :pass) == (result.outcome is :accepted)
+  claim (result.action is :recall)
+    == (seen.expected.outcome(verdict_on(was)) is :accepted and result.outcome is not :accepted)
+
+  claim result.lots.is_sorted() and every lot: Lot {
+    result.lots.has(lot) == (result.outcome is not :unreadable and has_read(now, lot))
+  }
+
+  // No bottle is let through if any row of any of its scans showed another pressing's label.
+  claim if result.action is :pass {
+    every lot: Lot {
+      if has_read(now, lot) { seen.expected.has(lot) }
+    }
+  }
+
+  // The count is of different bottles, a `pass` empties it, and `stop` comes just as it's reached.
+  claim @stop_after == old @stop_after
+  claim if @stop_after is some(limit) {
+    (every each: Text {
+      @held.has(each) == (result.action is not :pass and (each == name or (old @held).has(each)))
+    }) and result.stops == ((old @held).size < limit <= @held.size)
+  } else {
+    not result.stops
+  }
+
   var record = seen.record_under(name)
   before = seen.expected.outcome(record.verdict())
   record.add(shown)

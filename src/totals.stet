@@ -4,7 +4,7 @@ import io
 import ./bottle { Bottle, History }
 import ./codes { Spread }
 import ./expected { Expected }
-import ./gate { Gate }
+import ./gate { Gate, Line }
 import ./report
 import ./scans { Scan, Scans }
 import ./tally { Tally }
@@ -53,14 +53,24 @@ pub fn Totals.add(edit self, name: Str, shown: Bottle, spread: Spread?) {
     )
   }
 
+  // With a gate, the scan gets one line, whose verdict is the one that the report would now give.
+  claim identical(@seen.expected, (old @seen).expected) and (@gate is none) == (old @gate is none)
+  claim Line.write.calls.size == Int(@gate is not none)
+  claim before Line.write(line, written) {
+    verdict = bottle.verdict_on((old @seen).history_of(name) + shown.history)
+    written == name
+      and line.outcome == (old @seen).expected.outcome(verdict)
+      and (line.action is :pass) == (line.outcome is :accepted)
+  }
+
   proof bottle.later_scans_undo_nothing(@seen.history_of(name), shown.history)
-  line = if edit @gate is some(gate) { gate.line_for(@seen, name, shown) } else { none }
+  next = if edit @gate is some(gate) { gate.line_for(@seen, name, shown) } else { none }
   if @seen.add_scan(name, shown) is some(number) {
     onset = @ink.add(number, spread else panic("a scan needs readings to be accepted"))
     @warn_of(onset)
   }
 
-  if line is some(due) { due.write(name) }
+  if next is some(due) { due.write(name) }
 }
 
 spec fn history_in(all: [Scan], name: Text) -> History {
@@ -68,14 +78,21 @@ spec fn history_in(all: [Scan], name: Text) -> History {
 }
 
 pub fn Totals.add_all(edit self, packed: Scans) {
+  // Only a gate's line that can't be written cuts it short.
+  claim if old @gate is none { succeeds }
+
   // Each bottle gets the readings of the scans that bear its name, and no others.
-  claim every name: Text {
-    identical(@seen.history_of(name), (old @seen).history_of(name) + history_in(packed.all, name))
+  claim if succeeds {
+    every name: Text {
+      identical(@seen.history_of(name), (old @seen).history_of(name) + history_in(packed.all, name))
+    }
   }
 
-  claim every name: Text {
-    @seen.names.all().has(name)
-      == ((old @seen).names.all().has(name) or packed.all.any(scan => scan.name == name))
+  claim if succeeds {
+    every name: Text {
+      @seen.names.all().has(name)
+        == ((old @seen).names.all().has(name) or packed.all.any(scan => scan.name == name))
+    }
   }
 
   var unpacker = packed.unpack()
