@@ -418,7 +418,6 @@ pub simd fn EdgeList.find(
   (below, passing) = survey.masks_for(look)
   var kept: Size = 0, end: Size = 0
   for index, stretch in stretches {
-    invariant @blocks().have_room(kept)
     invariant @blocks().layout(kept).size == end + 1 and (kept > 0 or @listed.is_empty())
     invariant every own in @listed {
       own.is_laid_out(@blocks().layout(kept), pixels, stretches, look)

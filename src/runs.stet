@@ -416,6 +416,7 @@ inline fn WideStrips.judge_row(
 
   prove @are_of(padded, size)
   for index in 0..below.size {
+    // Each block that's done has the masks of the blurred row.
     invariant every b in 0..index {
       are_masks_of(below[b], passing[b], padded, (b + 2) * lanes, :blurred, faint)
     }
@@ -610,9 +611,6 @@ pub simd fn Survey.add(edit self, pixels: [u8], edit stretches: [Stretch]) {
   }
 
   @added = proof_only(@added + stretches)
-  prove every other in old @added {
-    if (old @judged).are_of(pixels, other) { @judged.are_of(pixels, other) }
-  }
 }
 
 // Gets a stretch that was added ready for the blurred look instead.
