@@ -1,7 +1,7 @@
 # Notes
 
 ## Open questions
-None.
+- Should a gate's line list only so many lots? It lists all that the bottle has read as, as the ticket says. So if a scanner's name sticks while the lots change, the lines keep growing, and writing them takes longer than rule 10 allows for reading. 10,000 different lots under one name make 350 MB of lines, in 1.3 s. That name is also just one bottle to `--stop-after`, so it's rejected at every scan, but brings no `stop` unless N is 1.
 
 ## Rules that must always hold
 1. No code is accepted unless its check symbol is right.
