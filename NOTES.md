@@ -1,7 +1,8 @@
 # Notes
 
 ## Open questions
-- Should a gate's line list only so many lots? It lists all that the bottle has read as, as the ticket says. So if a scanner's name sticks while the lots change, the lines keep growing, and writing them takes longer than rule 10 allows for reading. 10,000 different lots under one name make 350 MB of lines, in 1.3 s. That name is also just one bottle to `--stop-after`, so it's rejected at every scan, but brings no `stop` unless N is 1.
+- Should a bottle that reads as both a misprinted number and its true lot be accepted? It goes for inspection, as rule 3 says, and so does one that reads as two misprints of one lot. One label can't show both, so the bottle has two labels or was misread. If misprinted bottles are given a second, corrected label, each that shows both will be held back.
+- Should a gate's `inspection` line show true lots? It shows the numbers as they were read, as "Bottles for inspection" does. Such a bottle is in no lot, and `270106,270160` would become just `270106`, which hides the conflict. So a search for a lot's bottles among those for inspection has to look for its misprinted numbers too.
 
 ## Rules that must always hold
 1. No code is accepted unless its check symbol is right.
@@ -13,18 +14,22 @@
 7. Spreading ink brings a warning while the labels can still be read, whether it's black or pale, and clean print brings none. That holds if the focus keeps each edge at most half a module wide.
 8. An accepted label shows the spread that it would in black ink, to within a twentieth of a module. This leaves out just the same scans as rule 6, and ink that's half as bright as its paper or more, with both oil and soft edges. An edge is soft if it's wider than a quarter of a module, or than 4 pixels.
 9. Ink up to 140 on paper at 220 reads, if there's no glass in the picture. This leaves out the same cases as rule 8, and no other.
-10. A warning never waits for input beyond the scan that ends its period, whatever the header's size and however the bytes were split. Reading takes time in proportion to the input's size.
+10. A warning never waits for input beyond the scan that ends its period, whatever the header's size and however the bytes were split. Reading takes time in proportion to the input's size, apart from writing the gate's lines for a name that sticks.
 11. A name of up to 200 bytes is kept whole, and a longer one stops the run, whether it comes from a file or a pipe.
-12. With `--lot`, no bottle is accepted in a lot that wasn't named. One that would have been is in a wrong lot. No other verdict depends on `--lot`, and nor do the trend and its warnings.
-13. The gate says `pass` just when `read`, given the scans so far and the same lots, would accept that bottle. Otherwise it says `recall` if the bottle's previous line said `pass`, or else `reject`.
+12. With `--lot`, no bottle is accepted in a lot that wasn't named, going by its true lot. One that would have been is in a wrong lot. No other verdict depends on `--lot`, and nor do the trend and its warnings.
+13. The gate says `pass` just when `read`, given the scans so far and the same lots and misprints, would accept that bottle. Otherwise it says `recall` if the bottle's previous line said `pass`, or else `reject`.
 14. Every whole scan gets exactly one line from the gate, in order, which never waits for later input. A damaged scan gets none.
 15. With `--stop-after N`, `stop` follows just the line that makes it N different bottles with a `reject` or `recall` since the last `pass`, or since the start.
+16. No bottle is counted or passed under a misprinted number. One with such a label is counted under its true lot, which the gate's line and "Bottles in a wrong lot" show.
+17. `--misprint` has no effect on whether rows agree or conflict, nor on the trend and its warnings. Without it, every number is its own true lot.
+18. A misprinted number has one true lot, and is neither a true lot nor named by `--lot`. Options that break this end the run before any scan is read.
 
 ## Other rules
 - Two rows only agree within one scan, and one valid row that disagrees with any number of others sends the bottle for inspection.
 - A later scan can get an unreadable bottle accepted or put in a wrong lot, or send any bottle for inspection. Nothing clears a conflict.
 - A row that shows the same code twice is still one row. One that shows two different codes is a conflict.
 - Names are compared exactly, apart from spaces at their ends, and are remembered only within one run.
+- A name that sticks can't be told from rescans. Its gate line lists every lot that it has read as, with no cap, and it's one bottle to `--stop-after`.
 - A malformed or truncated scan stops the run with no report, so that partial counts can't pass for whole ones. The gate's earlier lines stand.
 - A bottle's spread is the median of the readings in the scan that got it accepted, or put in a wrong lot. It joins the trend then, once, and stays even if a later scan conflicts. Other bottles aren't in the trend.
 - A last period that's short reaches back into the one before, so it averages as many bottles as the others, if there are that many.
