@@ -82,6 +82,8 @@ A scan is a binary PGM picture with a comment that names its bottle. Scans follo
 
 A name may have at most 200 bytes, not counting the spaces at its ends. A longer one is never shortened: it stops the run, with no report and exit code 2. Other comments may be of any length.
 
+**Make sure that the scanner gives each bottle a new name.** A name that sticks can't be told from rescans, so it makes all its bottles one. Once that one is accepted, the gate says `pass` even for bottles that are unreadable. Once it has shown two lots, every bottle is held back, but they count as one toward `--stop-after`, and each line lists all the lots so far.
+
 Rows have to cross the whole code and its margins. Give the narrowest bar at least 4 pixels where it faces the camera. The code may wrap about 110° around the bottle. Focus so that an edge is at most half a module wide, or the spread will be off.
 
 **Ink** has to be under half as bright as its paper to be sure of reading. It then reads from 4 to at least 40 pixels a module, whatever lies beyond the margins, so long as it's several levels darker than the paper and stands clear of the scanner's noise. Paler ink reads up to 140 on paper at 220. Ink that's paler still may be unreadable.

@@ -745,6 +745,26 @@ test "a stop doesn't change the exit code" with scenarios {
   })
 }
 
+test "a name that sticks makes all its bottles one, so an unreadable one passes" with scenarios {
+  input = concat([
+    flat_scan("B1", [270_106, 270_106]),
+    flat_scan("B1", [none, none]),
+    flat_scan("B1", [270_107, 270_107]),
+    flat_scan("B1", [270_108, 270_108]),
+  ])
+
+  stdout = """
+    pass accepted 270106 B1
+    pass accepted 270106 B1
+    recall inspection 270106,270107 B1
+    reject inspection 270106,270107,270108 B1
+
+    """
+  with_tool(() => {
+    expect run_command("gate --stop-after 2", input) == CommandResult { exit_code: 1, stdout }
+  })
+}
+
 test "only a gate can stop the line, and only after one bottle or more" with scenarios {
   with_tool(() => {
     result = run_command(each("gate --stop-after 0", "read --stop-after 1"), named("B1"))
