@@ -1,0 +1,67 @@
+// Numbers that were printed by mistake, and the lots that their labels belong to.
+import ./symbology { Lot }
+
+pub data Misprint { printed: Lot, true_lot: Lot }
+
+// Why a misprinted number can't be recorded.
+pub table Problem | message: LogLine {
+  two_true_lots   | "has two different true lots"
+  also_true_lot   | "is also a true lot"
+  also_named      | "is also named by --lot"
+}
+
+pub data BadMisprint { printed: Lot, problem: Problem }
+
+pub type Misprints { true_lots: Map<Lot, Lot> }
+  claim every _, lot in @true_lots { not @true_lots.has(lot) }
+
+pub fn Misprints.empty() -> Misprints {
+  claim every number: Lot { result.true_lot(number) == number }
+
+  Misprints { true_lots: Map() }
+}
+
+// `named` has the lots that are being bottled.
+pub fn Misprints.of(pairs: [Misprint], named: Set<Lot>) -> Misprints {
+  claim fails == any a in pairs {
+    named.has(a.printed) or any b in pairs {
+      a.printed == b.true_lot or (a.printed == b.printed and a.true_lot != b.true_lot)
+    }
+  }
+
+  // Each misprinted number belongs to its true lot, and any other number to itself.
+  claim if succeeds {
+    every pair in pairs { result.true_lot(pair.printed) == pair.true_lot }
+  }
+
+  claim if succeeds {
+    every number: Lot {
+      result.has(number) == pairs.any(pair => pair.printed == number)
+    }
+  }
+
+  var true_lots = Map<Lot, Lot>()
+  for pair in pairs {
+    printed = pair.printed
+    if named.has(printed) { fail BadMisprint { printed, problem: :also_named } }
+    if true_lots.get_or_insert(printed, pair.true_lot) != pair.true_lot {
+      fail BadMisprint { printed, problem: :two_true_lots }
+    }
+  }
+
+  for _, lot in true_lots {
+    if true_lots.has(lot) { fail BadMisprint { printed: lot, problem: :also_true_lot } }
+  }
+
+  Misprints { true_lots }
+}
+
+pub spec fn Misprints.has(self, number: Lot) -> Bool { @true_lots.has(number) }
+
+// The lot that a label with this number belongs to.
+pub fn Misprints.true_lot(self, printed: Lot) -> Lot {
+  claim not @has(result)
+  claim @has(printed) or result == printed
+
+  @true_lots.get(printed) else printed
+}
