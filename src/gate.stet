@@ -49,14 +49,23 @@ pub fn Gate.line_for(edit self, seen: Tally, name: Str, shown: Bottle) -> Line {
   claim (result.action is :recall)
     == (seen.expected.outcome(verdict_on(was)) is :accepted and result.outcome is not :accepted)
 
-  claim result.lots.is_sorted() and every lot: Lot {
-    result.lots.has(lot) == (result.outcome is not :unreadable and has_read(now, lot))
+  // A bottle that's in a lot shows its true lot, and one for inspection shows all that was read.
+  claim match verdict_on(now) {
+    :accepted(printed) => result.lots == [seen.expected.true_lot(printed)]
+    :no_valid_row | :one_valid_row => result.lots.is_empty()
+    :conflict => result.lots.is_sorted()
+      and every lot: Lot { result.lots.has(lot) == has_read(now, lot) }
+  }
+
+  // No bottle is let through under a misprinted number.
+  claim if result.action is :pass {
+    every lot in result.lots { not seen.expected.misprints.has(lot) }
   }
 
   // No bottle is let through if any row of any of its scans showed another pressing's label.
   claim if result.action is :pass {
     every lot: Lot {
-      if has_read(now, lot) { seen.expected.has(lot) }
+      if has_read(now, lot) { seen.expected.has_label(lot) }
     }
   }
 
@@ -73,8 +82,14 @@ pub fn Gate.line_for(edit self, seen: Tally, name: Str, shown: Bottle) -> Line {
   var record = seen.record_under(name)
   before = seen.expected.outcome(record.verdict())
   record.add(shown)
-  outcome = seen.expected.outcome(record.verdict())
-  lots: List<Lot> = if outcome is :unreadable { [] } else { record.lots().sorted() }
+  verdict = record.verdict()
+  outcome = seen.expected.outcome(verdict)
+  lots: List<Lot> = match verdict {
+    :accepted(printed) => [seen.expected.true_lot(printed)]
+    :no_valid_row | :one_valid_row => []
+    :conflict => record.lots().sorted()
+  }
+
   action = action_for(before, outcome)
   Line { action, outcome, lots, stops: @count(name, action) }
 }

@@ -5,6 +5,7 @@ import system
 import ./expected { Expected }
 import ./gate { Gate, LineLost, StopAfter }
 import ./intake { BadScan }
+import ./misprints { Misprint, Misprints }
 import ./report
 import ./sample
 import ./symbology { Lot }
@@ -25,6 +26,7 @@ type Command =
 data ReadOptions {
   files: List<cli.File>,
   lots: List<NamedLot>,           // a lot that's being bottled; without any, every lot is expected
+  misprints: List<Misprint>,      // labels that are printed NUMBER belong to LOT
   period: trend.PeriodSize = 50,  // how many bottles to average the spread over
   limit: trend.Percent = 10,      // warn above this spread, in percent of the narrowest bar
 }
@@ -46,7 +48,10 @@ NamedLot is FromText {
 }
 
 Command is cli.Cli
-ReadOptions is cli.Cli { files as "FILE", lots as "--lot LOT" }
+
+ReadOptions is cli.Cli {
+  files as "FILE", lots as "--lot LOT", misprints as "--misprint NUMBER=LOT"
+}
 
 fn report_error(exit_code: u8, message: Str) -> u8 {
   io.report(exit_code, "lotcode: {system.unquoted_line(message)}")
@@ -55,7 +60,15 @@ fn report_error(exit_code: u8, message: Str) -> u8 {
 // With a gate, its lines take the report's place.
 fn run_scans(options: ReadOptions, take gate: Gate?) -> u8 {
   has_gate = gate is not none
-  expected = Expected { named: Set.of(options.lots.map(each => each.lot)) }
+  named = Set.of(options.lots.map(each => each.lot))
+  recorded = Misprints.of(options.misprints, named) catch e {
+    return report_error(
+      bad_input,
+      "--misprint: {symbology.lot_text(e.printed)} {e.problem.message}",
+    )
+  }
+
+  expected = Expected { named, misprints: recorded }
   totals = Totals.new(options.period, options.limit, expected, gate)
   found = intake.read(options.files, totals) catch e {
     return match e {

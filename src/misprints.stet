@@ -1,7 +1,20 @@
 // Numbers that were printed by mistake, and the lots that their labels belong to.
-import ./symbology { Lot }
+import ./symbology { Lot, lot_text, parse_lot }
 
 pub data Misprint { printed: Lot, true_lot: Lot }
+
+pub Misprint is Shown {
+  fn text(self) -> Text { "{lot_text(@printed)}={lot_text(@true_lot)}" }
+}
+
+pub Misprint is FromText {
+  misfit = "must be six digits, = and six digits"
+
+  fn read(text: Str) -> Misprint? {
+    (printed, true_lot) = text.cut('=')
+    Misprint { printed: try parse_lot(printed), true_lot: try parse_lot(try true_lot) }
+  }
+}
 
 // Why a misprinted number can't be recorded.
 pub table Problem | message: LogLine {

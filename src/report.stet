@@ -101,7 +101,7 @@ fn rejects(seen: Tally) -> (List<Size>, List<Size>) {
 fn in_wrong_lot(seen: Tally) -> List<Size> {
   claim every number: Size {
     result.has(number)
-      == (seen.verdicts().get(number) is some(:accepted(lot)) and not seen.expected.has(lot))
+      == (seen.verdicts().get(number) is some(:accepted(lot)) and not seen.expected.has_label(lot))
   }
 
   var numbers = List<Size>()
@@ -119,7 +119,8 @@ fn reject_row(seen: Tally, number: Size) -> Row {
   reason: Text = match record.verdict() {
     :no_valid_row => "no row has a valid code"
     :one_valid_row => "only one row has a valid code"
-    :conflict | :accepted(_) => "reads as {record.lots().sorted().map(lot_text).join(" and ")}"
+    :accepted(printed) => "reads as {lot_text(seen.expected.true_lot(printed))}"
+    :conflict => "reads as {record.lots().sorted().map(lot_text).join(" and ")}"
   }
 
   Row { label: seen.names.name_of(number), value: reason }

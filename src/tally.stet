@@ -9,7 +9,8 @@ type Batch { first: Size, lot: Lot }
 
 // Most bottles are accepted at once, as the same lot as the one before, and take no room of their
 // own. The others are in `exceptions`, by their numbers, which overrides the batches.
-// Records go by the readings alone. The expected lots only matter when they're counted or judged.
+// Records go by the readings alone. The expected lots and the misprints only matter when they're
+// counted or judged.
 pub type Tally {
   pub readonly expected: Expected,
   pub readonly names: Names = Names.new(),
@@ -158,17 +159,21 @@ spec fn Counts.total(self) -> Int {
 // These are the counts of all the verdicts but those that are `left`.
 spec fn Counts.lack_only(self, all: [Verdict], left: [Verdict?], expected: Expected) -> Bool {
   @total() + left.count(each => each is not none) == all.size
-    and @in_wrong_lot + left.count(each => each is some(:accepted(lot)) and not expected.has(lot))
-      == all.count(each => each is :accepted(lot) and not expected.has(lot))
+    and @in_wrong_lot
+        + left.count(each => each is some(:accepted(its)) and not expected.has_label(its))
+      == all.count(each => each is :accepted(its) and not expected.has_label(its))
     and @for_inspection + left.count(each => each is some(:conflict))
       == all.count(each => each is :conflict)
     and @unreadable + left.count(each => each is some(:no_valid_row | :one_valid_row))
       == all.count(each => each is :no_valid_row | :one_valid_row)
-    and (every lot, count in @by_lot { count > 0 and expected.has(lot) })
+    and (every lot, count in @by_lot {
+      count > 0 and expected.has(lot) and not expected.misprints.has(lot)
+    })
     and every lot: Lot {
       if expected.has(lot) {
-        (@by_lot.get(lot) else 0) + left.count(each => each == some(:accepted(lot)))
-          == all.count(each => each == :accepted(lot))
+        (@by_lot.get(lot) else 0)
+            + left.count(each => each is some(:accepted(its)) and expected.true_lot(its) == lot)
+          == all.count(each => each is :accepted(its) and expected.true_lot(its) == lot)
       }
     }
 }
@@ -178,11 +183,11 @@ proof fn all_of_one_lot(batch: [Verdict?], lot: Lot, expected: Expected) {
 
   claim batch.count(each => each is some(:conflict)) == 0
   claim batch.count(each => each is some(:no_valid_row | :one_valid_row)) == 0
-  claim batch.count(each => each is some(:accepted(its)) and not expected.has(its))
-    == if expected.has(lot) { 0 } else { batch.count(each => each is not none) }
+  claim batch.count(each => each is some(:accepted(its)) and not expected.has_label(its))
+    == if expected.has_label(lot) { 0 } else { batch.count(each => each is not none) }
   claim every other: Lot {
-    batch.count(each => each == some(:accepted(other)))
-      == if other == lot { batch.count(each => each is not none) } else { 0 }
+    batch.count(each => each is some(:accepted(its)) and expected.true_lot(its) == other)
+      == if other == expected.true_lot(lot) { batch.count(each => each is not none) } else { 0 }
   }
 }
 
@@ -191,7 +196,8 @@ spec fn Tally.start_of(self, batch: Int) -> Int {
   if 0 <= batch < @batches.size { @batches[batch].first } else { @histories.size }
 }
 
-fn Counts.add_to_lot(edit self, lot: Lot, bottles: Int, expected: Expected) {
+fn Counts.add_to_lot(edit self, printed: Lot, bottles: Int, expected: Expected) {
+  lot = expected.true_lot(printed)
   if expected.has(lot) {
     @by_lot.get_or_insert(lot, 0) += bottles
   } else {
@@ -204,16 +210,23 @@ pub fn Tally.counts(self) -> Counts {
   claim result.total() == @names.all().size
   claim every lot: Lot {
     (result.by_lot.get(lot) else 0)
-      == if @expected.has(lot) { @verdicts().count(each => each == :accepted(lot)) } else { 0 }
+      == if @expected.has(lot) {
+        @verdicts().count(each => each is :accepted(its) and @expected.true_lot(its) == lot)
+      } else {
+        0
+      }
   }
 
   claim result.in_wrong_lot
-    == @verdicts().count(each => each is :accepted(lot) and not @expected.has(lot))
+    == @verdicts().count(each => each is :accepted(its) and not @expected.has_label(its))
   claim result.unreadable == @verdicts().count(each => each is :no_valid_row | :one_valid_row)
   claim result.for_inspection == @verdicts().count(each => each is :conflict)
 
   // No lot is listed unless a bottle was accepted as it.
   claim every _, count in result.by_lot { count > 0 }
+
+  // No bottle is counted under a misprinted number.
+  claim every lot, _ in result.by_lot { not @expected.misprints.has(lot) }
 
   var counts = Counts {}, sizes = List<Int>()
   spec all = @verdicts()
