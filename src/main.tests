@@ -946,7 +946,12 @@ fn any_scans(edit rng: random.Rng) -> List<Drawn> {
 }
 
 // What the gate writes for each scan, worked out afresh from the scans and the lines before it.
-fn plain_gate(scans: [Drawn], expected: [Int], stop_after: Int?) -> List<Text> {
+fn plain_gate(
+  scans: [Drawn],
+  expected: [Int],
+  true_lots: Map<Int, Int>,
+  stop_after: Int?,
+) -> List<Text> {
   var said = List<Text>()
   for index, scan in scans {
     own = scans[..index + 1].filter(each => each.name == scan.name)
@@ -956,10 +961,9 @@ fn plain_gate(scans: [Drawn], expected: [Int], stop_after: Int?) -> List<Text> {
       "inspection {shown}"
     } else if own.all(each => each.rows.count(row => row is not none) < 2) {
       "unreadable -"
-    } else if expected.is_empty() or expected.has(lots[0]) {
-      "accepted {shown}"
     } else {
-      "wrong-lot {shown}"
+      lot = true_lots.get(lots[0]) else lots[0]
+      "{if expected.is_empty() or expected.has(lot) { "accepted" } else { "wrong-lot" }} 00000{lot}"
     }
 
     previous = scans[..index].find_last_where(each => each.name == scan.name)
@@ -987,12 +991,24 @@ fn any_lots(edit rng: random.Rng) -> List<Int> { [7, 8, 9].filter(_ => rng.chanc
 
 fn lot_options(lots: [Int]) -> Text { lots.map(lot => " --lot 00000{lot}").join("") }
 
+// Each misprinted number has its true lot, which may be 6, though no label shows that.
+fn any_misprints(expected: [Int], edit rng: random.Rng) -> Map<Int, Int> {
+  printed = [7, 8, 9].filter(number => not expected.has(number) and rng.chance(0.5))
+  others = [6, 7, 8, 9].filter(number => not printed.has(number))
+  Map.of_pairs(printed.map(number => (number, others[rng.below(others.size)])))
+}
+
+fn misprint_options(true_lots: Map<Int, Int>) -> Text {
+  true_lots.map((printed, lot) => " --misprint 00000{printed}=00000{lot}").join("")
+}
+
 test "the gate says what a plain one does, as each scan's last byte comes" (seed: u64)
     with scenarios {
   var rng = random.new(seed)
   (scans, expected) = (any_scans(edit rng), any_lots(edit rng))
   stop_after = if rng.chance(0.8) { some(rng.between(1, 4)) } else { none }
-  lines = plain_gate(scans, expected, stop_after)
+  true_lots = any_misprints(expected, edit rng)
+  lines = plain_gate(scans, expected, true_lots, stop_after)
 
   var input = List<u8>(), ends = List<Size>(), pauses = List<Size>()
   for scan in scans {
@@ -1005,7 +1021,7 @@ test "the gate says what a plain one does, as each scan's last byte comes" (seed
 
   options = lot_options(expected) + (stop_after.map(count => " --stop-after {count}") else "")
   with_tool(() => {
-    process = start_command("gate{options}")
+    process = start_command("gate{options}{misprint_options(true_lots)}")
     var sent: Size = 0
     for pause in pauses + [input.size] {
       piece = input[sent..].first_items(pause - sent)
@@ -1025,7 +1041,8 @@ test "the gate passes just what read would accept, and ends as read does" (seed:
     with scenarios {
   var rng = random.new(seed)
   scans = any_scans(edit rng)
-  options = lot_options(any_lots(edit rng))
+  expected = any_lots(edit rng)
+  options = lot_options(expected) + misprint_options(any_misprints(expected, edit rng))
   input = scans.flat_map(bytes_of)
   with_tool(() => {
     (gated, counted) = (run_command("gate{options}", input), run_command("read{options}", input))
@@ -1043,6 +1060,31 @@ test "the gate passes just what read would accept, and ends as read does" (seed:
       latest.count((_, line) => line.contains("wrong-lot")),
     )
     expect lists.contains(": {passed} accepted,")
-    expect lists.contains(", {wrong} in a wrong lot\n") == not options.is_empty()
+    expect lists.contains(", {wrong} in a wrong lot\n") == not expected.is_empty()
+
+    // A lot has a line just if bottles were passed under it, and it counts those.
+    for lot in 6..=9 {
+      count = latest.count((_, line) => line.starts_with("pass accepted 00000{lot} "))
+      expect lists.contains("\n  00000{lot}  {count}\n") == (count > 0)
+      expect lists.contains("\n  00000{lot}  ") == (count > 0)
+    }
+  })
+}
+
+test "misprints change no reject, trend or warning, and nothing is counted under one" (seed: u64)
+    with scenarios {
+  var rng = random.new(seed)
+  input = any_scans(edit rng)
+    .flat_map(scan => scan_of("B{scan.name}", scan.rows, spread: 0.3 * rng.float()))
+  true_lots = any_misprints([], edit rng)
+  with_tool(() => {
+    plain = run_command("read --period 2", input)
+    merged = run_command("read --period 2{misprint_options(true_lots)}", input)
+    expect merged.exit_code == plain.exit_code and merged.stderr == plain.stderr
+
+    // Only the lines under "Bottles by lot" begin with a digit.
+    expect merged.stdout.lines().filter(line => not line.starts_with("  0"))
+      == plain.stdout.lines().filter(line => not line.starts_with("  0"))
+    for printed, _ in true_lots { expect not merged.stdout.contains("\n  00000{printed}") }
   })
 }
