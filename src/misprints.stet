@@ -54,7 +54,15 @@ pub fn Misprints.of(pairs: [Misprint], named: Set<Lot>) -> Misprints {
   }
 
   var true_lots = Map<Lot, Lot>()
-  for pair in pairs {
+  for index, pair in pairs {
+    invariant every done in pairs[..index] {
+      true_lots.get(done.printed) == done.true_lot and not named.has(done.printed)
+    }
+
+    invariant every number, lot in true_lots {
+      pairs[..index].any(done => done.printed == number and done.true_lot == lot)
+    }
+
     printed = pair.printed
     if named.has(printed) { fail BadMisprint { printed, problem: :also_named } }
     if true_lots.get_or_insert(printed, pair.true_lot) != pair.true_lot {
