@@ -36,6 +36,18 @@ prints
 
 `--lot 270106` names a lot that's being bottled, as exactly six digits, and may be repeated. A bottle that would be accepted in any other lot is *in a wrong lot* instead. The report counts those in its first line, and lists them just before the trend. Unreadable bottles, conflicts and the trend don't depend on `--lot`. Without it, every lot is expected.
 
+`--misprint 270160=270106` says that labels printed 270160 belong to lot 270106. It may be repeated, and several misprinted numbers may belong to one lot. Such a bottle is counted under its *true lot*, which is what `--lot` goes by, and what "Bottles in a wrong lot" and the gate's line show. If the sample's last labels were misprinted,
+
+    tmp/lotcode read --misprint 270108=270107 tmp/line.pgm
+
+counts
+
+    Bottles by lot
+      270106   99
+      270107  197
+
+Rows still have to agree on the number that's printed. A bottle that reads as both 270160 and 270106 goes for inspection, and is shown with both numbers. A misprint is no reason for exit code 1, and the trend doesn't depend on it. Each side of the `=` has to be exactly six digits. A misprinted number can't have two true lots, be a true lot itself, or be named by `--lot`.
+
 It exits with 0 if all is well, 1 if a bottle wasn't accepted or the ink passed the limit, 2 for bad options or input, and 3 if the output couldn't be written.
 
 ## Running a gate
@@ -55,7 +67,7 @@ A line's four fields are parted by single spaces, and judge the bottle on all it
 
 1. **The action** is `pass` if the bottle is accepted. Otherwise it's `recall` if the bottle's previous line said `pass`, since it has to be fetched back, or else `reject`.
 2. **The verdict** is `accepted`, `unreadable`, `wrong-lot` or `inspection`.
-3. **The lots** are all that it has read as, ascending and joined by commas, or `-` if it's unreadable.
+3. **The lots** are its true lot if it's accepted or in a wrong lot, or `-` if it's unreadable. For inspection, they're all the numbers that it has read as, even misprinted ones, ascending and joined by commas.
 4. **The name** is the rest of the line, byte for byte. It may hold spaces and control characters.
 
 With `--stop-after N`, a line that says `stop` follows once N different bottles have had a `reject` or `recall` since the last `pass`, or since the start. Reading goes on, and there's no other `stop` until a `pass` has begun the count again.
@@ -109,11 +121,12 @@ Every symbol is 8 modules wide, so each is its own ruler on the curve. It's reco
 Proved:
 - **The run widths match a plain scan.** In any row or part of one that's searched, the vector code starts and ends each run at just the pixel where src/plain_scan.stet does, and agrees on whether the row darkens there. That holds for all five ways of looking for edges. Where a wide row is tried again at a smaller size, it's the smaller row's runs that match.
 - **No code is accepted without the right check symbol.** Seven symbols give a lot just if they're six digits and their check symbol. Changing any one symbol of a valid code makes it invalid. Each code's lot comes from the symbols that were measured in it, whatever was read before.
-- **Two rows have to agree.** A bottle is accepted, or else in a wrong lot, just if two differently numbered rows of one scan read as its lot, and no reading in any of its scans disagrees. It goes for inspection just if two readings disagree, and no later scan clears that.
+- **Two rows have to agree.** A bottle is accepted, or else in a wrong lot, just if two differently numbered rows of one scan read as the same number, and no reading in any of its scans disagrees. It goes for inspection just if two readings disagree, and no later scan clears that.
 - **Each bottle is counted once.** A new name adds one bottle, and a known name adds none. A scan adds its readings to its own bottle and no other. Scans that are packed to pass between cores come back in order, with their names, readings and spreads.
-- **The counts follow from the readings.** They add up to the number of different names, and each lot's is the number of bottles accepted as that lot. The bottles that are counted and picked out as unreadable, for inspection or in a wrong lot are just those whose readings call for it.
-- **Once lots are named, no bottle is accepted in another.** One that would have been is in a wrong lot, and no other verdict depends on the lots that are named.
-- **The gate decides as `read` would.** Each scan that's added to a gate's counts gets one line. Its action is `pass` just if the bottle is then accepted, and `recall` just if it was accepted before that scan and no longer is. No bottle passes if any of its rows has read as a lot that isn't expected. The line has the bottle's verdict, and unless it's unreadable, just the lots that it has read as, in order.
+- **The counts follow from the readings.** They add up to the number of different names, and each lot's is the number of accepted bottles whose true lot it is. The bottles that are counted and picked out as unreadable, for inspection or in a wrong lot are just those whose readings call for it.
+- **Once lots are named, no bottle is accepted in another,** going by its true lot. One that would have been is in a wrong lot, and no other verdict depends on the lots that are named.
+- **No bottle is counted or passed under a misprinted number.** Each misprinted number gets the true lot that it was given, and any other number is its own. Misprints are refused just if a misprinted number has two true lots, is a true lot itself, or is a lot that's named.
+- **The gate decides as `read` would.** Each scan that's added to a gate's counts gets one line. Its action is `pass` just if the bottle is then accepted, and `recall` just if it was accepted before that scan and no longer is. No bottle passes if any of its rows has read as a number whose true lot isn't expected. The line has the bottle's verdict, with its true lot, or for inspection just the numbers that it has read as, in order, or no lot if it's unreadable.
 - **`stop`** is decided on just when the different bottles that were held back since the last `pass` reach the number that was set.
 - **The trend** has every bottle that's accepted or in a wrong lot, and no bottle is added to it twice. A period is judged over the limit just if its mean spread is. It's picked for a warning just if it's over and the one before wasn't.
 
@@ -127,7 +140,8 @@ Only tested:
 - Reading the files, and handing over each scan with its name and its rows' readings. Reading on several cores gives what reading in order does, even if pixels look like headers.
 - A name of up to 200 bytes is kept whole, and a longer one stops the run, from a file or a pipe.
 - A warning comes once the last byte of its period's last scan has, however long the headers are and wherever the input pauses.
-- Reading `--lot` and `--stop-after`, and the text of the gate's lines. Each whole scan's line comes once its last byte has, and a damaged scan gets none. The lines are compared with a plain gate's and with `read`'s report, and the recipe for a lot's bottles is run.
+- The trend and its warnings are the same with `--misprint` as without it, and misprints that are refused end the run before any scan is read.
+- Reading `--lot`, `--misprint` and `--stop-after`, and the text of the gate's lines. Each whole scan's line comes once its last byte has, and a damaged scan gets none. The lines are compared with a plain gate's and with `read`'s report, and the recipe for a lot's bottles is run.
 - A bottle's median spread, which spreads make up each period, printing the warning, the report's text and the exit code.
 
 Damage to two symbols can still fool the check symbol. No row was seen to be misread in a sample of 1.5 million bottles, but a fault that's the same in every readable row would be accepted. Glare can be such a fault. It was measured with white streaks, from 2 pixels to 3 modules wide, down every row of curved labels at 4 to 9 pixels a module. With two streaks, 221 of 5,000,000 bottles were accepted in the wrong lot, or about 1 in 23,000. With one streak, none of 5,000,000 was.

@@ -30,6 +30,14 @@ END
 sed -n 199,203p gate.log | diff expected -
 [ "$(bottles_in_lot 270107 | wc -l)" = 98 ]
 
+# README.md's misprint. The report and the recipe both find its bottles in their true lot.
+"$PROGRAM" sample > line.pgm
+"$PROGRAM" read --misprint 270108=270107 line.pgm 2> err | sed -n '/^Bottles by lot/,/^$/p' > out
+printf '%s\n' 'Bottles by lot' '  270106   99' '  270107  197' '' | diff - out
+gate_ends_with 1 --misprint 270108=270107 line.pgm > gate.log
+[ "$(bottles_in_lot 270107 | wc -l)" = 197 ]
+[ -z "$(bottles_in_lot 270108)" ]
+
 # The recipe keeps names whole, gives each once, and leaves out a bottle that was recalled.
 printf '%s\n' 'reject unreadable - a  b' stop 'pass accepted 000031 a  b' 'pass accepted 000031 c' \
   'pass accepted 000031 a  b' 'pass accepted 000032 d' 'recall inspection 000031,000032 c' > gate.log
