@@ -119,29 +119,32 @@ Every symbol is 8 modules wide, so each is its own ruler on the curve. It's reco
 
 ## What's proved, and what's tested
 Proved:
-- **The run widths match a plain scan.** In any row or part of one that's searched, the vector code starts and ends each run at just the pixel where src/plain_scan.stet does, and agrees on whether the row darkens there. That holds for all five ways of looking for edges. Where a wide row is tried again at a smaller size, it's the smaller row's runs that match.
-- **No code is accepted without the right check symbol.** Seven symbols give a lot just if they're six digits and their check symbol. Changing any one symbol of a valid code makes it invalid. Each code's lot comes from the symbols that were measured in it, whatever was read before.
-- **Two rows have to agree.** A bottle is accepted, or else in a wrong lot, just if two differently numbered rows of one scan read as the same number, and no reading in any of its scans disagrees. It goes for inspection just if two readings disagree, and no later scan clears that.
-- **Each bottle is counted once.** A new name adds one bottle, and a known name adds none. A scan adds its readings to its own bottle and no other. Scans that are packed to pass between cores come back in order, with their names, readings and spreads.
-- **The counts follow from the readings.** They add up to the number of different names, and each lot's is the number of accepted bottles whose true lot it is. The bottles that are counted and picked out as unreadable, for inspection or in a wrong lot are just those whose readings call for it.
+- **The run widths match a plain scan.** Wherever a row is searched, the vector code finds the same dark and light runs as src/plain_scan.stet, which goes pixel by pixel. That holds for all five ways of looking for edges, and for a wide row that's tried again at a smaller size.
+- **The check refuses a wrong check symbol.** Seven symbols give a lot just if they're six digits and their check symbol, and changing any one of them fails the check. The answer for a code never depends on the codes that were checked before it.
+- **Two rows have to agree.** A bottle is accepted, or else in a wrong lot, just if two rows of one scan read as the same number, and no reading in any of its scans disagrees. It goes for inspection just if two readings disagree, and no later scan clears that.
+- **Each bottle is counted once.** A new name adds one bottle, and a known name adds none. A scan adds its readings to its own bottle and no other.
+- **The counts follow from the readings.** They add up to the number of different names, and each lot's is the number of accepted bottles whose true lot it is. A bottle is counted and listed as unreadable, for inspection or in a wrong lot just if its readings call for that.
 - **Once lots are named, no bottle is accepted in another,** going by its true lot. One that would have been is in a wrong lot, and no other verdict depends on the lots that are named.
 - **No bottle is counted or passed under a misprinted number.** Each misprinted number gets the true lot that it was given, and any other number is its own. Misprints are refused just if a misprinted number has two true lots, is a true lot itself, or is a lot that's named.
-- **The gate decides as `read` would.** Each scan that's added to a gate's counts gets one line. Its action is `pass` just if the bottle is then accepted, and `recall` just if it was accepted before that scan and no longer is. No bottle passes if any of its rows has read as a number whose true lot isn't expected. The line has the bottle's verdict, with its true lot, or for inspection just the numbers that it has read as, in order, or no lot if it's unreadable.
-- **`stop`** is decided on just when the different bottles that were held back since the last `pass` reach the number that was set.
-- **The trend** has every bottle that's accepted or in a wrong lot, and no bottle is added to it twice. A period is judged over the limit just if its mean spread is. It's picked for a warning just if it's over and the one before wasn't.
+- **The gate passes just the bottles that `read` would accept.** Each scan that's counted gets one line, with the verdict that `read` would give the bottle then. No bottle passes if any of its rows has read as a number whose true lot isn't expected.
+- **The rules for `recall`, a line's lots and `stop`** give what "Running a gate" says, from a bottle's earlier scans and its new one. That the gate hands them the right earlier scans, and writes their answers unchanged, is only tested.
+- **The trend** has every bottle that's accepted or in a wrong lot, and none twice. When a period ends, it's over the limit just if its mean spread is, and it's due a warning just if it's over and the one before wasn't. Ending each period on time and giving that warning are only tested.
 
-There's a gap between the first proof and the others, from a row's runs to its symbols and its number. The counting proofs start from each scan as it's handed over, and stop before the report or the gate's line is worded. None rules out a panic or a hang: indexes and arithmetic that the compiler can't prove safe are checked at run time.
+The proofs stop short in these ways:
+- **It isn't proved that a label reads, or reads as the number that's printed on it.** Turning runs into symbols and handing those to the check are only tested, and so is measuring the spread.
+- They start from the scans and the options that the counting code is handed, and end before the report or the gate's line is worded.
+- They don't rule out a crash or a hang. Indexes and arithmetic that the compiler can't prove safe are checked as the program runs.
 
 Only tested:
 - Which parts of a row are searched, in which ways and at which sizes, and shrinking a row.
 - Finding margins and start patterns, placing edges between pixels, turning runs into symbols in either direction, and measuring the spread. The vector code is compared with a plain reader in src/plain.tests, and the tests use a simulated camera with curve, shade, blur, oil, glare and noise, and with inks and backdrops of any brightness. No real scanner has been tried.
-- Unless there are both oil and soft edges, pale ink up to 140 reads and shows the spread that black ink would, to a twentieth of a module. Under oil, dark ink does so with edges up to a third of a module or 4 pixels. A clean row shows the spread that was printed, to a twentieth of a module or a quarter of a pixel.
+- Unless there are both oil and soft edges, pale ink up to 140 reads and shows the spread that black ink would, to a twentieth of a module. Under oil, dark ink does so with edges up to a third of a module or 4 pixels. A clean row shows the spread that was printed, to a twentieth of a module or a quarter of a pixel. The labels that are generated for these tests are all well lit.
 - Each row of a scan has a number of its own, however wide the scan is and however it arrives.
 - Reading the files, and handing over each scan with its name and its rows' readings. Reading on several cores gives what reading in order does, even if pixels look like headers.
 - A name of up to 200 bytes is kept whole, and a longer one stops the run, from a file or a pipe.
 - A warning comes once the last byte of its period's last scan has, however long the headers are and wherever the input pauses.
 - The trend and its warnings are the same with `--misprint` as without it, and misprints that are refused end the run before any scan is read.
-- Reading `--lot`, `--misprint` and `--stop-after`, and the text of the gate's lines. Each whole scan's line comes once its last byte has, and a damaged scan gets none. The lines are compared with a plain gate's and with `read`'s report, and the recipe for a lot's bottles is run.
+- Reading the options and handing them on, and the text of the gate's lines. Each whole scan's line comes once its last byte has, and a damaged scan gets none. The lines are compared with a plain gate's and with `read`'s report, and the recipe for a lot's bottles is run.
 - A bottle's median spread, which spreads make up each period, printing the warning, the report's text and the exit code.
 
 Damage to two symbols can still fool the check symbol. No row was seen to be misread in a sample of 1.5 million bottles, but a fault that's the same in every readable row would be accepted. Glare can be such a fault. It was measured with white streaks, from 2 pixels to 3 modules wide, down every row of curved labels at 4 to 9 pixels a module. With two streaks, 221 of 5,000,000 bottles were accepted in the wrong lot, or about 1 in 23,000. With one streak, none of 5,000,000 was.
