@@ -65,3 +65,54 @@ save("black.pgm", label("270106", 12, 30, 0, spread=.15))
 save("pale.pgm", label("270106", 12, 40, 28, spread=.2))
 save("slight.pgm", label("270106", 6, 40, 19, spread=.05))
 ```
+
+## 2027-01-08, second review, at 08c0a55
+The code is as it was at d88adc0, so the two bugs above still stand. One more bug, with oil stains in good light. Nothing panicked or hung.
+
+**Tried.** Every one of the million lots at 4 pixels a module and 110° of wrap, in two inks, and all read right. Over a million more bottles, with a near camera, side light, Gaussian blur and noise, sharpening, thin and heavy ink, a dead pixel, a crease, a soft highlight, and oil with a sharp rim or as a lens. 12,000 pairs of labels, alone and side by side. A live pipe between large files, on 1, 2 and 4 cores. Sockets, terminals, non-blocking pipes, signals, and standard input that's partly read. Files that are emptied, replaced or added to in mid-run, and 50,000 files at once. Time stayed in proportion to size, for rows of 80,000 codes and for names in awkward orders.
+
+### Bug
+**3. An oil stain with a distinct rim makes a good label unreadable, so a bottle with two labels can pass.** The label has ink at 60 on paper at 220, 6 pixels a module, edges half a module wide, and no noise. Oil covers it from some point to its right end, and that point moves along the code from bottle to bottle. The oil takes 45% of the light, as the sample's does. Oily paper, at 121, is still twice as bright as any ink. The script at the end writes the inputs, each of 40 bottles. Run `lotcode read` on them.
+
+| Input | The stain's rim | Right answer | The program's |
+|-|-|-|-|
+| rim24.pgm | 24 pixels wide | 40 accepted | 40 accepted |
+| rim6.pgm | 6 pixels wide | 40 accepted | 25 accepted, 15 unreadable |
+| rim1.pgm | 1 pixel wide | 40 accepted | 16 accepted, 24 unreadable |
+| pair.pgm | 6 pixels wide, beside a clean label of 270106 | 40 for inspection | 25 for inspection, and 15 accepted in 270106, which `gate` passes |
+
+SPEC.md is about oily labels, and NOTES.md's rule 6 says that this ink reads, leaving out "just oily scans whose edges are wider than both a third of a module and 4 pixels". These edges are 3 pixels wide, and neither README.md nor NOTES.md asks that a stain fade gently. The second label's conflict has to send the bottle for inspection (rule 3). It's akin to the small drops above, but a stain of any size does it. Of 2,000 curved labels with one sharp stain, 8 to 60 modules wide, these were lost:
+
+| Ink on 220 | Oil takes 30% | 40% | 45% |
+|-|-|-|-|
+| 25 | 1 | 24 | 96 |
+| 60 | 6 | 239 | 1,381 |
+| 88 | 23 | 1,349 | 1,550 |
+
+### For the owner to decide
+- **One drop of oil that acts as a lens can get a bottle passed in the wrong lot.** lens.pgm is a label of 270108 under a drop 15 modules wide, which doubles the size of what's at its center. The gate says `pass accepted 270105`, which could well be a real pressing, so a recall of 270108 would miss it. With one such drop across every row, magnifying 1.5 to 2.5 times, 63 of 400,000 bottles were accepted in a wrong lot, and 7 in 8 were unreadable. Under 1.5 times, none of 400,000 was in a wrong lot. README.md allows that a fault in every row can be accepted, but names only two streaks of glare. Should it name drops, and advise `--lot`, which holds this bottle back?
+- **A near camera can't read the full wrap.** At 110°, all of 500 read from 7 radii off the bottle's axis, and none from 5, which is 20 cm for a bottle 8 cm wide. From there, 105° reads. Should README.md give a least distance?
+- **One dead pixel makes labels unreadable.** With one column stuck at black or white, at a random place, 3 to 5 bottles in 10 were lost, even at 40 pixels a module. Should a single pixel be passed over?
+- **Ctrl-C on a live `read` loses the whole run's counts,** as does SIGTERM. The report only comes if the scanner ends first, between two scans. Should README.md say so, or should an interrupt print the report?
+- **A file that the scanner is still writing is read only to the size that it had when it was opened.** With 300 scans added while `gate` was at work on 60,000, it wrote 60,000 lines and exited with 0. Should README.md say that a live scanner has to be piped in?
+
+### The inputs
+This follows the first review's script, and uses its `label` and `save`.
+```python
+def stained(file, rim, beside=[]):  # 40 bottles of 8 rows
+    clean = label("270107", 6, 220, 60)
+    with open(file, "wb") as f:
+        for n in range(40):
+            oil = lambda x: min(1, max(0, (x - 60 - 11 * n) / rim))
+            row = beside + [v * (1 - .45 * oil(x)) for x, v in enumerate(clean)]
+            f.write(b"P5\n# bottle B%d\n%d 8\n255\n" % (n, len(row)))
+            f.write(bytes(round(v) for v in row * 8))
+
+for rim in 24, 6, 1:
+    stained(f"rim{rim}.pgm", rim)
+stained("pair.pgm", 6, beside=label("270106", 6, 220, 60))
+
+flat = label("270108", 8, 220, 25)
+seen = lambda x: x - .5 * (x - 530) * max(0, 1 - ((x - 530) / 60) ** 2)
+save("lens.pgm", [flat[round(seen(x))] for x in range(len(flat))])
+```
