@@ -62,6 +62,18 @@ pub fn add_oil(edit row: [u8], center: Int, radius: Int) {
   }
 }
 
+// Oil that lies between two places, in pixels. It fades in over `rim` pixels from each, and then
+// takes `depth` of the light.
+pub data Stain { from: F64, to: F64, rim: F64, depth: F64 = 0.45 }
+
+pub fn add_stain(edit row: [u8], stain: Stain) {
+  for x in 0..row.size {
+    inside = min(F64(x) - stain.from, stain.to - F64(x))
+    left = 1.0 - stain.depth * (inside / stain.rim).clamp(0.0, 1.0)
+    row[x] = u8((F64(row[x]) * left).round().to_int_clamped(0, 255))
+  }
+}
+
 // Glare hides whatever is under it.
 pub fn add_glare(edit row: [u8], center: Int, radius: Int) {
   for x in max(center - radius, 0)..min(center + radius, row.size) { row[x] = 255 }

@@ -21,6 +21,12 @@ test "oil and glare stay within their radius" {
   expect row == [110, 132, 200, 200, 200, 255, 255, 255]
 }
 
+test "a stain fades in over its rim, from each side" {
+  var row = List.filled(8, u8(200))
+  add_stain(edit row, Stain { from: 1.0, to: 6.0, rim: 2.0 })
+  expect row == [200, 200, 155, 110, 110, 155, 200, 200]
+}
+
 test "the backdrop shows beyond the label's margins" {
   view = View { width: 11, pitch: 1.0, wrap_degrees: 0.1, blur: 0.1, backdrop: 5, margin: 2.0 }
   row = scan([3], View { ..view, paper: 200.5, ink: 70.5, turn_degrees: 0.05 / 3.0 })

@@ -2,7 +2,7 @@
 import random
 import tasks
 import server/scenarios { CommandResult, becomes_true, run_command, start_command, write_file }
-import ./camera { View }
+import ./camera { Stain, View }
 import ./pgm
 import ./symbology { Lot }
 
@@ -357,6 +357,60 @@ test "the smallest label reads at the steepest curve" with scenarios {
   view = View { width: 440, pitch: 4.0, wrap_degrees: 107.0, turn_degrees: 5.0 * 107.0 / 110.0 }
   row = drawn(420_000, View { ..view, spread: 0.38, paper: 220.0, ink: 0.0, margin: 10.0 })
   with_tool(() => { expect report_on([row, row]).contains("  420000  1\n") })
+}
+
+// A flat label with its margins, whose edges are half a module wide.
+fn soft_label(lot: Lot, pitch: Size, paper: Int, ink: Int, spread: F64 = 0.0) -> List<u8> {
+  // The camera rounds down, so half a level more makes that the nearest.
+  view = View {
+    width: 95 * pitch,
+    pitch: F64(pitch),
+    wrap_degrees: 0.01,
+    spread,
+    paper: F64(paper) + 0.5,
+    ink: F64(ink) + 0.5,
+    blur: F64(pitch) / 4.0,
+  }
+
+  drawn(lot, view)
+}
+
+fn gate_on(rows: [List<u8>]) -> CommandResult {
+  run_command("gate", scan_with("# bottle B1", rows))
+}
+
+fn stained_label(stain: Stain) -> List<u8> {
+  var row = soft_label(270_107, pitch: 6, paper: 120, ink: 33)
+  camera.add_stain(edit row, stain)
+  row
+}
+
+test "a label reads under a stain with a distinct rim, and under a small drop" with scenarios {
+  row = stained_label(
+    each(
+      Stain { from: 60.0, to: 999.0, rim: 6.0 },
+      Stain { from: 137.0, to: 999.0, rim: 6.0 },
+      Stain { from: 368.0, to: 999.0, rim: 6.0 },
+      Stain { from: 236.0, to: 386.0, rim: 1.0 },
+      Stain { from: 158.0, to: 174.0, rim: 1.0 },
+      Stain { from: 382.0, to: 398.0, rim: 1.0 },
+    )
+  )
+
+  passed = CommandResult { stdout: "pass accepted 270107 B1\n" }
+  with_tool(() => {
+    expect gate_on([row, row]) == passed
+    expect gate_on([row.reversed(), row.reversed()]) == passed
+  })
+}
+
+test "a stained label conflicts with a clean one beside it" with scenarios {
+  row = soft_label(270_106, pitch: 6, paper: 120, ink: 33)
+    + stained_label(Stain { from: 368.0, to: 999.0, rim: 6.0 })
+  stdout = "reject inspection 270106,270107 B1\n"
+  with_tool(() => {
+    expect gate_on([row, row]) == CommandResult { exit_code: 1, stdout }
+  })
 }
 
 // A scan of these rows, with `comments` in its header.
