@@ -1,5 +1,5 @@
 import random
-import ./camera { View }
+import ./camera { Stain, View }
 import ./codes { Spread }
 import ./plain
 import ./symbology { Lot }
@@ -313,6 +313,65 @@ test "oil doesn't hide dark ink's spread, at the softest edges that are allowed 
   in_gray = pose.read(lot, View { ..black, ink: F64(ink) }, seed).map(reading => reading.spread)
   expect in_black.size >= 2 and in_gray.size >= 2
   expect (in_gray.sum() / in_gray.size - in_black.sum() / in_black.size).abs() <= 50
+}
+
+// Each doubling is as likely as the next.
+fn any_scale(least: F64, most: F64, edit rng: random.Rng) -> F64 {
+  least * (most / least).pow(rng.float())
+}
+
+// From a drop of a pixel or two to a stain that covers the label, with a rim that's sharp or
+// gentle.
+fn any_stain(view: View, edit rng: random.Rng) -> Stain {
+  (middle, reach) = (F64(rng.below(view.width)), any_scale(1.0, F64(view.width), edit rng))
+  Stain {
+    from: middle - reach,
+    to: middle + reach,
+    rim: if rng.chance(0.3) { 1.0 } else { any_scale(1.0, min(reach, 60.0), edit rng) },
+    depth: if rng.chance(0.7) { 0.45 } else { 0.45 * rng.float() },
+  }
+}
+
+// A label on paper at 220, in ink that's at most a third as bright.
+data Boldly { lot: Lot, pose: Pose, pitch: Pitch, ink: BoldInk, softness: Softness, backdrop: u8 }
+type BoldInk = Int where 0 <= it <= 73
+
+fn Boldly.view(self) -> View {
+  blur = min(blur_of(@softness, @pitch), most_blur_under_oil(@pitch))
+  View { ..@pose.view(@pitch), ink: F64(@ink), backdrop: @backdrop, blur: max(blur, 0.5) }
+}
+
+fn Boldly.stained(self, stain: Stain) -> List<u8> {
+  var row = camera.scan(printed(@lot), @view())
+  camera.add_stain(edit row, stain)
+  if @pose.is_upside_down { row.reversed() } else { row }
+}
+
+fn with_noise(take row: List<u8>, edit rng: random.Rng) -> List<u8> {
+  camera.add_noise(edit row, edit rng)
+  row
+}
+
+test "ink a third as bright as its paper reads under any stain, and shows black ink's spread" (
+  label: Boldly,
+  seed: u64,
+) {
+  var rng = random.new(seed)
+  for _ in 0..3 {
+    stain = any_stain(label.view(), edit rng)
+    (row, black) = (label.stained(stain), Boldly { ..label, ink: 0 }.stained(stain))
+    expect lots_in(row) == [label.lot]
+    expect (read_row(row)[0].spread - read_row(black)[0].spread).abs() <= 50
+
+    through_noise = List.filled_by(4, _ => lots_in(with_noise(row, edit rng))).flatten()
+    expect through_noise.size >= 2 and through_noise.all(lot => lot == label.lot)
+  }
+}
+
+test "no stain hides a label beside another" (labels: [Boldly; 2], seed: u64) {
+  var rng = random.new(seed)
+  row = labels.flat_map(label => label.stained(any_stain(label.view(), edit rng)))
+  expect lots_in(row).sorted() == labels.map(label => label.lot).sorted()
 }
 
 test "small labels in pale ink show their spread, on average" {
