@@ -1,6 +1,7 @@
 # Notes
 
 ## Open questions
+- Is it enough that a stain with a distinct rim leaves the trend right, though it can move one bottle's spread by more than rule 8's twentieth of a module? README.md has the figures. Measuring every small code's edges by their own few pixels made ordinary scans a quarter slower, and still left a third of these bottles off, so rule 8 leaves them out.
 - Should a bottle that reads as both a misprinted number and its true lot be accepted? It goes for inspection, as rule 3 says, and so does one that reads as two misprints of one lot. One label can't show both, so the bottle has two labels or was misread. If misprinted bottles are given a second, corrected label, each that shows both will be held back.
 - Should a gate's `inspection` line show true lots? It shows the numbers as they were read, as "Bottles for inspection" does. Such a bottle is in no lot, and `270106,270160` would become just `270106`, which hides the conflict. So a search for a lot's bottles among those for inspection has to look for its misprinted numbers too.
 
@@ -10,9 +11,9 @@
 3. A bottle with conflicting valid readings goes for inspection, and is counted in no lot.
 4. Each bottle is counted once, however often it is scanned.
 5. The run widths are the ones that a plain scan, pixel by pixel, would find.
-6. A good label reads as its own lot, in either direction and around the bottle's curve, however dark the glass beside it. If its ink is under half as bright as its paper, that holds from 4 to at least 40 pixels a module, whatever lies beyond its margins. This leaves out just oily scans whose edges are wider than both a third of a module and 4 pixels.
+6. A good label reads as its own lot, in either direction and around the bottle's curve, however dark the glass beside it. If its ink is under half as bright as its paper, that holds from 4 to at least 40 pixels a module, whatever lies beyond its margins. If its ink is at most a third as bright, it holds under oil that takes up to 45% of the light, whatever the stain's size and rim. Paler ink needs a stain that fades in over 60 pixels or more. Beyond that, this leaves out just oily scans whose edges are wider than both a third of a module and 4 pixels.
 7. Spreading ink brings a warning while the labels can still be read, whether it's black or pale, and clean print brings none. That holds if the focus keeps each edge at most half a module wide.
-8. An accepted label shows the spread that it would in black ink, to within a twentieth of a module. This leaves out just the same scans as rule 6, and ink that's half as bright as its paper or more, with both oil and soft edges. An edge is soft if it's wider than a quarter of a module, or than 4 pixels.
+8. An accepted label shows the spread that it would in black ink, to within a twentieth of a module. This leaves out just the same scans as rule 6, stains that fade in over fewer than 60 pixels, and ink that's half as bright as its paper or more, with both oil and soft edges. An edge is soft if it's wider than a quarter of a module, or than 4 pixels.
 9. Ink up to 140 on paper at 220 reads, if there's no glass in the picture. This leaves out the same cases as rule 8, and no other.
 10. A warning never waits for input beyond the scan that ends its period, whatever the header's size and however the bytes were split. Reading takes time in proportion to the input's size, apart from writing the gate's lines for a name that sticks.
 11. A name of up to 200 bytes is kept whole, and a longer one stops the run, whether it comes from a file or a pipe.
@@ -23,6 +24,7 @@
 16. No bottle is counted or passed under a misprinted number. One with such a label is counted under its true lot, which the gate's line and "Bottles in a wrong lot" show.
 17. `--misprint` has no effect on whether rows agree or conflict, nor on the trend and its warnings. Without it, every number is its own true lot.
 18. A misprinted number has one true lot, and is neither a true lot nor named by `--lot`. Options that break this end the run before any scan is read.
+19. Reading more labels never comes from weaker checks. Glare gets bottles into a wrong lot no more often than README.md says.
 
 ## Other rules
 - Two rows only agree within one scan, and one valid row that disagrees with any number of others sends the bottle for inspection.
@@ -41,3 +43,4 @@
 - Beside a code that was read, a second one in other ink is only sure to be looked for if it has 4 pixels a module, and its ink is more than 16 levels darker than its paper, or more than 3 and clear of the noise.
 - A scan that's out of focus isn't refused. With edges a whole module wide it still reads, but 15% spread shows as about 11%, and clean print under oil as about 6%.
 - A large code that's too soft or noisy to read as it is gets tried at smaller sizes, but not if it holds a sudden edge, as from glare.
+- A code that needs the search through stains isn't read if glare crosses its digits or its check symbol. Glare is a pixel at the scan's top brightness where the paper isn't nearly so, or one that's over twice as bright as the paper.

@@ -100,6 +100,10 @@ Rows have to cross the whole code and its margins. Give the narrowest bar at lea
 
 **Ink** has to be under half as bright as its paper to be sure of reading. It then reads from 4 to at least 40 pixels a module, whatever lies beyond the margins, so long as it's several levels darker than the paper and stands clear of the scanner's noise. Paler ink reads up to 140 on paper at 220. Ink that's paler still may be unreadable.
 
+**Ink that's at most a third as bright as its paper reads under any stain** that takes up to 45% of the light, from a small drop to a stain with a sharp rim. Paler ink needs the oil to fade in over 60 pixels or more. In tests that leaned toward the smallest and steepest labels, about 1 bottle in 30,000 was lost under one stain, and 1 in 3,000 under eight drops. On paper that reaches the top brightness it's 1 in 1,000, since a gap in the oil looks like glare.
+
+**A distinct rim can move one bottle's spread,** by up to 12 points. It's over 5 points from black ink's for about 1 such bottle in 50 at 4 pixels a module, 1 in 250 at 7, and 1 in 2,500 at 10. The mean of many such bottles moves by about a point.
+
 **Pale ink needs sharp edges to read through oil.** Ink is pale if it's half as bright as its paper or more. An edge is soft if it takes more than a quarter of a module, or more than 4 pixels, to go from paper to ink. With pale ink, oil and soft edges together, a bottle may be unreadable, or its spread may be off. For example, with ink at 140 and edges half a module wide, about 1 oily bottle in 500 is unreadable at 8 pixels a module, 1 in 50 at 20, and 1 in 7 at 40. Up to about 1 in 300 shows a spread 5 to 9 points from black ink's.
 
 **Oily close-ups need a sharper focus, whatever the ink.** Keep each edge within a third of a module, or 4 pixels if that's more. An oily scan whose edges are wider than both isn't sure to read, or to show the spread that black ink would. With dark ink and edges half a module wide, up to 1 bottle in 200 is unreadable, and 1 in 2,000 is 5 to 6 points off.
@@ -119,7 +123,7 @@ Every symbol is 8 modules wide, so each is its own ruler on the curve. It's reco
 
 ## What's proved, and what's tested
 Proved:
-- **The run widths match a plain scan.** Wherever a row is searched, the vector code finds the same dark and light runs as src/plain_scan.stet, which goes pixel by pixel. That holds for all five ways of looking for edges, and for a wide row that's tried again at a smaller size.
+- **The run widths match a plain scan.** Wherever a row is searched, the vector code finds the same dark and light runs as src/plain_scan.stet, which goes pixel by pixel. That holds for all five ways of looking for edges, and for a wide row that's tried again at a smaller size. What they leave is searched through stains, by code that itself goes pixel by pixel, and is only tested.
 - **The check refuses a wrong check symbol.** Seven symbols give a lot just if they're six digits and their check symbol, and changing any one of them fails the check. The answer for a code never depends on the codes that were checked before it.
 - **Two rows have to agree.** A bottle is accepted, or else in a wrong lot, just if two rows of one scan read as the same number, and no reading in any of its scans disagrees. It goes for inspection just if two readings disagree, and no later scan clears that.
 - **Each bottle is counted once.** A new name adds one bottle, and a known name adds none. A scan adds its readings to its own bottle and no other.
@@ -138,6 +142,7 @@ The proofs stop short in these ways:
 Only tested:
 - Which parts of a row are searched, in which ways and at which sizes, and shrinking a row.
 - Finding margins and start patterns, placing edges between pixels, turning runs into symbols in either direction, and measuring the spread. The vector code is compared with a plain reader in src/plain.tests, and the tests use a simulated camera with curve, shade, blur, oil, glare and noise, and with inks and backdrops of any brightness. No real scanner has been tried.
+- The search through stains, and the vector code that says which rows are worth it. Ink a third as bright as its paper reads under a stain of any size and rim, alone or beside another label. The search gives no code that white glare crosses.
 - Unless there are both oil and soft edges, pale ink up to 140 reads and shows the spread that black ink would, to a twentieth of a module. Under oil, dark ink does so with edges up to a third of a module or 4 pixels. A clean row shows the spread that was printed, to a twentieth of a module or a quarter of a pixel. The labels that are generated for these tests are all well lit.
 - Each row of a scan has a number of its own, however wide the scan is and however it arrives.
 - Reading the files, and handing over each scan with its name and its rows' readings. Reading on several cores gives what reading in order does, even if pixels look like headers.

@@ -1,10 +1,12 @@
 // Reads the lot codes in a scan's rows, by trying each look on what the earlier ones left. What
 // they all leave is tried again at half the size, where soft edges are sharper and noise is less.
+// What's left after that may be under a stain.
 import masks
 import ./codes { Candidate, Checker, Reading }
 import ./edges { EdgeList, Listed }
 import ./fringe { Fringes }
 import ./runs { Look, Stretch, Survey }
+import ./stains
 import ./starts { edges_per_code }
 import ./symbology { runs_per_code }
 
@@ -45,17 +47,26 @@ simd fn halve(pixels: [u8]) -> List<u8> {
   List.filled_by(pixels.size / 2, x => u8((u16(pixels[2 * x]) + pixels[2 * x + 1] + 1) >> 1))
 }
 
-// The pixels as they were scanned, and how many of them make one of those that are being read.
-type Original { pixels: [u8], scale: Size }
+// The pixels as they were scanned. Those that are being read begin at `start`, and each is made of
+// `scale` of them.
+type Original { pixels: [u8], start: Size, scale: Size }
 
-fn Original.between(self, from: Size, to: Size) -> [u8] { @pixels[from * @scale..to * @scale] }
+// Offsets in the pixels as they were scanned.
+type Span { from: Size, to: Size }
+
+fn Original.offset_of(self, x: Size) -> Size { @start + x * @scale }
+
+fn Original.span_of(self, code: Found) -> Span {
+  Span { from: @offset_of(code.from), to: @offset_of(code.to) }
+}
 
 // Halving mustn't leave a code too few pixels to measure. Nor may it smooth over a sudden edge, as
 // glare's is, which would give damage one more chance to read as another lot.
 fn Original.survives_halving(self, code: Found) -> Bool {
   if code.to - code.from < smallest_code { return false }
 
-  own = @between(code.from, code.to)
+  span = @span_of(code)
+  own = @pixels[span.from..span.to]
   var low = own[0], high = own[0], steepest = 0
   for x in 1..own.size {
     (low, high) = (min(low, own[x]), max(high, own[x]))
@@ -74,6 +85,7 @@ pub type Decoder {
   trying: List<Stretch> = [],   // with this look
   candidates: List<Candidate> = [],
   found: List<Found> = [],
+  taken: List<Span> = [],  // by the codes that were read at a smaller size
 }
 
 pub fn Decoder.new() -> Decoder { Decoder {} }
@@ -135,7 +147,11 @@ inline fn Decoder.read_candidates(edit self, original: Original, edit sightings:
 
       (from, to) = starts.symbols_between(edges, is_backward)
       code = Found { stretch, from, to }
-      if original.scale > 1 and not original.survives_halving(code) { continue }
+      if original.scale > 1 {
+        if not original.survives_halving(code) { continue }
+
+        @taken.push(original.span_of(code))
+      }
 
       sightings.push(Sighting { row: place.row, reading })
       @found.push(code)
@@ -144,14 +160,18 @@ inline fn Decoder.read_candidates(edit self, original: Original, edit sightings:
 }
 
 // Most gaps are just a margin and some glass, which aren't worth more looks.
+inline fn may_hold_code(pixels: [u8], gap: Stretch) -> Bool {
+  gap.to - gap.from >= smallest_code
+    and runs.may_hold_stripes(pixels[gap.from..gap.to], smallest_code)
+}
+
 inline fn leave_gap(pixels: [u8], gap: Stretch, edit survey: Survey, edit waiting: List<Stretch>) {
   claim if (old survey).are_unblurred(pixels, old waiting) { survey.are_unblurred(pixels, waiting) }
   claim every other: Stretch {
     if (old survey).is_unblurred(pixels, other) { survey.is_unblurred(pixels, other) }
   }
 
-  if gap.to - gap.from >= smallest_code
-      and runs.may_hold_stripes(pixels[gap.from..gap.to], smallest_code) {
+  if may_hold_code(pixels, gap) {
     waiting.push(gap)
     survey.add(pixels, edit waiting.last_items(1))
   }
@@ -216,30 +236,81 @@ simd fn Decoder.try_looks(
   }
 }
 
-fn Decoder.read_waiting(
+// Tries a wide stretch at half the size, and then what's left of it at half of that, and so on.
+fn Decoder.try_halves(
   edit self,
   pixels: [u8],
+  stretch: Stretch,
   original: Original,
   edit sightings: List<Sighting>,
 ) {
+  if stretch.to - stretch.from < smallest_blurred { return }
+
+  halved = halve(pixels[stretch.from..stretch.to])
+  scanned = Original {
+    ..original,
+    start: original.offset_of(stretch.from),
+    scale: 2 * original.scale,
+  }
+
+  @waiting.clear()
+  @waiting.push(Stretch { row: stretch.row, from: 0, to: halved.size })
+  @try_looks(halved, scanned, edit sightings)
+  for left in copy @waiting { @try_halves(halved, left, scanned, edit sightings) }
+}
+
+// Where a stretch has room for a code, beside the parts of it that have been read.
+fn gaps_in(stretch: Stretch, taken: [Span]) -> List<Stretch> {
+  var gaps = List<Stretch>(), at = stretch.from
+  for span in taken.sorted_by(each => each.from) {
+    gaps.push(Stretch { ..stretch, from: at, to: span.from })
+    at = span.to
+  }
+
+  gaps.push(Stretch { ..stretch, from: at })
+  gaps.retain(gap => gap.to - gap.from >= smallest_code)
+  gaps
+}
+
+fn Decoder.try_stains(
+  edit self,
+  pixels: [u8],
+  stretch: Stretch,
+  white: u8,
+  edit sightings: List<Sighting>,
+) {
+  own = pixels[stretch.from..stretch.to]
+  if not stains.is_worth_searching(own) { return }
+
+  alone = Candidate { stretch: 0, at: 0, is_backward: false }
+  found = stains.codes_in(own, white, (edges, are_fine) => {
+    @checker.reading_in(codes.measure(edges, [alone], are_fine), 0)
+  })
+
+  for code in found {
+    sightings.push(Sighting { row: stretch.row, reading: code.reading })
+  }
+}
+
+fn Decoder.read_waiting(edit self, pixels: [u8], white: u8, edit sightings: List<Sighting>) {
+  original = Original { pixels, start: 0, scale: 1 }
   @try_looks(pixels, original, edit sightings)
-  for left in @waiting.filter(stretch => stretch.to - stretch.from >= smallest_blurred) {
-    halved = halve(pixels[left.from..left.to])
-    scanned = Original { pixels: original.between(left.from, left.to), scale: 2 * original.scale }
-    @waiting.clear()
-    @waiting.push(Stretch { row: left.row, from: 0, to: halved.size })
-    @read_waiting(halved, scanned, edit sightings)
+  for left in copy @waiting {
+    @taken.clear()
+    @try_halves(pixels, left, original, edit sightings)
+    for gap in gaps_in(left, @taken) { @try_stains(pixels, gap, white, edit sightings) }
   }
 }
 
 // Adds every valid code in some rows, whichever way it faces. A bottle that was labeled twice may
-// show two in a row. It's fastest with `codes.lanes` rows at a time.
+// show two in a row. It's fastest with `codes.lanes` rows at a time. `white` is the top brightness.
 pub fn Decoder.read_rows(
   edit self,
   pixels: [u8],
   width: Size,
   first_row: Size,
   edit sightings: List<Sighting>,
+  white: u8 = 255,
 ) {
   if width < runs_per_code { return }
 
@@ -248,5 +319,5 @@ pub fn Decoder.read_rows(
     @waiting.push(Stretch { row: first_row + @waiting.size, from, to: from + width })
   }
 
-  @read_waiting(pixels, Original { pixels, scale: 1 }, edit sightings)
+  @read_waiting(pixels, white, edit sightings)
 }

@@ -2,6 +2,7 @@ import random
 import ./camera { Stain, View }
 import ./codes { Spread }
 import ./plain
+import ./stains
 import ./symbology { Lot }
 
 fn read_row(row: [u8]) -> List<Reading> {
@@ -320,6 +321,8 @@ fn any_scale(least: F64, most: F64, edit rng: random.Rng) -> F64 {
   least * (most / least).pow(rng.float())
 }
 
+const gentle_rim = 60.0
+
 // From a drop of a pixel or two to a stain that covers the label, with a rim that's sharp or
 // gentle.
 fn any_stain(view: View, edit rng: random.Rng) -> Stain {
@@ -327,7 +330,7 @@ fn any_stain(view: View, edit rng: random.Rng) -> Stain {
   Stain {
     from: middle - reach,
     to: middle + reach,
-    rim: if rng.chance(0.3) { 1.0 } else { any_scale(1.0, min(reach, 60.0), edit rng) },
+    rim: if rng.chance(0.3) { 1.0 } else { any_scale(1.0, min(reach, 2.0 * gentle_rim), edit rng) },
     depth: if rng.chance(0.7) { 0.45 } else { 0.45 * rng.float() },
   }
 }
@@ -361,7 +364,10 @@ test "ink a third as bright as its paper reads under any stain, and shows black 
     stain = any_stain(label.view(), edit rng)
     (row, black) = (label.stained(stain), Boldly { ..label, ink: 0 }.stained(stain))
     expect lots_in(row) == [label.lot]
-    expect (read_row(row)[0].spread - read_row(black)[0].spread).abs() <= 50
+
+    // README.md says how far a distinct rim can move one bottle's spread.
+    error = read_row(row)[0].spread - read_row(black)[0].spread
+    expect error.abs() <= if stain.rim >= gentle_rim { 50 } else { 120 }
 
     through_noise = List.filled_by(4, _ => lots_in(with_noise(row, edit rng))).flatten()
     expect through_noise.size >= 2 and through_noise.all(lot => lot == label.lot)
@@ -372,6 +378,53 @@ test "no stain hides a label beside another" (labels: [Boldly; 2], seed: u64) {
   var rng = random.new(seed)
   row = labels.flat_map(label => label.stained(any_stain(label.view(), edit rng)))
   expect lots_in(row).sorted() == labels.map(label => label.lot).sorted()
+}
+
+test "ink up to 140 reads under a stain that fades gently, and shows black ink's spread" (
+  lot: Lot,
+  pose: Pose,
+  pitch: Pitch,
+  ink: ReadableInk,
+  seed: u64,
+) {
+  var rng = random.new(seed)
+  black = View { ..pose.view(pitch), ink: 0.0, backdrop: 220, blur: min(F64(pitch) / 8.0, 2.0) }
+  stain = Stain { ..any_stain(black, edit rng), rim: gentle_rim }
+  readings = [black, View { ..black, ink: F64(ink) }].flat_map(view => {
+    var row = camera.scan(printed(lot), view)
+    camera.add_stain(edit row, stain)
+    read_row(row)
+  })
+
+  expect readings.map(reading => reading.lot) == [lot, lot]
+  expect (readings[0].spread - readings[1].spread).abs() <= 50
+}
+
+test "a label reads under several small drops" (label: Boldly, seed: u64) {
+  var rng = random.new(seed), row = camera.scan(printed(label.lot), label.view())
+  for drop in 0..5 {
+    from = F64(label.pitch) * (15.0 + 16.0 * F64(drop) + 8.0 * rng.float())
+    to = from + any_scale(2.0, 4.0 * F64(label.pitch), edit rng)
+    camera.add_stain(edit row, Stain { from, to, rim: 1.0 })
+  }
+
+  expect lots_in(row) == [label.lot]
+}
+
+test "the search through stains gives no code that glare crosses, whatever its checks say" (
+  label: Boldly,
+  seed: u64,
+) {
+  var rng = random.new(seed), row = camera.scan(printed(label.lot), label.view())
+  anything = Reading.of(symbology.message_for(7), 0)
+  expect not stains.codes_in(row, 255, (_, _) => anything).is_empty()
+
+  for _ in 0..rng.between(1, 3) {
+    center = row.size / 2 + rng.between(-20, 20) * label.pitch
+    camera.add_glare(edit row, center, radius: rng.between(1, 3 * label.pitch / 2))
+  }
+
+  expect stains.codes_in(row, 255, (_, _) => anything).is_empty()
 }
 
 test "small labels in pale ink show their spread, on average" {
@@ -478,6 +531,7 @@ fn any_label(edit rng: random.Rng) -> List<u8> {
     camera.add_oil(edit row, rng.below(row.size), rng.between(20, 200))
   }
 
+  if rng.chance(0.3) { camera.add_stain(edit row, any_stain(view, edit rng)) }
   if rng.chance(0.3) {
     camera.add_glare(edit row, rng.below(row.size), rng.between(1, 12))
   }

@@ -404,6 +404,16 @@ test "a label reads under a stain with a distinct rim, and under a small drop" w
   })
 }
 
+test "a stained label isn't read through glare, which is as bright as the scan's top brightness"
+    with scenarios {
+  var row = stained_label(Stain { from: 368.0, to: 999.0, rim: 6.0 })
+  row[200..202].fill(127)
+  with_tool(() => {
+    expect gate_on([row, row]).stdout == "reject unreadable - B1\n"
+    expect report_on([row, row]).contains("  270107  1\n")  // Its top brightness is 255.
+  })
+}
+
 test "a stained label conflicts with a clean one beside it" with scenarios {
   row = soft_label(270_106, pitch: 6, paper: 120, ink: 33)
     + stained_label(Stain { from: 368.0, to: 999.0, rim: 6.0 })

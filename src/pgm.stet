@@ -16,7 +16,8 @@ pub table Problem | message: Str {
 // A report pads each line of a list to its longest name, so a damaged one could swamp it.
 pub type Name = Text where it.size <= 200
 
-pub data Header { bottle: Name, width: Size, height: Size }
+// `white` is the top brightness.
+pub data Header { bottle: Name, width: Size, height: Size, white: u8 = 255 }
 
 // Buffered input. These work as an io.Reader's do.
 pub trait Source {
@@ -101,10 +102,10 @@ fn header_at(edit input: any Source, edit at: Size) -> Header {
   var name: Name? = none
   width = read_number(edit input, edit at, edit name)
   height = read_number(edit input, edit at, edit name)
-  if read_number(edit input, edit at, edit name) > 255 { fail Problem.too_deep }
+  white = u8.of(read_number(edit input, edit at, edit name)) else fail Problem.too_deep
   if not next_byte(edit input, edit at).is_space() { fail Problem.bad_number }
 
-  Header { bottle: name else fail Problem.no_name, width, height }
+  Header { bottle: name else fail Problem.no_name, width, height, white }
 }
 
 // A scan's header, and where its pixels are.
@@ -179,4 +180,4 @@ pub fn read_rows(edit input: any Source, header: Header, step: Size, handle: fn(
   }
 }
 
-pub fn Header.text(self) -> Text { "P5\n# bottle {@bottle}\n{@width} {@height}\n255\n" }
+pub fn Header.text(self) -> Text { "P5\n# bottle {@bottle}\n{@width} {@height}\n{@white}\n" }

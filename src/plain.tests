@@ -1,7 +1,8 @@
 // The plain way to read a row: a pixel, a run and a symbol at a time. The tests compare the vector
-// code with this, so it must share none of that code.
+// code with this, so it must share none of that code. The search through stains is already plain.
 import ./codes { Reading }
 import ./runs { Look }
+import ./stains
 import ./symbology { Message, Pattern, Spans, runs_per_code, runs_per_symbol, symbols_per_code }
 
 // The darkest and brightest pixels within `reach` of x.
@@ -257,11 +258,20 @@ fn is_worth_trying(look: Look, pixels: [u8]) -> Bool {
   }
 }
 
-// Some of a row, in which each pixel stands for `scale` of those that were scanned.
-type Part { pixels: [u8], scanned: [u8], scale: Size }
+// Some of a row from `start` on, in which each pixel stands for `scale` of those that were scanned.
+type Part { pixels: [u8], scanned: [u8], start: Size, scale: Size }
 
 fn Part.between(self, from: Size, to: Size) -> Part {
-  Part { pixels: @pixels[from..to], scanned: @scanned[from * @scale..to * @scale], scale: @scale }
+  Part {
+    pixels: @pixels[from..to],
+    scanned: @scanned[from * @scale..to * @scale],
+    start: @start + from * @scale,
+    scale: @scale,
+  }
+}
+
+fn Part.in_row(self, code: Found) -> Found {
+  Found { ..code, from: @start + code.from * @scale, to: @start + code.to * @scale }
 }
 
 // Whether no two neighbors, as they were scanned, differ by more than half of the contrast.
@@ -277,7 +287,8 @@ fn Part.is_soft(self) -> Bool {
 
 // Tries each look until one finds a code. The later looks then get the gaps beside its codes, since
 // a second label may be in other ink. If none finds one, they all try again at half the size.
-fn read_part(part: Part, looks: [Look], edit readings: List<Reading>) {
+// What that leaves is searched through stains.
+fn read_part(part: Part, looks: [Look], edit found: List<Found>) {
   pixels = part.pixels
   for index, look in looks {
     if not is_worth_trying(look, pixels) { continue }
@@ -290,52 +301,88 @@ fn read_part(part: Part, looks: [Look], edit readings: List<Reading>) {
 
     if codes.is_empty() { continue }
 
-    for code in codes { readings.push(code.reading) }
+    for code in codes { found.push(part.in_row(code)) }
     codes.sort_by(code => code.from)
     for code in codes {
       if code.from > at {
-        read_gap(part.between(at, code.from), looks[index + 1..], edit readings)
+        read_gap(part.between(at, code.from), looks[index + 1..], edit found)
       }
 
       at = code.to
     }
 
-    return read_gap(part.between(at, pixels.size), looks[index + 1..], edit readings)
+    return read_gap(part.between(at, pixels.size), looks[index + 1..], edit found)
   }
 
-  if pixels.size < 4 * smallest_code { return }
+  var when_halved = List<Found>()
+  if pixels.size >= 4 * smallest_code {
+    halved = List.filled_by(pixels.size / 2, x => u8(pixels[2 * x..][..2].sum().ceil_div(2)))
+    read_part(Part { ..part, pixels: halved, scale: 2 * part.scale }, Look.all, edit when_halved)
+  }
 
-  halved = List.filled_by(pixels.size / 2, x => u8(pixels[2 * x..][..2].sum().ceil_div(2)))
-  read_part(Part { ..part, pixels: halved, scale: 2 * part.scale }, Look.all, edit readings)
+  found.extend(when_halved)
+  if part.scale > 1 { return }
+
+  for gap in part.gaps_beside(when_halved) { found.append(codes_under_stains(gap)) }
+}
+
+fn Part.gaps_beside(self, codes: [Found]) -> List<Part> {
+  var ends: List<Size> = [0]
+  for code in codes.sorted_by(each => each.from) {
+    ends.extend([code.from - @start, code.to - @start])
+  }
+
+  ends.push(@pixels.size)
+  ends.chunks(2)
+    .filter(gap => gap[1] - gap[0] >= smallest_code)
+    .map(gap => @between(gap[0], gap[1]))
+}
+
+fn codes_under_stains(part: Part) -> List<Found> {
+  var smooth = 0
+  for at in 0..=part.pixels.size - 72 by 64 { smooth += Int(is_smooth(part.pixels, at)) }
+  if smooth < 3 { return [] }
+
+  codes = stains.codes_in(part.pixels, 255, (edges, is_strict) => {
+    widths = List.filled_by(runs_per_code + 1, run => edges[run + 2] / 2 - edges[run + 1] / 2)
+    read_code(widths.map(width => Size(width)), slack: if is_strict { 0.3 } else { 0.5 })
+  })
+
+  codes.map(code => part.in_row(Found { reading: code.reading, from: code.from, to: code.to }))
+}
+
+// Whether 64 pixels change much more over 8 pixels than over one, which noise doesn't.
+fn is_smooth(row: [u8], at: Size) -> Bool {
+  var near = 0, far = 0
+  for x in at..at + 64 {
+    near += (Int(row[x]) - row[x + 1]).abs()
+    far += (Int(row[x]) - row[x + 8]).abs()
+  }
+
+  2 * far > 3 * near
 }
 
 fn may_hold_stripes(gap: [u8]) -> Bool {
   var busy = 0
   for at in 0..gap.size by 64 {
     (low, high) = extremes(gap, at + 32, reach: 32)
-    var near = 0, far = 0
-    for x in min(at, gap.size - 72)..min(at + 64, gap.size - 8) {
-      near += (Int(gap[x]) - gap[x + 1]).abs()
-      far += (Int(gap[x]) - gap[x + 8]).abs()
-    }
-
-    if high - low > if 2 * far > 3 * near { 3 } else { 16 } { busy += 1 }
+    if high - low > if is_smooth(gap, min(at, gap.size - 72)) { 3 } else { 16 } { busy += 1 }
   }
 
   busy >= 4
 }
 
 // Most gaps are just a margin and some glass, which aren't worth more looks.
-fn read_gap(gap: Part, looks: [Look], edit readings: List<Reading>) {
+fn read_gap(gap: Part, looks: [Look], edit found: List<Found>) {
   if gap.pixels.size >= smallest_code and may_hold_stripes(gap.pixels) {
-    read_part(gap, looks, edit readings)
+    read_part(gap, looks, edit found)
   }
 }
 
 // Returns every valid code in the row, whichever way it faces. A bottle that was labeled twice may
 // show two.
 pub fn read_row(row: [u8]) -> List<Reading> {
-  var readings = List<Reading>()
-  read_part(Part { pixels: row, scanned: row, scale: 1 }, Look.all, edit readings)
-  readings
+  var found = List<Found>()
+  read_part(Part { pixels: row, scanned: row, start: 0, scale: 1 }, Look.all, edit found)
+  found.map(code => code.reading)
 }

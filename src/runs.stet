@@ -696,3 +696,63 @@ pub simd fn may_hold_stripes(row: [u8], size: Size) -> Bool {
 
   busy * lanes >= size
 }
+
+// Whether the row has more edges that stand clear of its noise than a blank label's two ends.
+pub simd fn shows_bars(row: [u8]) -> Bool {
+  var busy = 0
+  for at in 0..=row.size - lanes - several by lanes {
+    busy += Int(is_smoother_than_noise(row[at..][..lanes + several]))
+    if busy == 3 { return true }
+  }
+
+  false
+}
+
+pub simd fn brightest_in(row: [u8]) -> u8 {
+  var high: u8 = 0
+  for pixel in row { high = max(high, pixel) }
+  high
+}
+
+// Each lane's range, once whatever came out of the range `back` lanes before it is put through it.
+inline fn Extremes.after(self, back: masks.Lane64) -> Extremes {
+  require back > 0
+
+  earlier = Extremes { low: [0; lanes], high: [255; lanes] }.shifted(self, lanes - back)
+  Extremes {
+    low: block_of(k => min(max(earlier.low[k], @low[k]), @high[k])),
+    high: block_of(k => min(max(earlier.high[k], @low[k]), @high[k])),
+  }
+}
+
+// How often a row goes from rising to falling, or back, by more than `noise`. It starts out rising.
+//
+// A marker is dragged along the row, and kept between each pixel and `noise` under it. So it only
+// moves up when the row rises by more than that, and likewise down.
+pub simd fn count_turns(row: [u8], noise: u8) -> Int {
+  require row.size >= lanes
+
+  var marker: u8 = 0, is_rising: u64 = 1, count = 0
+  for at in 0..row.size by lanes {
+    // The last block ends with the row. Its first lanes have been counted, and mustn't move it.
+    done = u8(max(at + lanes - row.size, 0))
+    pixels = pixels_at(row, at - done).low
+    own = Extremes {
+      low: block_of(k => if u8(k) < done { 0 } else { pixels[k].saturating_sub(noise) }),
+      high: block_of(k => if u8(k) < done { 255 } else { pixels[k] }),
+    }
+
+    so_far = own.after(1).after(2).after(4).after(8).after(16).after(32)
+    markers = block_of(k => min(max(marker, so_far.low[k]), so_far.high[k]))
+    before = shifted([marker; lanes], markers, lanes - 1)
+    up = masks.bitmask_x64(k => markers[k] > before[k])
+    down = masks.bitmask_x64(k => markers[k] < before[k])
+
+    // A sum's carries run on from each move up, as far as the next move down.
+    was_rising = (~down +% up +% is_rising) ^ ~down ^ up
+    count += ((down & was_rising) | (up & ~was_rising)).count_ones()
+    (marker, is_rising) = (markers[lanes - 1], (up | (was_rising & ~down)) >> (lanes - 1))
+  }
+
+  count
+}

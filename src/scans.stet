@@ -177,7 +177,7 @@ pub fn Scanner.read(edit self, edit input: io.Reader) -> Scan? {
 
 pub fn Scanner.read_rows(edit self, edit input: any pgm.Source, header: Header) -> Scan {
   pgm.read_rows(edit input, header, rows_at_once(header), (first_row, pixels) => {
-    @decoder.read_rows(pixels, header.width, first_row, edit @sightings)
+    @decoder.read_rows(pixels, header.width, first_row, edit @sightings, header.white)
   })
 
   @finish(header.bottle)
@@ -186,7 +186,7 @@ pub fn Scanner.read_rows(edit self, edit input: any pgm.Source, header: Header) 
 pub fn Scanner.read_pixels(edit self, header: Header, pixels: [u8]) -> Scan {
   step = rows_at_once(header)
   for index, rows in pixels.chunks(step * header.width) {
-    @decoder.read_rows(rows, header.width, index * step, edit @sightings)
+    @decoder.read_rows(rows, header.width, index * step, edit @sightings, header.white)
   }
 
   @finish(header.bottle)

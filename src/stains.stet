@@ -1,0 +1,340 @@
+// Reads a code in dark ink through oil stains, a pixel at a time, where the looks have found none.
+//
+// A stain's rim can be as sudden as a bar's edge, and moves the halfway mark of every window that
+// holds it. But a row still turns at each bar and at each space, so this goes by its turns. Oil
+// makes turns of its own, as a drop in a space does. Those are faint, and yet so is a bar that a
+// rim runs beside. So a faint swing is tried both ways, and the code's own checks decide.
+import ./codes { Reading }
+import ./edges { Edge }
+import ./runs
+import ./starts { edges_per_code }
+import ./symbology { min_margin, modules_per_symbol, runs_per_code, runs_per_symbol }
+
+// The share of the light that oil leaves, at the least.
+const oily = 0.55
+
+// These shares of clean paper's brightness are over ink at a third, and under oily paper. The
+// lower one allows for the shade that falls between them, if they're some way apart.
+const parting = 0.44
+const distant_parting = 0.39
+
+// A swing is noise unless it's more than the brightest pixel over this. Each is tried in turn.
+const noise_divisors: [u8; 3] = [14, 7, 4]
+
+// A code takes 37 steps, and a few more for each drop. A bound keeps the time linear.
+const most_steps = 400
+
+// The margins and the runs between them.
+const turns_per_code = runs_per_code + 2
+const end_bar = runs_per_code
+
+// A valid code, and the pixels of its symbols.
+pub data Code { reading: Reading, from: Size, to: Size }
+
+// Where the row is brightest and darkest in turn, starting with brightest.
+fn turns_in(row: [u8], noise: Int) -> List<Size> {
+  var turns = List<Size>(), best: Size = 0, flip: u8 = 0, level = row[0]
+  for x, pixel in row {
+    // Flipping the pixels makes the search for the darkest one for the brightest.
+    seen = pixel ^ flip
+    if Int(level) - seen > noise {
+      turns.push(best)
+      (best, flip, level) = (x, ~flip, ~seen)
+    } else {
+      best = if seen > level { x } else { best }
+      level = max(level, seen)
+    }
+  }
+
+  turns.push(best)
+  turns
+}
+
+// The part of a row that goes from paper to ink, or from ink to paper.
+type Swing { from: Size, to: Size, paper: F64, ink: F64 }
+
+fn swing_of(row: [u8], from: Size, to: Size) -> Swing {
+  Swing { from, to, paper: F64(max(row[from], row[to])), ink: F64(min(row[from], row[to])) }
+}
+
+// Noise may cross a level several times, so this counts the pixels that are on the near side.
+fn Swing.crossing(self, row: [u8], level: F64) -> F64 {
+  darkens = row[@from] > row[@to]
+  x = @from + row[@from + 1..@to].count(pixel => (F64(pixel) > level) == darkens)
+  if row[x] == row[x + 1] { return F64(x) + 0.5 }
+
+  F64(x) + ((F64(row[x]) - level) / (F64(row[x]) - F64(row[x + 1]))).clamp(0.0, 1.0)
+}
+
+// Finds an edge roughly, at a level that no rim in the swing crosses. `clean` is the brightest
+// paper nearby.
+fn Swing.rough_edge(self, row: [u8], clean: F64) -> F64 {
+  share = (max(parting * @paper, distant_parting * clean) - @ink) / (@paper - @ink)
+  @crossing(row, @ink + share.clamp(0.25, 0.6) * (@paper - @ink))
+}
+
+fn pixel_at(place: F64) -> Int {
+  place.floor().to_int() else panic("a place in a row is finite")
+}
+
+fn brightest_in(row: [u8], from: Size, to: Size) -> Size {
+  from + (row[from..to].find_max_by(pixel => pixel) else panic("there are pixels to choose from"))
+}
+
+fn darkest_in(row: [u8], from: Size, to: Size) -> Size {
+  from + (row[from..to].find_min_by(pixel => pixel) else panic("there are pixels to choose from"))
+}
+
+// Moves a rough edge to halfway between the ink and the paper that are within `reach` of it.
+// `ratio` is how bright the code's ink usually is, as a share of its paper.
+fn Swing.fine_edge(self, row: [u8], rough: F64, reach: F64, ratio: F64) -> F64 {
+  from = pixel_at(rough - reach).clamp(@from, @to - 1)
+  to = (pixel_at(rough + reach) + 1).clamp(from + 1, @to)
+  middle = (pixel_at(rough) + 1).clamp(from + 1, to)
+  near = if row[@from] > row[@to] {
+    swing_of(row, brightest_in(row, from, middle), darkest_in(row, middle, to + 1))
+  } else {
+    swing_of(row, darkest_in(row, from, middle), brightest_in(row, middle, to + 1))
+  }
+
+  if near.paper == near.ink { return rough }
+
+  // Ink that's darker than usual has a rim beside it, which could pass for the edge at halfway.
+  usual_ink = ratio * near.paper
+  oil = if near.ink < usual_ink {
+    min((1.0 - near.ink / usual_ink) / (1.0 - oily), 1.0)
+  } else {
+    0.0
+  }
+
+  halfway = (near.paper + near.ink) / 2.0
+  near.crossing(row, halfway + oil * (parting * near.paper - halfway))
+}
+
+// Whether a margin lies beside the swing at one end of a code. It starts a module out, to be clear
+// of a soft edge. For the first margin, `module` is negative.
+fn Swing.has_margin(self, row: [u8], edge: F64, module: F64) -> Bool {
+  (near, far) = (edge + module, edge + F64(min_margin) * module)
+  margin = row.slice(pixel_at(min(near, far) + 0.5), pixel_at(max(near, far)) + 1) else return false
+  inked = max(0.36 * @paper, @ink + (@paper - @ink) / 8.0)
+  margin.all(pixel => F64(pixel) > inked)
+}
+
+// Follows a row's turns from left to right, in search of codes that face that way.
+type Trail {
+  row: [u8],
+  turns: [Size],
+  noise: Int,
+  white: u8,
+  first_bar: Size = 0,  // among the turns
+  steps: Size = 0,
+
+  // The pixel that's been chosen for each run so far, and the rough edge after it.
+  stops: [Size; turns_per_code] = [0; turns_per_code],
+  rough: [F64; turns_per_code - 1] = [0.0; turns_per_code - 1],
+}
+
+fn Trail.level(self, turn: Size) -> u8 { @row[@turns[turn]] }
+
+fn Trail.swing(self, edge: Size) -> Swing { swing_of(@row, @stops[edge], @stops[edge + 1]) }
+
+// Whether oil and noise could have made the swing that follows a turn.
+fn Trail.is_faint(self, turn: Size) -> Bool {
+  swing = swing_of(@row, @turns[turn], @turns[turn + 1])
+  swing.ink >= oily * swing.paper - 0.7 * F64(@noise)
+}
+
+// Clean paper is sought among the code's own runs. It can't be twice as bright as the swing's.
+fn Trail.place_edge(edit self, edge: Size, turn: Size) {
+  swing = @swing(edge)
+  paper = max(@row[swing.from], @row[swing.to])
+  var clean = paper
+  for near in max(turn - 5, @first_bar)..=turn + min(5, max(end_bar - edge - 1, 0)) {
+    clean = max(clean, if @level(near) / 2 < paper { @level(near) } else { 0 })
+  }
+
+  @rough[edge] = swing.rough_edge(@row, F64(clean))
+}
+
+fn Trail.symbol_width(self, symbol: Size) -> F64 {
+  @rough[(symbol + 1) * runs_per_symbol] - @rough[symbol * runs_per_symbol]
+}
+
+fn Trail.module_in(self, symbol: Size) -> F64 { @symbol_width(symbol) / F64(modules_per_symbol) }
+
+// A margin may have no turn of its own, if the backdrop is brighter. So its paper is sought just
+// beside the first bar, once the rest of the guard has shown how large a module is.
+fn Trail.begins_a_code(edit self) -> Bool {
+  before = pixel_at(@rough[1] - 4.0 * (@rough[4] - @rough[1]) / 6.0)
+  if not (0 <= before < @stops[1]) { return false }
+
+  @stops[0] = brightest_in(@row, before, @stops[1])
+  if @row[@stops[0]] <= @row[@stops[1]] { return false }
+
+  @place_edge(0, @first_bar)
+  (module, guard) = (@module_in(0), symbology.spans_of(symbology.guard))
+  (@rough[2] - @rough[0] - F64(guard.leading) * module).abs() <= 1.2 * module
+    and (@rough[3] - @rough[1] - F64(guard.trailing) * module).abs() <= 1.2 * module
+    and @swing(0).has_margin(@row, @rough[0], -module)
+}
+
+// The same, for the margin after the end bar.
+fn Trail.ends_a_code(edit self, turn: Size) -> Bool {
+  module = @module_in(symbology.symbols_per_code - 1)
+  beyond = pixel_at(@rough[end_bar - 1] + 5.0 * module)
+  if not (@stops[end_bar] < beyond < @row.size) { return false }
+
+  @stops[end_bar + 1] = brightest_in(@row, @stops[end_bar], beyond + 1)
+  if @row[@stops[end_bar + 1]] <= @row[@stops[end_bar]] { return false }
+
+  @place_edge(end_bar, turn)
+  @swing(end_bar).has_margin(@row, @rough[end_bar], module)
+}
+
+// This only saves time, so it's looser than the check on the whole code's curve.
+fn Trail.may_follow(self, symbol: Size) -> Bool {
+  (width, previous) = (@symbol_width(symbol), @symbol_width(symbol - 1))
+  max(width, previous) <= 1.4 * min(width, previous)
+    and (symbol < 2
+      or 6.0 * (previous - (width + @symbol_width(symbol - 2)) / 2.0).abs() <= previous)
+}
+
+// How much brighter than its paper a code is anywhere that could change its lot.
+type Highlight =
+  | absent
+  | slight  // as a gap in the oil would be, or weak glare
+  | glare   // white where the paper isn't, or brighter than oil can explain
+
+fn Trail.highlight(self) -> Highlight {
+  spaces = List.filled_by(turns_per_code / 2 + 1, space => Int(@row[@stops[2 * space]]))
+
+  // Glare shows in just a few spaces. The three at each end are a margin and a guard's.
+  paper = spaces.sorted()[spaces.size - 4]
+  brightest = spaces[3..spaces.size - 3].max() else panic("a message has spaces")
+  if brightest > 2 * paper or (brightest >= @white and paper < @white - @white / 20) {
+    return :glare
+  }
+
+  if brightest > paper + paper / 20 { :slight } else { :absent }
+}
+
+// Judges the runs that have been chosen.
+fn Trail.reading(self, read: fn([Edge], Bool) -> Reading?) -> Reading? {
+  ratios = List.filled_by(runs_per_code - 1, edge => @swing(edge).ink / @swing(edge).paper)
+  ratio = ratios.sorted_by(each => each)[ratios.size * 2 / 5]
+  if ratio > oily { return none }
+
+  // The looks have had their chance with a code that glare crosses, and another could get it wrong.
+  highlight = @highlight()
+  if highlight is :glare { return none }
+
+  // Half a module takes in a soft edge, and less keeps out a rim that's near it.
+  for reach in [0.5, 0.3] {
+    var edges = [Edge(0); edges_per_code]
+    for edge, rough in @rough {
+      module = @module_in(min(edge / runs_per_symbol, symbology.symbols_per_code - 1))
+      place = @swing(edge).fine_edge(@row, rough, reach * module, ratio)
+      edges[edge + 1] = 2 * pixel_at(100.0 * place) + (edge + 1) % 2
+    }
+
+    edges[edges_per_code - 1] = 2 * 100 * @row.size
+    if read(edges, highlight is :slight) is some(reading) { return reading }
+  }
+
+  none
+}
+
+// Takes a turn for the code's next run, and tries each way on from there.
+fn Trail.follow(edit self, run: Size, turn: Size, read: fn([Edge], Bool) -> Reading?) -> Reading? {
+  @steps += 1
+  @stops[run] = @turns[turn]
+  edge = run - 1
+  if edge > 0 { @place_edge(edge, turn) }
+  if edge == runs_per_symbol and not @begins_a_code() { return none }
+  if edge > runs_per_symbol and edge % runs_per_symbol == 0 {
+    if not @may_follow(edge / runs_per_symbol - 1) { return none }
+  }
+
+  if run == end_bar {
+    return if @ends_a_code(turn) { @reading(read) } else { none }
+  }
+
+  // Faint swings may be passed over, if they lie between the levels of this run and the next.
+  sign = if run % 2 == 1 { 1 } else { -1 }
+  var furthest = sign * @level(turn)
+  for next in turn + 1..@turns.size - (end_bar - run - 1) by 2 {
+    if @steps >= most_steps { break }
+    if sign * @level(next) > furthest {
+      furthest = sign * @level(next)
+      if @follow(run + 1, next, read) is some(reading) { return reading }
+    }
+
+    if next + 1 == @turns.size or not @is_faint(next) { break }
+    if sign * @level(next + 1) < sign * @level(turn) { break }
+
+    @steps += 1
+  }
+
+  none
+}
+
+fn Trail.codes(edit self, read: fn([Edge], Bool) -> Reading?) -> List<Code> {
+  var found = List<Code>()
+  for bar in 1..@turns.size - runs_per_code by 2 {
+    if F64(@level(bar)) > oily * F64(max(@level(bar - 1), @level(bar + 1))) { continue }
+
+    (@first_bar, @steps) = (bar, 0)
+    reading = @follow(1, bar, read) else continue
+    found.push(Code { reading, from: pixel_at(@rough[0]), to: pixel_at(@rough[end_bar - 1]) })
+  }
+
+  found
+}
+
+// Glare leaves a row too few turns, and a blank or noisy one shows no bars. It's far quicker to
+// tell that than to search it.
+pub fn is_worth_searching(row: [u8]) -> Bool {
+  runs.shows_bars(row)
+    and runs.count_turns(row, runs.brightest_in(row) / noise_divisors[0]) + 1 >= turns_per_code
+}
+
+// Returns the codes in a row from left to right, whichever way they face. `white` is the scan's top
+// brightness, and `read` checks a forward code's edges, which are in hundredths of a pixel. If its
+// second argument is true, their spans have to be closer than usual.
+pub fn codes_in(row: [u8], white: u8, read: fn([Edge], Bool) -> Reading?) -> List<Code> {
+  var found = List<Code>(), tried = 0
+  for divisor in noise_divisors {
+    noise = runs.brightest_in(row) / divisor
+    count = runs.count_turns(row, noise) + 1
+    if count < turns_per_code or count == tried { continue }
+
+    tried = count
+    turns = turns_in(row, noise)
+    var forward = Trail { row, turns, noise, white }
+    found.append(forward.codes(read))
+
+    // The turns have to start with a bright one from this end too.
+    mirrored = row.reversed()
+    mirrored_turns = turns[..count - 1 + count % 2].reversed().map(x => Size(row.size - 1 - x))
+    var backward = Trail { row: mirrored, turns: mirrored_turns, noise, white }
+    for code in backward.codes(read) {
+      found.push(Code { ..code, from: row.size - code.to, to: row.size - code.from })
+    }
+  }
+
+  without_repeats(found)
+}
+
+// A code may be found at several levels of noise.
+fn without_repeats(found: [Code]) -> List<Code> {
+  var kept = List<Code>()
+  for code in found.sorted_by(each => each.from) {
+    if kept.last() is some(last) and code.from < last.to and code.reading.lot == last.reading.lot {
+      continue
+    }
+
+    kept.push(code)
+  }
+
+  kept
+}
