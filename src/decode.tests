@@ -411,6 +411,18 @@ test "a label reads under several small drops" (label: Boldly, seed: u64) {
   expect lots_in(row) == [label.lot]
 }
 
+// It tries many ways to read a row, so in noise one of them could pass the usual checks by chance.
+test "the search through stains asks for closer spans if the noise is strong" (seed: u64) {
+  var rng = random.new(seed), asked = List<Bool>()
+  row = camera.scan(printed(270_106), View { paper: 50.0, ink: 15.0, backdrop: 50 })
+  _ = stains.codes_in(with_noise(row, edit rng), 255, (_, is_strict) => {
+    asked.push(is_strict)
+    none
+  })
+
+  expect not asked.is_empty() and asked.all(is_strict => is_strict)
+}
+
 test "the search through stains gives no code that glare crosses, whatever its checks say" (
   label: Boldly,
   seed: u64,

@@ -24,6 +24,12 @@ const noise_divisors: [u8; 3] = [14, 7, 4]
 // A code takes 37 steps, and a few more for each drop. A bound keeps the time linear.
 const most_steps = 400
 
+// More faint swings in one code are taken for noise. A drop makes two.
+const most_faint = 16
+
+// A code's turns take twice this many pixels, at the least. Those of noise are closer.
+const least_reach = 128
+
 // The margins and the runs between them.
 const turns_per_code = runs_per_code + 2
 const end_bar = runs_per_code
@@ -218,8 +224,15 @@ fn Trail.highlight(self) -> Highlight {
   if brightest > paper + paper / 20 { :slight } else { :absent }
 }
 
-// Judges the runs that have been chosen.
-fn Trail.reading(self, read: fn([Edge], Bool) -> Reading?) -> Reading? {
+// Whether noise may have chosen a code's runs or moved its edges. `turn` is its end bar's.
+fn Trail.is_noisy(self, turn: Size) -> Bool {
+  var faint = 0
+  for each in @first_bar..turn { faint += Int(@is_faint(each)) }
+  faint > most_faint or @stops.all(stop => @row[stop] < 8 * @noise)
+}
+
+// Judges the runs that have been chosen, up to the end bar's turn.
+fn Trail.reading(self, turn: Size, read: fn([Edge], Bool) -> Reading?) -> Reading? {
   ratios = List.filled_by(runs_per_code - 1, edge => @swing(edge).ink / @swing(edge).paper)
   ratio = ratios.sorted_by(each => each)[ratios.size * 2 / 5]
   if ratio > oily { return none }
@@ -227,6 +240,8 @@ fn Trail.reading(self, read: fn([Edge], Bool) -> Reading?) -> Reading? {
   // The looks have had their chance with a code that glare crosses, and another could get it wrong.
   highlight = @highlight()
   if highlight is :glare { return none }
+
+  is_strict = highlight is :slight or @is_noisy(turn)
 
   // Half a module takes in a soft edge, and less keeps out a rim that's near it.
   for reach in [0.5, 0.3] {
@@ -238,7 +253,7 @@ fn Trail.reading(self, read: fn([Edge], Bool) -> Reading?) -> Reading? {
     }
 
     edges[edges_per_code - 1] = 2 * 100 * @row.size
-    if read(edges, highlight is :slight) is some(reading) { return reading }
+    if read(edges, is_strict) is some(reading) { return reading }
   }
 
   none
@@ -256,7 +271,7 @@ fn Trail.follow(edit self, run: Size, turn: Size, read: fn([Edge], Bool) -> Read
   }
 
   if run == end_bar {
-    return if @ends_a_code(turn) { @reading(read) } else { none }
+    return if @ends_a_code(turn) { @reading(turn, read) } else { none }
   }
 
   // Faint swings may be passed over, if they lie between the levels of this run and the next.
@@ -281,6 +296,7 @@ fn Trail.follow(edit self, run: Size, turn: Size, read: fn([Edge], Bool) -> Read
 fn Trail.codes(edit self, read: fn([Edge], Bool) -> Reading?) -> List<Code> {
   var found = List<Code>()
   for bar in 1..@turns.size - runs_per_code by 2 {
+    if @turns[bar + end_bar - 1] - @turns[bar] < least_reach { continue }
     if F64(@level(bar)) > oily * F64(max(@level(bar - 1), @level(bar + 1))) { continue }
 
     (@first_bar, @steps) = (bar, 0)
