@@ -423,6 +423,33 @@ test "a stained label conflicts with a clean one beside it" with scenarios {
   })
 }
 
+// Checks the gate's verdict on a dim label of 270107, with something else on each side of it.
+fn check_surroundings(dim: [u8], noise: Int) {
+  var rng = random.new(1)
+  (beside, stdout) = each(
+    (List.filled(40, u8(10)), "pass accepted 270107 B1\n"),
+    (List.filled(40, u8(127)), "pass accepted 270107 B1\n"),
+    (soft_label(270_106, pitch: 9, paper: 127, ink: 15), "reject inspection 270106,270107 B1\n"),
+  )
+
+  with_tool(() => {
+    for _ in 0..10 {
+      noisy = List.filled_by(2, _ => dim.map(pixel => u8(rng.between(-noise, noise) + pixel)))
+      expect gate_on(noisy.map(row => beside + row + beside)).stdout == stdout
+    }
+  })
+}
+
+test "a dim, noisy label reads on any backdrop, and conflicts with a bright one" with scenarios {
+  check_surroundings(soft_label(270_107, pitch: 9, paper: 50, ink: 24), noise: 4)
+}
+
+test "so does a dim one under a stain" with scenarios {
+  var dim = soft_label(270_107, pitch: 6, paper: 21, ink: 7)
+  camera.add_stain(edit dim, Stain { from: 368.0, to: 999.0, rim: 6.0 })
+  check_surroundings(dim, noise: 0)
+}
+
 // A scan of these rows, with `comments` in its header.
 fn scan_with(comments: Str, rows: [List<u8>]) -> List<u8> {
   concat(["P5\n{comments}\n{rows[0].size} {rows.size}\n127\n", rows.join("")])
