@@ -193,6 +193,68 @@ test "a label in dim light reads, however bright its backdrop" (
   }
 }
 
+// What lies beyond a label's margins.
+type Neighbor = backdrop(width: u8, brightness: u8) | label(Boldly)
+
+fn Neighbor.pixels(self) -> List<u8> {
+  match self {
+    :backdrop(width, brightness) => List.filled(width, brightness)
+    :label(other) => camera.scan(printed(other.lot), other.view())
+  }
+}
+
+// Two of four rows have to show the label, and none may show a lot that isn't there.
+fn check_beside(neighbor: Neighbor, lot: Lot, label: [u8], noise: Int, edit rng: random.Rng) {
+  (beyond, is_first) = (neighbor.pixels(), rng.chance(0.5))
+  var showing = 0
+  for _ in 0..4 {
+    noisy = label.map(pixel => u8((rng.between(-noise, noise) + pixel).clamp(0, 255)))
+    var lots = lots_in(if is_first { noisy + beyond } else { beyond + noisy })
+    if neighbor is :label(other) {
+      lots.remove(lots.find(other.lot) else panic("the bright label reads"))
+    }
+
+    expect lots == [lot] or lots == []
+    showing += lots.size
+  }
+
+  expect showing >= 2
+}
+
+type InkPercent = Int where 0 <= it <= 48
+
+test "neither dim light nor noise hides a label, whatever is beside it" (
+  label: Boldly,
+  paper: DimPaper,
+  percent: InkPercent,
+  neighbor: Neighbor,
+  seed: u64,
+) {
+  ink = paper * percent / 100
+  blur = max(blur_of(label.softness, label.pitch), 0.5)
+  row = camera.scan(printed(label.lot), View {
+    ..label.view(),
+    paper: F64(paper),
+    ink: F64(ink),
+    blur,
+  })
+
+  var rng = random.new(seed)
+  check_beside(neighbor, label.lot, row, noise: min((paper - ink) / 6, 6), edit rng)
+}
+
+test "nor do dim light and a stain together" (
+  label: Boldly,
+  paper: DimPaper,
+  neighbor: Neighbor,
+  seed: u64,
+) {
+  view = View { ..label.view(), paper: F64(paper), ink: F64(label.ink * paper / 220) }
+  var rng = random.new(seed), row = camera.scan(printed(label.lot), view)
+  camera.add_stain(edit row, any_stain(view, edit rng))
+  check_beside(neighbor, label.lot, row, noise: paper / 36, edit rng)
+}
+
 test "a label reads between stripes of any brightness" (
   lot: Lot,
   pitch: Pitch,
