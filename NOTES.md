@@ -24,7 +24,8 @@
 16. No bottle is counted or passed under a misprinted number. One with such a label is counted under its true lot, which the gate's line and "Bottles in a wrong lot" show.
 17. `--misprint` has no effect on whether rows agree or conflict, nor on the trend and its warnings. Without it, every number is its own true lot.
 18. A misprinted number has one true lot, and is neither a true lot nor named by `--lot`. Options that break this end the run before any scan is read.
-19. Reading more labels never comes from weaker checks. Glare gets bottles into a wrong lot no more often than README.md says.
+19. Within these limits, neither oil nor dim light hides a label, alone or beside another.
+20. Reading more labels never comes from weaker checks. Glare gets bottles into a wrong lot no more often than README.md says.
 
 ## Other rules
 - Two rows only agree within one scan, and one valid row that disagrees with any number of others sends the bottle for inspection.

@@ -98,7 +98,7 @@ A name may have at most 200 bytes, not counting the spaces at its ends. A longer
 
 Rows have to cross the whole code and its margins. Give the narrowest bar at least 4 pixels where it faces the camera. The code may wrap about 110° around the bottle. Focus so that an edge is at most half a module wide, or the spread will be off.
 
-**Ink** has to be under half as bright as its paper to be sure of reading. It then reads from 4 to at least 40 pixels a module, whatever lies beyond the margins, so long as it's several levels darker than the paper and stands clear of the scanner's noise. Paler ink reads up to 140 on paper at 220. Ink that's paler still may be unreadable.
+**Ink** has to be under half as bright as its paper to be sure of reading. It then reads from 4 to at least 40 pixels a module, whatever lies beyond the margins, so long as it's several levels darker than the paper and stands clear of the scanner's noise. Noise of up to a sixth of their difference, to either side, is clear enough. Paler ink reads up to 140 on paper at 220. Ink that's paler still may be unreadable.
 
 **Ink that's at most a third as bright as its paper reads under any stain** that takes up to 45% of the light, from a small drop to a stain with a sharp rim. Paler ink needs the oil to fade in over 60 pixels or more. In tests that leaned toward the smallest and steepest labels, about 1 bottle in 30,000 was lost under one stain, and 1 in 3,000 under eight drops. On paper that reaches the top brightness it's 1 in 1,000, since a gap in the oil looks like glare.
 
@@ -143,6 +143,7 @@ Only tested:
 - Which parts of a row are searched, in which ways and at which sizes, and shrinking a row.
 - Finding margins and start patterns, placing edges between pixels, turning runs into symbols in either direction, and measuring the spread. The vector code is compared with a plain reader in src/plain.tests, and the tests use a simulated camera with curve, shade, blur, oil, glare and noise, and with inks and backdrops of any brightness. No real scanner has been tried.
 - The search through stains, and the vector code that says which rows are worth it. Ink a third as bright as its paper reads under a stain of any size and rim, alone or beside another label. The search gives no code that white glare crosses.
+- A dim label reads through noise or a stain, beside any backdrop or a bright label.
 - Unless there are both oil and soft edges, pale ink up to 140 reads and shows the spread that black ink would, to a twentieth of a module. Under oil, dark ink does so with edges up to a third of a module or 4 pixels. A clean row shows the spread that was printed, to a twentieth of a module or a quarter of a pixel. The labels that are generated for these tests are all well lit.
 - Each row of a scan has a number of its own, however wide the scan is and however it arrives.
 - Reading the files, and handing over each scan with its name and its rows' readings. Reading on several cores gives what reading in order does, even if pixels look like headers.

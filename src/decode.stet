@@ -1,6 +1,6 @@
 // Reads the lot codes in a scan's rows, by trying each look on what the earlier ones left. What
 // they all leave is tried again at half the size, where soft edges are sharper and noise is less.
-// What's left after that may be under a stain.
+// What's left after that may be under a stain, or be a dim label beside something bright.
 import masks
 import ./codes { Candidate, Checker, Reading }
 import ./edges { EdgeList, Listed }
@@ -83,6 +83,7 @@ pub type Decoder {
   checker: Checker = Checker.new(),
   waiting: List<Stretch> = [],  // for the next look
   trying: List<Stretch> = [],   // with this look
+  left: List<Stretch> = [],     // by all the looks
   candidates: List<Candidate> = [],
   found: List<Found> = [],
   taken: List<Span> = [],  // by the codes that were read at a smaller size
@@ -160,18 +161,14 @@ inline fn Decoder.read_candidates(edit self, original: Original, edit sightings:
 }
 
 // Most gaps are just a margin and some glass, which aren't worth more looks.
-inline fn may_hold_code(pixels: [u8], gap: Stretch) -> Bool {
-  gap.to - gap.from >= smallest_code
-    and runs.may_hold_stripes(pixels[gap.from..gap.to], smallest_code)
-}
-
 inline fn leave_gap(pixels: [u8], gap: Stretch, edit survey: Survey, edit waiting: List<Stretch>) {
   claim if (old survey).are_unblurred(pixels, old waiting) { survey.are_unblurred(pixels, waiting) }
   claim every other: Stretch {
     if (old survey).is_unblurred(pixels, other) { survey.is_unblurred(pixels, other) }
   }
 
-  if may_hold_code(pixels, gap) {
+  if gap.to - gap.from >= smallest_code
+      and runs.may_hold_stripes(pixels[gap.from..gap.to], smallest_code) {
     waiting.push(gap)
     survey.add(pixels, edit waiting.last_items(1))
   }
@@ -259,28 +256,27 @@ fn Decoder.try_halves(
   for left in copy @waiting { @try_halves(halved, left, scanned, edit sightings) }
 }
 
-// Where a stretch has room for a code, beside the parts of it that have been read.
-fn gaps_in(stretch: Stretch, taken: [Span]) -> List<Stretch> {
-  var gaps = List<Stretch>(), at = stretch.from
-  for span in taken.sorted_by(each => each.from) {
-    gaps.push(Stretch { ..stretch, from: at, to: span.from })
-    at = span.to
+// Visits each place where a stretch has room for a code, beside the spans that are taken. Those are
+// in order.
+inline fn each_gap(stretch: Stretch, taken: [Span], visit: fn(Stretch)) {
+  var from = stretch.from
+  for index in 0..=taken.size {
+    next = taken.get(index) else Span { from: stretch.to, to: stretch.to }
+    if next.from - from >= smallest_code { visit(Stretch { ..stretch, from, to: next.from }) }
+    from = next.to
   }
-
-  gaps.push(Stretch { ..stretch, from: at })
-  gaps.retain(gap => gap.to - gap.from >= smallest_code)
-  gaps
 }
 
+// Returns the spans of the codes that it reads, in order.
 fn Decoder.try_stains(
   edit self,
   pixels: [u8],
   stretch: Stretch,
   white: u8,
   edit sightings: List<Sighting>,
-) {
+) -> List<Span> {
   own = pixels[stretch.from..stretch.to]
-  if not stains.is_worth_searching(own) { return }
+  if not stains.is_worth_searching(own) { return [] }
 
   alone = Candidate { stretch: 0, at: 0, is_backward: false }
   found = stains.codes_in(own, white, (edges, are_fine) => {
@@ -290,16 +286,55 @@ fn Decoder.try_stains(
   for code in found {
     sightings.push(Sighting { row: stretch.row, reading: code.reading })
   }
+
+  found.map(code => Span { from: stretch.from + code.from, to: stretch.from + code.to })
 }
 
+// Noise is judged by a stretch's brightest pixel, which may be nothing to do with a label in it. So
+// each part that's under half as bright is worth reading by itself.
+simd fn add_dim_parts(pixels: [u8], stretch: Stretch, edit parts: List<Stretch>) {
+  own = pixels[stretch.from..stretch.to]
+  brightest = runs.brightest_in(own)
+  bright = brightest - brightest / 2
+
+  // A part is wider than a block, so only each block's first and last bright pixels can end one.
+  var from: Size = 0
+  for next in 0..own.size by runs.lanes {
+    at = min(next, own.size - runs.lanes)
+    block = own[at..][..runs.lanes]
+    are_bright = masks.bitmask_x64(k => block[k] >= bright) & (u64.max_value() <<% (next - at))
+    if are_bright == 0 { continue }
+
+    add_part(pixels, stretch, from, at + masks.first_set_bit(are_bright), edit parts)
+    from = at + runs.lanes - are_bright.leading_zeros()
+  }
+
+  add_part(pixels, stretch, from, own.size, edit parts)
+}
+
+inline fn add_part(pixels: [u8], of: Stretch, from: Size, to: Size, edit parts: List<Stretch>) {
+  part = Stretch { ..of, from: of.from + from, to: of.from + to }
+  if to - from >= smallest_code and runs.shows_bars(pixels[part.from..part.to]) { parts.push(part) }
+}
+
+// Reads the waiting stretches in every way, and leaves waiting the dim parts of what's left.
 fn Decoder.read_waiting(edit self, pixels: [u8], white: u8, edit sightings: List<Sighting>) {
   original = Original { pixels, start: 0, scale: 1 }
   @try_looks(pixels, original, edit sightings)
-  for left in copy @waiting {
-    @taken.clear()
-    @try_halves(pixels, left, original, edit sightings)
-    for gap in gaps_in(left, @taken) { @try_stains(pixels, gap, white, edit sightings) }
+  swap(edit @waiting, edit @left)
+  var dim_parts = List<Stretch>()
+  for index in 0..@left.size {
+    stretch = @left[index]
+    @try_halves(pixels, stretch, original, edit sightings)
+    when_halved = replace(edit @taken, []).sorted_by(span => span.from)
+    each_gap(stretch, when_halved, unread => {
+      stained = @try_stains(pixels, unread, white, edit sightings)
+      each_gap(unread, stained, gap => add_dim_parts(pixels, gap, edit dim_parts))
+    })
   }
+
+  @waiting.clear()
+  @waiting.append(dim_parts)
 }
 
 // Adds every valid code in some rows, whichever way it faces. A bottle that was labeled twice may
@@ -319,5 +354,6 @@ pub fn Decoder.read_rows(
     @waiting.push(Stretch { row: first_row + @waiting.size, from, to: from + width })
   }
 
-  @read_waiting(pixels, white, edit sightings)
+  // Each round's stretches are half as bright as the last one's, so there are only a few.
+  while not @waiting.is_empty() { @read_waiting(pixels, white, edit sightings) }
 }

@@ -287,7 +287,7 @@ fn Part.is_soft(self) -> Bool {
 
 // Tries each look until one finds a code. The later looks then get the gaps beside its codes, since
 // a second label may be in other ink. If none finds one, they all try again at half the size.
-// What that leaves is searched through stains.
+// What that leaves is searched through stains, and then for dim labels.
 fn read_part(part: Part, looks: [Look], edit found: List<Found>) {
   pixels = part.pixels
   for index, look in looks {
@@ -323,7 +323,21 @@ fn read_part(part: Part, looks: [Look], edit found: List<Found>) {
   found.extend(when_halved)
   if part.scale > 1 { return }
 
-  for gap in part.gaps_beside(when_halved) { found.append(codes_under_stains(gap)) }
+  stained = part.gaps_beside(when_halved).flat_map(gap => codes_under_stains(gap))
+  found.extend(stained)
+  for gap in part.gaps_beside(when_halved + stained) { read_dim_parts(gap, edit found) }
+}
+
+// Reads each run of pixels that are under half as bright as the brightest, by itself.
+fn read_dim_parts(part: Part, edit found: List<Found>) {
+  (_, brightest) = extremes(part.pixels, 0, part.pixels.size)
+  var from: Size = 0
+  for x in 0..=part.pixels.size {
+    if x < part.pixels.size and 2 * Int(part.pixels[x]) < brightest { continue }
+
+    if shows_bars(part.pixels[from..x]) { read_part(part.between(from, x), Look.all, edit found) }
+    from = x + 1
+  }
 }
 
 fn Part.gaps_beside(self, codes: [Found]) -> List<Part> {
@@ -338,10 +352,14 @@ fn Part.gaps_beside(self, codes: [Found]) -> List<Part> {
     .map(gap => @between(gap[0], gap[1]))
 }
 
-fn codes_under_stains(part: Part) -> List<Found> {
+fn shows_bars(row: [u8]) -> Bool {
   var smooth = 0
-  for at in 0..=part.pixels.size - 72 by 64 { smooth += Int(is_smooth(part.pixels, at)) }
-  if smooth < 3 { return [] }
+  for at in 0..=row.size - 72 by 64 { smooth += Int(is_smooth(row, at)) }
+  row.size >= smallest_code and smooth >= 3
+}
+
+fn codes_under_stains(part: Part) -> List<Found> {
+  if not shows_bars(part.pixels) { return [] }
 
   codes = stains.codes_in(part.pixels, 255, (edges, is_strict) => {
     widths = List.filled_by(runs_per_code + 1, run => edges[run + 2] / 2 - edges[run + 1] / 2)
