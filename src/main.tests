@@ -450,6 +450,23 @@ test "so does a dim one under a stain" with scenarios {
   check_surroundings(dim, noise: 0)
 }
 
+test "a dim label brings the warning when it spreads" with scenarios {
+  (paper, ink, spread) = each((30, 14, 0.15), (40, 28, 0.2))
+  row = soft_label(270_106, pitch: 12, paper, ink, spread)
+  with_tool(() => {
+    result = gate_on([row, row])
+    expect result.stdout == "pass accepted 270106 B1\n"
+    expect result.exit_code == 1 and result.stderr.contains("spreading")
+  })
+}
+
+test "a dim label with a little spread brings none" with scenarios {
+  row = soft_label(270_106, pitch: 6, paper: 40, ink: 19, spread: 0.05)
+  with_tool(() => {
+    expect gate_on([row, row]) == CommandResult { stdout: "pass accepted 270106 B1\n" }
+  })
+}
+
 // A scan of these rows, with `comments` in its header.
 fn scan_with(comments: Str, rows: [List<u8>]) -> List<u8> {
   concat(["P5\n{comments}\n{rows[0].size} {rows.size}\n127\n", rows.join("")])
