@@ -317,6 +317,40 @@ test "a row shows the spread that was printed, wherever its edges fall in their 
   }
 }
 
+// How many levels darker than its paper the ink is, where the label faces the camera.
+type Contrast = Int where 20 <= it <= 60
+
+test "in any light, ink that's 20 levels darker than its paper shows black ink's spread" (
+  lot: Lot,
+  pose: Pose,
+  pitch: AnyPitch,
+  contrast: Contrast,
+  ink: u8,
+  softness: Softness,
+  seed: u64,
+) {
+  // Brightnesses are seldom whole numbers until the camera rounds them.
+  var rng = random.new(seed)
+  paper = F64(contrast + ink % (2 * contrast)) + rng.float()
+  blur = max(blur_of(softness, pitch), 0.5)
+  for wrap in [0.01, F64(pose.wrap)] {
+    black = View {
+      ..pose.view(pitch),
+      wrap_degrees: wrap,
+      turn_degrees: F64(pose.turn) * wrap / 110.0,
+      spread: (F64(pose.percent) + rng.float()) / 100.0,
+      ink: 0.0,
+      backdrop: 220,
+      blur,
+    }
+
+    in_black = spreads_in(lot, black)[0]
+    spreads = spreads_in(lot, View { ..black, paper, ink: paper - F64(contrast) })
+    expect spreads.size == 1 or paper >= 2.0 * F64(contrast)
+    expect spreads.all(spread => (spread - in_black).abs() <= 50)
+  }
+}
+
 // The mean of the spreads in eight rows, each with noise of its own. Two of them have to read.
 fn spread_through_noise(lot: Lot, view: View, seed: u64) -> Int {
   var rng = random.new(seed), readings = List<Reading>()
