@@ -12,8 +12,8 @@
 4. Each bottle is counted once, however often it is scanned.
 5. The run widths are the ones that a plain scan, pixel by pixel, would find.
 6. A good label reads as its own lot, in either direction and around the bottle's curve, however dark the glass beside it. If its ink is under half as bright as its paper, that holds from 4 to at least 40 pixels a module, whatever lies beyond its margins. If its ink is at most a third as bright, it holds under oil that takes up to 45% of the light, whatever the stain's size and rim. Paler ink needs a stain that fades in over 60 pixels or more. Beyond that, this leaves out just oily scans whose edges are wider than both a third of a module and 4 pixels.
-7. Spreading ink brings a warning while the labels can still be read, whether it's black or pale, and clean print brings none. That holds if the focus keeps each edge at most half a module wide.
-8. An accepted label shows the spread that it would in black ink, to within a twentieth of a module. This leaves out just the same scans as rule 6, stains that fade in over fewer than 60 pixels, and ink that's half as bright as its paper or more, with both oil and soft edges. An edge is soft if it's wider than a quarter of a module, or than 4 pixels.
+7. Spreading ink brings a warning while the labels can still be read, whether it's black or pale, and clean print brings none. That holds if the focus keeps each edge at most half a module wide, and in any light if the ink is at least 20 levels darker than its paper.
+8. An accepted label shows the spread that it would in black ink, to within a twentieth of a module, in any light if its ink is at least 20 levels darker than its paper. This leaves out just the same scans as rule 6, stains that fade in over fewer than 60 pixels, and ink that's half as bright as its paper or more, with both oil and soft edges. An edge is soft if it's wider than a quarter of a module, or than 4 pixels.
 9. Ink up to 140 on paper at 220 reads, if there's no glass in the picture. This leaves out the same cases as rule 8, and no other.
 10. A warning never waits for input beyond the scan that ends its period, whatever the header's size and however the bytes were split. Reading takes time in proportion to the input's size, apart from writing the gate's lines for a name that sticks.
 11. A name of up to 200 bytes is kept whole, and a longer one stops the run, whether it comes from a file or a pipe.

@@ -100,6 +100,8 @@ Rows have to cross the whole code and its margins. Give the narrowest bar at lea
 
 **Ink** has to be under half as bright as its paper to be sure of reading. It then reads from 4 to at least 40 pixels a module, whatever lies beyond the margins, so long as it's several levels darker than the paper and stands clear of the scanner's noise. Noise of up to a sixth of their difference, to either side, is clear enough. Paler ink reads up to 140 on paper at 220. Ink that's paler still may be unreadable.
 
+**For the spread to be right, ink has to be at least 20 levels darker than its paper,** however dim the light. Below that, rounding to whole levels can put a bottle's figure up to about 8 points off at 16 levels, 14 at 8 levels, and 20 at 4. Keep the darkest ink above 0, since noise that's cut off there adds about 2 points in dim light.
+
 **Ink that's at most a third as bright as its paper reads under any stain** that takes up to 45% of the light, from a small drop to a stain with a sharp rim. Paler ink needs the oil to fade in over 60 pixels or more. In tests that leaned toward the smallest and steepest labels, about 1 bottle in 30,000 was lost under one stain, and 1 in 3,000 under eight drops. On paper that reaches the top brightness it's 1 in 1,000, since a gap in the oil looks like glare.
 
 **A distinct rim can move one bottle's spread,** by up to 12 points. It's over 5 points from black ink's for about 1 such bottle in 50 at 4 pixels a module, 1 in 250 at 7, and 1 in 2,500 at 10. The mean of many such bottles moves by about a point.
@@ -144,7 +146,7 @@ Only tested:
 - Finding margins and start patterns, placing edges between pixels, turning runs into symbols in either direction, and measuring the spread. The vector code is compared with a plain reader in src/plain.tests, and the tests use a simulated camera with curve, shade, blur, oil, glare and noise, and with inks and backdrops of any brightness. No real scanner has been tried.
 - The search through stains, and the vector code that says which rows are worth it. Ink a third as bright as its paper reads under a stain of any size and rim, alone or beside another label. The search gives no code that white glare crosses.
 - A dim label reads through noise or a stain, beside any backdrop or a bright label.
-- Unless there are both oil and soft edges, pale ink up to 140 reads and shows the spread that black ink would, to a twentieth of a module. Under oil, dark ink does so with edges up to a third of a module or 4 pixels. A clean row shows the spread that was printed, to a twentieth of a module or a quarter of a pixel. The labels that are generated for these tests are all well lit.
+- Unless there are both oil and soft edges, pale ink up to 140 reads and shows the spread that black ink would, to a twentieth of a module. Under oil, dark ink does so with edges up to a third of a module or 4 pixels. A clean row shows the spread that was printed, to a twentieth of a module or a quarter of a pixel. In dim light, ink that's 20 levels darker than its paper shows black ink's spread too.
 - Each row of a scan has a number of its own, however wide the scan is and however it arrives.
 - Reading the files, and handing over each scan with its name and its rows' readings. Reading on several cores gives what reading in order does, even if pixels look like headers.
 - A name of up to 200 bytes is kept whole, and a longer one stops the run, from a file or a pipe.

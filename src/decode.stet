@@ -42,9 +42,13 @@ inline fn is_worth_trying(look: Look, pixels: [u8]) -> Bool {
   }
 }
 
-// The mean of each pair of pixels.
+// The mean of each pair of pixels. Rounding them all one way would thin or widen a dim label's
+// bars.
 simd fn halve(pixels: [u8]) -> List<u8> {
-  List.filled_by(pixels.size / 2, x => u8((u16(pixels[2 * x]) + pixels[2 * x + 1] + 1) >> 1))
+  List.filled_by(
+    pixels.size / 2,
+    x => u8((u16(pixels[2 * x]) + pixels[2 * x + 1] + u16(x & 1)) >> 1),
+  )
 }
 
 // The pixels as they were scanned. Those that are being read begin at `start`, and each is made of

@@ -351,6 +351,19 @@ test "in any light, ink that's 20 levels darker than its paper shows black ink's
   }
 }
 
+test "noise doesn't hide a dim label's spread" (lot: Lot, pose: Pose, pitch: Pitch, seed: u64) {
+  var rng = random.new(seed), spreads = List<Int>()
+  black = View { ..pose.view(pitch), ink: 0.0, backdrop: 220, blur: blur_of(50, pitch) }
+  label = camera.scan(printed(lot), View { ..black, paper: 36.0, ink: 16.0 })
+  for _ in 0..8 {
+    row = label.map(pixel => u8(rng.between(-2, 2) + pixel))
+    spreads.append(read_row(row).map(reading => reading.spread))
+  }
+
+  expect spreads.size >= 2
+  expect (spreads.sum() / spreads.size - spreads_in(lot, black)[0]).abs() <= 50
+}
+
 // The mean of the spreads in eight rows, each with noise of its own. Two of them have to read.
 fn spread_through_noise(lot: Lot, view: View, seed: u64) -> Int {
   var rng = random.new(seed), readings = List<Reading>()

@@ -185,14 +185,33 @@ pub fn read_code(code: [Size], slack: F64 = 0.5) -> Reading? {
 // A valid code, and the pixels of its symbols.
 type Found { reading: Reading, from: Size, to: Size }
 
+// In half levels.
 fn over_halfway(row: [u8], x: Int, look: Look) -> Int {
   (low, high) = extremes(row, x, if look is :blurred { 62 } else { 12 })
-  row[x] - (low + high).ceil_div(2)
+  2 * Int(row[x]) - low - high
+}
+
+// An edge's overhang, with no allowance for rounding.
+fn exact_overhang(row: [u8], x: Int, look: Look) -> Int {
+  (before, after) = (over_halfway(row, x - 1, look), over_halfway(row, x, look))
+  -50 * (before + after) / (before - after).abs()
+}
+
+// Half a pixel for each light one after the first that's just at halfway, up to the fourth.
+fn terrace(row: [u8], x: Int, look: Look, darkens: Bool) -> Int {
+  var count = 0
+  while count < 4
+      and over_halfway(row, if darkens { x - 1 - count } else { x + count }, look) == 0 {
+    count += 1
+  }
+
+  50 * max(count - 1, 0)
 }
 
 // How many hundredths of a pixel the ink reaches past the edge before pixel x.
 fn overhang(row: [u8], x: Int, look: Look) -> Int {
-  (before, after) = (over_halfway(row, x - 1, look), over_halfway(row, x, look))
+  (before, after) =
+    (over_halfway(row, x - 1, look).floor_div(2), over_halfway(row, x, look).floor_div(2))
   lean = before + after - (before + after).clamp(-2, 2)
   if lean == 0 { 0 } else { -50 * lean / ((before - after).abs() - 2) }
 }
@@ -204,7 +223,17 @@ fn read_between_pixels(row: [u8], look: Look, from: Size, code: [Size]) -> Readi
   ink = List.filled_by(code.size, edge => overhang(row, from + code[..edge].sum(), look))
   width = code[..runs_per_code - 1].sum()
   if read_code(code) is some(reading) {
-    return reading.widened(40 * ink[..36].sum() / width)  // There are 18 bars in 72 modules.
+    var exact = 0
+    for edge in 0..36 {
+      x = from + code[..edge].sum()
+      exact += exact_overhang(row, x, look)
+      if width >= 20 * 72 { exact += terrace(row, x, look, darkens: edge % 2 == 0) }
+    }
+
+    // There are 18 bars in 72 modules. Rounding may account for a point and a half at most.
+    allowing = ink[..36].sum()
+    total = if 40 * (allowing - exact).abs() <= 15 * width { allowing } else { exact }
+    return reading.widened(40 * total / width)
   }
 
   if not (192 <= width <= 320) { return none }
@@ -316,7 +345,7 @@ fn read_part(part: Part, looks: [Look], edit found: List<Found>) {
 
   var when_halved = List<Found>()
   if pixels.size >= 4 * smallest_code {
-    halved = List.filled_by(pixels.size / 2, x => u8(pixels[2 * x..][..2].sum().ceil_div(2)))
+    halved = List.filled_by(pixels.size / 2, x => u8((pixels[2 * x..][..2].sum() + x % 2) / 2))
     read_part(Part { ..part, pixels: halved, scale: 2 * part.scale }, Look.all, edit when_halved)
   }
 

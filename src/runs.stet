@@ -190,14 +190,12 @@ inline fn Extremes.halfway(self) -> Block {
   block_of(k => u8((u16(@low[k]) + u16(@high[k]) + 1) >> 1))
 }
 
-// A pixel's level is its brightness, moved so that its window's halfway mark is at this.
-pub const halfway_level: u8 = 128
-
+// A pixel's level is twice how far it's over its window's halfway mark, which needs no rounding. It
+// wraps if the pixel is under the mark, so reading it takes knowing which side the pixel is on.
 inline fn write_levels(padded: [u8], at: Size, window: Extremes, edit levels: [u8]) {
   require at + lanes <= padded.size, lanes <= levels.size
 
-  halfway = window.halfway()
-  block = block_of(k => padded[at + k] -% halfway[k] +% halfway_level)
+  block = block_of(k => (padded[at + k] -% window.low[k]) -% (window.high[k] -% padded[at + k]))
   for k in 0..lanes { levels[k] = block[k] }
 }
 

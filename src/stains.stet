@@ -92,7 +92,8 @@ fn darkest_in(row: [u8], from: Size, to: Size) -> Size {
 }
 
 // Moves a rough edge to halfway between the ink and the paper that are within `reach` of it.
-// `ratio` is how bright the code's ink usually is, as a share of its paper.
+// `ratio` is how bright the code's ink usually is, as a share of its paper, or 0 if noise hides
+// that.
 fn Swing.fine_edge(self, row: [u8], rough: F64, reach: F64, ratio: F64) -> F64 {
   from = pixel_at(rough - reach).clamp(@from, @to - 1)
   to = (pixel_at(rough + reach) + 1).clamp(from + 1, @to)
@@ -241,19 +242,23 @@ fn Trail.reading(self, turn: Size, read: fn([Edge], Bool) -> Reading?) -> Readin
   highlight = @highlight()
   if highlight is :glare { return none }
 
-  is_strict = highlight is :slight or @is_noisy(turn)
+  is_noisy = @is_noisy(turn)
 
   // Half a module takes in a soft edge, and less keeps out a rim that's near it.
   for reach in [0.5, 0.3] {
     var edges = [Edge(0); edges_per_code]
     for edge, rough in @rough {
       module = @module_in(min(edge / runs_per_symbol, symbology.symbols_per_code - 1))
-      place = @swing(edge).fine_edge(@row, rough, reach * module, ratio)
+      swing = @swing(edge)
+      var place = swing.fine_edge(@row, rough, reach * module, if is_noisy { 0.0 } else { ratio })
+
+      // Without oil an edge may be softer, and too wide to take in from the rough place.
+      if is_noisy { place = swing.fine_edge(@row, place, reach * module, 0.0) }
       edges[edge + 1] = 2 * pixel_at(100.0 * place) + (edge + 1) % 2
     }
 
     edges[edges_per_code - 1] = 2 * 100 * @row.size
-    if read(edges, is_strict) is some(reading) { return reading }
+    if read(edges, is_noisy or highlight is :slight) is some(reading) { return reading }
   }
 
   none
