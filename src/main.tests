@@ -776,6 +776,27 @@ test "bad input stops the gate, after a line for each whole scan" with scenarios
   })
 }
 
+test "a scan that's cut short in mid-stream is named, since it may pass on the next one's label"
+    with scenarios {
+  torn = flat_scan("B0100", [none; 8])
+  input = concat([
+    flat_scan("B0099", [270_106; 8]),
+    torn[..torn.size - 6 * 380],
+    flat_scan("B0101", [270_107; 8]),
+  ])
+
+  stdout = "pass accepted 270106 B0099\npass accepted 270107 B0100\n"
+  problem = "scan 3: expected a binary PGM picture, which begins with P5; "
+    + "the scan before it, of bottle B0100, may have been cut short\n"
+  with_tool(() => {
+    write_file("scans", input)
+    (file, source) = each(("", "standard input"), (" scans", "scans"))
+    stderr = "lotcode: {source}: {problem}"
+    expect run_command("read{file}", input) == CommandResult { exit_code: 2, stderr }
+    expect run_command("gate{file}", input) == CommandResult { exit_code: 2, stdout, stderr }
+  })
+}
+
 test "the gate warns of spread, even in a wrong lot" with scenarios {
   row = flat_label(symbology.message_for(270_107), pitch: 10, ink: 35, extra: 2)
   input = scan_with("# bottle B1", [row, row])
