@@ -797,6 +797,40 @@ test "a scan that's cut short in mid-stream is named, since it may pass on the n
   })
 }
 
+test "wherever a scan is cut short in mid-stream, the error names its bottle and no other" (
+  seed: u64,
+) with scenarios {
+  var rng = random.new(seed), input = List<u8>()
+  count = rng.between(2, 5)
+  torn = rng.below(count - 1)
+  for number in 0..count {
+    // Some pixels look like a header's first bytes, or like the spaces before one.
+    pixels = List.filled_by(10, _ => ["P5nn", "PPnn", "\n\nnn", "nnnn"][rng.below(4)]).join("")
+    scan = "P5\n# bottle B{number}\n20 2\n127\n{pixels}"
+    input.extend(scan[..scan.size - if number == torn { rng.between(1, 40) } else { 0 }])
+  }
+
+  with_tool(() => {
+    write_file("first", named("A"))
+    write_file("scans", input)
+    for arguments in ["read", "gate", "read first scans", "gate first scans"] {
+      result = run_command(arguments, input)
+      expect result.exit_code == 2 and result.stderr.count("bottle") == 1
+      expect result.stderr.contains("bottle B{torn}, may have been cut short")
+    }
+  })
+}
+
+test "no bottle is blamed for the start of another file, or for a header that begins well"
+    with scenarios {
+  with_tool(() => {
+    write_file("first", named("B1"))
+    write_file("second", each(concat(["x"]), concat([named("B1"), "P5\n# bottle B2\n0 "])))
+    result = run_command("read first second")
+    expect result.exit_code == 2 and not result.stderr.contains("B1")
+  })
+}
+
 test "the gate warns of spread, even in a wrong lot" with scenarios {
   row = flat_label(symbology.message_for(270_107), pitch: 10, ink: 35, extra: 2)
   input = scan_with("# bottle B1", [row, row])
