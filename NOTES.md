@@ -19,7 +19,7 @@
 11. A name of up to 200 bytes is kept whole, and a longer one stops the run, whether it comes from a file or a pipe.
 12. With `--lot`, no bottle is accepted in a lot that wasn't named, going by its true lot. One that would have been is in a wrong lot. No other verdict depends on `--lot`, and nor do the trend and its warnings.
 13. The gate says `pass` just when `read`, given the scans so far and the same lots and misprints, would accept that bottle. Otherwise it says `recall` if the bottle's previous line said `pass`, or else `reject`.
-14. Every whole scan gets exactly one line from the gate, in order, which never waits for later input. A damaged scan gets none.
+14. Every whole scan gets exactly one line from the gate, in order, which never waits for later input. A damaged scan gets none, unless it was cut short in mid-stream, which the input can't show in time. So when what follows a scan in the same file or pipe doesn't begin as a picture, the error names that scan's bottle, and says that its scan may have been cut short.
 15. With `--stop-after N`, `stop` follows just the line that makes it N different bottles with a `reject` or `recall` since the last `pass`, or since the start.
 16. No bottle is counted or passed under a misprinted number. One with such a label is counted under its true lot, which the gate's line and "Bottles in a wrong lot" show.
 17. `--misprint` has no effect on whether rows agree or conflict, nor on the trend and its warnings. Without it, every number is its own true lot.

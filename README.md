@@ -74,6 +74,8 @@ With `--stop-after N`, a line that says `stop` follows once N different bottles 
 
 The warnings and the exit code are `read`'s. Bad input ends the gate with exit code 2, after the lines for the whole scans before it. A line that can't be written ends it at once, with exit code 3.
 
+**If the error says that a bottle's scan may have been cut short, fetch that bottle back if it passed.** A scan that stops early in mid-stream, as when the scanner restarts, takes the next one's bytes as its own, and can pass on that bottle's label. It only shows afterward, when what follows doesn't begin as a picture. `read` gives the same error.
+
 **To get a lot's bottles from the saved lines,** go by each bottle's last line, since one may be scanned again, or recalled. This lists each bottle that's accepted in lot 270107, once:
 
     awk -v lot=270107 '$0 != "stop" {
@@ -149,6 +151,7 @@ Only tested:
 - Unless there are both oil and soft edges, pale ink up to 140 reads and shows the spread that black ink would, to a twentieth of a module. Under oil, dark ink does so with edges up to a third of a module or 4 pixels. A clean row shows the spread that was printed, to a twentieth of a module or a quarter of a pixel. In dim light, ink that's 20 levels darker than its paper shows black ink's spread too.
 - Each row of a scan has a number of its own, however wide the scan is and however it arrives.
 - Reading the files, and handing over each scan with its name and its rows' readings. Reading on several cores gives what reading in order does, even if pixels look like headers.
+- If what follows a scan doesn't begin as a picture, the error names that scan's bottle.
 - A name of up to 200 bytes is kept whole, and a longer one stops the run, from a file or a pipe.
 - A warning comes once the last byte of its period's last scan has, however long the headers are and wherever the input pauses.
 - The trend and its warnings are the same with `--misprint` as without it, and misprints that are refused end the run before any scan is read.

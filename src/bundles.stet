@@ -84,6 +84,13 @@ pub fn Bundle.size(self) -> Size {
   }
 }
 
+pub fn Bundle.last_bottle(self) -> Text {
+  match self {
+    :whole(_, pictures) => pictures[pictures.size - 1].header.bottle
+    :decoded(scan) => scan.name
+  }
+}
+
 pub fn Bundle.scans(self) -> Scans {
   var scanner = Scanner.new(), all = Scans.new()
   match self {

@@ -72,8 +72,7 @@ fn run_scans(options: ReadOptions, take gate: Gate?) -> u8 {
   totals = Totals.new(options.period, options.limit, expected, gate)
   found = intake.read(options.files, totals) catch e {
     return match e {
-      BadScan(bad) =>
-        report_error(bad_input, "{bad.source}: scan {bad.number}: {bad.problem.message}")
+      BadScan(bad) => report_error(bad_input, bad.message())
       io.Error(failure) => report_error(bad_input, failure.unquoted())
       LineLost(lost) => report_error(output_lost, "the gate's lines are incomplete: {lost.cause}")
     }

@@ -776,13 +776,22 @@ test "bad input stops the gate, after a line for each whole scan" with scenarios
   })
 }
 
+// Its rows have room for the label to move along by a header's length.
+fn roomy_scan(name: Str, label: [u8]) -> List<u8> {
+  scan_with("# bottle {name}", List.filled_by(8, _ => concat([
+    [u8(110); 20],
+    label,
+    [u8(110); 20],
+  ])))
+}
+
 test "a scan that's cut short in mid-stream is named, since it may pass on the next one's label"
     with scenarios {
-  torn = flat_scan("B0100", [none; 8])
+  torn = roomy_scan("B0100", List.filled(380, u8(110)))
   input = concat([
-    flat_scan("B0099", [270_106; 8]),
-    torn[..torn.size - 6 * 380],
-    flat_scan("B0101", [270_107; 8]),
+    roomy_scan("B0099", plain_label()),
+    torn[..torn.size - 6 * 420],
+    roomy_scan("B0101", flat_label(symbology.message_for(270_107), pitch: 4, ink: 35)),
   ])
 
   stdout = "pass accepted 270106 B0099\npass accepted 270107 B0100\n"

@@ -75,9 +75,11 @@ inline fn read_comment(edit input: any Source, edit at: Size, edit name: Name?) 
   name = Name.of(text) else fail Problem.long_name
 }
 
+inline fn begins_a_gap(byte: u8) -> Bool { byte.is_space() or byte == '#' }
+
 // Reads the spaces and comments before a number, and then the number.
 inline fn read_number(edit input: any Source, edit at: Size, edit name: Name?) -> Size {
-  while peek(edit input, at).is_space() or peek(edit input, at) == '#' {
+  while begins_a_gap(peek(edit input, at)) {
     if next_byte(edit input, edit at) == '#' { read_comment(edit input, edit at, edit name) }
   }
 
@@ -95,7 +97,7 @@ inline fn read_number(edit input: any Source, edit at: Size, edit name: Name?) -
 fn header_at(edit input: any Source, edit at: Size) -> Header {
   if next_byte(edit input, edit at) != 'P'
       or next_byte(edit input, edit at) != '5'
-      or peek(edit input, at).is_digit() {
+      or not begins_a_gap(peek(edit input, at)) {
     fail Problem.not_pgm
   }
 

@@ -26,6 +26,7 @@ test "a header that's written reads back" {
 
 test "a bad header is refused" {
   expect contents("P2\n# bottle a\n1 1 255 x") fails Problem.not_pgm
+  expect contents("P5x\n# bottle a\n1 1 255 x") fails Problem.not_pgm
   expect contents("P51\n# bottle a\n1 255 x") fails Problem.not_pgm
   expect contents("P5\n# bottle a\n0 1 255 x") fails Problem.bad_number
   expect contents("P5\n# bottle a\n1 -1 255 x") fails Problem.bad_number

@@ -11,7 +11,14 @@ import ./scans { Scanner, Scans }
 pub data Piece { input: Size, from: Size, to: Size }
 
 // Scans that follow one another between two offsets of a file, if one really starts at the first.
-pub data Guess { input: Size, file: io.Stat, from: Size, to: Size, scans: Scans = Scans.new() }
+pub data Guess {
+  input: Size,
+  file: io.Stat,
+  from: Size,
+  to: Size,
+  scans: Scans = Scans.new(),
+  last_bottle: Text? = none,
+}
 
 pub fn cut(input: Size, file_size: Size, piece_size: Size) -> List<Piece> {
   require piece_size > 0
@@ -25,6 +32,7 @@ fn Piece.add_scans(self, edit reader: io.Reader, edit guess: Guess) {
   var scanner = Scanner.new()
   while guess.to < @to and scanner.read(edit reader) is some(scan) {
     pgm.skip_spaces(edit reader)
+    guess.last_bottle = scan.name
     guess.scans.push(scan)
     guess.to = reader.position()
   }

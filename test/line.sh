@@ -41,7 +41,7 @@ diff once out
 { cat shift.pgm; printf x; cat shift.pgm; } > damaged.pgm
 if "$PROGRAM" read damaged.pgm > out 2> err; then exit 1; fi
 [ ! -s out ]
-expect_line err 'lotcode: damaged.pgm: scan 20001: expected a binary PGM picture, which begins with P5'
+expect_line err 'lotcode: damaged.pgm: scan 20001: expected a binary PGM picture, which begins with P5; the scan before it, of bottle B20000, may have been cut short'
 
 for size in '20000000 1' '1 2000000'; do
   { printf 'P5\n# bottle odd\n%s\n255\n' "$size"; yes | head -c $((${size% *} * ${size#* })); } | read_scans
@@ -50,7 +50,7 @@ done
 
 # A scan that's too large to hold counts toward the number of a damaged one after it.
 if { printf 'P5\n# bottle odd\n1 2000000\n255\n'; yes | head -c 2000001; } | "$PROGRAM" read 2> err; then exit 1; fi
-expect_line err 'lotcode: standard input: scan 2: expected a binary PGM picture, which begins with P5'
+expect_line err 'lotcode: standard input: scan 2: expected a binary PGM picture, which begins with P5; the scan before it, of bottle odd, may have been cut short'
 
 # A damaged name is refused, and can't swamp the list of unreadable bottles.
 printf 'P5 #bottle %s\n1 1 255 x' $(seq 4000) "$(head -c 100000 /dev/zero | tr '\0' x)" > named.pgm
