@@ -2,8 +2,6 @@
 
 ## Open questions
 - Is it enough that a stain with a distinct rim leaves the trend right, though it can move one bottle's spread by more than rule 8's twentieth of a module? README.md has the figures. Measuring every small code's edges by their own few pixels made ordinary scans a quarter slower, and still left a third of these bottles off, so rule 8 leaves them out.
-- Should a bottle that reads as both a misprinted number and its true lot be accepted? It goes for inspection, as rule 3 says, and so does one that reads as two misprints of one lot. One label can't show both, so the bottle has two labels or was misread. If misprinted bottles are given a second, corrected label, each that shows both will be held back.
-- Should a gate's `inspection` line show true lots? It shows the numbers as they were read, as "Bottles for inspection" does. Such a bottle is in no lot, and `270106,270160` would become just `270106`, which hides the conflict. So a search for a lot's bottles among those for inspection has to look for its misprinted numbers too.
 
 ## Rules that must always hold
 1. No code is accepted unless its check symbol is right.
@@ -35,7 +33,7 @@
 - A name that sticks can't be told from rescans. Its gate line lists every lot that it has read as, with no cap, and it's one bottle to `--stop-after`.
 - A malformed or truncated scan stops the run with no report, so that partial counts can't pass for whole ones. The gate's earlier lines stand.
 - A bottle's spread is the median of the readings in the scan that got it accepted, or put in a wrong lot. It joins the trend then, once, and stays even if a later scan conflicts. Other bottles aren't in the trend.
-- A last period that's short reaches back into the one before, so it averages as many bottles as the others, if there are that many.
+- A last period that's short reaches back into the one before, so it averages as many bottles as the others, if there are that many. So spread in a run's last few bottles may bring no warning.
 - There's a warning for each period that's over the limit when the one before wasn't. Bars that are too thin show as a negative spread, and bring no warning.
 - Any `pass` begins the count for `--stop-after` again, even one for a bottle that had passed before.
 - A bottle that was rejected may pass on a later scan. The gate's exit code goes by each bottle's last verdict, so it can be 0 after a `reject` or a `stop`.

@@ -34,6 +34,8 @@ prints
 
 `read` takes any number of files, or else standard input. `--period N` sets how many bottles each line of the trend averages (50), and `--limit N` the spread to warn above (10%). The warning goes to standard error as soon as its period ends, so a scanner can be piped in as it runs.
 
+**A live scanner has to be piped in,** since a file is read only to the size that it had when it was opened. A `read` that's interrupted, as by Ctrl-C, prints no report, so end a run by stopping the scanner between two scans.
+
 `--lot 270106` names a lot that's being bottled, as exactly six digits, and may be repeated. A bottle that would be accepted in any other lot is *in a wrong lot* instead. The report counts those in its first line, and lists them just before the trend. Unreadable bottles, conflicts and the trend don't depend on `--lot`. Without it, every lot is expected.
 
 `--misprint 270160=270106` says that labels printed 270160 belong to lot 270106. It may be repeated, and several misprinted numbers may belong to one lot. Such a bottle is counted under its *true lot*, which is what `--lot` goes by, and what "Bottles in a wrong lot" and the gate's line show. If the sample's last labels were misprinted,
@@ -46,7 +48,7 @@ counts
       270106   99
       270107  197
 
-Rows still have to agree on the number that's printed. A bottle that reads as both 270160 and 270106 goes for inspection, and is shown with both numbers. A misprint is no reason for exit code 1, and the trend doesn't depend on it. Each side of the `=` has to be exactly six digits. A misprinted number can't have two true lots, be a true lot itself, or be named by `--lot`.
+Rows still have to agree on the number that's printed. A bottle that reads as both 270160 and 270106 goes for inspection, and is shown with both numbers, so a corrected label has to cover the old one. A misprint is no reason for exit code 1, and the trend doesn't depend on it. Each side of the `=` has to be exactly six digits. A misprinted number can't have two true lots, be a true lot itself, or be named by `--lot`.
 
 It exits with 0 if all is well, 1 if a bottle wasn't accepted or the ink passed the limit, 2 for bad options or input, and 3 if the output couldn't be written.
 
@@ -100,6 +102,8 @@ A name may have at most 200 bytes, not counting the spaces at its ends. A longer
 
 Rows have to cross the whole code and its margins. Give the narrowest bar at least 4 pixels where it faces the camera. The code may wrap about 110° around the bottle. Focus so that an edge is at most half a module wide, or the spread will be off.
 
+**A label that's turned too far from the camera stops reading.** At the full wrap, 10° is all right and 15° is too far. Many labels stop reading under a dead pixel too, at any size.
+
 **Ink** has to be under half as bright as its paper to be sure of reading. It then reads from 4 to at least 40 pixels a module, whatever lies beyond the margins, so long as it's several levels darker than the paper and stands clear of the scanner's noise. Noise of up to a sixth of their difference, to either side, is clear enough. Paler ink reads up to 140 on paper at 220. Ink that's paler still may be unreadable.
 
 **For the spread to be right, ink has to be at least 20 levels darker than its paper,** however dim the light. Below that, rounding to whole levels can put a bottle's figure up to about 8 points off at 16 levels, 14 at 8 levels, and 20 at 4. Keep the darkest ink above 0, since noise that's cut off there adds about 2 points in dim light.
@@ -114,7 +118,9 @@ Rows have to cross the whole code and its margins. Give the narrowest bar at lea
 
 **Light the label so that at most one streak of glare crosses the code.** A code with glare across it counts if it passes every check, and two streaks can get a bottle accepted in the wrong lot.
 
-**Brightness has to be in proportion to light,** so turn off the camera's gamma curve. A scan doesn't tell its gamma, and the curve hides spread: at gamma 2.2, 20% shows as about 8%.
+**Use `--lot`, since a drop of oil that acts as a lens can get a bottle passed in the wrong lot.** Such a drop bends every row alike, so they agree.
+
+**Brightness has to be in proportion to light,** so turn off the camera's gamma curve. A scan doesn't tell its gamma, and the curve hides spread: at gamma 2.2, 20% shows as about 8%. **Overexposure hides spread too,** with no sign of it, so keep the paper under the top brightness.
 
 ## The code
 A lot has six digits. Widths are in modules, the width of the narrowest bar. In order, a label has a margin of 10, a guard, the six digits, a check symbol, another guard, a bar of 3 and a margin of 10. The check symbol is (1·d₁ + 2·d₂ + … + 6·d₆) mod 11. Each symbol is a bar, a space, a bar and a space, of these widths:
@@ -158,7 +164,7 @@ Only tested:
 - Reading the options and handing them on, and the text of the gate's lines. Each whole scan's line comes once its last byte has, and a damaged scan gets none. The lines are compared with a plain gate's and with `read`'s report, and the recipe for a lot's bottles is run.
 - A bottle's median spread, which spreads make up each period, printing the warning, the report's text and the exit code.
 
-Damage to two symbols can still fool the check symbol. No row was seen to be misread in a sample of 1.5 million bottles, but a fault that's the same in every readable row would be accepted. Glare can be such a fault. It was measured with white streaks, from 2 pixels to 3 modules wide, down every row of curved labels at 4 to 9 pixels a module. With two streaks, 221 of 5,000,000 bottles were accepted in the wrong lot, or about 1 in 23,000. With one streak, none of 5,000,000 was.
+Damage to two symbols can still fool the check symbol. No row was seen to be misread in a sample of 1.5 million well-lit bottles, and in strong noise a rare one is, which sends its bottle for inspection. But a fault that's the same in every readable row would be accepted. Glare can be such a fault. It was measured with white streaks, from 2 pixels to 3 modules wide, down every row of curved labels at 4 to 9 pixels a module. With two streaks, 221 of 5,000,000 bottles were accepted in the wrong lot, or about 1 in 23,000. With one streak, none of 5,000,000 was.
 
 At 4 to 6 pixels a module, with oil, noise and a steep curve, about 5 good rows in a million are lost. Oil adds to the spread that's shown: about 2.5 points at 4 pixels a module, and 1 at 8.
 
