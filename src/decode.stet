@@ -280,7 +280,7 @@ fn Decoder.try_stains(
   edit sightings: List<Sighting>,
 ) -> List<Span> {
   own = pixels[stretch.from..stretch.to]
-  if not stains.is_worth_searching(own) { return [] }
+  if not runs.shows_bars(own) { return [] }
 
   alone = Candidate { stretch: 0, at: 0, is_backward: false }
   found = stains.codes_in(own, white, (edges, are_fine) => {

@@ -414,6 +414,14 @@ test "a stained label isn't read through glare, which is as bright as the scan's
   })
 }
 
+test "paper that's white beside a stain isn't taken for glare" with scenarios {
+  var row = soft_label(270_107, pitch: 6, paper: 127, ink: 35)
+  camera.add_stain(edit row, Stain { from: F64(each(50..170)), to: 999.0, rim: 1.0 })
+  with_tool(() => {
+    expect gate_on([row, row.reversed()]).stdout == "pass accepted 270107 B1\n"
+  })
+}
+
 test "a stained label conflicts with a clean one beside it" with scenarios {
   row = soft_label(270_106, pitch: 6, paper: 120, ink: 33)
     + stained_label(Stain { from: 368.0, to: 999.0, rim: 6.0 })

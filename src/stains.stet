@@ -206,6 +206,11 @@ fn Trail.may_follow(self, symbol: Size) -> Bool {
       or 6.0 * (previous - (width + @symbol_width(symbol - 2)) / 2.0).abs() <= previous)
 }
 
+// Glare shows in fewer spaces than this.
+const spaces_of_paper = 4
+
+inline fn nearly(white: u8) -> u8 { white - white / 20 }
+
 // How much brighter than its paper a code is anywhere that could change its lot.
 type Highlight =
   | absent
@@ -215,12 +220,11 @@ type Highlight =
 fn Trail.highlight(self) -> Highlight {
   spaces = List.filled_by(turns_per_code / 2 + 1, space => Int(@row[@stops[2 * space]]))
 
-  // Glare shows in just a few spaces. The three at each end are a margin and a guard's.
-  paper = spaces.sorted()[spaces.size - 4]
+  paper = spaces.sorted()[spaces.size - spaces_of_paper]
+
+  // The three at each end are a margin and a guard's.
   brightest = spaces[3..spaces.size - 3].max() else panic("a message has spaces")
-  if brightest > 2 * paper or (brightest >= @white and paper < @white - @white / 20) {
-    return :glare
-  }
+  if brightest > 2 * paper or (brightest >= @white and paper < nearly(@white)) { return :glare }
 
   if brightest > paper + paper / 20 { :slight } else { :absent }
 }
@@ -312,20 +316,41 @@ fn Trail.codes(edit self, read: fn([Edge], Bool) -> Reading?) -> List<Code> {
   found
 }
 
-// Glare leaves a row too few turns, and a blank or noisy one shows no bars. It's far quicker to
-// tell that than to search it.
-pub fn is_worth_searching(row: [u8]) -> Bool {
-  runs.shows_bars(row)
-    and runs.count_turns(row, runs.brightest_in(row) / noise_divisors[0]) + 1 >= turns_per_code
+// Whether a row has a code's turns between any streaks of glare. It's far quicker to tell that than
+// to search it.
+simd fn has_room_for_code(row: [u8], white: u8, noise: u8) -> Bool {
+  var from: Size = 0, at: Size = 0, patches = 0, most = 0
+  while row[at..].find_where(pixel => pixel >= nearly(white)) is some(distance) {
+    patches += 1
+    if patches == spaces_of_paper { return true }
+
+    start = at + distance
+    at = start + (row[start..].find_where(pixel => pixel < nearly(white)) else row.size - start)
+    if row[start..at].any(pixel => pixel >= white) {
+      if start - from >= least_reach {
+        most = max(most, runs.count_turns(row[from..=start], noise))
+      }
+
+      from = at - 1
+    }
+  }
+
+  if row.size - from >= least_reach { most = max(most, runs.count_turns(row[from..], noise)) }
+
+  // If the paper is white at one end of a stain, each patch but the margin is a space of the code.
+  most + 1 + 2 * max(patches - 1, 0) >= turns_per_code
 }
 
 // Returns the codes in a row from left to right, whichever way they face. `white` is the scan's top
 // brightness, and `read` checks a forward code's edges, which are in hundredths of a pixel. If its
 // second argument is true, their spans have to be closer than usual.
 pub fn codes_in(row: [u8], white: u8, read: fn([Edge], Bool) -> Reading?) -> List<Code> {
+  brightest = runs.brightest_in(row)
+  if not has_room_for_code(row, white, brightest / noise_divisors[0]) { return [] }
+
   var found = List<Code>(), tried = 0
   for divisor in noise_divisors {
-    noise = runs.brightest_in(row) / divisor
+    noise = brightest / divisor
     count = runs.count_turns(row, noise) + 1
     if count < turns_per_code or count == tried { continue }
 
