@@ -218,15 +218,19 @@ type Highlight =
   | glare   // white where the paper isn't, or brighter than oil can explain
 
 fn Trail.highlight(self) -> Highlight {
-  spaces = List.filled_by(turns_per_code / 2 + 1, space => Int(@row[@stops[2 * space]]))
-
-  paper = spaces.sorted()[spaces.size - spaces_of_paper]
+  var spaces = [0; turns_per_code / 2 + 1]
+  for space in 0..spaces.size { spaces[space] = @row[@stops[2 * space]] }
 
   // The three at each end are a margin and a guard's.
   brightest = spaces[3..spaces.size - 3].max() else panic("a message has spaces")
-  if brightest > 2 * paper or (brightest >= @white and paper < nearly(@white)) { return :glare }
+  if not paper_reaches(spaces, brightest.ceil_div(2)) { return :glare }
+  if brightest >= @white and not paper_reaches(spaces, nearly(@white)) { return :glare }
 
-  if brightest > paper + paper / 20 { :slight } else { :absent }
+  if paper_reaches(spaces, brightest - brightest / 21) { :absent } else { :slight }
+}
+
+inline fn paper_reaches(spaces: [Int], level: Int) -> Bool {
+  spaces.count(space => space >= level) >= spaces_of_paper
 }
 
 // Whether noise may have chosen a code's runs or moved its edges. `turn` is its end bar's.
@@ -238,8 +242,12 @@ fn Trail.is_noisy(self, turn: Size) -> Bool {
 
 // Judges the runs that have been chosen, up to the end bar's turn.
 fn Trail.reading(self, turn: Size, read: fn([Edge], Bool) -> Reading?) -> Reading? {
-  ratios = List.filled_by(runs_per_code - 1, edge => @swing(edge).ink / @swing(edge).paper)
-  ratio = ratios.sorted_by(each => each)[ratios.size * 2 / 5]
+  var ink = 0, paper = 0
+  for bar in 1..end_bar by 2 {
+    (ink, paper) = (ink + @row[@stops[bar]], paper + @row[@stops[bar + 1]])
+  }
+
+  ratio = F64(ink) / F64(paper)
   if ratio > oily { return none }
 
   // The looks have had their chance with a code that glare crosses, and another could get it wrong.
@@ -358,6 +366,7 @@ pub fn codes_in(row: [u8], white: u8, read: fn([Edge], Bool) -> Reading?) -> Lis
     turns = turns_in(row, noise)
     var forward = Trail { row, turns, noise, white }
     found.append(forward.codes(read))
+    if is_full(found, count) { break }
 
     // The turns have to start with a bright one from this end too.
     mirrored = row.reversed()
@@ -366,9 +375,16 @@ pub fn codes_in(row: [u8], white: u8, read: fn([Edge], Bool) -> Reading?) -> Lis
     for code in backward.codes(read) {
       found.push(Code { ..code, from: row.size - code.to, to: row.size - code.from })
     }
+
+    if is_full(found, count) { break }
   }
 
   without_repeats(found)
+}
+
+// Whether a row with this many turns has had its one code.
+inline fn is_full(found: [Code], turns: Int) -> Bool {
+  not found.is_empty() and turns < 2 * runs_per_code
 }
 
 // A code may be found at several levels of noise.
