@@ -335,7 +335,7 @@ simd fn has_room_for_code(row: [u8], white: u8, noise: u8) -> Bool {
     start = at + distance
     at = start + (row[start..].find_where(pixel => pixel < nearly(white)) else row.size - start)
     if row[start..at].any(pixel => pixel >= white) {
-      if start - from >= least_reach {
+      if start - from >= 2 * least_reach {
         most = max(most, runs.count_turns(row[from..=start], noise))
       }
 
@@ -343,7 +343,7 @@ simd fn has_room_for_code(row: [u8], white: u8, noise: u8) -> Bool {
     }
   }
 
-  if row.size - from >= least_reach { most = max(most, runs.count_turns(row[from..], noise)) }
+  if row.size - from >= 2 * least_reach { most = max(most, runs.count_turns(row[from..], noise)) }
 
   // If the paper is white at one end of a stain, each patch but the margin is a space of the code.
   most + 1 + 2 * max(patches - 1, 0) >= turns_per_code
