@@ -42,4 +42,4 @@
 - Beside a code that was read, a second one in other ink is only sure to be looked for if it has 4 pixels a module, and its ink is more than 16 levels darker than its paper, or more than 3 and clear of the noise.
 - A scan that's out of focus isn't refused. With edges a whole module wide it still reads, but 15% spread shows as about 11%, and clean print under oil as about 6%.
 - A large code that's too soft or noisy to read as it is gets tried at smaller sizes, but not if it holds a sudden edge, as from glare.
-- A code that needs the search through stains isn't read if glare crosses its digits or its check symbol. Glare is a pixel at the scan's top brightness where the paper isn't nearly so, or one that's over twice as bright as the paper.
+- A code that needs the search through stains isn't read if glare crosses its digits or its check symbol, and may not be if it crosses a guard. Glare is a pixel at the scan's top brightness where the paper isn't nearly so, or one that's over twice as bright as the paper.

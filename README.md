@@ -110,7 +110,7 @@ Rows have to cross the whole code and its margins. Give the narrowest bar at lea
 
 **Ink that's at most a third as bright as its paper reads under any stain** that takes up to 45% of the light, from a small drop to a stain with a sharp rim. Paler ink needs the oil to fade in over 60 pixels or more. In tests that leaned toward the smallest and steepest labels, about 1 bottle in 30,000 was lost under one stain, and 1 in 3,000 under eight drops. On paper that reaches the top brightness it's 1 in 1,000, since a gap in the oil looks like glare.
 
-**A distinct rim can move one bottle's spread,** by up to 12 points. It's over 5 points from black ink's for about 1 such bottle in 50 at 4 pixels a module, 1 in 250 at 7, and 1 in 2,500 at 10. The mean of many such bottles moves by about a point.
+**A distinct rim can move one bottle's spread,** by up to about 12 points. It's over 5 points from black ink's for about 1 such bottle in 50 at 4 pixels a module, 1 in 250 at 7, and 1 in 2,500 at 10. The mean of many such bottles moves by about a point.
 
 **Pale ink needs sharp edges to read through oil.** Ink is pale if it's half as bright as its paper or more. An edge is soft if it takes more than a quarter of a module, or more than 4 pixels, to go from paper to ink. With pale ink, oil and soft edges together, a bottle may be unreadable, or its spread may be off. For example, with ink at 140 and edges half a module wide, about 1 oily bottle in 500 is unreadable at 8 pixels a module, 1 in 50 at 20, and 1 in 7 at 40. Up to about 1 in 300 shows a spread 5 to 9 points from black ink's.
 
@@ -152,7 +152,7 @@ The proofs stop short in these ways:
 Only tested:
 - Which parts of a row are searched, in which ways and at which sizes, and shrinking a row.
 - Finding margins and start patterns, placing edges between pixels, turning runs into symbols in either direction, and measuring the spread. The vector code is compared with a plain reader in src/plain.tests, and the tests use a simulated camera with curve, shade, blur, oil, glare and noise, and with inks and backdrops of any brightness. No real scanner has been tried.
-- The search through stains, and the vector code that says which rows are worth it. Ink a third as bright as its paper reads under a stain of any size and rim, alone or beside another label. The search gives no code that white glare crosses.
+- The search through stains, and the vector code that says which rows are worth it. Ink a third as bright as its paper reads under a stain of any size and rim, alone or beside another label. The search gives no code whose digits white glare crosses.
 - A dim label reads through noise or a stain, beside any backdrop or a bright label.
 - Unless there are both oil and soft edges, pale ink up to 140 reads and shows the spread that black ink would, to a twentieth of a module. Under oil, dark ink does so with edges up to a third of a module or 4 pixels. A clean row shows the spread that was printed, to a twentieth of a module or a quarter of a pixel. In dim light, ink that's 20 levels darker than its paper shows black ink's spread too.
 - Each row of a scan has a number of its own, however wide the scan is and however it arrives.
@@ -164,7 +164,7 @@ Only tested:
 - Reading the options and handing them on, and the text of the gate's lines. Each whole scan's line comes once its last byte has, and a damaged scan gets none. The lines are compared with a plain gate's and with `read`'s report, and the recipe for a lot's bottles is run.
 - A bottle's median spread, which spreads make up each period, printing the warning, the report's text and the exit code.
 
-Damage to two symbols can still fool the check symbol. No row was seen to be misread in a sample of 1.5 million well-lit bottles, and in strong noise a rare one is, which sends its bottle for inspection. But a fault that's the same in every readable row would be accepted. Glare can be such a fault. It was measured with white streaks, from 2 pixels to 3 modules wide, down every row of curved labels at 4 to 9 pixels a module. With two streaks, 221 of 5,000,000 bottles were accepted in the wrong lot, or about 1 in 23,000. With one streak, none of 5,000,000 was.
+Damage to two symbols can still fool the check symbol. No row was seen to be misread in a sample of 1.5 million well-lit bottles, and in strong noise a rare one is, which sends its bottle for inspection. But a fault that's the same in every readable row would be accepted. Glare can be such a fault. It was measured with white streaks, from 2 pixels to 3 modules wide, down every row of curved labels at 4 to 9 pixels a module. With two streaks, 221 of 5,000,000 bottles were accepted in the wrong lot, or about 1 in 23,000. With one streak, none of 5,000,000 was. The search through stains adds none to those. It adds about a quarter to the wrong lots from a lens, or from glare that's brighter than the paper but short of white.
 
 At 4 to 6 pixels a module, with oil, noise and a steep curve, about 5 good rows in a million are lost. Oil adds to the spread that's shown: about 2.5 points at 4 pixels a module, and 1 at 8.
 
@@ -175,8 +175,10 @@ At 4 to 6 pixels a module, with oil, noise and a steep curve, about 5 good rows 
     tmp/season > tmp/season.pgm
     time tmp/lotcode read tmp/season.pgm > /dev/null
 
-On four cores at 2 GHz with AVX-512, with the file in the system's cache, that takes about 0.6 s and 7 MB. With only AVX2 it takes 1.1 s, and on one core 2.4 s. Through a pipe it takes 1.5 to 2.1 s, which is about what the pipe takes by itself.
+On four cores at 2 GHz with AVX-512, with the file in the system's cache, that takes about 1 s and 7 MB. With only AVX2 it takes 1.7 s, and on one core 3.5 s. Through a pipe it takes 2.3 to 3 s, most of which is the pipe's.
 
-`gate` takes 0.7 to 1.5 s on the same season, since each line is a write of its own.
+`gate` takes about 1.2 s on the same season, since each line is a write of its own.
+
+About a seventh of that time goes on searching damaged rows for stained or dim labels. A row that has to be read through a stain takes several times as long as a clean one, and the worst pattern that was found takes about a second a megabyte.
 
 Memory stays that small if the names count up and the lots follow one another. With a random name and lot for each bottle, 400,000 take about 53 MB.
