@@ -32,7 +32,7 @@ prints
       B0204 to B0253  15.8%  ######## over the limit
       B0250 to B0299  18.8%  ######### over the limit
 
-`read` takes any number of files, or else standard input. `--period N` sets how many bottles each line of the trend averages (50), and `--limit N` the spread to warn above (10%). The warning goes to standard error as soon as its period ends, so a scanner can be piped in as it runs.
+`read` takes any number of files, or else standard input. `--period N` sets how many bottles each line of the trend averages (50), and `--limit N` the spread to warn above (10%). There's a warning for each period that's over the limit when the one before wasn't. It goes to standard error as soon as its period ends, so a scanner can be piped in as it runs.
 
 **A live scanner has to be piped in,** since a file is read only to the size that it had when it was opened. A `read` that's interrupted, as by Ctrl-C, prints no report, so end a run by stopping the scanner between two scans.
 
@@ -50,7 +50,7 @@ counts
 
 Rows still have to agree on the number that's printed. A bottle that reads as both 270160 and 270106 goes for inspection, and is shown with both numbers, so a corrected label has to cover the old one. A misprint is no reason for exit code 1, and the trend doesn't depend on it. Each side of the `=` has to be exactly six digits. A misprinted number can't have two true lots, be a true lot itself, or be named by `--lot`.
 
-It exits with 0 if all is well, 1 if a bottle wasn't accepted or the ink passed the limit, 2 for bad options or input, and 3 if the output couldn't be written.
+It exits with 0 if all is well, 1 if a bottle wasn't accepted or the ink passed the limit, 2 for bad options or input, and 3 if the output couldn't be written. A malformed or truncated scan stops the run with no report, so that partial counts can't pass for whole ones.
 
 ## Running a gate
 `gate` takes the same input and options as `read`. In place of the report, it writes a line for each scan, as soon as that scan's last byte has arrived. Pipe the scanner in and the lines out to the gate, and save them with `tee`. With the sample as the scanner:
