@@ -483,6 +483,32 @@ test "ink a third as bright as its paper reads under any stain, and shows black 
   }
 }
 
+// The mean is furthest off for the smallest labels, in the palest ink that's promised a rim.
+test "under distinct rims, the mean spread of many bottles is within 2 points of black ink's" {
+  (pitch, ink, bottles) = (each(4, 5, 7, 10), each(36, 73), 200)
+  is_sharp = each(true, false)
+  var rng = random.new(1), total_error = 0
+  for _ in 0..bottles {
+    pose = Pose {
+      wrap: rng.between(10, 110),
+      turn: rng.between(-5, 5),
+      percent: rng.between(-20, 40),
+      is_upside_down: rng.chance(0.5),
+    }
+
+    (lot, softness, backdrop) = (rng.below(1_000_000), rng.between(10, 50), u8(rng.below(256)))
+    label = Boldly { lot, pose, pitch, ink, softness, backdrop }
+    rim = if is_sharp { 1.0 } else { any_scale(1.0, gentle_rim, edit rng) }
+    stain = Stain { ..any_stain(label.view(), edit rng), rim, depth: 0.45 }
+    (row, black) = (label.stained(stain), Boldly { ..label, ink: 0 }.stained(stain))
+    error = read_row(row)[0].spread - read_row(black)[0].spread
+    expect error.abs() <= 120
+    total_error += error
+  }
+
+  expect total_error.abs() <= 20 * bottles
+}
+
 test "no stain hides a label beside another" (labels: [Boldly; 2], seed: u64) {
   var rng = random.new(seed)
   row = labels.flat_map(label => label.stained(any_stain(label.view(), edit rng)))
