@@ -28,22 +28,18 @@ fn any_label(number: Size, edit rng: random.Rng) -> Label {
   Label { lot, view, is_hidden: rng.chance(0.01), shows_two_lots: rng.chance(0.003) }
 }
 
-fn drawn(lot: Lot, view: View) -> List<u8> {
-  camera.scan(symbology.modules_for(symbology.message_for(lot)), view)
-}
-
 fn Label.scan(self, name: Str, edit rng: random.Rng) -> List<u8> {
   width = @view.width
-  clean = drawn(@lot, @view)
+  clean = camera.scan_label(@lot, @view)
   is_upside_down = rng.chance(0.5)
   (oil_center, oil_radius) = (rng.below(width), rng.between(60, 200))
 
   var bytes = pgm.Header { bottle: name, width, height: rows_per_scan }.text().into_bytes()
   for index in 0..rows_per_scan {
     var row = if @shows_two_lots and index < 3 {
-      drawn(@lot - 1, @view)
+      camera.scan_label(@lot - 1, @view)
     } else if rng.chance(0.06) {
-      drawn(@lot, View { ..@view, ink: @view.paper })  // This row misses the bars.
+      camera.scan_label(@lot, View { ..@view, ink: @view.paper })  // This row misses the bars.
     } else {
       copy clean
     }

@@ -1,6 +1,7 @@
 // A simulated camera, for samples and tests. It draws the row of brightness bytes that a scanner
 // would see across a label on a round bottle.
 import random
+import ./symbology { Lot }
 
 pub data View {
   width: Size = 640,
@@ -52,6 +53,10 @@ pub fn scan(modules: [u8], view: View) -> List<u8> {
     light = 0.5 + 0.5 * (1.0 - (offset / radius).powi(2)).sqrt()
     u8(((view.paper + (view.ink - view.paper) * covered) * light).to_int_clamped(0, 255))
   })
+}
+
+pub fn scan_label(lot: Lot, view: View) -> List<u8> {
+  scan(symbology.modules_for(symbology.message_for(lot)), view)
 }
 
 // Oil darkens the label by up to 45%, and fades out `radius` pixels from its center.

@@ -32,7 +32,7 @@ test "an oily label reads in both directions, however it's curved and its ink ha
     spread: F64(percent) / 100.0,
   }
 
-  var row = camera.scan(printed(lot), view), rng = random.new(seed)
+  var row = camera.scan_label(lot, view), rng = random.new(seed)
   camera.add_oil(edit row, center: rng.below(row.size), radius: rng.between(60, 200))
   camera.add_noise(edit row, edit rng)
   expect lots_in(row) == [lot]
@@ -42,7 +42,7 @@ test "an oily label reads in both directions, however it's curved and its ink ha
 test "the spread is measured to a twentieth of a module" {
   percent = each(-20, 0, 10, 25, 50)
   view = View { wrap_degrees: each(60.0, 90.0, 120.0), spread: F64(percent) / 100.0 }
-  readings = read_row(camera.scan(printed(each(0, 270_108, 345_699)), view))
+  readings = read_row(camera.scan_label(each(0, 270_108, 345_699), view))
   expect (readings[0].spread - 10 * percent).abs() <= 50
 }
 
@@ -74,7 +74,7 @@ test "two codes in a row are both read" {
 }
 
 test "glare may hide a code, but never turns it into another" (lot: Lot, seed: u64) {
-  var row = camera.scan(printed(lot), View {}), rng = random.new(seed)
+  var row = camera.scan_label(lot, View {}), rng = random.new(seed)
   camera.add_glare(edit row, center: rng.below(row.size), radius: rng.between(1, 20))
   expect lots_in(row).all(found => found == lot)
 }
@@ -85,7 +85,7 @@ test "noise holds no code" (seed: u64) {
 }
 
 test "a margin that's both oily and in shadow is still blank" {
-  var row = camera.scan(printed(0), View { wrap_degrees: 97.0, turn_degrees: 1.76 })
+  var row = camera.scan_label(0, View { wrap_degrees: 97.0, turn_degrees: 1.76 })
   var rng = random.new(30)
   camera.add_oil(edit row, center: rng.below(row.size), radius: rng.between(60, 200))
   camera.add_noise(edit row, edit rng)
@@ -93,7 +93,7 @@ test "a margin that's both oily and in shadow is still blank" {
 }
 
 test "glare between two symbols doesn't turn lot 14 into lot 10" {
-  var row = camera.scan(printed(14), View {}), rng = random.new(17)
+  var row = camera.scan_label(14, View {}), rng = random.new(17)
   camera.add_glare(edit row, center: rng.below(row.size), radius: rng.between(1, 20))
   expect lots_in(row) == []
 }
@@ -116,7 +116,7 @@ fn Pose.view(self, pitch: Int) -> View {
 
 // The readings in four rows, each with noise of its own. Any oil is one stain across them all.
 fn Pose.read(self, lot: Lot, view: View, seed: u64, is_oily: Bool = true) -> List<Reading> {
-  var label = camera.scan(printed(lot), view), rng = random.new(seed), readings = List<Reading>()
+  var label = camera.scan_label(lot, view), rng = random.new(seed), readings = List<Reading>()
   if is_oily {
     camera.add_oil(edit label, center: rng.below(label.size), radius: rng.between(60, 200))
   }
@@ -172,7 +172,7 @@ test "the smallest labels read at the steepest curves" (seed: u64) {
     }
 
     (lot, ink) = (rng.below(1_000_000), F64(rng.below(110)))
-    row = camera.scan(printed(lot), View { ..pose.view(pitch: 4), ink })
+    row = camera.scan_label(lot, View { ..pose.view(pitch: 4), ink })
     expect lots_in(if pose.is_upside_down { row.reversed() } else { row }) == [lot]
   }
 }
@@ -189,7 +189,7 @@ test "a label in dim light reads, however bright its backdrop" (
 ) {
   view = View { ..pose.view(pitch), paper: F64(paper), ink: 0.45 * F64(paper), backdrop }
   for blur in [1.0, blur_of(softness, pitch)] {
-    expect lots_in(camera.scan(printed(lot), View { ..view, blur })) == [lot]
+    expect lots_in(camera.scan_label(lot, View { ..view, blur })) == [lot]
   }
 }
 
@@ -199,7 +199,7 @@ type Neighbor = backdrop(width: u8, brightness: u8) | label(Boldly)
 fn Neighbor.pixels(self) -> List<u8> {
   match self {
     :backdrop(width, brightness) => List.filled(width, brightness)
-    :label(other) => camera.scan(printed(other.lot), other.view())
+    :label(other) => camera.scan_label(other.lot, other.view())
   }
 }
 
@@ -232,7 +232,7 @@ test "neither dim light nor noise hides a label, whatever is beside it" (
 ) {
   ink = paper * percent / 100
   blur = max(blur_of(label.softness, label.pitch), 0.5)
-  row = camera.scan(printed(label.lot), View {
+  row = camera.scan_label(label.lot, View {
     ..label.view(),
     paper: F64(paper),
     ink: F64(ink),
@@ -250,7 +250,7 @@ test "nor do dim light and a stain together" (
   seed: u64,
 ) {
   view = View { ..label.view(), paper: F64(paper), ink: F64(label.ink * paper / 220) }
-  var rng = random.new(seed), row = camera.scan(printed(label.lot), view)
+  var rng = random.new(seed), row = camera.scan_label(label.lot, view)
   camera.add_stain(edit row, any_stain(view, edit rng))
   check_beside(neighbor, label.lot, row, noise: paper / 36, edit rng)
 }
@@ -263,11 +263,11 @@ test "a label reads between stripes of any brightness" (
 ) {
   view = View { width: 95 * pitch, pitch: F64(pitch), wrap_degrees: 1.0, ink: F64(ink) }
   beyond = stripes.flat_map(((width, brightness)) => List.filled(width, brightness))
-  expect lots_in(beyond + camera.scan(printed(lot), view) + beyond) == [lot]
+  expect lots_in(beyond + camera.scan_label(lot, view) + beyond) == [lot]
 }
 
 fn spreads_in(lot: Lot, view: View) -> List<Spread> {
-  read_row(camera.scan(printed(lot), view)).map(reading => reading.spread)
+  read_row(camera.scan_label(lot, view)).map(reading => reading.spread)
 }
 
 type AnyPitch = Int where 4 <= it <= 64
@@ -354,7 +354,7 @@ test "in any light, ink that's 20 levels darker than its paper shows black ink's
 test "noise doesn't hide a dim label's spread" (lot: Lot, pose: Pose, pitch: Pitch, seed: u64) {
   var rng = random.new(seed), spreads = List<Int>()
   black = View { ..pose.view(pitch), ink: 0.0, backdrop: 220, blur: blur_of(50, pitch) }
-  label = camera.scan(printed(lot), View { ..black, paper: 36.0, ink: 16.0 })
+  label = camera.scan_label(lot, View { ..black, paper: 36.0, ink: 16.0 })
   for _ in 0..8 {
     row = label.map(pixel => u8(rng.between(-2, 2) + pixel))
     spreads.append(read_row(row).map(reading => reading.spread))
@@ -367,7 +367,7 @@ test "noise doesn't hide a dim label's spread" (lot: Lot, pose: Pose, pitch: Pit
 // The mean of the spreads in eight rows, each with noise of its own. Two of them have to read.
 fn spread_through_noise(lot: Lot, view: View, seed: u64) -> Int {
   var rng = random.new(seed), readings = List<Reading>()
-  label = camera.scan(printed(lot), view)
+  label = camera.scan_label(lot, view)
   for _ in 0..8 {
     var row = copy label
     camera.add_noise(edit row, edit rng)
@@ -454,7 +454,7 @@ fn Boldly.view(self) -> View {
 }
 
 fn Boldly.stained(self, stain: Stain) -> List<u8> {
-  var row = camera.scan(printed(@lot), @view())
+  var row = camera.scan_label(@lot, @view())
   camera.add_stain(edit row, stain)
   if @pose.is_upside_down { row.reversed() } else { row }
 }
@@ -526,7 +526,7 @@ test "ink up to 140 reads under a stain that fades gently, and shows black ink's
   black = View { ..pose.view(pitch), ink: 0.0, backdrop: 220, blur: min(F64(pitch) / 8.0, 2.0) }
   stain = Stain { ..any_stain(black, edit rng), rim: gentle_rim }
   readings = [black, View { ..black, ink: F64(ink) }].flat_map(view => {
-    var row = camera.scan(printed(lot), view)
+    var row = camera.scan_label(lot, view)
     camera.add_stain(edit row, stain)
     read_row(row)
   })
@@ -536,7 +536,7 @@ test "ink up to 140 reads under a stain that fades gently, and shows black ink's
 }
 
 test "a label reads under several small drops" (label: Boldly, seed: u64) {
-  var rng = random.new(seed), row = camera.scan(printed(label.lot), label.view())
+  var rng = random.new(seed), row = camera.scan_label(label.lot, label.view())
   for drop in 0..5 {
     from = F64(label.pitch) * (15.0 + 16.0 * F64(drop) + 8.0 * rng.float())
     to = from + any_scale(2.0, 4.0 * F64(label.pitch), edit rng)
@@ -549,7 +549,7 @@ test "a label reads under several small drops" (label: Boldly, seed: u64) {
 // It tries many ways to read a row, so in noise one of them could pass the usual checks by chance.
 test "the search through stains asks for closer spans if the noise is strong" (seed: u64) {
   var rng = random.new(seed), asked = List<Bool>()
-  row = camera.scan(printed(270_106), View { paper: 50.0, ink: 15.0, backdrop: 50 })
+  row = camera.scan_label(270_106, View { paper: 50.0, ink: 15.0, backdrop: 50 })
   _ = stains.codes_in(with_noise(row, edit rng), 255, (_, is_strict) => {
     asked.push(is_strict)
     none
@@ -562,7 +562,7 @@ test "the search through stains gives no code that glare crosses, whatever its c
   label: Boldly,
   seed: u64,
 ) {
-  var rng = random.new(seed), row = camera.scan(printed(label.lot), label.view())
+  var rng = random.new(seed), row = camera.scan_label(label.lot, label.view())
   anything = Reading.of(symbology.message_for(7), 0)
   expect not stains.codes_in(row, 255, (_, _) => anything).is_empty()
 
@@ -601,7 +601,7 @@ type Labels = List<Label> where it.size <= 4
 test "each label in a row is read once, whatever the others' inks" (labels: Labels) {
   row = labels.flat_map(label => {
     view = View { ..label.pose.view(label.pitch), ink: F64(label.ink) }
-    pixels = camera.scan(printed(label.lot), view)
+    pixels = camera.scan_label(label.lot, view)
     if label.pose.is_upside_down { pixels.reversed() } else { pixels }
   })
 
@@ -621,7 +621,7 @@ test "each label in a row is read once, whatever the light and the focus on each
       blur: blur_of(softness, label.pitch),
     }
 
-    pixels = camera.scan(printed(label.lot), view)
+    pixels = camera.scan_label(label.lot, view)
     if label.pose.is_upside_down { pixels.reversed() } else { pixels }
   })
 
@@ -634,8 +634,8 @@ test "a label reads beside another, wherever the other's far end is lost" (
   backdrop: u8,
   is_upside_down: Bool,
 ) {
-  other = camera.scan(printed(999_999 - lot), View { width: 570, wrap_degrees: 1.0 })
-  label = camera.scan(printed(lot), View { paper: F64(paper), ink: 0.45 * F64(paper) })
+  other = camera.scan_label(999_999 - lot, View { width: 570, wrap_degrees: 1.0 })
+  label = camera.scan_label(lot, View { paper: F64(paper), ink: 0.45 * F64(paper) })
   for modules in 78..=95 {
     row = concat([other[..6 * modules], label, [backdrop; 60]])
     expect lots_in(if is_upside_down { row.reversed() } else { row }).has(lot)
@@ -643,15 +643,15 @@ test "a label reads beside another, wherever the other's far end is lost" (
 }
 
 test "the smallest label in pale ink is read beside a black one" {
-  black = camera.scan(printed(111_111), View {})
+  black = camera.scan_label(111_111, View {})
   pale =
-    camera.scan(printed(222_222), View { width: 290, pitch: 4.0, wrap_degrees: 110.0, ink: 120.0 })
+    camera.scan_label(222_222, View { width: 290, pitch: 4.0, wrap_degrees: 110.0, ink: 120.0 })
   row = each(black + pale, pale + black)
   expect lots_in(each(row, row.reversed())) == [111_111, 222_222]
 }
 
 test "two glints on gray ink don't turn lot 270106 into lot 270036" {
-  var row = camera.scan(printed(270_106), View { ink: 105.0, backdrop: 5 })
+  var row = camera.scan_label(270_106, View { ink: 105.0, backdrop: 5 })
   camera.add_glare(edit row, center: 322, radius: 10)
   camera.add_glare(edit row, center: 346, radius: 9)
   expect lots_in(row) == []
@@ -673,7 +673,7 @@ fn any_label(edit rng: random.Rng) -> List<u8> {
     blur: 0.1 + 0.4 * pitch * rng.float(),
   }
 
-  var row = camera.scan(printed(rng.below(1_000_000)), view)
+  var row = camera.scan_label(rng.below(1_000_000), view)
   if rng.chance(0.5) {
     camera.add_oil(edit row, rng.below(row.size), rng.between(20, 200))
   }

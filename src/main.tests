@@ -13,8 +13,9 @@ fn scan_of(name: Str, lots: [Lot?], spread: F64 = 0.0) -> List<u8> {
   view = View { spread }
   var bytes = pgm.Header { bottle: name, width: view.width, height: lots.size }.text().into_bytes()
   for shown in lots {
-    modules = shown.map(lot => symbology.modules_for(symbology.message_for(lot)))
-    bytes.append(modules.map(bars => camera.scan(bars, view)) else List.filled(view.width, u8(200)))
+    bytes.append(
+      shown.map(lot => camera.scan_label(lot, view)) else List.filled(view.width, u8(200))
+    )
   }
 
   bytes
@@ -306,24 +307,26 @@ test "clean print in pale ink with soft edges shows no spread" with scenarios {
 // At 40 pixels a module, with edges that are half a module wide.
 const close_up = View { width: 4400, pitch: 40.0, margin: 10.0, blur: 10.0 }
 
-fn drawn(lot: Lot, view: View) -> List<u8> {
-  camera.scan(symbology.modules_for(symbology.message_for(lot)), view)
-}
-
 fn report_on(rows: [List<u8>]) -> Text {
   header = pgm.Header { bottle: "B1", width: rows[0].size, height: rows.size }
   run_command("read", concat([header.text(), rows.join("")])).stdout
 }
 
 test "a dim close-up reads against a bright backdrop" with scenarios {
-  row = drawn(270_106, View { ..close_up, paper: 60.0, ink: 20.0, backdrop: each(5, 255) })
+  row = camera.scan_label(270_106, View {
+    ..close_up,
+    paper: 60.0,
+    ink: 20.0,
+    backdrop: each(5, 255),
+  })
+
   with_tool(() => { expect report_on([row, row]).contains("  270106  1\n") })
 }
 
 test "a noisy close-up in gray ink reads, and conflicts with another lot" with scenarios {
-  var gray = drawn(270_106, View { ..close_up, ink: 105.0 }), rng = random.new(1)
+  var gray = camera.scan_label(270_106, View { ..close_up, ink: 105.0 }), rng = random.new(1)
   camera.add_noise(edit gray, edit rng)
-  black = drawn(270_235, close_up)
+  black = camera.scan_label(270_235, close_up)
   with_tool(() => {
     expect report_on([black, black, gray]).contains("B1  reads as 270106 and 270235")
     expect report_on([gray, gray]).contains("  270106  1\n")
@@ -332,13 +335,13 @@ test "a noisy close-up in gray ink reads, and conflicts with another lot" with s
 
 test "bars that spread by under half a pixel on each side bring the warning" with scenarios {
   view = View { width: 441, pitch: 4.0, wrap_degrees: 5.0, spread: 0.2, ink: each(25.0, 140.0) }
-  row = drawn(270_106, view)
+  row = camera.scan_label(270_106, view)
   with_tool(() => { expect report_on([row, row]).contains("over the limit") })
 }
 
 test "a label in deep shade conflicts with a bright one beside it" with scenarios {
-  shaded = drawn(270_106, View { paper: 26.0, ink: 11.0 })
-  both = drawn(270_235, View {}) + shaded
+  shaded = camera.scan_label(270_106, View { paper: 26.0, ink: 11.0 })
+  both = camera.scan_label(270_235, View {}) + shaded
   with_tool(() => {
     expect report_on([shaded, shaded]).contains("  270106  1\n")
     expect report_on([both, both]).contains("B1  reads as 270106 and 270235")
@@ -347,7 +350,7 @@ test "a label in deep shade conflicts with a bright one beside it" with scenario
 
 test "a label in shade that starts at another's end bar is a conflict" with scenarios {
   bright = flat_label(symbology.message_for(270_235), pitch: 6, ink: 20)[..84 * 6]
-  row = concat([bright, drawn(270_106, View { paper: 30.0, ink: 10.0 }), [u8(110); 60]])
+  row = concat([bright, camera.scan_label(270_106, View { paper: 30.0, ink: 10.0 }), [u8(110); 60]])
   with_tool(() => {
     expect report_on([row, row]).contains("B1  reads as 270106 and 270235")
   })
@@ -355,7 +358,14 @@ test "a label in shade that starts at another's end bar is a conflict" with scen
 
 test "the smallest label reads at the steepest curve" with scenarios {
   view = View { width: 440, pitch: 4.0, wrap_degrees: 107.0, turn_degrees: 5.0 * 107.0 / 110.0 }
-  row = drawn(420_000, View { ..view, spread: 0.38, paper: 220.0, ink: 0.0, margin: 10.0 })
+  row = camera.scan_label(420_000, View {
+    ..view,
+    spread: 0.38,
+    paper: 220.0,
+    ink: 0.0,
+    margin: 10.0,
+  })
+
   with_tool(() => { expect report_on([row, row]).contains("  420000  1\n") })
 }
 
@@ -372,7 +382,7 @@ fn soft_label(lot: Lot, pitch: Size, paper: Int, ink: Int, spread: F64 = 0.0) ->
     blur: F64(pitch) / 4.0,
   }
 
-  drawn(lot, view)
+  camera.scan_label(lot, view)
 }
 
 fn gate_on(rows: [List<u8>]) -> CommandResult {

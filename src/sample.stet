@@ -2,7 +2,6 @@
 import random
 import ./camera { View }
 import ./pgm
-import ./symbology { Lot }
 import ./trend { Percent }
 
 const rows_per_scan = 8
@@ -15,10 +14,6 @@ pub data Line {
   seed: u64 = 1,         // the same seed gives the same scans
 }
 
-fn label_row(lot: Lot, view: View) -> List<u8> {
-  camera.scan(symbology.modules_for(symbology.message_for(lot)), view)
-}
-
 // `number` counts from 1. Every 100th label is under glare, and one in 300 shows a strip of
 // another lot's label.
 fn Line.scan(self, number: Size, edit rng: random.Rng) -> List<u8> {
@@ -29,14 +24,19 @@ fn Line.scan(self, number: Size, edit rng: random.Rng) -> List<u8> {
     spread: F64(@spread) / 100.0 * F64(number) / F64(@bottles),
   }
 
-  label = label_row(lot, view)
+  label = camera.scan_label(lot, view)
   is_upside_down = rng.chance(0.5)
   (oil_center, oil_radius) = (rng.below(view.width), rng.between(60, 200))
 
   header = pgm.Header { bottle: "B{number.zero_pad(4)}", width: view.width, height: rows_per_scan }
   var bytes = header.text().into_bytes()
   for index in 0..rows_per_scan {
-    var row = if number % 300 == 150 and index == 0 { label_row(lot - 1, view) } else { copy label }
+    var row = if number % 300 == 150 and index == 0 {
+      camera.scan_label(lot - 1, view)
+    } else {
+      copy label
+    }
+
     camera.add_oil(edit row, oil_center, oil_radius)
     if number % 100 == 0 { camera.add_glare(edit row, view.width / 2, radius: 40) }
     if rng.chance(0.2) {
