@@ -1,7 +1,7 @@
 import random
 import system { FakeDisk, FakeStdout }
 import ./gate { Gate }
-import ./helpers { label }
+import ./helpers { scan_of, tiny_label }
 import ./report
 import ./tally { Counts }
 
@@ -12,12 +12,8 @@ fn any_scan(edit rng: random.Rng) -> List<u8> {
   bottle = "B{rng.below(9)}"
   spaces = "\n".repeat(rng.below(3) * rng.below(30))
   if rng.chance(0.7) {
-    rows = List.filled_by(rng.between(1, 3), _ => label(7 + Int(rng.chance(0.05))))
-    return concat([
-      pgm.Header { bottle, width: 95, height: rows.size }.text(),
-      rows.flatten(),
-      spaces,
-    ])
+    rows = List.filled_by(rng.between(1, 3), _ => tiny_label(7 + Int(rng.chance(0.05))))
+    return concat([scan_of(bottle, rows), spaces])
   }
 
   pixels = match rng.below(3) {
@@ -26,7 +22,7 @@ fn any_scan(edit rng: random.Rng) -> List<u8> {
     else => concat(["PP5P5#"])
   }
 
-  concat([pgm.Header { bottle, width: pixels.size, height: 1 }.text(), pixels, spaces])
+  concat([scan_of(bottle, [pixels]), spaces])
 }
 
 fn any_file(edit rng: random.Rng) -> List<u8> {
@@ -49,6 +45,8 @@ fn saved(name: Str, bytes: [u8]) -> Input {
   io.save("./{name}", bytes)
   :redirected(io.open("./{name}"))
 }
+
+fn tiny_rows(lots: [Int]) -> List<List<u8>> { lots.map(lot => tiny_label(lot)) }
 
 // With a piece this large, nothing is read ahead.
 const whole = 1 << 30
@@ -79,7 +77,7 @@ test "they get the same lines from the gate too, up to any damage" (seed: u64) {
 }
 
 test "a scan inside another's pixels isn't counted" {
-  inner = concat(["P5 #bottle inner\n95 2 255\n", label(7), label(7)])
+  inner = concat(["P5 #bottle inner\n95 2 255\n", tiny_label(7), tiny_label(7)])
   inputs = [saved("nested", concat(["P5 #bottle outer\n{inner.size} 9 255\n", inner.repeat(9)]))]
   text = outcome(inputs, 500)
 
@@ -88,34 +86,30 @@ test "a scan inside another's pixels isn't counted" {
   expect gate_outcome(inputs, 500) == "pass accepted 000007 outer\n".bytes
 }
 
-fn scan_of(bottle: Str, lots: [Int]) -> List<u8> {
-  concat([
-    pgm.Header { bottle, width: 95, height: lots.size }.text(),
-    lots.flat_map(lot => label(lot)),
-  ])
-}
-
 test "damage at a file's end is reported, though the next file was read ahead whole" {
-  torn = saved("torn", scan_of("a", [7, 7]) + scan_of("b", [7, 7])[..50])
-  expect outcome([torn, saved("next", scan_of("c", [7, 7]))], 300).contains("cut_short")
+  torn = saved("torn", scan_of("a", tiny_rows([7, 7])) + scan_of("b", tiny_rows([7, 7]))[..50])
+  expect outcome([torn, saved("next", scan_of("c", tiny_rows([7, 7])))], 300).contains("cut_short")
 }
 
 test "a name that's too long is reported, though reading ahead passes over its scan" {
-  (good, before) = (scan_of("a", [7, 7]), each(0..4))
-  long = concat(["P5 #bottle {"x".repeat(201)}\n95 1 255\n", label(7)])
+  (good, before) = (scan_of("a", tiny_rows([7, 7])), each(0..4))
+  long = concat(["P5 #bottle {"x".repeat(201)}\n95 1 255\n", tiny_label(7)])
   input = saved("scans", concat([good.repeat(before), long, good.repeat(each(0, 3))]))
   text = outcome([input], each(50, 215, 300, 700))
   expect text.contains("number: {before + 1},") and text.contains("long_name")
 }
 
 test "files count in order, though only the later one was read ahead" {
-  inputs = [saved("tall", scan_of("a", [7; 9])), saved("short", scan_of("b", [7, 7]))]
+  inputs = [
+    saved("tall", scan_of("a", tiny_rows([7; 9]))),
+    saved("short", scan_of("b", tiny_rows([7, 7]))),
+  ]
   expect outcome(inputs, 300).contains("a to a  0.0%\n  b to b")
 }
 
 test "what was read ahead isn't counted if it's of another file, or past the end of this one" {
-  io.save("first", scan_of("a", [7, 7]))
-  io.save("second", scan_of("b", [8, 8]))
+  io.save("first", scan_of("a", tiny_rows([7, 7])))
+  io.save("second", scan_of("b", tiny_rows([8, 8])))
   file = io.open("first")
   var cursor = Cursor { reader: file.reader(), file: file.stat() }, found = Totals.new(1, 10)
   var guess =
@@ -133,7 +127,7 @@ test "from pixels to counts, the rules give what they do on a plain list of scan
     name = "B{95 + rng.below(10)}"
     lots = List.filled_by(rng.between(1, 3), _ => 7 + Int(rng.chance(0.2)))
     model.get_or_insert(name, []).push(lots)
-    bytes.append(scan_of(name, lots))
+    bytes.append(scan_of(name, tiny_rows(lots)))
   }
 
   var expected = Counts {}

@@ -3,34 +3,29 @@ import random
 import tasks
 import server/scenarios { CommandResult, becomes_true, run_command, start_command, write_file }
 import ./camera { Stain, View }
-import ./pgm
+import ./helpers { curved_rows, flat_code, flat_label, flat_rows, scan_of }
 import ./symbology { Lot }
 
 fn with_tool(scene: fn()) { scenarios.run(main, autostart: false, scene) }
 
-// A scan with a row for each lot, and a blank row for each none.
-fn scan_of(name: Str, lots: [Lot?], spread: F64 = 0.0) -> List<u8> {
-  view = View { spread }
-  var bytes = pgm.Header { bottle: name, width: view.width, height: lots.size }.text().into_bytes()
-  for shown in lots {
-    bytes.append(
-      shown.map(lot => camera.scan_label(lot, view)) else List.filled(view.width, u8(200))
-    )
-  }
-
-  bytes
+// Runs a command on one scan, of bottle B1. `white` is the scan's top brightness.
+fn run_on(command: Str, rows: [List<u8>], white: u8 = 255) -> CommandResult {
+  run_command(command, scan_of("B1", rows, white))
 }
+
+// Enough to get a bottle accepted in lot 270106.
+const good_rows = flat_rows([270_106, 270_106])
 
 test "a report has the lots, the unreadable bottles, the conflicts and the trend" with scenarios {
   input = concat([
-    scan_of("a", [270_108, none, 270_108]),
-    scan_of("b", [42, 42]),
-    scan_of("c", [none, none]),
-    scan_of("d", [42, none]),
-    scan_of("e", [42, 42, 43]),
-    scan_of("a", [270_108, 270_108], spread: 0.5),
-    scan_of("f", [42, 42], spread: 0.3),
-    scan_of("g", [42, 42], spread: 0.3),
+    scan_of("a", curved_rows([270_108, none, 270_108])),
+    scan_of("b", curved_rows([42, 42])),
+    scan_of("c", curved_rows([none, none])),
+    scan_of("d", curved_rows([42, none])),
+    scan_of("e", curved_rows([42, 42, 43])),
+    scan_of("a", curved_rows([270_108, 270_108], spread: 0.5)),
+    scan_of("f", curved_rows([42, 42], spread: 0.3)),
+    scan_of("g", curved_rows([42, 42], spread: 0.3)),
   ])
 
   // On a curve, spreads of 0 and 0.3 measure near 0% and 30%, and not exactly.
@@ -61,8 +56,8 @@ test "a report has the lots, the unreadable bottles, the conflicts and the trend
 
 test "a bottle that's in two files is counted once" with scenarios {
   with_tool(() => {
-    write_file("early", scan_of("a", [7, 7]) + scan_of("b", [7, none]))
-    write_file("late", scan_of("b", [7, 7]) + scan_of("a", [7, 7]))
+    write_file("early", scan_of("a", curved_rows([7, 7])) + scan_of("b", curved_rows([7, none])))
+    write_file("late", scan_of("b", curved_rows([7, 7])) + scan_of("a", curved_rows([7, 7])))
     result = run_command("read early late")
     expect result.exit_code == 0
     expect result.stdout.starts_with("2 bottles: 2 accepted, 0 unreadable, 0 for inspection\n")
@@ -71,22 +66,23 @@ test "a bottle that's in two files is counted once" with scenarios {
 
 test "each kind of trouble is enough for exit code 1" with scenarios {
   with_tool(() => {
-    expect run_command("read", scan_of("a", [7])).exit_code == 1
-    expect run_command("read", scan_of("a", [7, 8])).exit_code == 1
-    expect run_command("read", scan_of("a", [7, 7], spread: 0.3)).exit_code == 1
-    expect run_command("read --limit 40", scan_of("a", [7, 7], spread: 0.3)).exit_code == 0
+    expect run_command("read", scan_of("a", curved_rows([7]))).exit_code == 1
+    expect run_command("read", scan_of("a", curved_rows([7, 8]))).exit_code == 1
+    expect run_command("read", scan_of("a", curved_rows([7, 7], spread: 0.3))).exit_code == 1
+    expect run_command("read --limit 40", scan_of("a", curved_rows([7, 7], spread: 0.3))).exit_code
+      == 0
   })
 }
 
 test "a period over the limit gives exit code 1, though the ink recovers" with scenarios {
-  input = scan_of("a", [7, 7], spread: 0.3) + scan_of("b", [7, 7])
+  input = scan_of("a", curved_rows([7, 7], spread: 0.3)) + scan_of("b", curved_rows([7, 7]))
   with_tool(() => { expect run_command("read --period 1", input).exit_code == 1 })
 }
 
 test "names are compared exactly, apart from spaces at their ends" with scenarios {
   long = "x".repeat(199)
   names = ["a7", "A7", "a07", "a007", "a 7", "a  7", " a7 ", "{long}a", "{long}b", "é", "e\u{301}"]
-  input = names.flat_map(name => scan_of(name, [7, 7]))
+  input = names.flat_map(name => scan_of(name, curved_rows([7, 7])))
   with_tool(() => {
     expect run_command("read", input + input).stdout.starts_with("10 bottles: 10 accepted,")
   })
@@ -95,8 +91,8 @@ test "names are compared exactly, apart from spaces at their ends" with scenario
 test "the warning comes while the line is still running" with scenarios {
   with_tool(() => {
     process = start_command("read --period 1")
-    next = scan_of("b", [7, 7])[..each(0, 5, 700)]
-    process.type_bytes(scan_of("a", [7, 7], spread: 0.3) + next)
+    next = scan_of("b", curved_rows([7, 7]))[..each(0, 5, 700)]
+    process.type_bytes(scan_of("a", curved_rows([7, 7], spread: 0.3)) + next)
     expect becomes_true(1s, () => process.stderr().contains("the bars are spreading"))
   })
 }
@@ -104,11 +100,11 @@ test "the warning comes while the line is still running" with scenarios {
 test "a pipe reads as a file does, however its bytes arrive" (cuts: [u16; 6], is_torn: Bool)
     with scenarios {
   whole = concat([
-    scan_of("a", [7, 7]),
+    scan_of("a", curved_rows([7, 7])),
     "\n\n",
-    scan_of("b", [7, 8]),
-    scan_of("c", [7]),
-    scan_of("a", [7]),
+    scan_of("b", curved_rows([7, 8])),
+    scan_of("c", curved_rows([7])),
+    scan_of("a", curved_rows([7])),
   ])
   input = whole[..if is_torn { cuts[0] % whole.size } else { whole.size }]
   with_tool(() => {
@@ -138,7 +134,7 @@ test "no input is no bottles" with scenarios {
 
 test "bad input gives an error and no counts" with scenarios {
   with_tool(() => {
-    write_file("torn", scan_of("a", [7, 7]) + scan_of("b", [7, 7])[..700])
+    write_file("torn", scan_of("a", curved_rows([7, 7])) + scan_of("b", curved_rows([7, 7]))[..700])
     stderr = "lotcode: torn: scan 2: the input ends in the middle of this scan\n"
     expect run_command("read torn") == CommandResult { exit_code: 2, stderr }
     expect run_command("read x")
@@ -149,7 +145,7 @@ test "bad input gives an error and no counts" with scenarios {
 
 test "a report that can't be written gives exit code 3" with scenarios {
   with_tool(() => {
-    write_file("scans", scan_of("a", [7, 7]))
+    write_file("scans", scan_of("a", curved_rows([7, 7])))
     process = start_command("read scans")
     process.close_output()
     expect process.wait_for_exit(1m) == 3
@@ -166,7 +162,11 @@ test "so does a sample that can't be written" with scenarios {
 
 test "the report gives the limit that was set, and lists bottles as they first came"
     with scenarios {
-  input = concat([scan_of("a", [7, 7]), scan_of("b", [7, 8]), scan_of("a", [8])])
+  input = concat([
+    scan_of("a", curved_rows([7, 7])),
+    scan_of("b", curved_rows([7, 8])),
+    scan_of("a", curved_rows([8])),
+  ])
   with_tool(() => {
     stdout = run_command("read --limit 40", input).stdout
     expect stdout.contains("(limit 40%)")
@@ -176,7 +176,7 @@ test "the report gives the limit that was set, and lists bottles as they first c
 
 test "a name can't put control characters in the warning" with scenarios {
   with_tool(() => {
-    stderr = run_command("read", scan_of("a\u{1b}[8m", [7, 7], spread: 0.3)).stderr
+    stderr = run_command("read", scan_of("a\u{1b}[8m", curved_rows([7, 7], spread: 0.3))).stderr
     expect stderr.contains("spreading") and not stderr.contains("\u{1b}")
   })
 }
@@ -192,23 +192,7 @@ test "a sample reads back as its three lots" with scenarios {
   })
 }
 
-// A flat label on paper at 110, with its margins. Its bars are `extra` pixels too wide.
-fn flat_label(message: symbology.Message, pitch: Size, ink: u8, extra: Size = 0) -> List<u8> {
-  var row = List.filled(95 * pitch, u8(110)), at = 10 * pitch
-  for index, modules in symbology.modules_for(message) {
-    end = at + modules * pitch
-    if index % 2 == 0 { row[at - extra / 2..end + extra / 2].fill(ink) }
-    at = end
-  }
-
-  row
-}
-
 fn on_glass(label: [u8]) -> List<u8> { concat([[u8(2); 20], label, [u8(2); 20]]) }
-
-fn read_bottle(rows: [List<u8>]) -> CommandResult {
-  run_command("read", concat(["P5\n# bottle B1\n{rows[0].size} {rows.size}\n127\n", rows.join("")]))
-}
 
 fn accepted_as(lot: Lot, spread: Str) -> Text {
   """
@@ -224,26 +208,26 @@ fn accepted_as(lot: Lot, spread: Str) -> Text {
 }
 
 test "gray ink on dark glass reads, in either direction" with scenarios {
-  small = on_glass(flat_label(symbology.message_for(270_106), pitch: 8, ink: 35))
-  large = on_glass(flat_label(symbology.message_for(916_491), pitch: 20, ink: 35)).reversed()
+  small = on_glass(flat_label(270_106, pitch: 8))
+  large = on_glass(flat_label(916_491, pitch: 20)).reversed()
   with_tool(() => {
-    expect read_bottle([small, small]) == CommandResult { stdout: accepted_as(270_106, "0.0%") }
-    expect read_bottle([large, large]) == CommandResult { stdout: accepted_as(916_491, "0.0%") }
+    expect run_on("read", [small, small]) == CommandResult { stdout: accepted_as(270_106, "0.0%") }
+    expect run_on("read", [large, large]) == CommandResult { stdout: accepted_as(916_491, "0.0%") }
   })
 }
 
 test "gray ink on dark glass brings the warning when it spreads" with scenarios {
-  row = on_glass(flat_label(symbology.message_for(270_106), pitch: 6, ink: 35, extra: 2))
+  row = on_glass(flat_label(270_106, pitch: 6, extra: 2))
   stdout = accepted_as(270_106, "33.3%  ################# over the limit")
   stderr = "lotcode: warning: the bars are spreading: 33.3% on bottles B1 to B1\n"
   with_tool(() => {
-    expect read_bottle([row, row]) == CommandResult { exit_code: 1, stdout, stderr }
+    expect run_on("read", [row, row]) == CommandResult { exit_code: 1, stdout, stderr }
   })
 }
 
 test "a row of gray ink that disagrees sends the bottle for inspection" with scenarios {
-  row = on_glass(flat_label(symbology.message_for(270_235), pitch: 8, ink: 35))
-  other = on_glass(flat_label(symbology.message_for(270_106), pitch: 8, ink: 35))
+  row = on_glass(flat_label(270_235, pitch: 8))
+  other = on_glass(flat_label(270_106, pitch: 8))
   stdout = """
     1 bottle: 0 accepted, 0 unreadable, 1 for inspection
 
@@ -252,12 +236,12 @@ test "a row of gray ink that disagrees sends the bottle for inspection" with sce
 
     """
   with_tool(() => {
-    expect read_bottle([row, row, other]) == CommandResult { exit_code: 1, stdout }
+    expect run_on("read", [row, row, other]) == CommandResult { exit_code: 1, stdout }
   })
 }
 
 test "gray ink with the wrong check symbol is unreadable" with scenarios {
-  row = on_glass(flat_label([2, 7, 0, 1, 0, 6, 2], pitch: 8, ink: 35))
+  row = on_glass(flat_code([2, 7, 0, 1, 0, 6, 2], pitch: 8))
   stdout = """
     1 bottle: 0 accepted, 1 unreadable, 0 for inspection
 
@@ -266,17 +250,18 @@ test "gray ink with the wrong check symbol is unreadable" with scenarios {
 
     """
   with_tool(() => {
-    expect read_bottle([row, row]) == CommandResult { exit_code: 1, stdout }
+    expect run_on("read", [row, row]) == CommandResult { exit_code: 1, stdout }
   })
 }
 
 test "a good row doesn't vouch for one with the same digits and the wrong check symbol"
     with scenarios {
-  good = flat_label(symbology.message_for(270_106), pitch: 4, ink: 35)
-  bad = flat_label([2, 7, 0, 1, 0, 6, 2], pitch: 4, ink: 35)
+  good = flat_label(270_106)
+  bad = flat_code([2, 7, 0, 1, 0, 6, 2])
   with_tool(() => {
-    expect read_bottle([good, bad]).stdout.contains("B1  only one row has a valid code")
-    expect read_bottle([bad, good, good]) == CommandResult { stdout: accepted_as(270_106, "0.0%") }
+    expect run_on("read", [good, bad]).stdout.contains("B1  only one row has a valid code")
+    expect run_on("read", [bad, good, good])
+      == CommandResult { stdout: accepted_as(270_106, "0.0%") }
   })
 }
 
@@ -289,28 +274,23 @@ fn softened(row: [u8]) -> List<u8> {
 }
 
 test "pale ink with soft edges brings the warning when it spreads" with scenarios {
-  row = softened(flat_label(symbology.message_for(270_106), pitch: 10, ink: 60, extra: 2))
+  row = softened(flat_label(270_106, pitch: 10, ink: 60, extra: 2))
   stdout = accepted_as(270_106, "20.0%  ########## over the limit")
   stderr = "lotcode: warning: the bars are spreading: 20.0% on bottles B1 to B1\n"
   with_tool(() => {
-    expect read_bottle([row, row]) == CommandResult { exit_code: 1, stdout, stderr }
+    expect run_on("read", [row, row]) == CommandResult { exit_code: 1, stdout, stderr }
   })
 }
 
 test "clean print in pale ink with soft edges shows no spread" with scenarios {
-  row = softened(flat_label(symbology.message_for(270_106), pitch: 10, ink: u8(each(56..=64))))
+  row = softened(flat_label(270_106, pitch: 10, ink: u8(each(56..=64))))
   with_tool(() => {
-    expect read_bottle([row, row]) == CommandResult { stdout: accepted_as(270_106, "0.0%") }
+    expect run_on("read", [row, row]) == CommandResult { stdout: accepted_as(270_106, "0.0%") }
   })
 }
 
 // At 40 pixels a module, with edges that are half a module wide.
 const close_up = View { width: 4400, pitch: 40.0, margin: 10.0, blur: 10.0 }
-
-fn report_on(rows: [List<u8>]) -> Text {
-  header = pgm.Header { bottle: "B1", width: rows[0].size, height: rows.size }
-  run_command("read", concat([header.text(), rows.join("")])).stdout
-}
 
 test "a dim close-up reads against a bright backdrop" with scenarios {
   row = camera.scan_label(270_106, View {
@@ -320,7 +300,9 @@ test "a dim close-up reads against a bright backdrop" with scenarios {
     backdrop: each(5, 255),
   })
 
-  with_tool(() => { expect report_on([row, row]).contains("  270106  1\n") })
+  with_tool(() => {
+    expect run_on("read", [row, row]).stdout.contains("  270106  1\n")
+  })
 }
 
 test "a noisy close-up in gray ink reads, and conflicts with another lot" with scenarios {
@@ -328,31 +310,33 @@ test "a noisy close-up in gray ink reads, and conflicts with another lot" with s
   camera.add_noise(edit gray, edit rng)
   black = camera.scan_label(270_235, close_up)
   with_tool(() => {
-    expect report_on([black, black, gray]).contains("B1  reads as 270106 and 270235")
-    expect report_on([gray, gray]).contains("  270106  1\n")
+    expect run_on("read", [black, black, gray]).stdout.contains("B1  reads as 270106 and 270235")
+    expect run_on("read", [gray, gray]).stdout.contains("  270106  1\n")
   })
 }
 
 test "bars that spread by under half a pixel on each side bring the warning" with scenarios {
   view = View { width: 441, pitch: 4.0, wrap_degrees: 5.0, spread: 0.2, ink: each(25.0, 140.0) }
   row = camera.scan_label(270_106, view)
-  with_tool(() => { expect report_on([row, row]).contains("over the limit") })
+  with_tool(() => {
+    expect run_on("read", [row, row]).stdout.contains("over the limit")
+  })
 }
 
 test "a label in deep shade conflicts with a bright one beside it" with scenarios {
   shaded = camera.scan_label(270_106, View { paper: 26.0, ink: 11.0 })
   both = camera.scan_label(270_235, View {}) + shaded
   with_tool(() => {
-    expect report_on([shaded, shaded]).contains("  270106  1\n")
-    expect report_on([both, both]).contains("B1  reads as 270106 and 270235")
+    expect run_on("read", [shaded, shaded]).stdout.contains("  270106  1\n")
+    expect run_on("read", [both, both]).stdout.contains("B1  reads as 270106 and 270235")
   })
 }
 
 test "a label in shade that starts at another's end bar is a conflict" with scenarios {
-  bright = flat_label(symbology.message_for(270_235), pitch: 6, ink: 20)[..84 * 6]
+  bright = flat_label(270_235, pitch: 6, ink: 20)[..84 * 6]
   row = concat([bright, camera.scan_label(270_106, View { paper: 30.0, ink: 10.0 }), [u8(110); 60]])
   with_tool(() => {
-    expect report_on([row, row]).contains("B1  reads as 270106 and 270235")
+    expect run_on("read", [row, row]).stdout.contains("B1  reads as 270106 and 270235")
   })
 }
 
@@ -366,7 +350,9 @@ test "the smallest label reads at the steepest curve" with scenarios {
     margin: 10.0,
   })
 
-  with_tool(() => { expect report_on([row, row]).contains("  420000  1\n") })
+  with_tool(() => {
+    expect run_on("read", [row, row]).stdout.contains("  420000  1\n")
+  })
 }
 
 // A flat label with its margins, whose edges are half a module wide.
@@ -383,10 +369,6 @@ fn soft_label(lot: Lot, pitch: Size, paper: Int, ink: Int, spread: F64 = 0.0) ->
   }
 
   camera.scan_label(lot, view)
-}
-
-fn gate_on(rows: [List<u8>]) -> CommandResult {
-  run_command("gate", scan_with("# bottle B1", rows))
 }
 
 fn stained_label(stain: Stain) -> List<u8> {
@@ -409,8 +391,8 @@ test "a label reads under a stain with a distinct rim, and under a small drop" w
 
   passed = CommandResult { stdout: "pass accepted 270107 B1\n" }
   with_tool(() => {
-    expect gate_on([row, row]) == passed
-    expect gate_on([row.reversed(), row.reversed()]) == passed
+    expect run_on("gate", [row, row], white: 127) == passed
+    expect run_on("gate", [row.reversed(), row.reversed()], white: 127) == passed
   })
 }
 
@@ -419,8 +401,8 @@ test "a stained label isn't read through glare, which is as bright as the scan's
   var row = stained_label(Stain { from: 368.0, to: 999.0, rim: 6.0 })
   row[200..202].fill(127)
   with_tool(() => {
-    expect gate_on([row, row]).stdout == "reject unreadable - B1\n"
-    expect report_on([row, row]).contains("  270107  1\n")  // Its top brightness is 255.
+    expect run_on("gate", [row, row], white: 127).stdout == "reject unreadable - B1\n"
+    expect run_on("read", [row, row], white: 255).stdout.contains("  270107  1\n")
   })
 }
 
@@ -428,7 +410,7 @@ test "paper that's white beside a stain isn't taken for glare" with scenarios {
   var row = soft_label(270_107, pitch: 6, paper: 127, ink: 35)
   camera.add_stain(edit row, Stain { from: F64(each(50..170)), to: 999.0, rim: 1.0 })
   with_tool(() => {
-    expect gate_on([row, row.reversed()]).stdout == "pass accepted 270107 B1\n"
+    expect run_on("gate", [row, row.reversed()], white: 127).stdout == "pass accepted 270107 B1\n"
   })
 }
 
@@ -437,7 +419,7 @@ test "a stained label conflicts with a clean one beside it" with scenarios {
     + stained_label(Stain { from: 368.0, to: 999.0, rim: 6.0 })
   stdout = "reject inspection 270106,270107 B1\n"
   with_tool(() => {
-    expect gate_on([row, row]) == CommandResult { exit_code: 1, stdout }
+    expect run_on("gate", [row, row], white: 127) == CommandResult { exit_code: 1, stdout }
   })
 }
 
@@ -453,7 +435,7 @@ fn check_surroundings(dim: [u8], noise: Int) {
   with_tool(() => {
     for _ in 0..10 {
       noisy = List.filled_by(2, _ => dim.map(pixel => u8(rng.between(-noise, noise) + pixel)))
-      expect gate_on(noisy.map(row => beside + row + beside)).stdout == stdout
+      expect run_on("gate", noisy.map(row => beside + row + beside), white: 127).stdout == stdout
     }
   })
 }
@@ -472,7 +454,7 @@ test "a dim label brings the warning when it spreads" with scenarios {
   (paper, ink, spread) = each((30, 14, 0.15), (40, 28, 0.2))
   row = soft_label(270_106, pitch: 12, paper, ink, spread)
   with_tool(() => {
-    result = gate_on([row, row])
+    result = run_on("gate", [row, row])
     expect result.stdout == "pass accepted 270106 B1\n"
     expect result.exit_code == 1 and result.stderr.contains("spreading")
   })
@@ -481,18 +463,13 @@ test "a dim label brings the warning when it spreads" with scenarios {
 test "a dim label with a little spread brings none" with scenarios {
   row = soft_label(270_106, pitch: 6, paper: 40, ink: 19, spread: 0.05)
   with_tool(() => {
-    expect gate_on([row, row]) == CommandResult { stdout: "pass accepted 270106 B1\n" }
+    expect run_on("gate", [row, row]) == CommandResult { stdout: "pass accepted 270106 B1\n" }
   })
 }
 
-// A scan of these rows, with `comments` in its header.
-fn scan_with(comments: Str, rows: [List<u8>]) -> List<u8> {
-  concat(["P5\n{comments}\n{rows[0].size} {rows.size}\n127\n", rows.join("")])
-}
-
 test "a long header that comes in two parts doesn't hold up the warning" with scenarios {
-  row = flat_label(symbology.message_for(270_106), pitch: 10, ink: 35, extra: 2)
-  scan = scan_with("# {"x".repeat(5000)}\n# bottle B1", [row, row])
+  row = flat_label(270_106, pitch: 10, extra: 2)
+  scan = concat(["P5\n# {"x".repeat(5000)}", scan_of("B1", [row, row])["P5".size..]])
   stderr = "lotcode: warning: the bars are spreading: 20.0% on bottles B1 to B1\n"
   with_tool(() => {
     process = start_command("read --period 1")
@@ -522,7 +499,7 @@ fn any_padding(edit rng: random.Rng) -> Text {
 }
 
 // A few are too large to be held whole.
-fn any_scan(name: Str, row: [u8], edit rng: random.Rng) -> List<u8> {
+fn padded_scan(name: Str, row: [u8], edit rng: random.Rng) -> List<u8> {
   width = if rng.chance(0.03) { 600_000 } else { row.size }
   var bytes = concat(["\n".repeat(rng.below(3)), "P5\n# bottle {name}\n"])
   for number in [width, 2, 127] { bytes.extend("{any_padding(edit rng)}{number}\n") }
@@ -541,9 +518,9 @@ test "each warning comes with its scan's last byte, whatever the headers and the
   // Every other bottle has spread, so each of those brings a warning.
   for index in 0..3 {
     has_spread = index % 2 == 0
-    row = flat_label(symbology.message_for(7), pitch: 6, ink: 35, extra: 2 * Int(has_spread))
+    row = flat_label(7, pitch: 6, extra: 2 * Int(has_spread))
     start = input.size
-    input.append(any_scan("B{index}", row, edit rng))
+    input.append(padded_scan("B{index}", row, edit rng))
     if has_spread { warnings_due.push(input.size) }
 
     for _ in 0..rng.below(4) { pauses.push(rng.between(start, input.size)) }
@@ -563,12 +540,6 @@ test "each warning comes with its scan's last byte, whatever the headers and the
   })
 }
 
-fn plain_label() -> List<u8> {
-  flat_label(symbology.message_for(270_106), pitch: 4, ink: 35)
-}
-
-fn named(name: Str) -> List<u8> { scan_with("# bottle {name}", [plain_label(), plain_label()]) }
-
 fn refusal_of_name(source: Str, number: Int) -> CommandResult {
   stderr = "lotcode: {source}: scan {number}: the bottle's name is over 200 bytes\n"
   CommandResult { exit_code: 2, stderr }
@@ -576,18 +547,19 @@ fn refusal_of_name(source: Str, number: Int) -> CommandResult {
 
 test "a name of over 200 bytes stops the run" with scenarios {
   with_tool(() => {
-    expect run_command("read", named("B1") + named("{"A".repeat(199)}12"))
+    expect run_command("read", scan_of("B1", good_rows) + scan_of("{"A".repeat(199)}12", good_rows))
       == refusal_of_name("standard input", 2)
-    expect run_command("read", named("{"é".repeat(100)}1")) == refusal_of_name("standard input", 1)
+    expect run_command("read", scan_of("{"é".repeat(100)}1", good_rows))
+      == refusal_of_name("standard input", 1)
   })
 }
 
 test "names of 200 bytes that differ in the last are two bottles" with scenarios {
   (stem, blank) = ("A".repeat(199), List.filled(380, u8(110)))
   input = concat([
-    scan_with("# bottle {stem}1", [blank]),
-    scan_with("# bottle {stem}2", [plain_label()]),
-    scan_with("# bottle B3", [blank]),
+    scan_of("{stem}1", [blank]),
+    scan_of("{stem}2", [flat_label(270_106)]),
+    scan_of("B3", [blank]),
   ])
 
   stdout = """
@@ -608,15 +580,17 @@ test "the spaces at a name's ends don't count toward its limit" with scenarios {
   (name, spaces) = ("é".repeat(100), " ".repeat(300))
   stdout = accepted_as(270_106, "0.0%").replace("B1", name)
   with_tool(() => {
-    expect run_command("read", named(spaces + name + spaces) + named(name))
-      == CommandResult { stdout }
+    expect run_command(
+      "read",
+      scan_of(spaces + name + spaces, good_rows) + scan_of(name, good_rows),
+    ) == CommandResult { stdout }
   })
 }
 
 test "pixels that look like a header with a long name are just pixels" with scenarios {
   row = concat(["P5\n# bottle {"x".repeat(300)}\n5 1\n127\n", [u8(110); 59]])
   with_tool(() => {
-    expect read_bottle([plain_label(), row, plain_label()])
+    expect run_on("read", [flat_label(270_106), row, flat_label(270_106)])
       == CommandResult { stdout: accepted_as(270_106, "0.0%") }
   })
 }
@@ -640,9 +614,9 @@ test "a name is kept whole up to 200 bytes and refused beyond, from a file or a 
   padded = " ".repeat(any_size(edit rng)) + name + " \t".repeat(any_size(edit rng))
   before = rng.below(3)
   input = concat([
-    named("B1").repeat(before),
-    scan_with("# bottle {padded}", [plain_label()]),
-    named("B2"),
+    scan_of("B1", good_rows).repeat(before),
+    scan_of(padded, [flat_label(270_106)]),
+    scan_of("B2", good_rows),
   ])
   with_tool(() => {
     write_file("scans", input)
@@ -658,25 +632,15 @@ test "a name is kept whole up to 200 bytes and refused beyond, from a file or a 
   })
 }
 
-// A scan of flat labels, with a row for each lot, and a blank row for each none.
-fn flat_scan(name: Str, lots: [Lot?]) -> List<u8> {
-  rows = lots.map(shown => {
-    lot = shown else return List.filled(380, u8(110))
-    flat_label(symbology.message_for(lot), pitch: 4, ink: 35)
-  })
-
-  scan_with("# bottle {name}", rows)
-}
-
 test "bottles in a wrong lot are listed as they first came, and counted in no lot" with scenarios {
   input = concat([
-    flat_scan("B1", [270_106, 270_106]),
-    flat_scan("B20", [270_107]),
-    flat_scan("B3", [270_107, 270_107]),
-    flat_scan("B4", [31, 31]),
-    flat_scan("B5", [270_107, 270_106]),
-    flat_scan("B6", [270_107]),
-    flat_scan("B20", [270_107, 270_107]),
+    scan_of("B1", flat_rows([270_106, 270_106])),
+    scan_of("B20", flat_rows([270_107])),
+    scan_of("B3", flat_rows([270_107, 270_107])),
+    scan_of("B4", flat_rows([31, 31])),
+    scan_of("B5", flat_rows([270_107, 270_106])),
+    scan_of("B6", flat_rows([270_107])),
+    scan_of("B20", flat_rows([270_107, 270_107])),
   ])
 
   stdout = """
@@ -710,14 +674,15 @@ test "wrong lots are counted though there are none, and one is enough for exit c
     with scenarios {
   stdout = accepted_as(270_106, "0.0%").replace("inspection", "inspection, 0 in a wrong lot")
   with_tool(() => {
-    expect run_command("read --lot 270106", named("B1")) == CommandResult { stdout }
-    expect run_command("read --lot 270106 --lot 270106", named("B1")) == CommandResult { stdout }
-    expect run_command("read --lot 270107", named("B1")).exit_code == 1
+    expect run_command("read --lot 270106", scan_of("B1", good_rows)) == CommandResult { stdout }
+    expect run_command("read --lot 270106 --lot 270106", scan_of("B1", good_rows))
+      == CommandResult { stdout }
+    expect run_command("read --lot 270107", scan_of("B1", good_rows)).exit_code == 1
   })
 }
 
 test "the trend and its warnings don't depend on the lots that are expected" with scenarios {
-  input = scan_of("a", [7, 7]) + scan_of("b", [8, 8], spread: 0.3)
+  input = scan_of("a", curved_rows([7, 7])) + scan_of("b", curved_rows([8, 8], spread: 0.3))
   with_tool(() => {
     plain = run_command("read --period 1", input)
     with_lot = run_command("read --period 1 --lot {each("000007", "000008", "000009")}", input)
@@ -729,24 +694,25 @@ test "the trend and its warnings don't depend on the lots that are expected" wit
 test "a lot has to be exactly six digits" with scenarios {
   lot = each("", "27010", "0270106", "+27010", "-00000", "27_010", "27010a", "0x2701", "٢٧٠")
   with_tool(() => {
-    result = run_command("{each("read", "gate")} --lot 270106 --lot={lot}", named("B1"))
+    result =
+      run_command("{each("read", "gate")} --lot 270106 --lot={lot}", scan_of("B1", good_rows))
     expect result.exit_code == 2 and result.stdout == "" and result.stderr.contains("--lot")
   })
 }
 
 test "the gate judges each bottle on all of its scans so far" with scenarios {
   input = concat([
-    flat_scan("B1", [270_106, 270_106]),
-    flat_scan("B2", [none]),
-    flat_scan("B3", [270_107, 270_107]),
-    flat_scan("B1", [none]),
-    flat_scan("B4", [270_107]),
-    flat_scan("B2", [270_106, 270_106]),
-    flat_scan("B1", [31]),
-    flat_scan("B1", [270_106, 270_106]),
-    flat_scan("B3", [270_106]),
-    flat_scan("B4", [270_107]),
-    flat_scan("B10", [31, 31]),
+    scan_of("B1", flat_rows([270_106, 270_106])),
+    scan_of("B2", flat_rows([none])),
+    scan_of("B3", flat_rows([270_107, 270_107])),
+    scan_of("B1", flat_rows([none])),
+    scan_of("B4", flat_rows([270_107])),
+    scan_of("B2", flat_rows([270_106, 270_106])),
+    scan_of("B1", flat_rows([31])),
+    scan_of("B1", flat_rows([270_106, 270_106])),
+    scan_of("B3", flat_rows([270_106])),
+    scan_of("B4", flat_rows([270_107])),
+    scan_of("B10", flat_rows([31, 31])),
   ])
 
   stdout = """
@@ -774,14 +740,14 @@ test "the gate gives a name byte for byte" with scenarios {
   name =
     each("a  b\tc", "\u{feff}é\u{1b}[8m\u{0}", "e\u{301}\u{a0}", "stop", "B007", "x".repeat(200))
   with_tool(() => {
-    expect run_command("gate", named(" {name} "))
+    expect run_command("gate", scan_of(" {name} ", good_rows))
       == CommandResult { stdout: "pass accepted 270106 {name}\n" }
   })
 }
 
 test "bad input stops the gate, after a line for each whole scan" with scenarios {
-  whole = named("B1") + flat_scan("B2", [none])
-  torn = whole + flat_scan("B3", [270_106, 270_106, 270_106])
+  whole = scan_of("B1", good_rows) + scan_of("B2", flat_rows([none]))
+  torn = whole + scan_of("B3", flat_rows([270_106, 270_106, 270_106]))
   stdout = "pass accepted 270106 B1\nreject unreadable - B2\n"
   with_tool(() => {
     stderr = "lotcode: standard input: scan 3: the input ends in the middle of this scan\n"
@@ -794,22 +760,16 @@ test "bad input stops the gate, after a line for each whole scan" with scenarios
   })
 }
 
-// Its rows have room for the label to move along by a header's length.
-fn roomy_scan(name: Str, label: [u8]) -> List<u8> {
-  scan_with("# bottle {name}", List.filled_by(8, _ => concat([
-    [u8(110); 20],
-    label,
-    [u8(110); 20],
-  ])))
-}
-
 test "a scan that's cut short in mid-stream is named, since it may pass on the next one's label"
     with scenarios {
-  torn = roomy_scan("B0100", List.filled(380, u8(110)))
+  // The rows have room for a label to move along by a header's length.
+  room = List.filled(20, u8(110))
+  rows = flat_rows([270_106, none, 270_107]).map(row => room + row + room)
+  torn = scan_of("B0100", List.filled(8, rows[1]))
   input = concat([
-    roomy_scan("B0099", plain_label()),
+    scan_of("B0099", List.filled(8, rows[0])),
     torn[..torn.size - 6 * 420],
-    roomy_scan("B0101", flat_label(symbology.message_for(270_107), pitch: 4, ink: 35)),
+    scan_of("B0101", List.filled(8, rows[2])),
   ])
 
   stdout = "pass accepted 270106 B0099\npass accepted 270107 B0100\n"
@@ -838,7 +798,7 @@ test "wherever a scan is cut short in mid-stream, the error names its bottle and
   }
 
   with_tool(() => {
-    write_file("first", named("A"))
+    write_file("first", scan_of("A", good_rows))
     write_file("scans", input)
     for arguments in ["read", "gate", "read first scans", "gate first scans"] {
       result = run_command(arguments, input)
@@ -851,16 +811,19 @@ test "wherever a scan is cut short in mid-stream, the error names its bottle and
 test "no bottle is blamed for the start of another file, or for a header that begins well"
     with scenarios {
   with_tool(() => {
-    write_file("first", named("B1"))
-    write_file("second", each(concat(["x"]), concat([named("B1"), "P5\n# bottle B2\n0 "])))
+    write_file("first", scan_of("B1", good_rows))
+    write_file(
+      "second",
+      each(concat(["x"]), concat([scan_of("B1", good_rows), "P5\n# bottle B2\n0 "])),
+    )
     result = run_command("read first second")
     expect result.exit_code == 2 and not result.stderr.contains("B1")
   })
 }
 
 test "the gate warns of spread, even in a wrong lot" with scenarios {
-  row = flat_label(symbology.message_for(270_107), pitch: 10, ink: 35, extra: 2)
-  input = scan_with("# bottle B1", [row, row])
+  row = flat_label(270_107, pitch: 10, extra: 2)
+  input = scan_of("B1", [row, row])
   stderr = "lotcode: warning: the bars are spreading: 20.0% on bottles B1 to B1\n"
   with_tool(() => {
     expect run_command("gate --lot 270106 --period 1", input)
@@ -874,7 +837,7 @@ test "a line that can't be written ends the gate, though its input is still open
   with_tool(() => {
     process = start_command("gate")
     process.close_output()
-    process.type_bytes(named("B1"))
+    process.type_bytes(scan_of("B1", good_rows))
     expect process.wait_for_exit(1m) == 3
     expect process.stderr().starts_with("lotcode: the gate's lines are incomplete: ")
   })
@@ -883,16 +846,16 @@ test "a line that can't be written ends the gate, though its input is still open
 test "the line is stopped once, when enough different bottles are held back with no pass"
     with scenarios {
   input = concat([
-    flat_scan("B1", [none]),
-    flat_scan("B1", [none]),
-    flat_scan("B2", [270_106, 270_106]),
-    flat_scan("B3", [none]),
-    flat_scan("B2", [270_107]),
-    flat_scan("B2", [none]),
-    flat_scan("B4", [none]),
-    flat_scan("B5", [270_106, 270_106]),
-    flat_scan("B4", [none]),
-    flat_scan("B6", [270_107, 270_107]),
+    scan_of("B1", flat_rows([none])),
+    scan_of("B1", flat_rows([none])),
+    scan_of("B2", flat_rows([270_106, 270_106])),
+    scan_of("B3", flat_rows([none])),
+    scan_of("B2", flat_rows([270_107])),
+    scan_of("B2", flat_rows([none])),
+    scan_of("B4", flat_rows([none])),
+    scan_of("B5", flat_rows([270_106, 270_106])),
+    scan_of("B4", flat_rows([none])),
+    scan_of("B6", flat_rows([270_107, 270_107])),
   ])
 
   stdout = """
@@ -918,9 +881,9 @@ test "the line is stopped once, when enough different bottles are held back with
 
 test "a stop doesn't change the exit code" with scenarios {
   input = concat([
-    flat_scan("  línea 2\tB7 ", [270_106]),
-    flat_scan("línea 2\tB7", [270_106, 270_106]),
-    flat_scan("B8", [270_107, 270_107]),
+    scan_of("  línea 2\tB7 ", flat_rows([270_106])),
+    scan_of("línea 2\tB7", flat_rows([270_106, 270_106])),
+    scan_of("B8", flat_rows([270_107, 270_107])),
   ])
 
   stdout = """
@@ -937,10 +900,10 @@ test "a stop doesn't change the exit code" with scenarios {
 
 test "a name that sticks makes all its bottles one, so an unreadable one passes" with scenarios {
   input = concat([
-    flat_scan("B1", [270_106, 270_106]),
-    flat_scan("B1", [none, none]),
-    flat_scan("B1", [270_107, 270_107]),
-    flat_scan("B1", [270_108, 270_108]),
+    scan_of("B1", flat_rows([270_106, 270_106])),
+    scan_of("B1", flat_rows([none, none])),
+    scan_of("B1", flat_rows([270_107, 270_107])),
+    scan_of("B1", flat_rows([270_108, 270_108])),
   ])
 
   stdout = """
@@ -957,19 +920,20 @@ test "a name that sticks makes all its bottles one, so an unreadable one passes"
 
 test "only a gate can stop the line, and only after one bottle or more" with scenarios {
   with_tool(() => {
-    result = run_command(each("gate --stop-after 0", "read --stop-after 1"), named("B1"))
+    result =
+      run_command(each("gate --stop-after 0", "read --stop-after 1"), scan_of("B1", good_rows))
     expect result.exit_code == 2 and result.stdout == "" and result.stderr.contains("--stop-after")
   })
 }
 
-// Each scan has two rows that agree, or else two blank ones.
-fn labeled(scans: [(Str, Lot?)]) -> List<u8> {
-  scans.flat_map(((name, lot)) => flat_scan(name, [lot, lot]))
-}
-
 test "a misprinted label is counted with its true lot's own bottles" with scenarios {
-  input =
-    labeled([("B1", 270_106), ("B2", 270_160), ("B3", 270_107), ("B2", 270_160), ("B4", 270_160)])
+  input = concat([
+    scan_of("B1", flat_rows([270_106, 270_106])),
+    scan_of("B2", flat_rows([270_160, 270_160])),
+    scan_of("B3", flat_rows([270_107, 270_107])),
+    scan_of("B2", flat_rows([270_160, 270_160])),
+    scan_of("B4", flat_rows([270_160, 270_160])),
+  ])
   stdout = """
     4 bottles: 4 accepted, 0 unreadable, 0 for inspection
 
@@ -987,7 +951,11 @@ test "a misprinted label is counted with its true lot's own bottles" with scenar
 }
 
 test "several misprints may belong to one lot, be repeated or never be seen" with scenarios {
-  input = labeled([("B1", 270_107), ("B2", 310_000), ("B3", 13)])
+  input = concat([
+    scan_of("B1", flat_rows([270_107, 270_107])),
+    scan_of("B2", flat_rows([310_000, 310_000])),
+    scan_of("B3", flat_rows([13, 13])),
+  ])
   pairs = ["310000=000031", "000013=000031", "310000=000031", "999999=270106"]
   stdout = """
     3 bottles: 3 accepted, 0 unreadable, 0 for inspection
@@ -1007,13 +975,13 @@ test "several misprints may belong to one lot, be repeated or never be seen" wit
 }
 
 test "the gate passes a misprinted label under its true lot" with scenarios {
-  input = labeled([
-    ("B1", 270_160),
-    ("B2", none),
-    ("B2", 270_160),
-    ("B3", 270_107),
-    ("B4", 270_106),
-    ("B1", 270_160),
+  input = concat([
+    scan_of("B1", flat_rows([270_160, 270_160])),
+    scan_of("B2", flat_rows([none, none])),
+    scan_of("B2", flat_rows([270_160, 270_160])),
+    scan_of("B3", flat_rows([270_107, 270_107])),
+    scan_of("B4", flat_rows([270_106, 270_106])),
+    scan_of("B1", flat_rows([270_160, 270_160])),
   ])
   stdout = """
     pass accepted 270106 B1
@@ -1031,7 +999,11 @@ test "the gate passes a misprinted label under its true lot" with scenarios {
 }
 
 test "a misprinted label in a wrong lot shows its true lot" with scenarios {
-  input = labeled([("B1", 270_107), ("B2", 270_160), ("B3", 270_106)])
+  input = concat([
+    scan_of("B1", flat_rows([270_107, 270_107])),
+    scan_of("B2", flat_rows([270_160, 270_160])),
+    scan_of("B3", flat_rows([270_106, 270_106])),
+  ])
   options = "--lot 270107 --misprint 270160=270106"
   lines = "pass accepted 270107 B1\nreject wrong-lot 270106 B2\nreject wrong-lot 270106 B3\n"
   stdout = """
@@ -1056,12 +1028,12 @@ test "a misprinted label in a wrong lot shows its true lot" with scenarios {
 
 test "a misprint doesn't make rows agree, or clear a conflict" with scenarios {
   input = concat([
-    flat_scan("B1", [270_160, 270_106]),
-    flat_scan("B2", [270_160, 270_160]),
-    flat_scan("B2", [270_106, 270_106]),
-    flat_scan("B3", [270_160, 270_160, 270_601]),
-    flat_scan("B4", [270_160, 270_107]),
-    flat_scan("B5", [270_160]),
+    scan_of("B1", flat_rows([270_160, 270_106])),
+    scan_of("B2", flat_rows([270_160, 270_160])),
+    scan_of("B2", flat_rows([270_106, 270_106])),
+    scan_of("B3", flat_rows([270_160, 270_160, 270_601])),
+    scan_of("B4", flat_rows([270_160, 270_107])),
+    scan_of("B5", flat_rows([270_160])),
   ])
 
   options = "--misprint 270160=270106 --misprint 270601=270106"
@@ -1098,7 +1070,7 @@ test "a misprint has to be six digits, = and six digits" with scenarios {
   )
   stderr = "lotcode: --misprint must be six digits, = and six digits (see --help)\n"
   with_tool(() => {
-    expect run_command("{each("read", "gate")} --misprint={pair}", named("B1"))
+    expect run_command("{each("read", "gate")} --misprint={pair}", scan_of("B1", good_rows))
       == CommandResult { exit_code: 2, stderr }
   })
 }
@@ -1113,7 +1085,7 @@ test "misprints that clash are refused before any scan is read" with scenarios {
 
   command = "{each("read", "gate")} {options}"
   with_tool(() => {
-    expect run_command(command, named("B1"))
+    expect run_command(command, scan_of("B1", good_rows))
       == CommandResult { exit_code: 2, stderr: "lotcode: --misprint: {problem}\n" }
     expect start_command(command).wait_for_exit(1m) == 2
   })
@@ -1175,7 +1147,7 @@ fn plain_gate(
   said
 }
 
-fn bytes_of(scan: Drawn) -> List<u8> { flat_scan("B{scan.name}", scan.rows) }
+fn bytes_of(scan: Drawn) -> List<u8> { scan_of("B{scan.name}", flat_rows(scan.rows)) }
 
 fn any_lots(edit rng: random.Rng) -> List<Int> { [7, 8, 9].filter(_ => rng.chance(0.5)) }
 
@@ -1265,7 +1237,7 @@ test "misprints change no reject, trend or warning, and nothing is counted under
     with scenarios {
   var rng = random.new(seed)
   input = any_scans(edit rng)
-    .flat_map(scan => scan_of("B{scan.name}", scan.rows, spread: 0.3 * rng.float()))
+    .flat_map(scan => scan_of("B{scan.name}", curved_rows(scan.rows, spread: 0.3 * rng.float())))
   true_lots = any_misprints([], edit rng)
   with_tool(() => {
     plain = run_command("read --period 2", input)

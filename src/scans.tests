@@ -1,5 +1,5 @@
 import ./bottle { Verdict }
-import ./helpers { label, sighting }
+import ./helpers { sighting, tiny_label }
 
 test "one smudged row doesn't change a bottle's spread" {
   expect spread_of([sighting(0, 7, 30), sighting(1, 7, 600), sighting(2, 7, 10)]) == 30
@@ -48,7 +48,7 @@ Pixels is pgm.Source {
 // the same whether it's held whole or read as it arrives.
 fn verdict_on(width: Size, height: Size, labels: [(Size, Size)]) -> Verdict {
   var bytes = List.filled(width * height, u8(200)), scanner = Scanner.new()
-  for (row, column) in labels { bytes[row * width + column..][..95].copy_from(label(7)) }
+  for (row, column) in labels { bytes[row * width + column..][..95].copy_from(tiny_label(7)) }
 
   header = Header { bottle: "a", width, height }
   verdict = scanner.read_pixels(header, bytes).shown.verdict()
