@@ -1,20 +1,34 @@
-// These tests run the real main on a simulated machine.
+// Runs the real main on a simulated machine. Most of those tests are in tests/command/, by subject,
+// and share the helpers here.
 import random
 import tasks
 import server/scenarios { CommandResult, becomes_true, run_command, start_command, write_file }
-import ./camera { Stain, View }
-import ./helpers { curved_rows, flat_code, flat_label, flat_rows, scan_of }
+import ./helpers { curved_rows, flat_label, flat_rows, scan_of }
 import ./symbology { Lot }
 
-fn with_tool(scene: fn()) { scenarios.run(main, autostart: false, scene) }
+pub fn with_tool(scene: fn()) { scenarios.run(main, autostart: false, scene) }
 
 // Runs a command on one scan, of bottle B1. `white` is the scan's top brightness.
-fn run_on(command: Str, rows: [List<u8>], white: u8 = 255) -> CommandResult {
+pub fn run_on(command: Str, rows: [List<u8>], white: u8 = 255) -> CommandResult {
   run_command(command, scan_of("B1", rows, white))
 }
 
 // Enough to get a bottle accepted in lot 270106.
-const good_rows = flat_rows([270_106, 270_106])
+pub const good_rows = flat_rows([270_106, 270_106])
+
+// The report on bottle B1 alone, if it's accepted.
+pub fn accepted_as(lot: Lot, spread: Str) -> Text {
+  """
+    1 bottle: 1 accepted, 0 unreadable, 0 for inspection
+
+    Bottles by lot
+      {lot}  1
+
+    Ink spread, as a share of the narrowest bar (limit 10%)
+      B1 to B1  {spread}
+
+    """
+}
 
 test "a report has the lots, the unreadable bottles, the conflicts and the trend" with scenarios {
   input = concat([
@@ -189,281 +203,6 @@ test "a sample reads back as its three lots" with scenarios {
     result = run_command("read", process.stdout_bytes())
     expect result.exit_code == 0
     expect result.stdout.contains("  270106  2\n  270107  2\n  270108  2\n")
-  })
-}
-
-fn on_glass(label: [u8]) -> List<u8> { concat([[u8(2); 20], label, [u8(2); 20]]) }
-
-fn accepted_as(lot: Lot, spread: Str) -> Text {
-  """
-    1 bottle: 1 accepted, 0 unreadable, 0 for inspection
-
-    Bottles by lot
-      {lot}  1
-
-    Ink spread, as a share of the narrowest bar (limit 10%)
-      B1 to B1  {spread}
-
-    """
-}
-
-test "gray ink on dark glass reads, in either direction" with scenarios {
-  small = on_glass(flat_label(270_106, pitch: 8))
-  large = on_glass(flat_label(916_491, pitch: 20)).reversed()
-  with_tool(() => {
-    expect run_on("read", [small, small]) == CommandResult { stdout: accepted_as(270_106, "0.0%") }
-    expect run_on("read", [large, large]) == CommandResult { stdout: accepted_as(916_491, "0.0%") }
-  })
-}
-
-test "gray ink on dark glass brings the warning when it spreads" with scenarios {
-  row = on_glass(flat_label(270_106, pitch: 6, extra: 2))
-  stdout = accepted_as(270_106, "33.3%  ################# over the limit")
-  stderr = "lotcode: warning: the bars are spreading: 33.3% on bottles B1 to B1\n"
-  with_tool(() => {
-    expect run_on("read", [row, row]) == CommandResult { exit_code: 1, stdout, stderr }
-  })
-}
-
-test "a row of gray ink that disagrees sends the bottle for inspection" with scenarios {
-  row = on_glass(flat_label(270_235, pitch: 8))
-  other = on_glass(flat_label(270_106, pitch: 8))
-  stdout = """
-    1 bottle: 0 accepted, 0 unreadable, 1 for inspection
-
-    Bottles for inspection
-      B1  reads as 270106 and 270235
-
-    """
-  with_tool(() => {
-    expect run_on("read", [row, row, other]) == CommandResult { exit_code: 1, stdout }
-  })
-}
-
-test "gray ink with the wrong check symbol is unreadable" with scenarios {
-  row = on_glass(flat_code([2, 7, 0, 1, 0, 6, 2], pitch: 8))
-  stdout = """
-    1 bottle: 0 accepted, 1 unreadable, 0 for inspection
-
-    Unreadable bottles
-      B1  no row has a valid code
-
-    """
-  with_tool(() => {
-    expect run_on("read", [row, row]) == CommandResult { exit_code: 1, stdout }
-  })
-}
-
-test "a good row doesn't vouch for one with the same digits and the wrong check symbol"
-    with scenarios {
-  good = flat_label(270_106)
-  bad = flat_code([2, 7, 0, 1, 0, 6, 2])
-  with_tool(() => {
-    expect run_on("read", [good, bad]).stdout.contains("B1  only one row has a valid code")
-    expect run_on("read", [bad, good, good])
-      == CommandResult { stdout: accepted_as(270_106, "0.0%") }
-  })
-}
-
-// Each pixel becomes the mean of the five around it.
-fn softened(row: [u8]) -> List<u8> {
-  List.filled_by(row.size, x => {
-    near = row[max(x - 2, 0)..min(x + 3, row.size)]
-    u8(near.sum() / near.size)
-  })
-}
-
-test "pale ink with soft edges brings the warning when it spreads" with scenarios {
-  row = softened(flat_label(270_106, pitch: 10, ink: 60, extra: 2))
-  stdout = accepted_as(270_106, "20.0%  ########## over the limit")
-  stderr = "lotcode: warning: the bars are spreading: 20.0% on bottles B1 to B1\n"
-  with_tool(() => {
-    expect run_on("read", [row, row]) == CommandResult { exit_code: 1, stdout, stderr }
-  })
-}
-
-test "clean print in pale ink with soft edges shows no spread" with scenarios {
-  row = softened(flat_label(270_106, pitch: 10, ink: u8(each(56..=64))))
-  with_tool(() => {
-    expect run_on("read", [row, row]) == CommandResult { stdout: accepted_as(270_106, "0.0%") }
-  })
-}
-
-// At 40 pixels a module, with edges that are half a module wide.
-const close_up = View { width: 4400, pitch: 40.0, margin: 10.0, blur: 10.0 }
-
-test "a dim close-up reads against a bright backdrop" with scenarios {
-  row = camera.scan_label(270_106, View {
-    ..close_up,
-    paper: 60.0,
-    ink: 20.0,
-    backdrop: each(5, 255),
-  })
-
-  with_tool(() => {
-    expect run_on("read", [row, row]).stdout.contains("  270106  1\n")
-  })
-}
-
-test "a noisy close-up in gray ink reads, and conflicts with another lot" with scenarios {
-  var gray = camera.scan_label(270_106, View { ..close_up, ink: 105.0 }), rng = random.new(1)
-  camera.add_noise(edit gray, edit rng)
-  black = camera.scan_label(270_235, close_up)
-  with_tool(() => {
-    expect run_on("read", [black, black, gray]).stdout.contains("B1  reads as 270106 and 270235")
-    expect run_on("read", [gray, gray]).stdout.contains("  270106  1\n")
-  })
-}
-
-test "bars that spread by under half a pixel on each side bring the warning" with scenarios {
-  view = View { width: 441, pitch: 4.0, wrap_degrees: 5.0, spread: 0.2, ink: each(25.0, 140.0) }
-  row = camera.scan_label(270_106, view)
-  with_tool(() => {
-    expect run_on("read", [row, row]).stdout.contains("over the limit")
-  })
-}
-
-test "a label in deep shade conflicts with a bright one beside it" with scenarios {
-  shaded = camera.scan_label(270_106, View { paper: 26.0, ink: 11.0 })
-  both = camera.scan_label(270_235, View {}) + shaded
-  with_tool(() => {
-    expect run_on("read", [shaded, shaded]).stdout.contains("  270106  1\n")
-    expect run_on("read", [both, both]).stdout.contains("B1  reads as 270106 and 270235")
-  })
-}
-
-test "a label in shade that starts at another's end bar is a conflict" with scenarios {
-  bright = flat_label(270_235, pitch: 6, ink: 20)[..84 * 6]
-  row = concat([bright, camera.scan_label(270_106, View { paper: 30.0, ink: 10.0 }), [u8(110); 60]])
-  with_tool(() => {
-    expect run_on("read", [row, row]).stdout.contains("B1  reads as 270106 and 270235")
-  })
-}
-
-test "the smallest label reads at the steepest curve" with scenarios {
-  view = View { width: 440, pitch: 4.0, wrap_degrees: 107.0, turn_degrees: 5.0 * 107.0 / 110.0 }
-  row = camera.scan_label(420_000, View {
-    ..view,
-    spread: 0.38,
-    paper: 220.0,
-    ink: 0.0,
-    margin: 10.0,
-  })
-
-  with_tool(() => {
-    expect run_on("read", [row, row]).stdout.contains("  420000  1\n")
-  })
-}
-
-// A flat label with its margins, whose edges are half a module wide.
-fn soft_label(lot: Lot, pitch: Size, paper: Int, ink: Int, spread: F64 = 0.0) -> List<u8> {
-  // The camera rounds down, so half a level more makes that the nearest.
-  view = View {
-    width: 95 * pitch,
-    pitch: F64(pitch),
-    wrap_degrees: 0.01,
-    spread,
-    paper: F64(paper) + 0.5,
-    ink: F64(ink) + 0.5,
-    blur: F64(pitch) / 4.0,
-  }
-
-  camera.scan_label(lot, view)
-}
-
-fn stained_label(stain: Stain) -> List<u8> {
-  var row = soft_label(270_107, pitch: 6, paper: 120, ink: 33)
-  camera.add_stain(edit row, stain)
-  row
-}
-
-test "a label reads under a stain with a distinct rim, and under a small drop" with scenarios {
-  row = stained_label(
-    each(
-      Stain { from: 60.0, to: 999.0, rim: 6.0 },
-      Stain { from: 137.0, to: 999.0, rim: 6.0 },
-      Stain { from: 368.0, to: 999.0, rim: 6.0 },
-      Stain { from: 236.0, to: 386.0, rim: 1.0 },
-      Stain { from: 158.0, to: 174.0, rim: 1.0 },
-      Stain { from: 382.0, to: 398.0, rim: 1.0 },
-    )
-  )
-
-  passed = CommandResult { stdout: "pass accepted 270107 B1\n" }
-  with_tool(() => {
-    expect run_on("gate", [row, row], white: 127) == passed
-    expect run_on("gate", [row.reversed(), row.reversed()], white: 127) == passed
-  })
-}
-
-test "a stained label isn't read through glare, which is as bright as the scan's top brightness"
-    with scenarios {
-  var row = stained_label(Stain { from: 368.0, to: 999.0, rim: 6.0 })
-  row[200..202].fill(127)
-  with_tool(() => {
-    expect run_on("gate", [row, row], white: 127).stdout == "reject unreadable - B1\n"
-    expect run_on("read", [row, row], white: 255).stdout.contains("  270107  1\n")
-  })
-}
-
-test "paper that's white beside a stain isn't taken for glare" with scenarios {
-  var row = soft_label(270_107, pitch: 6, paper: 127, ink: 35)
-  camera.add_stain(edit row, Stain { from: F64(each(50..170)), to: 999.0, rim: 1.0 })
-  with_tool(() => {
-    expect run_on("gate", [row, row.reversed()], white: 127).stdout == "pass accepted 270107 B1\n"
-  })
-}
-
-test "a stained label conflicts with a clean one beside it" with scenarios {
-  row = soft_label(270_106, pitch: 6, paper: 120, ink: 33)
-    + stained_label(Stain { from: 368.0, to: 999.0, rim: 6.0 })
-  stdout = "reject inspection 270106,270107 B1\n"
-  with_tool(() => {
-    expect run_on("gate", [row, row], white: 127) == CommandResult { exit_code: 1, stdout }
-  })
-}
-
-// Checks the gate's verdict on a dim label of 270107, with something else on each side of it.
-fn check_surroundings(dim: [u8], noise: Int) {
-  var rng = random.new(1)
-  (beside, stdout) = each(
-    (List.filled(40, u8(10)), "pass accepted 270107 B1\n"),
-    (List.filled(40, u8(127)), "pass accepted 270107 B1\n"),
-    (soft_label(270_106, pitch: 9, paper: 127, ink: 15), "reject inspection 270106,270107 B1\n"),
-  )
-
-  with_tool(() => {
-    for _ in 0..10 {
-      noisy = List.filled_by(2, _ => dim.map(pixel => u8(rng.between(-noise, noise) + pixel)))
-      expect run_on("gate", noisy.map(row => beside + row + beside), white: 127).stdout == stdout
-    }
-  })
-}
-
-test "a dim, noisy label reads on any backdrop, and conflicts with a bright one" with scenarios {
-  check_surroundings(soft_label(270_107, pitch: 9, paper: 50, ink: 24), noise: 4)
-}
-
-test "so does a dim one under a stain" with scenarios {
-  var dim = soft_label(270_107, pitch: 6, paper: 21, ink: 7)
-  camera.add_stain(edit dim, Stain { from: 368.0, to: 999.0, rim: 6.0 })
-  check_surroundings(dim, noise: 0)
-}
-
-test "a dim label brings the warning when it spreads" with scenarios {
-  (paper, ink, spread) = each((30, 14, 0.15), (40, 28, 0.2))
-  row = soft_label(270_106, pitch: 12, paper, ink, spread)
-  with_tool(() => {
-    result = run_on("gate", [row, row])
-    expect result.stdout == "pass accepted 270106 B1\n"
-    expect result.exit_code == 1 and result.stderr.contains("spreading")
-  })
-}
-
-test "a dim label with a little spread brings none" with scenarios {
-  row = soft_label(270_106, pitch: 6, paper: 40, ink: 19, spread: 0.05)
-  with_tool(() => {
-    expect run_on("gate", [row, row]) == CommandResult { stdout: "pass accepted 270106 B1\n" }
   })
 }
 
