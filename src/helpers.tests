@@ -1,4 +1,5 @@
 // What the tests of several modules build their inputs from.
+import random
 import ./camera { View }
 import ./codes { Reading, Spread }
 import ./decode { Sighting }
@@ -59,3 +60,6 @@ pub fn curved_rows(lots: [Lot?], spread: F64 = 0.0) -> List<List<u8>> {
 pub fn scan_of(name: Str, rows: [List<u8>], white: u8 = 255) -> List<u8> {
   concat(["P5\n# bottle {name}\n{rows[0].size} {rows.size}\n{white}\n", rows.join("")])
 }
+
+// Each doubling is as likely as the next, up to 256 KB.
+pub fn any_size(edit rng: random.Rng) -> Size { rng.below(1 << rng.between(0, 18)) }

@@ -2,8 +2,8 @@
 // and share the helpers here.
 import random
 import tasks
-import server/scenarios { CommandResult, becomes_true, run_command, start_command, write_file }
-import ./helpers { curved_rows, flat_label, flat_rows, scan_of }
+import server/scenarios { CommandResult, run_command, start_command, write_file }
+import ./helpers { any_size, curved_rows, flat_label, flat_rows, scan_of }
 import ./symbology { Lot }
 
 pub fn with_tool(scene: fn()) { scenarios.run(main, autostart: false, scene) }
@@ -68,16 +68,6 @@ test "a report has the lots, the unreadable bottles, the conflicts and the trend
   })
 }
 
-test "a bottle that's in two files is counted once" with scenarios {
-  with_tool(() => {
-    write_file("early", scan_of("a", curved_rows([7, 7])) + scan_of("b", curved_rows([7, none])))
-    write_file("late", scan_of("b", curved_rows([7, 7])) + scan_of("a", curved_rows([7, 7])))
-    result = run_command("read early late")
-    expect result.exit_code == 0
-    expect result.stdout.starts_with("2 bottles: 2 accepted, 0 unreadable, 0 for inspection\n")
-  })
-}
-
 test "each kind of trouble is enough for exit code 1" with scenarios {
   with_tool(() => {
     expect run_command("read", scan_of("a", curved_rows([7]))).exit_code == 1
@@ -99,61 +89,6 @@ test "names are compared exactly, apart from spaces at their ends" with scenario
   input = names.flat_map(name => scan_of(name, curved_rows([7, 7])))
   with_tool(() => {
     expect run_command("read", input + input).stdout.starts_with("10 bottles: 10 accepted,")
-  })
-}
-
-test "the warning comes while the line is still running" with scenarios {
-  with_tool(() => {
-    process = start_command("read --period 1")
-    next = scan_of("b", curved_rows([7, 7]))[..each(0, 5, 700)]
-    process.type_bytes(scan_of("a", curved_rows([7, 7], spread: 0.3)) + next)
-    expect becomes_true(1s, () => process.stderr().contains("the bars are spreading"))
-  })
-}
-
-test "a pipe reads as a file does, however its bytes arrive" (cuts: [u16; 6], is_torn: Bool)
-    with scenarios {
-  whole = concat([
-    scan_of("a", curved_rows([7, 7])),
-    "\n\n",
-    scan_of("b", curved_rows([7, 8])),
-    scan_of("c", curved_rows([7])),
-    scan_of("a", curved_rows([7])),
-  ])
-  input = whole[..if is_torn { cuts[0] % whole.size } else { whole.size }]
-  with_tool(() => {
-    process = start_command("read")
-    var at: Size = 0
-    for cut in cuts {
-      piece = input[at..].first_items(cut % 2000)
-      process.type_bytes(piece)
-      _ = tasks.sleep(1s)
-      at += piece.size
-    }
-
-    process.type_bytes(input[at..])
-    process.close_input()
-    write_file("scans", input)
-    expected = run_command("read scans")
-    expect process.wait_for_exit(1m) == expected.exit_code
-    expect process.stdout() == expected.stdout
-    expect process.stderr() == expected.stderr.replace("scans:", "standard input:")
-  })
-}
-
-test "no input is no bottles" with scenarios {
-  stdout = "0 bottles: 0 accepted, 0 unreadable, 0 for inspection\n"
-  with_tool(() => { expect run_command("read") == CommandResult { stdout } })
-}
-
-test "bad input gives an error and no counts" with scenarios {
-  with_tool(() => {
-    write_file("torn", scan_of("a", curved_rows([7, 7])) + scan_of("b", curved_rows([7, 7]))[..700])
-    stderr = "lotcode: torn: scan 2: the input ends in the middle of this scan\n"
-    expect run_command("read torn") == CommandResult { exit_code: 2, stderr }
-    expect run_command("read x")
-      == CommandResult { exit_code: 2, stderr: "lotcode: x: no such file or folder\n" }
-    expect run_command("read --period 0").exit_code == 2
   })
 }
 
@@ -206,79 +141,6 @@ test "a sample reads back as its three lots" with scenarios {
   })
 }
 
-test "a long header that comes in two parts doesn't hold up the warning" with scenarios {
-  row = flat_label(270_106, pitch: 10, extra: 2)
-  scan = concat(["P5\n# {"x".repeat(5000)}", scan_of("B1", [row, row])["P5".size..]])
-  stderr = "lotcode: warning: the bars are spreading: 20.0% on bottles B1 to B1\n"
-  with_tool(() => {
-    process = start_command("read --period 1")
-    process.type_bytes(scan[..4990])
-    _ = tasks.sleep(1s)
-    process.type_bytes(scan[4990..])
-    expect becomes_true(1s, () => process.stderr() == stderr)
-
-    process.close_input()
-    expect process.wait_for_exit(1m) == 1
-    expect process.stdout() == accepted_as(270_106, "20.0%  ########## over the limit")
-  })
-}
-
-// Each doubling is as likely as the next, up to 256 KB.
-fn any_size(edit rng: random.Rng) -> Size { rng.below(1 << rng.between(0, 18)) }
-
-// What a header may hold any amount of, before a number.
-fn any_padding(edit rng: random.Rng) -> Text {
-  size = any_size(edit rng)
-  match rng.below(4) {
-    0 => "#{"x".repeat(size)}\n"
-    1 => "# x\r".repeat(size / 4)
-    2 => " ".repeat(size)
-    else => "0".repeat(size)
-  }
-}
-
-// A few are too large to be held whole.
-fn padded_scan(name: Str, row: [u8], edit rng: random.Rng) -> List<u8> {
-  width = if rng.chance(0.03) { 600_000 } else { row.size }
-  var bytes = concat(["\n".repeat(rng.below(3)), "P5\n# bottle {name}\n"])
-  for number in [width, 2, 127] { bytes.extend("{any_padding(edit rng)}{number}\n") }
-  for _ in 0..2 {
-    bytes.extend(row)
-    bytes.grow_by(width - row.size, 110)
-  }
-
-  bytes
-}
-
-test "each warning comes with its scan's last byte, whatever the headers and the pauses" (seed: u64)
-    with scenarios {
-  var rng = random.new(seed), input = List<u8>(), warnings_due = List<Size>(), pauses = List<Size>()
-
-  // Every other bottle has spread, so each of those brings a warning.
-  for index in 0..3 {
-    has_spread = index % 2 == 0
-    row = flat_label(7, pitch: 6, extra: 2 * Int(has_spread))
-    start = input.size
-    input.append(padded_scan("B{index}", row, edit rng))
-    if has_spread { warnings_due.push(input.size) }
-
-    for _ in 0..rng.below(4) { pauses.push(rng.between(start, input.size)) }
-    pauses.push(input.size + any_size(edit rng) * Int(rng.chance(0.5)))
-  }
-
-  with_tool(() => {
-    process = start_command("read --period 1")
-    var sent: Size = 0
-    for pause in pauses.sorted() {
-      piece = input[sent..].first_items(pause - sent)
-      process.type_bytes(piece)
-      sent += piece.size
-      _ = tasks.sleep(1s)
-      expect process.stderr().count("spreading") == warnings_due.count(end => end <= sent)
-    }
-  })
-}
-
 fn refusal_of_name(source: Str, number: Int) -> CommandResult {
   stderr = "lotcode: {source}: scan {number}: the bottle's name is over 200 bytes\n"
   CommandResult { exit_code: 2, stderr }
@@ -323,14 +185,6 @@ test "the spaces at a name's ends don't count toward its limit" with scenarios {
       "read",
       scan_of(spaces + name + spaces, good_rows) + scan_of(name, good_rows),
     ) == CommandResult { stdout }
-  })
-}
-
-test "pixels that look like a header with a long name are just pixels" with scenarios {
-  row = concat(["P5\n# bottle {"x".repeat(300)}\n5 1\n127\n", [u8(110); 59]])
-  with_tool(() => {
-    expect run_on("read", [flat_label(270_106), row, flat_label(270_106)])
-      == CommandResult { stdout: accepted_as(270_106, "0.0%") }
   })
 }
 
@@ -481,94 +335,6 @@ test "the gate gives a name byte for byte" with scenarios {
   with_tool(() => {
     expect run_command("gate", scan_of(" {name} ", good_rows))
       == CommandResult { stdout: "pass accepted 270106 {name}\n" }
-  })
-}
-
-test "bad input stops the gate, after a line for each whole scan" with scenarios {
-  whole = scan_of("B1", good_rows) + scan_of("B2", flat_rows([none]))
-  torn = whole + scan_of("B3", flat_rows([270_106, 270_106, 270_106]))
-  stdout = "pass accepted 270106 B1\nreject unreadable - B2\n"
-  with_tool(() => {
-    stderr = "lotcode: standard input: scan 3: the input ends in the middle of this scan\n"
-    expect run_command("gate", torn[..torn.size - 1])
-      == CommandResult { exit_code: 2, stdout, stderr }
-
-    write_file("whole", whole)
-    expect run_command("gate whole x whole")
-      == CommandResult { exit_code: 2, stdout, stderr: "lotcode: x: no such file or folder\n" }
-  })
-}
-
-test "a scan that's cut short in mid-stream is named, since it may pass on the next one's label"
-    with scenarios {
-  // The rows have room for a label to move along by a header's length.
-  room = List.filled(20, u8(110))
-  rows = flat_rows([270_106, none, 270_107]).map(row => room + row + room)
-  torn = scan_of("B0100", List.filled(8, rows[1]))
-  input = concat([
-    scan_of("B0099", List.filled(8, rows[0])),
-    torn[..torn.size - 6 * 420],
-    scan_of("B0101", List.filled(8, rows[2])),
-  ])
-
-  stdout = "pass accepted 270106 B0099\npass accepted 270107 B0100\n"
-  problem = "scan 3: expected a binary PGM picture, which begins with P5; "
-    + "the scan before it, of bottle B0100, may have been cut short\n"
-  with_tool(() => {
-    write_file("scans", input)
-    (file, source) = each(("", "standard input"), (" scans", "scans"))
-    stderr = "lotcode: {source}: {problem}"
-    expect run_command("read{file}", input) == CommandResult { exit_code: 2, stderr }
-    expect run_command("gate{file}", input) == CommandResult { exit_code: 2, stdout, stderr }
-  })
-}
-
-test "wherever a scan is cut short in mid-stream, the error names its bottle and no other" (
-  seed: u64,
-) with scenarios {
-  var rng = random.new(seed), input = List<u8>()
-  count = rng.between(2, 5)
-  torn = rng.below(count - 1)
-  for number in 0..count {
-    // Some pixels look like a header's first bytes, or like the spaces before one.
-    pixels = List.filled_by(10, _ => ["P5nn", "PPnn", "\n\nnn", "nnnn"][rng.below(4)]).join("")
-    scan = "P5\n# bottle B{number}\n20 2\n127\n{pixels}"
-    input.extend(scan[..scan.size - if number == torn { rng.between(1, 40) } else { 0 }])
-  }
-
-  with_tool(() => {
-    write_file("first", scan_of("A", good_rows))
-    write_file("scans", input)
-    for arguments in ["read", "gate", "read first scans", "gate first scans"] {
-      result = run_command(arguments, input)
-      expect result.exit_code == 2 and result.stderr.count("bottle") == 1
-      expect result.stderr.contains("bottle B{torn}, may have been cut short")
-    }
-  })
-}
-
-test "no bottle is blamed for the start of another file, or for a header that begins well"
-    with scenarios {
-  with_tool(() => {
-    write_file("first", scan_of("B1", good_rows))
-    write_file(
-      "second",
-      each(concat(["x"]), concat([scan_of("B1", good_rows), "P5\n# bottle B2\n0 "])),
-    )
-    result = run_command("read first second")
-    expect result.exit_code == 2 and not result.stderr.contains("B1")
-  })
-}
-
-test "the gate warns of spread, even in a wrong lot" with scenarios {
-  row = flat_label(270_107, pitch: 10, extra: 2)
-  input = scan_of("B1", [row, row])
-  stderr = "lotcode: warning: the bars are spreading: 20.0% on bottles B1 to B1\n"
-  with_tool(() => {
-    expect run_command("gate --lot 270106 --period 1", input)
-      == CommandResult { exit_code: 1, stdout: "reject wrong-lot 270107 B1\n", stderr }
-    expect run_command("gate", input)
-      == CommandResult { exit_code: 1, stdout: "pass accepted 270107 B1\n", stderr }
   })
 }
 
