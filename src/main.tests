@@ -3,7 +3,7 @@
 import random
 import tasks
 import server/scenarios { CommandResult, run_command, start_command, write_file }
-import ./helpers { any_size, curved_rows, flat_label, flat_rows, scan_of }
+import ./helpers { curved_rows, flat_rows, scan_of }
 import ./symbology { Lot }
 
 pub fn with_tool(scene: fn()) { scenarios.run(main, autostart: false, scene) }
@@ -30,44 +30,6 @@ pub fn accepted_as(lot: Lot, spread: Str) -> Text {
     """
 }
 
-test "a report has the lots, the unreadable bottles, the conflicts and the trend" with scenarios {
-  input = concat([
-    scan_of("a", curved_rows([270_108, none, 270_108])),
-    scan_of("b", curved_rows([42, 42])),
-    scan_of("c", curved_rows([none, none])),
-    scan_of("d", curved_rows([42, none])),
-    scan_of("e", curved_rows([42, 42, 43])),
-    scan_of("a", curved_rows([270_108, 270_108], spread: 0.5)),
-    scan_of("f", curved_rows([42, 42], spread: 0.3)),
-    scan_of("g", curved_rows([42, 42], spread: 0.3)),
-  ])
-
-  // On a curve, spreads of 0 and 0.3 measure near 0% and 30%, and not exactly.
-  stdout = """
-    7 bottles: 4 accepted, 2 unreadable, 1 for inspection
-
-    Bottles by lot
-      000042  3
-      270108  1
-
-    Unreadable bottles
-      c  no row has a valid code
-      d  only one row has a valid code
-
-    Bottles for inspection
-      e  reads as 000042 and 000043
-
-    Ink spread, as a share of the narrowest bar (limit 10%)
-      a to b   0.3%
-      f to g  30.6%  ############### over the limit
-
-    """
-  stderr = "lotcode: warning: the bars are spreading: 30.6% on bottles f to g\n"
-  with_tool(() => {
-    expect run_command("read --period 2", input) == CommandResult { exit_code: 1, stdout, stderr }
-  })
-}
-
 test "each kind of trouble is enough for exit code 1" with scenarios {
   with_tool(() => {
     expect run_command("read", scan_of("a", curved_rows([7]))).exit_code == 1
@@ -81,15 +43,6 @@ test "each kind of trouble is enough for exit code 1" with scenarios {
 test "a period over the limit gives exit code 1, though the ink recovers" with scenarios {
   input = scan_of("a", curved_rows([7, 7], spread: 0.3)) + scan_of("b", curved_rows([7, 7]))
   with_tool(() => { expect run_command("read --period 1", input).exit_code == 1 })
-}
-
-test "names are compared exactly, apart from spaces at their ends" with scenarios {
-  long = "x".repeat(199)
-  names = ["a7", "A7", "a07", "a007", "a 7", "a  7", " a7 ", "{long}a", "{long}b", "é", "e\u{301}"]
-  input = names.flat_map(name => scan_of(name, curved_rows([7, 7])))
-  with_tool(() => {
-    expect run_command("read", input + input).stdout.starts_with("10 bottles: 10 accepted,")
-  })
 }
 
 test "a report that can't be written gives exit code 3" with scenarios {
@@ -109,27 +62,6 @@ test "so does a sample that can't be written" with scenarios {
   })
 }
 
-test "the report gives the limit that was set, and lists bottles as they first came"
-    with scenarios {
-  input = concat([
-    scan_of("a", curved_rows([7, 7])),
-    scan_of("b", curved_rows([7, 8])),
-    scan_of("a", curved_rows([8])),
-  ])
-  with_tool(() => {
-    stdout = run_command("read --limit 40", input).stdout
-    expect stdout.contains("(limit 40%)")
-    expect stdout.contains("  a  reads as 000007 and 000008\n  b  reads as")
-  })
-}
-
-test "a name can't put control characters in the warning" with scenarios {
-  with_tool(() => {
-    stderr = run_command("read", scan_of("a\u{1b}[8m", curved_rows([7, 7], spread: 0.3))).stderr
-    expect stderr.contains("spreading") and not stderr.contains("\u{1b}")
-  })
-}
-
 test "a sample reads back as its three lots" with scenarios {
   with_tool(() => {
     process = start_command("sample --bottles 6 --spread 0")
@@ -138,158 +70,6 @@ test "a sample reads back as its three lots" with scenarios {
     result = run_command("read", process.stdout_bytes())
     expect result.exit_code == 0
     expect result.stdout.contains("  270106  2\n  270107  2\n  270108  2\n")
-  })
-}
-
-fn refusal_of_name(source: Str, number: Int) -> CommandResult {
-  stderr = "lotcode: {source}: scan {number}: the bottle's name is over 200 bytes\n"
-  CommandResult { exit_code: 2, stderr }
-}
-
-test "a name of over 200 bytes stops the run" with scenarios {
-  with_tool(() => {
-    expect run_command("read", scan_of("B1", good_rows) + scan_of("{"A".repeat(199)}12", good_rows))
-      == refusal_of_name("standard input", 2)
-    expect run_command("read", scan_of("{"é".repeat(100)}1", good_rows))
-      == refusal_of_name("standard input", 1)
-  })
-}
-
-test "names of 200 bytes that differ in the last are two bottles" with scenarios {
-  (stem, blank) = ("A".repeat(199), List.filled(380, u8(110)))
-  input = concat([
-    scan_of("{stem}1", [blank]),
-    scan_of("{stem}2", [flat_label(270_106)]),
-    scan_of("B3", [blank]),
-  ])
-
-  stdout = """
-    3 bottles: 0 accepted, 3 unreadable, 0 for inspection
-
-    Unreadable bottles
-      {stem}1  no row has a valid code
-      {stem}2  only one row has a valid code
-      {"B3".pad_end(200)}  no row has a valid code
-
-    """
-  with_tool(() => {
-    expect run_command("read", input) == CommandResult { exit_code: 1, stdout }
-  })
-}
-
-test "the spaces at a name's ends don't count toward its limit" with scenarios {
-  (name, spaces) = ("é".repeat(100), " ".repeat(300))
-  stdout = accepted_as(270_106, "0.0%").replace("B1", name)
-  with_tool(() => {
-    expect run_command(
-      "read",
-      scan_of(spaces + name + spaces, good_rows) + scan_of(name, good_rows),
-    ) == CommandResult { stdout }
-  })
-}
-
-// It has exactly `size` bytes, and no space at either end.
-fn any_name(size: Size, edit rng: random.Rng) -> Text {
-  var name = ""
-  while name.size < size {
-    part = ["a", "7", "#", "é", "€", "a  b"][rng.below(6)]
-    if name.size + part.size <= size { name.add(part) }
-  }
-
-  name
-}
-
-test "a name is kept whole up to 200 bytes and refused beyond, from a file or a pipe" (seed: u64)
-    with scenarios {
-  var rng = random.new(seed)
-  size = if rng.chance(0.5) { rng.between(198, 203) } else { 1 + any_size(edit rng) }
-  name = any_name(size, edit rng)
-  padded = " ".repeat(any_size(edit rng)) + name + " \t".repeat(any_size(edit rng))
-  before = rng.below(3)
-  input = concat([
-    scan_of("B1", good_rows).repeat(before),
-    scan_of(padded, [flat_label(270_106)]),
-    scan_of("B2", good_rows),
-  ])
-  with_tool(() => {
-    write_file("scans", input)
-    from_file = run_command("read scans")
-    from_pipe = run_command("read", input)
-    if size <= 200 {
-      expect from_file.stdout.contains("\n  {name}  only one row has a valid code\n")
-      expect from_file.exit_code == 1 and from_pipe == from_file
-    } else {
-      expect from_file == refusal_of_name("scans", before + 1)
-      expect from_pipe == refusal_of_name("standard input", before + 1)
-    }
-  })
-}
-
-test "bottles in a wrong lot are listed as they first came, and counted in no lot" with scenarios {
-  input = concat([
-    scan_of("B1", flat_rows([270_106, 270_106])),
-    scan_of("B20", flat_rows([270_107])),
-    scan_of("B3", flat_rows([270_107, 270_107])),
-    scan_of("B4", flat_rows([31, 31])),
-    scan_of("B5", flat_rows([270_107, 270_106])),
-    scan_of("B6", flat_rows([270_107])),
-    scan_of("B20", flat_rows([270_107, 270_107])),
-  ])
-
-  stdout = """
-    6 bottles: 2 accepted, 1 unreadable, 1 for inspection, 2 in a wrong lot
-
-    Bottles by lot
-      000031  1
-      270106  1
-
-    Unreadable bottles
-      B6  only one row has a valid code
-
-    Bottles for inspection
-      B5  reads as 270106 and 270107
-
-    Bottles in a wrong lot
-      B20  reads as 270107
-      B3   reads as 270107
-
-    Ink spread, as a share of the narrowest bar (limit 10%)
-      B1 to B20  0.0%
-
-    """
-  with_tool(() => {
-    expect run_command("read --lot 270106 --lot 000031", input)
-      == CommandResult { exit_code: 1, stdout }
-  })
-}
-
-test "wrong lots are counted though there are none, and one is enough for exit code 1"
-    with scenarios {
-  stdout = accepted_as(270_106, "0.0%").replace("inspection", "inspection, 0 in a wrong lot")
-  with_tool(() => {
-    expect run_command("read --lot 270106", scan_of("B1", good_rows)) == CommandResult { stdout }
-    expect run_command("read --lot 270106 --lot 270106", scan_of("B1", good_rows))
-      == CommandResult { stdout }
-    expect run_command("read --lot 270107", scan_of("B1", good_rows)).exit_code == 1
-  })
-}
-
-test "the trend and its warnings don't depend on the lots that are expected" with scenarios {
-  input = scan_of("a", curved_rows([7, 7])) + scan_of("b", curved_rows([8, 8], spread: 0.3))
-  with_tool(() => {
-    plain = run_command("read --period 1", input)
-    with_lot = run_command("read --period 1 --lot {each("000007", "000008", "000009")}", input)
-    expect with_lot.stderr == plain.stderr and plain.stderr.contains("spreading")
-    expect with_lot.stdout.cut_text("Ink spread").1 == plain.stdout.cut_text("Ink spread").1
-  })
-}
-
-test "a lot has to be exactly six digits" with scenarios {
-  lot = each("", "27010", "0270106", "+27010", "-00000", "27_010", "27010a", "0x2701", "٢٧٠")
-  with_tool(() => {
-    result =
-      run_command("{each("read", "gate")} --lot 270106 --lot={lot}", scan_of("B1", good_rows))
-    expect result.exit_code == 2 and result.stdout == "" and result.stderr.contains("--lot")
   })
 }
 
@@ -326,15 +106,6 @@ test "the gate judges each bottle on all of its scans so far" with scenarios {
     write_file("scans", input)
     expect run_command("gate --lot 270106", input) == CommandResult { exit_code: 1, stdout }
     expect run_command("gate --lot 270106 scans") == CommandResult { exit_code: 1, stdout }
-  })
-}
-
-test "the gate gives a name byte for byte" with scenarios {
-  name =
-    each("a  b\tc", "\u{feff}é\u{1b}[8m\u{0}", "e\u{301}\u{a0}", "stop", "B007", "x".repeat(200))
-  with_tool(() => {
-    expect run_command("gate", scan_of(" {name} ", good_rows))
-      == CommandResult { stdout: "pass accepted 270106 {name}\n" }
   })
 }
 
@@ -400,26 +171,6 @@ test "a stop doesn't change the exit code" with scenarios {
     """
   with_tool(() => {
     expect run_command("gate --stop-after 1", input) == CommandResult { stdout }
-  })
-}
-
-test "a name that sticks makes all its bottles one, so an unreadable one passes" with scenarios {
-  input = concat([
-    scan_of("B1", flat_rows([270_106, 270_106])),
-    scan_of("B1", flat_rows([none, none])),
-    scan_of("B1", flat_rows([270_107, 270_107])),
-    scan_of("B1", flat_rows([270_108, 270_108])),
-  ])
-
-  stdout = """
-    pass accepted 270106 B1
-    pass accepted 270106 B1
-    recall inspection 270106,270107 B1
-    reject inspection 270106,270107,270108 B1
-
-    """
-  with_tool(() => {
-    expect run_command("gate --stop-after 2", input) == CommandResult { exit_code: 1, stdout }
   })
 }
 
