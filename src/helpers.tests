@@ -21,7 +21,7 @@ pub fn flat_code(
   message: Message,
   pitch: Size = 4,
   ink: u8 = 35,
-  extra: Size = 0,
+  extra: Int = 0,
   paper: u8 = 110,
 ) -> List<u8> {
   var row = List.filled(95 * pitch, paper), at = 10 * pitch
@@ -34,7 +34,7 @@ pub fn flat_code(
   row
 }
 
-pub fn flat_label(lot: Lot, pitch: Size = 4, ink: u8 = 35, extra: Size = 0) -> List<u8> {
+pub fn flat_label(lot: Lot, pitch: Size = 4, ink: u8 = 35, extra: Int = 0) -> List<u8> {
   flat_code(symbology.message_for(lot), pitch, ink, extra)
 }
 

@@ -20,6 +20,26 @@ test "a bottle that's in two files is counted once" with scenarios {
   })
 }
 
+test "a bottle joins the trend in the file that gets it accepted" with scenarios {
+  other_rows = flat_rows([270_107, 270_107])
+  stdout = """
+    2 bottles: 2 accepted, 0 unreadable, 0 for inspection
+
+    Bottles by lot
+      270106  1
+      270107  1
+
+    Ink spread, as a share of the narrowest bar (limit 10%)
+      B1 to B2  0.0%
+
+    """
+  with_tool(() => {
+    write_file("early", scan_of("B1", good_rows) + scan_of("B2", flat_rows([270_107, none])))
+    write_file("late", scan_of("B2", other_rows) + scan_of("B1", good_rows))
+    expect run_command("read early late") == CommandResult { stdout }
+  })
+}
+
 test "a pipe reads as a file does, however its bytes arrive" (cuts: [u16; 6], is_torn: Bool)
     with scenarios {
   whole = concat([
@@ -84,6 +104,15 @@ test "bad input stops the gate, after a line for each whole scan" with scenarios
   })
 }
 
+test "a scan with no name stops the gate" with scenarios {
+  unnamed = concat(["P5\n# camera 2\n380 2\n127\n", good_rows.join("")])
+  stderr = "lotcode: standard input: scan 2: the header has no `# bottle NAME` comment\n"
+  with_tool(() => {
+    expect run_command("gate", scan_of("B1", good_rows) + unnamed)
+      == CommandResult { exit_code: 2, stdout: "pass accepted 270106 B1\n", stderr }
+  })
+}
+
 test "a scan that's cut short in mid-stream is named, since it may pass on the next one's label"
     with scenarios {
   // The rows have room for a label to move along by a header's length.
@@ -129,6 +158,24 @@ test "wherever a scan is cut short in mid-stream, the error names its bottle and
       expect result.exit_code == 2 and result.stderr.count("bottle") == 1
       expect result.stderr.contains("bottle B{torn}, may have been cut short")
     }
+  })
+}
+
+test "the error for a scan that's cut short counts the scans of its own file" with scenarios {
+  torn = scan_of("B3", flat_rows([none, none]))
+  late = concat([
+    scan_of("B2", flat_rows([270_107, 270_107])),
+    torn[..torn.size - 100],
+    scan_of("B4", flat_rows([270_108, 270_108])),
+  ])
+
+  stdout = "pass accepted 270106 B1\npass accepted 270107 B2\nreject unreadable - B3\n"
+  stderr = "lotcode: late: scan 3: expected a binary PGM picture, which begins with P5; "
+    + "the scan before it, of bottle B3, may have been cut short\n"
+  with_tool(() => {
+    write_file("early", scan_of("B1", good_rows))
+    write_file("late", late)
+    expect run_command("gate early late") == CommandResult { exit_code: 2, stdout, stderr }
   })
 }
 
