@@ -114,21 +114,50 @@ fn Pose.view(self, pitch: Int) -> View {
   }
 }
 
-// The readings in four rows, each with noise of its own. Any oil is one stain across them all.
+fn Pose.facing(self, row: [u8]) -> List<u8> {
+  if @is_upside_down { row.reversed() } else { copy row }
+}
+
+fn any_pose(least_wrap: Wrap, edit rng: random.Rng) -> Pose {
+  Pose {
+    wrap: rng.between(least_wrap, 110),
+    turn: rng.between(-5, 5),
+    percent: rng.between(-20, 40),
+    is_upside_down: rng.chance(0.5),
+  }
+}
+
+// Moves each pixel by up to `noise` levels, either way.
+fn with_noise(row: [u8], noise: Int, edit rng: random.Rng) -> List<u8> {
+  row.map(pixel => u8((rng.between(-noise, noise) + pixel).clamp(0, 255)))
+}
+
+// The readings in several copies of a row, each with noise of its own.
+fn read_through_noise(
+  row: [u8],
+  rows: Size,
+  edit rng: random.Rng,
+  noise: Int = 6,
+) -> List<Reading> {
+  List.filled_by(rows, _ => read_row(with_noise(row, noise, edit rng))).flatten()
+}
+
+// The readings in four noisy rows. Any oil is one stain across them all.
 fn Pose.read(self, lot: Lot, view: View, seed: u64, is_oily: Bool = true) -> List<Reading> {
-  var label = camera.scan_label(lot, view), rng = random.new(seed), readings = List<Reading>()
+  var row = camera.scan_label(lot, view), rng = random.new(seed)
   if is_oily {
-    camera.add_oil(edit label, center: rng.below(label.size), radius: rng.between(60, 200))
+    camera.add_oil(edit row, center: rng.below(row.size), radius: rng.between(60, 200))
   }
 
-  for _ in 0..4 {
-    var row = copy label
-    camera.add_noise(edit row, edit rng)
-    if @is_upside_down { row.reverse() }
-    readings.append(read_row(row))
-  }
+  read_through_noise(@facing(row), rows: 4, edit rng)
+}
 
-  readings
+fn agree_on(lot: Lot, readings: [Reading]) -> Bool {
+  readings.size >= 2 and readings.all(reading => reading.lot == lot)
+}
+
+fn mean_spread(readings: [Reading]) -> Int {
+  readings.sum(reading => reading.spread) / readings.size
 }
 
 type Pitch = Int where 4 <= it <= 48
@@ -141,6 +170,31 @@ fn blur_of(softness: Softness, pitch: Int) -> F64 { F64(softness * pitch) / 200.
 
 // Under oil, an edge may be a third of a module wide, or 4 pixels if that's more.
 fn most_blur_under_oil(pitch: Int) -> F64 { max(F64(pitch) / 3.0, 4.0) / 2.0 }
+
+// A label on paper at 220, and how it's held and focused.
+data Label {
+  lot: Lot,
+  pose: Pose,
+  pitch: AnyPitch,
+  ink: ReadableInk,
+  softness: Softness,
+  backdrop: u8,
+}
+
+// Its ink is at most a third as bright as its paper, so it has to read under any stain.
+type BoldLabel = Label where it.ink <= 73 and it.pitch <= 48
+
+// The focus is sharp enough for oil.
+fn Label.view(self) -> View {
+  blur = min(blur_of(@softness, @pitch), most_blur_under_oil(@pitch))
+  View { ..@pose.view(@pitch), ink: F64(@ink), backdrop: @backdrop, blur: max(blur, 0.5) }
+}
+
+fn Label.stained(self, stain: Stain) -> List<u8> {
+  var row = camera.scan_label(@lot, @view())
+  camera.add_stain(edit row, stain)
+  @pose.facing(row)
+}
 
 test "ink under half as bright as its paper reads at any size, whatever is beyond the margins" (
   lot: Lot,
@@ -155,8 +209,7 @@ test "ink under half as bright as its paper reads at any size, whatever is beyon
   under_oil = min(drawn, most_blur_under_oil(pitch))
   for (blur, is_oily) in [(1.0, true), (under_oil, true), (drawn, false)] {
     view = View { ..pose.view(pitch), ink: F64(ink), backdrop, blur }
-    readings = pose.read(lot, view, seed, is_oily)
-    expect readings.size >= 2 and readings.all(reading => reading.lot == lot)
+    expect agree_on(lot, pose.read(lot, view, seed, is_oily))
   }
 }
 
@@ -164,16 +217,10 @@ test "ink under half as bright as its paper reads at any size, whatever is beyon
 test "the smallest labels read at the steepest curves" (seed: u64) {
   var rng = random.new(seed)
   for _ in 0..100 {
-    pose = Pose {
-      wrap: rng.between(100, 110),
-      turn: rng.between(-5, 5),
-      percent: rng.between(-20, 40),
-      is_upside_down: rng.chance(0.5),
-    }
-
+    pose = any_pose(least_wrap: 100, edit rng)
     (lot, ink) = (rng.below(1_000_000), F64(rng.below(110)))
     row = camera.scan_label(lot, View { ..pose.view(pitch: 4), ink })
-    expect lots_in(if pose.is_upside_down { row.reversed() } else { row }) == [lot]
+    expect lots_in(pose.facing(row)) == [lot]
   }
 }
 
@@ -194,7 +241,7 @@ test "a label in dim light reads, however bright its backdrop" (
 }
 
 // What lies beyond a label's margins.
-type Neighbor = backdrop(width: u8, brightness: u8) | label(Boldly)
+type Neighbor = backdrop(width: u8, brightness: u8) | label(BoldLabel)
 
 fn Neighbor.pixels(self) -> List<u8> {
   match self {
@@ -208,7 +255,7 @@ fn check_beside(neighbor: Neighbor, lot: Lot, label: [u8], noise: Int, edit rng:
   (beyond, is_first) = (neighbor.pixels(), rng.chance(0.5))
   var showing = 0
   for _ in 0..4 {
-    noisy = label.map(pixel => u8((rng.between(-noise, noise) + pixel).clamp(0, 255)))
+    noisy = with_noise(label, noise, edit rng)
     var lots = lots_in(if is_first { noisy + beyond } else { beyond + noisy })
     if neighbor is :label(other) {
       lots.remove(lots.find(other.lot) else panic("the bright label reads"))
@@ -224,7 +271,7 @@ fn check_beside(neighbor: Neighbor, lot: Lot, label: [u8], noise: Int, edit rng:
 type InkPercent = Int where 0 <= it <= 48
 
 test "neither dim light nor noise hides a label, whatever is beside it" (
-  label: Boldly,
+  label: BoldLabel,
   paper: DimPaper,
   percent: InkPercent,
   neighbor: Neighbor,
@@ -244,7 +291,7 @@ test "neither dim light nor noise hides a label, whatever is beside it" (
 }
 
 test "nor do dim light and a stain together" (
-  label: Boldly,
+  label: BoldLabel,
   paper: DimPaper,
   neighbor: Neighbor,
   seed: u64,
@@ -352,30 +399,12 @@ test "in any light, ink that's 20 levels darker than its paper shows black ink's
 }
 
 test "noise doesn't hide a dim label's spread" (lot: Lot, pose: Pose, pitch: Pitch, seed: u64) {
-  var rng = random.new(seed), spreads = List<Int>()
+  var rng = random.new(seed)
   black = View { ..pose.view(pitch), ink: 0.0, backdrop: 220, blur: blur_of(50, pitch) }
   label = camera.scan_label(lot, View { ..black, paper: 36.0, ink: 16.0 })
-  for _ in 0..8 {
-    row = label.map(pixel => u8(rng.between(-2, 2) + pixel))
-    spreads.append(read_row(row).map(reading => reading.spread))
-  }
-
-  expect spreads.size >= 2
-  expect (spreads.sum() / spreads.size - spreads_in(lot, black)[0]).abs() <= 50
-}
-
-// The mean of the spreads in eight rows, each with noise of its own. Two of them have to read.
-fn spread_through_noise(lot: Lot, view: View, seed: u64) -> Int {
-  var rng = random.new(seed), readings = List<Reading>()
-  label = camera.scan_label(lot, view)
-  for _ in 0..8 {
-    var row = copy label
-    camera.add_noise(edit row, edit rng)
-    readings.append(read_row(row))
-  }
-
-  expect readings.size >= 2 and readings.all(reading => reading.lot == lot)
-  readings.sum(reading => reading.spread) / readings.size
+  readings = read_through_noise(label, rows: 8, edit rng, noise: 2)
+  expect readings.size >= 2
+  expect (mean_spread(readings) - spreads_in(lot, black)[0]).abs() <= 50
 }
 
 test "noise hides neither ink up to 140 nor its spread, however soft its edges" (
@@ -387,8 +416,14 @@ test "noise hides neither ink up to 140 nor its spread, however soft its edges" 
   seed: u64,
 ) {
   black = View { ..pose.view(pitch), ink: 0.0, backdrop: 220, blur: blur_of(softness, pitch) }
-  in_pale = spread_through_noise(lot, View { ..black, ink: F64(ink) }, seed)
-  expect (in_pale - spread_through_noise(lot, black, seed)).abs() <= 50
+  spreads = [black, View { ..black, ink: F64(ink) }].map(view => {
+    var rng = random.new(seed)
+    readings = read_through_noise(camera.scan_label(lot, view), rows: 8, edit rng)
+    expect agree_on(lot, readings)
+    mean_spread(readings)
+  })
+
+  expect (spreads[0] - spreads[1]).abs() <= 50
 }
 
 // README.md calls an edge soft if it's wider than a quarter of a module, or than 4 pixels.
@@ -401,12 +436,10 @@ test "oil hides neither ink up to 140 nor its spread, unless its edges are soft"
 ) {
   for edge in [1.0, min(F64(pitch) / 4.0, 4.0)] {
     black = View { ..pose.view(pitch), ink: 0.0, backdrop: 220, blur: edge / 2.0 }
-    in_black = pose.read(lot, black, seed).map(reading => reading.spread)
-    readings = pose.read(lot, View { ..black, ink: F64(ink) }, seed)
-    expect readings.size >= 2 and readings.all(reading => reading.lot == lot)
-
-    in_pale = readings.map(reading => reading.spread)
-    expect (in_pale.sum() / in_pale.size - in_black.sum() / in_black.size).abs() <= 50
+    in_black = pose.read(lot, black, seed)
+    in_pale = pose.read(lot, View { ..black, ink: F64(ink) }, seed)
+    expect agree_on(lot, in_pale)
+    expect (mean_spread(in_pale) - mean_spread(in_black)).abs() <= 50
   }
 }
 
@@ -419,10 +452,10 @@ test "oil doesn't hide dark ink's spread, at the softest edges that are allowed 
 ) {
   blur = min(blur_of(50, pitch), most_blur_under_oil(pitch))
   black = View { ..pose.view(pitch), ink: 0.0, backdrop: 220, blur }
-  in_black = pose.read(lot, black, seed).map(reading => reading.spread)
-  in_gray = pose.read(lot, View { ..black, ink: F64(ink) }, seed).map(reading => reading.spread)
+  in_black = pose.read(lot, black, seed)
+  in_gray = pose.read(lot, View { ..black, ink: F64(ink) }, seed)
   expect in_black.size >= 2 and in_gray.size >= 2
-  expect (in_gray.sum() / in_gray.size - in_black.sum() / in_black.size).abs() <= 50
+  expect (mean_spread(in_gray) - mean_spread(in_black)).abs() <= 50
 }
 
 // Each doubling is as likely as the next.
@@ -444,42 +477,20 @@ fn any_stain(view: View, edit rng: random.Rng) -> Stain {
   }
 }
 
-// A label on paper at 220, in ink that's at most a third as bright.
-data Boldly { lot: Lot, pose: Pose, pitch: Pitch, ink: BoldInk, softness: Softness, backdrop: u8 }
-type BoldInk = Int where 0 <= it <= 73
-
-fn Boldly.view(self) -> View {
-  blur = min(blur_of(@softness, @pitch), most_blur_under_oil(@pitch))
-  View { ..@pose.view(@pitch), ink: F64(@ink), backdrop: @backdrop, blur: max(blur, 0.5) }
-}
-
-fn Boldly.stained(self, stain: Stain) -> List<u8> {
-  var row = camera.scan_label(@lot, @view())
-  camera.add_stain(edit row, stain)
-  if @pose.is_upside_down { row.reversed() } else { row }
-}
-
-fn with_noise(take row: List<u8>, edit rng: random.Rng) -> List<u8> {
-  camera.add_noise(edit row, edit rng)
-  row
-}
-
 test "ink a third as bright as its paper reads under any stain, and shows black ink's spread" (
-  label: Boldly,
+  label: BoldLabel,
   seed: u64,
 ) {
   var rng = random.new(seed)
   for _ in 0..3 {
     stain = any_stain(label.view(), edit rng)
-    (row, black) = (label.stained(stain), Boldly { ..label, ink: 0 }.stained(stain))
+    (row, black) = (label.stained(stain), Label { ..label, ink: 0 }.stained(stain))
     expect lots_in(row) == [label.lot]
 
     // README.md says how far a distinct rim can move one bottle's spread.
     error = read_row(row)[0].spread - read_row(black)[0].spread
     expect error.abs() <= if stain.rim >= gentle_rim { 50 } else { 120 }
-
-    through_noise = List.filled_by(4, _ => lots_in(with_noise(row, edit rng))).flatten()
-    expect through_noise.size >= 2 and through_noise.all(lot => lot == label.lot)
+    expect agree_on(label.lot, read_through_noise(row, rows: 4, edit rng))
   }
 }
 
@@ -489,18 +500,12 @@ test "under distinct rims, the mean spread of many bottles is within 2 points of
   is_sharp = each(true, false)
   var rng = random.new(1), total_error = 0
   for _ in 0..bottles {
-    pose = Pose {
-      wrap: rng.between(10, 110),
-      turn: rng.between(-5, 5),
-      percent: rng.between(-20, 40),
-      is_upside_down: rng.chance(0.5),
-    }
-
+    pose = any_pose(least_wrap: 10, edit rng)
     (lot, softness, backdrop) = (rng.below(1_000_000), rng.between(10, 50), u8(rng.below(256)))
-    label = Boldly { lot, pose, pitch, ink, softness, backdrop }
+    label = Label { lot, pose, pitch, ink, softness, backdrop }
     rim = if is_sharp { 1.0 } else { any_scale(1.0, gentle_rim, edit rng) }
     stain = Stain { ..any_stain(label.view(), edit rng), rim, depth: 0.45 }
-    (row, black) = (label.stained(stain), Boldly { ..label, ink: 0 }.stained(stain))
+    (row, black) = (label.stained(stain), Label { ..label, ink: 0 }.stained(stain))
     error = read_row(row)[0].spread - read_row(black)[0].spread
     expect error.abs() <= 120
     total_error += error
@@ -509,7 +514,7 @@ test "under distinct rims, the mean spread of many bottles is within 2 points of
   expect total_error.abs() <= 20 * bottles
 }
 
-test "no stain hides a label beside another" (labels: [Boldly; 2], seed: u64) {
+test "no stain hides a label beside another" (labels: [BoldLabel; 2], seed: u64) {
   var rng = random.new(seed)
   row = labels.flat_map(label => label.stained(any_stain(label.view(), edit rng)))
   expect lots_in(row).sorted() == labels.map(label => label.lot).sorted()
@@ -535,7 +540,7 @@ test "ink up to 140 reads under a stain that fades gently, and shows black ink's
   expect (readings[0].spread - readings[1].spread).abs() <= 50
 }
 
-test "a label reads under several small drops" (label: Boldly, seed: u64) {
+test "a label reads under several small drops" (label: BoldLabel, seed: u64) {
   var rng = random.new(seed), row = camera.scan_label(label.lot, label.view())
   for drop in 0..5 {
     from = F64(label.pitch) * (15.0 + 16.0 * F64(drop) + 8.0 * rng.float())
@@ -550,7 +555,7 @@ test "a label reads under several small drops" (label: Boldly, seed: u64) {
 test "the search through stains asks for closer spans if the noise is strong" (seed: u64) {
   var rng = random.new(seed), asked = List<Bool>()
   row = camera.scan_label(270_106, View { paper: 50.0, ink: 15.0, backdrop: 50 })
-  _ = stains.codes_in(with_noise(row, edit rng), 255, (_, is_strict) => {
+  _ = stains.codes_in(with_noise(row, noise: 6, edit rng), 255, (_, is_strict) => {
     asked.push(is_strict)
     none
   })
@@ -559,7 +564,7 @@ test "the search through stains asks for closer spans if the noise is strong" (s
 }
 
 test "the search through stains gives no code that glare crosses, whatever its checks say" (
-  label: Boldly,
+  label: BoldLabel,
   seed: u64,
 ) {
   var rng = random.new(seed), row = camera.scan_label(label.lot, label.view())
@@ -595,37 +600,33 @@ test "pale ink shows its spread when an edge is nearly a module wide" {
   expect (spreads[0] - 10 * percent).abs() <= 50
 }
 
-data Label { lot: Lot, pose: Pose, pitch: AnyPitch, ink: ReadableInk }
 type Labels = List<Label> where it.size <= 4
 
-test "each label in a row is read once, whatever the others' inks" (labels: Labels) {
-  row = labels.flat_map(label => {
-    view = View { ..label.pose.view(label.pitch), ink: F64(label.ink) }
-    pixels = camera.scan_label(label.lot, view)
-    if label.pose.is_upside_down { pixels.reversed() } else { pixels }
-  })
+// Draws the labels side by side on dark glass, each in the view that's given for its index.
+fn check_row_of(labels: [Label], view_of: fn(Size, Label) -> View) {
+  var row = List<u8>()
+  for index, label in labels {
+    view = View { ..view_of(index, label), backdrop: 20 }
+    row.append(label.pose.facing(camera.scan_label(label.lot, view)))
+  }
 
   expect lots_in(row).sorted() == labels.map(label => label.lot).sorted()
 }
 
-type LitLabels = List<(Label, DimPaper, Softness)> where it.size <= 3
+test "each label in a row is read once, whatever the others' inks" (labels: Labels) {
+  check_row_of(labels, (_, label) => View { ..label.view(), blur: 1.0 })
+}
 
 test "each label in a row is read once, whatever the light and the focus on each" (
-  labels: LitLabels,
+  labels: Labels,
+  papers: [DimPaper; 4],
 ) {
-  row = labels.flat_map(((label, paper, softness)) => {
-    view = View {
-      ..label.pose.view(label.pitch),
-      paper: F64(paper),
-      ink: 0.45 * F64(paper * label.ink) / 140.0,
-      blur: blur_of(softness, label.pitch),
-    }
-
-    pixels = camera.scan_label(label.lot, view)
-    if label.pose.is_upside_down { pixels.reversed() } else { pixels }
+  check_row_of(labels, (index, label) => View {
+    ..label.view(),
+    paper: F64(papers[index]),
+    ink: 0.45 * F64(papers[index] * label.ink) / 140.0,
+    blur: blur_of(label.softness, label.pitch),
   })
-
-  expect lots_in(row).sorted() == labels.map(lit => lit.0.lot).sorted()
 }
 
 test "a label reads beside another, wherever the other's far end is lost" (
