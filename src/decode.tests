@@ -4,20 +4,13 @@ import ./codes { Spread }
 import ./plain
 import ./stains
 import ./symbology { Lot }
-
-fn read_row(row: [u8]) -> List<Reading> {
-  var decoder = Decoder.new(), sightings = List<Sighting>()
-  decoder.read_rows(row, row.size, 0, edit sightings)
-  sightings.map(sighting => sighting.reading)
+import ./tests/rows/fixtures {
+  AnyPitch, BoldLabel, DarkInk, DimPaper, Label, Pitch, Pose, ReadableInk, Softness, SpreadPercent,
+  Turn, Wrap, agree_on, any_pose, any_scale, any_stain, blur_of, gentle_rim, lots_in, mean_spread,
+  most_blur_under_oil, read_row, read_through_noise, with_noise,
 }
 
 fn printed(lot: Lot) -> List<u8> { symbology.modules_for(symbology.message_for(lot)) }
-
-fn lots_in(row: [u8]) -> List<Lot> { read_row(row).map(reading => reading.lot) }
-
-type Wrap = Int where 10 <= it <= 110
-type Turn = Int where -5 <= it <= 5
-type SpreadPercent = Int where -20 <= it <= 40
 
 test "an oily label reads in both directions, however it's curved and its ink has spread" (
   lot: Lot,
@@ -98,104 +91,6 @@ test "glare between two symbols doesn't turn lot 14 into lot 10" {
   expect lots_in(row) == []
 }
 
-// How a label is printed and held, within what README.md allows.
-data Pose { wrap: Wrap, turn: Turn, percent: SpreadPercent, is_upside_down: Bool }
-
-// The picture takes in both margins, and some of what lies beyond them.
-fn Pose.view(self, pitch: Int) -> View {
-  View {
-    width: 110 * pitch,
-    pitch: F64(pitch),
-    wrap_degrees: F64(@wrap),
-    turn_degrees: F64(@turn * @wrap) / 110.0,
-    spread: F64(@percent) / 100.0,
-    paper: 220.0,
-    margin: F64(symbology.printed_margin),
-  }
-}
-
-fn Pose.facing(self, row: [u8]) -> List<u8> {
-  if @is_upside_down { row.reversed() } else { copy row }
-}
-
-fn any_pose(least_wrap: Wrap, edit rng: random.Rng) -> Pose {
-  Pose {
-    wrap: rng.between(least_wrap, 110),
-    turn: rng.between(-5, 5),
-    percent: rng.between(-20, 40),
-    is_upside_down: rng.chance(0.5),
-  }
-}
-
-// Moves each pixel by up to `noise` levels, either way.
-fn with_noise(row: [u8], noise: Int, edit rng: random.Rng) -> List<u8> {
-  row.map(pixel => u8((rng.between(-noise, noise) + pixel).clamp(0, 255)))
-}
-
-// The readings in several copies of a row, each with noise of its own.
-fn read_through_noise(
-  row: [u8],
-  rows: Size,
-  edit rng: random.Rng,
-  noise: Int = 6,
-) -> List<Reading> {
-  List.filled_by(rows, _ => read_row(with_noise(row, noise, edit rng))).flatten()
-}
-
-// The readings in four noisy rows. Any oil is one stain across them all.
-fn Pose.read(self, lot: Lot, view: View, seed: u64, is_oily: Bool = true) -> List<Reading> {
-  var row = camera.scan_label(lot, view), rng = random.new(seed)
-  if is_oily {
-    camera.add_oil(edit row, center: rng.below(row.size), radius: rng.between(60, 200))
-  }
-
-  read_through_noise(@facing(row), rows: 4, edit rng)
-}
-
-fn agree_on(lot: Lot, readings: [Reading]) -> Bool {
-  readings.size >= 2 and readings.all(reading => reading.lot == lot)
-}
-
-fn mean_spread(readings: [Reading]) -> Int {
-  readings.sum(reading => reading.spread) / readings.size
-}
-
-type Pitch = Int where 4 <= it <= 48
-type DarkInk = Int where 0 <= it < 110
-
-// How wide an edge is, in hundredths of a module.
-type Softness = Int where 10 <= it <= 50
-
-fn blur_of(softness: Softness, pitch: Int) -> F64 { F64(softness * pitch) / 200.0 }
-
-// Under oil, an edge may be a third of a module wide, or 4 pixels if that's more.
-fn most_blur_under_oil(pitch: Int) -> F64 { max(F64(pitch) / 3.0, 4.0) / 2.0 }
-
-// A label on paper at 220, and how it's held and focused.
-data Label {
-  lot: Lot,
-  pose: Pose,
-  pitch: AnyPitch,
-  ink: ReadableInk,
-  softness: Softness,
-  backdrop: u8,
-}
-
-// Its ink is at most a third as bright as its paper, so it has to read under any stain.
-type BoldLabel = Label where it.ink <= 73 and it.pitch <= 48
-
-// The focus is sharp enough for oil.
-fn Label.view(self) -> View {
-  blur = min(blur_of(@softness, @pitch), most_blur_under_oil(@pitch))
-  View { ..@pose.view(@pitch), ink: F64(@ink), backdrop: @backdrop, blur: max(blur, 0.5) }
-}
-
-fn Label.stained(self, stain: Stain) -> List<u8> {
-  var row = camera.scan_label(@lot, @view())
-  camera.add_stain(edit row, stain)
-  @pose.facing(row)
-}
-
 test "ink under half as bright as its paper reads at any size, whatever is beyond the margins" (
   lot: Lot,
   pose: Pose,
@@ -223,8 +118,6 @@ test "the smallest labels read at the steepest curves" (seed: u64) {
     expect lots_in(pose.facing(row)) == [lot]
   }
 }
-
-type DimPaper = Int where 24 <= it <= 220
 
 test "a label in dim light reads, however bright its backdrop" (
   lot: Lot,
@@ -317,7 +210,6 @@ fn spreads_in(lot: Lot, view: View) -> List<Spread> {
   read_row(camera.scan_label(lot, view)).map(reading => reading.spread)
 }
 
-type AnyPitch = Int where 4 <= it <= 64
 type Ink = Int where 0 <= it <= 220
 
 test "ink up to 140 reads, and any that reads shows the spread that black ink would" (
@@ -339,8 +231,6 @@ test "ink that's nearly black shows black's spread, though its edges halve their
   black = View { ..view, ink: 0.0, backdrop: 220, blur: 1.98 }
   expect (spreads_in(0, View { ..black, ink: 2.0 })[0] - spreads_in(0, black)[0]).abs() <= 50
 }
-
-type ReadableInk = Int where 0 <= it <= 140
 
 test "a row shows the spread that was printed, wherever its edges fall in their pixels" (
   lot: Lot,
@@ -456,25 +346,6 @@ test "oil doesn't hide dark ink's spread, at the softest edges that are allowed 
   in_gray = pose.read(lot, View { ..black, ink: F64(ink) }, seed)
   expect in_black.size >= 2 and in_gray.size >= 2
   expect (mean_spread(in_gray) - mean_spread(in_black)).abs() <= 50
-}
-
-// Each doubling is as likely as the next.
-fn any_scale(least: F64, most: F64, edit rng: random.Rng) -> F64 {
-  least * (most / least).pow(rng.float())
-}
-
-const gentle_rim = 60.0
-
-// From a drop of a pixel or two to a stain that covers the label, with a rim that's sharp or
-// gentle.
-fn any_stain(view: View, edit rng: random.Rng) -> Stain {
-  (middle, reach) = (F64(rng.below(view.width)), any_scale(1.0, F64(view.width), edit rng))
-  Stain {
-    from: middle - reach,
-    to: middle + reach,
-    rim: if rng.chance(0.3) { 1.0 } else { any_scale(1.0, min(reach, 2.0 * gentle_rim), edit rng) },
-    depth: if rng.chance(0.7) { 0.45 } else { 0.45 * rng.float() },
-  }
 }
 
 test "ink a third as bright as its paper reads under any stain, and shows black ink's spread" (
