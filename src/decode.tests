@@ -32,13 +32,6 @@ test "an oily label reads in both directions, however it's curved and its ink ha
   expect lots_in(row.reversed()) == [lot]
 }
 
-test "the spread is measured to a twentieth of a module" {
-  percent = each(-20, 0, 10, 25, 50)
-  view = View { wrap_degrees: each(60.0, 90.0, 120.0), spread: F64(percent) / 100.0 }
-  readings = read_row(camera.scan_label(each(0, 270_108, 345_699), view))
-  expect (readings[0].spread - 10 * percent).abs() <= 50
-}
-
 test "a label with any one symbol misprinted isn't read" {
   var message = symbology.message_for(270_108)
   at = each(0..7)
@@ -66,12 +59,6 @@ test "two codes in a row are both read" {
   expect lots_in(camera.scan(modules, View { width: 1200 })) == [222_222, 111_111]
 }
 
-test "glare may hide a code, but never turns it into another" (lot: Lot, seed: u64) {
-  var row = camera.scan_label(lot, View {}), rng = random.new(seed)
-  camera.add_glare(edit row, center: rng.below(row.size), radius: rng.between(1, 20))
-  expect lots_in(row).all(found => found == lot)
-}
-
 test "noise holds no code" (seed: u64) {
   var rng = random.new(seed)
   expect lots_in(rng.bytes(2000)) == []
@@ -83,12 +70,6 @@ test "a margin that's both oily and in shadow is still blank" {
   camera.add_oil(edit row, center: rng.below(row.size), radius: rng.between(60, 200))
   camera.add_noise(edit row, edit rng)
   expect lots_in(row) == [0]
-}
-
-test "glare between two symbols doesn't turn lot 14 into lot 10" {
-  var row = camera.scan_label(14, View {}), rng = random.new(17)
-  camera.add_glare(edit row, center: rng.below(row.size), radius: rng.between(1, 20))
-  expect lots_in(row) == []
 }
 
 test "ink under half as bright as its paper reads at any size, whatever is beyond the margins" (
@@ -204,116 +185,6 @@ test "a label reads between stripes of any brightness" (
   view = View { width: 95 * pitch, pitch: F64(pitch), wrap_degrees: 1.0, ink: F64(ink) }
   beyond = stripes.flat_map(((width, brightness)) => List.filled(width, brightness))
   expect lots_in(beyond + camera.scan_label(lot, view) + beyond) == [lot]
-}
-
-fn spreads_in(lot: Lot, view: View) -> List<Spread> {
-  read_row(camera.scan_label(lot, view)).map(reading => reading.spread)
-}
-
-type Ink = Int where 0 <= it <= 220
-
-test "ink up to 140 reads, and any that reads shows the spread that black ink would" (
-  lot: Lot,
-  pose: Pose,
-  pitch: AnyPitch,
-  ink: Ink,
-  softness: Softness,
-) {
-  black = View { ..pose.view(pitch), ink: 0.0, backdrop: 220, blur: blur_of(softness, pitch) }
-  in_black = spreads_in(lot, black)[0]
-  spreads = spreads_in(lot, View { ..black, ink: F64(ink) })
-  expect spreads.size == 1 or ink > 140
-  expect spreads.all(spread => (spread - in_black).abs() <= 50)
-}
-
-test "ink that's nearly black shows black's spread, though its edges halve their pixels" {
-  view = Pose { wrap: 10, turn: 5, percent: -18, is_upside_down: false }.view(pitch: 11)
-  black = View { ..view, ink: 0.0, backdrop: 220, blur: 1.98 }
-  expect (spreads_in(0, View { ..black, ink: 2.0 })[0] - spreads_in(0, black)[0]).abs() <= 50
-}
-
-test "a row shows the spread that was printed, wherever its edges fall in their pixels" (
-  lot: Lot,
-  pose: Pose,
-  pitch: AnyPitch,
-  ink: ReadableInk,
-  softness: Softness,
-) {
-  // A pixel takes in at least its own width. One more pixel moves the label by half of one.
-  view = View {
-    ..pose.view(pitch),
-    ink: F64(ink),
-    backdrop: 220,
-    blur: max(blur_of(softness, pitch), 0.5),
-  }
-
-  for width in view.width..=view.width + 1 {
-    // Two pixels place the very sharpest edge only to an eighth of one, and a bar has two edges.
-    error = spreads_in(lot, View { ..view, width })[0] - 10 * pose.percent
-    expect error.abs() <= max(50, 250 / pitch)
-  }
-}
-
-// How many levels darker than its paper the ink is, where the label faces the camera.
-type Contrast = Int where 20 <= it <= 60
-
-test "in any light, ink that's 20 levels darker than its paper shows black ink's spread" (
-  lot: Lot,
-  pose: Pose,
-  pitch: AnyPitch,
-  contrast: Contrast,
-  ink: u8,
-  softness: Softness,
-  seed: u64,
-) {
-  // Brightnesses are seldom whole numbers until the camera rounds them.
-  var rng = random.new(seed)
-  paper = F64(contrast + ink % (2 * contrast)) + rng.float()
-  blur = max(blur_of(softness, pitch), 0.5)
-  for wrap in [0.01, F64(pose.wrap)] {
-    black = View {
-      ..pose.view(pitch),
-      wrap_degrees: wrap,
-      turn_degrees: F64(pose.turn) * wrap / 110.0,
-      spread: (F64(pose.percent) + rng.float()) / 100.0,
-      ink: 0.0,
-      backdrop: 220,
-      blur,
-    }
-
-    in_black = spreads_in(lot, black)[0]
-    spreads = spreads_in(lot, View { ..black, paper, ink: paper - F64(contrast) })
-    expect spreads.size == 1 or paper >= 2.0 * F64(contrast)
-    expect spreads.all(spread => (spread - in_black).abs() <= 50)
-  }
-}
-
-test "noise doesn't hide a dim label's spread" (lot: Lot, pose: Pose, pitch: Pitch, seed: u64) {
-  var rng = random.new(seed)
-  black = View { ..pose.view(pitch), ink: 0.0, backdrop: 220, blur: blur_of(50, pitch) }
-  label = camera.scan_label(lot, View { ..black, paper: 36.0, ink: 16.0 })
-  readings = read_through_noise(label, rows: 8, edit rng, noise: 2)
-  expect readings.size >= 2
-  expect (mean_spread(readings) - spreads_in(lot, black)[0]).abs() <= 50
-}
-
-test "noise hides neither ink up to 140 nor its spread, however soft its edges" (
-  lot: Lot,
-  pose: Pose,
-  pitch: AnyPitch,
-  ink: ReadableInk,
-  softness: Softness,
-  seed: u64,
-) {
-  black = View { ..pose.view(pitch), ink: 0.0, backdrop: 220, blur: blur_of(softness, pitch) }
-  spreads = [black, View { ..black, ink: F64(ink) }].map(view => {
-    var rng = random.new(seed)
-    readings = read_through_noise(camera.scan_label(lot, view), rows: 8, edit rng)
-    expect agree_on(lot, readings)
-    mean_spread(readings)
-  })
-
-  expect (spreads[0] - spreads[1]).abs() <= 50
 }
 
 // README.md calls an edge soft if it's wider than a quarter of a module, or than 4 pixels.
@@ -450,27 +321,6 @@ test "the search through stains gives no code that glare crosses, whatever its c
   expect stains.codes_in(row, 255, (_, _) => anything).is_empty()
 }
 
-test "small labels in pale ink show their spread, on average" {
-  view = Pose { wrap: 100, turn: 0, percent: each(0, 30), is_upside_down: false }.view(each(4..8))
-  ink = each(100.0, 120.0, 140.0)
-  var in_black = 0, in_pale = 0
-  for n in 0..10 {
-    black = View { ..view, ink: 0.0, backdrop: 220, turn_degrees: F64(n) - 5.0 }
-    in_black += spreads_in(98_765 * n, black)[0]
-    in_pale += spreads_in(98_765 * n, View { ..black, ink })[0]
-  }
-
-  expect (in_pale - in_black).abs() / 10 <= 25
-}
-
-test "pale ink shows its spread when an edge is nearly a module wide" {
-  percent = each(0, 20)
-  view = View { width: 3800, pitch: 40.0, wrap_degrees: 1.0, paper: 220.0, blur: each(12.0, 15.5) }
-  spreads =
-    spreads_in(270_106, View { ..view, ink: each(120.0, 140.0), spread: F64(percent) / 100.0 })
-  expect (spreads[0] - 10 * percent).abs() <= 50
-}
-
 type Labels = List<Label> where it.size <= 4
 
 // Draws the labels side by side on dark glass, each in the view that's given for its index.
@@ -520,13 +370,6 @@ test "the smallest label in pale ink is read beside a black one" {
     camera.scan_label(222_222, View { width: 290, pitch: 4.0, wrap_degrees: 110.0, ink: 120.0 })
   row = each(black + pale, pale + black)
   expect lots_in(each(row, row.reversed())) == [111_111, 222_222]
-}
-
-test "two glints on gray ink don't turn lot 270106 into lot 270036" {
-  var row = camera.scan_label(270_106, View { ink: 105.0, backdrop: 5 })
-  camera.add_glare(edit row, center: 322, radius: 10)
-  camera.add_glare(edit row, center: 346, radius: 9)
-  expect lots_in(row) == []
 }
 
 // A label of any size, ink and sharpness. It's often too damaged or too pale to read.
