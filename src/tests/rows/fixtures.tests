@@ -6,6 +6,9 @@ import /src/codes { Reading }
 import /src/decode { Decoder, Sighting }
 import /src/symbology { Lot }
 
+// The widths of a lot's bars and spaces.
+pub fn printed(lot: Lot) -> List<u8> { symbology.modules_for(symbology.message_for(lot)) }
+
 pub fn read_row(row: [u8]) -> List<Reading> {
   var decoder = Decoder.new(), sightings = List<Sighting>()
   decoder.read_rows(row, row.size, 0, edit sightings)
