@@ -2,7 +2,10 @@
 import ./decode { Sighting }
 import ./symbology { Lot }
 
-pub type Verdict = accepted(Lot) | no_valid_row | one_valid_row | conflict
+// What a bottle's readings say by themselves. It's `agreed` if two rows of one scan read as the
+// same printed number, and no reading disagrees. To be accepted, its lot has to be expected too,
+// and that's for expected.stet's Outcome to say.
+pub type Verdict = agreed(Lot) | no_valid_row | one_valid_row | conflict
 
 // Every valid reading of one bottle, scan by scan. Only proofs keep it.
 pub type History = List<List<Sighting>>
@@ -33,18 +36,18 @@ pub spec fn verdict_on(history: History) -> Verdict {
 
   claim (result is :conflict) == disagrees(history)
   claim (result is :no_valid_row) == every lot: Lot { not has_read(history, lot) }
-  claim (result is :accepted(_)) == (confirms(history) and not disagrees(history))
-  claim if result is :accepted(lot) { has_read(history, lot) }
+  claim (result is :agreed(_)) == (confirms(history) and not disagrees(history))
+  claim if result is :agreed(lot) { has_read(history, lot) }
 
   if disagrees(history) { return :conflict }
 
   first = history.find_where(scan => not scan.is_empty()) else return :no_valid_row
-  if confirms(history) { :accepted(history[first][0].reading.lot) } else { :one_valid_row }
+  if confirms(history) { :agreed(history[first][0].reading.lot) } else { :one_valid_row }
 }
 
 pub proof fn verdict_follows_the_readings(history: History) {
-  // A bottle is never accepted unless two rows of one scan agree on its lot.
-  claim if verdict_on(history) is :accepted(lot) {
+  // A number is never agreed on unless two rows of one scan read as it.
+  claim if verdict_on(history) is :agreed(lot) {
     any scan in history {
       any a in scan {
         any b in scan {
@@ -55,7 +58,7 @@ pub proof fn verdict_follows_the_readings(history: History) {
   }
 
   // A bottle is never put in a lot that any of its readings contradicts.
-  claim if verdict_on(history) is :accepted(lot) {
+  claim if verdict_on(history) is :agreed(lot) {
     every scan in history { scan.all(each => each.reading.lot == lot) }
   }
 
@@ -110,9 +113,9 @@ pub fn Bottle.of(scan: [Sighting]) -> Bottle {
   Bottle { shown, is_confirmed, history: proof_only([scan]) }
 }
 
-// Makes an accepted bottle's record again, from just its lot.
-pub fn Bottle.accepted_as(lot: Lot, history: ProofOnly<History>) -> Bottle {
-  proved require verdict_on(history) == :accepted(lot)
+// Makes an agreed bottle's record again, from just its printed number.
+pub fn Bottle.agreed_on(lot: Lot, history: ProofOnly<History>) -> Bottle {
+  proved require verdict_on(history) == :agreed(lot)
   claim identical(result.history, history)
 
   Bottle { shown: Lots { first: lot }, is_confirmed: true, history }
@@ -140,14 +143,14 @@ pub fn Bottle.verdict(self) -> Verdict {
   if @shown.others is not none { return :conflict }
 
   lot = @shown.first else return :no_valid_row
-  if @is_confirmed { :accepted(lot) } else { :one_valid_row }
+  if @is_confirmed { :agreed(lot) } else { :one_valid_row }
 }
 
-// More scans can only leave an accepted bottle in its lot or send it for inspection, and nothing
+// More scans can only leave an agreed bottle as it is or send it for inspection, and nothing
 // clears a conflict.
 pub proof fn later_scans_undo_nothing(history: History, later: History) {
   claim if confirms(history) { confirms(history + later) }
-  claim if verdict_on(history) is :accepted(_) | :conflict {
+  claim if verdict_on(history) is :agreed(_) | :conflict {
     verdict_on(history + later) == verdict_on(history) or verdict_on(history + later) is :conflict
   }
 

@@ -15,8 +15,8 @@ test verdict_after {
   [[(3, 7)]]                           => :one_valid_row
   [[(3, 7), (3, 7)]]                   => :one_valid_row
   [[(3, 7)], [(3, 7)], [(4, 7)]]       => :one_valid_row
-  [[(3, 7), (0, 7)]]                   => :accepted(7)
-  [[], [(0, 7), (1, 7)], []]           => :accepted(7)
+  [[(3, 7), (0, 7)]]                   => :agreed(7)
+  [[], [(0, 7), (1, 7)], []]           => :agreed(7)
   [[(0, 7), (1, 8)]]                   => :conflict
   [[(0, 7), (0, 8)]]                   => :conflict
   [[(0, 7), (1, 7), (2, 7), (3, 8)]]   => :conflict

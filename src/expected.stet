@@ -25,16 +25,16 @@ pub table Outcome | word: Str {
 pub fn Expected.outcome(self, verdict: Verdict) -> Outcome {
   // Once lots are named, no bottle is accepted in another. Until then, none is in a wrong lot.
   claim (result is :accepted)
-    == (verdict is :accepted(printed) and (@named.size == 0 or @named.has(@true_lot(printed))))
+    == (verdict is :agreed(printed) and (@named.size == 0 or @named.has(@true_lot(printed))))
   claim (result is :wrong_lot)
-    == (verdict is :accepted(printed) and @named.size > 0 and not @named.has(@true_lot(printed)))
+    == (verdict is :agreed(printed) and @named.size > 0 and not @named.has(@true_lot(printed)))
 
   // The other bottles keep their verdicts, whatever lots they show.
   claim (result is :unreadable) == (verdict is :no_valid_row | :one_valid_row)
   claim (result is :inspection) == (verdict is :conflict)
 
   match verdict {
-    :accepted(printed) => if @has_label(printed) { :accepted } else { :wrong_lot }
+    :agreed(printed) => if @has_label(printed) { :accepted } else { :wrong_lot }
     :no_valid_row | :one_valid_row => :unreadable
     :conflict => :inspection
   }

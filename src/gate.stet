@@ -51,7 +51,7 @@ pub fn Gate.line_for(edit self, seen: Tally, name: Str, shown: Bottle) -> Line {
 
   // A bottle that's in a lot shows its true lot, and one for inspection shows all that was read.
   claim match verdict_on(now) {
-    :accepted(printed) => result.lots == [seen.expected.true_lot(printed)]
+    :agreed(printed) => result.lots == [seen.expected.true_lot(printed)]
     :no_valid_row | :one_valid_row => result.lots.is_empty()
     :conflict => result.lots.is_sorted()
       and every lot: Lot { result.lots.has(lot) == has_read(now, lot) }
@@ -85,7 +85,7 @@ pub fn Gate.line_for(edit self, seen: Tally, name: Str, shown: Bottle) -> Line {
   verdict = record.verdict()
   outcome = seen.expected.outcome(verdict)
   lots: List<Lot> = match verdict {
-    :accepted(printed) => [seen.expected.true_lot(printed)]
+    :agreed(printed) => [seen.expected.true_lot(printed)]
     :no_valid_row | :one_valid_row => []
     :conflict => record.lots().sorted()
   }

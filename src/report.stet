@@ -88,7 +88,7 @@ fn rejects(seen: Tally) -> (List<Size>, List<Size>) {
     }
 
     match record.verdict() {
-      :accepted(_) => {}
+      :agreed(_) => {}
       :no_valid_row | :one_valid_row => unreadable.push(number)
       :conflict => for_inspection.push(number)
     }
@@ -101,7 +101,7 @@ fn rejects(seen: Tally) -> (List<Size>, List<Size>) {
 fn in_wrong_lot(seen: Tally) -> List<Size> {
   claim every number: Size {
     result.has(number)
-      == (seen.verdicts().get(number) is some(:accepted(lot)) and not seen.expected.has_label(lot))
+      == (seen.verdicts().get(number) is some(:agreed(lot)) and not seen.expected.has_label(lot))
   }
 
   var numbers = List<Size>()
@@ -114,12 +114,13 @@ fn in_wrong_lot(seen: Tally) -> List<Size> {
   numbers
 }
 
+// Says why a bottle wasn't accepted. If its rows agreed, that's because it's in a wrong lot.
 fn reject_row(seen: Tally, number: Size) -> Row {
   record = seen.record_of(number)
   reason: Text = match record.verdict() {
     :no_valid_row => "no row has a valid code"
     :one_valid_row => "only one row has a valid code"
-    :accepted(printed) => "reads as {lot_text(seen.expected.true_lot(printed))}"
+    :agreed(printed) => "reads as {lot_text(seen.expected.true_lot(printed))}"
     :conflict => "reads as {record.lots().sorted().map(lot_text).join(" and ")}"
   }
 

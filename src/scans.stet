@@ -8,20 +8,20 @@ import ./pgm { Header }
 // There's a spread if any row had a valid code.
 pub data Scan { name: Text, shown: Bottle, spread: Spread? }
 
-type Accepted { lot: u32, spread: i16 }
+type Agreed { lot: u32, spread: i16 }
 
-// Scans on their way from one core to another, in a fifth of a list's memory. One that's enough to
-// accept its bottle has a line in `names`. Any other is a none in `accepted`, and is kept whole.
+// Scans on their way from one core to another, in a fifth of a list's memory. One whose rows agree
+// has a line in `names`. Any other is a none in `agreed`, and is kept whole.
 pub type Scans {
   names: Text = "",
-  accepted: List<Accepted?> = [],
+  agreed: List<Agreed?> = [],
   others: List<Scan> = [],
   pub readonly all: ProofOnly<List<Scan>> = proof_only([]),
 }
-  claim packs(@all, @names, @accepted, @others)
+  claim packs(@all, @names, @agreed, @others)
 
 spec fn is_packed(scan: Scan) -> Bool {
-  bottle.verdict_on(scan.shown.history) is :accepted(_)
+  bottle.verdict_on(scan.shown.history) is :agreed(_)
     and scan.spread is not none
     and not scan.name.bytes.has('\n')
 }
@@ -30,20 +30,20 @@ spec fn line_for(scan: Scan) -> [u8] {
   if is_packed(scan) { scan.name.bytes + ['\n'] } else { [] }
 }
 
-spec fn stands_for(item: Accepted?, scan: Scan) -> Bool {
+spec fn stands_for(item: Agreed?, scan: Scan) -> Bool {
   short = item else return not is_packed(scan)
   is_packed(scan)
-    and bottle.verdict_on(scan.shown.history) is :accepted(lot)
+    and bottle.verdict_on(scan.shown.history) is :agreed(lot)
     and lot == short.lot
     and scan.spread is some(spread)
     and spread == short.spread
 }
 
-spec fn packs(all: [Scan], names: [u8], accepted: [Accepted?], others: [Scan]) -> Bool {
+spec fn packs(all: [Scan], names: [u8], agreed: [Agreed?], others: [Scan]) -> Bool {
   names == all.flat_map(scan => line_for(scan))
     and identical(others, all.filter(scan => not is_packed(scan)))
-    and accepted.size == all.size
-    and every i, scan in all { stands_for(accepted[i], scan) }
+    and agreed.size == all.size
+    and every i, scan in all { stands_for(agreed[i], scan) }
 }
 
 pub fn Scans.new() -> Scans {
@@ -55,20 +55,20 @@ pub fn Scans.new() -> Scans {
 pub fn Scans.size(self) -> Size {
   claim result == @all.size
 
-  @accepted.size
+  @agreed.size
 }
 
 pub fn Scans.push(edit self, take scan: Scan) {
   claim identical(@all, old @all + [scan])
 
   @all = proof_only(@all + [scan])
-  if scan.shown.verdict() is :accepted(lot)
+  if scan.shown.verdict() is :agreed(lot)
       and scan.spread is some(spread)
       and not scan.name.has('\n') {
     @names.add("{scan.name}\n")
-    @accepted.push(Accepted { lot: u32(lot), spread: i16(spread) })
+    @agreed.push(Agreed { lot: u32(lot), spread: i16(spread) })
   } else {
-    @accepted.push(none)
+    @agreed.push(none)
     @others.push(scan)
   }
 }
@@ -78,16 +78,16 @@ pub data Unpacked { name: Str, shown: Bottle, spread: Spread? }
 
 pub type Unpacker {
   names: Str,
-  accepted: [Accepted?],
+  agreed: [Agreed?],
   others: [Scan],
   pub readonly left: ProofOnly<List<Scan>>,
 }
-  claim packs(@left, @names, @accepted, @others)
+  claim packs(@left, @names, @agreed, @others)
 
 pub fn Scans.unpack(self) -> Unpacker {
   claim identical(result.left, @all)
 
-  Unpacker { names: @names, accepted: @accepted, others: @others, left: @all }
+  Unpacker { names: @names, agreed: @agreed, others: @others, left: @all }
 }
 
 pub inline fn Unpacker.next(edit self) -> Unpacked? {
@@ -101,12 +101,12 @@ pub inline fn Unpacker.next(edit self) -> Unpacked? {
       and identical(@left, (old @left)[1..])
   }
 
-  if @accepted.is_empty() { return none }
+  if @agreed.is_empty() { return none }
 
   spec first = @left[0]
   prove identical(@left, [first] + @left[1..])
-  item = @accepted[0]
-  (@accepted, @left) = (@accepted[1..], proof_only(@left[1..]))
+  item = @agreed[0]
+  (@agreed, @left) = (@agreed[1..], proof_only(@left[1..]))
   short = item else {
     whole = @others[0]
     @others = @others[1..]
@@ -115,7 +115,7 @@ pub inline fn Unpacker.next(edit self) -> Unpacked? {
 
   name = @names[..@names.find_or_end('\n')]
   @names = @names[name.size + 1..]
-  shown = Bottle.accepted_as(short.lot, proof_only(first.shown.history))
+  shown = Bottle.agreed_on(short.lot, proof_only(first.shown.history))
   Unpacked { name, shown, spread: short.spread }
 }
 

@@ -59,12 +59,12 @@ fn verdict_on(width: Size, height: Size, labels: [(Size, Size)]) -> Verdict {
 
 test "any two rows confirm each other, though they're decoded in different groups" {
   second = each(1..19)
-  expect verdict_on(100, 19, [(each(0..second), 0), (second, 5)]) == :accepted(7)
+  expect verdict_on(100, 19, [(each(0..second), 0), (second, 5)]) == :agreed(7)
 }
 
 test "so do any two that are too wide to be decoded together" {
   (width, second) = (each(8192, 8193, 9000), each(1..4))
-  expect verdict_on(width, 4, [(each(0..second), 0), (second, width - 95)]) == :accepted(7)
+  expect verdict_on(width, 4, [(each(0..second), 0), (second, width - 95)]) == :agreed(7)
 }
 
 test "no row confirms itself, though it shows its code twice" {

@@ -4,10 +4,10 @@ import ./expected { Expected }
 import ./names { Names }
 import ./symbology { Lot }
 
-// The bottles from number `first` to the next batch's were accepted as this lot.
+// The bottles from number `first` to the next batch's were agreed to be printed with this lot.
 type Batch { first: Size, lot: Lot }
 
-// Most bottles are accepted at once, as the same lot as the one before, and take no room of their
+// Most bottles' rows agree at once, on the same lot as the one before, and take no room of their
 // own. The others are in `exceptions`, by their numbers, which overrides the batches.
 // Records go by the readings alone. The expected lots and the misprints only matter when they're
 // counted or judged.
@@ -29,10 +29,10 @@ pub type Tally {
     number < @histories.size and identical(record.history, @histories[number])
   }
 
-  // Any other bottle is in a batch, and its readings get it accepted as that batch's lot.
+  // Any other bottle is in a batch, and its readings agree on that batch's lot.
   claim every number, history in @histories {
     @exceptions.has(number) or any index, batch in @batches {
-      is_in_batch(@batches, index, number) and verdict_on(history) == :accepted(batch.lot)
+      is_in_batch(@batches, index, number) and verdict_on(history) == :agreed(batch.lot)
     }
   }
 
@@ -76,7 +76,7 @@ pub fn Tally.record_of(self, number: Size) -> Bottle {
   if @exceptions.get(number) is some(record) { return record }
 
   batch = @batch_of(number) else panic("a bottle that's no exception is in a batch")
-  Bottle.accepted_as(@batches[batch].lot, proof_only(@histories[number]))
+  Bottle.agreed_on(@batches[batch].lot, proof_only(@histories[number]))
 }
 
 pub fn Tally.record_under(self, name: Str) -> Bottle {
@@ -89,13 +89,13 @@ fn Tally.add_bottle(edit self, name: Str, shown: Bottle) -> Size? {
   proved require not @names.all().has(name)
   claim @names.all() == (old @names).all() + [name]
   claim identical(@histories, old @histories + [shown.history])
-  claim (result is not none) == (verdict_on(shown.history) is :accepted(_))
+  claim (result is not none) == (verdict_on(shown.history) is :agreed(_))
   claim if result is some(given) { given == (old @histories).size }
 
   number = @names.size()
   @names.add(name)
   @histories = proof_only(@histories + [shown.history])
-  :accepted(lot) = shown.verdict() else {
+  :agreed(lot) = shown.verdict() else {
     @exceptions[number] = shown
     return none
   }
@@ -104,19 +104,19 @@ fn Tally.add_bottle(edit self, name: Str, shown: Bottle) -> Size? {
   number
 }
 
-// Returns whether this is the scan that gets the bottle accepted.
+// Returns whether this is the scan that makes the bottle's verdict `agreed`.
 inline fn Tally.add_to_bottle(edit self, number: Size, shown: Bottle) -> Bool {
   proved require number < @histories.size
   spec was = (old @histories)[number]
   claim identical(@names, old @names)
   claim identical(@histories, (old @histories).with_item_at(number, was + shown.history))
-  claim result == gets_accepted(was, shown.history)
+  claim result == becomes_agreed(was, shown.history)
 
   if edit @exceptions.get(number) is some(record) {
-    was_accepted = record.verdict() is :accepted(_)
+    was_agreed = record.verdict() is :agreed(_)
     record.add(shown)
     @histories = proof_only(@histories.with_item_at(number, record.history))
-    return not was_accepted and record.verdict() is :accepted(_)
+    return not was_agreed and record.verdict() is :agreed(_)
   }
 
   var record = @record_of(number)
@@ -126,11 +126,12 @@ inline fn Tally.add_to_bottle(edit self, number: Size, shown: Bottle) -> Bool {
   false
 }
 
-pub spec fn gets_accepted(history: History, later: History) -> Bool {
-  verdict_on(history) is not :accepted(_) and verdict_on(history + later) is :accepted(_)
+pub spec fn becomes_agreed(history: History, later: History) -> Bool {
+  verdict_on(history) is not :agreed(_) and verdict_on(history + later) is :agreed(_)
 }
 
-// Returns the bottle's number if this is the scan that gets it accepted.
+// Returns the bottle's number if this is the scan that makes its verdict `agreed`, whether or not
+// its lot is expected.
 pub fn Tally.add_scan(edit self, name: Str, shown: Bottle) -> Size? {
   // A new name adds one bottle, and a known name adds none.
   spec known = (old @names).all()
@@ -142,7 +143,7 @@ pub fn Tally.add_scan(edit self, name: Str, shown: Bottle) -> Size? {
     other == name or identical(@history_of(other), (old self).history_of(other))
   }
 
-  claim (result is not none) == gets_accepted((old self).history_of(name), shown.history)
+  claim (result is not none) == becomes_agreed((old self).history_of(name), shown.history)
   claim if result is some(given) { @names.all().find(name) == given }
 
   number = @names.number_of(name) else return @add_bottle(name, shown)
@@ -160,8 +161,8 @@ spec fn Counts.total(self) -> Int {
 spec fn Counts.lack_only(self, all: [Verdict], left: [Verdict?], expected: Expected) -> Bool {
   @total() + left.count(each => each is not none) == all.size
     and @in_wrong_lot
-        + left.count(each => each is some(:accepted(its)) and not expected.has_label(its))
-      == all.count(each => each is :accepted(its) and not expected.has_label(its))
+        + left.count(each => each is some(:agreed(its)) and not expected.has_label(its))
+      == all.count(each => each is :agreed(its) and not expected.has_label(its))
     and @for_inspection + left.count(each => each is some(:conflict))
       == all.count(each => each is :conflict)
     and @unreadable + left.count(each => each is some(:no_valid_row | :one_valid_row))
@@ -172,21 +173,21 @@ spec fn Counts.lack_only(self, all: [Verdict], left: [Verdict?], expected: Expec
     and every lot: Lot {
       if expected.has(lot) {
         (@by_lot.get(lot) else 0)
-            + left.count(each => each is some(:accepted(its)) and expected.true_lot(its) == lot)
-          == all.count(each => each is :accepted(its) and expected.true_lot(its) == lot)
+            + left.count(each => each is some(:agreed(its)) and expected.true_lot(its) == lot)
+          == all.count(each => each is :agreed(its) and expected.true_lot(its) == lot)
       }
     }
 }
 
 proof fn all_of_one_lot(batch: [Verdict?], lot: Lot, expected: Expected) {
-  require batch.all(each => each is none or each == some(:accepted(lot)))
+  require batch.all(each => each is none or each == some(:agreed(lot)))
 
   claim batch.count(each => each is some(:conflict)) == 0
   claim batch.count(each => each is some(:no_valid_row | :one_valid_row)) == 0
-  claim batch.count(each => each is some(:accepted(its)) and not expected.has_label(its))
+  claim batch.count(each => each is some(:agreed(its)) and not expected.has_label(its))
     == if expected.has_label(lot) { 0 } else { batch.count(each => each is not none) }
   claim every other: Lot {
-    batch.count(each => each is some(:accepted(its)) and expected.true_lot(its) == other)
+    batch.count(each => each is some(:agreed(its)) and expected.true_lot(its) == other)
       == if other == expected.true_lot(lot) { batch.count(each => each is not none) } else { 0 }
   }
 }
@@ -211,14 +212,14 @@ pub fn Tally.counts(self) -> Counts {
   claim every lot: Lot {
     (result.by_lot.get(lot) else 0)
       == if @expected.has(lot) {
-        @verdicts().count(each => each is :accepted(its) and @expected.true_lot(its) == lot)
+        @verdicts().count(each => each is :agreed(its) and @expected.true_lot(its) == lot)
       } else {
         0
       }
   }
 
   claim result.in_wrong_lot
-    == @verdicts().count(each => each is :accepted(its) and not @expected.has_label(its))
+    == @verdicts().count(each => each is :agreed(its) and not @expected.has_label(its))
   claim result.unreadable == @verdicts().count(each => each is :no_valid_row | :one_valid_row)
   claim result.for_inspection == @verdicts().count(each => each is :conflict)
 
@@ -255,7 +256,7 @@ pub fn Tally.counts(self) -> Counts {
     spec left = left.with_item_at(number, none)
     if @batch_of(number) is some(batch) { sizes[batch] -= 1 }
     match record.verdict() {
-      :accepted(lot) => counts.add_to_lot(lot, 1, @expected)
+      :agreed(lot) => counts.add_to_lot(lot, 1, @expected)
       :no_valid_row | :one_valid_row => counts.unreadable += 1
       :conflict => counts.for_inspection += 1
     }

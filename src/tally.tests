@@ -42,16 +42,15 @@ test "the counts are those of a plain record for each name" (scans: List<(u8, Fe
     name = "B{serial % 16}"
     shown = Bottle.of([sighting(0, lot), sighting(1, lot)][lost_rows..])
     edit record = model.get_or_insert(name, Bottle.of([]))
-    was_accepted = record.verdict() is :accepted(_)
+    was_agreed = record.verdict() is :agreed(_)
     record.add(shown)
-    is_newly_accepted = not was_accepted and record.verdict() is :accepted(_)
-    expect tally.add_scan(name, shown)
-      == if is_newly_accepted { model.position(name) } else { none }
+    is_newly_agreed = not was_agreed and record.verdict() is :agreed(_)
+    expect tally.add_scan(name, shown) == if is_newly_agreed { model.position(name) } else { none }
   }
 
   for _, record in model {
     match record.verdict() {
-      :accepted(lot) => counts.by_lot.increment(lot)
+      :agreed(lot) => counts.by_lot.increment(lot)
       :no_valid_row | :one_valid_row => counts.unreadable += 1
       :conflict => counts.for_inspection += 1
     }

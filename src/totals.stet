@@ -1,4 +1,4 @@
-// Adds each scan to the tally, and each bottle to the trend as it's accepted. If there's a
+// Adds each scan to the tally, and each bottle to the trend once its rows agree. If there's a
 // gate, each scan gets its line here too, however it was read.
 import io
 import ./bottle { Bottle, History }
@@ -19,9 +19,9 @@ pub type Totals { pub readonly seen: Tally, pub readonly ink: Trend, gate: Gate?
     number < @seen.histories.size and bottle.confirms(@seen.histories[number])
   }
 
-  // Every accepted bottle is in it, and so is every bottle in a wrong lot.
+  // Every agreed bottle is in it, whether it's accepted or in a wrong lot.
   claim every number, history in @seen.histories {
-    if bottle.verdict_on(history) is :accepted(_) { @ink.joined.has(number) }
+    if bottle.verdict_on(history) is :agreed(_) { @ink.joined.has(number) }
   }
 
 pub fn Totals.new(
@@ -66,7 +66,7 @@ pub fn Totals.add(edit self, name: Str, shown: Bottle, spread: Spread?) {
   proof bottle.later_scans_undo_nothing(@seen.history_of(name), shown.history)
   next = if edit @gate is some(gate) { gate.line_for(@seen, name, shown) } else { none }
   if @seen.add_scan(name, shown) is some(number) {
-    onset = @ink.add(number, spread else panic("a scan needs readings to be accepted"))
+    onset = @ink.add(number, spread else panic("a scan needs readings to agree"))
     @warn_of(onset)
   }
 
