@@ -1,6 +1,7 @@
 // Cuts a stream, which only one core at a time can read, into bundles that any core can decode.
 import io
 import ./pgm { Picture }
+import ./progress { Progress }
 import ./scans { Scan, Scanner, Scans }
 
 const read_size = 128 << 10
@@ -12,11 +13,17 @@ pub type Bundle = whole(bytes: List<u8>, pictures: List<Picture>) | decoded(Scan
 
 // Like an io.Reader, but its buffer can become a bundle without being copied. It reads standard
 // input itself, unless there's a `reader`.
-pub type Stream { reader: io.Reader?, bytes: List<u8> = [], at: Size = 0, has_ended: Bool = false }
+pub type Stream {
+  reader: io.Reader?,
+  bytes: List<u8> = [],
+  at: Size = 0,
+  has_ended: Bool = false,
+  progress: Progress = Progress.new(),
+}
 
 pub fn Stream.new(take reader: io.Reader?) -> Stream { Stream { reader } }
 
-pub fn Stream.name(self) -> Text { @reader?.name else "standard input" }
+fn Stream.name(self) -> Text { @reader?.name else "standard input" }
 
 // Adds whatever has arrived. Returns false at the end of the input.
 fn Stream.read_more(edit self) -> Bool {
@@ -54,10 +61,16 @@ pub Stream is pgm.Source {
 // Waits for one scan, and takes any others that have come with it. It never waits while it holds a
 // whole scan, which may bring a warning. Returns none if the input has no more.
 pub fn Stream.next_bundle(edit self) -> Bundle? {
+  @cut_bundle() catch pgm.Problem(problem) { fail @progress.bad_scan(@name(), problem) }
+}
+
+fn Stream.cut_bundle(edit self) -> Bundle? {
   header = try pgm.read_header(edit self)
   if header.width > largest_held / header.height {
     var scanner = Scanner.new()
-    return :decoded(scanner.read_rows(edit self, header))
+    scan = scanner.read_rows(edit self, header)
+    @progress.count_scan(scan.name)
+    return :decoded(scan)
   }
 
   size = header.width * header.height
@@ -70,25 +83,13 @@ pub fn Stream.next_bundle(edit self) -> Bundle? {
     pictures.push(picture)
   }
 
+  for picture in pictures { @progress.count_scan(picture.header.bottle) }
+
   // Buffers of one size reuse each other's memory.
   rest.reserve_exact(read_size + read_size / 4)
   rest.extend(@bytes[end..])
   @at = 0
   :whole(replace(edit @bytes, rest), pictures)
-}
-
-pub fn Bundle.size(self) -> Size {
-  match self {
-    :whole(_, pictures) => pictures.size
-    :decoded(_) => 1
-  }
-}
-
-pub fn Bundle.last_bottle(self) -> Text {
-  match self {
-    :whole(_, pictures) => pictures[pictures.size - 1].header.bottle
-    :decoded(scan) => scan.name
-  }
 }
 
 pub fn Bundle.scans(self) -> Scans {

@@ -3,30 +3,18 @@
 import cli
 import cores
 import io
-import ./bundles { Bundle, Stream }
+import ./bundles { Stream }
 import ./pgm
 import ./pieces { Guess, Piece }
+import ./progress { Progress }
 import ./scans { Scanner }
 import ./totals { Totals }
 
 // Large enough that starting a piece costs little, and small enough that cores finish together.
 const usual_piece_size = 2 << 20
 
-// `previous` is the bottle of the scan before it in the same input.
-pub data BadScan { source: Text, number: Int, problem: pgm.Problem, previous: Text? }
-
-// A scan that's cut short takes the next one's first bytes as its pixels, and leaves the rest.
-pub fn BadScan.message(self) -> Text {
-  own = "{@source}: scan {@number}: {@problem.message}"
-  if @problem is :not_pgm and @previous is some(bottle) {
-    return "{own}; the scan before it, of bottle {bottle}, may have been cut short"
-  }
-
-  own
-}
-
 // A regular file that's being read.
-type Cursor { reader: io.Reader, file: io.Stat, scans_read: Size = 0, last_bottle: Text? = none }
+type Cursor { reader: io.Reader, file: io.Stat, progress: Progress = Progress.new() }
 
 // Reads the scans that start before `offset`.
 fn Cursor.read_up_to(edit self, offset: Size, edit totals: Totals) {
@@ -35,11 +23,11 @@ fn Cursor.read_up_to(edit self, offset: Size, edit totals: Totals) {
     pgm.skip_spaces(edit @reader)
     while @reader.position() < offset and scanner.read(edit @reader) is some(scan) {
       totals.add(scan.name, scan.shown, scan.spread)
-      (@scans_read, @last_bottle) = (@scans_read + 1, scan.name)
+      @progress.count_scan(scan.name)
       pgm.skip_spaces(edit @reader)
     }
   } catch pgm.Problem(problem) {
-    fail BadScan { source: @reader.name, number: @scans_read + 1, problem, previous: @last_bottle }
+    fail @progress.bad_scan(@reader.name, problem)
   }
 }
 
@@ -52,34 +40,14 @@ fn Cursor.take_if_right(edit self, guess: Guess, edit totals: Totals) {
 
   _ = @reader.seek(guess.to)
   totals.add_all(guess.scans)
-  @scans_read += guess.scans.size()
-  if guess.last_bottle is some(bottle) { @last_bottle = bottle }
-}
-
-type Feed { stream: Stream, scans_read: Size = 0, last_bottle: Text? = none }
-
-fn Feed.next(edit self) -> Bundle? {
-  bundle = @stream.next_bundle() catch pgm.Problem(problem) {
-    fail BadScan {
-      source: @stream.name(),
-      number: @scans_read + 1,
-      problem,
-      previous: @last_bottle,
-    }
-  }
-
-  if bundle is some(next) {
-    (@scans_read, @last_bottle) = (@scans_read + next.size(), next.last_bottle())
-  }
-
-  bundle
+  @progress.add(guess.progress)
 }
 
 fn read_stream(take stream: Stream, edit totals: Totals) {
   // The fold has to own the totals, so empty ones stand in until it ends.
   (totals, _) = cores.fold_stream(
-    Feed { stream },
-    Feed.next,
+    stream,
+    Stream.next_bundle,
     :in_order,
     replace(edit totals, Totals.new(period_size: 1, limit: 0)),
     bundle => bundle.scans(),

@@ -2,6 +2,7 @@ import random
 import system { FakeDisk, FakeStdout }
 import ./gate { Gate }
 import ./helpers { scan_of, tiny_label }
+import ./progress { BadScan }
 import ./report
 import ./tally { Counts }
 

@@ -4,8 +4,9 @@ import io
 import system
 import ./expected { Expected }
 import ./gate { Gate, LineLost, StopAfter }
-import ./intake { BadScan }
+import ./intake
 import ./misprints { Misprint, Misprints }
+import ./progress { BadScan }
 import ./report
 import ./sample
 import ./symbology { Lot }

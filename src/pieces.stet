@@ -5,6 +5,7 @@
 // out to end just there.
 import io
 import ./pgm
+import ./progress { Progress }
 import ./scans { Scanner, Scans }
 
 // The scans that start between two offsets. `input` is the file's place among the inputs.
@@ -17,7 +18,7 @@ pub data Guess {
   from: Size,
   to: Size,
   scans: Scans = Scans.new(),
-  last_bottle: Text? = none,
+  progress: Progress = Progress.new(),
 }
 
 pub fn cut(input: Size, file_size: Size, piece_size: Size) -> List<Piece> {
@@ -32,7 +33,7 @@ fn Piece.add_scans(self, edit reader: io.Reader, edit guess: Guess) {
   var scanner = Scanner.new()
   while guess.to < @to and scanner.read(edit reader) is some(scan) {
     pgm.skip_spaces(edit reader)
-    guess.last_bottle = scan.name
+    guess.progress.count_scan(scan.name)
     guess.scans.push(scan)
     guess.to = reader.position()
   }
