@@ -6,18 +6,16 @@ import ./codes { Candidate, Checker, Reading }
 import ./edges { EdgeList, Listed }
 import ./fringe { Fringes }
 import ./runs { Look, Stretch, Survey }
+import ./screening
 import ./stains
 import ./starts { edges_per_code }
-import ./symbology { runs_per_code }
+import ./symbology { runs_per_code, smallest_code }
 
 // A valid reading, and the row of its scan that it came from.
 pub data Sighting { row: Size, reading: Reading }
 
 // Where a valid code's symbols are. Its end bar isn't measured, and may run on over another label.
 type Found { stretch: Size, from: Size, to: Size }
-
-// The pixels that a code takes at 4 to a module, when it wraps as far as it may.
-const smallest_code = 256
 
 // A smaller code's bars don't survive enough blur to need the blurred look, or halving.
 const smallest_blurred = 4 * smallest_code
@@ -172,7 +170,7 @@ inline fn leave_gap(pixels: [u8], gap: Stretch, edit survey: Survey, edit waitin
   }
 
   if gap.to - gap.from >= smallest_code
-      and runs.may_hold_stripes(pixels[gap.from..gap.to], smallest_code) {
+      and screening.is_worth_more_looks(pixels[gap.from..gap.to]) {
     waiting.push(gap)
     survey.add(pixels, edit waiting.last_items(1))
   }
@@ -280,7 +278,7 @@ fn Decoder.try_stains(
   edit sightings: List<Sighting>,
 ) -> List<Span> {
   own = pixels[stretch.from..stretch.to]
-  if not runs.shows_bars(own) { return [] }
+  if not screening.is_worth_slow_search(own) { return [] }
 
   alone = Candidate { stretch: 0, at: 0, is_backward: false }
   found = stains.codes_in(own, white, (edges, are_fine) => {
@@ -298,7 +296,7 @@ fn Decoder.try_stains(
 // each part that's under half as bright is worth reading by itself.
 simd fn add_dim_parts(pixels: [u8], stretch: Stretch, edit parts: List<Stretch>) {
   own = pixels[stretch.from..stretch.to]
-  brightest = runs.brightest_in(own)
+  brightest = screening.brightest_level(own)
   bright = brightest - brightest / 2
 
   // A part is wider than a block, so only each block's first and last bright pixels can end one.
@@ -318,7 +316,9 @@ simd fn add_dim_parts(pixels: [u8], stretch: Stretch, edit parts: List<Stretch>)
 
 inline fn add_part(pixels: [u8], of: Stretch, from: Size, to: Size, edit parts: List<Stretch>) {
   part = Stretch { ..of, from: of.from + from, to: of.from + to }
-  if to - from >= smallest_code and runs.shows_bars(pixels[part.from..part.to]) { parts.push(part) }
+  if to - from >= smallest_code and screening.is_worth_slow_search(pixels[part.from..part.to]) {
+    parts.push(part)
+  }
 }
 
 // Reads the waiting stretches in every way, and leaves waiting the dim parts of what's left.

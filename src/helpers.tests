@@ -63,3 +63,8 @@ pub fn scan_of(name: Str, rows: [List<u8>], white: u8 = 255) -> List<u8> {
 
 // Each doubling is as likely as the next, up to 256 KB.
 pub fn any_size(edit rng: random.Rng) -> Size { rng.below(1 << rng.between(0, 18)) }
+
+// Each stretch is a width and a brightness.
+pub fn row_of(stretches: [(u8, u8)]) -> List<u8> {
+  stretches.flat_map(((width, brightness)) => List.filled(width, brightness))
+}

@@ -364,7 +364,10 @@ fn read_dim_parts(part: Part, edit found: List<Found>) {
   for x in 0..=part.pixels.size {
     if x < part.pixels.size and 2 * Int(part.pixels[x]) < brightest { continue }
 
-    if shows_bars(part.pixels[from..x]) { read_part(part.between(from, x), Look.all, edit found) }
+    if is_worth_slow_search(part.pixels[from..x]) {
+      read_part(part.between(from, x), Look.all, edit found)
+    }
+
     from = x + 1
   }
 }
@@ -381,14 +384,14 @@ fn Part.gaps_beside(self, codes: [Found]) -> List<Part> {
     .map(gap => @between(gap[0], gap[1]))
 }
 
-fn shows_bars(row: [u8]) -> Bool {
+fn is_worth_slow_search(row: [u8]) -> Bool {
   var smooth = 0
   for at in 0..=row.size - 72 by 64 { smooth += Int(is_smooth(row, at)) }
   row.size >= smallest_code and smooth >= 3
 }
 
 fn codes_under_stains(part: Part) -> List<Found> {
-  if not shows_bars(part.pixels) { return [] }
+  if not is_worth_slow_search(part.pixels) { return [] }
 
   codes = stains.codes_in(part.pixels, 255, (edges, is_strict) => {
     widths = List.filled_by(runs_per_code + 1, run => edges[run + 2] / 2 - edges[run + 1] / 2)
@@ -409,7 +412,7 @@ fn is_smooth(row: [u8], at: Size) -> Bool {
   2 * far > 3 * near
 }
 
-fn may_hold_stripes(gap: [u8]) -> Bool {
+fn is_worth_more_looks(gap: [u8]) -> Bool {
   var busy = 0
   for at in 0..gap.size by 64 {
     (low, high) = extremes(gap, at + 32, reach: 32)
@@ -421,7 +424,7 @@ fn may_hold_stripes(gap: [u8]) -> Bool {
 
 // Most gaps are just a margin and some glass, which aren't worth more looks.
 fn read_gap(gap: Part, looks: [Look], edit found: List<Found>) {
-  if gap.pixels.size >= smallest_code and may_hold_stripes(gap.pixels) {
+  if gap.pixels.size >= smallest_code and is_worth_more_looks(gap.pixels) {
     read_part(gap, looks, edit found)
   }
 }

@@ -10,7 +10,7 @@ import masks
 import ./plain_scan { brightest, darkest, faint_in, is_below, passes }
 
 pub const lanes = 64
-type Block = [u8; lanes]
+pub type Block = [u8; lanes]
 
 // Noise and oil cross their windows' halfway marks too, and no one test tells all of them from all
 // ink. So each look has its own test of which crossings are edges. Try them in this order.
@@ -22,19 +22,16 @@ pub type Look =
   | blurred  // The same, for edges that are too wide for the other looks' windows.
 
 // The most that noise is taken to change a strip by, on most labels and on a dim one.
-const usual_noise: u8 = 16
-const dim_noise: u8 = 3
-
-// How many pixels apart stripes show a change that noise doesn't.
-const several = 8
+pub const usual_noise: u8 = 16
+pub const dim_noise: u8 = 3
 
 // Part or all of a row, as offsets in the pixels of several rows. A survey sets `first_block`.
 pub data Stretch { row: Size, from: Size, to: Size, first_block: Size = 0 }
 
 // The darkest and brightest pixels near each of a block's.
-type Extremes { low: Block, high: Block }
+pub data Extremes { low: Block, high: Block }
 
-inline fn block_of(level: fn(masks.Lane64) -> u8) -> Block {
+pub inline fn block_of(level: fn(masks.Lane64) -> u8) -> Block {
   claim every k in 0..lanes { result[k] == level(k) }
 
   var block: Block = [0; lanes]
@@ -43,11 +40,11 @@ inline fn block_of(level: fn(masks.Lane64) -> u8) -> Block {
 }
 
 // The block that starts `by` lanes into `first`, and carries on into `second`.
-inline fn shifted(first: Block, second: Block, by: masks.Lane64) -> Block {
+pub inline fn shifted(first: Block, second: Block, by: masks.Lane64) -> Block {
   block_of(k => if k + by < lanes { first[(k + by) % lanes] } else { second[(k + by) % lanes] })
 }
 
-inline fn Extremes.shifted(self, next: Extremes, by: masks.Lane64) -> Extremes {
+pub inline fn Extremes.shifted(self, next: Extremes, by: masks.Lane64) -> Extremes {
   claim every k in 0..lanes {
     if k + by < lanes {
       result.low[k] == @low[k + by] and result.high[k] == @high[k + by]
@@ -59,7 +56,7 @@ inline fn Extremes.shifted(self, next: Extremes, by: masks.Lane64) -> Extremes {
   Extremes { low: shifted(@low, next.low, by), high: shifted(@high, next.high, by) }
 }
 
-inline fn Extremes.join(self, other: Extremes) -> Extremes {
+pub inline fn Extremes.join(self, other: Extremes) -> Extremes {
   claim every k in 0..lanes {
     result.low[k] == min(@low[k], other.low[k]) and result.high[k] == max(@high[k], other.high[k])
   }
@@ -77,7 +74,7 @@ inline fn Extremes.contrast(self) -> Block {
 }
 
 // Flipping the highs lets one search find the darkest and the brightest of all the lanes.
-inline fn Extremes.overall_contrast(self) -> u8 {
+pub inline fn Extremes.overall_contrast(self) -> u8 {
   claim result == brightest(@high, 0, lanes) - darkest(@low, 0, lanes)
 
   flipped = block_of(k => ~@high[k])
@@ -108,7 +105,7 @@ inline fn lesser_of_pairs(block: Block, apart: masks.Lane64) -> Block {
   lesser
 }
 
-inline fn pixels_at(pixels: [u8], at: Size) -> Extremes {
+pub inline fn pixels_at(pixels: [u8], at: Size) -> Extremes {
   require at + lanes <= pixels.size
   claim result.are_of(pixels, at, 1)
 
@@ -275,6 +272,20 @@ inline fn judge_blurred(
   })
 
   (below_halfway(block_of(k => pixels[k + 2]), window), blurred)
+}
+
+pub inline fn contrast_in(row: [u8]) -> u8 {
+  claim result == brightest(row, 0, row.size) - darkest(row, 0, row.size)
+
+  var low: u8 = 255, high: u8 = 0
+  for x, pixel in row {
+    invariant low == darkest(row, 0, x) and high == brightest(row, 0, x)
+
+    low = min(low, pixel)
+    high = max(high, pixel)
+  }
+
+  high - low
 }
 
 // Copies a row, and repeats each end pixel for a block, which changes no window's extremes. Returns
@@ -644,113 +655,4 @@ pub simd fn Survey.blur(edit self, pixels: [u8], stretch: Stretch) {
       :blurred,
     )
   }
-}
-
-inline fn contrast_in(row: [u8]) -> u8 {
-  claim result == brightest(row, 0, row.size) - darkest(row, 0, row.size)
-
-  var low: u8 = 255, high: u8 = 0
-  for x, pixel in row {
-    invariant low == darkest(row, 0, x) and high == brightest(row, 0, x)
-
-    low = min(low, pixel)
-    high = max(high, pixel)
-  }
-
-  high - low
-}
-
-// Noise changes as much from one pixel to the next as it does over several, and stripes don't.
-inline fn is_smoother_than_noise(pixels: [u8]) -> Bool {
-  require pixels.size == lanes + several
-
-  var near: u32 = 0, far: u32 = 0
-  for k in 0..lanes {
-    near = near +% u32((i32(pixels[k]) - pixels[k + 1]).abs())
-    far = far +% u32((i32(pixels[k]) - pixels[k + several]).abs())
-  }
-
-  2 * Int(far) > 3 * Int(near)
-}
-
-// Whether enough of the row has more than noise in it to hold `size` pixels of stripes.
-pub simd fn may_hold_stripes(row: [u8], size: Size) -> Bool {
-  require row.size >= lanes + several
-
-  var busy = 0
-  for at in 0..row.size by lanes {
-    // Blocks overlap, so that an edge can't fall between two.
-    contrast = if at + lanes < row.size {
-      pixels_at(row, at).join(pixels_at(row, at + 1)).overall_contrast()
-    } else if (busy + 1) * lanes >= size {
-      contrast_in(row[at..])
-    } else {
-      return false
-    }
-
-    around = row[min(at, row.size - lanes - several)..][..lanes + several]
-    busy += Int(contrast > usual_noise or (contrast > dim_noise and is_smoother_than_noise(around)))
-  }
-
-  busy * lanes >= size
-}
-
-// Whether the row has more edges that stand clear of its noise than a blank label's two ends.
-pub simd fn shows_bars(row: [u8]) -> Bool {
-  var busy = 0
-  for at in 0..=row.size - lanes - several by lanes {
-    busy += Int(is_smoother_than_noise(row[at..][..lanes + several]))
-    if busy == 3 { return true }
-  }
-
-  false
-}
-
-pub simd fn brightest_in(row: [u8]) -> u8 {
-  var high: u8 = 0
-  for pixel in row { high = max(high, pixel) }
-  high
-}
-
-// Each lane's range, once whatever came out of the range `back` lanes before it is put through it.
-inline fn Extremes.after(self, back: masks.Lane64) -> Extremes {
-  require back > 0
-
-  earlier = Extremes { low: [0; lanes], high: [255; lanes] }.shifted(self, lanes - back)
-  Extremes {
-    low: block_of(k => min(max(earlier.low[k], @low[k]), @high[k])),
-    high: block_of(k => min(max(earlier.high[k], @low[k]), @high[k])),
-  }
-}
-
-// How often a row goes from rising to falling, or back, by more than `noise`. It starts out rising.
-//
-// A marker is dragged along the row, and kept between each pixel and `noise` under it. So it only
-// moves up when the row rises by more than that, and likewise down.
-pub simd fn count_turns(row: [u8], noise: u8) -> Int {
-  require row.size >= lanes
-
-  var marker: u8 = 0, is_rising: u64 = 1, count = 0
-  for at in 0..row.size by lanes {
-    // The last block ends with the row. Its first lanes have been counted, and mustn't move it.
-    done = u8(max(at + lanes - row.size, 0))
-    pixels = pixels_at(row, at - done).low
-    own = Extremes {
-      low: block_of(k => if u8(k) < done { 0 } else { pixels[k].saturating_sub(noise) }),
-      high: block_of(k => if u8(k) < done { 255 } else { pixels[k] }),
-    }
-
-    so_far = own.after(1).after(2).after(4).after(8).after(16).after(32)
-    markers = block_of(k => min(max(marker, so_far.low[k]), so_far.high[k]))
-    before = shifted([marker; lanes], markers, lanes - 1)
-    up = masks.bitmask_x64(k => markers[k] > before[k])
-    down = masks.bitmask_x64(k => markers[k] < before[k])
-
-    // A sum's carries run on from each move up, as far as the next move down.
-    was_rising = (~down +% up +% is_rising) ^ ~down ^ up
-    count += ((down & was_rising) | (up & ~was_rising)).count_ones()
-    (marker, is_rising) = (markers[lanes - 1], (up | (was_rising & ~down)) >> (lanes - 1))
-  }
-
-  count
 }

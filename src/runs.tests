@@ -1,6 +1,6 @@
 import random
-import ./camera
 import ./edges { EdgeList }
+import ./helpers { row_of }
 import ./plain
 
 // The widths between the listed edges, in the plain scan's form.
@@ -37,11 +37,6 @@ pub fn widths_in(row: [u8], look: Look = :bold) -> List<Size> {
 
 fn matches_plain_scan(row: [u8]) -> Bool {
   Look.all.all(look => widths_in(row, look) == plain.widths_in(row, look))
-}
-
-// Each stretch is a width and a brightness.
-fn row_of(stretches: [(u8, u8)]) -> List<u8> {
-  stretches.flat_map(((width, brightness)) => List.filled(width, brightness))
 }
 
 test widths_in {
@@ -115,18 +110,4 @@ test "a wide gray bar is dark all through, though the glass is darker" {
 test "a bright backdrop takes nothing from a margin" {
   row = row_of([(40, 255), (30, 100), (5, 10), (30, 100), (40, 255)])
   expect widths_in(row) == [40, 0, 30, 5, 30, 0, 40]
-}
-
-test "a margin and glass hold no stripes, and wide bars do, wherever they start" {
-  expect not may_hold_stripes(row_of([(60, 220), (250, 5), (250, 17), (250, 5)]), 256)
-
-  bars = row_of([(64, 140), (64, 220), (64, 140), (64, 220)])
-  expect may_hold_stripes(List.filled(each(1..=64), u8(220)) + bars, 256)
-}
-
-test "noisy glass holds no stripes, though dim bars of no more contrast do" (seed: u64) {
-  var glass = List.filled(1000, u8(20)), rng = random.new(seed)
-  camera.add_noise(edit glass, edit rng)
-  expect not may_hold_stripes(glass, 256)
-  expect may_hold_stripes(row_of([(6, 14), (12, 26)]).repeat(15), 256)
 }

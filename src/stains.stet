@@ -6,7 +6,7 @@
 // rim runs beside. So a faint swing is tried both ways, and the code's own checks decide.
 import ./codes { Reading }
 import ./edges { Edge }
-import ./runs
+import ./screening
 import ./starts { edges_per_code }
 import ./symbology { min_margin, modules_per_symbol, runs_per_code, runs_per_symbol }
 
@@ -83,11 +83,11 @@ fn pixel_at(place: F64) -> Int {
   place.floor().to_int() else panic("a place in a row is finite")
 }
 
-fn brightest_in(row: [u8], from: Size, to: Size) -> Size {
+fn find_brightest(row: [u8], from: Size, to: Size) -> Size {
   from + (row[from..to].find_max_by(pixel => pixel) else panic("there are pixels to choose from"))
 }
 
-fn darkest_in(row: [u8], from: Size, to: Size) -> Size {
+fn find_darkest(row: [u8], from: Size, to: Size) -> Size {
   from + (row[from..to].find_min_by(pixel => pixel) else panic("there are pixels to choose from"))
 }
 
@@ -99,9 +99,9 @@ fn Swing.fine_edge(self, row: [u8], rough: F64, reach: F64, ratio: F64) -> F64 {
   to = (pixel_at(rough + reach) + 1).clamp(from + 1, @to)
   middle = (pixel_at(rough) + 1).clamp(from + 1, to)
   near = if row[@from] > row[@to] {
-    swing_of(row, brightest_in(row, from, middle), darkest_in(row, middle, to + 1))
+    swing_of(row, find_brightest(row, from, middle), find_darkest(row, middle, to + 1))
   } else {
-    swing_of(row, darkest_in(row, from, middle), brightest_in(row, middle, to + 1))
+    swing_of(row, find_darkest(row, from, middle), find_brightest(row, middle, to + 1))
   }
 
   if near.paper == near.ink { return rough }
@@ -175,7 +175,7 @@ fn Trail.begins_a_code(edit self) -> Bool {
   before = pixel_at(@rough[1] - 4.0 * (@rough[4] - @rough[1]) / 6.0)
   if not (0 <= before < @stops[1]) { return false }
 
-  @stops[0] = brightest_in(@row, before, @stops[1])
+  @stops[0] = find_brightest(@row, before, @stops[1])
   if @row[@stops[0]] <= @row[@stops[1]] { return false }
 
   @place_edge(0, @first_bar)
@@ -191,7 +191,7 @@ fn Trail.ends_a_code(edit self, turn: Size) -> Bool {
   beyond = pixel_at(@rough[end_bar - 1] + 5.0 * module)
   if not (@stops[end_bar] < beyond < @row.size) { return false }
 
-  @stops[end_bar + 1] = brightest_in(@row, @stops[end_bar], beyond + 1)
+  @stops[end_bar + 1] = find_brightest(@row, @stops[end_bar], beyond + 1)
   if @row[@stops[end_bar + 1]] <= @row[@stops[end_bar]] { return false }
 
   @place_edge(end_bar, turn)
@@ -336,14 +336,16 @@ simd fn has_room_for_code(row: [u8], white: u8, noise: u8) -> Bool {
     at = start + (row[start..].find_where(pixel => pixel < nearly(white)) else row.size - start)
     if row[start..at].any(pixel => pixel >= white) {
       if start - from >= 2 * least_reach {
-        most = max(most, runs.count_turns(row[from..=start], noise))
+        most = max(most, screening.count_turns(row[from..=start], noise))
       }
 
       from = at - 1
     }
   }
 
-  if row.size - from >= 2 * least_reach { most = max(most, runs.count_turns(row[from..], noise)) }
+  if row.size - from >= 2 * least_reach {
+    most = max(most, screening.count_turns(row[from..], noise))
+  }
 
   // If the paper is white at one end of a stain, each patch but the margin is a space of the code.
   most + 1 + 2 * max(patches - 1, 0) >= turns_per_code
@@ -353,13 +355,13 @@ simd fn has_room_for_code(row: [u8], white: u8, noise: u8) -> Bool {
 // brightness, and `read` checks a forward code's edges, which are in hundredths of a pixel. If its
 // second argument is true, their spans have to be closer than usual.
 pub fn codes_in(row: [u8], white: u8, read: fn([Edge], Bool) -> Reading?) -> List<Code> {
-  brightest = runs.brightest_in(row)
+  brightest = screening.brightest_level(row)
   if not has_room_for_code(row, white, brightest / noise_divisors[0]) { return [] }
 
   var found = List<Code>(), tried = 0
   for divisor in noise_divisors {
     noise = brightest / divisor
-    count = runs.count_turns(row, noise) + 1
+    count = screening.count_turns(row, noise) + 1
     if count < turns_per_code or count == tried { continue }
 
     tried = count

@@ -11,7 +11,7 @@ test turns_in {
 test "the vector code counts the turns that there are" (pixels: List<(u8, u8)>, noise: u8) {
   row = pixels.flat_map(((width, level)) => List.filled(1 + width % 9, level)).repeat(3) + [0; 64]
   for shown in [row, row.reversed()] {
-    expect runs.count_turns(shown, noise) + 1 == turns_in(shown, noise).size
+    expect screening.count_turns(shown, noise) + 1 == turns_in(shown, noise).size
   }
 }
 

@@ -15,6 +15,9 @@ pub const modules_per_symbol = 8
 pub const printed_margin = 10
 pub const min_margin = 5
 
+// The pixels that a code takes at 4 to a module, when it wraps as far as it may.
+pub const smallest_code = 256
+
 pub type Lot = Int where 0 <= it <= 999_999
 
 pub fn lot_text(lot: Lot) -> Text { lot.zero_pad(digit_count) }
