@@ -257,8 +257,18 @@ inline fn spreads_of(excess_ink: BySymbol) -> Lengths {
 // What was measured in each lane, before its check symbol is tested.
 pub type Measures { faults: Faults, messages: [Packed; lanes], spreads: Lengths }
 
-// If the edges `are_fine`, and so not rounded to pixels, the spans have to be closer.
-pub simd fn measure(edges: [Edge], candidates: [Candidate], are_fine: Bool = false) -> Measures {
+// How far a span may be from a whole number of modules. The strict tolerance is for a code that
+// could otherwise pass by chance, as on a second try or in strong noise.
+pub type Tolerance =
+  | usual   // half a module
+  | strict  // 0.3 of a module
+
+// Edges may be in pixels or in any finer unit, since only their distances' ratios matter.
+pub simd fn measure(
+  edges: [Edge],
+  candidates: [Candidate],
+  tolerance: Tolerance = :usual,
+) -> Measures {
   require 1 <= candidates.size <= lanes
 
   var faults: Faults = 0, messages = [u64(0); lanes]
@@ -273,7 +283,7 @@ pub simd fn measure(edges: [Edge], candidates: [Candidate], are_fine: Bool = fal
   )
 
   shapes = flatten(positions, widths)
-  if are_fine { check_closeness(shapes, edit faults) }
+  if tolerance is :strict { check_closeness(shapes, edit faults) }
   excess_ink = read_symbols(shapes, edit messages, edit faults)
   check_inking(excess_ink, edit faults)
   Measures { faults, messages, spreads: spreads_of(excess_ink) }
@@ -324,4 +334,14 @@ pub inline fn Checker.reading_in(edit self, measures: Measures, lane: Size) -> R
 
   spread = measures.spreads[lane].to_int() else panic("a length inside a symbol is finite")
   Reading { ..try @reading, spread }
+}
+
+// Reads one code by itself, from its `edges_per_code` edges.
+pub inline fn Checker.read_alone(
+  edit self,
+  edges: [Edge],
+  tolerance: Tolerance,
+  is_backward: Bool = false,
+) -> Reading? {
+  @reading_in(measure(edges, [Candidate { stretch: 0, at: 0, is_backward }], tolerance), lane: 0)
 }

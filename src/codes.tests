@@ -44,10 +44,9 @@ fn good_edges() -> List<Edge> {
   edges_around(printed.map(width => Size(100 * Int(width))))
 }
 
-fn is_read(edges: [Edge], are_fine: Bool = false) -> Bool {
+fn is_read(edges: [Edge], tolerance: Tolerance = :usual) -> Bool {
   var checker = Checker.new()
-  alone = Candidate { stretch: 0, at: 0, is_backward: false }
-  checker.reading_in(measure(edges, [alone], are_fine), 0) is not none
+  checker.read_alone(edges, tolerance) is not none
 }
 
 test "a code is refused if any one of its edges goes the wrong way" {
@@ -58,12 +57,12 @@ test "a code is refused if any one of its edges goes the wrong way" {
   expect not is_read(edges)
 }
 
-test "a span between fine edges has to be within 0.3 of a module" {
+test "at the strict tolerance, a span has to be within 0.3 of a module" {
   var edges = good_edges()
   pixels = each(-31, -29, 29, 31)
   edges[runs_per_symbol * each(0..symbols_per_code) + each(2..=4)] += 2 * pixels
   expect is_read(edges)
-  expect is_read(edges, are_fine: true) == (pixels.abs() < 30)
+  expect is_read(edges, :strict) == (pixels.abs() < 30)
 }
 
 // Small whole numbers often put a span exactly halfway between two widths.

@@ -131,8 +131,7 @@ fn read_finely(fringes: Fringes, edit checker: Checker) -> Reading? {
   (from, to) = starts.symbols_between(fringes.edges, fringes.is_backward)
   if (to - from - smallest_code).abs() > smallest_code / 4 { return none }
 
-  alone = Candidate { stretch: 0, at: 0, is_backward: fringes.is_backward }
-  checker.reading_in(codes.measure(fringes.finer_edges(), [alone], are_fine: true), 0)
+  checker.read_alone(fringes.finer_edges(), :strict, fringes.is_backward)
 }
 
 inline fn Decoder.read_candidates(edit self, original: Original, edit sightings: List<Sighting>) {
@@ -280,11 +279,7 @@ fn Decoder.try_stains(
   own = pixels[stretch.from..stretch.to]
   if not screening.is_worth_slow_search(own) { return [] }
 
-  alone = Candidate { stretch: 0, at: 0, is_backward: false }
-  found = stains.codes_in(own, white, (edges, are_fine) => {
-    @checker.reading_in(codes.measure(edges, [alone], are_fine), 0)
-  })
-
+  found = stains.codes_in(own, white, (edges, tolerance) => @checker.read_alone(edges, tolerance))
   for code in found {
     sightings.push(Sighting { row: stretch.row, reading: code.reading })
   }

@@ -393,9 +393,9 @@ fn is_worth_slow_search(row: [u8]) -> Bool {
 fn codes_under_stains(part: Part) -> List<Found> {
   if not is_worth_slow_search(part.pixels) { return [] }
 
-  codes = stains.codes_in(part.pixels, 255, (edges, is_strict) => {
+  codes = stains.codes_in(part.pixels, 255, (edges, tolerance) => {
     widths = List.filled_by(runs_per_code + 1, run => edges[run + 2] / 2 - edges[run + 1] / 2)
-    read_code(widths.map(width => Size(width)), slack: if is_strict { 0.3 } else { 0.5 })
+    read_code(widths.map(width => Size(width)), slack: if tolerance is :strict { 0.3 } else { 0.5 })
   })
 
   codes.map(code => part.in_row(Found { reading: code.reading, from: code.from, to: code.to }))

@@ -4,7 +4,7 @@
 // holds it. But a row still turns at each bar and at each space, so this goes by its turns. Oil
 // makes turns of its own, as a drop in a space does. Those are faint, and yet so is a bar that a
 // rim runs beside. So a faint swing is tried both ways, and the code's own checks decide.
-import ./codes { Reading }
+import ./codes { Reading, Tolerance }
 import ./edges { Edge }
 import ./screening
 import ./starts { edges_per_code }
@@ -241,7 +241,7 @@ fn Trail.is_noisy(self, turn: Size) -> Bool {
 }
 
 // Judges the runs that have been chosen, up to the end bar's turn.
-fn Trail.reading(self, turn: Size, read: fn([Edge], Bool) -> Reading?) -> Reading? {
+fn Trail.reading(self, turn: Size, read: fn([Edge], Tolerance) -> Reading?) -> Reading? {
   var ink = 0, paper = 0
   for bar in 1..end_bar by 2 {
     (ink, paper) = (ink + @row[@stops[bar]], paper + @row[@stops[bar + 1]])
@@ -255,6 +255,7 @@ fn Trail.reading(self, turn: Size, read: fn([Edge], Bool) -> Reading?) -> Readin
   if highlight is :glare { return none }
 
   is_noisy = @is_noisy(turn)
+  tolerance: Tolerance = if is_noisy or highlight is :slight { :strict } else { :usual }
 
   // Half a module takes in a soft edge, and less keeps out a rim that's near it.
   for reach in [0.5, 0.3] {
@@ -270,14 +271,19 @@ fn Trail.reading(self, turn: Size, read: fn([Edge], Bool) -> Reading?) -> Readin
     }
 
     edges[edges_per_code - 1] = 2 * 100 * @row.size
-    if read(edges, is_noisy or highlight is :slight) is some(reading) { return reading }
+    if read(edges, tolerance) is some(reading) { return reading }
   }
 
   none
 }
 
 // Takes a turn for the code's next run, and tries each way on from there.
-fn Trail.follow(edit self, run: Size, turn: Size, read: fn([Edge], Bool) -> Reading?) -> Reading? {
+fn Trail.follow(
+  edit self,
+  run: Size,
+  turn: Size,
+  read: fn([Edge], Tolerance) -> Reading?,
+) -> Reading? {
   @steps += 1
   @stops[run] = @turns[turn]
   edge = run - 1
@@ -310,7 +316,7 @@ fn Trail.follow(edit self, run: Size, turn: Size, read: fn([Edge], Bool) -> Read
   none
 }
 
-fn Trail.codes(edit self, read: fn([Edge], Bool) -> Reading?) -> List<Code> {
+fn Trail.codes(edit self, read: fn([Edge], Tolerance) -> Reading?) -> List<Code> {
   var found = List<Code>()
   for bar in 1..@turns.size - runs_per_code by 2 {
     if @turns[bar + end_bar - 1] - @turns[bar] < least_reach { continue }
@@ -352,9 +358,8 @@ simd fn has_room_for_code(row: [u8], white: u8, noise: u8) -> Bool {
 }
 
 // Returns the codes in a row from left to right, whichever way they face. `white` is the scan's top
-// brightness, and `read` checks a forward code's edges, which are in hundredths of a pixel. If its
-// second argument is true, their spans have to be closer than usual.
-pub fn codes_in(row: [u8], white: u8, read: fn([Edge], Bool) -> Reading?) -> List<Code> {
+// brightness, and `read` checks a forward code's edges, which are in hundredths of a pixel.
+pub fn codes_in(row: [u8], white: u8, read: fn([Edge], Tolerance) -> Reading?) -> List<Code> {
   brightest = screening.brightest_level(row)
   if not has_room_for_code(row, white, brightest / noise_divisors[0]) { return [] }
 

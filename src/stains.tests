@@ -17,14 +17,14 @@ test "the vector code counts the turns that there are" (pixels: List<(u8, u8)>, 
 
 // It tries many ways to read a row, so in noise one of them could pass the usual checks by chance.
 test "the search through stains asks for closer spans if the noise is strong" (seed: u64) {
-  var rng = random.new(seed), asked = List<Bool>()
+  var rng = random.new(seed), asked = List<Tolerance>()
   row = camera.scan_label(270_106, View { paper: 50.0, ink: 15.0, backdrop: 50 })
-  _ = codes_in(with_noise(row, noise: 6, edit rng), 255, (_, is_strict) => {
-    asked.push(is_strict)
+  _ = codes_in(with_noise(row, noise: 6, edit rng), 255, (_, tolerance) => {
+    asked.push(tolerance)
     none
   })
 
-  expect not asked.is_empty() and asked.all(is_strict => is_strict)
+  expect not asked.is_empty() and asked.all(tolerance => tolerance is :strict)
 }
 
 test "the search through stains gives no code that glare crosses, whatever its checks say" (
