@@ -240,15 +240,24 @@ fn Trail.is_noisy(self, turn: Size) -> Bool {
   faint > most_faint or @stops.all(stop => @row[stop] < 8 * @noise)
 }
 
-// Judges the runs that have been chosen, up to the end bar's turn.
-fn Trail.reading(self, turn: Size, read: fn([Edge], Tolerance) -> Reading?) -> Reading? {
+// How bright the chosen runs' ink is, as a share of their paper.
+fn Trail.ink_ratio(self) -> F64 {
   var ink = 0, paper = 0
   for bar in 1..end_bar by 2 {
     (ink, paper) = (ink + @row[@stops[bar]], paper + @row[@stops[bar + 1]])
   }
 
-  ratio = F64(ink) / F64(paper)
-  if ratio > oily { return none }
+  F64(ink) / F64(paper)
+}
+
+// What decides how a code's edges are placed, and how closely they're checked.
+type Condition { ink_ratio: F64, is_noisy: Bool, tolerance: Tolerance }
+
+// Returns none if the chosen runs mustn't be read. `turn` is the end bar's.
+fn Trail.condition(self, turn: Size) -> Condition? {
+  // Oil alone could have made bars that are paler than this.
+  ink_ratio = @ink_ratio()
+  if ink_ratio > oily { return none }
 
   // The looks have had their chance with a code that glare crosses, and another could get it wrong.
   highlight = @highlight()
@@ -256,22 +265,44 @@ fn Trail.reading(self, turn: Size, read: fn([Edge], Tolerance) -> Reading?) -> R
 
   is_noisy = @is_noisy(turn)
   tolerance: Tolerance = if is_noisy or highlight is :slight { :strict } else { :usual }
+  Condition { ink_ratio, is_noisy, tolerance }
+}
 
-  // Half a module takes in a soft edge, and less keeps out a rim that's near it.
-  for reach in [0.5, 0.3] {
-    var edges = [Edge(0); edges_per_code]
-    for edge, rough in @rough {
-      module = @module_in(min(edge / runs_per_symbol, symbology.symbols_per_code - 1))
-      swing = @swing(edge)
-      var place = swing.fine_edge(@row, rough, reach * module, if is_noisy { 0.0 } else { ratio })
+// Places one of the code's edges, by the pixels that are within `reach` modules of it.
+fn Trail.fine_edge(self, edge: Size, reach: F64, condition: Condition) -> F64 {
+  pixels = reach * @module_in(min(edge / runs_per_symbol, symbology.symbols_per_code - 1))
+  swing = @swing(edge)
+  if not condition.is_noisy {
+    return swing.fine_edge(@row, @rough[edge], pixels, condition.ink_ratio)
+  }
 
-      // Without oil an edge may be softer, and too wide to take in from the rough place.
-      if is_noisy { place = swing.fine_edge(@row, place, reach * module, 0.0) }
-      edges[edge + 1] = 2 * pixel_at(100.0 * place) + (edge + 1) % 2
-    }
+  // Without oil an edge may be softer, and too wide to take in from the rough place.
+  nearer = swing.fine_edge(@row, @rough[edge], pixels, ratio: 0.0)
+  swing.fine_edge(@row, nearer, pixels, ratio: 0.0)
+}
 
-    edges[edges_per_code - 1] = 2 * 100 * @row.size
-    if read(edges, tolerance) is some(reading) { return reading }
+// Makes an Edge of a place, in hundredths of a pixel.
+inline fn packed(place: F64, darkens: Bool) -> Edge { 2 * pixel_at(100.0 * place) + Int(darkens) }
+
+// The margins have been checked already, so the row's two ends stand in for their far ends.
+fn Trail.fine_edges(self, reach: F64, condition: Condition) -> [Edge; edges_per_code] {
+  var edges = [Edge(0); edges_per_code]
+  for edge in 0..@rough.size {
+    edges[edge + 1] = packed(@fine_edge(edge, reach, condition), darkens: edge % 2 == 0)
+  }
+
+  edges[edges_per_code - 1] = packed(F64(@row.size), darkens: false)
+  edges
+}
+
+// In modules. Half of one takes in a soft edge, and less keeps out a rim that's near it.
+const reaches = [0.5, 0.3]
+
+// Reads the runs that have been chosen, up to the end bar's turn.
+fn Trail.reading(self, turn: Size, read: fn([Edge], Tolerance) -> Reading?) -> Reading? {
+  condition = try @condition(turn)
+  for reach in reaches {
+    if read(@fine_edges(reach, condition), condition.tolerance) is some(reading) { return reading }
   }
 
   none
