@@ -8,7 +8,7 @@ import ./codes { Reading, Tolerance }
 import ./edges { Edge }
 import ./screening
 import ./starts { edges_per_code }
-import ./symbology { min_margin, modules_per_symbol, runs_per_code, runs_per_symbol }
+import ./symbology { min_margin, modules_per_symbol, runs_per_code, runs_per_symbol, smallest_code }
 
 // The share of the light that oil leaves, at the least.
 const oily = 0.55
@@ -18,7 +18,8 @@ const oily = 0.55
 const parting = 0.44
 const distant_parting = 0.39
 
-// A swing is noise unless it's more than the brightest pixel over this. Each is tried in turn.
+// A swing is noise unless it's more than the brightest pixel over this. The first clears the usual
+// noise on bright paper. The others are tried in turn, since noise is a larger share of dim paper.
 const noise_divisors: [u8; 3] = [14, 7, 4]
 
 // A code takes 37 steps, and a few more for each drop. A bound keeps the time linear.
@@ -27,8 +28,9 @@ const most_steps = 400
 // More faint swings in one code are taken for noise. A drop makes two.
 const most_faint = 16
 
-// A code's turns take twice this many pixels, at the least. Those of noise are closer.
-const least_reach = 128
+// Turns that take fewer pixels than this are too close together for a code's, as those of noise
+// are.
+const least_width = smallest_code / 2
 
 // The margins and the runs between them.
 const turns_per_code = runs_per_code + 2
@@ -72,11 +74,16 @@ fn Swing.crossing(self, row: [u8], level: F64) -> F64 {
   F64(x) + ((F64(row[x]) - level) / (F64(row[x]) - F64(row[x + 1]))).clamp(0.0, 1.0)
 }
 
+// A rough edge stays between these shares of the way from ink to paper. Nearer to either, the swing
+// flattens out, and a little noise would move the crossing a long way.
+const lowest_crossing = 0.25
+const highest_crossing = 0.6
+
 // Finds an edge roughly, at a level that no rim in the swing crosses. `clean` is the brightest
 // paper nearby.
 fn Swing.rough_edge(self, row: [u8], clean: F64) -> F64 {
   share = (max(parting * @paper, distant_parting * clean) - @ink) / (@paper - @ink)
-  @crossing(row, @ink + share.clamp(0.25, 0.6) * (@paper - @ink))
+  @crossing(row, @ink + share.clamp(lowest_crossing, highest_crossing) * (@paper - @ink))
 }
 
 fn pixel_at(place: F64) -> Int {
@@ -118,12 +125,19 @@ fn Swing.fine_edge(self, row: [u8], rough: F64, reach: F64, ratio: F64) -> F64 {
   near.crossing(row, halfway + oil * (parting * near.paper - halfway))
 }
 
+// A margin may be both oily and in shade, so a pixel in it only counts as inked if it's as dark as
+// ink. That's up to this share of its paper, which is a third and a little more for noise.
+const inked_share = 0.36
+
+// If the code's own ink is paler, a pixel has to clear that by this share of the way to its paper.
+const clear_of_ink = 1.0 / 8.0
+
 // Whether a margin lies beside the swing at one end of a code. It starts a module out, to be clear
 // of a soft edge. For the first margin, `module` is negative.
 fn Swing.has_margin(self, row: [u8], edge: F64, module: F64) -> Bool {
   (near, far) = (edge + module, edge + F64(min_margin) * module)
   margin = row.slice(pixel_at(min(near, far) + 0.5), pixel_at(max(near, far)) + 1) else return false
-  inked = max(0.36 * @paper, @ink + (@paper - @ink) / 8.0)
+  inked = max(inked_share * @paper, @ink + clear_of_ink * (@paper - @ink))
   margin.all(pixel => F64(pixel) > inked)
 }
 
@@ -145,18 +159,29 @@ fn Trail.level(self, turn: Size) -> u8 { @row[@turns[turn]] }
 
 fn Trail.swing(self, edge: Size) -> Swing { swing_of(@row, @stops[edge], @stops[edge + 1]) }
 
+// Noise goes half of its range to each side, so it can darken a swing's dark end by that much, and
+// brighten its bright end too. Together, those deepen an oily swing by about this share of the
+// range.
+const deepened_by_noise = 0.7
+
 // Whether oil and noise could have made the swing that follows a turn.
 fn Trail.is_faint(self, turn: Size) -> Bool {
   swing = swing_of(@row, @turns[turn], @turns[turn + 1])
-  swing.ink >= oily * swing.paper - 0.7 * F64(@noise)
+  swing.ink >= oily * swing.paper - deepened_by_noise * F64(@noise)
 }
 
-// Clean paper is sought among the code's own runs. It can't be twice as bright as the swing's.
+// Clean paper is sought this many turns to each side of an edge. That's about a symbol, which is
+// far enough to get out from under a drop, and near enough that the shade has changed little.
+const turns_nearby = 5
+
+// Clean paper is sought among the code's own runs. Oil leaves over half of the light, so whatever
+// is twice as bright as the swing's paper is something else.
 fn Trail.place_edge(edit self, edge: Size, turn: Size) {
   swing = @swing(edge)
   paper = max(@row[swing.from], @row[swing.to])
   var clean = paper
-  for near in max(turn - 5, @first_bar)..=turn + min(5, max(end_bar - edge - 1, 0)) {
+  turns_left = max(end_bar - edge - 1, 0)
+  for near in max(turn - turns_nearby, @first_bar)..=turn + min(turns_nearby, turns_left) {
     clean = max(clean, if @level(near) / 2 < paper { @level(near) } else { 0 })
   }
 
@@ -169,10 +194,22 @@ fn Trail.symbol_width(self, symbol: Size) -> F64 {
 
 fn Trail.module_in(self, symbol: Size) -> F64 { @symbol_width(symbol) / F64(modules_per_symbol) }
 
+// A margin's paper is sought this many modules from the code, which is clear of a soft edge.
+const into_margin = 2.0
+
+// In modules: the guard's first bar, and its other three runs.
+const first_bar_width = F64(symbology.guard[0])
+const rest_of_guard = F64(modules_per_symbol) - first_bar_width
+
+// How many modules out the guard's spans may be. It's a little over the one that starts.stet
+// allows, since these edges are rough.
+const guard_slack = 1.2
+
 // A margin may have no turn of its own, if the backdrop is brighter. So its paper is sought just
 // beside the first bar, once the rest of the guard has shown how large a module is.
 fn Trail.begins_a_code(edit self) -> Bool {
-  before = pixel_at(@rough[1] - 4.0 * (@rough[4] - @rough[1]) / 6.0)
+  rest = @rough[runs_per_symbol] - @rough[1]
+  before = pixel_at(@rough[1] - (first_bar_width + into_margin) * rest / rest_of_guard)
   if not (0 <= before < @stops[1]) { return false }
 
   @stops[0] = find_brightest(@row, before, @stops[1])
@@ -180,15 +217,15 @@ fn Trail.begins_a_code(edit self) -> Bool {
 
   @place_edge(0, @first_bar)
   (module, guard) = (@module_in(0), symbology.spans_of(symbology.guard))
-  (@rough[2] - @rough[0] - F64(guard.leading) * module).abs() <= 1.2 * module
-    and (@rough[3] - @rough[1] - F64(guard.trailing) * module).abs() <= 1.2 * module
+  (@rough[2] - @rough[0] - F64(guard.leading) * module).abs() <= guard_slack * module
+    and (@rough[3] - @rough[1] - F64(guard.trailing) * module).abs() <= guard_slack * module
     and @swing(0).has_margin(@row, @rough[0], -module)
 }
 
 // The same, for the margin after the end bar.
 fn Trail.ends_a_code(edit self, turn: Size) -> Bool {
   module = @module_in(symbology.symbols_per_code - 1)
-  beyond = pixel_at(@rough[end_bar - 1] + 5.0 * module)
+  beyond = pixel_at(@rough[end_bar - 1] + (F64(symbology.end_bar) + into_margin) * module)
   if not (@stops[end_bar] < beyond < @row.size) { return false }
 
   @stops[end_bar + 1] = find_brightest(@row, @stops[end_bar], beyond + 1)
@@ -198,18 +235,31 @@ fn Trail.ends_a_code(edit self, turn: Size) -> Bool {
   @swing(end_bar).has_margin(@row, @rough[end_bar], module)
 }
 
-// This only saves time, so it's looser than the check on the whole code's curve.
+// The curve never makes a symbol this many times as wide as its neighbor.
+const most_growth = 1.4
+
+// A symbol has to be within its width over this of its neighbors' mean. The check on the whole
+// code's curve divides by 8, and this is looser because it only saves time.
+const bend_divisor = 6.0
+
+// Whether a symbol's width could follow those before it, on a bottle's curve.
 fn Trail.may_follow(self, symbol: Size) -> Bool {
   (width, previous) = (@symbol_width(symbol), @symbol_width(symbol - 1))
-  max(width, previous) <= 1.4 * min(width, previous)
+  max(width, previous) <= most_growth * min(width, previous)
     and (symbol < 2
-      or 6.0 * (previous - (width + @symbol_width(symbol - 2)) / 2.0).abs() <= previous)
+      or bend_divisor * (previous - (width + @symbol_width(symbol - 2)) / 2.0).abs() <= previous)
 }
 
-// Glare shows in fewer spaces than this.
+// Glare shows in fewer spaces than this, so a level that this many reach is the paper's.
 const spaces_of_paper = 4
 
-inline fn nearly(white: u8) -> u8 { white - white / 20 }
+// At each end of a code, a margin and a guard's two spaces have no bearing on its lot.
+const outer_spaces = 3
+
+// Noise and shade make the same paper's spaces differ by up to one part in this many.
+const evenness = 20
+
+inline fn nearly(white: u8) -> u8 { white - white / evenness }
 
 // How much brighter than its paper a code is anywhere that could change its lot.
 type Highlight =
@@ -221,23 +271,30 @@ fn Trail.highlight(self) -> Highlight {
   var spaces = [0; turns_per_code / 2 + 1]
   for space in 0..spaces.size { spaces[space] = @row[@stops[2 * space]] }
 
-  // The three at each end are a margin and a guard's.
-  brightest = spaces[3..spaces.size - 3].max() else panic("a message has spaces")
+  inner = spaces[outer_spaces..spaces.size - outer_spaces]
+  brightest = inner.max() else panic("a message has spaces")
+
+  // Oil leaves over half of the light, so a gap in it can't be twice as bright as the paper.
   if not paper_reaches(spaces, brightest.ceil_div(2)) { return :glare }
   if brightest >= @white and not paper_reaches(spaces, nearly(@white)) { return :glare }
 
-  if paper_reaches(spaces, brightest - brightest / 21) { :absent } else { :slight }
+  // Paper at this level is one part in `evenness` short of the brightest space.
+  if paper_reaches(spaces, brightest - brightest / (evenness + 1)) { :absent } else { :slight }
 }
 
 inline fn paper_reaches(spaces: [Int], level: Int) -> Bool {
   spaces.count(space => space >= level) >= spaces_of_paper
 }
 
+// A code's brightest paper has to be this many times the noise, or the noise is strong. So it's
+// strong on a code that's much dimmer than its row, and at all but the first of `noise_divisors`.
+const clear_of_noise = 8
+
 // Whether noise may have chosen a code's runs or moved its edges. `turn` is its end bar's.
 fn Trail.is_noisy(self, turn: Size) -> Bool {
   var faint = 0
   for each in @first_bar..turn { faint += Int(@is_faint(each)) }
-  faint > most_faint or @stops.all(stop => @row[stop] < 8 * @noise)
+  faint > most_faint or @stops.all(stop => @row[stop] < clear_of_noise * @noise)
 }
 
 // How bright the chosen runs' ink is, as a share of their paper.
@@ -350,7 +407,7 @@ fn Trail.follow(
 fn Trail.codes(edit self, read: fn([Edge], Tolerance) -> Reading?) -> List<Code> {
   var found = List<Code>()
   for bar in 1..@turns.size - runs_per_code by 2 {
-    if @turns[bar + end_bar - 1] - @turns[bar] < least_reach { continue }
+    if @turns[bar + end_bar - 1] - @turns[bar] < least_width { continue }
     if F64(@level(bar)) > oily * F64(max(@level(bar - 1), @level(bar + 1))) { continue }
 
     (@first_bar, @steps) = (bar, 0)
@@ -372,7 +429,7 @@ simd fn has_room_for_code(row: [u8], white: u8, noise: u8) -> Bool {
     start = at + distance
     at = start + (row[start..].find_where(pixel => pixel < nearly(white)) else row.size - start)
     if row[start..at].any(pixel => pixel >= white) {
-      if start - from >= 2 * least_reach {
+      if start - from >= smallest_code {
         most = max(most, screening.count_turns(row[from..=start], noise))
       }
 
@@ -380,7 +437,7 @@ simd fn has_room_for_code(row: [u8], white: u8, noise: u8) -> Bool {
     }
   }
 
-  if row.size - from >= 2 * least_reach {
+  if row.size - from >= smallest_code {
     most = max(most, screening.count_turns(row[from..], noise))
   }
 

@@ -40,7 +40,7 @@ pub type Pattern = [u8; runs_per_symbol]
 
 // The first guard is the start pattern. The end bar keeps a code's far end from looking like one.
 pub const guard: Pattern = [2, 2, 1, 3]
-const end_bar: u8 = 3
+pub const end_bar: u8 = 3
 
 pub const patterns: [Pattern; 11] = [
   [1, 1, 2, 4],
