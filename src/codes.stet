@@ -25,6 +25,14 @@ pub inline fn Reading.widened(self, by: Int) -> Reading {
   Reading { ..self, spread: @spread + by }
 }
 
+// A valid code, and the offsets at which its symbols begin and end. Its end bar isn't measured, and
+// may run on over another label.
+pub data Code { reading: Reading, from: Size, to: Size }
+
+pub fn Code.moved_by(self, pixels: Size) -> Code {
+  Code { ..self, from: @from + pixels, to: @to + pixels }
+}
+
 // A place that may hold a code. `at` is the index of the leftmost of its `edges_per_code` edges.
 pub data Candidate { stretch: Size, at: Size, is_backward: Bool }
 

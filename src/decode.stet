@@ -2,9 +2,10 @@
 // they all leave is tried again at half the size, where soft edges are sharper and noise is less.
 // What's left after that may be under a stain, or be a dim label beside something bright.
 import masks
-import ./codes { Candidate, Checker, Reading }
+import ./codes { Candidate, Checker, Code, Reading }
 import ./edges { EdgeList, Listed }
 import ./fringe { Fringes }
+import ./gaps
 import ./runs { Look, Stretch, Survey }
 import ./screening
 import ./stains
@@ -13,9 +14,6 @@ import ./symbology { runs_per_code, smallest_code }
 
 // A valid reading, and the row of its scan that it came from.
 pub data Sighting { row: Size, reading: Reading }
-
-// Where a valid code's symbols are. Its end bar isn't measured, and may run on over another label.
-type Found { stretch: Size, from: Size, to: Size }
 
 // A smaller code's bars don't survive enough blur to need the blurred look, or halving.
 const smallest_blurred = 4 * smallest_code
@@ -53,22 +51,18 @@ simd fn halve(pixels: [u8]) -> List<u8> {
 // `scale` of them.
 type Original { pixels: [u8], start: Size, scale: Size }
 
-// Offsets in the pixels as they were scanned.
-type Span { from: Size, to: Size }
-
 fn Original.offset_of(self, x: Size) -> Size { @start + x * @scale }
 
-fn Original.span_of(self, code: Found) -> Span {
-  Span { from: @offset_of(code.from), to: @offset_of(code.to) }
+fn Original.as_scanned(self, code: Code) -> Code {
+  Code { ..code, from: @offset_of(code.from), to: @offset_of(code.to) }
 }
 
 // Halving mustn't leave a code too few pixels to measure. Nor may it smooth over a sudden edge, as
 // glare's is, which would give damage one more chance to read as another lot.
-fn Original.survives_halving(self, code: Found) -> Bool {
+fn Original.survives_halving(self, code: Code) -> Bool {
   if code.to - code.from < smallest_code { return false }
 
-  span = @span_of(code)
-  own = @pixels[span.from..span.to]
+  own = @pixels[@offset_of(code.from)..@offset_of(code.to)]
   var low = own[0], high = own[0], steepest = 0
   for x in 1..own.size {
     (low, high) = (min(low, own[x]), max(high, own[x]))
@@ -87,8 +81,8 @@ pub type Decoder {
   trying: List<Stretch> = [],   // with this look
   left: List<Stretch> = [],     // by all the looks
   candidates: List<Candidate> = [],
-  found: List<Found> = [],
-  taken: List<Span> = [],  // by the codes that were read at a smaller size
+  found: List<Code> = [],
+  taken: List<Code> = [],  // by the codes that were read at a smaller size
 }
 
 pub fn Decoder.new() -> Decoder { Decoder {} }
@@ -134,7 +128,7 @@ fn read_finely(fringes: Fringes, edit checker: Checker) -> Reading? {
   checker.read_alone(fringes.finer_edges(), :strict, fringes.is_backward)
 }
 
-inline fn Decoder.read_candidates(edit self, original: Original, edit sightings: List<Sighting>) {
+inline fn Decoder.read_candidates(edit self, original: Original, edit read: List<Code>) {
   @found.clear()
   for group in @candidates.chunks(codes.lanes) {
     measures = codes.measure(@list.edges, group)
@@ -148,14 +142,14 @@ inline fn Decoder.read_candidates(edit self, original: Original, edit sightings:
       }
 
       (from, to) = starts.symbols_between(edges, is_backward)
-      code = Found { stretch, from, to }
+      code = Code { reading, from, to }
       if original.scale > 1 {
         if not original.survives_halving(code) { continue }
 
-        @taken.push(original.span_of(code))
+        @taken.push(original.as_scanned(code))
       }
 
-      sightings.push(Sighting { row: place.row, reading })
+      read.push(original.as_scanned(code))
       @found.push(code)
     }
   }
@@ -168,8 +162,7 @@ inline fn leave_gap(pixels: [u8], gap: Stretch, edit survey: Survey, edit waitin
     if (old survey).is_unblurred(pixels, other) { survey.is_unblurred(pixels, other) }
   }
 
-  if gap.to - gap.from >= smallest_code
-      and screening.is_worth_more_looks(pixels[gap.from..gap.to]) {
+  if screening.is_worth_more_looks(pixels[gap.from..gap.to]) {
     waiting.push(gap)
     survey.add(pixels, edit waiting.last_items(1))
   }
@@ -182,34 +175,25 @@ inline fn Decoder.leave_the_rest(edit self, pixels: [u8]) {
   claim if was_unblurred { @survey.are_unblurred(pixels, @waiting) }
 
   var end: Size = 0
-  for index, stretch in @trying {
+  for stretch in @trying {
     invariant if was_unblurred { @is_unblurred(pixels) }
 
     first = end
-    while end < @found.size and @found[end].stretch == index { end += 1 }
+    while end < @found.size and stretch.from <= @found[end].from < stretch.to { end += 1 }
     if end == first {
       @waiting.push(stretch)
       continue
     }
 
     if end > first + 1 { @found[first..end].sort_by(code => code.from) }
-    var at = stretch.from
-    for code in @found[first..end] {
-      leave_gap(pixels, Stretch { ..stretch, from: at, to: code.from }, edit @survey, edit @waiting)
-      at = code.to
+    for gap in gaps.beside(@found[first..end], stretch) {
+      leave_gap(pixels, gap, edit @survey, edit @waiting)
     }
-
-    leave_gap(pixels, Stretch { ..stretch, from: at }, edit @survey, edit @waiting)
   }
 }
 
 // Reads the codes in the waiting stretches, and leaves waiting whatever may hold more.
-simd fn Decoder.try_looks(
-  edit self,
-  pixels: [u8],
-  original: Original,
-  edit sightings: List<Sighting>,
-) {
+simd fn Decoder.try_looks(edit self, pixels: [u8], original: Original, edit read: List<Code>) {
   @survey.clear()
   @survey.add(pixels, edit @waiting)
   for tried, look in Look.all {
@@ -229,7 +213,7 @@ simd fn Decoder.try_looks(
 
     @list.find(@survey, @trying, look, fewest: runs_per_code + 1, pixels: proof_only(pixels))
     @find_candidates()
-    @read_candidates(original, edit sightings)
+    @read_candidates(original, edit read)
     @leave_the_rest(pixels)
   }
 }
@@ -240,7 +224,7 @@ fn Decoder.try_halves(
   pixels: [u8],
   stretch: Stretch,
   original: Original,
-  edit sightings: List<Sighting>,
+  edit read: List<Code>,
 ) {
   if stretch.to - stretch.from < smallest_blurred { return }
 
@@ -252,39 +236,18 @@ fn Decoder.try_halves(
   }
 
   @waiting.clear()
-  @waiting.push(Stretch { row: stretch.row, from: 0, to: halved.size })
-  @try_looks(halved, scanned, edit sightings)
-  for left in copy @waiting { @try_halves(halved, left, scanned, edit sightings) }
+  @waiting.push(Stretch { from: 0, to: halved.size })
+  @try_looks(halved, scanned, edit read)
+  for left in copy @waiting { @try_halves(halved, left, scanned, edit read) }
 }
 
-// Visits each place where a stretch has room for a code, beside the spans that are taken. Those are
-// in order.
-inline fn each_gap(stretch: Stretch, taken: [Span], visit: fn(Stretch)) {
-  var from = stretch.from
-  for index in 0..=taken.size {
-    next = taken.get(index) else Span { from: stretch.to, to: stretch.to }
-    if next.from - from >= smallest_code { visit(Stretch { ..stretch, from, to: next.from }) }
-    from = next.to
-  }
-}
-
-// Returns the spans of the codes that it reads, in order.
-fn Decoder.try_stains(
-  edit self,
-  pixels: [u8],
-  stretch: Stretch,
-  white: u8,
-  edit sightings: List<Sighting>,
-) -> List<Span> {
+// Returns the codes that it reads, in order.
+fn Decoder.try_stains(edit self, pixels: [u8], stretch: Stretch, white: u8) -> List<Code> {
   own = pixels[stretch.from..stretch.to]
   if not screening.is_worth_slow_search(own) { return [] }
 
   found = stains.codes_in(own, white, (edges, tolerance) => @checker.read_alone(edges, tolerance))
-  for code in found {
-    sightings.push(Sighting { row: stretch.row, reading: code.reading })
-  }
-
-  found.map(code => Span { from: stretch.from + code.from, to: stretch.from + code.to })
+  found.map(code => code.moved_by(stretch.from))
 }
 
 // Noise is judged by a stretch's brightest pixel, which may be nothing to do with a label in it. So
@@ -310,26 +273,27 @@ simd fn add_dim_parts(pixels: [u8], stretch: Stretch, edit parts: List<Stretch>)
 }
 
 inline fn add_part(pixels: [u8], of: Stretch, from: Size, to: Size, edit parts: List<Stretch>) {
-  part = Stretch { ..of, from: of.from + from, to: of.from + to }
+  part = Stretch { from: of.from + from, to: of.from + to }
   if to - from >= smallest_code and screening.is_worth_slow_search(pixels[part.from..part.to]) {
     parts.push(part)
   }
 }
 
 // Reads the waiting stretches in every way, and leaves waiting the dim parts of what's left.
-fn Decoder.read_waiting(edit self, pixels: [u8], white: u8, edit sightings: List<Sighting>) {
+fn Decoder.read_waiting(edit self, pixels: [u8], white: u8, edit read: List<Code>) {
   original = Original { pixels, start: 0, scale: 1 }
-  @try_looks(pixels, original, edit sightings)
+  @try_looks(pixels, original, edit read)
   swap(edit @waiting, edit @left)
   var dim_parts = List<Stretch>()
   for index in 0..@left.size {
     stretch = @left[index]
-    @try_halves(pixels, stretch, original, edit sightings)
-    when_halved = replace(edit @taken, []).sorted_by(span => span.from)
-    each_gap(stretch, when_halved, unread => {
-      stained = @try_stains(pixels, unread, white, edit sightings)
-      each_gap(unread, stained, gap => add_dim_parts(pixels, gap, edit dim_parts))
-    })
+    @try_halves(pixels, stretch, original, edit read)
+    when_halved = replace(edit @taken, []).sorted_by(code => code.from)
+    for unread in gaps.beside(when_halved, stretch) {
+      stained = @try_stains(pixels, unread, white)
+      for gap in gaps.beside(stained, unread) { add_dim_parts(pixels, gap, edit dim_parts) }
+      read.append(stained)
+    }
   }
 
   @waiting.clear()
@@ -349,10 +313,12 @@ pub fn Decoder.read_rows(
   if width < runs_per_code { return }
 
   @waiting.clear()
-  for from in 0..pixels.size by width {
-    @waiting.push(Stretch { row: first_row + @waiting.size, from, to: from + width })
-  }
+  for from in 0..pixels.size by width { @waiting.push(Stretch { from, to: from + width }) }
 
   // Each round's stretches are half as bright as the last one's, so there are only a few.
-  while not @waiting.is_empty() { @read_waiting(pixels, white, edit sightings) }
+  var read = List<Code>()
+  while not @waiting.is_empty() { @read_waiting(pixels, white, edit read) }
+  for code in read {
+    sightings.push(Sighting { row: first_row + code.from / width, reading: code.reading })
+  }
 }

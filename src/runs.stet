@@ -26,7 +26,7 @@ pub const usual_noise: u8 = 16
 pub const dim_noise: u8 = 3
 
 // Part or all of a row, as offsets in the pixels of several rows. A survey sets `first_block`.
-pub data Stretch { row: Size, from: Size, to: Size, first_block: Size = 0 }
+pub data Stretch { from: Size, to: Size, first_block: Size = 0 }
 
 // The darkest and brightest pixels near each of a block's.
 pub data Extremes { low: Block, high: Block }

@@ -9,7 +9,7 @@ pub fn widths_in(row: [u8], look: Look = :bold) -> List<Size> {
 
   var survey = Survey.new()
   var list = EdgeList.new()
-  var whole = [Stretch { row: 0, from: 0, to: row.size }]
+  var whole = [Stretch { from: 0, to: row.size }]
   survey.add(row, edit whole)
   if look is :blurred { survey.blur(row, whole[0]) }
   list.find(survey, whole, look, fewest: 0, pixels: proof_only(row))

@@ -4,7 +4,7 @@
 // holds it. But a row still turns at each bar and at each space, so this goes by its turns. Oil
 // makes turns of its own, as a drop in a space does. Those are faint, and yet so is a bar that a
 // rim runs beside. So a faint swing is tried both ways, and the code's own checks decide.
-import ./codes { Reading, Tolerance }
+import ./codes { Code, Reading, Tolerance }
 import ./edges { Edge }
 import ./screening
 import ./starts { edges_per_code }
@@ -35,9 +35,6 @@ const least_width = smallest_code / 2
 // The margins and the runs between them.
 const turns_per_code = runs_per_code + 2
 const end_bar = runs_per_code
-
-// A valid code, and the pixels of its symbols.
-pub data Code { reading: Reading, from: Size, to: Size }
 
 // Where the row is brightest and darkest in turn, starting with brightest.
 fn turns_in(row: [u8], noise: Int) -> List<Size> {
