@@ -9,7 +9,7 @@ import ./fixtures {
 
 test "two codes in a row are both read" {
   modules = printed(111_111).reversed() + [10] + printed(222_222)
-  expect lots_in(camera.scan(modules, View { width: 1200 })) == [222_222, 111_111]
+  expect lots_in(camera.scan(modules, View { width: 1200 })) == [111_111, 222_222]
 }
 
 test "the smallest label in pale ink is read beside a black one" {
