@@ -173,7 +173,7 @@ const turns_nearby = 5
 
 // Clean paper is sought among the code's own runs. Oil leaves over half of the light, so whatever
 // is twice as bright as the swing's paper is something else.
-fn Trail.place_edge(edit self, edge: Size, turn: Size) {
+inline fn Trail.place_edge(edit self, edge: Size, turn: Size) {
   swing = @swing(edge)
   paper = max(@row[swing.from], @row[swing.to])
   var clean = paper
